@@ -1,0 +1,133 @@
+// Reduces labels and sentences to terms that can be compared.
+//
+// A term is the stem of a word, such as "damag", or a name, such as "hold 2". Only names have a
+// space in them.
+import text_search
+import unicode
+import ./units
+
+fn word_set(words: Str) -> Set<Text> { Set.of(words.words().map(word => copy word)) }
+
+const filler = word_set("""
+  a an the of in on at to for from by with and or but as is are was were be been being has have had
+  it its this that these those there which while whereas we our i s no nos nr number about per
+  """)
+
+// A number after one of these is a name, and not a figure.
+const naming = word_set("""
+  no nr id ref hold hatch lot bay tank container truck wagon barge silo shed berth deck tier row line
+  item parcel seal voyage imo day shift gang crane page section clause paragraph figure fig table
+  photo annex appendix sheet code date year ticket
+  """)
+
+const counted = word_set("""
+  bags sacks cartons boxes cases crates drums pallets bales bundles coils rolls pieces pcs packages
+  pkgs units containers bag sack carton box case crate drum pallet bale bundle coil roll piece package
+  """)
+
+const totaling = word_set("total totals totalled totaled totalling totaling altogether overall all")
+
+const small_numbers: List<Text> = """
+    zero one two three four five six seven eight nine ten eleven twelve thirteen fourteen fifteen
+    sixteen seventeen eighteen nineteen
+    """.words()
+  .map(word => copy word)
+
+const tens: List<Text> = [
+  "twenty", "thirty", "forty", "fifty", "sixty", "seventy", "eighty", "ninety",
+]
+
+// The term that stands for a column's total.
+pub const total = "total"
+
+// These three take a word in lower case.
+pub fn is_naming(word: Str) -> Bool { naming.has(word) }
+pub fn is_counted(word: Str) -> Bool { counted.has(word) }
+pub fn is_number_sign(word: Str) -> Bool { word is "no" | "nos" | "nr" }
+
+// Reads a number below a hundred that's written in lower-case words, such as forty-two.
+pub fn spelled_number(word: Str) -> Int? {
+  if small_numbers.find_where(small => small == word) is some(number) { return number }
+  (first, rest) = word.cut('-')
+  whole_tens = 20 + 10 * (try tens.find_where(ten => ten == first))
+  second = rest else return whole_tens
+  whole_tens + 1 + (try small_numbers[1..10].find_where(small => small == second))
+}
+
+// Splits text into runs of letters and runs of digits, without case or accents.
+pub fn pieces(text: Str) -> List<Text> {
+  var found = List<Text>(), was_digit: Bool? = none
+  for c in text_search.fold(text).chars {
+    if not c.is_digit() and not unicode.is_letter(c) {
+      was_digit = none
+      continue
+    }
+
+    if was_digit != c.is_digit() { found.push("") }
+    found[found.size - 1].push_char(c)
+    was_digit = c.is_digit()
+  }
+
+  found
+}
+
+fn stem(word: Str) -> Text {
+  if totaling.has(word) { return total }
+  var rest = word
+  for ending in ["s", "ing", "ed", "e"] {
+    if rest.strip_suffix(ending) is some(shorter) and shorter.size >= 3 { rest = shorter }
+  }
+
+  match rest {
+    "weight" | "wt" => "weigh"
+    "nett" => "net"
+    else => rest
+  }
+}
+
+// Returns the code that a piece is, if any. After "hold", that may be "2", "two" or "B".
+fn code(piece: Str, previous: Str) -> Text? {
+  if piece[0].is_digit() {
+    return piece[min(piece.bytes.skip(0, "0"), piece.size - 1)..]
+  }
+
+  if not is_naming(previous) { return none }
+  if spelled_number(piece) is some(number) { return "{number}" }
+  if piece.size == 1 and piece != "s" { piece } else { none }
+}
+
+// Returns the terms of some text, in which every number is taken to name something.
+pub fn of(text: Str) -> Set<Text> {
+  words = pieces(text)
+  var found = Set<Text>(), subject = ""
+  for at, word in words {
+    previous: Str = if at > 0 { words[at - 1] } else { "" }
+    if code(word, previous) is some(number) {
+      if is_number_sign(previous) and words.get(at + 1) is some(next) and is_naming(next) {
+        subject = stem(next)  // As in "No. 2 hold".
+      }
+
+      if subject != "" { found.add("{subject} {number}") }
+      if number.size >= 3 { found.add(number) }
+    } else if not filler.has(word) and units.named(word) is none {
+      subject = stem(word)
+      found.add(subject)
+    } else if not is_number_sign(word) and word is not "and" | "number" {
+      subject = ""
+    }
+  }
+
+  found
+}
+
+pub fn is_name(term: Str) -> Bool { term.has(' ') }
+
+// Whether the two name different things of one kind, as "hold 1" and "hold 2" do, and agree on none
+// of that kind.
+pub fn contradict(first: Set<Text>, second: Set<Text>) -> Bool {
+  first.any(name => {
+    (kind, some(_)) = name.cut(' ') else return false
+    rivals = second.filter(other => is_name(other) and other.cut(' ').0 == kind)
+    not rivals.is_empty() and not rivals.any(rival => first.has(rival))
+  })
+}

@@ -1,0 +1,29 @@
+test "forms of a word have one term" {
+  expect of("The damaged Boxes, weighing") == of("damage box weight (kg)")
+  expect of("Café, overall") == of("cafe TOTAL")
+}
+
+test "a name is the same however it's written" {
+  written = each("Hold 2", "hold no. 02", "No. 2 hold", "hold #2", "hold2", "hold two")
+  expect of(written) == Set.of(["hold", "hold 2"])
+}
+
+test "lists of names, letters and long codes" {
+  expect of("holds 1 and 2") == Set.of(["hold", "hold 1", "hold 2"])
+  expect of("Lot A") == Set.of(["lot", "lot a"])
+  expect of("MSKU4471") == Set.of(["msku", "msku 4471", "4471"])
+}
+
+test "only names of one kind can contradict each other" {
+  expect contradict(of("hold 1, lot 5"), of("hold 2, lot 5"))
+  expect not contradict(of("hold 1"), of(each("holds 1 and 2", "lot 2", "the hold", "")))
+  expect not contradict(of("holds 1 and 2"), of("hold 2"))
+}
+
+test "numbers in words" {
+  expect spelled_number("zero") == 0 and spelled_number("nineteen") == 19
+  expect spelled_number("twenty") == 20 and spelled_number("ninety-nine") == 99
+  expect spelled_number(each("twenty-foot", "twenty-zero", "one-off", "")) is none
+}
+
+test "any text has terms" (text: Text) { expect not of(text).has("") }
