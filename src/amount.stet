@@ -84,6 +84,22 @@ pub fn Amount.times(self, other: Amount) -> Amount {
   Amount { digits: @digits.mul(other.digits), places: @places + other.places }
 }
 
+// Drops the zeros at the end of the fraction.
+pub fn Amount.trimmed(self) -> Amount {
+  if @digits.is_zero() { return Amount.new(0) }
+  dropped = min(@trailing_zeros(), @places)
+  division =
+    @digits.div_rem_truncated(power_of_ten(dropped)) else panic("a power of ten isn't zero")
+  Amount { digits: division.quotient, places: @places - dropped }
+}
+
+// Counts the zeros that follow the last other digit.
+pub fn Amount.trailing_zeros(self) -> Size {
+  written = @digits.magnitude.decimal()
+  last = written.bytes.find_last_where(digit => digit != '0') else return 0
+  written.size - 1 - last
+}
+
 // Returns the nearest float, which is infinite for a huge number. It's only fit to narrow a search.
 pub fn Amount.approximate(self) -> F64 {
   @digits.divide_to_float(power_of_ten(@places)) else (F64(@digits.sign()) * F64.infinity())

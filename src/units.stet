@@ -2,7 +2,13 @@
 import json { Json }
 import ./amount { Amount }
 
-pub type Dimension = mass | volume | length | ratio
+// Mixed units are added up in a base unit, whose size is 10^`base_places`.
+pub table Dimension | base_places: Size {
+  mass              | 8
+  volume            | 12
+  length            | 4
+  ratio             | 0
+}
 
 // Each dimension's sizes are counted in a part so small that they're all whole and exact. A
 // fraction has no spelling, and is only ever guessed for the source of a percentage.
@@ -31,6 +37,27 @@ pub Unit is Json
 pub data Quantity { amount: Amount, unit: Unit? = none }
 
 pub Quantity is Json
+
+table base_unit(dimension: Dimension) -> Unit {
+  :mass   => :kilogram
+  :volume => :cubic_metre
+  :length => :metre
+  :ratio  => :percent
+}
+
+// Returns none unless the two are of one kind.
+pub fn Quantity.plus(self, other: Quantity) -> Quantity? {
+  if @unit == other.unit {
+    return Quantity { amount: @amount.plus(other.amount), unit: @unit }
+  }
+
+  (mine, theirs) = (try @unit, try other.unit)
+  if mine.dimension != theirs.dimension { return none }
+  places = mine.dimension.base_places
+  sum = @amount.times(Amount.new(mine.size, places))
+    .plus(other.amount.times(Amount.new(theirs.size, places)))
+  Quantity { amount: sum.trimmed(), unit: base_unit(mine.dimension) }
+}
 
 fn index_spellings() -> Map<Text, Unit> {
   var units = Map<Text, Unit>()

@@ -18,3 +18,13 @@ test "the sizes agree with the units' definitions" {
   expect Unit.cubic_foot.size == Unit.foot.size.pow(3)
   expect Unit.barrel.size == 42 * 231 * (Unit.foot.size / 12).pow(3)
 }
+
+test "mixed units add up exactly" {
+  dimension = each(Dimension.all)
+  expect base_unit(dimension).size == Int(10).pow(dimension.base_places)
+
+  tonne = Quantity { amount: Amount.new(1), unit: :tonne }
+  expect tonne.plus(Quantity { amount: Amount.new(100), unit: :pound })
+    == Quantity { amount: Amount.new(1_045_359_237, 6), unit: :kilogram }
+  expect tonne.plus(Quantity { amount: Amount.new(1), unit: each<Unit?>(none, :litre) }) is none
+}

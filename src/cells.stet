@@ -1,0 +1,52 @@
+// Reads the text of a sheet's cells and headers.
+import unicode
+import ./amount { Amount, Mark }
+import ./terms
+import ./units { Quantity, Unit }
+
+// Reads a cell such as 12, 12.5 t, $1,200, (40), 3 bags or nil.
+pub fn quantity(cell: Str, mark: Mark) -> Quantity? {
+  if cell.equals_no_case_ascii("nil") { return Quantity { amount: Amount.new(0) } }
+  text = if cell.strip_prefix("(")?.strip_suffix(")") is some(inside) {
+    "-{inside}"
+  } else {
+    copy cell
+  }
+
+  (number, suffix) = unicode.split_prefix_where(text, c => not unicode.is_letter(c) and c != '%')
+  unit = units.named(suffix)
+  if unit is none and suffix != "" and not terms.is_counted(suffix.lower_ascii()) { return none }
+  bare = unicode.trim_where(number, c => c.is_space() or c is '$' | '€' | '£')
+  Quantity { amount: try amount.parse(bare, mark), unit }
+}
+
+// Whether a cell says only that there's nothing in it yet.
+pub fn is_placeholder(cell: Str) -> Bool {
+  cell.lower_ascii() is "" | "-" | "–" | "?" | "n/a" | "tbc" | "tba" | "tbd" | "pending"
+}
+
+// Whether a cell marks its row as a sum of other rows. A "total loss" is a kind of damage.
+pub fn is_total_label(cell: Str) -> Bool {
+  if not cell.lower_ascii().contains("total") { return false }
+  words = terms.pieces(cell)
+  words.any(word => word is "total" | "totals" | "subtotal" | "subtotals")
+    and not words.any(word => word is "loss" | "losses")
+}
+
+// Finds the unit in a header such as "Weight (kg)", "net_mt" or "% wet", but not in "50 kg bags".
+pub fn header_unit(header: Str) -> Unit? {
+  words = unicode
+    .split_where(
+      header.replace("%", " % "),
+      c => c.is_space() or c is '(' | ')' | '[' | ']' | ',' | '_' | '.',
+    )
+    .filter(word => word != "")
+    .map(word => copy word)
+  for at, word in reverse words {
+    previous: Str = if at > 0 { words[at - 1] } else { "" }
+    if previous.to_int() is not none and at + 1 < words.size { continue }
+    if (units.named("{previous} {word}") else units.named(word)) is some(unit) { return unit }
+  }
+
+  none
+}

@@ -1,0 +1,148 @@
+// A tally sheet: which columns hold numbers, which name the rows, and what they add up to.
+import csv
+import json { Json }
+import unicode
+import ./amount { Amount, Mark }
+import ./cells
+import ./terms
+import ./units { Quantity, Unit }
+
+pub type Role =
+  | measure  // Its numbers can be quoted.
+  | label    // It says what a row is about.
+  | serial   // It counts the rows, and is renumbered when they move.
+  | remarks  // It's free text, which is often rewritten.
+
+pub data Column { header: Text, role: Role, unit: Unit? }
+
+// `number` is the one that a spreadsheet shows beside the row. There's a cell for every column.
+pub data Row { number: Size, cells: List<Text> }
+
+pub data Sheet { name: Text, mark: Mark, columns: List<Column>, rows: List<Row> }
+
+pub Sheet is Json
+
+fn read_rows(text: Str, separator: csv.Separator) -> List<Row> {
+  leniency = csv.Leniency { quotes: :allow_stray, trim_around_quotes: true, allow_lone_cr: true }
+  repaired = csv.repair(text, separator, leniency)
+  var reader = csv.reader(repaired, separator), rows = List<Row>()
+  while reader.next() {
+    row = Row { number: reader.row_number, cells: reader.row.map(cell => copy unicode.trim(cell)) }
+    if row.filled() > 0 { rows.push(row) }
+  }
+
+  width = rows.map(row => row.cells.size).max() else 0
+  for edit row in rows { row.cells.grow_to(width, "") }
+  rows
+}
+
+fn Row.filled(self) -> Int { @cells.count(cell => cell != "") }
+
+// Goes by the cells that only one mark can read. Semicolons suggest a decimal comma.
+fn choose_mark(rows: [Row], separator: csv.Separator) -> Mark {
+  var lead = 0
+  for row in rows {
+    for cell in row.cells {
+      if not cell.has(',') and not cell.has('.') { continue }
+      if cells.quantity(cell, :comma) is not none { lead += 1 }
+      if cells.quantity(cell, :point) is not none { lead -= 1 }
+    }
+  }
+
+  if lead > 0 or lead == 0 and separator == ';' { :comma } else { :point }
+}
+
+// The header is the first row that has no numbers and is more than half as full as the fullest. The
+// rows above it are a title. There's none if a row of data comes first.
+fn find_header(rows: [Row], mark: Mark) -> Int? {
+  fullest = try rows.map(row => row.filled()).max()
+  for at, row in rows {
+    if 2 * row.filled() <= fullest { continue }
+    if row.cells.all(cell => cells.quantity(cell, mark) is none) { return at }
+    if row.filled() == fullest { break }
+  }
+
+  none
+}
+
+fn describe_column(header: Str, at: Size, rows: [Row], mark: Mark) -> Column {
+  var numbers = 0, texts = 0, cell_units = List<Unit>()
+  for row in rows {
+    if cells.quantity(row.cells[at], mark) is some(quantity) {
+      numbers += 1
+      if quantity.unit is some(unit) { _ = cell_units.push_unique(unit) }
+    } else if not cells.is_placeholder(row.cells[at]) and not cells.is_total_label(row.cells[at]) {
+      texts += 1
+    }
+  }
+
+  unit = cells.header_unit(header) else (if cell_units.size == 1 { cell_units[0] } else { none })
+  words = terms.pieces(header)
+  is_text = texts > numbers and unit is none
+  role: Role = if at == 0 and not is_text and is_serial_header(header) {
+    :serial
+  } else if is_text and words.any(word => is_remark_word(word)) {
+    :remarks
+  } else if is_text or is_naming_header(words) {
+    :label
+  } else {
+    :measure
+  }
+
+  Column { header, role, unit }
+}
+
+fn is_serial_header(header: Str) -> Bool {
+  header.lower_ascii().trim_suffix(".") is "#" | "no" | "nr" | "s/n" | "row" | "line" | "item"
+}
+
+fn is_remark_word(word: Str) -> Bool {
+  word.trim_suffix("s") is "remark" | "note" | "comment" | "observation" or word == "status"
+}
+
+// "Hold" and "Lot no." name their rows, but "No." alone may count something.
+fn is_naming_header(words: [Text]) -> Bool {
+  words.all(word => terms.is_naming(word) or word == "number")
+    and words.any(word => terms.is_naming(word) and not terms.is_number_sign(word))
+}
+
+pub fn parse(name: Str, text: Str) -> Sheet {
+  separator = csv.guess_separator(text)
+  var rows = read_rows(text, separator)
+  mark = choose_mark(rows, separator)
+  var headers: List<Text> = List.filled(rows.first()?.cells.size else 0, "")
+  if find_header(rows, mark) is some(at) {
+    headers = rows[at].cells
+    rows.remove_range(0, at + 1)
+  }
+
+  columns = List.filled_by(headers.size, at => describe_column(headers[at], at, rows, mark))
+  Sheet { name, mark, columns, rows }
+}
+
+pub fn Sheet.quantity(self, row: Row, at: Size) -> Quantity? {
+  if @columns[at].role is not :measure { return none }
+  found = try cells.quantity(row.cells[at], @mark)
+  Quantity { ..found, unit: found.unit else @columns[at].unit }
+}
+
+pub fn Sheet.is_total_row(self, row: Row) -> Bool {
+  for at, column in @columns {
+    if column.role is not :remarks and cells.is_total_label(row.cells[at]) { return true }
+  }
+
+  false
+}
+
+// Adds up a column, without the sheet's own totals. It has no total if it has no numbers, or if
+// they're of different kinds.
+pub fn Sheet.total(self, at: Size) -> Quantity? {
+  var sum: Quantity? = none
+  for row in @rows {
+    next = @quantity(row, at) else continue
+    if @is_total_row(row) { continue }
+    sum = if sum is some(so_far) { try so_far.plus(next) } else { next }
+  }
+
+  sum
+}
