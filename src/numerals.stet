@@ -1,0 +1,185 @@
+// Tells a sentence's figures from its other numbers, such as dates and the names of holds.
+import json { Json }
+import ./amount { Amount, Mark }
+import ./style { Direction }
+import ./terms
+import ./tokens { Token }
+import ./units { Unit }
+
+// All that a figure says.
+pub data Numeral {
+  amount: Amount,
+  scale: Size = 0,
+  unit: Unit? = none,
+  // It counts packages, so it isn't a weight.
+  is_count: Bool = false,
+  // It follows a word such as "about", "over" or "nearly".
+  hedge: Direction? = none,
+  is_spelled: Bool = false,
+}
+
+// How a figure was typed, so that its correction can look the same.
+pub data Spelling { text: Text, mark: Mark, grouping: Text, suffix: Text }
+
+pub Numeral is Json
+pub Spelling is Json
+
+pub type Meaning = figure(Numeral, Spelling) | clause_break
+
+// The bytes of a sentence that are a figure, or the end of a clause.
+pub data Span { start: Size, end: Size, meaning: Meaning }
+
+pub fn Spelling.write(self, number: Amount) -> Text { number.format(@mark, @grouping) + @suffix }
+
+table scale_of(word: Str) -> Size? {
+  "k" or "thousand" => 3
+  "million"         => 6
+  "billion"         => 9
+  else              => none
+}
+
+table hedge_of(phrase: Str) -> Direction? {
+  "about" or "abt" or "approx" or "approximately" or "around" or "roughly" or "some" or "~" => :nearest
+  "over" or "more than" or "at least" => :down
+  "nearly" or "almost" or "under" or "less than" or "fewer than" => :up
+  else                                => none
+}
+
+fn is_month(word: Str) -> Bool {
+  months = "january february march april may june july august september october november december"
+  months.words().any(month => word == month or word == month[..3]) or word == "sept"
+}
+
+fn is_clause_break(word: Str) -> Bool {
+  word is "," | ";" | "|" | "and" | "but" | "while" | "whereas" | "with" | "against" | "plus"
+}
+
+// `names` has the names that the sheets use, such as "pier 4".
+type Scanner { text: Str, tokens: List<Token>, names: read Set<Text> }
+
+// Returns a token's text, which is empty beyond either end of the sentence.
+fn Scanner.word(self, at: Int) -> Str {
+  if 0 <= at < @tokens.size { @tokens[at].text } else { "" }
+}
+
+// Whether there's no space between this token and the next.
+fn Scanner.is_joined(self, at: Int) -> Bool {
+  0 <= at < @tokens.size - 1 and @tokens[at].end == @tokens[at + 1].start
+}
+
+// Returns the position of the word before a token, across the dot of "No." or "approx.".
+fn Scanner.before(self, at: Int) -> Int {
+  if @word(at - 1) == "." { at - 2 } else { at - 1 }
+}
+
+// Returns the figure that a number would be, by the words around it, and its last token.
+fn Scanner.numeral(self, at: Size) -> (Numeral, Mark, Size)? {
+  word = @word(at)
+  mark: Mark = if amount.parse(word, :point) is none and word.has(',') { :comma } else { :point }
+  spelled = terms.spelled_number(word).map(number => Amount.new(number))
+  var numeral = Numeral {
+    amount: try (spelled else amount.parse(word, mark)),
+    is_spelled: spelled is not none,
+  }
+
+  var last = at
+  if scale_of(@word(last + 1)) is some(scale) {
+    numeral.scale = scale
+    last += 1
+  }
+
+  for length in [2, 1] {
+    phrase = if length == 2 { "{@word(last + 1)} {@word(last + 2)}" } else { copy @word(last + 1) }
+    numeral.unit = units.named(phrase) else continue
+    last += length
+    break
+  }
+
+  numeral.is_count = numeral.unit is none
+    and (terms.is_counted(@word(last + 1))
+      or terms.is_counted(@word(last + 2)) and @tokens[last + 1].kind is :word)
+  before = if @word(at - 1) is "$" | "€" | "£" { at - 2 } else { @before(at) }
+  numeral.hedge = hedge_of(@word(before)) else hedge_of("{@word(before - 1)} {@word(before)}")
+  (numeral, mark, last)
+}
+
+// Whether a number is part of something else, as in 3rd, 007, 20-foot, id=5 or "two hundred".
+fn Scanner.is_fragment(self, at: Size, last: Size, numeral: Numeral) -> Bool {
+  word = @word(at)
+  if numeral.is_spelled {
+    return @word(at + 1) == "hundred"
+      or [at - 1, at - 2].any(i => @word(i) is "hundred" | "thousand")
+  }
+
+  word.starts_with("0") and word.get(1) is some('0'..='9')
+    or @is_joined(at - 1) and @word(at - 1) is "/" | "#" | "^"
+    or last == at and @is_joined(at) and (@tokens[at + 1].kind is :word or @word(at + 1) == "-")
+}
+
+// Whether a number is a date or a name. `follows_name` is true for the 2 in "holds 1 and 2".
+fn Scanner.is_name(self, at: Size, numeral: Numeral, follows_name: Bool) -> Bool {
+  before = @word(@before(at))
+  if numeral.unit is not none or numeral.amount.places > 0 and not terms.is_naming(before) {
+    return false
+  }
+
+  if terms.is_naming(before)
+      or terms.of("{before} {@word(at)}").any(term => terms.is_name(term) and @names.has(term)) {
+    return true
+  }
+
+  not numeral.is_count
+    and (follows_name
+      or before is "holds" | "hatches" | "lots" | "tanks" | "pages" | "nos"
+      or is_month(before)
+      or is_month(@word(at + 1))
+      or @word(at - 1) == "," and is_month(@word(@before(at - 2))) and @word(at).size == 4)
+}
+
+fn Scanner.spelling(self, at: Size, last: Size, mark: Mark) -> Spelling {
+  number = @tokens[at]
+  whole = number.text.cut_text(mark.decimal).0
+  is_ungrouped =
+    whole.bytes.count(byte => byte.is_digit()) > 3 and not whole.contains(mark.grouping)
+  grouping = amount.grouping_spaces.first_where(space => whole.contains(space))
+    else (if is_ungrouped { "" } else { mark.grouping })
+  suffix = plain(@text[number.end..@tokens[last].end])
+  Spelling { text: @text[number.start..number.end] + suffix, mark, grouping, suffix }
+}
+
+// Drops emphasis and line breaks from the text between a number and the end of its unit.
+fn plain(suffix: Str) -> Text {
+  bare = suffix.replace("*", "").replace("_", "").replace("`", "")
+  words = bare.words().list().join(" ")
+  if bare.trim_start() == bare { words } else { " {words}" }
+}
+
+// Returns a sentence's figures and clause breaks, in order.
+pub fn find(text: Str, names: Set<Text>) -> List<Span> {
+  scanner = Scanner { text, tokens: tokens.split(text), names }
+  var spans = List<Span>(), listed_name: Int? = none
+  for at, token in scanner.tokens {
+    if is_clause_break(token.text) {
+      spans.push(Span { start: token.start, end: token.end, meaning: :clause_break })
+    }
+
+    (numeral, mark, last) = scanner.numeral(at) else continue
+    if scanner.is_fragment(at, last, numeral) { continue }
+    follows_name = listed_name == at - 2 and scanner.word(at - 1) is "," | "and"
+    if not scanner.is_name(at, numeral, follows_name) {
+      spelling = scanner.spelling(at, last, mark)
+      spans.push(Span {
+        start: token.start,
+        end: scanner.tokens[last].end,
+        meaning: :figure(numeral, spelling),
+      })
+    } else if follows_name {
+      _ = spans.pop()  // A list of names stays in one clause.
+      if scanner.word(at - 1) == "," { listed_name = at }
+    } else if scanner.word(scanner.before(at)).ends_with("s") {
+      listed_name = at
+    }
+  }
+
+  spans
+}

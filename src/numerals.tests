@@ -1,0 +1,50 @@
+fn found(text: Str) -> List<(Numeral, Spelling)> {
+  find(text, Set.of(["pier", "pier 4"])).filter_map(span => {
+    if span.meaning is :figure(numeral, spelling) { (numeral, spelling) } else { none }
+  })
+}
+
+fn typed(text: Str) -> List<Text> { found(text).map(((_, spelling)) => spelling.text) }
+
+test "figures take their units with them" {
+  expect typed("**12.4**\nt (12,400kg), .5%, -3 long tons, $1.2 million and Forty-two bags.")
+    == ["12.4 t", "12,400kg", ".5%", "-3 long tons", "1.2 million", "Forty-two"]
+}
+
+test "dates, times, codes and names aren't figures" {
+  expect typed(
+    each(
+      "On 9 January 2027, or Jan. 9, 2027, or 2027-01-09 at 09:30 or 0930.",
+      "No. 2 hold, hold two, holds 1, 2 and 3, pier 4, section 2.1 and #7.",
+      "The 3rd 20-foot box MSKU4471, B-12, 10-12 of them, two hundred and five.",
+      "In hold 2 bags were torn.",
+    )
+  ).is_empty()
+}
+
+test "a figure may come right after a name or a date" {
+  expect typed("In holds 1 and 2, 30 were wet. In hold 3, 7 were.") == ["30", "7"]
+  expect typed("The ship holds 300 bags, each container 12 t, and pier 5.") == ["300", "12 t", "5"]
+  expect typed("On 9 May, 40 were landed. In May 50 bags were.") == ["40", "50"]
+}
+
+test "hedges and counts" {
+  numerals = found("approx. 300 wet bags, more than 2 t, nearly $5 and 7, bags").map(pair => pair.0)
+  expect numerals.map(numeral => numeral.hedge) == [:nearest, :down, :up, none]
+  expect numerals.map(numeral => numeral.is_count) == [true, false, false, false]
+}
+
+test "a correction is written the way that the figure was" {
+  spellings = found("1,200 kg; 1200kg; 12; 12,5 t; 1\u{a0}200; six").map(pair => pair.1)
+  expect spellings.map(spelling => spelling.write(Amount.new(45678, 1)))
+    == ["4,567.8 kg", "4567.8kg", "4,567.8", "4.567,8 t", "4\u{a0}567.8", "4,567.8"]
+}
+
+const vocabulary: List<Text> = [
+  "1", "holds", "and", ",", ".", "-", "t", "k", "metric", "two", "é", " ", "*", "bags",
+]
+
+test "spans are in order, whatever the text" (picks: List<u8>, tail: Text) {
+  spans = find(picks.map(pick => vocabulary[pick % 14]).join("") + tail, Set())
+  for at in 1..spans.size { expect spans[at - 1].end <= spans[at].start }
+}
