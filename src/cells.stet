@@ -50,3 +50,10 @@ pub fn header_unit(header: Str) -> Unit? {
 
   none
 }
+
+// "Hold" and "Lot no." name their rows, but "No." alone may count something.
+pub fn is_naming_header(header: Str) -> Bool {
+  words = terms.pieces(header)
+  words.all(word => terms.is_naming(word) or word == "number")
+    and words.any(word => terms.is_naming(word) and not terms.is_number_sign(word))
+}

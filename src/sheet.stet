@@ -77,13 +77,12 @@ fn describe_column(header: Str, at: Size, rows: [Row], mark: Mark) -> Column {
   }
 
   unit = cells.header_unit(header) else (if cell_units.size == 1 { cell_units[0] } else { none })
-  words = terms.pieces(header)
   is_text = texts > numbers and unit is none
   role: Role = if at == 0 and not is_text and is_serial_header(header) {
     :serial
-  } else if is_text and words.any(word => is_remark_word(word)) {
+  } else if is_text and terms.pieces(header).any(word => is_remark_word(word)) {
     :remarks
-  } else if is_text or is_naming_header(words) {
+  } else if is_text or cells.is_naming_header(header) {
     :label
   } else {
     :measure
@@ -98,12 +97,6 @@ fn is_serial_header(header: Str) -> Bool {
 
 fn is_remark_word(word: Str) -> Bool {
   word.trim_suffix("s") is "remark" | "note" | "comment" | "observation" or word == "status"
-}
-
-// "Hold" and "Lot no." name their rows, but "No." alone may count something.
-fn is_naming_header(words: [Text]) -> Bool {
-  words.all(word => terms.is_naming(word) or word == "number")
-    and words.any(word => terms.is_naming(word) and not terms.is_number_sign(word))
 }
 
 pub fn parse(name: Str, text: Str) -> Sheet {

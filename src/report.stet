@@ -1,0 +1,166 @@
+// A report's figures, each with the words around it that hint at its source.
+import json { Json }
+import unicode
+import ./cells
+import ./numerals { Numeral, Span, Spelling }
+import ./prose { Passage }
+import ./terms
+import ./units { Unit }
+
+// Both count from 1, and a column counts characters.
+pub data Position { line: Size, column: Size }
+
+pub data Figure {
+  position: Position,
+  numeral: Numeral,
+  spelling: Spelling,
+  // The terms of its own clause. If that names nothing, it takes the last names before it.
+  terms: Set<Text>,
+  // The units that it may be in, if it has none of its own, as in "from 12 to 13 t".
+  nearby_units: List<Unit>,
+}
+
+pub data Sentence {
+  text: Text,
+  // The text without its figures, which stays the same when one is corrected.
+  frame: Text,
+  heading: Text,
+  terms: Set<Text>,
+  // The terms of its headings and of the sentence before it, and the last names in its paragraph.
+  background: Set<Text>,
+  figures: List<Figure>,
+}
+
+pub Sentence is Json
+
+// Turns offsets into positions. It's asked in order, so it reads the text once.
+type Locator { text: Str, offset: Size = 0, position: Position = Position { line: 1, column: 1 } }
+
+fn Locator.locate(edit self, offset: Size) -> Position {
+  for c in @text[@offset..offset].chars {
+    @position.column += 1
+    if c == '\n' { @position = Position { line: @position.line + 1, column: 1 } }
+  }
+
+  @offset = offset
+  @position
+}
+
+// A clause's figures, and the terms of the rest of it. In a table, `header` is its column's.
+data Clause { figures: List<Span> = [], terms: Set<Text> = Set(), header: Text = "" }
+
+fn split_clauses(text: Str, spans: [Span], headers: [Text]) -> List<Clause> {
+  var clauses = List<Clause>(), clause = Clause {}, done = 0, column = 0
+  for span in spans {
+    between = text[done..span.start]
+    clause.terms.add_all(terms.of(between))
+    done = span.end
+    if span.meaning is :figure(numeral, spelling) {
+      if is_row_name(clause.header, numeral) {
+        clause.terms.add_all(terms.of("{clause.header} {spelling.text}"))
+      } else {
+        clause.figures.push(span)
+        clause.terms.add_all(terms.of(clause.header))
+      }
+    } else {
+      if text[span.start..span.end] == "|" { column += 1 }
+      clauses.push(replace(edit clause, Clause { header: headers.get(column) else "" }))
+    }
+  }
+
+  clause.terms.add_all(terms.of(text[done..]))
+  clauses.push(clause)
+  clauses
+}
+
+// In a table, the 2 under "Hold" isn't a figure.
+fn is_row_name(header: Str, numeral: Numeral) -> Bool {
+  numeral.unit is none and cells.is_naming_header(header)
+}
+
+fn names_in(all: Set<Text>) -> Set<Text> { all.filter(term => terms.is_name(term)) }
+
+fn single_spaced(text: Str) -> Text { unicode.words(text).join(" ") }
+
+fn frame_of(text: Str, clauses: [Clause]) -> Text {
+  var frame = "", done = 0
+  for clause in clauses {
+    for span in clause.figures {
+      frame.add("{text[done..span.start]}#")
+      done = span.end
+    }
+  }
+
+  single_spaced(frame + text[done..])
+}
+
+// `last_names` has the last names in the paragraph before this sentence, and then in it too.
+fn read_sentence(
+  passage: Passage,
+  known_names: Set<Text>,
+  edit locator: Locator,
+  edit last_names: Set<Text>,
+) -> Sentence {
+  text = locator.text[passage.start..passage.end]
+  spans = numerals.find(text, known_names)
+  clauses = split_clauses(text, spans, passage.headers)
+  var sentence_units = List<Unit>()
+  for span in spans {
+    if span.meaning is :figure(Numeral { unit: some(unit), .. }, _) {
+      _ = sentence_units.push_unique(unit)
+    }
+  }
+
+  var sentence = Sentence {
+    text: single_spaced(text),
+    frame: frame_of(text, clauses),
+    heading: passage.heading,
+    terms: Set(),
+    background: last_names,
+    figures: [],
+  }
+
+  var names = Set<Text>()
+  for clause in clauses {
+    sentence.terms.add_all(clause.terms)
+    if clause.terms.any(term => terms.is_name(term)) { names = names_in(clause.terms) }
+    for span in clause.figures {
+      :figure(numeral, spelling) = span.meaning else panic("a clause keeps only figures")
+      sentence.figures.push(Figure {
+        position: locator.locate(passage.start + span.start),
+        numeral,
+        spelling,
+        terms: clause.terms.union(names),
+        nearby_units: if cells.header_unit(clause.header) is some(unit) {
+          [unit]
+        } else {
+          sentence_units
+        },
+      })
+    }
+  }
+
+  if not names.is_empty() { last_names = names }
+  sentence
+}
+
+// Returns the sentences that have figures. `known_names` has the sheets' names, such as "pier 4".
+pub fn parse(text: Str, known_names: Set<Text>) -> List<Sentence> {
+  var sentences = List<Sentence>(), locator = Locator { text }
+  var previous_terms = Set<Text>(), last_names = Set<Text>()
+  for passage in prose.split(text) {
+    if passage.opens_paragraph {
+      previous_terms.clear()
+      last_names.clear()
+    }
+
+    var sentence = read_sentence(passage, known_names, edit locator, edit last_names)
+    sentence.background.add_all(previous_terms.filter(term => not terms.is_name(term)))
+    previous_terms = copy sentence.terms
+    if sentence.figures.is_empty() { continue }
+    sentence.background.add_all(terms.of(passage.heading))
+    sentences.push(sentence)
+  }
+
+  sentences
+}
