@@ -13,12 +13,21 @@ pub type Role =
   | serial   // It counts the rows, and is renumbered when they move.
   | remarks  // It's free text, which is often rewritten.
 
-pub data Column { header: Text, role: Role, unit: Unit? }
+// A book gives out the ids, which last from one version of a sheet to the next. It also keeps what
+// has gone from the files, after what's still there, to describe it and in case it comes back.
+pub data Column { header: Text, role: Role, unit: Unit?, id: Int = 0, is_gone: Bool = false }
 
 // `number` is the one that a spreadsheet shows beside the row. There's a cell for every column.
-pub data Row { number: Size, cells: List<Text> }
+pub data Row { number: Size, cells: List<Text>, id: Int = 0, is_gone: Bool = false }
 
-pub data Sheet { name: Text, mark: Mark, columns: List<Column>, rows: List<Row> }
+pub data Sheet {
+  name: Text,
+  mark: Mark,
+  columns: List<Column>,
+  rows: List<Row>,
+  id: Int = 0,
+  is_gone: Bool = false,
+} where rows.all(row => row.cells.size == columns.size)
 
 pub Sheet is Json
 
@@ -114,7 +123,7 @@ pub fn parse(name: Str, text: Str) -> Sheet {
 }
 
 pub fn Sheet.quantity(self, row: Row, at: Size) -> Quantity? {
-  if @columns[at].role is not :measure { return none }
+  if row.is_gone or @columns[at].is_gone or @columns[at].role is not :measure { return none }
   found = try cells.quantity(row.cells[at], @mark)
   Quantity { ..found, unit: found.unit else @columns[at].unit }
 }

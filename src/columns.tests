@@ -1,0 +1,26 @@
+// Returns the earlier position of each later column.
+fn origins(earlier: Str, later: Str) -> List<Size?> {
+  follow(sheet.parse("tally.csv", earlier), sheet.parse("tally.csv", later)).earlier_of
+}
+
+const tally = "Hold,Net (kg),Wet\n1,1200,3\n2,900,4\n3,800,5"
+
+test "a column that moves is followed, whatever happens to its cells" {
+  expect origins(tally, "WET,Hold,Torn,Net (kg)\n9,1,3,1") == [2, 0, none, 1]
+}
+
+test "so is one that changes its unit" {
+  expect origins(tally, "Hold,Net (t),Wet\n1,1.2,3") == [0, 1, 2]
+}
+
+test "a renamed column is known by its cells" {
+  expect origins(tally, "Hold,Net (kg),Soaked\n1,1200,3\n2,900,4\n3,800,6") == [0, 1, 2]
+  expect origins(tally, "Hold,Net (kg),Torn\n1,1200,3\n2,900,8\n3,800,9") == [0, 1, none]
+  expect origins("Hold,Wet\n1,0", "Hold,Torn\n1,0") == [0, none]
+}
+
+test "columns with no header" {
+  expect origins("Rice,5\nTea,6", "Rice,1,5\nTea,2,6") == [0, none, 1]
+  expect origins("Rice,5\nTea,6", "Rice,7\nTea,8") == [0, 1]
+  expect origins("Rice,5\nTea,6", "Rice,1,7\nTea,2,8") == [0, none, none]
+}
