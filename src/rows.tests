@@ -1,0 +1,55 @@
+import random
+import ./columns
+
+// Returns the earlier position of each later row. A space stands for a line break.
+fn origins(header: Str, earlier: Str, later: Str) -> List<Size?> {
+  before = sheet.parse("tally.csv", "{header} {earlier}".replace(" ", "\n"))
+  after = sheet.parse("tally.csv", "{header} {later}".replace(" ", "\n"))
+  follow(before, after, columns.follow(before, after)).earlier_of
+}
+
+test "named rows are followed when they move and trade numbers at once" {
+  expect origins("Hold,Wet", "1,5 2,6 3,7", "2,5 4,7 1,6") == [1, none, 0]
+}
+
+test "serial numbers and remarks don't say which row it is" {
+  expect origins("No.,Cargo,Wet,Remarks", "1,Rice,5,ok 2,Tea,6,torn", "1,Tea,7,ok 2,Rice,8,torn")
+    == [1, 0]
+}
+
+test "a recount may change a later label" {
+  expect origins("Hold,Clerk,Wet", "1,Ann,5 2,Ann,6", "2,Ann,6 1,Bob,7") == [1, 0]
+}
+
+test "a label's typo may be mended, but another name is another row" {
+  expect origins("Cargo,Net", "Cofee,500 Tea,6", "Tea,6 Coffee,500") == [1, 0]
+  expect origins("Cargo,Net", "Rice,500 Tea,6", "Maize,500 Tea,6") == [none, 1]
+  expect origins("Hold,Net", "3,500 5,6", "4,500 5,6") == [none, 1]
+  expect origins("Place,Net", "Hatch-A,500", "Hatch-B,500") == [none]
+}
+
+test "rows of one name are told apart by their other numbers, or by their neighbours" {
+  expect origins("Hold,Net,Wet", "1,500,2 1,600,3", "1,600,4 1,510,2") == [1, 0]
+  expect origins("Hold,Net", "1,500 1,600 1,700", "2,1 1,500 1,610 1,700") == [none, 0, 1, 2]
+  expect origins("Hold,Net", "1,500 1,600 1,700", "1,500 1,700 1,610") == [0, 2, none]
+}
+
+test "a row that's corrected to match another doesn't take its place" {
+  expect origins("Net", "3 5", "5 5") == [0, 1]
+}
+
+test "named rows survive any mix of sorting, correcting, adding and removing" (
+  changes: List<(u8, u8, Bool, Bool)>,
+  seed: u64,
+) {
+  var earlier = List<Text>(), later = List<(Text, Size?)>(), rng = random.new(seed)
+  for hold, (was, now, is_in_earlier, is_in_later) in changes {
+    origin: Size? = if is_in_earlier { earlier.size } else { none }
+    if is_in_later { later.push(("{hold},{now % 3},1", origin)) }
+    if is_in_earlier { earlier.push("{hold},{was % 3},1") }
+  }
+
+  rng.shuffle(edit later)
+  expect origins("Hold,Wet,Torn", earlier.join(" "), later.map(row => row.0).join(" "))
+    == later.map(row => row.1)
+}
