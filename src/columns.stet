@@ -51,15 +51,14 @@ pub fn follow(earlier: Sheet, later: Sheet) -> Pairing {
   })
 
   // Headers that are blank or repeated go by their order, unless one has been added or removed.
-  for (from, to) in pairs.free_earlier()
-      .flat_map(from => pairs.free_later().map(to => (from, to))) {
-    header = before[from].header
-    if after[to].header == header and count_headed(before, header) == count_headed(after, header) {
+  for from in pairs.free_earlier() {
+    Column { header, is_gone, .. } = before[from]
+    namesakes = before.count(column => column.header == header and column.is_gone == is_gone)
+    if namesakes != after.count(column => column.header == header) { continue }
+    if pairs.free_later().first_where(at => after[at].header == header) is some(to) {
       pairs.join(from, to)
     }
   }
 
   pairs
 }
-
-fn count_headed(all: [Column], header: Str) -> Int { all.count(column => column.header == header) }

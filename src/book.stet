@@ -1,0 +1,179 @@
+// All of a report's sheets, with ids that stay with their rows and columns from version to version.
+import json { Json }
+import ./columns
+import ./pairing { Pairing, positions }
+import ./rows
+import ./sheet { Column, Row, Sheet }
+import ./units { Quantity }
+
+// A row's id is unique in the book, and a column's in its sheet. Columns with the same header share
+// an id, so that a cell stays the same source when its row moves to another sheet.
+pub type Source = cell(row: Int, column: Int) | total(sheet: Int, column: Int)
+
+pub type Book { pub readonly sheets: List<Sheet> = [], last_id: Int = 0 }
+
+pub Source is Json
+pub Book is Json
+
+// What each source reads now. One that has vanished isn't there.
+pub fn Book.values(self) -> Map<Source, Quantity> {
+  var values = Map<Source, Quantity>()
+  for tally in @sheets {
+    for at, column in tally.columns {
+      if tally.total(at) is some(total) { values[:total(tally.id, column.id)] = total }
+      for row in tally.rows {
+        if tally.quantity(row, at) is some(quantity) { values[:cell(row.id, column.id)] = quantity }
+      }
+    }
+  }
+
+  values
+}
+
+// Moves on to the sheets as they've just been read.
+pub fn Book.revise(edit self, take fresh: List<Sheet>) {
+  earlier = replace(edit @sheets, [])
+  pairs = pair_sheets(earlier, fresh)
+  var column_ids = Map<Text, Int>()
+  for tally in earlier { note_headers(edit column_ids, tally.columns) }
+  for at, tally in take fresh {
+    before = if pairs.earlier_of[at] is some(from) { earlier[from] } else { @blank_sheet() }
+    @sheets.push(@revised(before, tally, edit column_ids))
+  }
+
+  for from in pairs.free_earlier() {
+    before = earlier[from]
+    emptied = Sheet { name: before.name, mark: before.mark, columns: [], rows: [], is_gone: true }
+    @sheets.push(@revised(before, emptied, edit column_ids))
+  }
+
+  @identify_arrivals()
+}
+
+fn Book.new_id(edit self) -> Int {
+  @last_id += 1
+  @last_id
+}
+
+fn Book.blank_sheet(edit self) -> Sheet {
+  Sheet { name: "", mark: :point, columns: [], rows: [], id: @new_id() }
+}
+
+fn note_headers(edit ids: Map<Text, Int>, all: [Column]) {
+  for column in all {
+    if columns.header_key(column) is some(key) { _ = ids.get_or_insert(key, column.id) }
+  }
+}
+
+// A sheet is known by its name, or if it's been renamed, by most of its rows.
+fn pair_sheets(earlier: [Sheet], later: [Sheet]) -> Pairing {
+  var pairs = Pairing.new(earlier.size, later.size)
+  pairs.join_in_order(at => some(copy earlier[at].name), at => some(copy later[at].name))
+  if pairs.free_earlier().is_empty() or pairs.free_later().is_empty() { return pairs }
+  (before, after) = (earlier.map(tally => lines(tally)), later.map(tally => lines(tally)))
+  pairs.join_likeliest(pairs.free_earlier(), pairs.free_later(), (from, to) => {
+    shared = pairing.overlap(before[from], after[to])
+    if shared > 50 { shared } else { none }
+  })
+
+  pairs
+}
+
+fn lines(tally: Sheet) -> Set<Text> {
+  Set.of(tally.rows.map(row => row.cells.filter(cell => cell != "").join("\t")))
+}
+
+// Gives a sheet the ids of its earlier version, and adds the rows and columns that have gone. A row
+// that's new to it keeps the id 0 for now.
+fn Book.revised(edit self, earlier: Sheet, later: Sheet, edit column_ids: Map<Text, Int>) -> Sheet {
+  column_pairs = columns.follow(earlier, later)
+  row_pairs = rows.follow(earlier, later, column_pairs)
+  var all_columns = copy later.columns
+  for at, edit column in all_columns {
+    if column_pairs.earlier_of[at] is some(from) { column.id = earlier.columns[from].id }
+  }
+
+  var origins = copy column_pairs.earlier_of
+  for from in column_pairs.free_earlier() {
+    all_columns.push(Column { ..earlier.columns[from], is_gone: true })
+    origins.push(from)
+  }
+
+  for at in column_pairs.free_later() {
+    shared = column_ids.get(columns.header_key(all_columns[at]) else "")
+    is_free = all_columns.all(column => column.id != shared)
+    all_columns[at].id = if is_free and shared is some(id) { id } else { @new_id() }
+  }
+
+  note_headers(edit column_ids, all_columns)
+  var all_rows = copy later.rows
+  for at, edit row in all_rows {
+    if row_pairs.earlier_of[at] is some(from) { row.id = earlier.rows[from].id }
+    row.cells.grow_to(all_columns.size, "")
+  }
+
+  for from in row_pairs.free_earlier() {
+    row = earlier.rows[from]
+    cells = origins.map(origin => if origin is some(at) { copy row.cells[at] } else { "" })
+    all_rows.push(Row { ..row, cells, is_gone: true })
+  }
+
+  Sheet { ..later, id: earlier.id, columns: all_columns, rows: all_rows }
+}
+
+// A row's labels and measures by their columns' ids, if it has a label.
+fn portable_key(tally: Sheet, row: Row) -> List<(Int, Text)>? {
+  filled = positions(row.cells.size)
+    .filter(at => row.cells[at] != "" and tally.columns[at].role is :label | :measure)
+  if not filled.any(at => tally.columns[at].role is :label) { return none }
+  filled.map(at => (tally.columns[at].id, copy row.cells[at])).sorted()
+}
+
+// A row that's new to its sheet takes the id of one just like it that has left another, or a new
+// id.
+fn Book.identify_arrivals(edit self) {
+  var departed = Map<List<(Int, Text)>, List<Int>>(), moved = Set<Int>()
+  for tally in @sheets {
+    for row in reverse tally.rows {
+      if row.is_gone and portable_key(tally, row) is some(key) {
+        departed.get_or_insert(key, []).push(row.id)
+      }
+    }
+  }
+
+  for sheet_at in 0..@sheets.size {
+    for at in 0..@sheets[sheet_at].rows.size {
+      if @sheets[sheet_at].rows[at].id != 0 { continue }
+      key = portable_key(@sheets[sheet_at], @sheets[sheet_at].rows[at])
+      earlier_id = if key is some(cells) and edit departed.get(cells) is some(ids) {
+        ids.pop()
+      } else {
+        none
+      }
+
+      if earlier_id is some(id) { moved.add(id) }
+      id = earlier_id else @new_id()
+      @sheets[sheet_at].rows[at].id = id
+    }
+  }
+
+  for edit tally in @sheets {
+    tally.rows.retain(row => not (row.is_gone and moved.has(row.id)))
+  }
+}
+
+// Forgets the rows and sheets that have gone, unless they're among these sources.
+pub fn Book.forget_gone(edit self, wanted: [Source]) {
+  ids = Set.of(wanted.map(source => match source {
+    :cell(row, _) => row
+    :total(id, _) => id
+  }))
+
+  for edit tally in @sheets {
+    if not (tally.is_gone and ids.has(tally.id)) {
+      tally.rows.retain(row => not row.is_gone or ids.has(row.id))
+    }
+  }
+
+  @sheets.retain(tally => not tally.is_gone or not tally.rows.is_empty() or ids.has(tally.id))
+}

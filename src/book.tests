@@ -1,0 +1,93 @@
+fn Book.load(edit self, files: [(Str, Str)]) {
+  @revise(files.map(((name, text)) => sheet.parse(name, text)))
+}
+
+// Finds the one source that reads this.
+fn Book.source_of(self, number: Str) -> Source {
+  [source] =
+    @values().filter((_, value) => value.amount.format() == number).keys() else panic("one source")
+  source
+}
+
+fn Book.reading(self, source: Source) -> Text? { @values().get(source)?.amount.format() }
+
+const tally = "Hold,Net,Wet\n1,500,2\n2,600,3\n3,700,4"
+
+test "a cell and a total keep their ids through moves and corrections" {
+  var book = Book {}
+  book.load([("a.csv", tally)])
+  (cell, total) = (book.source_of("600"), book.source_of("9"))
+  book.load([("a.csv", "Wet,Hold,Net\n1,4,600\n5,2,650\n2,1,500")])
+  expect book.reading(cell) == "650" and book.reading(total) == "8"
+}
+
+test "a source that vanishes is the same one when it comes back" {
+  var book = Book {}
+  book.load([("a.csv", tally)])
+  cell = book.source_of("600")
+  book.load(
+    each<List<(Str, Str)>>(
+      [],
+      [("a.csv", "")],
+      [("a.csv", "Hold,Net,Wet\n1,500,2")],
+      [("a.csv", "Hold,Wet\n1,2\n2,3")],
+      [("a.csv", tally.replace("600", "tbc")[..])],
+    )
+  )
+  book.forget_gone([cell])
+  expect book.reading(cell) is none
+  book.load([("a.csv", tally.replace("600", "601"))])
+  expect book.reading(cell) == "601"
+}
+
+test "a sheet may be renamed, and a row may move to another sheet" {
+  var book = Book {}
+  book.load([("a.csv", tally)])
+  (cell, total) = (book.source_of("600"), book.source_of("9"))
+  book.load([("b.csv", tally)])
+  expect book.reading(total) == "9"
+  book.load([("b.csv", "Hold,Net,Wet\n1,500,2"), ("c.csv", "Net,Wet,Hold\n600,3,2")])
+  expect book.reading(cell) == "600" and book.reading(total) == "2"
+}
+
+test "what's gone is forgotten unless it's wanted" {
+  var book = Book {}
+  book.load([("a.csv", tally)])
+  cell = book.source_of("600")
+  book.load([])
+  book.forget_gone([cell])
+  expect book.sheets[0].rows.size == 1
+  book.forget_gone([])
+  expect book.sheets.is_empty()
+}
+
+const cell_texts: List<Text> = ["Hold", "Net", "Rice", "1", "2", "", "Total", "3 t"]
+
+test "ids stay unique, and reading the same files again changes nothing" (
+  versions: List<[[[u8; 3]; 4]; 2]>,
+) {
+  var book = Book {}
+  for files in versions {
+    texts =
+      files.map(file => file.map(row => row.map(pick => cell_texts[pick % 8]).join(",")).join("\n"))
+    book.load([("a.csv", texts[0]), ("b.csv", texts[1])])
+    row_ids = book.sheets.flat_map(one => one.rows.map(row => row.id))
+    expect Set.of(row_ids).size == row_ids.size and not row_ids.has(0)
+    expect book.sheets.all(
+      one => Set.of(one.columns.map(column => column.id)).size == one.columns.size
+    )
+
+    var again = copy book
+    again.load([("a.csv", texts[0]), ("b.csv", texts[1])])
+    expect again == book
+  }
+}
+
+test "a repeated header isn't confused by a namesake that has gone" {
+  var book = Book {}
+  book.load([("a.csv", "Wet,Wet\n1,2")])
+  book.load([("a.csv", "Wet,Wet,Wet\n0,0,0")])
+  var again = copy book
+  again.load([("a.csv", "Wet,Wet,Wet\n0,0,0")])
+  expect again == book
+}
