@@ -56,6 +56,35 @@ pub fn Style.read(self, source: Quantity) -> Amount? {
   Amount { digits: steps.mul(step), places: @places }
 }
 
+// Whether a source, converted and rounded in this style, is this figure.
+pub fn Style.gives(self, source: Quantity, figure: Amount) -> Bool {
+  claim result == (@can_convert(source) and @is_reading(figure, source))
+
+  reading = @read(source) else return false
+  proof reading_is_unique(self, source, reading, figure)
+  reading.places == figure.places and reading.digits.compare(figure.digits) == 0
+}
+
+proof fn reading_is_unique(style: Style, source: Quantity, first: Amount, second: Amount) {
+  claim if style.is_reading(first, source) and style.is_reading(second, source) {
+    first.digits.value() == second.digits.value()
+  }
+
+  shown_size = if style.conversion is some(units) { units.shown.size } else { 1 }
+  last_digit = power(10, source.amount.places + style.scale) * shown_size
+  close_multiples(first.digits.value(), second.digits.value(), power(10, style.zeros), last_digit)
+}
+
+// Two different multiples of a step are at least a step apart, at any scale.
+proof fn close_multiples(a: Int, b: Int, step: Int, scale: Int) {
+  require step > 0, scale > 0
+  claim if a % step == 0
+      and b % step == 0
+      and -(scale * step) < a * scale - b * scale < scale * step {
+    a == b
+  }
+}
+
 pub spec fn Style.can_convert(self, source: Quantity) -> Bool {
   conversion = @conversion else return true
   (source.unit else conversion.assumed).dimension == conversion.shown.dimension
