@@ -15,6 +15,8 @@ pub type Book { pub readonly sheets: List<Sheet> = [], last_id: Int = 0 }
 pub Source is Json
 pub Book is Json
 
+pub fn Book.new() -> Book { Book {} }
+
 // What each source reads now. One that has vanished isn't there.
 pub fn Book.values(self) -> Map<Source, Quantity> {
   var values = Map<Source, Quantity>()

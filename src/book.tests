@@ -14,7 +14,7 @@ fn Book.reading(self, source: Source) -> Text? { @values().get(source)?.amount.f
 const tally = "Hold,Net,Wet\n1,500,2\n2,600,3\n3,700,4"
 
 test "a cell and a total keep their ids through moves and corrections" {
-  var book = Book {}
+  var book = Book.new()
   book.load([("a.csv", tally)])
   (cell, total) = (book.source_of("600"), book.source_of("9"))
   book.load([("a.csv", "Wet,Hold,Net\n1,4,600\n5,2,650\n2,1,500")])
@@ -22,7 +22,7 @@ test "a cell and a total keep their ids through moves and corrections" {
 }
 
 test "a source that vanishes is the same one when it comes back" {
-  var book = Book {}
+  var book = Book.new()
   book.load([("a.csv", tally)])
   cell = book.source_of("600")
   book.load(
@@ -41,7 +41,7 @@ test "a source that vanishes is the same one when it comes back" {
 }
 
 test "a sheet may be renamed, and a row may move to another sheet" {
-  var book = Book {}
+  var book = Book.new()
   book.load([("a.csv", tally)])
   (cell, total) = (book.source_of("600"), book.source_of("9"))
   book.load([("b.csv", tally)])
@@ -51,7 +51,7 @@ test "a sheet may be renamed, and a row may move to another sheet" {
 }
 
 test "what's gone is forgotten unless it's wanted" {
-  var book = Book {}
+  var book = Book.new()
   book.load([("a.csv", tally)])
   cell = book.source_of("600")
   book.load([])
@@ -66,7 +66,7 @@ const cell_texts: List<Text> = ["Hold", "Net", "Rice", "1", "2", "", "Total", "3
 test "ids stay unique, and reading the same files again changes nothing" (
   versions: List<[[[u8; 3]; 4]; 2]>,
 ) {
-  var book = Book {}
+  var book = Book.new()
   for files in versions {
     texts =
       files.map(file => file.map(row => row.map(pick => cell_texts[pick % 8]).join(",")).join("\n"))
@@ -84,7 +84,7 @@ test "ids stay unique, and reading the same files again changes nothing" (
 }
 
 test "a repeated header isn't confused by a namesake that has gone" {
-  var book = Book {}
+  var book = Book.new()
   book.load([("a.csv", "Wet,Wet\n1,2")])
   book.load([("a.csv", "Wet,Wet,Wet\n0,0,0")])
   var again = copy book

@@ -1,0 +1,130 @@
+// Looks up a source's labels and its place in the sheets, even after it has vanished.
+import ./book { Book, Source }
+import ./cells
+import ./sheet { Column, Row, Sheet }
+import ./terms
+import ./units { Quantity }
+
+// Positions in the book. A total has no row.
+data Place { sheet: Size, column: Size, row: Size? }
+
+data RowEntry { sheet_id: Int, at: Size, terms: Set<Text> }
+
+// A column's terms include those of its sheet's name.
+data ColumnEntry { sheet: Size, at: Size, terms: Set<Text> }
+
+pub type Catalog {
+  book: read Book,
+  // Every name that a label has, such as "hold 2".
+  pub readonly names: Set<Text> = Set(),
+  rows: Map<Int, RowEntry> = Map(),
+  columns: Map<(Int, Int), ColumnEntry> = Map(),
+}
+
+// Returns a row's labels, with the header before any that would mean nothing alone.
+fn labels(tally: Sheet, row: Row) -> List<Text> {
+  var found = List<Text>()
+  for at, column in tally.columns {
+    cell = row.cells[at]
+    if column.role is not :label or cell == "" { continue }
+    needs_header = (cell[0].is_digit() or cell.size == 1) and column.header != ""
+    found.push(if needs_header { "{column.header} {cell}" } else { cell })
+  }
+
+  found
+}
+
+pub fn Catalog.new(book: Book) -> Catalog {
+  var catalog = Catalog { book }
+  for sheet_at, tally in book.sheets {
+    title = terms.of(tally.name.cut_last('.').0)
+    for at, column in tally.columns {
+      entry = ColumnEntry { sheet: sheet_at, at, terms: terms.of(column.header).union(title) }
+      catalog.note_names(entry.terms)
+      catalog.columns[(tally.id, column.id)] = entry
+    }
+
+    for at, row in tally.rows {
+      var row_terms = Set<Text>()
+      for label in labels(tally, row) { row_terms.add_all(terms.of(label)) }
+      catalog.note_names(row_terms)
+      catalog.rows[row.id] = RowEntry { sheet_id: tally.id, at, terms: row_terms }
+    }
+  }
+
+  catalog
+}
+
+fn Catalog.note_names(edit self, all: Set<Text>) {
+  for term in all {
+    if terms.is_name(term) { @names.add(term) }
+  }
+}
+
+const total_terms: Set<Text> = Set.of([copy terms.total])
+
+// Passes a source's row terms and column terms to `use`. A cell has none if its row has moved to a
+// sheet that lacks its column.
+pub fn Catalog.with_terms<R>(self, source: Source, use: fn(Set<Text>, Set<Text>) -> R) -> R? {
+  match source {
+    :total(sheet_id, column) => use(total_terms, (try @columns.get((sheet_id, column))).terms)
+    :cell(row_id, column) => {
+      row = try @rows.get(row_id)
+      use(row.terms, (try @columns.get((row.sheet_id, column))).terms)
+    }
+  }
+}
+
+fn Catalog.place(self, source: Source) -> Place? {
+  (key, row): ((Int, Int), Size?) = match source {
+    :total(sheet_id, column) => ((sheet_id, column), none)
+    :cell(row_id, column) => {
+      entry = try @rows.get(row_id)
+      ((entry.sheet_id, column), some(entry.at))
+    }
+  }
+
+  column = try @columns.get(key)
+  Place { sheet: column.sheet, column: column.at, row }
+}
+
+// A spreadsheet's name for a column: A to Z, and then AA.
+fn letters(at: Size) -> Text {
+  last = "{Char(u8(65 + at % 26))}"
+  if at < 26 { last } else { letters(at / 26 - 1) + last }
+}
+
+// Says where a source is and what's there, as in "tally.csv B2 (Hold 1, Net) is 500".
+pub fn Catalog.describe(self, source: Source, value: Quantity?) -> Text {
+  place = @place(source) else return "a cell whose row has moved to a sheet without its column"
+  tally = @book.sheets[place.sheet]
+  column = tally.columns[place.column]
+  header = if column.header == "" { "column {letters(place.column)}" } else { column.header }
+  row_at = place.row else return describe_total(tally, place.column, header, value)
+  row = tally.rows[row_at]
+  title = (labels(tally, row) + [header]).join(", ")
+  if row.is_gone or column.is_gone { return "{tally.name} ({title}) is gone" }
+  cell = row.cells[place.column]
+  "{tally.name} {letters(place.column)}{row.number} ({title}) is {if cell == "" { "empty" } else { cell }}"
+}
+
+fn describe_total(tally: Sheet, at: Size, header: Str, value: Quantity?) -> Text {
+  total = value else return "{tally.name} (total of {header}) is gone"
+  var text = "{tally.name} (total of {header}) is {total.amount.format()}"
+  if total.unit is some(unit) and total.unit != cells.header_unit(header) {
+    text.add(" {unit.spellings.cut(',').0}")
+  }
+
+  skipped = tally.rows.count(row => {
+    not row.is_gone
+      and row.cells[at] is not "" | "-"
+      and tally.quantity(row, at) is none
+      and not tally.is_total_row(row)
+  })
+
+  if skipped > 0 {
+    text.add(", not counting {skipped.with_noun("cell", "cells")} of text")
+  }
+
+  text
+}
