@@ -8,7 +8,7 @@ import ./units { Quantity }
 // Positions in the book. A total has no row.
 data Place { sheet: Size, column: Size, row: Size? }
 
-data RowEntry { sheet_id: Int, at: Size, terms: Set<Text> }
+data RowEntry { sheet_id: Int, at: Size, terms: Set<Text>, is_total: Bool }
 
 // A column's terms include those of its sheet's name.
 data ColumnEntry { sheet: Size, at: Size, terms: Set<Text> }
@@ -48,7 +48,12 @@ pub fn Catalog.new(book: Book) -> Catalog {
       var row_terms = Set<Text>()
       for label in labels(tally, row) { row_terms.add_all(terms.of(label)) }
       catalog.note_names(row_terms)
-      catalog.rows[row.id] = RowEntry { sheet_id: tally.id, at, terms: row_terms }
+      catalog.rows[row.id] = RowEntry {
+        sheet_id: tally.id,
+        at,
+        terms: row_terms,
+        is_total: tally.is_total_row(row),
+      }
     }
   }
 
@@ -73,6 +78,13 @@ pub fn Catalog.with_terms<R>(self, source: Source, use: fn(Set<Text>, Set<Text>)
       use(row.terms, (try @columns.get((row.sheet_id, column))).terms)
     }
   }
+}
+
+// Returns the total of a cell's column, if the cell is in a row such as "Total".
+pub fn Catalog.restated_total(self, source: Source) -> Source? {
+  :cell(row_id, column) = source else return none
+  row = try @rows.get(row_id)
+  if row.is_total { :total(row.sheet_id, column) } else { none }
 }
 
 fn Catalog.place(self, source: Source) -> Place? {

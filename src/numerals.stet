@@ -103,11 +103,12 @@ fn Scanner.numeral(self, at: Size) -> (Numeral, Mark, Size)? {
   (numeral, mark, last)
 }
 
-// Whether a number is part of something else, as in 3rd, 007, 20-foot, id=5 or "two hundred".
+// Whether a number is part of something else, as in 3rd, 007, 20-foot, "one of" or "two hundred".
 fn Scanner.is_fragment(self, at: Size, last: Size, numeral: Numeral) -> Bool {
   word = @word(at)
   if numeral.is_spelled {
-    return @word(at + 1) == "hundred"
+    return word == "one" and not numeral.is_count and numeral.unit is none
+      or @word(at + 1) == "hundred"
       or [at - 1, at - 2].any(i => @word(i) is "hundred" | "thousand")
   }
 

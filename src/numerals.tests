@@ -17,7 +17,7 @@ test "dates, times, codes and names aren't figures" {
       "On 9 January 2027, or Jan. 9, 2027, or 2027-01-09 at 09:30 or 0930.",
       "No. 2 hold, hold two, holds 1, 2 and 3, pier 4, section 2.1 and #7.",
       "The 3rd 20-foot box MSKU4471, B-12, 10-12 of them, two hundred and five.",
-      "In hold 2 bags were torn.",
+      "In hold 2 bags were torn, one of them badly.",
     )
   ).is_empty()
 }

@@ -1,0 +1,64 @@
+import ./book { Book }
+import ./sheet
+
+const tally = """
+  Hold,Cargo,Net (kg),Wet,Torn
+  1,Rice,12437,12,3
+  2,Maize,8200,12,12
+  3,Tea,8230,5,118
+  Total,,28867,29,133
+  """
+
+// Returns the sources of each figure: a cell's address, or a total's header.
+fn sources(text: Str) -> Text {
+  var book = Book.new()
+  book.revise([sheet.parse("a.csv", tally)])
+  (catalog, values) = (Catalog.new(book), book.values())
+  linker = Linker.new(catalog, values)
+  var found = List<Text>()
+  for sentence in report.parse(text, catalog.names) {
+    for figure in sentence.figures {
+      places = linker.link(figure, sentence).map(link => {
+        words =
+          catalog.describe(link.source, values.get(link.source)).words().map(word => copy word)
+        if link.source is :total(_, _) { "total" } else { words[1] }
+      })
+
+      found.push(if places.is_empty() { "-" } else { places.sorted().join("|") })
+    }
+  }
+
+  found.join(" ")
+}
+
+test "a figure with one possible source needs no label" {
+  expect sources("It came to 12.4 t, or 27,419 lb, out of 28.9 t, on 77 pallets.")
+    == "C2 C2 total -"
+}
+
+test "labels choose among equal values" {
+  expect sources("Hold 1 had 12 wet bags, and hold 2 had 12 torn.") == "D2 E3"
+  expect sources("In No. 2 hold, 12 bags were wet and 12 torn.") == "D3 E3"
+  expect sources("The tea weighed 8.2 t, and the maize 8.2 t.") == "C4 C3"
+  expect sources("## Hold 2\nWet bags: 12") == "D3"
+  expect sources("| Hold | Wet | Net (t) |\n|-|-|-|\n| 2 | 12 | 8.2 |") == "D3 C3"
+}
+
+test "a tie keeps every source" {
+  expect sources("There were 12 wet bags.") == "D2|D3"
+  expect sources("The parcel weighed 8.2 t.") == "C3|C4"
+}
+
+test "a sentence about one hold doesn't link to another" {
+  expect sources("Hold 3 had 12 wet bags.") == "-"
+  expect sources("Unlike hold 1, the tea weighed 8.23 t.") == "C4"
+}
+
+test "a loose fit needs a label" {
+  expect sources("There were 120 torn bags. Five were wet.") == "E4 D4"
+  expect sources("The holds took 120 minutes to open.\n\nFive men came.") == "- -"
+}
+
+test "a total row that agrees with its column isn't a second source" {
+  expect sources("In total, 29 bags were wet.") == "total"
+}
