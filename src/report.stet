@@ -6,6 +6,7 @@ import ./numerals { Numeral, Span, Spelling }
 import ./prose { Passage }
 import ./terms
 import ./units { Unit }
+import ./verdict { Link }
 
 // Both count from 1, and a column counts characters.
 pub data Position { line: Size, column: Size }
@@ -18,6 +19,7 @@ pub data Figure {
   terms: Set<Text>,
   // The units that it may be in, if it has none of its own, as in "from 12 to 13 t".
   nearby_units: List<Unit>,
+  links: List<Link> = [],
 }
 
 pub data Sentence {

@@ -122,6 +122,11 @@ pub fn of(text: Str) -> Set<Text> {
 
 pub fn is_name(term: Str) -> Bool { term.has(' ') }
 
+const generic: Set<Text> = Set.of(naming.union(counted).map(word => stem(word)))
+
+// Whether a term says what was measured, as "wet" does, and "bag" and "hold 2" don't.
+pub fn is_descriptive(term: Str) -> Bool { not is_name(term) and not generic.has(term) }
+
 // Whether the two name different things of one kind, as "hold 1" and "hold 2" do, and agree on none
 // of that kind.
 pub fn contradict(first: Set<Text>, second: Set<Text>) -> Bool {
