@@ -65,7 +65,7 @@ fn zero_counts(numeral: Numeral) -> List<Size> {
 }
 
 // The style of a figure that's taken at its word.
-pub fn plain_style(numeral: Numeral, conversion: Conversion?) -> Style {
+fn plain_style(numeral: Numeral, conversion: Conversion?) -> Style {
   Style {
     conversion,
     scale: numeral.scale,
@@ -76,7 +76,7 @@ pub fn plain_style(numeral: Numeral, conversion: Conversion?) -> Style {
 }
 
 // Every way that a figure could have been worked out from a source in this unit, the closest first.
-pub fn fits(numeral: Numeral, nearby: [Unit], source: Unit?) -> List<Fit> {
+fn fits(numeral: Numeral, nearby: [Unit], source: Unit?) -> List<Fit> {
   var found = List<Fit>()
   for (conversion, closeness) in conversions(numeral, nearby, source) {
     for zeros in zero_counts(numeral) {
@@ -91,6 +91,30 @@ pub fn fits(numeral: Numeral, nearby: [Unit], source: Unit?) -> List<Fit> {
 
   found.sort_by_int(fit => -fit.closeness.rank)
   found
+}
+
+// Returns the style of a figure that was typed over one in the style `earlier`, for the same
+// source. Returns none if it's now another kind of quantity.
+pub fn restyle(earlier: Style, numeral: Numeral, nearby: [Unit], source: Quantity?) -> Style? {
+  var conversion = earlier.conversion
+  if numeral.unit is some(shown) {
+    assumed = conversion?.assumed else source?.unit else shown
+    if assumed.dimension != shown.dimension { return none }
+    conversion = Conversion { assumed, shown }
+  }
+
+  var style = Style { ..plain_style(numeral, conversion), is_negated: earlier.is_negated }
+  is_round_enough =
+    numeral.amount.trailing_zeros() >= earlier.zeros or numeral.amount.digits.is_zero()
+  if earlier.zeros > 0 and is_round_enough and earlier == Style { ..style, zeros: earlier.zeros } {
+    style = earlier
+  }
+
+  value = source else return style
+  if style.gives(value, numeral.amount) { return style }
+  fits(numeral, nearby, value.unit)
+      .first_where(fit => fit.style.gives(value, numeral.amount))?.style
+    else style
 }
 
 // The sources that have one value.

@@ -7,8 +7,16 @@ import ./terms
 import ./units { Quantity }
 import ./verdict { Link }
 
-// Labels count first, and then how closely the value fits.
-pub data Rank { labels: Int, closeness: Int }
+// Between sources that are labelled equally well, which one is believed.
+table Standing | rank: Int {
+  // It was the figure's source, but doesn't give the number that has now been typed.
+  abandoned    | 0
+  matching     | 1
+  established  | 2
+}
+
+// Labels count first, then a source's standing, and then how closely its value fits.
+pub data Rank { labels: Int, standing: Int, closeness: Int = 0 }
 
 Rank is Ordered
 
@@ -82,7 +90,7 @@ fn weigh(row: Set<Text>, column: Set<Text>, figure: Figure, sentence: Sentence) 
   }
 }
 
-pub type Linker { catalog: read Catalog, index: Index }
+pub type Linker { catalog: read Catalog, values: read Map<Source, Quantity>, index: Index }
 
 pub fn Linker.new(catalog: Catalog, values: Map<Source, Quantity>) -> Linker {
   // A sheet's own total would only tie with the sum of its column, which follows the rows.
@@ -92,7 +100,7 @@ pub fn Linker.new(catalog: Catalog, values: Map<Source, Quantity>) -> Linker {
       ((source, value)) => not (catalog.restated_total(source) is some(total)
         and values.get(total) == value)
     )
-  Linker { catalog, index: Index.new(sources) }
+  Linker { catalog, values, index: Index.new(sources) }
 }
 
 fn Linker.evidence(self, source: Source, figure: Figure, sentence: Sentence) -> Evidence {
@@ -100,17 +108,84 @@ fn Linker.evidence(self, source: Source, figure: Figure, sentence: Sentence) -> 
     else Evidence { score: 0, is_named: false, is_contradicted: false }
 }
 
-// Returns the likeliest sources of a newly typed figure.
-pub fn Linker.link(self, figure: Figure, sentence: Sentence) -> List<Link> {
+// Offers each source that gives the figure now.
+fn Linker.matches(
+  self,
+  figure: Figure,
+  sentence: Sentence,
+  must_be_named: Bool = false,
+) -> List<Offer> {
   var offers = List<Offer>()
   @index.search(figure.numeral, figure.nearby_units, (sources, fit) => {
+    needs_name = must_be_named or fit.closeness is :loose
     for source in sources {
       evidence = @evidence(source, figure, sentence)
-      if evidence.is_contradicted or fit.closeness is :loose and not evidence.is_named { continue }
-      rank = Rank { labels: evidence.score, closeness: fit.closeness.rank }
+      if evidence.is_contradicted or needs_name and not evidence.is_named { continue }
+      rank = Rank {
+        labels: evidence.score,
+        standing: Standing.matching.rank,
+        closeness: fit.closeness.rank,
+      }
+
       offers.push(Offer { link: Link { source, style: fit.style }, rank })
     }
   })
+
+  offers
+}
+
+// Returns the likeliest sources of a newly typed figure.
+pub fn Linker.link(self, figure: Figure, sentence: Sentence) -> List<Link> {
+  likeliest(@matches(figure, sentence))
+}
+
+// Links a figure that had no source when it was typed. Sooner or later some cell will match it by
+// chance, so the sentence has to mention the source.
+pub fn Linker.link_late(self, figure: Figure, sentence: Sentence) -> List<Link> {
+  likeliest(@matches(figure, sentence, must_be_named: true))
+}
+
+// A figure keeps its sources among new words, unless those words point more clearly to another.
+pub fn Linker.link_reworded(self, figure: Figure, sentence: Sentence, links: [Link]) -> List<Link> {
+  var offers = @matches(figure, sentence)
+  for link in links {
+    labels = @evidence(link.source, figure, sentence).score
+    offers.push(Offer { link, rank: Rank { labels, standing: Standing.established.rank } })
+  }
+
+  likeliest(offers)
+}
+
+// Links a figure that was typed over `earlier`, or copied from it. If nothing gives the new number,
+// it keeps the old source, so that a mistyped correction is still reported.
+pub fn Linker.link_retyped(
+  self,
+  figure: Figure,
+  sentence: Sentence,
+  earlier: Figure,
+) -> List<Link> {
+  var offers = @matches(figure, sentence)
+  for old_link in earlier.links {
+    value = @values.get(old_link.source)
+    link = Link {
+      ..old_link,
+      style: fitting.restyle(old_link.style, figure.numeral, figure.nearby_units, value)
+        else continue,
+    }
+
+    evidence = @evidence(link.source, figure, sentence)
+    standing: Standing = if link.agrees(@values, figure.numeral.amount) {
+      :established
+    } else {
+      :abandoned
+    }
+
+    // An unlabelled link may have been made by chance, to a number that was only half typed.
+    was_flagged = not old_link.agrees(@values, earlier.numeral.amount)
+    if standing is :established or evidence.is_named or was_flagged {
+      offers.push(Offer { link, rank: Rank { labels: evidence.score, standing: standing.rank } })
+    }
+  }
 
   likeliest(offers)
 }

@@ -29,6 +29,10 @@ pub type Meaning = figure(Numeral, Spelling) | clause_break
 // The bytes of a sentence that are a figure, or the end of a clause.
 pub data Span { start: Size, end: Size, meaning: Meaning }
 
+pub fn Numeral.says_same(self, other: Numeral) -> Bool {
+  (@amount, @scale, @unit, @hedge) == (other.amount, other.scale, other.unit, other.hedge)
+}
+
 pub fn Spelling.write(self, number: Amount) -> Text { number.format(@mark, @grouping) + @suffix }
 
 table scale_of(word: Str) -> Size? {

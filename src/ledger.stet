@@ -1,0 +1,88 @@
+// All that's remembered about one report: its sheets, its figures and the links between them.
+import json { Json }
+import ./book { Book, Source }
+import ./catalog { Catalog }
+import ./lineage
+import ./linker { Linker }
+import ./report { Figure, Sentence }
+import ./sheet { Sheet }
+import ./verdict { Link }
+
+pub type Ledger {
+  pub readonly book: Book,
+  pub readonly sentences: List<Sentence> = [],
+  // Deleted sentences whose figures had links, in case they're pasted back.
+  deleted: List<Sentence> = [],
+}
+
+pub Ledger is Json { is_saved = true }
+
+pub fn Ledger.new() -> Ledger { Ledger { book: Book.new() } }
+
+// Moves on to the report and the sheets as they are now.
+pub fn Ledger.update(edit self, report_text: Str, take sheets: List<Sheet>) {
+  @book.revise(sheets)
+  catalog = Catalog.new(@book)
+  values = @book.values()
+  linker = Linker.new(catalog, values)
+
+  var earlier = @sentences + @deleted, later = report.parse(report_text, catalog.names)
+  origins = lineage.trace_origins(earlier, @sentences.size, later)
+  var next = 0
+  for edit sentence in later {
+    for at in 0..sentence.figures.size {
+      figure = sentence.figures[at]
+      links = match origins[next] {
+        :new => linker.link(figure, sentence)
+        :copied(spot) =>
+          linker.link_retyped(figure, sentence, earlier[spot.sentence].figures[spot.figure])
+        :continued(spot) => {
+          old_sentence = earlier[spot.sentence]
+          carry_links(linker, old_sentence.figures[spot.figure], old_sentence, figure, sentence)
+        }
+      }
+
+      sentence.figures[at].links = links
+      next += 1
+    }
+  }
+
+  for origin in origins {
+    if origin is :continued(spot) { earlier[spot.sentence].figures[spot.figure].links.clear() }
+  }
+
+  earlier.retain(sentence => sentence.figures.any(figure => not figure.links.is_empty()))
+  @sentences = later
+  @deleted = earlier
+  @book.forget_gone(sources_in(@sentences) + sources_in(@deleted))
+}
+
+fn sources_in(sentences: [Sentence]) -> List<Source> {
+  sentences.flat_map(
+    sentence => sentence.figures.flat_map(figure => figure.links.map(link => link.source))
+  )
+}
+
+// Returns the links of a figure that goes on from an earlier one.
+fn carry_links(
+  linker: Linker,
+  earlier: Figure,
+  old_sentence: Sentence,
+  figure: Figure,
+  sentence: Sentence,
+) -> List<Link> {
+  if not earlier.numeral.says_same(figure.numeral) {
+    return linker.link_retyped(figure, sentence, earlier)
+  }
+
+  is_reworded = earlier.terms != figure.terms
+    or old_sentence.terms != sentence.terms
+    or old_sentence.background != sentence.background
+  if is_reworded {
+    linker.link_reworded(figure, sentence, earlier.links)
+  } else if earlier.links.is_empty() {
+    linker.link_late(figure, sentence)
+  } else {
+    earlier.links
+  }
+}

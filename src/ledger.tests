@@ -1,0 +1,104 @@
+import ./verdict
+
+// Updates the ledger, and returns each figure's status and corrections, with ? if it's uncertain.
+fn Ledger.see(edit self, text: Str, body: Str) -> Text {
+  @update(text, [sheet.parse("a.csv", "Hold,Net (kg),Wet\n{body.replace(" ", "\n")}")])
+  figures = @sentences.flat_map(sentence => sentence.figures)
+  figures
+    .map(figure => {
+      found = verdict.judge(figure.numeral.amount, figure.links, @book.values())
+      var line = found.status.name + if found.is_uncertain { "?" } else { "" }
+      for reading in found.readings {
+        if reading is some(number) and number != figure.numeral.amount {
+          line.add(" {figure.spelling.write(number)}")
+        }
+      }
+
+      line
+    })
+    .join("; ")
+}
+
+const rows = "1,12437,12 2,8200,12 3,500,5"
+
+fn started(text: Str) -> Ledger {
+  var ledger = Ledger.new()
+  _ = ledger.see(text, rows)
+  ledger
+}
+
+test "a figure is stale only once its rounded source reads differently" {
+  text = "Hold 1 had 12.4 t, of about 21,000 kg in all."
+  var ledger = started(text)
+  expect ledger.see(text, "1,12449,12 2,8200,12 3,500,5") == "current; current"
+  expect ledger.see(text, "3,500,5 1,12850,12 2,8200,12") == "stale 12.9 t; stale 22,000 kg"
+  expect ledger.see(text, rows) == "current; current"
+}
+
+test "a warning outlasts rewording, cutting, pasting and copying" {
+  var ledger = started("Hold 1 had 12 wet bags.")
+  changed = "1,12437,13 2,8200,12 3,500,5"
+  expect ledger.see("Water had reached 12 bags.", changed) == "stale 13"
+  expect ledger.see("", changed) == ""
+  expect ledger.see("# Findings\nWater had reached 12 bags.", changed) == "stale 13"
+
+  ledger = started("Hold 1 had 12.4 t.")
+  expect ledger.see("Hold 1 had 12.4 t.\n\nSo hold 1 gave 12.4 t.", "1,13000,12")
+    == "stale 13.0 t; stale 13.0 t"
+}
+
+test "a correction clears the warning, and a mistyped one doesn't" {
+  var ledger = started("It came to 12.4 t.")
+  changed = "1,12870,12 2,8200,12 4,12900,0"
+  expect ledger.see("It came to 12.8 t.", changed) == "stale 12.9 t"
+  expect ledger.see("It came to 12.9 t.", changed) == "current"
+  expect ledger.see("It came to 12,870 kg.", changed) == "current"
+  expect ledger.see("It came to 12,870 m3.", changed) == "unlinked"
+}
+
+test "a correction may come before the sheet's" {
+  var ledger = started("Hold 3 had 5 wet bags.")
+  expect ledger.see("Hold 3 had 6 wet bags.", rows) == "stale 5"
+  expect ledger.see("Hold 3 had 6 wet bags.", "3,500,6 4,1,1") == "current"
+}
+
+test "a half-typed number leaves no link behind" {
+  var ledger = started("We took 5")
+  expect ledger.see("We took 55", rows) == "unlinked"
+}
+
+test "more words settle an uncertain figure, and so does a correction" {
+  var ledger = Ledger.new()
+  changed = "1,12437,13 2,8200,12"
+  expect ledger.see("12 bags were wet.", rows) == "current?"
+  expect ledger.see("12 bags were wet.", changed) == "maybe_stale? 13"
+  (text, expected) = each(
+    ("12 bags were wet in hold 1.", "stale 13"),
+    ("12 bags were wet in hold 2.", "current"),
+    ("13 bags were wet.", "current"),
+  )
+  expect ledger.see(text, changed) == expected
+}
+
+test "a vanished source is reported until it's back, though another cell has its value" {
+  var ledger = started("Hold 1 had 12 wet bags.")
+  expect ledger.see("Hold 1 had 12 wet bags.", "2,8200,12 4,12437,12") == "vanished"
+  expect ledger.see("We saw 12 wet bags.", "2,8200,12 4,12437,12") == "vanished"
+  expect ledger.see("We saw 12 wet bags.", "2,8200,12 1,12437,14") == "stale 14"
+}
+
+test "a figure that's typed ahead of its sheet is linked later, if it mentions its source" {
+  text = "Hold 4 had 77 wet bags.\n\nWe took 77 samples."
+  var ledger = started(text)
+  expect ledger.see(text, "{rows} 4,1,77") == "current; unlinked"
+}
+
+test "a change of the column's unit changes nothing" {
+  text = "Hold 1 had 12.4 t. Its weight was 12,437."
+  var ledger = started(text)
+  ledger.update(text, [sheet.parse("a.csv", "Hold,Net (t)\n1,12.437\n2,8.2")])
+  values = ledger.book.values()
+  for figure in ledger.sentences.flat_map(sentence => sentence.figures) {
+    expect verdict.judge(figure.numeral.amount, figure.links, values).status is :current
+  }
+}
