@@ -3,9 +3,10 @@ import json { Json }
 import ./book { Book, Source }
 import ./catalog { Catalog }
 import ./lineage
-import ./linker { Linker }
+import ./linker { Linker, quotable }
 import ./report { Figure, Sentence }
 import ./sheet { Sheet }
+import ./units { Quantity }
 import ./verdict { Link }
 
 pub type Ledger {
@@ -13,6 +14,8 @@ pub type Ledger {
   pub readonly sentences: List<Sentence> = [],
   // Deleted sentences whose figures had links, in case they're pasted back.
   deleted: List<Sentence> = [],
+  // The values that sources have lost since the report's figures were last edited.
+  former: List<(Source, Quantity)> = [],
 }
 
 pub Ledger is Json { is_saved = true }
@@ -21,13 +24,29 @@ pub fn Ledger.new() -> Ledger { Ledger { book: Book.new() } }
 
 // Moves on to the report and the sheets as they are now.
 pub fn Ledger.update(edit self, report_text: Str, take sheets: List<Sheet>) {
+  old_values = quotable(Catalog.new(@book), @book.values())
   @book.revise(sheets)
-  catalog = Catalog.new(@book)
   values = @book.values()
-  linker = Linker.new(catalog, values)
+  lost = (@former + old_values).filter(((source, value)) => values.get(source) != value)
+  former = Set.of(lost).keys()
 
-  var earlier = @sentences + @deleted, later = report.parse(report_text, catalog.names)
-  origins = lineage.trace_origins(earlier, @sentences.size, later)
+  catalog = Catalog.new(@book)
+  later = report.parse(report_text, catalog.names)
+  is_edited = later.map(sentence => sentence.text) != @sentences.map(sentence => sentence.text)
+  (@sentences, @deleted) = follow(Linker.new(catalog, values, former), @sentences, @deleted, later)
+  @former = if is_edited { [] } else { former }
+  @book.forget_gone(sources_in(@sentences) + sources_in(@deleted) + @former.map(pair => pair.0))
+}
+
+// Links the figures of `later`. Returns those sentences, and the ones that now count as deleted.
+fn follow(
+  linker: Linker,
+  live: [Sentence],
+  deleted: [Sentence],
+  take later: List<Sentence>,
+) -> (List<Sentence>, List<Sentence>) {
+  var earlier = live + deleted
+  origins = lineage.trace_origins(earlier, live.size, later)
   var next = 0
   for edit sentence in later {
     for at in 0..sentence.figures.size {
@@ -52,9 +71,7 @@ pub fn Ledger.update(edit self, report_text: Str, take sheets: List<Sheet>) {
   }
 
   earlier.retain(sentence => sentence.figures.any(figure => not figure.links.is_empty()))
-  @sentences = later
-  @deleted = earlier
-  @book.forget_gone(sources_in(@sentences) + sources_in(@deleted))
+  (later, earlier)
 }
 
 fn sources_in(sentences: [Sentence]) -> List<Source> {

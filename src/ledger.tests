@@ -102,3 +102,17 @@ test "a change of the column's unit changes nothing" {
     expect verdict.judge(figure.numeral.amount, figure.links, values).status is :current
   }
 }
+
+test "a figure whose source changed before the report was saved is stale at once" {
+  var ledger = started("")
+  expect ledger.see("", "1,12437,12 2,8200,12 3,500,6") == ""
+  text = "Hold 3 had 5 wet bags. Hold 1 had 12.4 t.\n\nWe took 5 samples."
+  expect ledger.see(text, "2,8200,5 3,500,7") == "stale 7; vanished; current"
+}
+
+test "a value from before the report's last edit is forgotten" {
+  var ledger = started("")
+  changed = "1,12437,12 3,500,6"
+  _ = ledger.see("Hold 1 had 12.4 t.", changed)
+  expect ledger.see("Hold 1 had 12.4 t. Hold 3 had 5 wet bags.", changed) == "current; unlinked"
+}

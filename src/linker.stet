@@ -9,8 +9,8 @@ import ./verdict { Link }
 
 // Between sources that are labelled equally well, which one is believed.
 table Standing | rank: Int {
-  // It was the figure's source, but doesn't give the number that has now been typed.
-  abandoned    | 0
+  // It may be the figure's source, but it doesn't give the number that's been typed.
+  outdated     | 0
   matching     | 1
   established  | 2
 }
@@ -90,17 +90,29 @@ fn weigh(row: Set<Text>, column: Set<Text>, figure: Figure, sentence: Sentence) 
   }
 }
 
-pub type Linker { catalog: read Catalog, values: read Map<Source, Quantity>, index: Index }
+pub type Linker {
+  catalog: read Catalog,
+  values: read Map<Source, Quantity>,
+  current: Index,
+  former: Index,
+}
 
-pub fn Linker.new(catalog: Catalog, values: Map<Source, Quantity>) -> Linker {
-  // A sheet's own total would only tie with the sum of its column, which follows the rows.
-  sources = values
-    .map((source, value) => (source, value))
-    .filter(
-      ((source, value)) => not (catalog.restated_total(source) is some(total)
-        and values.get(total) == value)
-    )
-  Linker { catalog, values, index: Index.new(sources) }
+// `former` has the values that sources have had and lost while the user may have been typing.
+pub fn Linker.new(
+  catalog: Catalog,
+  values: Map<Source, Quantity>,
+  former: [(Source, Quantity)],
+) -> Linker {
+  current = Index.new(quotable(catalog, values))
+  Linker { catalog, values, current, former: Index.new(former) }
+}
+
+// A sheet's own total would only tie with the sum of its column, which follows the rows.
+pub fn quotable(catalog: Catalog, values: Map<Source, Quantity>) -> List<(Source, Quantity)> {
+  values.filter_map((source, value) => {
+    is_restated = catalog.restated_total(source) is some(total) and values.get(total) == value
+    if is_restated { none } else { (source, value) }
+  })
 }
 
 fn Linker.evidence(self, source: Source, figure: Figure, sentence: Sentence) -> Evidence {
@@ -108,25 +120,23 @@ fn Linker.evidence(self, source: Source, figure: Figure, sentence: Sentence) -> 
     else Evidence { score: 0, is_named: false, is_contradicted: false }
 }
 
-// Offers each source that gives the figure now.
-fn Linker.matches(
+// Offers each source that has a value in `index` which gives the figure.
+fn Linker.search(
   self,
+  index: Index,
+  standing: Standing,
   figure: Figure,
   sentence: Sentence,
-  must_be_named: Bool = false,
+  must_be_named: Bool,
 ) -> List<Offer> {
-  var offers = List<Offer>()
-  @index.search(figure.numeral, figure.nearby_units, (sources, fit) => {
+  var offers = List<Offer>(), offered = Set<Source>()
+  index.search(figure.numeral, figure.nearby_units, (sources, fit) => {
     needs_name = must_be_named or fit.closeness is :loose
     for source in sources {
       evidence = @evidence(source, figure, sentence)
       if evidence.is_contradicted or needs_name and not evidence.is_named { continue }
-      rank = Rank {
-        labels: evidence.score,
-        standing: Standing.matching.rank,
-        closeness: fit.closeness.rank,
-      }
-
+      if not offered.add(source) { continue }
+      rank = Rank { labels: evidence.score, standing: standing.rank, closeness: fit.closeness.rank }
       offers.push(Offer { link: Link { source, style: fit.style }, rank })
     }
   })
@@ -134,9 +144,20 @@ fn Linker.matches(
   offers
 }
 
-// Returns the likeliest sources of a newly typed figure.
+fn Linker.matches(
+  self,
+  figure: Figure,
+  sentence: Sentence,
+  must_be_named: Bool = false,
+) -> List<Offer> {
+  @search(@current, :matching, figure, sentence, must_be_named)
+}
+
+// Returns the likeliest sources of a newly typed figure. Its source may have been corrected between
+// the typing and the saving, and then it's stale from the start.
 pub fn Linker.link(self, figure: Figure, sentence: Sentence) -> List<Link> {
-  likeliest(@matches(figure, sentence))
+  overtaken = @search(@former, :outdated, figure, sentence, must_be_named: true)
+  likeliest(@matches(figure, sentence) + overtaken)
 }
 
 // Links a figure that had no source when it was typed. Sooner or later some cell will match it by
@@ -164,6 +185,7 @@ pub fn Linker.link_retyped(
   sentence: Sentence,
   earlier: Figure,
 ) -> List<Link> {
+  if earlier.links.is_empty() { return @link(figure, sentence) }
   var offers = @matches(figure, sentence)
   for old_link in earlier.links {
     value = @values.get(old_link.source)
@@ -177,7 +199,7 @@ pub fn Linker.link_retyped(
     standing: Standing = if link.agrees(@values, figure.numeral.amount) {
       :established
     } else {
-      :abandoned
+      :outdated
     }
 
     // An unlabelled link may have been made by chance, to a number that was only half typed.

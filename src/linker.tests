@@ -14,7 +14,7 @@ fn sources(text: Str) -> Text {
   var book = Book.new()
   book.revise([sheet.parse("a.csv", tally)])
   (catalog, values) = (Catalog.new(book), book.values())
-  linker = Linker.new(catalog, values)
+  linker = Linker.new(catalog, values, [])
   var found = List<Text>()
   for sentence in report.parse(text, catalog.names) {
     for figure in sentence.figures {
