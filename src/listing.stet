@@ -78,7 +78,7 @@ pub fn findings(ledger: Ledger) -> List<Finding> {
 }
 
 // The files' text may have a terminal's escapes in it.
-pub fn safe_line(text: Str) -> Text { printf.replace_control_chars(text.replace("\n", " ")) + "\n" }
+fn safe_line(text: Str) -> Text { printf.replace_control_chars(text.replace("\n", " ")) + "\n" }
 
 // Lists findings under their sentences, with a blank line after each sentence's.
 pub fn write(ledger: Ledger, report_name: Str, shown: [Finding]) -> Text {
@@ -95,6 +95,10 @@ pub fn write(ledger: Ledger, report_name: Str, shown: [Finding]) -> Text {
   }
 
   text
+}
+
+pub fn problems(messages: [Text]) -> Text {
+  messages.map(message => safe_line("Can't read {message}")).join("")
 }
 
 // Counts the findings, as in "3 figures: 1 ok, 2 stale (1 uncertain)."

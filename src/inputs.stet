@@ -1,0 +1,90 @@
+// Reads the report and the tally sheets.
+import csv
+import io
+import ./sheet { Sheet }
+
+// Each of `sheets` is a file, or a folder of them.
+pub data Inputs { report: Path, sheets: List<Path> }
+
+// The sheets that could be read, and a message for each one that couldn't.
+pub data Tallies { sheets: List<Sheet> = [], problems: List<Text> = [] }
+
+pub data Unreadable { message: Text }
+
+// Bytes that aren't UTF-8 are taken as Latin-1, which is near enough to what Excel writes.
+fn read_text(path: Path) -> Text {
+  if io.stat(path)?.kind is some(kind) and kind is not :file { fail io.error(path, :not_file) }
+  bytes = io.read(path)
+  if bytes.has(0) {
+    fail Unreadable { message: "{path.display()}: not plain text (save it as UTF-8 text or CSV)" }
+  }
+
+  if bytes.utf8() is some(text) { return text.trim_prefix("\u{feff}") }
+  var text = ""
+  for byte in bytes { text.push_char(Char(byte)) }
+  text
+}
+
+pub fn Inputs.read_report(self) -> Text {
+  read_text(@report) catch io.Error(e) { fail Unreadable { message: "{e.unquoted()}" } }
+}
+
+// Editors keep their locks and drafts under hidden names, or names that begin with ~.
+pub fn is_sheet_name(name: Str) -> Bool {
+  not name.starts_with(".")
+    and not name.starts_with("~")
+    and name.lower_ascii().cut_last('.').1 is some("csv" | "tsv")
+}
+
+pub fn is_folder(path: Path) -> Bool { io.stat(path)?.kind == :folder }
+
+// Returns the files that an argument stands for.
+pub fn expand(path: Path) -> List<Path> {
+  if not is_folder(path) { return [path] }
+  io.list_names(path).filter(name => is_sheet_name(name)).map<Path>(name => "{path}/{name}")
+}
+
+pub fn file_name(path: Path) -> Text { path.name()?.bytes.utf8_lossy() else path.display() }
+
+// Notes a sheet that's out of reach. A failing disk says nothing about the sheet, so that fails.
+fn Tallies.note(edit self, e: io.Error) {
+  if e.reason is not :missing | :denied | :not_file | :not_folder { fail e }
+  @problems.push("{e.unquoted()}")
+}
+
+pub fn Inputs.read_sheets(self) -> Tallies {
+  var tallies = Tallies {}, files = List<Path>(), seen = Set<(Int, Int)>()
+  for argument in @sheets {
+    paths = expand(argument) catch e {
+      tallies.note(e)
+      continue
+    }
+
+    for path in paths {
+      stat = io.stat(path) catch e {
+        tallies.note(e)
+        continue
+      }
+
+      is_repeat = stat is some(file) and not seen.add((file.device, file.inode))
+      if not is_repeat { files.push(path) }
+    }
+  }
+
+  // A sheet goes by its file's name, so that it doesn't matter which folder the program runs in.
+  names = files.map(path => file_name(path))
+  for at, path in files {
+    name = if names.count(other => other == names[at]) > 1 { path.display() } else { names[at] }
+    tallies.sheets.push(sheet.parse(name, read_text(path)) catch e {
+      match e {
+        io.Error(cause) => tallies.note(cause)
+        Unreadable(cause) => tallies.problems.push(cause.message)
+        csv.ParseError(cause) => tallies.problems.push("{path.display()}: {cause}")
+      }
+
+      continue
+    })
+  }
+
+  tallies
+}
