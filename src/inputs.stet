@@ -9,14 +9,15 @@ pub data Inputs { report: Path, sheets: List<Path> }
 // The sheets that could be read, and a message for each one that couldn't.
 pub data Tallies { sheets: List<Sheet> = [], problems: List<Text> = [] }
 
-pub data Unreadable { message: Text }
+// A file that stops the work, and why.
+pub data Unusable { message: Text }
 
 // Bytes that aren't UTF-8 are taken as Latin-1, which is near enough to what Excel writes.
 fn read_text(path: Path) -> Text {
   if io.stat(path)?.kind is some(kind) and kind is not :file { fail io.error(path, :not_file) }
   bytes = io.read(path)
   if bytes.has(0) {
-    fail Unreadable { message: "{path.display()}: not plain text (save it as UTF-8 text or CSV)" }
+    fail Unusable { message: "{path.display()}: not plain text (save it as UTF-8 text or CSV)" }
   }
 
   if bytes.utf8() is some(text) { return text.trim_prefix("\u{feff}") }
@@ -26,7 +27,7 @@ fn read_text(path: Path) -> Text {
 }
 
 pub fn Inputs.read_report(self) -> Text {
-  read_text(@report) catch io.Error(e) { fail Unreadable { message: "{e.unquoted()}" } }
+  read_text(@report) catch io.Error(e) { fail Unusable { message: "{e.unquoted()}" } }
 }
 
 // Editors keep their locks and drafts under hidden names, or names that begin with ~.
@@ -78,7 +79,7 @@ pub fn Inputs.read_sheets(self) -> Tallies {
     tallies.sheets.push(sheet.parse(name, read_text(path)) catch e {
       match e {
         io.Error(cause) => tallies.note(cause)
-        Unreadable(cause) => tallies.problems.push(cause.message)
+        Unusable(cause) => tallies.problems.push(cause.message)
         csv.ParseError(cause) => tallies.problems.push("{path.display()}: {cause}")
       }
 

@@ -16,6 +16,8 @@ pub data Finding {
   is_uncertain: Bool,
   headline: Text,
   sources: List<Text>,
+  // What it says about which sources. That stays the same when the figure or their rows move.
+  gist: Text,
 }
 
 pub fn Finding.needs_attention(self) -> Bool { @status.is_outdated or @is_uncertain }
@@ -63,6 +65,7 @@ pub fn findings(ledger: Ledger) -> List<Finding> {
         sources.push("and {agreeing - agreeing_shown} more that agree")
       }
 
+      readings = found.readings.map(reading => reading?.format() else "")
       all.push(Finding {
         sentence: sentence_at,
         position: figure.position,
@@ -70,6 +73,7 @@ pub fn findings(ledger: Ledger) -> List<Finding> {
         is_uncertain: found.is_uncertain,
         headline: headline(figure, found),
         sources,
+        gist: "{figure.spelling.text} {figure.links.map(link => link.source)} {readings}",
       })
     }
   }
@@ -78,7 +82,7 @@ pub fn findings(ledger: Ledger) -> List<Finding> {
 }
 
 // The files' text may have a terminal's escapes in it.
-fn safe_line(text: Str) -> Text { printf.replace_control_chars(text.replace("\n", " ")) + "\n" }
+pub fn safe_line(text: Str) -> Text { printf.replace_control_chars(text.replace("\n", " ")) + "\n" }
 
 // Lists findings under their sentences, with a blank line after each sentence's.
 pub fn write(ledger: Ledger, report_name: Str, shown: [Finding]) -> Text {

@@ -1,10 +1,14 @@
 // stalefig: flags the figures in a report whose sources in the tally sheets have changed.
 import cli
 import io
+import sockets
 import system
-import ./inputs { Inputs, Unreadable }
+import tasks
+import ./alarm { Place }
+import ./inputs { Inputs, Unusable }
 import ./listing
 import ./store
+import ./watch
 
 // The only file that's ever written is a report's links.
 claim never uses files except [files.read, io.update]
@@ -13,6 +17,8 @@ claim never uses io.update except [store.refresh]
 // Links the figures in a report (text or Markdown) to the cells and column totals of tally sheets
 // (CSV files, or folders of them), and lists the sentences that have gone out of date.
 type Command =
+  // keep watching, and print what's new whenever a file is saved
+  | watch(report: cli.File, sheets: Sheets)
   // look once, and exit with 1 if anything is outdated
   | check(report: cli.File, sheets: Sheets, Check)
 
@@ -38,8 +44,26 @@ fn check(files: Inputs, options: Check) -> u8 {
   if is_clean { 0 } else { 1 }
 }
 
+fn watch_until_stopped(report: cli.File, sheets: [cli.File]) -> u8 {
+  places = ([report] + sheets).map(file => Place {
+    path: file.path(),
+    folder: "{file.setting().parent_folder()}",
+  })
+
+  (_, received) = sockets.until_signal([:int, :term, :hup], 5s, () => {
+    // A signal also makes the file calls fail, which isn't worth reporting.
+    watch.run(inputs_of(report, sheets), places) catch e {
+      if not tasks.is_canceled() { fail e }
+    }
+  })
+
+  if received is some(signal) { Signals.exit_with_signal(signal) }
+  0
+}
+
 fn run(command: Command) -> u8 {
   match command {
+    :watch(report, sheets) => watch_until_stopped(report, sheets)
     :check(report, sheets, options) => check(inputs_of(report, sheets), options)
   }
 }
@@ -48,7 +72,7 @@ fn main() -> u8 {
   command = cli.read<Command>("stalefig") catch e { return cli.report(e) }
   run(command) catch e {
     message = match e {
-      Unreadable(cause) => cause.message
+      Unusable(cause) => cause.message
       io.Error(cause) => "{cause.unquoted()}"
     }
 

@@ -1,7 +1,7 @@
 // These tests run the real main on a simulated machine.
 import server/scenarios {
-  CommandResult, check_all_or_nothing, check_concurrent, read_file, remove_file, run_command,
-  write_file,
+  HostProcess, becomes_true, consistently, start_command, CommandResult, check_all_or_nothing,
+  check_concurrent, read_file, remove_file, run_command, write_file,
 }
 
 const report_text = "Hold 1 gave 12.4 t. In all, 7 bags were wet.\n"
@@ -112,5 +112,70 @@ test "two runs at once act as if one ran after the other" with scenarios {
   with_files(() => {
     write_file("b.csv", "Cargo,Wet\nRice,7\nTea,1")
     check_concurrent(check_all, "check r.md tally b.csv")
+  })
+}
+
+fn start_watching(sheets: Str) -> HostProcess {
+  watcher = start_command("watch r.md {sheets}")
+  expect becomes_true(1s, () => watcher.stdout() != "")
+  watcher
+}
+
+// Waits for less than a poll takes, so it has to have been told of the save.
+fn expect_news(watcher: HostProcess, text: Str) {
+  expect becomes_true(1s, () => watcher.stdout().ends_with("-----\n{text}"))
+}
+
+test "the watcher reports each save that matters, and no other" with scenarios {
+  with_files(() => {
+    watcher = start_watching(each("tally", "tally/a.csv"))
+    write_file("tally/a.csv", tally.replace("12437", "12440"))
+    write_file("r.md", "Survey\n\n{report_text}")
+    expect consistently(10s, () => watcher.stdout() == all_well.stdout)
+
+    write_file("r.md", report_text)
+    write_file("tally/a.csv", corrected)
+    expect_news(watcher, stale_listing)
+    write_file("r.md", report_text.replace("12.4", "12.9"))
+    expect_news(watcher, """
+      Hold 1 gave 12.9 t.
+        r.md:1:13: ok: 12.9 t
+          a.csv B3 (Hold 1, Net (kg)) is 12870
+
+      2 figures: 2 ok.
+
+      """)
+    watcher.signal(:term)
+    expect watcher.wait_for_exit(1s) == 143 and watcher.stderr() == ""
+  })
+}
+
+test "the watcher outlasts a missing report, and a kill loses no link" with scenarios {
+  with_files(() => {
+    watcher = start_watching("tally")
+    remove_file("r.md")
+    expect_news(watcher, "Still watching, but can't check: r.md: no such file or folder\n")
+    expect consistently(10s, () => watcher.stdout().count("Still") == 1)
+    write_file("r.md", report_text)
+    expect_news(watcher, all_well.stdout)
+
+    watcher.signal(:kill)
+    write_file("tally/a.csv", corrected)
+    expect start_watching("tally").stdout() == stale_listing
+  })
+}
+
+test "two watchers and a check share the links" with scenarios {
+  with_files(() => {
+    watchers = [start_watching("tally"), start_watching("tally")]
+    write_file("tally/a.csv", corrected)
+    expect run_command(check_all).stdout == stale_listing
+    for watcher in watchers { expect_news(watcher, stale_listing) }
+  })
+}
+
+test "the watcher doesn't start without its report" with scenarios {
+  with_files(() => {
+    expect run_command("watch x.md tally") == refusal("x.md: no such file or folder")
   })
 }

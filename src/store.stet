@@ -1,7 +1,7 @@
 // Keeps a report's ledger in the file REPORT.links. Nothing else is ever written.
 import io
 import json
-import ./inputs { Inputs, Unreadable }
+import ./inputs { Inputs, Unusable }
 import ./ledger { Ledger }
 
 // The ledger as it was saved, and a message for each sheet that couldn't be read.
@@ -11,7 +11,7 @@ fn links_path(report: Path) -> Path { "{report}.links" }
 
 fn decode(saved: [u8], path: Path) -> Ledger {
   json.decode_saved<Ledger>(saved) catch e {
-    fail Unreadable {
+    fail Unusable {
       message: "{path.display()} is damaged ({e}). Remove it to link every figure afresh",
     }
   }
@@ -30,12 +30,14 @@ pub fn refresh(files: Inputs) -> Refreshed {
     tallies = files.read_sheets()
 
     // Later on, a sheet that can't be read has vanished. At first, its name was likely mistyped.
-    if saved is none and tallies.problems is [problem, ..] { fail Unreadable { message: problem } }
+    if saved is none and tallies.problems is [problem, ..] { fail Unusable { message: problem } }
     state.update(report_text, tallies.sheets)
     encoded = json.encode(state)
     refreshed = Refreshed { ledger: state, problems: tallies.problems }
     encoded.into_bytes()
-  })
+  }) catch io.Error(e) {
+    fail Unusable { message: "{e.unquoted()}" }
+  }
 
   refreshed
 }

@@ -1,0 +1,61 @@
+// Follows the files as they're saved, and prints what's new.
+import io
+import tasks
+import ./alarm { Alarm, Place }
+import ./inputs { Inputs }
+import ./listing { Finding }
+import ./store { Refreshed }
+
+// What the user has been told. Positions are left out, since they shift with every edit.
+type News { warnings: List<Text> = [], linked: Set<Text>? = none, summary: Text = "" }
+
+// Returns what to print, which is nothing if the user knows it all. Otherwise it's every warning,
+// so that the last thing on the screen is always the whole list, and each newly linked figure.
+fn News.tell(edit self, refreshed: Refreshed, report_name: Str) -> Text {
+  all = listing.findings(refreshed.ledger)
+  warnings = refreshed.problems
+    + all.filter(finding => finding.needs_attention()).map(finding => finding.gist)
+  shown = all.filter(finding => {
+    finding.needs_attention()
+      or finding.status is :current and @linked is some(known) and not known.has(finding.gist)
+  })
+
+  summary = listing.summary(all)
+  is_news = warnings != @warnings
+    or summary != @summary
+    or shown.any(finding => not finding.needs_attention())
+  linked = Set.of(all.filter(finding => finding.status is :current).map(finding => finding.gist))
+  self = News { warnings, linked, summary }
+  if not is_news { return "" }
+  listing.write(refreshed.ledger, report_name, shown)
+    + listing.problems(refreshed.problems)
+    + summary
+}
+
+const divider = "-".repeat(40)
+
+// Runs until it's canceled. It fails only if its first look does, or its output is lost.
+pub fn run(files: Inputs, places: [Place]) {
+  var news = News {}, last_failure: Text? = none, is_first = true
+  while not tasks.is_canceled() {
+    alarm = Alarm.set(places)
+    var failure: Text? = none
+    text = news.tell(store.refresh(files), files.report.display()) catch e {
+      if is_first or tasks.is_canceled() { fail e }
+      failure = e.message
+      news.summary = ""
+      if failure == last_failure {
+        ""
+      } else {
+        listing.safe_line("Still watching, but can't check: {e.message}")
+      }
+    }
+
+    if text != "" {
+      io.write_stdout(if is_first { text } else { "{divider}\n{text}" })
+    }
+
+    (last_failure, is_first) = (failure, false)
+    alarm.wait(is_retry: last_failure is not none)
+  }
+}
