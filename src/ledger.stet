@@ -4,7 +4,7 @@ import ./book { Book, Source }
 import ./catalog { Catalog }
 import ./lineage
 import ./linker { Linker, quotable }
-import ./report { Figure, Sentence }
+import ./report { Figure, Position, Sentence }
 import ./sheet { Sheet }
 import ./units { Quantity }
 import ./verdict { Link }
@@ -36,6 +36,20 @@ pub fn Ledger.update(edit self, report_text: Str, take sheets: List<Sheet>) {
   (@sentences, @deleted) = follow(Linker.new(catalog, values, former), @sentences, @deleted, later)
   @former = if is_edited { [] } else { former }
   @book.forget_gone(sources_in(@sentences) + sources_in(@deleted) + @former.map(pair => pair.0))
+}
+
+// Drops the links of the figure that starts here, and finds it new ones. Returns false if there's
+// no such figure.
+pub fn Ledger.relink(edit self, position: Position) -> Bool {
+  (catalog, values) = (Catalog.new(@book), @book.values())
+  for edit sentence in @sentences {
+    at = sentence.figures.find_where(figure => figure.position == position) else continue
+    links = Linker.new(catalog, values, []).link_afresh(sentence.figures[at], sentence)
+    sentence.figures[at].links = links
+    return true
+  }
+
+  false
 }
 
 // Links the figures of `later`. Returns those sentences, and the ones that now count as deleted.

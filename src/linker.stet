@@ -160,6 +160,11 @@ pub fn Linker.link(self, figure: Figure, sentence: Sentence) -> List<Link> {
   likeliest(@matches(figure, sentence) + overtaken)
 }
 
+// Links a figure by the sheets as they are now, whatever came before.
+pub fn Linker.link_afresh(self, figure: Figure, sentence: Sentence) -> List<Link> {
+  likeliest(@matches(figure, sentence))
+}
+
 // Links a figure that had no source when it was typed. Sooner or later some cell will match it by
 // chance, so the sentence has to mention the source.
 pub fn Linker.link_late(self, figure: Figure, sentence: Sentence) -> List<Link> {

@@ -7,6 +7,7 @@ import tasks
 import ./alarm { Place }
 import ./inputs { Inputs, Unusable }
 import ./listing
+import ./report { Position }
 import ./store
 import ./watch
 
@@ -21,6 +22,8 @@ type Command =
   | watch(report: cli.File, sheets: Sheets)
   // look once, and exit with 1 if anything is outdated
   | check(report: cli.File, sheets: Sheets, Check)
+  // drop one figure's link, and link it again by the sheets as they are now
+  | relink(report: cli.File, sheets: Sheets, Relink)
 
 type Sheets = List<cli.File> where it.size > 0
 
@@ -28,7 +31,12 @@ data Check {
   all: Bool,  // list every figure with its source
 }
 
+data Relink {
+  at: Text,  // where the figure starts, as it's listed
+}
+
 Command is cli.Cli
+Relink is cli.Cli { at as "--at LINE:COLUMN" }
 
 fn inputs_of(report: cli.File, sheets: [cli.File]) -> Inputs {
   Inputs { report: report.path(), sheets: sheets.map(file => file.path()) }
@@ -42,6 +50,21 @@ fn check(files: Inputs, options: Check) -> u8 {
   io.write_stdout(body + listing.problems(refreshed.problems) + listing.summary(all))
   is_clean = refreshed.problems.is_empty() and not all.any(finding => finding.status.is_outdated)
   if is_clean { 0 } else { 1 }
+}
+
+fn parse_position(text: Str) -> Position? {
+  (line, column) = text.cut(':')
+  Position { line: try Size.of(try line.to_int()), column: try Size.of(try column?.to_int()) }
+}
+
+fn relink(files: Inputs, options: Relink) -> u8 {
+  position = parse_position(options.at)
+    else return cli.report(cli.invalid("stalefig", "--at takes LINE:COLUMN, such as 12:5"))
+  refreshed = store.refresh(files, position)
+  shown = listing.findings(refreshed.ledger).filter(finding => finding.position == position)
+  body = listing.write(refreshed.ledger, files.report.display(), shown)
+  io.write_stdout(body + listing.problems(refreshed.problems))
+  0
 }
 
 fn watch_until_stopped(report: cli.File, sheets: [cli.File]) -> u8 {
@@ -65,6 +88,7 @@ fn run(command: Command) -> u8 {
   match command {
     :watch(report, sheets) => watch_until_stopped(report, sheets)
     :check(report, sheets, options) => check(inputs_of(report, sheets), options)
+    :relink(report, sheets, options) => relink(inputs_of(report, sheets), options)
   }
 }
 

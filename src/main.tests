@@ -179,3 +179,23 @@ test "the watcher doesn't start without its report" with scenarios {
     expect run_command("watch x.md tally") == refusal("x.md: no such file or folder")
   })
 }
+
+test "relinking ends one figure's warning, and no other's" with scenarios {
+  with_files(() => {
+    _ = run_command(check_all)
+    write_file("tally/a.csv", "Hold,Net (kg),Wet\n2,8200,4\n")
+    expect run_command("relink r.md tally --at 1:14") == refusal("no figure starts at r.md:1:14")
+    expect run_command("relink r.md tally --at {each("1", "a:b", "1:")}").exit_code == 2
+    expect run_command("relink r.md tally --at 1:13")
+      == CommandResult { stdout: "Hold 1 gave 12.4 t.\n  r.md:1:13: no source: 12.4 t\n\n" }
+    expect run_command(check_all).stdout.ends_with("2 figures: 1 no source, 1 stale.\n")
+  })
+}
+
+test "a relink isn't lost to a check that runs at the same time" with scenarios {
+  with_files(() => {
+    _ = run_command(check_all)
+    write_file("tally/a.csv", corrected)
+    check_concurrent(check_all, "relink r.md tally --at 1:13")
+  })
+}

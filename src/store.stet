@@ -3,11 +3,12 @@ import io
 import json
 import ./inputs { Inputs, Unusable }
 import ./ledger { Ledger }
+import ./report { Position }
 
 // The ledger as it was saved, and a message for each sheet that couldn't be read.
 pub data Refreshed { ledger: Ledger, problems: List<Text> }
 
-fn links_path(report: Path) -> Path { "{report}.links" }
+fn links_path(report_path: Path) -> Path { "{report_path}.links" }
 
 fn decode(saved: [u8], path: Path) -> Ledger {
   json.decode_saved<Ledger>(saved) catch e {
@@ -17,9 +18,10 @@ fn decode(saved: [u8], path: Path) -> Ledger {
   }
 }
 
-// Brings the saved ledger up to date. The files are read during this run's turn at the ledger, so
-// that two runs can't take it back to an older version of them.
-pub fn refresh(files: Inputs) -> Refreshed {
+// Brings the saved ledger up to date, and links the figure at `relinked` afresh. The files are read
+// during this run's turn at the ledger, so that two runs can't take it back to an older version of
+// them.
+pub fn refresh(files: Inputs, relinked: Position? = none) -> Refreshed {
   claim before io.update(target, _, _, _) { identical(target, links_path(files.report)) }
 
   path = links_path(files.report)
@@ -32,6 +34,12 @@ pub fn refresh(files: Inputs) -> Refreshed {
     // Later on, a sheet that can't be read has vanished. At first, its name was likely mistyped.
     if saved is none and tallies.problems is [problem, ..] { fail Unusable { message: problem } }
     state.update(report_text, tallies.sheets)
+    if relinked is some(position) and not state.relink(position) {
+      fail Unusable {
+        message: "no figure starts at {files.report.display()}:{position.line}:{position.column}",
+      }
+    }
+
     encoded = json.encode(state)
     refreshed = Refreshed { ledger: state, problems: tallies.problems }
     encoded.into_bytes()
