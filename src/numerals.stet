@@ -107,7 +107,8 @@ fn Scanner.numeral(self, at: Size) -> (Numeral, Mark, Size)? {
   (numeral, mark, last)
 }
 
-// Whether a number is part of something else, as in 3rd, 007, 20-foot, "one of" or "two hundred".
+// Whether a number is part of something else, as in 3rd, 007, v1.2, 20-foot, "one of" or "two
+// hundred".
 fn Scanner.is_fragment(self, at: Size, last: Size, numeral: Numeral) -> Bool {
   word = @word(at)
   if numeral.is_spelled {
@@ -116,29 +117,43 @@ fn Scanner.is_fragment(self, at: Size, last: Size, numeral: Numeral) -> Bool {
       or [at - 1, at - 2].any(i => @word(i) is "hundred" | "thousand")
   }
 
-  word.starts_with("0") and word.get(1) is some('0'..='9')
+  ends_code = @is_joined(at - 2)
+    and @is_joined(at - 1)
+    and @word(at - 1) is "." | ","
+    and @word(at - 2).bytes.last() is some('0'..='9')
+  ends_code
+    or word.starts_with("0") and word.get(1) is some('0'..='9')
     or @is_joined(at - 1) and @word(at - 1) is "/" | "#" | "^"
     or last == at and @is_joined(at) and (@tokens[at + 1].kind is :word or @word(at + 1) == "-")
 }
 
+// Whether a number is a day or a year beside a month, as in "6 to 8 May" or "May 9, 2027".
+fn Scanner.is_date(self, at: Size) -> Bool {
+  is_month(@word(@before(at)))
+    or is_month(@word(at + 1))
+    or @word(at + 1) is "to" | "and"
+      and @word(at + 2).to_u64() is not none
+      and is_month(@word(at + 3))
+    or @word(at - 1) == "," and is_month(@word(@before(at - 2))) and @word(at).size == 4
+}
+
 // Whether a number is a date or a name. `follows_name` is true for the 2 in "holds 1 and 2".
 fn Scanner.is_name(self, at: Size, numeral: Numeral, follows_name: Bool) -> Bool {
+  if numeral.unit is not none or @word(at).has(',') { return false }
   before = @word(@before(at))
-  if numeral.unit is not none or numeral.amount.places > 0 and not terms.is_naming(before) {
-    return false
+  if terms.is_naming(before) {
+    // "In this hold 12 bags were wet" isn't about hold 12.
+    has_article = @word(@before(at) - 1) is "the" | "this" | "that" | "each" | "same" | "per"
+    if not (has_article and numeral.is_count) { return true }
   }
 
-  if terms.is_naming(before)
-      or terms.of("{before} {@word(at)}").any(term => terms.is_name(term) and @names.has(term)) {
+  if numeral.amount.places > 0 { return false }
+  if terms.of("{before} {@word(at)}").any(term => @names.has(term) and terms.is_name(term)) {
     return true
   }
 
-  not numeral.is_count
-    and (follows_name
-      or before is "holds" | "hatches" | "lots" | "tanks" | "pages" | "nos"
-      or is_month(before)
-      or is_month(@word(at + 1))
-      or @word(at - 1) == "," and is_month(@word(@before(at - 2))) and @word(at).size == 4)
+  is_listed = follows_name or before is "holds" | "hatches" | "lots" | "tanks" | "pages" | "nos"
+  not numeral.is_count and (is_listed or @is_date(at))
 }
 
 fn Scanner.spelling(self, at: Size, last: Size, mark: Mark) -> Spelling {

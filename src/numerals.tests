@@ -17,6 +17,7 @@ test "dates, times, codes and names aren't figures" {
       "On 9 January 2027, or Jan. 9, 2027, or 2027-01-09 at 09:30 or 0930.",
       "No. 2 hold, hold two, holds 1, 2 and 3, pier 4, section 2.1 and #7.",
       "The 3rd 20-foot box MSKU4471, B-12, 10-12 of them, two hundred and five.",
+      "From 6 to 8 January, under v1.2, for USD1,200.",
       "In hold 2 bags were torn, one of them badly.",
     )
   ).is_empty()
@@ -25,6 +26,7 @@ test "dates, times, codes and names aren't figures" {
 test "a figure may come right after a name or a date" {
   expect typed("In holds 1 and 2, 30 were wet. In hold 3, 7 were.") == ["30", "7"]
   expect typed("The ship holds 300 bags, each container 12 t, and pier 5.") == ["300", "12 t", "5"]
+  expect typed("In this hold 12 bags were wet. On that day 1,200 were landed.") == ["12", "1,200"]
   expect typed("On 9 May, 40 were landed. In May 50 bags were.") == ["40", "50"]
 }
 
