@@ -120,7 +120,8 @@ fn Book.revised(edit self, earlier: Sheet, later: Sheet, edit column_ids: Map<Te
     all_rows.push(Row { ..row, cells, is_gone: true })
   }
 
-  Sheet { ..later, id: earlier.id, columns: all_columns, rows: all_rows }
+  mark = if later.would_misread(earlier) { earlier.mark } else { later.mark }
+  Sheet { ..later, mark, id: earlier.id, columns: all_columns, rows: all_rows }
 }
 
 // A row's labels and measures by their columns' ids, if it has a label.

@@ -91,3 +91,13 @@ test "a repeated header isn't confused by a namesake that has gone" {
   again.load([("a.csv", "Wet,Wet,Wet\n0,0,0")])
   expect again == book
 }
+
+test "one typo doesn't change a sheet's decimal mark, but a new export does" {
+  var book = Book.new()
+  book.load([("a.tsv", "Hold\tNet\n1\t1,200\n2\t1,300")])
+  cell = book.source_of("1,200")
+  for text in ["Hold\tNet\n1\t1,200\n2\t1,30", "Hold;Net\n1;1.200\n2;1.300"] {
+    book.load([("a.tsv", text)])
+    expect book.reading(cell) == "1,200"
+  }
+}

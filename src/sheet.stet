@@ -122,6 +122,25 @@ pub fn parse(name: Str, text: Str) -> Sheet {
   Sheet { name, mark, columns, rows }
 }
 
+// Whether reading a sheet by another mark than its earlier version would change more cells that
+// nobody has touched than it would make readable. One typo mustn't turn every 1,200 into 1.2.
+pub fn Sheet.would_misread(self, earlier: Sheet) -> Bool {
+  if @mark == earlier.mark { return false }
+  untouched = Set.of(earlier.rows.flat_map(row => row.cells))
+  var changed = 0, gained = 0
+  for row in @rows {
+    for cell in row.cells {
+      now = cells.quantity(cell, @mark) else continue
+      match cells.quantity(cell, earlier.mark) {
+        none => gained += 1
+        some(before) => if before != now and untouched.has(cell) { changed += 1 }
+      }
+    }
+  }
+
+  changed > 0 and changed >= gained
+}
+
 pub fn Sheet.quantity(self, row: Row, at: Size) -> Quantity? {
   if row.is_gone or @columns[at].is_gone or @columns[at].role is not :measure { return none }
   found = try cells.quantity(row.cells[at], @mark)
