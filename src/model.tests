@@ -1,0 +1,125 @@
+// Plays a surveyor who edits the sheet and the report at random, and compares every verdict with a
+// model that knows which cell each figure was read from.
+import json
+import random
+import ./ledger { Ledger }
+import ./sheet
+import ./verdict
+
+// A figure of a hold's weight in tenths of a tonne, or of its wet bags. Hold 0 is the total.
+data Quote { hold: Int, is_weight: Bool, shown: Int, wording: Int }
+
+data Job {
+  // Kilograms and wet bags, by hold.
+  rows: List<(Int, Int, Int)> = [(1, 12_437, 2), (2, 12_440, 2), (3, 12_460, 0)],
+  are_columns_swapped: Bool = false,
+  quotes: List<Quote> = [],
+}
+
+type Step =
+  | set_row(hold: u8, kilograms: u8, wet: u8)
+  | remove_row(hold: u8)
+  | shuffle(seed: u64)
+  | swap_columns
+  | quote(hold: u8, is_weight: Bool)
+  | reword(which: u8)
+  | correct(which: u8)
+
+// What a figure should show, or none if its source is gone.
+fn Job.truth(self, hold: Int, is_weight: Bool) -> Int? {
+  rows = @rows.filter(row => hold == 0 or row.0 == hold)
+  if rows.is_empty() { return none }
+  if is_weight { (rows.sum(row => row.1) + 50) / 100 } else { rows.sum(row => row.2) }
+}
+
+fn Job.apply(edit self, step: Step) {
+  match step {
+    :set_row(pick, kilograms, wet) => {
+      row = (1 + Int(pick) % 4, 12_300 + Int(kilograms), Int(wet) % 4)
+      if @rows.find_where(other => other.0 == row.0) is some(at) {
+        @rows[at] = row
+      } else {
+        @rows.push(row)
+      }
+    }
+    :remove_row(pick) => @rows.retain(row => row.0 != 1 + Int(pick) % 4)
+    :shuffle(seed) => {
+      var rng = random.new(seed)
+      rng.shuffle(edit @rows)
+      rng.shuffle(edit @quotes)
+    }
+    :swap_columns => @are_columns_swapped = not @are_columns_swapped
+    :quote(pick, is_weight) => {
+      hold = Int(pick) % 5
+      if @quotes.any(other => other.hold == hold and other.is_weight == is_weight) { return }
+      @quotes.push(Quote {
+        hold,
+        is_weight,
+        shown: @truth(hold, is_weight) else return,
+        wording: 0,
+      })
+    }
+    :reword(which) => if edit @quotes.get(Int(which) % 4) is some(quote) { quote.wording += 1 }
+    :correct(which) => {
+      quote = @quotes.get(Int(which) % 4) else return
+      shown = @truth(quote.hold, quote.is_weight) else return
+      @quotes[Int(which) % 4].shown = shown
+    }
+  }
+}
+
+fn Quote.sentence(self) -> Text {
+  place = if @hold == 0 { "total" } else { "hold {@hold}" }
+  figure = if @is_weight { "{@shown / 10}.{@shown % 10} t" } else { "{@shown} bags" }
+  what = if @is_weight { "weighed" } else { "were wet" }
+  match @wording % 3 {
+    0 => "In {place}, {figure} {what}."
+    1 => "We saw that {figure} {what} in {place}."
+    else => "The tally in {place} shows that {figure}\n{what}, as agreed."
+  }
+}
+
+fn Job.report_text(self) -> Text { @quotes.map(quote => quote.sentence()).join("\n\n") }
+
+fn Job.sheets(self) -> List<sheet.Sheet> {
+  lines = if @are_columns_swapped {
+    ["Wet,Hold,Weight (kg)"] + @rows.map(row => "{row.2},{row.0},{row.1}")
+  } else {
+    ["Hold,Weight (kg),Wet"] + @rows.map(row => "{row.0},{row.1},{row.2}")
+  }
+
+  [sheet.parse("a.csv", lines.join("\n"))]
+}
+
+fn expect_agreement(job: Job, state: Ledger) {
+  expect state.sentences.size == job.quotes.size
+  for at, quote in job.quotes {
+    figure = state.sentences[at].figures[0]
+    found = verdict.judge(figure.numeral.amount, figure.links, state.book.values())
+    truth = job.truth(quote.hold, quote.is_weight)
+    expected: verdict.Status = if truth is none {
+      :vanished
+    } else if truth == quote.shown {
+      :current
+    } else {
+      :stale
+    }
+
+    expect found.status == expected and not found.is_uncertain
+    expect found.readings[0]?.digits.to_int() == truth
+  }
+}
+
+test "every verdict is the model's, after each save and after a restart" (steps: List<Step>) {
+  var job = Job {}, state = Ledger.new()
+  for step in [:quote(0, true), :quote(1, true), :quote(2, false)] + steps {
+    job.apply(step)
+    state.update(job.report_text(), job.sheets())
+    expect_agreement(job, state)
+
+    saved = json.encode(state)
+    state = json.decode_saved<Ledger>(saved)
+    state.update(job.report_text(), job.sheets())
+    expect json.encode(state) == saved
+  }
+}
