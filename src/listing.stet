@@ -109,11 +109,11 @@ pub fn problems(messages: [Text]) -> Text {
 pub fn summary(all: [Finding]) -> Text {
   counts = Status.all.filter_map(status => {
     count = all.count(finding => finding.status == status)
-    if count > 0 { "{count} {status.label}" } else { none }
+    if count > 0 { "{count.with_commas()} {status.label}" } else { none }
   })
 
   if counts.is_empty() { return "No figures.\n" }
   uncertain = all.count(finding => finding.is_uncertain)
-  ending = if uncertain > 0 { " ({uncertain} uncertain)" } else { "" }
+  ending = if uncertain > 0 { " ({uncertain.with_commas()} uncertain)" } else { "" }
   "{all.size.with_noun("figure", "figures")}: {counts.join(", ")}{ending}.\n"
 }
