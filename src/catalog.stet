@@ -3,7 +3,7 @@ import ./book { Book, Source }
 import ./cells
 import ./sheet { Column, Row, Sheet }
 import ./terms
-import ./units { Quantity }
+import ./units { Quantity, Unit }
 
 // Positions in the book. A total has no row.
 data Place { sheet: Size, column: Size, row: Size? }
@@ -98,6 +98,11 @@ fn Catalog.place(self, source: Source) -> Place? {
 
   column = try @columns.get(key)
   Place { sheet: column.sheet, column: column.at, row }
+}
+
+pub fn Catalog.column_unit(self, source: Source) -> Unit? {
+  place = try @place(source)
+  @book.sheets[place.sheet].columns[place.column].unit
 }
 
 // A spreadsheet's name for a column: A to Z, and then AA.

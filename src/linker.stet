@@ -51,9 +51,11 @@ data Evidence {
   is_contradicted: Bool,
 }
 
+const clause_weight = 4
+
 fn weight(term: Str, figure: Figure, sentence: Sentence) -> Int {
   if figure.terms.has(term) {
-    4
+    clause_weight
   } else if sentence.terms.has(term) {
     2
   } else if sentence.background.has(term) {
@@ -116,8 +118,16 @@ pub fn quotable(catalog: Catalog, values: Map<Source, Quantity>) -> List<(Source
 }
 
 fn Linker.evidence(self, source: Source, figure: Figure, sentence: Sentence) -> Evidence {
-  @catalog.with_terms(source, (row, column) => weigh(row, column, figure, sentence))
+  var evidence = @catalog.with_terms(source, (row, column) => weigh(row, column, figure, sentence))
     else Evidence { score: 0, is_named: false, is_contradicted: false }
+
+  // The t of "18 t" points to a column of weights as much as a word beside it would.
+  if figure.numeral.unit is some(shown) {
+    unit = @catalog.column_unit(source) else @values.get(source)?.unit
+    if unit?.dimension == shown.dimension { evidence.score += clause_weight }
+  }
+
+  evidence
 }
 
 // Offers each source that has a value in `index` which gives the figure.

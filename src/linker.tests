@@ -62,3 +62,7 @@ test "a loose fit needs a label" {
 test "a total row that agrees with its column isn't a second source" {
   expect sources("In total, 29 bags were wet.") == "total"
 }
+
+test "a weight isn't taken for a count that another clause mentions" {
+  expect sources("Hold 1 gave 12 t, with 12 wet bags.") == "C2 D2"
+}
