@@ -6,13 +6,55 @@
 - **What happens to an uncertain figure when only some of its possible sources change?** It isn't
   known to be stale, so it's listed as "maybe stale", with what each source would have it show.
 - **How does a warning end, if the link was wrong or the source is gone for good?** The spec doesn't
-  say. The user can have that one figure linked afresh.
+  say. The user runs `relink` on that one figure.
 
 ## Rules that must always hold
 1. My report and my tally sheets are never edited.
 2. A figure is called stale when its source, rounded the same way, now reads differently, and only
    then. The figure that I'm told to write is that reading.
-3. If a figure's source vanishes, I'm told, for as long as it's gone.
+3. If a figure's source vanishes, I'm told, until it's back or I give the figure another.
 4. If several sources are equally likely, the figure is marked uncertain. None is picked for me.
 5. Moving rows, or moving and rewording sentences, doesn't lose a link or hand it to another row.
 6. Stopping the program, or a crash, doesn't lose the links that it has saved.
+
+## Other rules
+**Figures**
+- Dates, times, ranges such as 10-12, codes, and names such as "hold 2" aren't figures. Numbers below
+  a hundred may be written in words, and their corrections are given in digits.
+- In the report, 1,200 is twelve hundred, and 12,5 is 12.5. An ordinary space doesn't group digits.
+- A ton is a metric tonne, unless it's called long or short. A count of packages is never a weight.
+- A half rounds away from zero. "Over 12" was rounded down, and "nearly 13" up.
+- 12,400 is exact if its source was. If it follows "about", or its source was 12,437, it's rounded to
+  hundreds. A round number keeps two significant digits, unless it's hedged and needs fewer.
+
+**Sheets**
+- The header is the first well-filled row with no numbers. Columns such as "Hold" name their rows.
+- A column's total leaves out cells of text, and rows marked "total" or "subtotal". If such a row
+  agrees with the sum, the figure is linked to the sum, so editing that row alone flags nothing.
+- A sheet's decimal mark is judged from its cells, and semicolons suggest a comma. A file that isn't
+  UTF-8 is read as Latin-1.
+- A sheet that's missing, malformed or left off the command line has vanished until it's back. On
+  the first run, one that can't be read is an error instead.
+- A row is known by its labels, then by its other numbers, then by its neighbours. If that's in
+  doubt, it has vanished. It's followed into another sheet if it arrives unchanged, and no sooner
+  than it leaves.
+
+**Links**
+- Labels count most: those in the figure's clause, then its sentence, then its headings and the
+  sentence before. A unit of the right kind counts as a word in the clause. Between equal labels,
+  the value that needs the least conversion wins.
+- A sentence that names hold 2 isn't linked to hold 1's row, unless it mentions that row as well.
+- A figure needs a label for a loose link: one that guesses a unit or a sign, drops whole digits with
+  no "about", is written in words, or is made later than the figure was typed.
+- A new figure that mentions its source may be linked by any value that the source has had since the
+  report's figures were last saved. It's then stale at once.
+- Rewording moves a link only to a source that gives the figure and that the new words label better.
+  A number of one or two significant digits whose sentence now names another row is a new figure.
+- A figure that's typed over keeps its labelled or flagged source unless another gives the new number
+  and is labelled as well, so a mistyped correction is stale.
+- A sentence that's pasted back, or copied, has the links that it had.
+
+**Watching**
+- A save is read once its files have been quiet for 150 ms, or 2 s if one is still open. What inotify
+  can't see, such as a network share, is polled every 2 s.
+- A damaged REPORT.links is reported, and never replaced.
