@@ -199,3 +199,69 @@ test "a relink isn't lost to a check that runs at the same time" with scenarios 
     check_concurrent(check_all, "relink r.md tally --at 1:13")
   })
 }
+
+const holds = """
+  Hold,Cargo,Bags,Wet,Torn,Net weight (kg)
+  1,Rice,24874,12,31,1243700
+  2,Maize,16370,4,9,818500
+  3,Coffee,1605,5,7,96300
+  """
+
+fn expect_listing(text: Str, sheet_text: Str, exit_code: u8, stdout: Text) {
+  write_file("r.md", text)
+  write_file("t.csv", sheet_text)
+  expect run_command("check r.md t.csv --all") == CommandResult { exit_code, stdout }
+}
+
+test "a figure isn't linked to another column than the one that it names" with scenarios {
+  with_files(() => {
+    expect_listing("Hold 2 had 9 wet bags.\n\nIn all 47 bags were wet.\n", holds, 0, """
+      Hold 2 had 9 wet bags.
+        r.md:1:12: no source: 9
+
+      In all 47 bags were wet.
+        r.md:3:8: no source: 47
+
+      2 figures: 2 no source.
+
+      """)
+
+    expect_listing(
+      "Hold 2 had 9 wet bags.\n\nIn all 47 bags were wet.\n",
+      holds.replace("4,9,", "9,14,"),
+      0,
+      """
+        Hold 2 had 9 wet bags.
+          r.md:1:12: ok: 9
+            t.csv D3 (Hold 2, Maize, Wet) is 9
+
+        In all 47 bags were wet.
+          r.md:3:8: no source: 47
+
+        2 figures: 1 no source, 1 ok.
+
+        """,
+    )
+  })
+}
+
+test "a word that two headers share names neither column" with scenarios {
+  with_files(() => {
+    expect_listing(
+      "Hold 2 had 9 wet bags.\n\nHold 1 had 31 torn bags.\n",
+      "Hold,Wet bags,Torn bags\n1,12,31\n2,4,9\n",
+      0,
+      """
+        Hold 2 had 9 wet bags.
+          r.md:1:12: no source: 9
+
+        Hold 1 had 31 torn bags.
+          r.md:3:12: ok: 31
+            t.csv C2 (Hold 1, Torn bags) is 31
+
+        2 figures: 1 no source, 1 ok.
+
+        """,
+    )
+  })
+}
