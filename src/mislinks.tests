@@ -1,0 +1,106 @@
+// Plays a surveyor who may type another cell's number, in a sheet where many cells are equal.
+// However the figure reaches the report, it's linked to what its words name, or to nothing.
+import ./ledger { Ledger }
+import ./sheet { Sheet }
+
+type Hold = first | second | third
+type Damage = wet | torn | short
+
+// It has no hold if it's a column's total.
+data Place { hold: Hold?, damage: Damage }
+
+type Headers = bare | with_packages | with_shared_word
+data Tally { counts: [[u8; 3]; 3], is_large: Bool, headers: Headers, is_named_for_column: Bool }
+
+// No cell is equal to a total.
+fn Tally.value(self, place: Place) -> Int {
+  hold = place.hold else return Hold.all.sum(other => @value(Place { ..place, hold: other }))
+  Int(@counts[Int(hold)][Int(place.damage)]) % 3 + if @is_large { 1202 } else { 2 }
+}
+
+fn Tally.sheets(self, added: Int = 0) -> List<Sheet> {
+  headers = Damage.all.map(damage => match @headers {
+    :bare => "{damage.name}"
+    :with_packages => "{damage.name} bags"
+    :with_shared_word => "found {damage.name}"
+  })
+
+  rows = Hold.all.map(hold => {
+    cells = Damage.all.map(damage => "{@value(Place { hold, damage }) + added}")
+    "{Int(hold) + 1},{cells.join(",")}"
+  })
+
+  name = if @is_named_for_column { "wet.csv" } else { "a.csv" }
+  [sheet.parse(name, "Hold,{headers.join(",")}\n{rows.join("\n")}")]
+}
+
+// The ways that a figure comes to be given a source. Its twin is a true sentence with its number.
+type Route =
+  | typed
+  | typed_before_sheet
+  | typed_before_recount
+  | reworded_without_link
+  | relinked
+  | beside_twin
+  | after_deleted_twin
+
+// Returns the sources that the one figure in `text` gets.
+fn Route.sources(self, tally: Tally, text: Str, number: Int, twin: Str) -> List<Place> {
+  var state = Ledger.new()
+  match self {
+    :typed => {}
+    :typed_before_sheet => state.update(text, [])
+    :typed_before_recount => state.update("", tally.sheets())
+    :reworded_without_link => state.update("It was {number}.", [])
+    :relinked | :beside_twin | :after_deleted_twin => state.update(twin, tally.sheets())
+  }
+
+  if self is :after_deleted_twin { state.update("", tally.sheets()) }
+  state.update(
+    if self is :beside_twin { "{twin}\n\n{text}" } else { copy text },
+    tally.sheets(if self is :typed_before_recount { 5000 } else { 0 }),
+  )
+  last = state.sentences.size - 1
+  if self is :relinked {
+    expect state.relink(state.sentences[last].figures[0].position)
+  }
+
+  read_sheet = state.book.sheets[0]
+  state.sentences[last].figures[0].links.map(link => {
+    (row_id, column_id): (Int?, Int) = match link.source {
+      :cell(row, column) => (some(row), column)
+      :total(_, column) => (none, column)
+    }
+
+    columns = read_sheet.columns.last_items(3)
+    Place {
+      hold: read_sheet.rows.find_where(row => row.id == row_id).map(at => Hold.all[at]),
+      damage: Damage.all[
+        columns.find_where(column => column.id == column_id) else panic("no column")
+      ],
+    }
+  })
+}
+
+fn Place.sentence(self, number: Int) -> Text {
+  subject = if @hold is some(hold) { "hold {Int(hold) + 1}" } else { "all" }
+  "In {subject}, {number} bags were found {@damage.name}."
+}
+
+// The surveyor writes about `meant`, and types the number that's at `misread`.
+fn expect_own_source_or_none(tally: Tally, meant: Place, misread: Place) {
+  number = tally.value(misread)
+  expected: List<Place> = if tally.value(meant) == number { [meant] } else { [] }
+  for route in Route.all {
+    found = route.sources(tally, meant.sentence(number), number, misread.sentence(number))
+    expect (route, found) == (route, expected)
+  }
+}
+
+test "a figure is linked to the column that it names, or to none" (
+  tally: Tally,
+  meant: Place,
+  damage: Damage,
+) {
+  expect_own_source_or_none(tally, meant, Place { ..meant, damage })
+}
