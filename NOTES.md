@@ -7,6 +7,9 @@
   known to be stale, so it's listed as "maybe stale", with what each source would have it show.
 - **How does a warning end, if the link was wrong or the source is gone for good?** The spec doesn't
   say. The user runs `relink` on that one figure.
+- **Does a package word name a source's own column?** The ticket only says that it doesn't name
+  another. It does, so that "of the 500 bags some were wet" is linked to a Bags cell of 500. The
+  price is that "500 wet bags" is too, if no Wet cell gives it.
 
 ## Rules that must always hold
 1. My report and my tally sheets are never edited.
@@ -16,6 +19,8 @@
 4. If several sources are equally likely, the figure is marked uncertain. None is picked for me.
 5. Moving rows, or moving and rewording sentences, doesn't lose a link or hand it to another row.
 6. Stopping the program, or a crash, doesn't lose the links that it has saved.
+7. A figure is never newly linked to a row or column when its words name another one in its place.
+8. A figure that has a link doesn't silently lose it to the rules for new links.
 
 ## Other rules
 **Figures**
@@ -43,6 +48,9 @@
 - Labels count most: those in the figure's clause, then its sentence, then its headings and the
   sentence before. A unit of the right kind counts as a word in the clause. Between equal labels,
   the value that needs the least conversion wins.
+- A figure with no unit isn't linked to a cell or total if its clause names another number column of
+  that sheet, and not the source's own. A package word such as "bags" doesn't name another column,
+  nor does a word of the source's row. A word that both headers have names neither.
 - A sentence that names hold 2 isn't linked to hold 1's row, unless it mentions that row as well.
 - A figure needs a label for a loose link: one that guesses a unit or a sign, drops whole digits with
   no "about", is written in words, or is made later than the figure was typed.
@@ -52,7 +60,10 @@
   A number of one or two significant digits whose sentence now names another row is a new figure.
 - A figure that's typed over keeps its labelled or flagged source unless another gives the new number
   and is labelled as well, so a mistyped correction is stale.
-- A sentence that's pasted back, or copied, has the links that it had.
+- The rules for new links apply wherever a figure is given a source, `relink` included, and a source
+  that they rule out doesn't make it uncertain. They don't apply to a link that it already has.
+- A sentence that's pasted back has the links that it had. So does a copy, or a deleted sentence that
+  comes back in other words, unless it names another row or column in their place.
 
 **Watching**
 - A save is read once its files have been quiet for 150 ms, or 2 s if one is still open. What inotify

@@ -10,13 +10,18 @@ data Place { sheet: Size, column: Size, row: Size? }
 
 data RowEntry { sheet_id: Int, at: Size, terms: Set<Text>, is_total: Bool }
 
-// A column's terms include those of its sheet's name.
-data ColumnEntry { sheet: Size, at: Size, terms: Set<Text> }
+// A column's terms are those of its header and of its sheet's name.
+data ColumnEntry { sheet: Size, at: Size, header: Set<Text>, terms: Set<Text> }
+
+// The terms that a source goes by, and its sheet's position in the book.
+pub data Labels { sheet: Size, row: read Set<Text>, header: read Set<Text>, column: read Set<Text> }
 
 pub type Catalog {
   book: read Book,
   // Every name that a label has, such as "hold 2".
   pub readonly names: Set<Text> = Set(),
+  // For each sheet, the terms of its number columns' headers.
+  pub readonly number_headers: List<List<Set<Text>>> = [],
   rows: Map<Int, RowEntry> = Map(),
   columns: Map<(Int, Int), ColumnEntry> = Map(),
 }
@@ -38,8 +43,14 @@ pub fn Catalog.new(book: Book) -> Catalog {
   var catalog = Catalog { book }
   for sheet_at, tally in book.sheets {
     title = terms.of(tally.name.cut_last('.').0)
+    catalog.number_headers.push([])
     for at, column in tally.columns {
-      entry = ColumnEntry { sheet: sheet_at, at, terms: terms.of(column.header).union(title) }
+      header = terms.of(column.header)
+      if column.role is :measure and not column.is_gone {
+        catalog.number_headers[sheet_at].push(header)
+      }
+
+      entry = ColumnEntry { sheet: sheet_at, at, header, terms: header.union(title) }
       catalog.note_names(entry.terms)
       catalog.columns[(tally.id, column.id)] = entry
     }
@@ -68,16 +79,19 @@ fn Catalog.note_names(edit self, all: Set<Text>) {
 
 const total_terms: Set<Text> = Set.of([copy terms.total])
 
-// Passes a source's row terms and column terms to `use`. A cell has none if its row has moved to a
-// sheet that lacks its column.
-pub fn Catalog.with_terms<R>(self, source: Source, use: fn(Set<Text>, Set<Text>) -> R) -> R? {
+// A cell has no labels if its row has moved to a sheet that lacks its column.
+pub fn Catalog.labels_of(self, source: Source) -> Labels? {
   match source {
-    :total(sheet_id, column) => use(total_terms, (try @columns.get((sheet_id, column))).terms)
+    :total(sheet_id, column) => (try @columns.get((sheet_id, column))).labels_in(total_terms)
     :cell(row_id, column) => {
       row = try @rows.get(row_id)
-      use(row.terms, (try @columns.get((row.sheet_id, column))).terms)
+      (try @columns.get((row.sheet_id, column))).labels_in(row.terms)
     }
   }
+}
+
+fn ColumnEntry.labels_in(self, row: Set<Text>) -> Labels {
+  Labels { sheet: @sheet, row, header: @header, column: @terms }
 }
 
 // Returns the total of a cell's column, if the cell is in a row such as "Total".

@@ -60,15 +60,26 @@ fn follow(
   take later: List<Sentence>,
 ) -> (List<Sentence>, List<Sentence>) {
   var earlier = live + deleted
-  origins = lineage.trace_origins(earlier, live.size, later)
+  var origins = lineage.trace_origins(earlier, live.size, later)
   var next = 0
   for edit sentence in later {
     for at in 0..sentence.figures.size {
       figure = sentence.figures[at]
+
+      // New words that name another source don't bring a deleted sentence back.
+      if origins[next] is :continued(spot)
+          and spot.sentence >= live.size
+          and earlier[spot.sentence].text != sentence.text {
+        old_links = earlier[spot.sentence].figures[spot.figure].links
+        if linker.uncontradicted(old_links, figure, sentence) != old_links {
+          origins[next] = :copied(spot)
+        }
+      }
+
       links = match origins[next] {
         :new => linker.link(figure, sentence)
         :copied(spot) =>
-          linker.link_retyped(figure, sentence, earlier[spot.sentence].figures[spot.figure])
+          linker.link_copied(figure, sentence, earlier[spot.sentence].figures[spot.figure])
         :continued(spot) => {
           old_sentence = earlier[spot.sentence]
           carry_links(linker, old_sentence.figures[spot.figure], old_sentence, figure, sentence)

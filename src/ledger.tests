@@ -116,3 +116,21 @@ test "a value from before the report's last edit is forgotten" {
   _ = ledger.see("Hold 1 had 12.4 t.", changed)
   expect ledger.see("Hold 1 had 12.4 t. Hold 3 had 5 wet bags.", changed) == "current; unlinked"
 }
+
+test "a link outlasts words that name another column, and retyping among them" {
+  var ledger = started("Hold 3 had a net of 500.")
+  changed = "1,12437,12 2,8200,12 3,510,5"
+  expect ledger.see("Hold 3 had 500 wet.", changed) == "stale 510"
+  expect ledger.see("", changed) == ""
+  expect ledger.see("Hold 3 had 500 wet.", changed) == "stale 510"
+  expect ledger.see("Hold 3 had 511 wet.", changed) == "stale 510"
+  expect ledger.see("Hold 3 had 510 wet.", changed) == "current"
+}
+
+test "a deleted sentence keeps its link, though a like one names another column" {
+  var ledger = started("Hold 3 had 500 net.")
+  changed = "1,12437,12 2,8200,12 3,510,5"
+  _ = ledger.see("", changed)
+  expect ledger.see("Hold 3 had 500 wet.", changed) == "unlinked"
+  expect ledger.see("Hold 3 had 500 wet.\n\nHold 3 had 500 net.", changed) == "unlinked; stale 510"
+}

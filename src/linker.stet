@@ -1,8 +1,9 @@
 // Weighs the sources that a figure could have, by the labels near it.
 import ./book { Source }
-import ./catalog { Catalog }
+import ./catalog { Catalog, Labels }
 import ./fitting { Index }
 import ./report { Figure, Sentence }
+import ./rivals
 import ./terms
 import ./units { Quantity }
 import ./verdict { Link }
@@ -47,8 +48,6 @@ data Evidence {
   score: Int,
   // They mention its column, or its row by more than a word such as "hold".
   is_named: Bool,
-  // They name another row or column in its place, as "hold 2" does for a cell of hold 1.
-  is_contradicted: Bool,
 }
 
 const clause_weight = 4
@@ -65,16 +64,13 @@ fn weight(term: Str, figure: Figure, sentence: Sentence) -> Int {
   }
 }
 
-fn is_kind_of_name(term: Str, row: Set<Text>) -> Bool {
-  row.any(other => terms.is_name(other) and other.cut(' ').0 == term)
-}
-
-fn weigh(row: Set<Text>, column: Set<Text>, figure: Figure, sentence: Sentence) -> Evidence {
+fn weigh(labels: Labels, figure: Figure, sentence: Sentence) -> Evidence {
+  Labels { row, column, .. } = labels
   var score = 0, is_row_named = false, is_column_named = false
   for term in row {
     found = weight(term, figure, sentence)
     score += found
-    if found > 0 and not is_kind_of_name(term, row) { is_row_named = true }
+    if found > 0 and not terms.is_kind_of_name(term, row) { is_row_named = true }
   }
 
   for term in column {
@@ -83,13 +79,7 @@ fn weigh(row: Set<Text>, column: Set<Text>, figure: Figure, sentence: Sentence) 
     if found > 0 { is_column_named = true }
   }
 
-  Evidence {
-    score,
-    is_named: is_row_named or is_column_named,
-    is_contradicted: terms.contradict(column, sentence.terms)
-      or terms.contradict(row, sentence.terms)
-        and not row.any(term => figure.terms.has(term) and not is_kind_of_name(term, row)),
-  }
+  Evidence { score, is_named: is_row_named or is_column_named }
 }
 
 pub type Linker {
@@ -118,8 +108,8 @@ pub fn quotable(catalog: Catalog, values: Map<Source, Quantity>) -> List<(Source
 }
 
 fn Linker.evidence(self, source: Source, figure: Figure, sentence: Sentence) -> Evidence {
-  var evidence = @catalog.with_terms(source, (row, column) => weigh(row, column, figure, sentence))
-    else Evidence { score: 0, is_named: false, is_contradicted: false }
+  var evidence = @catalog.labels_of(source).map(labels => weigh(labels, figure, sentence))
+    else Evidence { score: 0, is_named: false }
 
   // The t of "18 t" points to a column of weights as much as a word beside it would.
   if figure.numeral.unit is some(shown) {
@@ -143,8 +133,9 @@ fn Linker.search(
   index.search(figure.numeral, figure.nearby_units, (sources, fit) => {
     needs_name = must_be_named or fit.closeness is :loose
     for source in sources {
+      if rivals.names_another(@catalog, source, figure, sentence) { continue }
       evidence = @evidence(source, figure, sentence)
-      if evidence.is_contradicted or needs_name and not evidence.is_named { continue }
+      if needs_name and not evidence.is_named { continue }
       if not offered.add(source) { continue }
       rank = Rank { labels: evidence.score, standing: standing.rank, closeness: fit.closeness.rank }
       offers.push(Offer { link: Link { source, style: fit.style }, rank })
@@ -192,8 +183,25 @@ pub fn Linker.link_reworded(self, figure: Figure, sentence: Sentence, links: [Li
   likeliest(offers)
 }
 
-// Links a figure that was typed over `earlier`, or copied from it. If nothing gives the new number,
-// it keeps the old source, so that a mistyped correction is still reported.
+// Returns those of another figure's links in whose place this one's words name nothing else.
+pub fn Linker.uncontradicted(
+  self,
+  links: [Link],
+  figure: Figure,
+  sentence: Sentence,
+) -> List<Link> {
+  links.filter(link => not rivals.names_another(@catalog, link.source, figure, sentence))
+}
+
+// Links a figure that looks like a copy of `twin`. It may only have the same number by chance, so
+// its own words have to allow the twin's sources.
+pub fn Linker.link_copied(self, figure: Figure, sentence: Sentence, twin: Figure) -> List<Link> {
+  links = @uncontradicted(twin.links, figure, sentence)
+  @link_retyped(figure, sentence, Figure { ..twin, links })
+}
+
+// Links a figure that was typed over `earlier`. If nothing gives the new number, it keeps the old
+// source, so that a mistyped correction is still reported.
 pub fn Linker.link_retyped(
   self,
   figure: Figure,

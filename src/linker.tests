@@ -10,9 +10,9 @@ const tally = """
   """
 
 // Returns the sources of each figure: a cell's address, or a total's header.
-fn sources(text: Str) -> Text {
+fn sources(text: Str, sheet_text: Str = tally) -> Text {
   var book = Book.new()
-  book.revise([sheet.parse("a.csv", tally)])
+  book.revise([sheet.parse("a.csv", sheet_text)])
   (catalog, values) = (Catalog.new(book), book.values())
   linker = Linker.new(catalog, values, [])
   var found = List<Text>()
@@ -65,4 +65,17 @@ test "a total row that agrees with its column isn't a second source" {
 
 test "a weight isn't taken for a count that another clause mentions" {
   expect sources("Hold 1 gave 12 t, with 12 wet bags.") == "C2 D2"
+}
+
+test "only the clause of a figure with no unit names another column" {
+  expect sources("Hold 3 had 118 wet bags.") == "-"
+  expect sources("Hold 3 had 118 wet or torn bags.") == "E4"
+  expect sources("Hold 3 had 118 damaged bags, and some were wet.") == "E4"
+  expect sources("Hold 3 gave 8,230 kg of wet tea.") == "C4"
+}
+
+test "a package word names only a source's own column, and a row's word names none" {
+  counts = "Hold,Bags,Wet,Hold size\n1,500,112,900\n2,600,4,950"
+  expect sources("Hold 1 had 112 damaged bags.", counts) == "C2"
+  expect sources("Of the 500 bags some were wet.", counts) == "B2"
 }

@@ -12,10 +12,10 @@ data Place { hold: Hold?, damage: Damage }
 type Headers = bare | with_packages | with_shared_word
 data Tally { counts: [[u8; 3]; 3], is_large: Bool, headers: Headers, is_named_for_column: Bool }
 
-// No cell is equal to a total.
+// No cell is equal to a total, and no value ends in a 0 that another could be rounded to.
 fn Tally.value(self, place: Place) -> Int {
   hold = place.hold else return Hold.all.sum(other => @value(Place { ..place, hold: other }))
-  Int(@counts[Int(hold)][Int(place.damage)]) % 3 + if @is_large { 1202 } else { 2 }
+  Int(@counts[Int(hold)][Int(place.damage)]) % 3 + if @is_large { 1201 } else { 2 }
 }
 
 fn Tally.sheets(self, added: Int = 0) -> List<Sheet> {

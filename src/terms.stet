@@ -122,7 +122,15 @@ pub fn of(text: Str) -> Set<Text> {
 
 pub fn is_name(term: Str) -> Bool { term.has(' ') }
 
+// Whether a term is the first word of a name among `all`, as "hold" is of "hold 2".
+pub fn is_kind_of_name(term: Str, all: Set<Text>) -> Bool {
+  all.any(other => is_name(other) and other.cut(' ').0 == term)
+}
+
+const packages: Set<Text> = Set.of(counted.map(word => stem(word)))
 const generic: Set<Text> = Set.of(naming.union(counted).map(word => stem(word)))
+
+pub fn is_package(term: Str) -> Bool { packages.has(term) }
 
 // Whether a term says what was measured, as "wet" does, and "bag" and "hold 2" don't.
 pub fn is_descriptive(term: Str) -> Bool { not is_name(term) and not generic.has(term) }
