@@ -265,3 +265,36 @@ test "a word that two headers share names neither column" with scenarios {
     )
   })
 }
+
+test "a figure isn't linked to another row than the one that it names" with scenarios {
+  with_files(() => {
+    expect_listing("The maize had 12 wet bags.\n", holds, 0, """
+      The maize had 12 wet bags.
+        r.md:1:15: no source: 12
+
+      1 figure: 1 no source.
+
+      """)
+  })
+}
+
+test "a container number is one name, however it's written" with scenarios {
+  with_files(() => {
+    expect_listing(
+      "Container MSKU 123456-7 had 14 damaged cartons.\n\nContainer MSKU 123456/7 held 1,150 cartons.\n",
+      "Container,Cartons,Damaged\nMSKU1234567,1200,14\nTGHU7654321,1150,14\n",
+      0,
+      """
+        Container MSKU 123456-7 had 14 damaged cartons.
+          r.md:1:29: ok: 14
+            t.csv C2 (MSKU1234567, Damaged) is 14
+
+        Container MSKU 123456/7 held 1,150 cartons.
+          r.md:3:30: no source: 1,150
+
+        2 figures: 1 no source, 1 ok.
+
+        """,
+    )
+  })
+}
