@@ -3,14 +3,38 @@
 import ./ledger { Ledger }
 import ./sheet { Sheet }
 
-type Hold = first | second | third
+// Two cargoes share a word, two containers their letters, and two their digits.
+table Hold | cargo: Str      | owner: Str | serial: Str {
+  first    | "white rice"    | "MSKU"     | "1234567"
+  second   | "brown rice"    | "MSKU"     | "0654321"
+  third    | "maize in bags" | "TGHU"     | "1234567"
+}
+
 type Damage = wet | torn | short
 
 // It has no hold if it's a column's total.
 data Place { hold: Hold?, damage: Damage }
 
 type Headers = bare | with_packages | with_shared_word
-data Tally { counts: [[u8; 3]; 3], is_large: Bool, headers: Headers, is_named_for_column: Bool }
+data Spelling { has_space: Bool, mark: Mark }
+type Mark = joined | hyphen | slash
+
+// How a sentence says which row it's about. All of the rows are from one port.
+type Naming = hold | hold_and_port | cargo | container(Spelling)
+
+data Tally {
+  counts: [[u8; 3]; 3],
+  is_large: Bool,
+  headers: Headers,
+  is_named_for_column: Bool,
+  containers: Spelling,
+}
+
+fn Hold.container(self, spelling: Spelling) -> Text {
+  space = if spelling.has_space { " " } else { "" }
+  mark = ["", "-", "/"][Int(spelling.mark)]
+  "{@owner}{space}{@serial[..6]}{mark}{@serial[6..]}"
+}
 
 // No cell is equal to a total, and no value ends in a 0 that another could be rounded to.
 fn Tally.value(self, place: Place) -> Int {
@@ -27,11 +51,11 @@ fn Tally.sheets(self, added: Int = 0) -> List<Sheet> {
 
   rows = Hold.all.map(hold => {
     cells = Damage.all.map(damage => "{@value(Place { hold, damage }) + added}")
-    "{Int(hold) + 1},{cells.join(",")}"
+    "{Int(hold) + 1},{hold.cargo},{hold.container(@containers)},Santos,{cells.join(",")}"
   })
 
   name = if @is_named_for_column { "wet.csv" } else { "a.csv" }
-  [sheet.parse(name, "Hold,{headers.join(",")}\n{rows.join("\n")}")]
+  [sheet.parse(name, "Hold,Cargo,Container,Port,{headers.join(",")}\n{rows.join("\n")}")]
 }
 
 // The ways that a figure comes to be given a source. Its twin is a true sentence with its number.
@@ -82,17 +106,27 @@ fn Route.sources(self, tally: Tally, text: Str, number: Int, twin: Str) -> List<
   })
 }
 
-fn Place.sentence(self, number: Int) -> Text {
-  subject = if @hold is some(hold) { "hold {Int(hold) + 1}" } else { "all" }
+fn Hold.called(self, naming: Naming) -> Text {
+  match naming {
+    :hold => "hold {Int(self) + 1}"
+    :hold_and_port => "hold {Int(self) + 1} from Santos"
+    :cargo => "the {@cargo}"
+    :container(spelling) => "container {@container(spelling)}"
+  }
+}
+
+fn Place.sentence(self, number: Int, naming: Naming) -> Text {
+  subject = @hold.map(hold => hold.called(naming)) else "all"
   "In {subject}, {number} bags were found {@damage.name}."
 }
 
 // The surveyor writes about `meant`, and types the number that's at `misread`.
-fn expect_own_source_or_none(tally: Tally, meant: Place, misread: Place) {
+fn expect_own_source_or_none(tally: Tally, meant: Place, misread: Place, naming: Naming) {
   number = tally.value(misread)
   expected: List<Place> = if tally.value(meant) == number { [meant] } else { [] }
+  (text, twin) = (meant.sentence(number, naming), misread.sentence(number, naming))
   for route in Route.all {
-    found = route.sources(tally, meant.sentence(number), number, misread.sentence(number))
+    found = route.sources(tally, text, number, twin)
     expect (route, found) == (route, expected)
   }
 }
@@ -102,5 +136,16 @@ test "a figure is linked to the column that it names, or to none" (
   meant: Place,
   damage: Damage,
 ) {
-  expect_own_source_or_none(tally, meant, Place { ..meant, damage })
+  expect_own_source_or_none(tally, meant, Place { ..meant, damage }, :hold)
+}
+
+test "a figure is linked to the row that it names, or to none" (
+  tally: Tally,
+  hold: Hold,
+  damage: Damage,
+  misread: (Hold, Damage),
+  naming: Naming,
+) {
+  meant = Place { hold, damage }
+  expect_own_source_or_none(tally, meant, Place { hold: misread.0, damage: misread.1 }, naming)
 }
