@@ -10,6 +10,10 @@
 - **Does a package word name a source's own column?** The ticket only says that it doesn't name
   another. It does, so that "of the 500 bags some were wet" is linked to a Bags cell of 500. The
   price is that "500 wet bags" is too, if no Wet cell gives it.
+- **Does a word that two rows share mention either?** The ticket only says so of headers. It's taken
+  not to, or "hold 2 had 12 wet bags of rice" would be linked to the rice in hold 1.
+- **May a sentence that names one row be linked to a column's total?** The ticket only rules out
+  cells, so it still may.
 
 ## Rules that must always hold
 1. My report and my tally sheets are never edited.
@@ -26,6 +30,10 @@
 **Figures**
 - Dates, times, ranges such as 10-12, codes, and names such as "hold 2" aren't figures. Numbers below
   a hundred may be written in words, and their corrections are given in digits.
+- A container number, four letters and seven digits, is one name, with or without a space after the
+  letters, and a hyphen or slash before the last digit. Seven plain digits after a space are still a
+  figure, unless a sheet has that container, or the letters are capitals that end in U or follow
+  "container" or "no.".
 - In the report, 1,200 is twelve hundred, and 12,5 is 12.5. An ordinary space doesn't group digits.
 - A ton is a metric tonne, unless it's called long or short. A count of packages is never a weight.
 - A half rounds away from zero. "Over 12" was rounded down, and "nearly 13" up.
@@ -51,7 +59,11 @@
 - A figure with no unit isn't linked to a cell or total if its clause names another number column of
   that sheet, and not the source's own. A package word such as "bags" doesn't name another column,
   nor does a word of the source's row. A word that both headers have names neither.
-- A sentence that names hold 2 isn't linked to hold 1's row, unless it mentions that row as well.
+- A sentence that names another row of the sheet, by any label, and doesn't mention the source's row,
+  isn't linked to that cell. A word that both rows have mentions neither. A header's word names no
+  row, nor does a package word in a longer label. "Total" names a total's row, but "all" doesn't.
+- A sentence that names hold 2 isn't linked to hold 1's row, even if there's no hold 2, unless its
+  clause mentions that row as well. The same goes for container numbers.
 - A figure needs a label for a loose link: one that guesses a unit or a sign, drops whole digits with
   no "about", is written in words, or is made later than the figure was typed.
 - A new figure that mentions its source may be linked by any value that the source has had since the

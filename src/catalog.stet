@@ -13,6 +13,15 @@ data RowEntry { sheet_id: Int, at: Size, terms: Set<Text>, is_total: Bool }
 // A column's terms are those of its header and of its sheet's name.
 data ColumnEntry { sheet: Size, at: Size, header: Set<Text>, terms: Set<Text> }
 
+// What a sheet has now, without the rows and columns that have gone.
+pub data SheetEntry {
+  row_ids: List<Int> = [],
+  header_terms: Set<Text> = Set(),
+  number_headers: List<Set<Text>> = [],
+  // The package words that are a row's whole label, such as "Cartons".
+  package_labels: Set<Text> = Set(),
+}
+
 // The terms that a source goes by, and its sheet's position in the book.
 pub data Labels { sheet: Size, row: read Set<Text>, header: read Set<Text>, column: read Set<Text> }
 
@@ -20,8 +29,7 @@ pub type Catalog {
   book: read Book,
   // Every name that a label has, such as "hold 2".
   pub readonly names: Set<Text> = Set(),
-  // For each sheet, the terms of its number columns' headers.
-  pub readonly number_headers: List<List<Set<Text>>> = [],
+  pub readonly sheets: List<SheetEntry> = [],
   rows: Map<Int, RowEntry> = Map(),
   columns: Map<(Int, Int), ColumnEntry> = Map(),
 }
@@ -43,11 +51,12 @@ pub fn Catalog.new(book: Book) -> Catalog {
   var catalog = Catalog { book }
   for sheet_at, tally in book.sheets {
     title = terms.of(tally.name.cut_last('.').0)
-    catalog.number_headers.push([])
+    var present = SheetEntry {}
     for at, column in tally.columns {
       header = terms.of(column.header)
-      if column.role is :measure and not column.is_gone {
-        catalog.number_headers[sheet_at].push(header)
+      if not column.is_gone {
+        present.header_terms.add_all(header)
+        if column.role is :measure { present.number_headers.push(header) }
       }
 
       entry = ColumnEntry { sheet: sheet_at, at, header, terms: header.union(title) }
@@ -57,7 +66,15 @@ pub fn Catalog.new(book: Book) -> Catalog {
 
     for at, row in tally.rows {
       var row_terms = Set<Text>()
-      for label in labels(tally, row) { row_terms.add_all(terms.of(label)) }
+      for label in labels(tally, row) {
+        found = terms.of(label)
+        row_terms.add_all(found)
+        if not row.is_gone and found.all(term => terms.is_package(term)) {
+          present.package_labels.add_all(found)
+        }
+      }
+
+      if not row.is_gone { present.row_ids.push(row.id) }
       catalog.note_names(row_terms)
       catalog.rows[row.id] = RowEntry {
         sheet_id: tally.id,
@@ -66,6 +83,8 @@ pub fn Catalog.new(book: Book) -> Catalog {
         is_total: tally.is_total_row(row),
       }
     }
+
+    catalog.sheets.push(present)
   }
 
   catalog
@@ -76,6 +95,8 @@ fn Catalog.note_names(edit self, all: Set<Text>) {
     if terms.is_name(term) { @names.add(term) }
   }
 }
+
+pub fn Catalog.row_terms(self, id: Int) -> read Set<Text> { @rows[id].terms }
 
 const total_terms: Set<Text> = Set.of([copy terms.total])
 

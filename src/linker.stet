@@ -3,7 +3,7 @@ import ./book { Source }
 import ./catalog { Catalog, Labels }
 import ./fitting { Index }
 import ./report { Figure, Sentence }
-import ./rivals
+import ./rivals { Rivals, Wording }
 import ./terms
 import ./units { Quantity }
 import ./verdict { Link }
@@ -85,6 +85,7 @@ fn weigh(labels: Labels, figure: Figure, sentence: Sentence) -> Evidence {
 pub type Linker {
   catalog: read Catalog,
   values: read Map<Source, Quantity>,
+  rivals: Rivals,
   current: Index,
   former: Index,
 }
@@ -96,7 +97,7 @@ pub fn Linker.new(
   former: [(Source, Quantity)],
 ) -> Linker {
   current = Index.new(quotable(catalog, values))
-  Linker { catalog, values, current, former: Index.new(former) }
+  Linker { catalog, values, rivals: Rivals.new(catalog), current, former: Index.new(former) }
 }
 
 // A sheet's own total would only tie with the sum of its column, which follows the rows.
@@ -130,10 +131,11 @@ fn Linker.search(
   must_be_named: Bool,
 ) -> List<Offer> {
   var offers = List<Offer>(), offered = Set<Source>()
+  var wording = Wording.new(@rivals, figure, sentence)
   index.search(figure.numeral, figure.nearby_units, (sources, fit) => {
     needs_name = must_be_named or fit.closeness is :loose
     for source in sources {
-      if rivals.names_another(@catalog, source, figure, sentence) { continue }
+      if wording.names_another(source) { continue }
       evidence = @evidence(source, figure, sentence)
       if needs_name and not evidence.is_named { continue }
       if not offered.add(source) { continue }
@@ -190,7 +192,8 @@ pub fn Linker.uncontradicted(
   figure: Figure,
   sentence: Sentence,
 ) -> List<Link> {
-  links.filter(link => not rivals.names_another(@catalog, link.source, figure, sentence))
+  var wording = Wording.new(@rivals, figure, sentence)
+  links.filter(link => not wording.names_another(link.source))
 }
 
 // Links a figure that looks like a copy of `twin`. It may only have the same number by chance, so

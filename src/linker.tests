@@ -79,3 +79,33 @@ test "a package word names only a source's own column, and a row's word names no
   expect sources("Hold 1 had 112 damaged bags.", counts) == "C2"
   expect sources("Of the 500 bags some were wet.", counts) == "B2"
 }
+
+test "a sentence that mentions the source's row may name others too" {
+  expect sources("The rice had 5 wet bags.") == "-"
+  expect sources("The rice and the tea had 12 bags wet and 5 wet.") == "D2 D4"
+  expect sources("The rice, maize and tea had 29 wet bags.") == "total"
+}
+
+test "a word that two rows share mentions neither" {
+  cargoes = "Hold,Cargo,Wet\n1,Rice,112\n2,Rice,104\n3,Rice bran,105"
+  expect sources(each("Hold 2 had 112 wet bags of rice.", "The rice bran had 112 wet."), cargoes)
+    == "-"
+  expect sources("The rice had 112 wet bags, and the rice bran had 105.", cargoes) == "C2 C4"
+}
+
+test "a header's word doesn't name a row, nor does a package word in a longer label" {
+  cargoes = "Cargo,Wet\nWet hides,112\nRice in bags,104\nDeck cargo,105\nCartons,106\nTea,107"
+  expect sources("The cargo had 107 wet bags.", cargoes) == "B6"
+  expect sources("The tea had 112 wet and 104 bags.", cargoes) == "- -"
+  expect sources("107 cartons were wet.", cargoes) == "-"
+}
+
+test "only the word total names a total's row" {
+  expect sources("In total, 118 bags were torn.") == "-"
+  expect sources("All 118 torn bags were set aside.") == "E4"
+}
+
+test "a container that the sheet lacks doesn't get another's cell" {
+  boxes = "Container,Damaged\nMSKU1234567,14\nTGHU7654321,15"
+  expect sources("{each("MSKU", "CMAU")} 1111111 had 14 damaged cartons.", boxes) == "-"
+}

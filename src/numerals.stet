@@ -137,6 +137,15 @@ fn Scanner.is_date(self, at: Size) -> Bool {
     or @word(at - 1) == "," and is_month(@word(@before(at - 2))) and @word(at).size == 4
 }
 
+// Whether a number ends a container number, which the sheets may not have. "Gave 1243700" and "RICE
+// 1243700" have four letters and seven digits too, but a container's letters mostly end in U.
+fn Scanner.is_container(self, at: Size) -> Bool {
+  if not terms.is_container_number(@word(at - 1), @word(at)) { return false }
+  letters = @text[@tokens[at - 1].start..@tokens[at - 1].end]
+  letters == letters.upper_ascii()
+    and (letters.ends_with("U") or @word(@before(at - 1)) is "container" | "no")
+}
+
 // Whether a number is a date or a name. `follows_name` is true for the 2 in "holds 1 and 2".
 fn Scanner.is_name(self, at: Size, numeral: Numeral, follows_name: Bool) -> Bool {
   if numeral.unit is not none or @word(at).has(',') { return false }
@@ -148,6 +157,7 @@ fn Scanner.is_name(self, at: Size, numeral: Numeral, follows_name: Bool) -> Bool
   }
 
   if numeral.amount.places > 0 { return false }
+  if @is_container(at) { return true }
   if terms.of("{before} {@word(at)}").any(term => @names.has(term) and terms.is_name(term)) {
     return true
   }

@@ -30,6 +30,12 @@ test "a figure may come right after a name or a date" {
   expect typed("On 9 May, 40 were landed. In May 50 bags were.") == ["40", "50"]
 }
 
+test "a container's digits aren't a figure, but seven digits after another word are" {
+  expect typed("MSKU 1234567, MSKU 123456-7 and container ABCD 7654321 had 14.") == ["14"]
+  expect typed("It gave 1243700, of RICE 1243701 and TOFU 1243702 kg.")
+    == ["1243700", "1243701", "1243702 kg"]
+}
+
 test "hedges and counts" {
   numerals = found("approx. 300 wet bags, more than 2 t, nearly $5 and 7, bags").map(pair => pair.0)
   expect numerals.map(numeral => numeral.hedge) == [:nearest, :down, :up, none]

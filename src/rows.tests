@@ -23,6 +23,7 @@ test "a recount may change a later label" {
 
 test "a label's typo may be mended, but another name is another row" {
   expect origins("Cargo,Net", "Cofee,500 Tea,6", "Tea,6 Coffee,500") == [1, 0]
+  expect origins("Box,Net", "MSKU1234567,500", "MSKU123456-7,500") == [0]
   expect origins("Cargo,Net", "Rice,500 Tea,6", "Maize,500 Tea,6") == [none, 1]
   expect origins("Hold,Net", "3,500 5,6", "4,500 5,6") == [none, 1]
   expect origins("Place,Net", "Hatch-A,500", "Hatch-B,500") == [none]

@@ -1,7 +1,7 @@
 // Reduces labels and sentences to terms that can be compared.
 //
 // A term is the stem of a word, such as "damag", or a name, such as "hold 2". Only names have a
-// space in them.
+// space in them. A container number is one name, such as "msku# 1234567".
 import text_search
 import unicode
 import ./units
@@ -54,7 +54,22 @@ pub fn spelled_number(word: Str) -> Int? {
   whole_tens + 1 + (try small_numbers[1..10].find_where(small => small == second))
 }
 
-// Splits text into runs of letters and runs of digits, without case or accents.
+// Whether a word could be the letters of a container number. Seals have seven digits too.
+fn is_container_prefix(word: Str) -> Bool {
+  word.size == 4 and word.bytes.all(byte => byte.is_letter()) and not is_naming(word)
+}
+
+fn is_digits(word: Str, count: Size) -> Bool {
+  word.size == count and word.bytes.all(byte => byte.is_digit())
+}
+
+// Takes two words in lower case.
+pub fn is_container_number(letters: Str, digits: Str) -> Bool {
+  is_digits(digits, 7) and is_container_prefix(letters)
+}
+
+// Splits text into runs of letters and runs of digits, without case or accents. A container's last
+// digit is joined to the six before it.
 pub fn pieces(text: Str) -> List<Text> {
   var found = List<Text>(), was_digit: Bool? = none
   for c in text_search.fold(text).chars {
@@ -66,6 +81,15 @@ pub fn pieces(text: Str) -> List<Text> {
     if was_digit != c.is_digit() { found.push("") }
     found[found.size - 1].push_char(c)
     was_digit = c.is_digit()
+  }
+
+  for at in reverse 2..found.size {
+    if is_digits(found[at], 1)
+        and is_digits(found[at - 1], 6)
+        and is_container_prefix(found[at - 2]) {
+      last = found.remove(at)
+      found[at - 1].add(last)
+    }
   }
 
   found
@@ -102,7 +126,11 @@ pub fn of(text: Str) -> Set<Text> {
   var found = Set<Text>(), subject = ""
   for at, word in words {
     previous: Str = if at > 0 { words[at - 1] } else { "" }
-    if code(word, previous) is some(number) {
+    if words.get(at + 1) is some(digits) and is_container_number(word, digits) { continue }
+    if is_container_number(previous, word) {
+      found.add("{previous}# {word}")
+      subject = ""
+    } else if code(word, previous) is some(number) {
       if is_number_sign(previous) and words.get(at + 1) is some(next) and is_naming(next) {
         subject = stem(next)  // As in "No. 2 hold".
       }
@@ -121,6 +149,8 @@ pub fn of(text: Str) -> Set<Text> {
 }
 
 pub fn is_name(term: Str) -> Bool { term.has(' ') }
+
+pub fn is_container(term: Str) -> Bool { term.has('#') }
 
 // Whether a term is the first word of a name among `all`, as "hold" is of "hold 2".
 pub fn is_kind_of_name(term: Str, all: Set<Text>) -> Bool {
@@ -143,4 +173,11 @@ pub fn contradict(first: Set<Text>, second: Set<Text>) -> Bool {
     rivals = second.filter(other => is_name(other) and other.cut(' ').0 == kind)
     not rivals.is_empty() and not rivals.any(rival => first.has(rival))
   })
+}
+
+// Whether both have container numbers, and none in common.
+pub fn differ_in_container(first: Set<Text>, second: Set<Text>) -> Bool {
+  first.any(term => is_container(term))
+    and second.any(term => is_container(term))
+    and not first.any(term => is_container(term) and second.has(term))
 }

@@ -14,6 +14,14 @@ test "lists of names, letters and long codes" {
   expect of("MSKU4471") == Set.of(["msku", "msku 4471", "4471"])
 }
 
+test "a container number is one name" {
+  letters = each("MSKU", "MSKU ", "msku\n")
+  expect of(letters + each("0234567", "023456-7", "023456/7")) == Set.of(["msku# 0234567"])
+  expect of("Seal 1234567") == of("seal no. 1234567")
+  expect not of(each("MSKU 12345678", "MSKU 123456-78", "MSK 1234567"))
+    .any(term => is_container(term))
+}
+
 test "only names of one kind can contradict each other" {
   expect contradict(of("hold 1, lot 5"), of("hold 2, lot 5"))
   expect not contradict(of("hold 1"), of(each("holds 1 and 2", "lot 2", "the hold", "")))
