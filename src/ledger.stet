@@ -117,9 +117,15 @@ fn carry_links(
     return linker.link_retyped(figure, sentence, earlier)
   }
 
-  is_reworded = earlier.terms != figure.terms
-    or old_sentence.terms != sentence.terms
-    or old_sentence.background != sentence.background
+  // Two editions may give different terms to the same words.
+  is_reworded = if old_sentence.edition == sentence.edition {
+    earlier.terms != figure.terms
+      or old_sentence.terms != sentence.terms
+      or old_sentence.background != sentence.background
+  } else {
+    old_sentence.text != sentence.text or old_sentence.heading != sentence.heading
+  }
+
   if is_reworded {
     linker.link_reworded(figure, sentence, earlier.links)
   } else if earlier.links.is_empty() {

@@ -298,3 +298,28 @@ test "a container number is one name, however it's written" with scenarios {
     )
   })
 }
+
+// The first edition saved this for "MSKU 123456-7 had 14 damaged.", with a link to TGHU7654321.
+const first_edition_links: [u8] = embed "first_edition.links"
+
+test "a saved link is kept until it's relinked, though it wouldn't be made now" with scenarios {
+  with_files(() => {
+    write_file("r.md.links", first_edition_links)
+    write_file("t.csv", "Container,Damaged\nMSKU1234567,14\nTGHU7654321,15")
+    write_file("r.md", "MSKU 123456-7 had 14 damaged.")
+    for _ in 0..2 {
+      expect run_command("check r.md t.csv").stdout.contains("14 should be 15")
+    }
+
+    expect run_command("relink r.md t.csv --at 1:19").stdout.contains("B2 (MSKU1234567, Damaged)")
+  })
+}
+
+test "a saved link outlasts rewording and retyping" with scenarios {
+  with_files(() => {
+    write_file("r.md.links", first_edition_links)
+    write_file("t.csv", "Container,Damaged\nMSKU1234567,3\nTGHU7654321,15")
+    write_file("r.md", each("We saw 14 in MSKU 123456-7.", "MSKU 123456-7 had 16 damaged."))
+    expect run_command("check r.md t.csv").stdout.contains(" should be 15")
+  })
+}

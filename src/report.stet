@@ -31,6 +31,8 @@ pub data Sentence {
   // The terms of its headings and of the sentence before it, and the last names in its paragraph.
   background: Set<Text>,
   figures: List<Figure>,
+  // Which rules made its terms. The first edition took container numbers apart.
+  edition: Int = 1,
 }
 
 pub Sentence is Json
@@ -120,6 +122,7 @@ fn read_sentence(
     terms: Set(),
     background: last_names,
     figures: [],
+    edition: 2,
   }
 
   var names = Set<Text>()
