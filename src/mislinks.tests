@@ -54,7 +54,7 @@ fn Tally.sheets(self, added: Int = 0) -> List<Sheet> {
     "{Int(hold) + 1},{hold.cargo},{hold.container(@containers)},Santos,{cells.join(",")}"
   })
 
-  name = if @is_named_for_column { "wet.csv" } else { "a.csv" }
+  name = if @is_named_for_column { "wet discharge.csv" } else { "a.csv" }
   [sheet.parse(name, "Hold,Cargo,Container,Port,{headers.join(",")}\n{rows.join("\n")}")]
 }
 
@@ -148,4 +148,32 @@ test "a figure is linked to the row that it names, or to none" (
 ) {
   meant = Place { hold, damage }
   expect_own_source_or_none(tally, meant, Place { hold: misread.0, damage: misread.1 }, naming)
+}
+
+table Thing | suffix: Str {
+  packages  | " cartons"
+  days      | " days"
+  percent   | "%"
+}
+
+test "a small number is linked only if its words say what it counts" (
+  drawn: Tally,
+  hold: Hold,
+  damage: Damage,
+  naming: Naming?,
+  thing: Thing,
+  names_column: Bool,
+) {
+  (tally, place) = (Tally { ..drawn, is_large: false }, Place { hold, damage })
+  number = tally.value(place)
+  subject = naming.map(way => hold.called(way)) else "discharge"
+  text = "In {subject}, {number}{thing.suffix} were counted {if names_column { damage.name } else { "lost" }}."
+  twin = "In {hold.called(naming else :hold)}, {number} were counted {damage.name}."
+  is_described = naming is some(:cargo | :hold_and_port)
+  says_what = names_column or is_described or thing is :packages and naming is not none
+  for route in Route.all {
+    found = route.sources(tally, text, number, twin)
+    expect (route, found.is_empty()) == (route, not says_what)
+    if says_what and naming is not none { expect found.has(place) }
+  }
 }
