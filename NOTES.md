@@ -64,6 +64,13 @@
   row, nor does a package word in a longer label. "Total" names a total's row, but "all" doesn't.
 - A sentence that names hold 2 isn't linked to hold 1's row, even if there's no hold 2, unless its
   clause mentions that row as well. The same goes for container numbers.
+- A whole number below 100, as it's written, is linked only where one of these is so. "12.0" and "2
+  million" aren't such numbers.
+  - The words near it mention the source's column, by its header and not its sheet's name.
+  - They mention its row by a describing word, such as "coffee". A name such as "hold 2", or a word
+    such as "day", "shift" or "total", isn't one.
+  - It counts packages, and they mention its row in any way, though "hold" alone mentions none.
+  - It has a unit of the kind that the source has. A unit in its table's header isn't its own.
 - A figure needs a label for a loose link: one that guesses a unit or a sign, drops whole digits with
   no "about", is written in words, or is made later than the figure was typed.
 - A new figure that mentions its source may be linked by any value that the source has had since the
@@ -74,8 +81,10 @@
   and is labelled as well, so a mistyped correction is stale.
 - The rules for new links apply wherever a figure is given a source, `relink` included, and a source
   that they rule out doesn't make it uncertain. They don't apply to a link that it already has.
-- A sentence that's pasted back has the links that it had. So does a copy, or a deleted sentence that
-  comes back in other words, unless it names another row or column in their place.
+- A sentence that's pasted back has the links that it had. If it comes back in other words, it loses
+  those that the new words rule out and the old ones didn't.
+- A copy of a sentence gets those of its links that the rules for new links allow. If it's word for
+  word, it needn't say what a small number counts.
 
 **Watching**
 - A save is read once its files have been quiet for 150 ms, or 2 s if one is still open. What inotify

@@ -29,6 +29,13 @@ Now edit and save any file in tmp/demo. If hold 1's weight in weights.csv goes f
 The links are kept in REPORT.links, beside the report. Start while the figures still agree with the
 sheets: one that was outdated before the first run has nothing to be linked to.
 
+A figure isn't linked to a row or column when its words name another one in its place. A whole number
+below 100 isn't watched until its sentence says what it counts: by its column ("9 were torn"), by
+what its row is ("9 of the maize"), by packages and a row ("9 bags in hold 2") or by a unit ("96 t").
+Its headings and the sentence before may say so too. This is still a guess, and a chance word can
+still link it, as "the maize took 9 days" would be. A link that a figure already has is kept, so use
+`relink` on one that's wrong.
+
 | A figure is | When |
 |-|-|
 | ok | its source, rounded the same way, still reads the same |
@@ -36,7 +43,7 @@ sheets: one that was outdated before the first run has nothing to be linked to.
 | uncertain | it has several equally likely sources. Name its row or column in the sentence to settle it |
 | maybe stale | it's uncertain, and only some of those sources read differently |
 | source vanished | its row, column or sheet is gone, or its cell no longer holds that kind of number |
-| no source | nothing in the sheets gives it, so it isn't watched |
+| no source | nothing in the sheets that its words allow gives it, so it isn't watched |
 
 ## What's proved
 
@@ -53,10 +60,12 @@ It's also proved that the program's only call that writes a file is the one that
 
 ## What's only tested
 
-Reading the report and the sheets, the sizes of units, adding up columns, finding and ranking
-sources, and following rows and sentences are only tested, as are the listing and the watching.
+Reading the report and the sheets, the sizes of units, adding up columns, finding, ruling out
+and ranking sources, and following rows and sentences are only tested, as are the listing and the
+watching.
 Which source a figure came from is a guess from its value and the words near it, so look over
 `check --all` before you sign a report.
 
-src/model.tests compares random editing sessions with a model. src/main.tests tries crashes, power
-cuts and runs at the same time. The scripts in test/ use real inotify, and a sheet of 50,000 rows.
+src/model.tests compares random editing sessions with a model, and src/mislinks.tests draws figures
+that have another cell's number. src/main.tests tries crashes, power cuts and runs at the same time.
+The scripts in test/ use real inotify, and a sheet of 50,000 rows.

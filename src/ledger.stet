@@ -65,21 +65,18 @@ fn follow(
   for edit sentence in later {
     for at in 0..sentence.figures.size {
       figure = sentence.figures[at]
-
-      // New words that name another source don't bring a deleted sentence back.
       if origins[next] is :continued(spot)
           and spot.sentence >= live.size
-          and earlier[spot.sentence].text != sentence.text {
-        old_links = earlier[spot.sentence].figures[spot.figure].links
-        if linker.uncontradicted(old_links, figure, sentence) != old_links {
-          origins[next] = :copied(spot)
-        }
+          and not is_pasted_back(linker, earlier[spot.sentence], spot.figure, figure, sentence) {
+        origins[next] = :copied(spot)
       }
 
       links = match origins[next] {
         :new => linker.link(figure, sentence)
-        :copied(spot) =>
-          linker.link_copied(figure, sentence, earlier[spot.sentence].figures[spot.figure])
+        :copied(spot) => {
+          twin_sentence = earlier[spot.sentence]
+          linker.link_copied(figure, sentence, twin_sentence.figures[spot.figure], twin_sentence)
+        }
         :continued(spot) => {
           old_sentence = earlier[spot.sentence]
           carry_links(linker, old_sentence.figures[spot.figure], old_sentence, figure, sentence)
@@ -97,6 +94,20 @@ fn follow(
 
   earlier.retain(sentence => sentence.figures.any(figure => not figure.links.is_empty()))
   (later, earlier)
+}
+
+// Whether a figure is the deleted one that it looks like. It isn't if its words rule out a source
+// that the old words allowed.
+fn is_pasted_back(
+  linker: Linker,
+  deleted: Sentence,
+  at: Size,
+  figure: Figure,
+  sentence: Sentence,
+) -> Bool {
+  if deleted.text == sentence.text { return true }
+  links = linker.allowed(deleted.figures[at].links, deleted.figures[at], deleted)
+  linker.allowed(links, figure, sentence) == links
 }
 
 fn sources_in(sentences: [Sentence]) -> List<Source> {

@@ -63,8 +63,9 @@ test "a correction may come before the sheet's" {
 }
 
 test "a half-typed number leaves no link behind" {
-  var ledger = started("We took 5")
-  expect ledger.see("We took 55", rows) == "unlinked"
+  number = each(5, 500)
+  var ledger = started("We took {number}")
+  expect ledger.see("We took {number}5", rows) == "unlinked"
 }
 
 test "more words settle an uncertain figure, and so does a correction" {
@@ -88,9 +89,10 @@ test "a vanished source is reported until it's back, though another cell has its
 }
 
 test "a figure that's typed ahead of its sheet is linked later, if it mentions its source" {
-  text = "Hold 4 had 77 wet bags.\n\nWe took 77 samples."
+  number = each(77, 177)
+  text = "Hold 4 had {number} wet bags.\n\nWe took {number} samples."
   var ledger = started(text)
-  expect ledger.see(text, "{rows} 4,1,77") == "current; unlinked"
+  expect ledger.see(text, "{rows} 4,1,{number}") == "current; unlinked"
 }
 
 test "a change of the column's unit changes nothing" {
@@ -106,8 +108,8 @@ test "a change of the column's unit changes nothing" {
 test "a figure whose source changed before the report was saved is stale at once" {
   var ledger = started("")
   expect ledger.see("", "1,12437,12 2,8200,12 3,500,6") == ""
-  text = "Hold 3 had 5 wet bags. Hold 1 had 12.4 t.\n\nWe took 5 samples."
-  expect ledger.see(text, "2,8200,5 3,500,7") == "stale 7; vanished; current"
+  text = "Hold 3 had 5 wet bags. Hold 1 had 12.4 t.\n\nWe took 5 samples.\n\nWe saw 12,437."
+  expect ledger.see(text, "2,12437,5 3,500,7") == "stale 7; vanished; unlinked; current"
 }
 
 test "a value from before the report's last edit is forgotten" {
@@ -133,4 +135,15 @@ test "a deleted sentence keeps its link, though a like one names another column"
   _ = ledger.see("", changed)
   expect ledger.see("Hold 3 had 500 wet.", changed) == "unlinked"
   expect ledger.see("Hold 3 had 500 wet.\n\nHold 3 had 500 net.", changed) == "unlinked; stale 510"
+}
+
+test "words that no longer say what a number counts keep its link, and so does their copy" {
+  var ledger = started("Hold 3 had 5 wet bags.")
+  (text, changed) = ("The count came to 5.", "1,12437,12 2,8200,12 3,500,6")
+  expect ledger.see(text, changed) == "stale 6"
+  expect ledger.see("", changed) == ""
+  expect ledger.see("The last count came to 5.", changed) == "stale 6"
+  expect ledger.see(text, changed) == "stale 6"
+  expect ledger.see("{text}\n\n{text}\n\nThe gang count came to 5.", changed)
+    == "stale 6; stale 6; unlinked"
 }

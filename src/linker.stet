@@ -64,6 +64,11 @@ fn weight(term: Str, figure: Figure, sentence: Sentence) -> Int {
   }
 }
 
+// The "hold" of "hold 2" mentions nothing by itself.
+fn is_mentioned(term: Str, labels: Labels, figure: Figure, sentence: Sentence) -> Bool {
+  weight(term, figure, sentence) > 0 and not terms.is_kind_of_name(term, labels.row)
+}
+
 fn weigh(labels: Labels, figure: Figure, sentence: Sentence) -> Evidence {
   Labels { row, column, .. } = labels
   var score = 0, is_row_named = false, is_column_named = false
@@ -113,12 +118,28 @@ fn Linker.evidence(self, source: Source, figure: Figure, sentence: Sentence) -> 
     else Evidence { score: 0, is_named: false }
 
   // The t of "18 t" points to a column of weights as much as a word beside it would.
-  if figure.numeral.unit is some(shown) {
-    unit = @catalog.column_unit(source) else @values.get(source)?.unit
-    if unit?.dimension == shown.dimension { evidence.score += clause_weight }
-  }
-
+  if @has_like_unit(source, figure) { evidence.score += clause_weight }
   evidence
+}
+
+fn Linker.has_like_unit(self, source: Source, figure: Figure) -> Bool {
+  shown = figure.numeral.unit else return false
+  unit = @catalog.column_unit(source) else @values.get(source)?.unit
+  unit?.dimension == shown.dimension
+}
+
+// Nearly every small number is in some cell, so its words have to say what it counts.
+fn Linker.may_be_chance(self, source: Source, figure: Figure, sentence: Sentence) -> Bool {
+  if not figure.numeral.is_small() or @has_like_unit(source, figure) { return false }
+  own = @catalog.labels_of(source) else return true
+  if own.header.any(term => is_mentioned(term, own, figure, sentence)) { return false }
+
+  // A header's word is only there as part of a name, such as "cargo hold 2".
+  headers = @catalog.sheets[own.sheet].header_terms
+  not own.row.any(term => {
+    is_mentioned(term, own, figure, sentence)
+      and (figure.numeral.is_count or terms.describes_row(term) and not headers.has(term))
+  })
 }
 
 // Offers each source that has a value in `index` which gives the figure.
@@ -135,7 +156,7 @@ fn Linker.search(
   index.search(figure.numeral, figure.nearby_units, (sources, fit) => {
     needs_name = must_be_named or fit.closeness is :loose
     for source in sources {
-      if wording.names_another(source) { continue }
+      if wording.names_another(source) or @may_be_chance(source, figure, sentence) { continue }
       evidence = @evidence(source, figure, sentence)
       if needs_name and not evidence.is_named { continue }
       if not offered.add(source) { continue }
@@ -185,21 +206,30 @@ pub fn Linker.link_reworded(self, figure: Figure, sentence: Sentence, links: [Li
   likeliest(offers)
 }
 
-// Returns those of another figure's links in whose place this one's words name nothing else.
-pub fn Linker.uncontradicted(
-  self,
-  links: [Link],
-  figure: Figure,
-  sentence: Sentence,
-) -> List<Link> {
+// Returns those of `links` that a figure's words would allow as new ones.
+pub fn Linker.allowed(self, links: [Link], figure: Figure, sentence: Sentence) -> List<Link> {
   var wording = Wording.new(@rivals, figure, sentence)
-  links.filter(link => not wording.names_another(link.source))
+  links.filter(link => {
+    not wording.names_another(link.source) and not @may_be_chance(link.source, figure, sentence)
+  })
 }
 
-// Links a figure that looks like a copy of `twin`. It may only have the same number by chance, so
-// its own words have to allow the twin's sources.
-pub fn Linker.link_copied(self, figure: Figure, sentence: Sentence, twin: Figure) -> List<Link> {
-  links = @uncontradicted(twin.links, figure, sentence)
+// Links a figure that looks like a copy of `twin`, though it may only have its number by chance. A
+// sentence that's copied word for word needn't say what it counts.
+pub fn Linker.link_copied(
+  self,
+  figure: Figure,
+  sentence: Sentence,
+  twin: Figure,
+  twin_sentence: Sentence,
+) -> List<Link> {
+  var wording = Wording.new(@rivals, figure, sentence)
+  links = if sentence.text == twin_sentence.text {
+    twin.links.filter(link => not wording.names_another(link.source))
+  } else {
+    @allowed(twin.links, figure, sentence)
+  }
+
   @link_retyped(figure, sentence, Figure { ..twin, links })
 }
 

@@ -109,3 +109,27 @@ test "a container that the sheet lacks doesn't get another's cell" {
   boxes = "Container,Damaged\nMSKU1234567,14\nTGHU7654321,15"
   expect sources("{each("MSKU", "CMAU")} 1111111 had 14 damaged cartons.", boxes) == "-"
 }
+
+test "only a whole number below 100, as it's written, has to say what it counts" {
+  counts = "Hold,Wet\n1,99\n2,100\n3,2000000\n4,-7"
+  expect sources("We saw 99, 100, 99.0, 2 million and -7.", counts) == "- B3 B2 B4|total -"
+}
+
+test "a name, a word such as shift or a total doesn't describe a row" {
+  lots = "Lot,Cargo hold,Shift,Wet\n123,1,Day shift,4\n124,2,Night shift,5"
+  expect sources(
+    each("Lot 123 took 4 hours.", "Cargo hold 1 took 4 hours.", "The day shift took 4 hours."),
+    lots,
+  ) == "-"
+  expect sources("It took 9 hours in all.", lots) == "-"
+  expect sources("The day shift lost 4 bags, of 9 bags in all.", lots) == "D2 total"
+}
+
+test "a heading or the sentence before may say what a small number counts" {
+  expect sources(each("# Torn\nThere were 3.", "We opened the rice. There were 3.")) == "E2"
+  expect sources("We opened the rice.\n\nThere were 3.") == "-"
+}
+
+test "a source that's ruled out doesn't make a figure uncertain" {
+  expect sources("It came to 12 t.", "Hold,Net (t),Gross\n1,12,12\n2,50,60") == "B2"
+}

@@ -33,6 +33,11 @@ pub fn Numeral.says_same(self, other: Numeral) -> Bool {
   (@amount, @scale, @unit, @hedge) == (other.amount, other.scale, other.unit, other.hedge)
 }
 
+// Whether it's written as a whole number below 100, as 96 t is, and 12.0 and 2 million aren't.
+pub fn Numeral.is_small(self) -> Bool {
+  @amount.places == 0 and @scale == 0 and @amount.digits.to_int() is some(-99..=99)
+}
+
 pub fn Spelling.write(self, number: Amount) -> Text { number.format(@mark, @grouping) + @suffix }
 
 table scale_of(word: Str) -> Size? {

@@ -165,6 +165,11 @@ pub fn is_package(term: Str) -> Bool { packages.has(term) }
 // Whether a term says what was measured, as "wet" does, and "bag" and "hold 2" don't.
 pub fn is_descriptive(term: Str) -> Bool { not is_name(term) and not generic.has(term) }
 
+// Whether a term says what a row is, as "coffee" does, and the digits of "lot 123" and "all" don't.
+pub fn describes_row(term: Str) -> Bool {
+  is_descriptive(term) and not term[0].is_digit() and term != total
+}
+
 // Whether the two name different things of one kind, as "hold 1" and "hold 2" do, and agree on none
 // of that kind.
 pub fn contradict(first: Set<Text>, second: Set<Text>) -> Bool {
