@@ -58,7 +58,7 @@
   the value that needs the least conversion wins.
 - A figure with no unit isn't linked to a cell or total if its clause names another number column of
   that sheet, and not the source's own. A package word such as "bags" doesn't name another column,
-  nor does a word of the source's row. A word that both headers have names neither.
+  nor does the "hold" of "hold 2", or a total's "in all". A word that both headers have names neither.
 - A sentence that names another row of the sheet, by any label, and doesn't mention the source's row,
   isn't linked to that cell. A word that both rows have mentions neither. A header's word names no
   row, nor does a package word in a longer label. "Total" names a total's row, but "all" doesn't.

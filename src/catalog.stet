@@ -22,6 +22,11 @@ pub data SheetEntry {
   package_labels: Set<Text> = Set(),
 }
 
+// "Wet bags" doesn't name a row of "Wet hides" or of "Rice in bags".
+pub fn SheetEntry.can_name_row(self, term: Str) -> Bool {
+  not @header_terms.has(term) and (@package_labels.has(term) or not terms.is_package(term))
+}
+
 // The terms that a source goes by, and its sheet's position in the book.
 pub data Labels { sheet: Size, row: read Set<Text>, header: read Set<Text>, column: read Set<Text> }
 

@@ -147,3 +147,8 @@ test "words that no longer say what a number counts keep its link, and so does t
   expect ledger.see("{text}\n\n{text}\n\nThe gang count came to 5.", changed)
     == "stale 6; stale 6; unlinked"
 }
+
+test "a row that went before the report was saved is still mentioned by its label" {
+  var ledger = started("")
+  expect ledger.see("Hold 1 had 12.4 t, unlike hold 2.", "2,8200,12 3,500,5") == "vanished"
+}

@@ -74,10 +74,11 @@ test "only the clause of a figure with no unit names another column" {
   expect sources("Hold 3 gave 8,230 kg of wet tea.") == "C4"
 }
 
-test "a package word names only a source's own column, and a row's word names none" {
+test "a package word names only a source's own column, and the hold of hold 1 names none" {
   counts = "Hold,Bags,Wet,Hold size\n1,500,112,900\n2,600,4,950"
   expect sources("Hold 1 had 112 damaged bags.", counts) == "C2"
   expect sources("Of the 500 bags some were wet.", counts) == "B2"
+  expect sources("The hides had 109 wet.", "Cargo,Wet,Torn\nWet hides,4,109\nTea,1,1") == "-"
 }
 
 test "a sentence that mentions the source's row may name others too" {
@@ -98,6 +99,7 @@ test "a header's word doesn't name a row, nor does a package word in a longer la
   expect sources("The cargo had 107 wet bags.", cargoes) == "B6"
   expect sources("The tea had 112 wet and 104 bags.", cargoes) == "- -"
   expect sources("107 cartons were wet.", cargoes) == "-"
+  expect sources("Hold 4 had 104 wet bags.", "Hold,Cargo,Wet\n1,Rice in bags,104\n2,Tea,1") == "-"
 }
 
 test "only the word total names a total's row" {

@@ -15,10 +15,7 @@ pub fn Rivals.new(catalog: Catalog) -> Rivals {
     for id in tally.row_ids {
       row = catalog.row_terms(id)
       for term in row {
-        // "Wet bags" doesn't name a row of "Wet hides" or of "Rice in bags".
-        is_incidental = tally.header_terms.has(term)
-          or terms.is_package(term) and not tally.package_labels.has(term)
-        if not is_incidental { by_term.get_or_insert(term, []).push(row) }
+        if tally.can_name_row(term) { by_term.get_or_insert(term, []).push(row) }
       }
     }
 
@@ -52,11 +49,13 @@ pub fn Wording.names_another(edit self, source: Source) -> Bool {
 // As "hold 2" is for a cell of hold 1, even if the sheet has no hold 2.
 fn Wording.has_other_name(self, own: Labels) -> Bool {
   if terms.contradict(own.column, @sentence.terms) { return true }
-  (terms.contradict(own.row, @sentence.terms)
-      or terms.differ_in_container(own.row, @sentence.terms))
-    and not own.row.any(
-      term => @figure.terms.has(term) and not terms.is_kind_of_name(term, own.row)
-    )
+  is_other = terms.contradict(own.row, @sentence.terms)
+    or terms.differ_in_container(own.row, @sentence.terms)
+  is_other and not own.row.any(term => {
+    @figure.terms.has(term)
+      and @rivals.catalog.sheets[own.sheet].can_name_row(term)
+      and not terms.is_kind_of_name(term, own.row)
+  })
 }
 
 // A word that both headers have names neither.
@@ -64,27 +63,35 @@ fn Wording.names_other_column(self, own: Labels) -> Bool {
   if @figure.numeral.unit is not none { return false }
   clause = @figure.terms
   @rivals.catalog.sheets[own.sheet].number_headers.any(other => {
-    // The "hold" of "hold 2" is about the row, even if there's a column of "Hold capacity".
     is_other_named = other.any(term => {
-      clause.has(term) and not (own.header.has(term) or own.row.has(term) or terms.is_package(term))
+      clause.has(term)
+        and not (own.header.has(term) or terms.is_package(term) or is_about_row(term, own.row))
     })
 
     is_other_named and not own.header.any(term => clause.has(term) and not other.has(term))
   })
 }
 
+// "Hold 2" doesn't name a column of "Hold capacity", nor a total's "in all" one of "Total weight".
+fn is_about_row(term: Str, row: Set<Text>) -> Bool {
+  row.has(term) and (term == terms.total or terms.is_kind_of_name(term, row))
+}
+
 // A sentence may be about both the rice and the rice bran, so a clause that mentions the source's
 // row has the last word.
 fn Wording.names_other_row(edit self, own: Labels) -> Bool {
-  if not @favours_other_row(own, @row_names(own.sheet, @sentence.terms)) { return false }
-  in_clause = @row_names(own.sheet, @figure.terms)
+  if not @favours_other_row(own, @row_names(own, @sentence.terms)) { return false }
+  in_clause = @row_names(own, @figure.terms)
   not in_clause.any(term => own.row.has(term)) or @favours_other_row(own, in_clause)
 }
 
+// Returns the words that name a row of the source's sheet, or its own row even if that has gone.
 // "All" has the term of a total, but it's too common a word to name a row such as "Total".
-fn Wording.row_names(self, sheet: Size, words: Set<Text>) -> List<Text> {
+fn Wording.row_names(self, own: Labels, words: Set<Text>) -> List<Text> {
   words.filter_map(term => {
-    if @rivals.rows[sheet].has(term) and (@says_total or term != terms.total) { term } else { none }
+    is_name = @rivals.rows[own.sheet].has(term)
+      or own.row.has(term) and @rivals.catalog.sheets[own.sheet].can_name_row(term)
+    if is_name and (@says_total or term != terms.total) { term } else { none }
   })
 }
 
@@ -97,6 +104,7 @@ fn Wording.favours_other_row(edit self, own: Labels, names: [Text]) -> Bool {
 
 fn Wording.has_row(edit self, sheet: Size, wanted: List<Text>) -> Bool {
   by_term = @rivals.rows[sheet]
+  if not wanted.all(term => by_term.has(term)) { return false }
   @answers.get_or_insert_by((sheet, wanted), () => {
     rarest = wanted.min_by(term => by_term[term].size) else panic("a term is wanted")
     by_term[rarest].any(row => wanted.all(term => row.has(term)))
