@@ -55,6 +55,8 @@ Given a figure's links, and the values that were read from the sheets:
 - The number that it should show is the source's, converted exactly and rounded as the figure was.
 - A figure is uncertain exactly when it has several links. Of the sources that were ranked, all that
   tie for first are linked, and no other.
+- Weighing a linked figure's sources again, after it's reworded, always leaves it with a link.
+  Recognizing it in the new words is only tested.
 
 It's also proved that the program's only call that writes a file is the one that saves REPORT.links.
 

@@ -197,6 +197,9 @@ pub fn Linker.link_late(self, figure: Figure, sentence: Sentence) -> List<Link> 
 
 // A figure keeps its sources among new words, unless those words point more clearly to another.
 pub fn Linker.link_reworded(self, figure: Figure, sentence: Sentence, links: [Link]) -> List<Link> {
+  // No wording, whatever it rules out, leaves a linked figure unwatched.
+  claim if not links.is_empty() { not result.is_empty() }
+
   var offers = @matches(figure, sentence)
   for link in links {
     labels = @evidence(link.source, figure, sentence).score
