@@ -16,6 +16,8 @@ pub type Ledger {
   deleted: List<Sentence> = [],
   // The values that sources have lost since the report's figures were last edited.
   former: List<(Source, Quantity)> = [],
+  // The sheets' names that the sentences use. "Pier 5" is still a name once its row has gone.
+  names: Set<Text> = Set(),
 }
 
 pub Ledger is Json { is_saved = true }
@@ -31,10 +33,12 @@ pub fn Ledger.update(edit self, report_text: Str, take sheets: List<Sheet>) {
   former = Set.of(lost).keys()
 
   catalog = Catalog.new(@book)
-  later = report.parse(report_text, catalog.names)
+  names = catalog.names.union(@names)
+  later = report.parse(report_text, names)
   is_edited = later.map(sentence => sentence.text) != @sentences.map(sentence => sentence.text)
   (@sentences, @deleted) = follow(Linker.new(catalog, values, former), @sentences, @deleted, later)
   @former = if is_edited { [] } else { former }
+  @names = names_in(@sentences, names).union(names_in(@deleted, names))
   @book.forget_gone(sources_in(@sentences) + sources_in(@deleted) + @former.map(pair => pair.0))
 }
 
@@ -114,6 +118,15 @@ fn sources_in(sentences: [Sentence]) -> List<Source> {
   sentences.flat_map(
     sentence => sentence.figures.flat_map(figure => figure.links.map(link => link.source))
   )
+}
+
+fn names_in(sentences: [Sentence], known: Set<Text>) -> Set<Text> {
+  var used = Set<Text>()
+  for sentence in sentences {
+    used.add_all(sentence.terms.union(sentence.background).filter(term => known.has(term)))
+  }
+
+  used
 }
 
 // Returns the links of a figure that goes on from an earlier one.

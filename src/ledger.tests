@@ -152,3 +152,19 @@ test "a row that went before the report was saved is still mentioned by its labe
   var ledger = started("")
   expect ledger.see("Hold 1 had 12.4 t, unlike hold 2.", "2,8200,12 3,500,5") == "vanished"
 }
+
+test "a name stays a name after its row has gone, so its sentence keeps its link" {
+  (text, other) = ("Pier 4 and pier 5 had 16 wet bags in all.", "We took 300 samples.")
+  var ledger = started("")
+  ledger.update(text, [sheet.parse("a.csv", "Place,Wet\nPier 4,7\nPier 5,9")])
+  links = ledger.sentences[0].figures[0].links
+  expect links is [Link { source: :total(_, _), .. }]
+
+  later = each("Place,Wet\nPier 4,7", "Place,Wet\nPier 4,16\nQuay,1")
+  for edited in [text, text, "{text}\n\n{other}", "{text}\n\n{other}", other, other, text] {
+    ledger.update(edited, [sheet.parse("a.csv", later)])
+    if edited != other {
+      expect ledger.sentences[0].figures.map(figure => figure.links) == [links]
+    }
+  }
+}

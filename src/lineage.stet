@@ -84,7 +84,7 @@ fn likeness(before: Version, from: Size, after: Version, to: Size, is_recent: Bo
 
   sentence = if is_same_text { 100 } else { overlap(old_sentence.terms, new_sentence.terms) }
   if not is_distinctive(new_figure.numeral.amount) {
-    if terms.contradict(old_figure.terms, new_sentence.terms) { return none }
+    if not is_same_text and terms.contradict(old_figure.terms, new_sentence.terms) { return none }
     if not is_recent
         and (clause < 50
           or sentence == 0

@@ -56,3 +56,10 @@ test "a sentence that's pasted back or copied is known, but a chance number isn'
   expect origins("Net was 12.4 t.", "Net was 12.4 t.\n\nIn short, the net came to 12.4 t.")
     == "0.0 +0.0"
 }
+
+test "an unchanged sentence isn't about another row, though one of its names has been forgotten" {
+  text = "Pier 4 and pier 5 had 16 wet bags."
+  earlier = report.parse(text, Set.of(["pier 4", "pier 5"]))
+  expect trace_origins(earlier, 1, report.parse(text, Set.of(["pier 4"])))
+    == [:new, :continued(Spot { sentence: 0, figure: 0 })]
+}
