@@ -1,5 +1,5 @@
 // Exact decimal numbers of any size, and the ways that people write them.
-import big { Integer, Nat }
+import big { Integer, Nat, power }
 import json { Json }
 
 // The number `digits` / 10^`places`. It remembers its places, so 12.40 isn't `==` to 12.4.
@@ -19,7 +19,7 @@ pub Mark is Json
 pub const grouping_spaces: List<Text> = ["\u{a0}", "\u{2009}", "\u{202f}"]
 
 pub fn power_of_ten(exponent: Size) -> Integer {
-  claim result.value() == big.power(10, exponent)
+  claim result.value() == power(10, exponent)
 
   Integer.from_int(10).pow(exponent)
 }
@@ -70,7 +70,15 @@ pub fn Amount.format(self, mark: Mark = :point, grouping: Str = ",") -> Text {
   text
 }
 
+// The number times 10^`places`, which has to be at least as many places as it has.
+pub spec fn Amount.scaled(self, places: Int) -> Int {
+  @digits.value() * power(10, places - @places)
+}
+
 pub fn Amount.plus(self, other: Amount) -> Amount {
+  claim result.places == max(@places, other.places)
+  claim result.digits.value() == @scaled(result.places) + other.scaled(result.places)
+
   if @places == other.places {
     return Amount { digits: @digits.add(other.digits), places: @places }
   }
@@ -81,11 +89,16 @@ pub fn Amount.plus(self, other: Amount) -> Amount {
 }
 
 pub fn Amount.times(self, other: Amount) -> Amount {
+  claim result.places == @places + other.places
+  claim result.digits.value() == @digits.value() * other.digits.value()
+
   Amount { digits: @digits.mul(other.digits), places: @places + other.places }
 }
 
 // Drops the zeros at the end of the fraction.
 pub fn Amount.trimmed(self) -> Amount {
+  claim result.places <= @places and result.scaled(@places) == @digits.value()
+
   if @digits.is_zero() { return Amount.new(0) }
   dropped = min(@trailing_zeros(), @places)
   division =
@@ -95,9 +108,26 @@ pub fn Amount.trimmed(self) -> Amount {
 
 // Counts the zeros that follow the last other digit.
 pub fn Amount.trailing_zeros(self) -> Size {
+  claim every count in 0..=result { @digits.value() % power(10, count) == 0 }
+
   written = @digits.magnitude.decimal()
   last = written.bytes.find_last_where(digit => digit != '0') else return 0
+  prove every count in 0..written.size - last { @digits.value() % power(10, count) == 0 } by {
+    ends_in_zeros(@digits.magnitude.value(), count)
+  }
+
   written.size - 1 - last
+}
+
+proof fn ends_in_zeros(number: Int, count: Int) {
+  require number >= 0, 0 <= count < decimal(number).size
+  require every at in decimal(number).size - count..decimal(number).size {
+    decimal(number)[at] == '0'
+  }
+
+  claim number % power(10, count) == 0
+
+  if count > 0 { ends_in_zeros(number / 10, count - 1) }
 }
 
 // Returns the nearest float, which is infinite for a huge number. It's only fit to narrow a search.

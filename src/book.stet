@@ -17,14 +17,74 @@ pub Book is Json
 
 pub fn Book.new() -> Book { Book {} }
 
+// Whether a source is in the sheet's column `at`, and the sheet gives it this value.
+spec fn is_read_from(tally: Sheet, at: Size, source: Source, value: Quantity) -> Bool {
+  at < tally.columns.size and match source {
+    :total(id, column) => id == tally.id
+      and column == tally.columns[at].id
+      and sheet.is_total(value, tally.addends(at, tally.rows.size))
+    :cell(id, column) => column == tally.columns[at].id and any row in tally.rows {
+      row.id == id and not row.is_gone and tally.quantity(row, at) == value
+    }
+  }
+}
+
+spec fn are_read_from(sheets: [Sheet], values: Map<Source, Quantity>) -> Bool {
+  every source, value in values {
+    any tally in sheets {
+      any at in 0..tally.columns.size { is_read_from(tally, at, source, value) }
+    }
+  }
+}
+
+// Whether the sheet's first `count` columns have each of their numbers and totals among the values.
+spec fn has_columns(values: Map<Source, Quantity>, tally: Sheet, count: Int) -> Bool {
+  every at, column in tally.columns {
+    if at < count {
+      (if sheet.can_add(tally.addends(at, tally.rows.size)) {
+        values.has(:total(tally.id, column.id))
+      })
+        and every row in tally.rows {
+          if tally.quantity(row, at) is not none { values.has(:cell(row.id, column.id)) }
+        }
+    }
+  }
+}
+
 // What each source reads now. One that has vanished isn't there.
 pub fn Book.values(self) -> Map<Source, Quantity> {
+  // A cell's value is its own, and a total's is the exact sum of its column.
+  claim are_read_from(@sheets, result)
+
+  // No number or total is left out, to be taken for vanished.
+  claim every tally in @sheets { has_columns(result, tally, tally.columns.size) }
+
   var values = Map<Source, Quantity>()
-  for tally in @sheets {
+  for sheet_at, tally in @sheets {
+    invariant are_read_from(@sheets, values)
+    invariant every done in @sheets[..sheet_at] { has_columns(values, done, done.columns.size) }
+
     for at, column in tally.columns {
-      if tally.total(at) is some(total) { values[:total(tally.id, column.id)] = total }
-      for row in tally.rows {
-        if tally.quantity(row, at) is some(quantity) { values[:cell(row.id, column.id)] = quantity }
+      invariant are_read_from(@sheets, values) and has_columns(values, tally, at)
+      invariant every done in @sheets[..sheet_at] { has_columns(values, done, done.columns.size) }
+
+      if tally.total(at) is some(total) {
+        prove is_read_from(tally, at, :total(tally.id, column.id), total)
+        values[:total(tally.id, column.id)] = total
+      }
+
+      spec before = values
+      for row_at, row in tally.rows {
+        invariant are_read_from(@sheets, values)
+        invariant every source, _ in before { values.has(source) }
+        invariant every done in tally.rows[..row_at] {
+          if tally.quantity(done, at) is not none { values.has(:cell(done.id, column.id)) }
+        }
+
+        if tally.quantity(row, at) is some(quantity) {
+          prove is_read_from(tally, at, :cell(row.id, column.id), quantity)
+          values[:cell(row.id, column.id)] = quantity
+        }
       }
     }
   }

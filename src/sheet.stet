@@ -142,6 +142,9 @@ pub fn Sheet.would_misread(self, earlier: Sheet) -> Bool {
 }
 
 pub fn Sheet.quantity(self, row: Row, at: Size) -> Quantity? {
+  // What's only kept in case it comes back is never read.
+  claim if result is not none { not row.is_gone and not @columns[at].is_gone }
+
   if row.is_gone or @columns[at].is_gone or @columns[at].role is not :measure { return none }
   found = try cells.quantity(row.cells[at], @mark)
   Quantity { ..found, unit: found.unit else @columns[at].unit }
@@ -155,15 +158,85 @@ pub fn Sheet.is_total_row(self, row: Row) -> Bool {
   false
 }
 
+// Returns what a row adds to a column's total.
+pub fn Sheet.addend(self, row: Row, at: Size) -> Quantity? {
+  claim if @quantity(row, at) is some(number) and not @is_total_row(row) {
+    result == number
+  } else {
+    result is none
+  }
+
+  found = try @quantity(row, at)
+  if @is_total_row(row) { none } else { found }
+}
+
+pub spec fn Sheet.addends(self, at: Size, row_count: Int) -> [Quantity] {
+  @rows[..row_count].filter_map(row => @addend(row, at))
+}
+
+// Whether there are some quantities, which are all of one kind.
+pub spec fn can_add(items: [Quantity]) -> Bool {
+  items.size > 0 and every item in items { item.kind() == items[0].kind() }
+}
+
+// Whether `total` is their exact sum, when they're all written out to any number of places.
+pub spec fn is_total(total: Quantity, items: [Quantity]) -> Bool {
+  items.size > 0 and (every item in items { item.kind() == total.kind() }) and every places: Size {
+    if every item in items { item.amount.places <= places } { total.is_sum_of(items, places) }
+  }
+}
+
 // Adds up a column, without the sheet's own totals. It has no total if it has no numbers, or if
 // they're of different kinds.
 pub fn Sheet.total(self, at: Size) -> Quantity? {
+  claim (result is not none) == can_add(@addends(at, @rows.size))
+  claim if result is some(total) { is_total(total, @addends(at, @rows.size)) }
+
   var sum: Quantity? = none
-  for row in @rows {
-    next = @quantity(row, at) else continue
-    if @is_total_row(row) { continue }
-    sum = if sum is some(so_far) { try so_far.plus(next) } else { next }
+  for done, row in @rows {
+    invariant if sum is some(so_far) {
+      is_total(so_far, @addends(at, done))
+    } else {
+      @addends(at, done).size == 0
+    }
+
+    next = @addend(row, at) else continue
+    prove @addends(at, done + 1) == @addends(at, done) + [next]
+    prove @addends(at, @rows.size)
+      == @addends(at, done + 1) + @rows[done + 1..].filter_map(other => @addend(other, at))
+    if sum is some(so_far) {
+      added = try so_far.plus(next)
+      proof total_grows(added, so_far, @addends(at, done), next)
+      sum = added
+    } else {
+      proof total_starts(next)
+      sum = next
+    }
   }
 
   sum
+}
+
+proof fn total_starts(item: Quantity) {
+  claim is_total(item, [item])
+
+  prove every places: Size {
+    if item.amount.places <= places { item.is_sum_of([item], places) }
+  } by {
+    units.adds_first(item, places)
+  }
+}
+
+proof fn total_grows(total: Quantity, so_far: Quantity, items: [Quantity], next: Quantity) {
+  require is_total(so_far, items), total.is_sum(so_far, next)
+  require total.kind() == so_far.kind(), total.kind() == next.kind()
+  claim is_total(total, items + [next])
+
+  prove every places: Size {
+    if every item in items + [next] { item.amount.places <= places } {
+      total.is_sum_of(items + [next], places)
+    }
+  } by {
+    units.adds_one_more(total, so_far, items, next, places)
+  }
 }

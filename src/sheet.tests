@@ -45,3 +45,38 @@ test "any text is read or refused" (text: Text) {
   tally = parse("tally.csv", text) catch _ { return }
   expect tally.rows.all(row => row.cells.size == tally.columns.size)
 }
+
+// Both sizes are by the units' definitions, in hundred-millionths of a kilogram.
+table Weight | spelling: Str | size: Int {
+  kilograms  | "kg"          | 100_000_000
+  tonnes     | "t"           | 100_000_000_000
+  pounds     | "lb"          | 45_359_237
+}
+
+type Line = weighed(hundredths: i16, Weight) | subtotal(u16) | pending
+
+test "a total in mixed units is the sum of the cells as they're written" (
+  first: (i16, Weight),
+  lines: List<Line>,
+) {
+  var text = "Cargo,Net (kg)", expected: i128 = 0
+  for line in [:weighed(first.0, first.1)] + lines {
+    match line {
+      :weighed(hundredths, weight) => {
+        text.add("\nRice,{Amount.new(hundredths, 2).format()} {weight.spelling}")
+        expected += i128(hundredths) * weight.size
+      }
+      :subtotal(number) => text.add("\nSubtotal,{number}")
+      :pending => text.add("\nTea,tbc")
+    }
+  }
+
+  total = parse("tally.csv", text).total(1) else panic("a column of weights has a total")
+  size = total.unit?.size else panic("and it has a unit")
+  digits = total.amount.digits.to_i128() else panic("the digits fit")
+  expect digits * size * 100 == expected * Int(10).pow(total.amount.places)
+}
+
+test "mixed units may cancel out" {
+  expect total_of("Cargo,Net\nLoaded,1.5 t\nLanded,-1500 kg", 1) == "0"
+}

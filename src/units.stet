@@ -1,4 +1,5 @@
 // The units that a figure or a column may be in.
+import big { power }
 import json { Json }
 import ./amount { Amount }
 
@@ -45,10 +46,34 @@ table base_unit(dimension: Dimension) -> Unit {
   :ratio  => :percent
 }
 
+// Bare numbers are a kind of their own.
+pub spec fn Quantity.kind(self) -> Dimension? {
+  if @unit is some(unit) { unit.dimension } else { none }
+}
+
+// A quantity is exactly this fraction of the part that its kind's sizes are counted in.
+pub spec fn Quantity.numerator(self) -> Int {
+  @amount.digits.value() * if @unit is some(unit) { unit.size } else { 1 }
+}
+
+pub spec fn Quantity.denominator(self) -> Int { power(10, @amount.places) }
+
+pub spec fn Quantity.is_sum(self, first: Quantity, second: Quantity) -> Bool {
+  @numerator() * first.denominator() * second.denominator()
+    == (first.numerator() * second.denominator() + second.numerator() * first.denominator())
+      * @denominator()
+}
+
 // Returns none unless the two are of one kind.
 pub fn Quantity.plus(self, other: Quantity) -> Quantity? {
+  claim (result is not none) == (@kind() == other.kind())
+  claim if result is some(sum) { sum.kind() == @kind() and sum.is_sum(self, other) }
+  claim if result is some(sum) and @unit == other.unit { sum.unit == @unit }
+
   if @unit == other.unit {
-    return Quantity { amount: @amount.plus(other.amount), unit: @unit }
+    total = Quantity { amount: @amount.plus(other.amount), unit: @unit }
+    proof adds_in_one_unit(total, self, other)
+    return total
   }
 
   (mine, theirs) = (try @unit, try other.unit)
@@ -56,7 +81,82 @@ pub fn Quantity.plus(self, other: Quantity) -> Quantity? {
   places = mine.dimension.base_places
   sum = @amount.times(Amount.new(mine.size, places))
     .plus(other.amount.times(Amount.new(theirs.size, places)))
-  Quantity { amount: sum.trimmed(), unit: base_unit(mine.dimension) }
+  total = Quantity { amount: sum.trimmed(), unit: base_unit(mine.dimension) }
+  prove base_unit(mine.dimension).size == power(10, places) by { cases mine.dimension }
+  proof adds_in_base_unit(total, self, other, places, sum.places - places)
+  total
+}
+
+proof fn adds_in_one_unit(sum: Quantity, first: Quantity, second: Quantity) {
+  require sum.unit == first.unit, sum.unit == second.unit
+  require sum.amount.places == max(first.amount.places, second.amount.places)
+  require sum.amount.digits.value()
+    == first.amount.scaled(sum.amount.places) + second.amount.scaled(sum.amount.places)
+  claim sum.is_sum(first, second)
+
+  big.exponents_add(10, first.amount.places, sum.amount.places - first.amount.places)
+  big.exponents_add(10, second.amount.places, sum.amount.places - second.amount.places)
+}
+
+// The base unit has 10^`base` parts, and neither of the two has more than `places` places.
+proof fn adds_in_base_unit(
+  sum: Quantity,
+  first: Quantity,
+  second: Quantity,
+  base: Int,
+  places: Int,
+) {
+  require base >= 0, sum.numerator() == sum.amount.digits.value() * power(10, base)
+  require first.amount.places <= places,
+    second.amount.places <= places,
+    sum.amount.places <= places + base
+  require sum.amount.scaled(places + base)
+    == first.numerator() * power(10, places - first.amount.places)
+      + second.numerator() * power(10, places - second.amount.places)
+  claim sum.is_sum(first, second)
+
+  big.exponents_add(10, first.amount.places, places - first.amount.places)
+  big.exponents_add(10, second.amount.places, places - second.amount.places)
+  big.exponents_add(10, sum.amount.places, places + base - sum.amount.places)
+  big.exponents_add(10, places, base)
+  prove sum.numerator() * power(10, places) == sum.amount.scaled(places + base) * sum.denominator()
+  prove power(10, places) * (sum.numerator() * first.denominator() * second.denominator())
+    == power(10, places) * (
+      (first.numerator() * second.denominator() + second.numerator() * first.denominator())
+        * sum.denominator()
+    )
+}
+
+// Whether this is the exact sum of `items`, none of which has more than `places` places.
+pub spec fn Quantity.is_sum_of(self, items: [Quantity], places: Int) -> Bool {
+  @numerator() * power(10, places)
+    == items.sum(item => item.numerator() * power(10, places - item.amount.places)) * @denominator()
+}
+
+pub proof fn adds_first(item: Quantity, places: Int) {
+  require item.amount.places <= places
+  claim item.is_sum_of([item], places)
+
+  big.exponents_add(10, item.amount.places, places - item.amount.places)
+}
+
+pub proof fn adds_one_more(
+  sum: Quantity,
+  so_far: Quantity,
+  items: [Quantity],
+  next: Quantity,
+  places: Int,
+) {
+  require so_far.is_sum_of(items, places), sum.is_sum(so_far, next), next.amount.places <= places
+  claim sum.is_sum_of(items + [next], places)
+
+  big.exponents_add(10, next.amount.places, places - next.amount.places)
+  before = items.sum(item => item.numerator() * power(10, places - item.amount.places))
+  added = next.numerator() * power(10, places - next.amount.places)
+  prove (items + [next]).sum(item => item.numerator() * power(10, places - item.amount.places))
+    == before + added
+  prove so_far.denominator() * next.denominator() * (sum.numerator() * power(10, places))
+    == so_far.denominator() * next.denominator() * ((before + added) * sum.denominator())
 }
 
 fn index_spellings() -> Map<Text, Unit> {
