@@ -1,8 +1,11 @@
 // Words the verdicts on a report's figures.
 import printf
+import ./amount { Amount }
+import ./book { Source }
 import ./catalog { Catalog }
 import ./ledger { Ledger }
-import ./report { Figure, Position }
+import ./report { Figure, Position, Sentence }
+import ./units { Quantity }
 import ./verdict { Status, Verdict }
 
 // How many of an uncertain figure's sources are shown, of those that still agree with it.
@@ -22,7 +25,48 @@ pub data Finding {
 
 pub fn Finding.needs_attention(self) -> Bool { @status.is_outdated or @is_uncertain }
 
+// Whether a finding gives the verdict on a figure, with each number that it should show instead.
+pub spec fn Finding.reports(self, figure: Figure, found: Verdict) -> Bool {
+  @position == figure.position
+    and @status == found.status
+    and @is_uncertain == found.is_uncertain
+    and is_headline(@headline, figure, found)
+    and if found.is_uncertain { has_readings(@sources, figure, found.readings) }
+}
+
+spec fn is_headline(text: [u8], figure: Figure, found: Verdict) -> Bool {
+  typed = figure.spelling.text
+  if found.is_uncertain {
+    text.starts_with(
+      if found.status is :current {
+        "uncertain: {typed}"
+      } else {
+        "{found.status.label}, uncertain: {typed}"
+      }
+    )
+  } else if found.status is :stale {
+    found.readings is [some(number)]
+      and text == "stale: {typed} should be {figure.spelling.write(number)}"
+  } else {
+    text == "{found.status.label}: {typed}"
+  }
+}
+
+spec fn has_readings(lines: [Text], figure: Figure, readings: [Amount?]) -> Bool {
+  every reading in readings {
+    if reading is some(number) and number != figure.numeral.amount {
+      any line in lines {
+        line.ends_with(", which gives {figure.spelling.write(number)}")
+      }
+    }
+  }
+}
+
 fn headline(figure: Figure, found: Verdict) -> Text {
+  claim if found.is_uncertain or found.status is not :stale or found.readings is [some(_)] {
+    is_headline(result, figure, found)
+  }
+
   typed = figure.spelling.text
   label = found.status.label
   corrections = Set.of(found.readings.filter_map(reading => reading))
@@ -37,44 +81,108 @@ fn headline(figure: Figure, found: Verdict) -> Text {
   }
 }
 
+fn source_lines(
+  figure: Figure,
+  found: Verdict,
+  catalog: Catalog,
+  values: Map<Source, Quantity>,
+) -> List<Text> {
+  require found.readings.size == figure.links.size
+  claim if found.is_uncertain { has_readings(result, figure, found.readings) }
+
+  var sources = List<Text>(), agreeing = 0
+  for at, link in figure.links {
+    invariant if found.is_uncertain { has_readings(sources, figure, found.readings[..at]) }
+
+    agrees = found.readings[at] == figure.numeral.amount
+    if agrees { agreeing += 1 }
+    if agrees and agreeing > agreeing_shown { continue }
+    var line = catalog.describe(link.source, values.get(link.source))
+    if found.readings[at] is some(number) {
+      if found.is_uncertain and not agrees {
+        line.add(", which gives {figure.spelling.write(number)}")
+      }
+    } else if values.has(link.source) {
+      line.add(", which is now another kind of quantity")
+    }
+
+    sources.push(line)
+  }
+
+  if agreeing > agreeing_shown {
+    sources.push("and {agreeing - agreeing_shown} more that agree")
+  }
+
+  sources
+}
+
+fn finding_on(
+  figure: Figure,
+  sentence: Size,
+  catalog: Catalog,
+  values: Map<Source, Quantity>,
+) -> Finding {
+  claim result.is_on(figure, sentence, values)
+
+  found = verdict.judge(figure.numeral.amount, figure.links, values)
+  readings = found.readings.map(reading => reading?.format() else "")
+  Finding {
+    sentence,
+    position: figure.position,
+    status: found.status,
+    is_uncertain: found.is_uncertain,
+    headline: headline(figure, found),
+    sources: source_lines(figure, found, catalog, values),
+    gist: "{figure.spelling.text} {figure.links.map(link => link.source)} {readings}",
+  }
+}
+
+pub spec fn Finding.is_on(
+  self,
+  figure: Figure,
+  sentence: Int,
+  values: Map<Source, Quantity>,
+) -> Bool {
+  opaque
+  @sentence == sentence
+    and @reports(figure, verdict.judge(figure.numeral.amount, figure.links, values))
+}
+
+spec fn covers(all: [Finding], sentences: [Sentence], values: Map<Source, Quantity>) -> Bool {
+  every at, sentence in sentences {
+    every figure in sentence.figures {
+      any finding in all { finding.is_on(figure, at, values) }
+    }
+  }
+}
+
+spec fn are_founded(all: [Finding], sentences: [Sentence], values: Map<Source, Quantity>) -> Bool {
+  every finding in all {
+    any at, sentence in sentences {
+      any figure in sentence.figures { finding.is_on(figure, at, values) }
+    }
+  }
+}
+
 // Returns a finding for every figure, in the report's order.
 pub fn findings(ledger: Ledger) -> List<Finding> {
+  claim covers(result, ledger.sentences, ledger.book.values())
+  claim are_founded(result, ledger.sentences, ledger.book.values())
+
   (catalog, values) = (Catalog.new(ledger.book), ledger.book.values())
   var all = List<Finding>()
   for sentence_at, sentence in ledger.sentences {
-    for figure in sentence.figures {
-      found = verdict.judge(figure.numeral.amount, figure.links, values)
-      var sources = List<Text>(), agreeing = 0
-      for at, link in figure.links {
-        agrees = found.readings[at] == figure.numeral.amount
-        if agrees { agreeing += 1 }
-        if agrees and agreeing > agreeing_shown { continue }
-        var line = catalog.describe(link.source, values.get(link.source))
-        if found.readings[at] is some(number) {
-          if found.is_uncertain and not agrees {
-            line.add(", which gives {figure.spelling.write(number)}")
-          }
-        } else if values.has(link.source) {
-          line.add(", which is now another kind of quantity")
-        }
+    invariant covers(all, ledger.sentences[..sentence_at], values)
+    invariant are_founded(all, ledger.sentences, values)
 
-        sources.push(line)
+    for at, figure in sentence.figures {
+      invariant covers(all, ledger.sentences[..sentence_at], values)
+      invariant are_founded(all, ledger.sentences, values)
+      invariant every done in sentence.figures[..at] {
+        any finding in all { finding.is_on(done, sentence_at, values) }
       }
 
-      if agreeing > agreeing_shown {
-        sources.push("and {agreeing - agreeing_shown} more that agree")
-      }
-
-      readings = found.readings.map(reading => reading?.format() else "")
-      all.push(Finding {
-        sentence: sentence_at,
-        position: figure.position,
-        status: found.status,
-        is_uncertain: found.is_uncertain,
-        headline: headline(figure, found),
-        sources,
-        gist: "{figure.spelling.text} {figure.links.map(link => link.source)} {readings}",
-      })
+      all.push(finding_on(figure, sentence_at, catalog, values))
     }
   }
 
@@ -84,18 +192,58 @@ pub fn findings(ledger: Ledger) -> List<Finding> {
 // The files' text may have a terminal's escapes in it.
 pub fn safe_line(text: Str) -> Text { printf.replace_control_chars(text.replace("\n", " ")) + "\n" }
 
+pub fn headline_line(report_name: Str, finding: Finding) -> Text {
+  safe_line("  {report_name}:{finding.position.line}:{finding.position.column}: {finding.headline}")
+}
+
+pub fn source_line(source: Str) -> Text { safe_line("    {source}") }
+
+pub spec fn has_line(text: [u8], line: [u8]) -> Bool {
+  opaque
+  text.contains(line)
+}
+
+pub proof fn keeps_line(text: [u8], more: [u8], line: [u8]) {
+  about has_line(text + more, line)
+  claim if has_line(text, line) or more == line { has_line(text + more, line) }
+
+  prove appears_at(text + more, more, text.size)
+  prove every at in 0..=text.size {
+    if appears_at(text, line, at) { appears_at(text + more, line, at) }
+  }
+}
+
+// Whether a text has a finding's sentence, its headline and all of its sources.
+pub spec fn shows(text: [u8], ledger: Ledger, report_name: Str, finding: Finding) -> Bool {
+  ledger.sentences.get(finding.sentence) is some(sentence)
+    and has_line(text, safe_line(sentence.text))
+    and has_line(text, headline_line(report_name, finding))
+    and every source in finding.sources { has_line(text, source_line(source)) }
+}
+
 // Lists findings under their sentences, with a blank line after each sentence's.
 pub fn write(ledger: Ledger, report_name: Str, shown: [Finding]) -> Text {
+  claim every finding in shown { shows(result, ledger, report_name, finding) }
+
   var text = ""
-  for group in shown.chunks_by(finding => finding.sentence) {
-    text.add(safe_line(ledger.sentences[group[0].sentence].text))
-    for finding in group {
-      Position { line, column } = finding.position
-      text.add(safe_line("  {report_name}:{line}:{column}: {finding.headline}"))
-      for source in finding.sources { text.add(safe_line("    {source}")) }
+  for at, finding in shown {
+    invariant every done in shown[..at] { shows(text, ledger, report_name, done) }
+
+    if at == 0 or shown[at - 1].sentence != finding.sentence {
+      text.add(safe_line(ledger.sentences[finding.sentence].text))
     }
 
-    text.add("\n")
+    text.add(headline_line(report_name, finding))
+    for source_at, source in finding.sources {
+      invariant every done in shown[..at] { shows(text, ledger, report_name, done) }
+      invariant has_line(text, safe_line(ledger.sentences[finding.sentence].text))
+      invariant has_line(text, headline_line(report_name, finding))
+      invariant every done in finding.sources[..source_at] { has_line(text, source_line(done)) }
+
+      text.add(source_line(source))
+    }
+
+    if shown.get(at + 1)?.sentence != finding.sentence { text.add("\n") }
   }
 
   text
