@@ -168,6 +168,7 @@ spec fn are_founded(all: [Finding], sentences: [Sentence], values: Map<Source, Q
 pub fn findings(ledger: Ledger) -> List<Finding> {
   claim covers(result, ledger.sentences, ledger.book.values())
   claim are_founded(result, ledger.sentences, ledger.book.values())
+  claim result.any(finding => finding.status.is_outdated) == has_outdated(ledger)
 
   (catalog, values) = (Catalog.new(ledger.book), ledger.book.values())
   var all = List<Finding>()
@@ -244,6 +245,55 @@ pub fn write(ledger: Ledger, report_name: Str, shown: [Finding]) -> Text {
     }
 
     if shown.get(at + 1)?.sentence != finding.sentence { text.add("\n") }
+  }
+
+  text
+}
+
+// Whether a text lists every figure that's outdated or uncertain, with the verdict on it.
+pub spec fn lists_warnings(text: [u8], ledger: Ledger, report_name: Str) -> Bool {
+  opaque
+  values = ledger.book.values()
+  every at, sentence in ledger.sentences {
+    every figure in sentence.figures {
+      found = verdict.judge(figure.numeral.amount, figure.links, values)
+      if found.status.is_outdated or found.is_uncertain {
+        any finding: Finding {
+          finding.is_on(figure, at, values) and shows(text, ledger, report_name, finding)
+        }
+      }
+    }
+  }
+}
+
+pub spec fn has_outdated(ledger: Ledger) -> Bool {
+  opaque
+  values = ledger.book.values()
+  any sentence in ledger.sentences {
+    any figure in sentence.figures {
+      verdict.judge(figure.numeral.amount, figure.links, values).status.is_outdated
+    }
+  }
+}
+
+// Writes the findings that are shown, the sheets that can't be read, and a summary of `all`.
+pub fn page(
+  ledger: Ledger,
+  report_name: Str,
+  all: [Finding],
+  shown: [Finding],
+  unread: [Text],
+) -> Text {
+  proved require covers(all, ledger.sentences, ledger.book.values())
+  proved require every finding in all {
+    if finding.needs_attention() { shown.has(finding) }
+  }
+
+  claim lists_warnings(result, ledger, report_name) and result != ""
+
+  text = write(ledger, report_name, shown) + problems(unread) + summary(all)
+  prove every finding in all {
+    if finding.needs_attention() { shows(text, ledger, report_name, finding) }
   }
 
   text

@@ -43,11 +43,31 @@ fn inputs_of(report: cli.File, sheets: [cli.File]) -> Inputs {
 }
 
 fn check(files: Inputs, options: Check) -> u8 {
+  // Every figure that's flagged or uncertain is printed, with the reading that it was given.
+  claim if succeeds {
+    any store.refresh(asked, relinked) returned refreshed {
+      identical(asked, files)
+        and relinked is none
+        and io.printed() is some(out)
+        and listing.lists_warnings(out, refreshed.ledger, files.report.display())
+    }
+  }
+
+  // It gives 1 if a figure is flagged or a sheet can't be read, and otherwise 0.
+  claim if succeeds {
+    last store.refresh returned refreshed
+      and result
+        == if listing.has_outdated(refreshed.ledger) or refreshed.problems.size > 0 { 1 } else { 0 }
+  }
+
+  claim store.refresh.calls.size <= 1
+
   refreshed = store.refresh(files)
   all = listing.findings(refreshed.ledger)
   shown = all.filter(finding => options.all or finding.needs_attention())
-  body = listing.write(refreshed.ledger, files.report.display(), shown)
-  io.write_stdout(body + listing.problems(refreshed.problems) + listing.summary(all))
+  io.write_stdout(
+    listing.page(refreshed.ledger, files.report.display(), all, shown, refreshed.problems)
+  )
   is_clean = refreshed.problems.is_empty() and not all.any(finding => finding.status.is_outdated)
   if is_clean { 0 } else { 1 }
 }
@@ -85,6 +105,8 @@ fn watch_until_stopped(report: cli.File, sheets: [cli.File]) -> u8 {
 }
 
 fn run(command: Command) -> u8 {
+  claim if command is :check(_, _, _) { check called }
+
   match command {
     :watch(report, sheets) => watch_until_stopped(report, sheets)
     :check(report, sheets, options) => check(inputs_of(report, sheets), options)
@@ -93,6 +115,10 @@ fn run(command: Command) -> u8 {
 }
 
 fn main() -> u8 {
+  // The program exits with what `check` gave, or with 2 if it couldn't check.
+  claim every check(_, _) returned code { result == code }
+  claim if check failed _ { result == 2 }
+
   command = cli.read<Command>("stalefig") catch e { return cli.report(e) }
   run(command) catch e {
     message = match e {

@@ -46,6 +46,23 @@ test "a stale figure is listed until it's corrected, and no input is edited" wit
   })
 }
 
+test "an uncertain figure is always listed, and fails the check once it's outdated" with scenarios {
+  with_files(() => {
+    write_file("r.md", "7 bags were wet.")
+    write_file("tally/a.csv", "Hold,Wet\n1,7\n2,7")
+    _ = run_command(check_all)
+    (rows, exit_code, headline) = each<(Str, u8, Str)>(
+      ("1,7\n2,7", 0, "uncertain: 7"),
+      ("1,7\n2,8", 1, "maybe stale, uncertain: 7"),
+      ("1,9\n2,8", 1, "stale, uncertain: 7 should be 9 or 8"),
+      ("1,7", 1, "source vanished, uncertain: 7"),
+    )
+    write_file("tally/a.csv", "Hold,Wet\n{rows}")
+    result = run_command(check_all)
+    expect result.exit_code == exit_code and result.stdout.contains("r.md:1:1: {headline} (2")
+  })
+}
+
 test "--all shows every link, and a sheet that's named twice counts once" with scenarios {
   with_files(() => {
     write_file("tally/.~lock.a.csv", tally)

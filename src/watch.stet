@@ -12,6 +12,15 @@ type News { warnings: List<Text> = [], linked: Set<Text>? = none, summary: Text 
 // Returns what to print, which is nothing if the user knows it all. Otherwise it's every warning,
 // so that the last thing on the screen is always the whole list, and each newly linked figure.
 fn News.tell(edit self, refreshed: Refreshed, report_name: Str) -> Text {
+  claim result == "" or listing.lists_warnings(result, refreshed.ledger, report_name)
+
+  // It's only silent about warnings that it has already given.
+  claim every finding in listing.findings(refreshed.ledger) {
+    if finding.needs_attention() { @warnings.has(finding.gist) }
+  }
+
+  claim if result == "" { @warnings == old @warnings }
+
   all = listing.findings(refreshed.ledger)
   warnings = refreshed.problems
     + all.filter(finding => finding.needs_attention()).map(finding => finding.gist)
@@ -27,15 +36,20 @@ fn News.tell(edit self, refreshed: Refreshed, report_name: Str) -> Text {
   linked = Set.of(all.filter(finding => finding.status is :current).map(finding => finding.gist))
   self = News { warnings, linked, summary }
   if not is_news { return "" }
-  listing.write(refreshed.ledger, report_name, shown)
-    + listing.problems(refreshed.problems)
-    + summary
+  listing.page(refreshed.ledger, report_name, all, shown, refreshed.problems)
 }
 
 const divider = "-".repeat(40)
 
 // Runs until it's canceled. It fails only if its first look does, or its output is lost.
 pub fn run(files: Inputs, places: [Place]) {
+  // Whatever there is to tell is printed before it waits again.
+  claim before Alarm.wait(_, is_retry) {
+    is_retry
+      or last News.tell returned news
+        and (news == "" or last io.write_stdout(out) returned _ and out.ends_with(news))
+  }
+
   var news = News {}, last_failure: Text? = none, is_first = true
   while not tasks.is_canceled() {
     alarm = Alarm.set(places)
