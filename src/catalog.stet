@@ -101,7 +101,15 @@ fn Catalog.note_names(edit self, all: Set<Text>) {
   }
 }
 
-pub fn Catalog.row_terms(self, id: Int) -> read Set<Text> { @rows[id].terms }
+pub spec fn Catalog.row_words(self, id: Int) -> Set<Text> {
+  if @rows.get(id) is some(row) { row.terms } else { Set() }
+}
+
+pub fn Catalog.row_terms(self, id: Int) -> read Set<Text> {
+  claim identical(result, @row_words(id))
+
+  @rows[id].terms
+}
 
 const total_terms: Set<Text> = Set.of([copy terms.total])
 

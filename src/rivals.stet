@@ -1,45 +1,153 @@
 // Finds out whether a figure's words name another row or column in a source's place.
 import ./book { Source }
-import ./catalog { Catalog, Labels }
+import ./catalog { Catalog, Labels, SheetEntry }
 import ./cells
 import ./report { Figure, Sentence }
 import ./terms
 
-// For each sheet, the terms that can name a row, with all the terms of each row that has one.
-pub type Rivals { catalog: read Catalog, rows: List<Map<Str, List<read Set<Text>>>> }
+part proofs/rivals
 
-pub fn Rivals.new(catalog: Catalog) -> Rivals {
-  var rivals = Rivals { catalog, rows: [] }
-  for tally in catalog.sheets {
-    var by_term = Map<Str, List<read Set<Text>>>()
-    for id in tally.row_ids {
-      row = catalog.row_terms(id)
-      for term in row {
-        if tally.can_name_row(term) { by_term.get_or_insert(term, []).push(row) }
-      }
-    }
+// Whether a figure's words name another row or column in a source's place. It's the rule as
+// NOTES.md gives it, and looks at every row where the code uses an index and a cache.
+pub spec fn is_ruled_out(
+  catalog: Catalog,
+  source: Source,
+  figure: Figure,
+  sentence: Sentence,
+) -> Bool {
+  opaque
+  own = catalog.labels_of(source) else return false
+  tally = sheet_at(catalog, own.sheet)
+  has_rival_name(tally, own, figure, sentence)
+    or has_rival_column(tally, own, figure)
+    or source is :cell(_, _) and has_rival_row(catalog, own, figure, sentence)
+}
 
-    rivals.rows.push(by_term)
+spec fn sheet_at(catalog: Catalog, at: Int) -> SheetEntry {
+  catalog.sheets.get(at) else SheetEntry {}
+}
+
+spec fn has_rival_name(tally: SheetEntry, own: Labels, figure: Figure, sentence: Sentence) -> Bool {
+  mentions_row = any term in own.row {
+    figure.terms.has(term) and tally.can_name_row(term) and not terms.is_kind_of_name(term, own.row)
   }
 
-  rivals
+  terms.contradict(own.column, sentence.terms)
+    or not mentions_row
+      and (terms.contradict(own.row, sentence.terms)
+        or terms.differ_in_container(own.row, sentence.terms))
+}
+
+spec fn has_rival_column(tally: SheetEntry, own: Labels, figure: Figure) -> Bool {
+  figure.numeral.unit is none and any other in tally.number_headers {
+    (any term in other {
+      figure.terms.has(term)
+        and not own.header.has(term)
+        and not terms.is_package(term)
+        and not (own.row.has(term)
+          and (term == terms.total or terms.is_kind_of_name(term, own.row)))
+    })
+      and every term in own.header {
+        if figure.terms.has(term) { other.has(term) }
+      }
+  }
+}
+
+spec fn has_rival_row(catalog: Catalog, own: Labels, figure: Figure, sentence: Sentence) -> Bool {
+  says_total = cells.is_total_label(sentence.text)
+  clause_mentions_row = any term in figure.terms {
+    own.row.has(term) and is_row_word(sheet_at(catalog, own.sheet), term, says_total)
+  }
+
+  fits_another_row(catalog, own, sentence.terms, says_total)
+    and (not clause_mentions_row or fits_another_row(catalog, own, figure.terms, says_total))
+}
+
+spec fn is_row_word(tally: SheetEntry, term: Str, says_total: Bool) -> Bool {
+  tally.can_name_row(term) and (says_total or term != terms.total)
+}
+
+// Whether some row has each of these words that the source's row has, and one that it lacks.
+spec fn fits_another_row(
+  catalog: Catalog,
+  own: Labels,
+  words: Set<Text>,
+  says_total: Bool,
+) -> Bool {
+  tally = sheet_at(catalog, own.sheet)
+  any id in tally.row_ids {
+    other = catalog.row_words(id)
+    (any term in words {
+      is_row_word(tally, term, says_total) and other.has(term) and not own.row.has(term)
+    })
+      and every term in words {
+        if is_row_word(tally, term, says_total) and own.row.has(term) { other.has(term) }
+      }
+  }
+}
+
+// For each sheet, the terms that can name a row, with all the terms of each row that has one.
+pub type Rivals { pub readonly catalog: read Catalog, rows: List<Map<Str, List<read Set<Text>>>> }
+  claim @rows.size == @catalog.sheets.size
+  claim every at, by_term in @rows { is_index(by_term, @catalog, @catalog.sheets[at]) }
+
+pub fn Rivals.new(catalog: Catalog) -> Rivals {
+  claim identical(result.catalog, catalog)
+
+  var rows = List<Map<Str, List<read Set<Text>>>>()
+  for tally in catalog.sheets { rows.push(index_rows(catalog, tally)) }
+  Rivals { catalog, rows }
+}
+
+fn index_rows(catalog: Catalog, tally: SheetEntry) -> Map<Str, List<read Set<Text>>> {
+  claim is_index(result, catalog, tally)
+
+  var by_term = Map<Str, List<read Set<Text>>>()
+  for at, id in tally.row_ids {
+    invariant has_only_rows(by_term, catalog, tally) and has_rows(by_term, catalog, tally, at)
+
+    row = catalog.row_terms(id)
+    for term in row {
+      invariant has_only_rows(by_term, catalog, tally) and has_rows(by_term, catalog, tally, at)
+      invariant every done in row {
+        if not _rest.has(done) and tally.can_name_row(done) { is_listed(by_term, done, row) }
+      }
+
+      if tally.can_name_row(term) { by_term.get_or_insert(term, []).push(row) }
+    }
+  }
+
+  by_term
 }
 
 // One figure's words, to be tried against many sources.
 pub type Wording {
-  rivals: read Rivals,
-  figure: read Figure,
-  sentence: read Sentence,
+  pub readonly rivals: read Rivals,
+  pub readonly figure: read Figure,
+  pub readonly sentence: read Sentence,
   says_total: Bool,
   // Whether a sheet has a row with all of these terms. Many sources ask the same.
   answers: Map<(Size, List<Text>), Bool> = Map(),
 }
+  claim @says_total == cells.is_total_label(@sentence.text)
+  claim every key, answer in @answers { answer == some_row_has(@rivals.catalog, key.0, key.1) }
+  claim every method {
+    identical(@rivals, old @rivals)
+      and identical(@figure, old @figure)
+      and identical(@sentence, old @sentence)
+  }
 
 pub fn Wording.new(rivals: Rivals, figure: Figure, sentence: Sentence) -> Wording {
+  claim identical(result.rivals, rivals)
+    and identical(result.figure, figure)
+    and identical(result.sentence, sentence)
+
   Wording { rivals, figure, sentence, says_total: cells.is_total_label(sentence.text) }
 }
 
 pub fn Wording.names_another(edit self, source: Source) -> Bool {
+  claim result == is_ruled_out(@rivals.catalog, source, @figure, @sentence)
+
   own = @rivals.catalog.labels_of(source) else return false
   @has_other_name(own)
     or @names_other_column(own)
@@ -48,6 +156,8 @@ pub fn Wording.names_another(edit self, source: Source) -> Bool {
 
 // As "hold 2" is for a cell of hold 1, even if the sheet has no hold 2.
 fn Wording.has_other_name(self, own: Labels) -> Bool {
+  claim result == has_rival_name(sheet_at(@rivals.catalog, own.sheet), own, @figure, @sentence)
+
   if terms.contradict(own.column, @sentence.terms) { return true }
   is_other = terms.contradict(own.row, @sentence.terms)
     or terms.differ_in_container(own.row, @sentence.terms)
@@ -60,6 +170,8 @@ fn Wording.has_other_name(self, own: Labels) -> Bool {
 
 // A word that both headers have names neither.
 fn Wording.names_other_column(self, own: Labels) -> Bool {
+  claim result == has_rival_column(sheet_at(@rivals.catalog, own.sheet), own, @figure)
+
   if @figure.numeral.unit is not none { return false }
   clause = @figure.terms
   @rivals.catalog.sheets[own.sheet].number_headers.any(other => {
@@ -80,14 +192,21 @@ fn is_about_row(term: Str, row: Set<Text>) -> Bool {
 // A sentence may be about both the rice and the rice bran, so a clause that mentions the source's
 // row has the last word.
 fn Wording.names_other_row(edit self, own: Labels) -> Bool {
-  if not @favours_other_row(own, @row_names(own, @sentence.terms)) { return false }
+  claim result == has_rival_row(@rivals.catalog, own, @figure, @sentence)
+
+  in_sentence = @row_names(own, @sentence.terms)
+  proof names_stand_for_words(@rivals.catalog, own, in_sentence, @sentence.terms, @says_total)
+  if not @favours_other_row(own, in_sentence) { return false }
   in_clause = @row_names(own, @figure.terms)
+  proof names_stand_for_words(@rivals.catalog, own, in_clause, @figure.terms, @says_total)
   not in_clause.any(term => own.row.has(term)) or @favours_other_row(own, in_clause)
 }
 
 // Returns the words that name a row of the source's sheet, or its own row even if that has gone.
 // "All" has the term of a total, but it's too common a word to name a row such as "Total".
 fn Wording.row_names(self, own: Labels, words: Set<Text>) -> List<Text> {
+  claim are_row_names(result, @rivals.catalog, own, words, @says_total)
+
   words.filter_map(term => {
     is_name = @rivals.rows[own.sheet].has(term)
       or own.row.has(term) and @rivals.catalog.sheets[own.sheet].can_name_row(term)
@@ -98,11 +217,26 @@ fn Wording.row_names(self, own: Labels, words: Set<Text>) -> List<Text> {
 // Whether another row has one of these terms that the source's row lacks, and all those that it
 // has. A word that both rows have mentions neither.
 fn Wording.favours_other_row(edit self, own: Labels, names: [Text]) -> Bool {
+  claim result == names_fit_another_row(@rivals.catalog, own, names)
+
   shared = names.filter(term => own.row.has(term))
-  names.any(term => not own.row.has(term) and @has_row(own.sheet, copy shared + [term]))
+  for at, term in names {
+    invariant identical(@rivals, old @rivals)
+      and identical(@figure, old @figure)
+      and identical(@sentence, old @sentence)
+    invariant every done in names[..at] {
+      own.row.has(done) or not some_row_has(@rivals.catalog, own.sheet, shared + [done])
+    }
+
+    if not own.row.has(term) and @has_row(own.sheet, copy shared + [term]) { return true }
+  }
+
+  false
 }
 
 fn Wording.has_row(edit self, sheet: Size, wanted: List<Text>) -> Bool {
+  claim result == some_row_has(@rivals.catalog, sheet, wanted)
+
   by_term = @rivals.rows[sheet]
   if not wanted.all(term => by_term.has(term)) { return false }
   @answers.get_or_insert_by((sheet, wanted), () => {
