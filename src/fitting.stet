@@ -93,9 +93,22 @@ fn fits(numeral: Numeral, nearby: [Unit], source: Unit?) -> List<Fit> {
   found
 }
 
+// Whether a number that's typed over one in the style `earlier` can still be read from its source.
+pub spec fn is_same_kind(earlier: Style, numeral: Numeral, source: Quantity?) -> Bool {
+  shown = numeral.unit else return true
+  if earlier.conversion is some(units) { return units.assumed.dimension == shown.dimension }
+  if source is some(value) and value.unit is some(unit) {
+    unit.dimension == shown.dimension
+  } else {
+    true
+  }
+}
+
 // Returns the style of a figure that was typed over one in the style `earlier`, for the same
 // source. Returns none if it's now another kind of quantity.
 pub fn restyle(earlier: Style, numeral: Numeral, nearby: [Unit], source: Quantity?) -> Style? {
+  claim (result is not none) == is_same_kind(earlier, numeral, source)
+
   var conversion = earlier.conversion
   if numeral.unit is some(shown) {
     assumed = conversion?.assumed else source?.unit else shown
@@ -123,16 +136,51 @@ data Entry { approximate: F64, value: Quantity, sources: List<Source> }
 // Values by their unit, and then in order.
 pub type Index { by_unit: Map<Unit?, List<Entry>> }
 
+// Whether it has each source under the value that it has in `values`.
+pub spec fn Index.agrees_with(self, values: Map<Source, Quantity>) -> Bool {
+  every _, entries in @by_unit {
+    every entry in entries {
+      every source in entry.sources { values.get(source) == entry.value }
+    }
+  }
+}
+
 pub fn Index.new(values: [(Source, Quantity)]) -> Index {
+  claim every all: Map<Source, Quantity> {
+    if every pair in values { all.get(pair.0) == pair.1 } { result.agrees_with(all) }
+  }
+
   var sources_of = Map<Quantity, List<Source>>(), by_unit = Map<Unit?, List<Entry>>()
-  for (source, value) in values { sources_of.get_or_insert(value, []).push(source) }
+  for (source, value) in values {
+    invariant every key, sources in sources_of {
+      every listed in sources { values.has((listed, key)) }
+    }
+
+    sources_of.get_or_insert(value, []).push(source)
+  }
+
   for value, sources in sources_of {
+    invariant has_only(by_unit, values)
+
     by_unit.get_or_insert(value.unit, [])
       .push(Entry { approximate: value.amount.approximate(), value, sources })
   }
 
-  for _, edit entries in by_unit { entries.sort_by(entry => entry.approximate) }
+  for _, edit entries in by_unit {
+    invariant has_only(by_unit, values)
+
+    entries.sort_by(entry => entry.approximate)
+  }
+
   Index { by_unit }
+}
+
+spec fn has_only(by_unit: Map<Unit?, List<Entry>>, values: [(Source, Quantity)]) -> Bool {
+  every _, entries in by_unit {
+    every entry in entries {
+      every source in entry.sources { values.has((source, entry.value)) }
+    }
+  }
 }
 
 // Returns bounds on the values that could give a figure, with room to spare for a float's error.

@@ -3,10 +3,10 @@ import ./book { Source }
 import ./catalog { Catalog, Labels }
 import ./fitting { Index }
 import ./report { Figure, Sentence }
-import ./rivals { Rivals, Wording }
+import ./rivals { Rivals, Wording, is_ruled_out }
 import ./terms
 import ./units { Quantity }
-import ./verdict { Link }
+import ./verdict { Link, gives }
 
 // Between sources that are labelled equally well, which one is believed.
 table Standing | rank: Int {
@@ -88,11 +88,29 @@ fn weigh(labels: Labels, figure: Figure, sentence: Sentence) -> Evidence {
 }
 
 pub type Linker {
-  catalog: read Catalog,
-  values: read Map<Source, Quantity>,
+  pub readonly catalog: read Catalog,
+  pub readonly values: read Map<Source, Quantity>,
   rivals: Rivals,
   current: Index,
   former: Index,
+}
+  claim identical(@rivals.catalog, @catalog)
+  claim @current.agrees_with(@values)
+
+// Whether the figure's words name no other row or column in the place of any of these sources.
+pub spec fn Linker.allows(self, links: [Link], figure: Figure, sentence: Sentence) -> Bool {
+  every link in links { not is_ruled_out(@catalog, link.source, figure, sentence) }
+}
+
+// Whether a source gives a figure now, and may be newly linked to it.
+pub spec fn Linker.is_match(self, link: Link, figure: Figure, sentence: Sentence) -> Bool {
+  gives(link, @values, figure.numeral.amount)
+    and not is_ruled_out(@catalog, link.source, figure, sentence)
+}
+
+// How well a figure's words label a link's source.
+pub spec fn Linker.score(self, link: Link, figure: Figure, sentence: Sentence) -> Int {
+  @evidence(link.source, figure, sentence).score
 }
 
 // `former` has the values that sources have had and lost while the user may have been typing.
@@ -101,12 +119,16 @@ pub fn Linker.new(
   values: Map<Source, Quantity>,
   former: [(Source, Quantity)],
 ) -> Linker {
+  claim identical(result.catalog, catalog) and identical(result.values, values)
+
   current = Index.new(quotable(catalog, values))
   Linker { catalog, values, rivals: Rivals.new(catalog), current, former: Index.new(former) }
 }
 
 // A sheet's own total would only tie with the sum of its column, which follows the rows.
 pub fn quotable(catalog: Catalog, values: Map<Source, Quantity>) -> List<(Source, Quantity)> {
+  claim every pair in result { values.get(pair.0) == pair.1 }
+
   values.filter_map((source, value) => {
     is_restated = catalog.restated_total(source) is some(total) and values.get(total) == value
     if is_restated { none } else { (source, value) }
@@ -142,6 +164,22 @@ fn Linker.may_be_chance(self, source: Source, figure: Figure, sentence: Sentence
   })
 }
 
+spec fn Linker.are_fair(
+  self,
+  offers: [Offer],
+  index: Index,
+  standing: Standing,
+  figure: Figure,
+  sentence: Sentence,
+) -> Bool {
+  every offer in offers {
+    not is_ruled_out(@catalog, offer.link.source, figure, sentence)
+      and offer.rank.labels == @score(offer.link, figure, sentence)
+      and offer.rank.standing == standing.rank
+      and if index.agrees_with(@values) { gives(offer.link, @values, figure.numeral.amount) }
+  }
+}
+
 // Offers each source that has a value in `index` which gives the figure.
 fn Linker.search(
   self,
@@ -151,11 +189,19 @@ fn Linker.search(
   sentence: Sentence,
   must_be_named: Bool,
 ) -> List<Offer> {
+  claim @are_fair(result, index, standing, figure, sentence)
+
   var offers = List<Offer>(), offered = Set<Source>()
   var wording = Wording.new(@rivals, figure, sentence)
   index.search(figure.numeral, figure.nearby_units, (sources, fit) => {
+    invariant @are_fair(offers, index, standing, figure, sentence)
+    invariant wording.is_about(@rivals, figure, sentence)
+
     needs_name = must_be_named or fit.closeness is :loose
     for source in sources {
+      invariant @are_fair(offers, index, standing, figure, sentence)
+      invariant wording.is_about(@rivals, figure, sentence)
+
       if wording.names_another(source) or @may_be_chance(source, figure, sentence) { continue }
       evidence = @evidence(source, figure, sentence)
       if needs_name and not evidence.is_named { continue }
@@ -180,28 +226,68 @@ fn Linker.matches(
 // Returns the likeliest sources of a newly typed figure. Its source may have been corrected between
 // the typing and the saving, and then it's stale from the start.
 pub fn Linker.link(self, figure: Figure, sentence: Sentence) -> List<Link> {
+  claim @allows(result, figure, sentence)
+
   overtaken = @search(@former, :outdated, figure, sentence, must_be_named: true)
   likeliest(@matches(figure, sentence) + overtaken)
 }
 
 // Links a figure by the sheets as they are now, whatever came before.
 pub fn Linker.link_afresh(self, figure: Figure, sentence: Sentence) -> List<Link> {
+  claim every link in result { @is_match(link, figure, sentence) }
+
   likeliest(@matches(figure, sentence))
 }
 
 // Links a figure that had no source when it was typed. Sooner or later some cell will match it by
 // chance, so the sentence has to mention the source.
 pub fn Linker.link_late(self, figure: Figure, sentence: Sentence) -> List<Link> {
+  claim every link in result { @is_match(link, figure, sentence) }
+
   likeliest(@matches(figure, sentence, must_be_named: true))
+}
+
+// Whether `after` has the links `before`, apart from what better labels have changed. A link is
+// only lost to a source that the new words label better, and a new one has to be better than them
+// all.
+pub spec fn Linker.outlast_rewording(
+  self,
+  before: [Link],
+  after: [Link],
+  figure: Figure,
+  sentence: Sentence,
+) -> Bool {
+  (every link in before {
+    after.has(link) or any other in after {
+      @score(other, figure, sentence) > @score(link, figure, sentence)
+    }
+  })
+    and every link in after {
+      before.has(link)
+        or @is_match(link, figure, sentence) and every other in before {
+          @score(link, figure, sentence) > @score(other, figure, sentence)
+        }
+    }
 }
 
 // A figure keeps its sources among new words, unless those words point more clearly to another.
 pub fn Linker.link_reworded(self, figure: Figure, sentence: Sentence, links: [Link]) -> List<Link> {
   // No wording, whatever it rules out, leaves a linked figure unwatched.
   claim if not links.is_empty() { not result.is_empty() }
+  claim @outlast_rewording(links, result, figure, sentence)
 
   var offers = @matches(figure, sentence)
-  for link in links {
+  spec found = offers
+  for at, link in links {
+    invariant offers.size == found.size + at and offers[..found.size] == found
+    invariant every done in 0..at {
+      offer = offers[found.size + done]
+      offer.link == links[done]
+        and offer.rank.labels == @score(links[done], figure, sentence)
+        and offer.rank.standing == Standing.established.rank
+        and offer.rank.closeness == 0
+    }
+
     labels = @evidence(link.source, figure, sentence).score
     offers.push(Offer { link, rank: Rank { labels, standing: Standing.established.rank } })
   }
@@ -211,6 +297,8 @@ pub fn Linker.link_reworded(self, figure: Figure, sentence: Sentence, links: [Li
 
 // Returns those of `links` that a figure's words would allow as new ones.
 pub fn Linker.allowed(self, links: [Link], figure: Figure, sentence: Sentence) -> List<Link> {
+  claim @allows(result, figure, sentence)
+
   var wording = Wording.new(@rivals, figure, sentence)
   links.filter(link => {
     not wording.names_another(link.source) and not @may_be_chance(link.source, figure, sentence)
@@ -226,6 +314,8 @@ pub fn Linker.link_copied(
   twin: Figure,
   twin_sentence: Sentence,
 ) -> List<Link> {
+  claim @allows(result, figure, sentence)
+
   var wording = Wording.new(@rivals, figure, sentence)
   links = if sentence.text == twin_sentence.text {
     twin.links.filter(link => not wording.names_another(link.source))
@@ -236,6 +326,44 @@ pub fn Linker.link_copied(
   @link_retyped(figure, sentence, Figure { ..twin, links })
 }
 
+pub spec fn has_source(links: [Link], source: Source) -> Bool {
+  any link in links { link.source == source }
+}
+
+// Whether a figure that was typed over `earlier` is still watched by `after`. A source that was
+// flagged is only lost to another kind of unit, or to a source that's labelled at least as well,
+// and that either gives the new number or was linked too.
+pub spec fn Linker.outlast_retyping(
+  self,
+  earlier: Figure,
+  after: [Link],
+  figure: Figure,
+  sentence: Sentence,
+) -> Bool {
+  every link in earlier.links {
+    if not gives(link, @values, earlier.numeral.amount)
+        and fitting.is_same_kind(link.style, figure.numeral, @values.get(link.source)) {
+      any other in after {
+        @score(other, figure, sentence) >= @score(link, figure, sentence)
+          and (has_source(earlier.links, other.source) or @is_match(other, figure, sentence))
+      }
+    }
+  }
+}
+
+// Whether the words allow each of `links`, unless its source was among those `had` before.
+pub spec fn Linker.allows_new(
+  self,
+  links: [Link],
+  had: [Link],
+  figure: Figure,
+  sentence: Sentence,
+) -> Bool {
+  every link in links {
+    has_source(had, link.source) or not is_ruled_out(@catalog, link.source, figure, sentence)
+  }
+}
+
 // Links a figure that was typed over `earlier`. If nothing gives the new number, it keeps the old
 // source, so that a mistyped correction is still reported.
 pub fn Linker.link_retyped(
@@ -244,9 +372,25 @@ pub fn Linker.link_retyped(
   sentence: Sentence,
   earlier: Figure,
 ) -> List<Link> {
+  claim @allows_new(result, earlier.links, figure, sentence)
+  claim @outlast_retyping(earlier, result, figure, sentence)
+
   if earlier.links.is_empty() { return @link(figure, sentence) }
   var offers = @matches(figure, sentence)
-  for old_link in earlier.links {
+  for at, old_link in earlier.links {
+    invariant every offer in offers {
+      offer.rank.labels == @score(offer.link, figure, sentence)
+        and (has_source(earlier.links, offer.link.source)
+          or @is_match(offer.link, figure, sentence))
+    }
+
+    invariant every done in earlier.links[..at] {
+      if not gives(done, @values, earlier.numeral.amount)
+          and fitting.is_same_kind(done.style, figure.numeral, @values.get(done.source)) {
+        any offer in offers { offer.link.source == done.source }
+      }
+    }
+
     value = @values.get(old_link.source)
     link = Link {
       ..old_link,

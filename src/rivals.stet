@@ -131,16 +131,14 @@ pub type Wording {
 }
   claim @says_total == cells.is_total_label(@sentence.text)
   claim every key, answer in @answers { answer == some_row_has(@rivals.catalog, key.0, key.1) }
-  claim every method {
-    identical(@rivals, old @rivals)
-      and identical(@figure, old @figure)
-      and identical(@sentence, old @sentence)
-  }
+  claim every method { @is_about(old @rivals, old @figure, old @sentence) }
+
+pub spec fn Wording.is_about(self, rivals: Rivals, figure: Figure, sentence: Sentence) -> Bool {
+  identical(@rivals, rivals) and identical(@figure, figure) and identical(@sentence, sentence)
+}
 
 pub fn Wording.new(rivals: Rivals, figure: Figure, sentence: Sentence) -> Wording {
-  claim identical(result.rivals, rivals)
-    and identical(result.figure, figure)
-    and identical(result.sentence, sentence)
+  claim result.is_about(rivals, figure, sentence)
 
   Wording { rivals, figure, sentence, says_total: cells.is_total_label(sentence.text) }
 }
@@ -221,9 +219,7 @@ fn Wording.favours_other_row(edit self, own: Labels, names: [Text]) -> Bool {
 
   shared = names.filter(term => own.row.has(term))
   for at, term in names {
-    invariant identical(@rivals, old @rivals)
-      and identical(@figure, old @figure)
-      and identical(@sentence, old @sentence)
+    invariant @is_about(old @rivals, old @figure, old @sentence)
     invariant every done in names[..at] {
       own.row.has(done) or not some_row_has(@rivals.catalog, own.sheet, shared + [done])
     }

@@ -28,7 +28,7 @@ spec fn has_vanished(link: Link, values: Map<Source, Quantity>) -> Bool {
 }
 
 // Whether the link's source, rounded as it was, gives this figure.
-spec fn gives(link: Link, values: Map<Source, Quantity>, figure: Amount) -> Bool {
+pub spec fn gives(link: Link, values: Map<Source, Quantity>, figure: Amount) -> Bool {
   source = values.get(link.source) else return false
   link.style.can_convert(source) and link.style.is_reading(figure, source)
 }
