@@ -64,7 +64,7 @@ fn follow(
   take later: List<Sentence>,
 ) -> (List<Sentence>, List<Sentence>) {
   var earlier = live + deleted
-  var origins = lineage.trace_origins(earlier, live.size, later)
+  var origins = lineage.trace_origins(earlier, live.size, later).values()
   var next = 0
   for edit sentence in later {
     for at in 0..sentence.figures.size {

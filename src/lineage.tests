@@ -16,7 +16,7 @@ fn linked(text: Str) -> List<Sentence> {
 fn origins(earlier: Str, later: Str, deleted: Str = "") -> Text {
   live = linked(earlier)
   trace_origins(live + linked(deleted), live.size, report.parse(later, Set()))
-    .map(origin => match origin {
+    .map((_, origin) => match origin {
       :continued(spot) => "{spot.sentence}.{spot.figure}"
       :copied(spot) => "+{spot.sentence}.{spot.figure}"
       :new => "new"
@@ -60,6 +60,6 @@ test "a sentence that's pasted back or copied is known, but a chance number isn'
 test "an unchanged sentence isn't about another row, though one of its names has been forgotten" {
   text = "Pier 4 and pier 5 had 16 wet bags."
   earlier = report.parse(text, Set.of(["pier 4", "pier 5"]))
-  expect trace_origins(earlier, 1, report.parse(text, Set.of(["pier 4"])))
+  expect trace_origins(earlier, 1, report.parse(text, Set.of(["pier 4"]))).values()
     == [:new, :continued(Spot { sentence: 0, figure: 0 })]
 }
