@@ -225,18 +225,71 @@ fn Book.identify_arrivals(edit self) {
   }
 }
 
+// Whether `kept` is a sheet with nothing changed, except that rows which had gone may be left out.
+spec fn is_same_sheet(kept: Sheet, tally: Sheet) -> Bool {
+  kept.id == tally.id
+    and kept.name == tally.name
+    and kept.mark == tally.mark
+    and kept.is_gone == tally.is_gone
+    and kept.columns == tally.columns
+    and kept.rows.filter(row => not row.is_gone) == tally.rows.filter(row => not row.is_gone)
+}
+
+// Whether it has the same sheets and rows as `before`, apart from some that had gone.
+pub spec fn Book.has_all_present(self, before: Book) -> Bool {
+  (every kept in @sheets {
+    any tally in before.sheets { is_same_sheet(kept, tally) }
+  })
+    and every tally in before.sheets {
+      tally.is_gone or any kept in @sheets { is_same_sheet(kept, tally) }
+    }
+}
+
+// Whether it still has a source's row or sheet, even one that had gone, to know it if it comes
+// back.
+pub spec fn Book.remembers(self, before: Book, source: Source) -> Bool {
+  every tally in before.sheets {
+    match source {
+      :cell(id, _) => every row in tally.rows {
+        row.id != id or any kept in @sheets { is_same_sheet(kept, tally) and kept.rows.has(row) }
+      }
+      :total(id, _) => tally.id != id or any kept in @sheets { is_same_sheet(kept, tally) }
+    }
+  }
+}
+
 // Forgets the rows and sheets that have gone, unless they're among these sources.
 pub fn Book.forget_gone(edit self, wanted: [Source]) {
+  claim @has_all_present(old self)
+  claim every source in wanted { @remembers(old self, source) }
+
+  // The ids of what's forgotten are never given out again.
+  claim @last_id == old @last_id
+
   ids = Set.of(wanted.map(source => match source {
     :cell(row, _) => row
     :total(id, _) => id
   }))
 
-  for edit tally in @sheets {
+  for at, edit tally in @sheets {
+    invariant @sheets.size == old @sheets.size
+      and every other in at..@sheets.size { @sheets[other] == (old @sheets)[other] }
+    invariant every done in 0..at {
+      is_same_sheet(@sheets[done], (old @sheets)[done]) and every row in (old @sheets)[done].rows {
+        if ids.has(row.id) { @sheets[done].rows.has(row) }
+      }
+    }
+
     if not (tally.is_gone and ids.has(tally.id)) {
+      proof keeps_present_rows(tally.rows, ids)
       tally.rows.retain(row => not row.is_gone or ids.has(row.id))
     }
   }
 
   @sheets.retain(tally => not tally.is_gone or not tally.rows.is_empty() or ids.has(tally.id))
+}
+
+proof fn keeps_present_rows(all: [Row], ids: Set<Int>) {
+  claim all.filter(row => not row.is_gone or ids.has(row.id)).filter(row => not row.is_gone)
+    == all.filter(row => not row.is_gone)
 }

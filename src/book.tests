@@ -11,6 +11,8 @@ fn Book.source_of(self, number: Str) -> Source {
 
 fn Book.reading(self, source: Source) -> Text? { @values().get(source)?.amount.format() }
 
+fn Book.row_ids(self) -> Set<Int> { Set.of(@sheets.flat_map(one => one.rows.map(row => row.id))) }
+
 const tally = "Hold,Net,Wet\n1,500,2\n2,600,3\n3,700,4"
 
 test "a cell and a total keep their ids through moves and corrections" {
@@ -80,6 +82,24 @@ test "ids stay unique, and reading the same files again changes nothing" (
     var again = copy book
     again.load([("a.csv", texts[0]), ("b.csv", texts[1])])
     expect again == book
+  }
+}
+
+test "a row's id outlasts any edit while it's wanted, and is never given out again" (
+  versions: List<([[[u8; 3]; 4]; 2], Bool)>,
+) {
+  var book = Book.new(), wanted = Set<Int>(), forgotten = Set<Int>()
+  for (files, are_wanted) in versions {
+    texts =
+      files.map(file => file.map(row => row.map(pick => cell_texts[pick % 8]).join(",")).join("\n"))
+    book.load([("a.csv", texts[0]), ("b.csv", texts[1])])
+    (ids, values) = (book.row_ids(), book.values())
+    expect ids.has_all(wanted) and not ids.has_any(forgotten)
+
+    if are_wanted { wanted = copy ids }
+    book.forget_gone(wanted.map<Source>(id => :cell(id, 0)))
+    forgotten.add_all(ids.difference(book.row_ids()))
+    expect book.values() == values
   }
 }
 
