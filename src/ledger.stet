@@ -2,12 +2,15 @@
 import json { Json }
 import ./book { Book, Source }
 import ./catalog { Catalog }
-import ./lineage
+import ./lineage { Origin, Spot, are_only_alike, is_unedited }
 import ./linker { Linker, quotable }
+import ./numerals { Numeral }
 import ./report { Figure, Position, Sentence }
 import ./sheet { Sheet }
 import ./units { Quantity }
 import ./verdict { Link }
+
+part proofs/ledger
 
 pub type Ledger {
   pub readonly book: Book,
@@ -26,11 +29,41 @@ pub fn Ledger.new() -> Ledger { Ledger { book: Book.new() } }
 
 // Moves on to the report and the sheets as they are now.
 pub fn Ledger.update(edit self, report_text: Str, take sheets: List<Sheet>) {
-  old_values = quotable(Catalog.new(@book), @book.values())
+  spec before = old self
+  spec new_book = revised(before.book, old sheets)
+  spec judged_by = Linker.new(
+    Catalog.new(new_book),
+    new_book.values(),
+    lost_values(before.quoted(), new_book.values()),
+  )
+  spec parsed = report.parse(report_text, Catalog.new(new_book).names.union(before.names))
+
+  // The ledger has the report's figures, and the sheets' rows.
+  claim differ_only_in_links(@sentences, parsed) and @book.has_all_present(new_book)
+
+  // No figure is given a source that its words rule out, unless it goes on from one that had it.
+  claim adds_only_allowed(judged_by, before.sentences, before.deleted, parsed, @sentences)
+
+  // Each linked figure passes its links on, or is kept with them in case it's pasted back.
+  claim loses_no_link(judged_by, before.sentences, before.deleted, parsed, @sentences, @deleted)
+
+  // It does pass them on if the report wasn't edited, or if its sentence can't be mistaken.
+  claim follows_plain_cases(judged_by, before.sentences, before.deleted, parsed, @sentences)
+
+  // So while the report reads the same, nothing that happens to the sheets changes a link.
+  claim if reads_same(before.sentences, parsed) { has_same_links(@sentences, before.sentences) }
+
+  // A source that has gone isn't forgotten while any figure is linked to it.
+  claim every sentence in @sentences + @deleted {
+    every figure in sentence.figures {
+      every link in figure.links { @book.remembers(new_book, link.source) }
+    }
+  }
+
+  old_values = @quoted()
   @book.revise(sheets)
   values = @book.values()
-  lost = (@former + old_values).filter(((source, value)) => values.get(source) != value)
-  former = Set.of(lost).keys()
+  former = lost_values(old_values, values)
 
   catalog = Catalog.new(@book)
   names = catalog.names.union(@names)
@@ -42,14 +75,45 @@ pub fn Ledger.update(edit self, report_text: Str, take sheets: List<Sheet>) {
   @book.forget_gone(sources_in(@sentences) + sources_in(@deleted) + @former.map(pair => pair.0))
 }
 
+// Returns the values that the user may have seen since the report's figures were last edited.
+fn Ledger.quoted(self) -> List<(Source, Quantity)> {
+  @former + quotable(Catalog.new(@book), @book.values())
+}
+
+fn lost_values(
+  seen: [(Source, Quantity)],
+  values: Map<Source, Quantity>,
+) -> List<(Source, Quantity)> {
+  Set.of(seen.filter(((source, value)) => values.get(source) != value)).keys()
+}
+
 // Drops the links of the figure that starts here, and finds it new ones. Returns false if there's
 // no such figure.
 pub fn Ledger.relink(edit self, position: Position) -> Bool {
+  spec before = old self
+  spec judged_by = Linker.new(Catalog.new(before.book), before.book.values(), [])
+  claim identical(self, Ledger { ..before, sentences: @sentences })
+  claim differ_only_in_links(@sentences, before.sentences)
+  claim result == any sentence in before.sentences {
+    any figure in sentence.figures { figure.position == position }
+  }
+
+  // No other figure's links change, and each new one gives the figure and isn't ruled out.
+  claim every sentence_at, sentence in before.sentences {
+    every at, figure in sentence.figures {
+      links = links_at(@sentences, sentence_at, at)
+      links == figure.links
+        or figure.position == position
+          and every link in links { judged_by.is_match(link, figure, sentence) }
+    }
+  }
+
   (catalog, values) = (Catalog.new(@book), @book.values())
-  for edit sentence in @sentences {
+  for sentence_at in 0..@sentences.size {
+    sentence = @sentences[sentence_at]
     at = sentence.figures.find_where(figure => figure.position == position) else continue
     links = Linker.new(catalog, values, []).link_afresh(sentence.figures[at], sentence)
-    sentence.figures[at].links = links
+    @sentences[sentence_at].figures[at].links = links
     return true
   }
 
@@ -61,43 +125,105 @@ fn follow(
   linker: Linker,
   live: [Sentence],
   deleted: [Sentence],
-  take later: List<Sentence>,
+  later: [Sentence],
 ) -> (List<Sentence>, List<Sentence>) {
-  var earlier = live + deleted
-  var origins = lineage.trace_origins(earlier, live.size, later).values()
-  var next = 0
-  for edit sentence in later {
-    for at in 0..sentence.figures.size {
-      figure = sentence.figures[at]
-      if origins[next] is :continued(spot)
+  claim differ_only_in_links(result.0, later)
+  claim adds_only_allowed(linker, live, deleted, later, result.0)
+  claim loses_no_link(linker, live, deleted, later, result.0, result.1)
+  claim follows_plain_cases(linker, live, deleted, later, result.0)
+  claim if reads_same(live, later) { has_same_links(result.0, live) }
+
+  earlier = live + deleted
+  traced = lineage.trace_origins(earlier, live.size, later)
+  var linked = copy later, continued = Set<Spot>()
+  for sentence_at, sentence in later {
+    invariant differ_only_in_links(linked, later)
+    invariant are_settled(
+      linker,
+      earlier,
+      live.size,
+      later,
+      traced,
+      linked,
+      continued,
+      sentence_at,
+      0,
+    )
+
+    for at, figure in sentence.figures {
+      invariant differ_only_in_links(linked, later)
+      invariant are_settled(
+        linker, earlier, live.size, later, traced, linked, continued, sentence_at, at,
+      )
+
+      place = Spot { sentence: sentence_at, figure: at }
+      var origin = traced[place]
+      if origin is :continued(spot)
           and spot.sentence >= live.size
           and not is_pasted_back(linker, earlier[spot.sentence], spot.figure, figure, sentence) {
-        origins[next] = :copied(spot)
+        origin = :copied(spot)
       }
 
-      links = match origins[next] {
-        :new => linker.link(figure, sentence)
-        :copied(spot) => {
-          twin_sentence = earlier[spot.sentence]
-          linker.link_copied(figure, sentence, twin_sentence.figures[spot.figure], twin_sentence)
-        }
-        :continued(spot) => {
-          old_sentence = earlier[spot.sentence]
-          carry_links(linker, old_sentence.figures[spot.figure], old_sentence, figure, sentence)
-        }
-      }
-
-      sentence.figures[at].links = links
-      next += 1
+      if origin is :continued(spot) { continued.add(spot) }
+      linked[sentence_at].figures[at].links = links_from(linker, earlier, origin, figure, sentence)
     }
   }
 
-  for origin in origins {
-    if origin is :continued(spot) { earlier[spot.sentence].figures[spot.figure].links.clear() }
+  (linked, left_behind(earlier, continued))
+}
+
+fn links_from(
+  linker: Linker,
+  earlier: [Sentence],
+  origin: Origin,
+  figure: Figure,
+  sentence: Sentence,
+) -> List<Link> {
+  claim if origin is :continued(spot) {
+    figure_at(earlier, spot) is some(before)
+      and linker.allows_new(result, before.links, figure, sentence)
+  } else {
+    linker.allows(result, figure, sentence)
+  }
+
+  claim if origin is :continued(spot) { passes_on(linker, earlier, spot, figure, sentence, result) }
+
+  match origin {
+    :new => linker.link(figure, sentence)
+    :copied(spot) => {
+      twin_sentence = earlier[spot.sentence]
+      linker.link_copied(figure, sentence, twin_sentence.figures[spot.figure], twin_sentence)
+    }
+    :continued(spot) => {
+      old_sentence = earlier[spot.sentence]
+      carry_links(linker, old_sentence.figures[spot.figure], old_sentence, figure, sentence)
+    }
+  }
+}
+
+// Returns the sentences that still have links, once the figures that go on have taken theirs.
+fn left_behind(take earlier: List<Sentence>, continued: Set<Spot>) -> List<Sentence> {
+  claim every spot: Spot {
+    if figure_at(old earlier, spot) is some(figure)
+        and figure.links.size > 0
+        and not continued.has(spot) {
+      is_kept(result, (old earlier)[spot.sentence], spot.figure)
+    }
+  }
+
+  for taken in continued {
+    invariant differ_only_in_links(earlier, old earlier)
+    invariant every spot: Spot {
+      if figure_at(old earlier, spot) is some(figure) and not continued.has(spot) {
+        links_at(earlier, spot.sentence, spot.figure) == figure.links
+      }
+    }
+
+    earlier[taken.sentence].figures[taken.figure].links.clear()
   }
 
   earlier.retain(sentence => sentence.figures.any(figure => not figure.links.is_empty()))
-  (later, earlier)
+  earlier
 }
 
 // Whether a figure is the deleted one that it looks like. It isn't if its words rule out a source
@@ -109,12 +235,24 @@ fn is_pasted_back(
   figure: Figure,
   sentence: Sentence,
 ) -> Bool {
+  claim if result {
+    deleted.figures.get(at) is some(before)
+        and could_be_back(linker, before, deleted, figure, sentence)
+      or deleted.text == sentence.text
+  }
+
   if deleted.text == sentence.text { return true }
   links = linker.allowed(deleted.figures[at].links, deleted.figures[at], deleted)
   linker.allowed(links, figure, sentence) == links
 }
 
 fn sources_in(sentences: [Sentence]) -> List<Source> {
+  claim every sentence in sentences {
+    every figure in sentence.figures {
+      every link in figure.links { result.has(link.source) }
+    }
+  }
+
   sentences.flat_map(
     sentence => sentence.figures.flat_map(figure => figure.links.map(link => link.source))
   )
@@ -137,6 +275,9 @@ fn carry_links(
   figure: Figure,
   sentence: Sentence,
 ) -> List<Link> {
+  claim linker.allows_new(result, earlier.links, figure, sentence)
+  claim carries(linker, earlier, old_sentence, figure, sentence, result)
+
   if not earlier.numeral.says_same(figure.numeral) {
     return linker.link_retyped(figure, sentence, earlier)
   }

@@ -295,9 +295,23 @@ pub fn Linker.link_reworded(self, figure: Figure, sentence: Sentence, links: [Li
   likeliest(offers)
 }
 
+// Whether a figure's words rule nothing out about a link, and say what a small number counts.
+pub spec fn Linker.permits(self, link: Link, figure: Figure, sentence: Sentence) -> Bool {
+  not is_ruled_out(@catalog, link.source, figure, sentence)
+    and @known_chance(link.source, figure, sentence) == false
+}
+
+// A claim can call this without showing that it returns, since its result is optional.
+fn Linker.known_chance(self, source: Source, figure: Figure, sentence: Sentence) -> Bool? {
+  @may_be_chance(source, figure, sentence)
+}
+
 // Returns those of `links` that a figure's words would allow as new ones.
 pub fn Linker.allowed(self, links: [Link], figure: Figure, sentence: Sentence) -> List<Link> {
-  claim @allows(result, figure, sentence)
+  claim every link in result { @permits(link, figure, sentence) }
+  claim every link in links {
+    if @permits(link, figure, sentence) { result.has(link) }
+  }
 
   var wording = Wording.new(@rivals, figure, sentence)
   links.filter(link => {

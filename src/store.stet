@@ -24,6 +24,11 @@ fn decode(saved: [u8], path: Path) -> Ledger {
 pub fn refresh(files: Inputs, relinked: Position? = none) -> Refreshed {
   claim before io.update(target, _, _, _) { identical(target, links_path(files.report)) }
 
+  // The ledger that's returned, to be listed, is the one that was encoded for saving.
+  claim if succeeds {
+    last json.encode<Ledger>(saved) returned _ and identical(saved, result.ledger)
+  }
+
   path = links_path(files.report)
   var refreshed = Refreshed { ledger: Ledger.new(), problems: [] }
   io.update(path, saved => {
