@@ -31,7 +31,8 @@
 - Dates, times, ranges such as 10-12, codes, and names such as "hold 2" aren't figures. Numbers below
   a hundred may be written in words, and their corrections are given in digits.
 - A name that only the sheets make one, such as "pier 5", stays a name after its row has gone, for as
-  long as a sentence with a figure uses it.
+  long as a sentence with a figure uses it. A new label doesn't make a name of a linked figure,
+  unless that's a whole number below 100 that agrees with its source.
 - A container number, four letters and seven digits, is one name, with or without a space after the
   letters, and a hyphen or slash before the last digit. Seven plain digits after a space are still a
   figure, unless a sheet has that container, or the letters are capitals that end in U or follow

@@ -4,6 +4,7 @@ import ./book { Book, Source }
 import ./catalog { Catalog }
 import ./lineage { Origin, Spot, are_only_alike, is_unedited }
 import ./linker { Linker, quotable }
+import ./naming { known_names, names_in_use }
 import ./numerals { Numeral }
 import ./report { Figure, Position, Sentence }
 import ./sheet { Sheet }
@@ -36,7 +37,10 @@ pub fn Ledger.update(edit self, report_text: Str, take sheets: List<Sheet>) {
     new_book.values(),
     lost_values(before.quoted(), new_book.values()),
   )
-  spec parsed = report.parse(report_text, Catalog.new(new_book).names.union(before.names))
+  spec parsed = report.parse(
+    report_text,
+    known_names(Catalog.new(new_book), before.names, before.sentences, new_book.values()),
+  )
 
   // The ledger has the report's figures, and the sheets' rows.
   claim differ_only_in_links(@sentences, parsed) and @book.has_all_present(new_book)
@@ -66,12 +70,12 @@ pub fn Ledger.update(edit self, report_text: Str, take sheets: List<Sheet>) {
   former = lost_values(old_values, values)
 
   catalog = Catalog.new(@book)
-  names = catalog.names.union(@names)
+  names = known_names(catalog, @names, @sentences, values)
   later = report.parse(report_text, names)
   is_edited = later.map(sentence => sentence.text) != @sentences.map(sentence => sentence.text)
   (@sentences, @deleted) = follow(Linker.new(catalog, values, former), @sentences, @deleted, later)
   @former = if is_edited { [] } else { former }
-  @names = names_in(@sentences, names).union(names_in(@deleted, names))
+  @names = names_in_use(@sentences, @deleted, names)
   @book.forget_gone(sources_in(@sentences) + sources_in(@deleted) + @former.map(pair => pair.0))
 }
 
@@ -256,15 +260,6 @@ fn sources_in(sentences: [Sentence]) -> List<Source> {
   sentences.flat_map(
     sentence => sentence.figures.flat_map(figure => figure.links.map(link => link.source))
   )
-}
-
-fn names_in(sentences: [Sentence], known: Set<Text>) -> Set<Text> {
-  var used = Set<Text>()
-  for sentence in sentences {
-    used.add_all(sentence.terms.union(sentence.background).filter(term => known.has(term)))
-  }
-
-  used
 }
 
 // Returns the links of a figure that goes on from an earlier one.

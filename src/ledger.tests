@@ -1,8 +1,12 @@
 import ./verdict
 
-// Updates the ledger, and returns each figure's status and corrections, with ? if it's uncertain.
 fn Ledger.see(edit self, text: Str, body: Str) -> Text {
-  @update(text, [sheet.parse("a.csv", "Hold,Net (kg),Wet\n{body.replace(" ", "\n")}")])
+  @see_sheet(text, "Hold,Net (kg),Wet\n{body.replace(" ", "\n")}")
+}
+
+// Updates the ledger, and returns each figure's status and corrections, with ? if it's uncertain.
+fn Ledger.see_sheet(edit self, text: Str, sheet_text: Str) -> Text {
+  @update(text, [sheet.parse("a.csv", sheet_text)])
   figures = @sentences.flat_map(sentence => sentence.figures)
   figures
     .map(figure => {
@@ -166,5 +170,39 @@ test "a name stays a name after its row has gone, so its sentence keeps its link
     if edited != other {
       expect ledger.sentences[0].figures.map(figure => figure.links) == [links]
     }
+  }
+}
+
+test "a mistyped label doesn't hide a warning by making its figure a name" {
+  number = each(12, 1200)
+  text = "Of rice {number} were landed, taking 400 minutes."
+  var ledger = started("")
+  expect ledger.see_sheet(text, "Cargo,Landed\nRice,{number}\nTea,5") == "current; unlinked"
+  expect ledger.see_sheet(text, "Cargo,Landed\nRice {number}\nTea,5") == "vanished; unlinked"
+  expect ledger.see_sheet(text, "Cargo,Landed\nRice,13\nTea,5") == "stale 13; unlinked"
+}
+
+test "a number after a name isn't taken for another name that it might hide" {
+  text = "In hold 3, 2 bags were wet."
+  var ledger = Ledger.new()
+  for wet in [2, 7] { _ = ledger.see(text, "2,8200,12 3,500,{wet}") }
+  expect ledger.see("{text} Hold 2 had 12 wet.", "2,8200,12 3,500,7") == "stale 7; current"
+  expect ledger.names == Set.of(["hold 2", "hold 3"])
+}
+
+test "a small figure that agrees with its source is a name only while a label makes it one" {
+  text = "Of rice 12 were landed, taking 400 minutes."
+  var ledger = started("")
+  expect ledger.see_sheet(text, "Cargo,Landed\nRice,12\nTea,5") == "current; unlinked"
+  expect ledger.see_sheet(text, "Cargo,Landed\nRice,12\nRice 12,tbc\nTea,5") == "unlinked"
+  _ = ledger.see_sheet(text, "Cargo,Landed\nRice,13\nTea,5")
+  expect ledger.see_sheet(text, "Cargo,Landed\nRice,13\nTea,5") == "stale 13; unlinked"
+}
+
+test "a large figure with a link is never made a name" {
+  text = "Of rice 1200 were landed."
+  var ledger = started("")
+  for other in ["Tea", "Rice 1200"] {
+    expect ledger.see_sheet(text, "Cargo,Landed\nRice,1200\n{other},5") == "current"
   }
 }
