@@ -80,6 +80,8 @@
   report's figures were last saved. It's then stale at once.
 - Rewording moves a link only to a source that gives the figure and that the new words label better.
   A number of one or two significant digits whose sentence now names another row is a new figure.
+- A sentence that stands where one stood that differs only in its figures, after the same words,
+  counts as that one typed over, even if it was moved there.
 - A figure that's typed over keeps its labelled or flagged source unless another gives the new number
   and is labelled as well, so a mistyped correction is stale.
 - The rules for new links apply wherever a figure is given a source, `relink` included, and a source

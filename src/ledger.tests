@@ -206,3 +206,12 @@ test "a large figure with a link is never made a name" {
     expect ledger.see_sheet(text, "Cargo,Landed\nRice,1200\n{other},5") == "current"
   }
 }
+
+test "a stale figure keeps its own row when a sentence just like it is moved or deleted" {
+  var ledger = started("The net was 12.4 t. The net was 8.2 t.")
+  (text, expected) = each(
+    ("The net was 8.2 t.", "stale 8.5 t"),
+    ("The net was 8.2 t. The net was 12.4 t.", "stale 8.5 t; current"),
+  )
+  expect ledger.see(text, "1,12437,12 2,8500,12") == expected
+}

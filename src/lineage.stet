@@ -25,7 +25,11 @@ fn number_of(text: Str, edit numbers: Map<Text, Int>) -> Int {
   numbers.get_or_insert(text, next)
 }
 
-fn background_text(background: Set<Text>) -> Text { background.keys().sorted().join(",") }
+// A sentence's own words are left out. If they weren't, one that follows another just like it would
+// seem to be a correction of that one, as soon as it took its place.
+fn background_text(background: Set<Text>, own: Set<Text>) -> Text {
+  background.difference(own).keys().sorted().join(",")
+}
 
 // Deleted sentences come from `live_count` on, and only their linked figures matter.
 fn Version.new(sentences: [Sentence], live_count: Size, edit numbers: Map<Text, Int>) -> Version {
@@ -45,7 +49,7 @@ fn Version.new(sentences: [Sentence], live_count: Size, edit numbers: Map<Text, 
       text: number_of(sentence.text, edit numbers),
       frame: number_of(sentence.frame, edit numbers),
       heading: number_of(sentence.heading, edit numbers),
-      background: number_of(background_text(sentence.background), edit numbers),
+      background: number_of(background_text(sentence.background, sentence.terms), edit numbers),
       ordinal: 0,
     }
 
@@ -212,6 +216,7 @@ pub spec fn is_unedited(live: [Sentence], later: [Sentence]) -> Bool {
   live.size == later.size and every at, sentence in later {
     is_alike(live[at], sentence)
       and live[at].text == sentence.text
+      and identical(live[at].terms, sentence.terms)
       and identical(live[at].background, sentence.background)
       and live[at].figures.size == sentence.figures.size
   }

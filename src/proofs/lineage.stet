@@ -29,7 +29,7 @@ spec fn Version.is_keyed_by(self, numbers: Map<Text, Int>) -> Bool {
       and numbers.get(sentence.text) == @keys[at].text
       and numbers.get(sentence.frame) == @keys[at].frame
       and numbers.get(sentence.heading) == @keys[at].heading
-      and numbers.get(background_text(sentence.background)) == @keys[at].background
+      and numbers.get(background_text(sentence.background, sentence.terms)) == @keys[at].background
   }
 }
 
