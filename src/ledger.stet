@@ -168,8 +168,14 @@ fn follow(
         origin = :copied(spot)
       }
 
-      if origin is :continued(spot) { continued.add(spot) }
-      linked[sentence_at].figures[at].links = links_from(linker, earlier, origin, figure, sentence)
+      links = links_from(linker, earlier, origin, figure, sentence)
+      if origin is :continued(spot)
+          and (spot.sentence < live.size
+            or is_taken_over(earlier[spot.sentence], spot.figure, sentence, links)) {
+        continued.add(spot)
+      }
+
+      linked[sentence_at].figures[at].links = links
     }
   }
 
@@ -248,6 +254,12 @@ fn is_pasted_back(
   if deleted.text == sentence.text { return true }
   links = linker.allowed(deleted.figures[at].links, deleted.figures[at], deleted)
   linker.allowed(links, figure, sentence) == links
+}
+
+// Whether a deleted figure has no more use. If other words have led to other sources, they were
+// about something else, and it may still be pasted back.
+fn is_taken_over(deleted: Sentence, at: Size, sentence: Sentence, links: [Link]) -> Bool {
+  deleted.text == sentence.text or deleted.figures[at].links == links
 }
 
 fn sources_in(sentences: [Sentence]) -> List<Source> {

@@ -141,6 +141,15 @@ test "a deleted sentence keeps its link, though a like one names another column"
   expect ledger.see("Hold 3 had 500 wet.\n\nHold 3 had 500 net.", changed) == "unlinked; stale 510"
 }
 
+test "a deleted sentence keeps its link, though a like one is about another source" {
+  (cut, total, changed) =
+    ("In hold 3, 5 bags were wet.", "In total, 5 bags were wet.", "1,1,2 2,2,3")
+  var ledger = started(cut)
+  _ = ledger.see("", changed)
+  expect ledger.see(total, changed) == "current"
+  expect ledger.see("{total}\n\n{cut}", changed) == "current; vanished"
+}
+
 test "words that no longer say what a number counts keep its link, and so does their copy" {
   var ledger = started("Hold 3 had 5 wet bags.")
   (text, changed) = ("The count came to 5.", "1,12437,12 2,8200,12 3,500,6")
