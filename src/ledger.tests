@@ -224,3 +224,36 @@ test "a stale figure keeps its own row when a sentence just like it is moved or 
   )
   expect ledger.see(text, "1,12437,12 2,8500,12") == expected
 }
+
+test "a round figure that's typed over is rounded as it was" {
+  var ledger = started("Hold 1 had a net of 12,400 kg.")
+  text = "Hold 1 had a net of 12,900 kg."
+  expect ledger.see(text, "1,12900,12 2,8200,12") == "current"
+  expect ledger.see(text, "1,12949,12 2,8200,12") == "current"
+  expect ledger.see(text, "1,12950,12 2,8200,12") == "stale 13,000 kg"
+}
+
+test "a deleted sentence's link outlasts its row, and other figures that had none" {
+  text = "Hold 3 had 5 wet bags, of 900 samples."
+  var ledger = started(text)
+  for edited in ["", "We took 300 samples.", ""] { _ = ledger.see(edited, "1,12437,12") }
+  expect ledger.see(text, "1,12437,12") == "vanished; unlinked"
+  expect ledger.see(text, "1,12437,12 3,500,6") == "stale 6; unlinked"
+}
+
+test "a long number that shares no word with a deleted sentence doesn't take its link" {
+  var ledger = started("Hold 1 had 12,437 kg.")
+  changed = "1,13000,12"
+  _ = ledger.see("", changed)
+  expect ledger.see("The crane lifts 12,437 kg.", changed) == "unlinked"
+}
+
+test "a cell whose row is in a sheet without its column has vanished, in any words" {
+  var ledger = started("Hold 3 had 5 wet bags.")
+  _ = ledger.see_sheet("Hold 3 had 5 wet bags.", "Hold,Net (kg)\n1,12437\n3,500")
+  ledger.update("Hold 3 had 5 wet bags.", [
+    sheet.parse("a.csv", "Hold,Net (kg)\n1,12437"),
+    sheet.parse("b.csv", "Hold,Net (kg)\n3,500"),
+  ])
+  expect ledger.see_sheet("We saw 5 wet bags in hold 3.", "Hold,Net (kg)\n1,12437") == "vanished"
+}

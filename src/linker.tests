@@ -135,3 +135,9 @@ test "a heading or the sentence before may say what a small number counts" {
 test "a source that's ruled out doesn't make a figure uncertain" {
   expect sources("It came to 12 t.", "Hold,Net (t),Gross\n1,12,12\n2,50,60") == "B2"
 }
+
+test "a sentence about one day doesn't link to another day's column" {
+  days = "Cargo,Day 1,Day 2\nRice,120 t,130 t\nTea,7 t,8 t"
+  expect sources("On day 2 the rice gave 120 t.", days) == "-"
+  expect sources("On day 1 the rice gave 120 t.", days) == "B2"
+}

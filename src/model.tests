@@ -13,7 +13,14 @@ data Job {
   // Kilograms and wet bags, by hold.
   rows: List<(Int, Int, Int)> = [(1, 12_437, 2), (2, 12_440, 2), (3, 12_460, 0)],
   are_columns_swapped: Bool = false,
+  is_sheet_lost: Bool = false,
+  // "Hold 2" is always a name, but "pier 2" only because the sheet has it.
+  are_piers: Bool = false,
+  // Piers that have a row but no numbers.
+  idle_piers: List<Int> = [8, 9],
   quotes: List<Quote> = [],
+  // The quotes that have been cut from the report, to be pasted back.
+  clipboard: List<Quote> = [],
 }
 
 type Step =
@@ -24,11 +31,15 @@ type Step =
   | quote(hold: u8, is_weight: Bool)
   | reword(which: u8)
   | correct(which: u8)
+  | lose_or_find_sheet
+  | remove_idle_pier
+  | cut(which: u8)
+  | paste
 
 // What a figure should show, or none if its source is gone.
 fn Job.truth(self, hold: Int, is_weight: Bool) -> Int? {
   rows = @rows.filter(row => hold == 0 or row.0 == hold)
-  if rows.is_empty() { return none }
+  if rows.is_empty() or @is_sheet_lost { return none }
   if is_weight { (rows.sum(row => row.1) + 50) / 100 } else { rows.sum(row => row.2) }
 }
 
@@ -51,7 +62,10 @@ fn Job.apply(edit self, step: Step) {
     :swap_columns => @are_columns_swapped = not @are_columns_swapped
     :quote(pick, is_weight) => {
       hold = Int(pick) % 5
-      if @quotes.any(other => other.hold == hold and other.is_weight == is_weight) { return }
+      if (@quotes + @clipboard).any(other => other.hold == hold and other.is_weight == is_weight) {
+        return
+      }
+
       @quotes.push(Quote {
         hold,
         is_weight,
@@ -65,11 +79,25 @@ fn Job.apply(edit self, step: Step) {
       shown = @truth(quote.hold, quote.is_weight) else return
       @quotes[Int(which) % 4].shown = shown
     }
+    :lose_or_find_sheet => @is_sheet_lost = not @is_sheet_lost
+    :remove_idle_pier => _ = @idle_piers.pop()
+    :cut(which) => if Int(which) % 4 < @quotes.size {
+      @clipboard.push(@quotes.remove(Int(which) % 4))
+    }
+    :paste => if @clipboard.pop() is some(quote) { @quotes.push(quote) }
   }
 }
 
-fn Quote.sentence(self) -> Text {
-  place = if @hold == 0 { "total" } else { "hold {@hold}" }
+fn Quote.sentence(self, are_piers: Bool) -> Text {
+  noun = if are_piers { "pier" } else { "hold" }
+  place = if @hold > 0 {
+    "{noun} {@hold}"
+  } else if are_piers and @is_weight {
+    "total without pier 8 or pier 9"
+  } else {
+    "total"
+  }
+
   figure = if @is_weight { "{@shown / 10}.{@shown % 10} t" } else { "{@shown} bags" }
   what = if @is_weight { "weighed" } else { "were wet" }
   match @wording % 3 {
@@ -79,16 +107,21 @@ fn Quote.sentence(self) -> Text {
   }
 }
 
-fn Job.report_text(self) -> Text { @quotes.map(quote => quote.sentence()).join("\n\n") }
+fn Job.report_text(self) -> Text {
+  @quotes.map(quote => quote.sentence(@are_piers)).join("\n\n")
+}
 
 fn Job.sheets(self) -> List<sheet.Sheet> {
+  if @is_sheet_lost { return [] }
+  (header, prefix) = if @are_piers { ("Place", "Pier ") } else { ("Hold", "") }
   lines = if @are_columns_swapped {
-    ["Wet,Hold,Weight (kg)"] + @rows.map(row => "{row.2},{row.0},{row.1}")
+    ["Wet,{header},Weight (kg)"] + @rows.map(row => "{row.2},{prefix}{row.0},{row.1}")
   } else {
-    ["Hold,Weight (kg),Wet"] + @rows.map(row => "{row.0},{row.1},{row.2}")
+    ["{header},Weight (kg),Wet"] + @rows.map(row => "{prefix}{row.0},{row.1},{row.2}")
   }
 
-  [sheet.parse("a.csv", lines.join("\n"))]
+  idle = @idle_piers.map(pier => "{if @are_columns_swapped { "," } else { "" }}{prefix}{pier}")
+  [sheet.parse("a.csv", (lines + idle).join("\n"))]
 }
 
 fn expect_agreement(job: Job, state: Ledger) {
@@ -110,8 +143,11 @@ fn expect_agreement(job: Job, state: Ledger) {
   }
 }
 
-test "every verdict is the model's, after each save and after a restart" (steps: List<Step>) {
-  var job = Job {}, state = Ledger.new()
+test "every verdict is the model's, after each save and after a restart" (
+  steps: List<Step>,
+  are_piers: Bool,
+) {
+  var job = Job { are_piers }, state = Ledger.new()
   for step in [:quote(0, true), :quote(1, true), :quote(2, false)] + steps {
     job.apply(step)
     state.update(job.report_text(), job.sheets())
