@@ -40,8 +40,6 @@ fn Version.new(sentences: [Sentence], live_count: Size, edit numbers: Map<Text, 
 
   var version = Version { sentences }
   for at, sentence in sentences {
-    invariant identical(version.sentences, sentences)
-    invariant are_distinct(numbers) and keeps_numbers(numbers, old numbers)
     invariant version.is_keyed_by(numbers) and version.lists(live_count, at, 0)
     invariant if at <= live_count { version.spots.size == figures_before(sentences, at) }
 
@@ -54,7 +52,6 @@ fn Version.new(sentences: [Sentence], live_count: Size, edit numbers: Map<Text, 
     }
 
     for ordinal, figure in sentence.figures {
-      invariant identical(version.sentences, sentences)
       invariant version.is_keyed_by(numbers) and version.lists(live_count, at, ordinal)
       invariant if at < live_count {
         version.spots.size == figures_before(sentences, at) + ordinal
@@ -161,7 +158,6 @@ fn pair_by_keys(before: Version, live_count: Size, after: Version) -> Pairing {
 
   var pairs = Pairing.new(before.spots.size, after.spots.size)
   for done, pass in Pass.all {
-    invariant pairs_only_places(pairs, before, after)
     invariant if done == 0 {
       pairs.earlier_of.all(partner => partner is none)
         and pairs.later_of.all(partner => partner is none)
@@ -170,8 +166,6 @@ fn pair_by_keys(before: Version, live_count: Size, after: Version) -> Pairing {
     invariant if done > 0 and after.keys.is_prefix_of(before.keys) {
       every at, partner in pairs.earlier_of { partner == at }
     }
-
-    invariant if done == Pass.all.size { pairs_every_place(pairs, before, live_count, after) }
 
     pairs.join_equal(
       before.keys_under(pass, live_count),
@@ -187,12 +181,8 @@ fn pair_by_likeness(edit pairs: Pairing, before: Version, live_figures: Size, af
   claim pairs.extends(old pairs)
 
   for is_recent in [true, false] {
-    invariant pairs.extends(old pairs)
-
     earliers = before.by_amount(pairs.free_earlier().filter(at => (at < live_figures) == is_recent))
     for number, laters in after.by_amount(pairs.free_later()) {
-      invariant pairs.extends(old pairs)
-
       pairs.join_likeliest(
         earliers.get(number) else continue,
         laters,

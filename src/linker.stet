@@ -195,7 +195,6 @@ fn Linker.search(
   var wording = Wording.new(@rivals, figure, sentence)
   index.search(figure.numeral, figure.nearby_units, (sources, fit) => {
     invariant @are_fair(offers, index, standing, figure, sentence)
-    invariant wording.is_about(@rivals, figure, sentence)
 
     needs_name = must_be_named or fit.closeness is :loose
     for source in sources {

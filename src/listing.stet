@@ -92,8 +92,6 @@ fn source_lines(
 
   var sources = List<Text>(), agreeing = 0
   for at, link in figure.links {
-    invariant if found.is_uncertain { has_readings(sources, figure, found.readings[..at]) }
-
     agrees = found.readings[at] == figure.numeral.amount
     if agrees { agreeing += 1 }
     if agrees and agreeing > agreeing_shown { continue }
@@ -207,11 +205,6 @@ pub spec fn has_line(text: [u8], line: [u8]) -> Bool {
 pub proof fn keeps_line(text: [u8], more: [u8], line: [u8]) {
   about has_line(text + more, line)
   claim if has_line(text, line) or more == line { has_line(text + more, line) }
-
-  prove appears_at(text + more, more, text.size)
-  prove every at in 0..=text.size {
-    if appears_at(text, line, at) { appears_at(text + more, line, at) }
-  }
 }
 
 // Whether a text has a finding's sentence, its headline and all of its sources.
@@ -228,8 +221,6 @@ pub fn write(ledger: Ledger, report_name: Str, shown: [Finding]) -> Text {
 
   var text = ""
   for at, finding in shown {
-    invariant every done in shown[..at] { shows(text, ledger, report_name, done) }
-
     if at == 0 or shown[at - 1].sentence != finding.sentence {
       text.add(safe_line(ledger.sentences[finding.sentence].text))
     }

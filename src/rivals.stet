@@ -104,8 +104,6 @@ fn index_rows(catalog: Catalog, tally: SheetEntry) -> Map<Str, List<read Set<Tex
 
   var by_term = Map<Str, List<read Set<Text>>>()
   for at, id in tally.row_ids {
-    invariant has_only_rows(by_term, catalog, tally) and has_rows(by_term, catalog, tally, at)
-
     row = catalog.row_terms(id)
     for term in row {
       invariant has_only_rows(by_term, catalog, tally) and has_rows(by_term, catalog, tally, at)
@@ -219,7 +217,6 @@ fn Wording.favours_other_row(edit self, own: Labels, names: [Text]) -> Bool {
 
   shared = names.filter(term => own.row.has(term))
   for at, term in names {
-    invariant @is_about(old @rivals, old @figure, old @sentence)
     invariant every done in names[..at] {
       own.row.has(done) or not some_row_has(@rivals.catalog, own.sheet, shared + [done])
     }

@@ -201,9 +201,6 @@ pub fn Sheet.total(self, at: Size) -> Quantity? {
     }
 
     next = @addend(row, at) else continue
-    prove @addends(at, done + 1) == @addends(at, done) + [next]
-    prove @addends(at, @rows.size)
-      == @addends(at, done + 1) + @rows[done + 1..].filter_map(other => @addend(other, at))
     if sum is some(so_far) {
       added = try so_far.plus(next)
       proof total_grows(added, so_far, @addends(at, done), next)

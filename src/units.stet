@@ -82,7 +82,6 @@ pub fn Quantity.plus(self, other: Quantity) -> Quantity? {
   sum = @amount.times(Amount.new(mine.size, places))
     .plus(other.amount.times(Amount.new(theirs.size, places)))
   total = Quantity { amount: sum.trimmed(), unit: base_unit(mine.dimension) }
-  prove base_unit(mine.dimension).size == power(10, places) by { cases mine.dimension }
   proof adds_in_base_unit(total, self, other, places, sum.places - places)
   total
 }
@@ -120,11 +119,6 @@ proof fn adds_in_base_unit(
   big.exponents_add(10, sum.amount.places, places + base - sum.amount.places)
   big.exponents_add(10, places, base)
   prove sum.numerator() * power(10, places) == sum.amount.scaled(places + base) * sum.denominator()
-  prove power(10, places) * (sum.numerator() * first.denominator() * second.denominator())
-    == power(10, places) * (
-      (first.numerator() * second.denominator() + second.numerator() * first.denominator())
-        * sum.denominator()
-    )
 }
 
 // Whether this is the exact sum of `items`, none of which has more than `places` places.

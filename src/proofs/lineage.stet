@@ -110,12 +110,6 @@ spec fn are_versions(
     and after.lists(after.sentences.size, after.sentences.size, 0)
 }
 
-proof fn same_figures_before(earlier: [Sentence], later: [Sentence], count: Int) {
-  require count <= later.size <= earlier.size
-  require every at, sentence in later { earlier[at].figures.size == sentence.figures.size }
-  claim figures_before(earlier, count) == figures_before(later, count)
-}
-
 proof fn unedited_goes_on(
   origins: Map<Spot, Origin>,
   pairs: Pairing,
@@ -136,15 +130,9 @@ proof fn unedited_goes_on(
   }
 
   if is_unedited(before.sentences[..live_count], after.sentences) {
-    prove every at, spot in after.spots { before.spots.get(at) == spot } by {
-      same_figures_before(before.sentences, after.sentences, spot.sentence)
-    }
-
     prove every at, keys in after.keys {
       before.spots.get(at) == after.spots[at] and before.keys.get(at) == keys
     }
-
-    prove after.keys.is_prefix_of(before.keys)
   }
 }
 
