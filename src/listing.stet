@@ -189,13 +189,29 @@ pub fn findings(ledger: Ledger) -> List<Finding> {
 }
 
 // The files' text may have a terminal's escapes in it.
-pub fn safe_line(text: Str) -> Text { printf.replace_control_chars(text.replace("\n", " ")) + "\n" }
+pub fn safe_line(text: Str) -> Text {
+  claim if not text.has('\n') and not text.chars.remaining().any(c => c.is_unsafe_to_print()) {
+    result == text + "\n"
+  }
 
-pub fn headline_line(report_name: Str, finding: Finding) -> Text {
-  safe_line("  {report_name}:{finding.position.line}:{finding.position.column}: {finding.headline}")
+  printf.replace_control_chars(text.replace("\n", " ")) + "\n"
 }
 
-pub fn source_line(source: Str) -> Text { safe_line("    {source}") }
+pub fn headline_line(report_name: Str, finding: Finding) -> Text {
+  // The claims about the listing call this too, so they wouldn't notice if it left something out.
+  claim result == safe_line(
+    "  {report_name}:{finding.position.line}:{finding.position.column}: {finding.headline}"
+  )
+
+  Position { line, column } = finding.position
+  safe_line("  {report_name}:{line}:{column}: {finding.headline}")
+}
+
+pub fn source_line(source: Str) -> Text {
+  claim result == safe_line("    {source}")
+
+  safe_line("    " + source)
+}
 
 pub spec fn has_line(text: [u8], line: [u8]) -> Bool {
   opaque

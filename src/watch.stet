@@ -44,8 +44,8 @@ const divider = "-".repeat(40)
 // Runs until it's canceled. It fails only if its first look does, or its output is lost.
 pub fn run(files: Inputs, places: [Place]) {
   // Whatever there is to tell is printed before it waits again.
-  claim before Alarm.wait(_, is_retry) {
-    is_retry
+  claim before Alarm.wait(_, _) {
+    not (last store.refresh returned _)
       or last News.tell returned news
         and (news == "" or last io.write_stdout(out) returned _ and out.ends_with(news))
   }
