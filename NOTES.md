@@ -14,6 +14,12 @@
   not to, or "hold 2 had 12 wet bags of rice" would be linked to the rice in hold 1.
 - **May a sentence that names one row be linked to a column's total?** The ticket only rules out
   cells, so it still may.
+- **Was it moved, or typed over?** Two sentences may differ only in their figures. If one takes the
+  other's place, after the same words, no program can tell. It counts as typed over, and so has the
+  link of that place, though rule 5 would have it keep its own if it was moved.
+- **Is a small number still a figure once a label spells it?** If a row "Pier 5" is added, the 5 of
+  "pier 5" becomes a name, and any link that it had is set aside unless it's flagged. That heals a
+  name that was typed ahead of its row, at the price of rule 8 for a figure such as "rice 12".
 
 ## Rules that must always hold
 1. My report and my tally sheets are never edited.
@@ -80,14 +86,13 @@
   report's figures were last saved. It's then stale at once.
 - Rewording moves a link only to a source that gives the figure and that the new words label better.
   A number of one or two significant digits whose sentence now names another row is a new figure.
-- A sentence that stands where one stood that differs only in its figures, after the same words,
-  counts as that one typed over, even if it was moved there.
 - A figure that's typed over keeps its labelled or flagged source unless another gives the new number
   and is labelled as well, so a mistyped correction is stale.
 - The rules for new links apply wherever a figure is given a source, `relink` included, and a source
   that they rule out doesn't make it uncertain. They don't apply to a link that it already has.
 - A sentence that's pasted back has the links that it had. If it comes back in other words, it loses
-  those that the new words rule out and the old ones didn't.
+  those that the new words rule out and the old ones didn't. If the new words lead to other sources,
+  the old sentence can still be pasted back.
 - A copy of a sentence gets those of its links that the rules for new links allow. If it's word for
   word, it needn't say what a small number counts.
 

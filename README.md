@@ -47,24 +47,63 @@ still link it, as "the maize took 9 days" would be. A link that a figure already
 
 ## What's proved
 
-Given a figure's links, and the values that were read from the sheets:
+The proofs begin with the figures, words and cells that were read, and are about runs that don't
+panic.
 
+**Verdicts**
 - A figure is flagged exactly when one of its sources has vanished or no longer gives it. It's
   called stale exactly when none has vanished and none gives it.
 - A vanished source always gets the verdict "source vanished", even if it's one of many.
 - The number that it should show is the source's, converted exactly and rounded as the figure was.
 - A figure is uncertain exactly when it has several links. Of the sources that were ranked, all that
   tie for first are linked, and no other.
-- Weighing a linked figure's sources again, after it's reworded, always leaves it with a link.
-  Recognizing it in the new words is only tested.
+
+**Values**
+- A column's total is the exact sum of its numbers, even in mixed units, leaving out rows that have
+  gone or are marked as totals. It has one exactly when it has numbers and they're of one kind.
+- Every value that's judged is such a total or a cell that's still there, and none is left out.
+  That no two rows or columns are taken for the same one is only tested.
+
+**What you're told**
+- `check` prints every figure that's flagged or uncertain, with its sentence, its place, its verdict
+  and each number that it should show instead. Spelling those numbers, describing the sources and
+  the order of the lines are only tested.
+- Once it has printed that, it exits with 1 if a figure is flagged or a sheet couldn't be read, and
+  otherwise with 0.
+- Each listing from `watch` has all of those warnings too, and is printed before it waits again.
+  That it notices a save, and tells a new warning from an old one, is only tested.
+
+**Keeping links**
+- While the report reads the same, no change to the sheets changes a linked figure's links. A new
+  label can change how it reads, by making a number a name. That's only tested.
+- After any edit, each linked figure either passes its links on to the one that's recognized as its
+  successor, or is kept with them in case it's pasted back.
+- A figure is recognized if the report is unedited. It's also recognized, wherever its sentence has
+  moved under the same headings, if only the figures have changed and no other sentence, even a
+  deleted one, has those words. Recognizing it in other cases, such as new words, is only tested.
+- Rewording only costs a figure a link if it's left with one that the new words label better. Any
+  new link gives the figure, and is labelled better than all the old ones. Scoring the labels is only
+  tested.
+- A flagged figure that's recognized as typed over still has a link, unless it's now in another kind
+  of unit.
+- Forgetting what has gone changes nothing that's still in the sheets, and keeps the row or sheet of
+  every link, even a deleted sentence's. Recognizing a row that moves or comes back is only tested.
+- `relink` itself changes the links of no figure that starts anywhere else.
+
+**New links**
+- No figure is given a source when its words name another row or column in its place, by the rules in
+  NOTES.md. That covers one that's typed, copied, reworded, typed over, relinked, or linked later
+  than it was typed. Only a source that it already had is exempt.
+- Splitting text into words and names, and listing a sheet's labels, are only tested. So is that a
+  figure which should get a new link does get it.
 
 It's also proved that the program's only call that writes a file is the one that saves REPORT.links.
 
 ## What's only tested
 
-Reading the report and the sheets, the sizes of units, adding up columns, finding, ruling out
-and ranking sources, and following rows and sentences are only tested, as are the listing and the
-watching.
+Apart from what's named above: reading the report and the sheets, the sizes of units, finding and
+ranking sources, the rule for small numbers, and loading, updating and saving REPORT.links in turn
+with other runs. That each row has a cell for every column is checked at run time.
 Which source a figure came from is a guess from its value and the words near it, so look over
 `check --all` before you sign a report.
 
