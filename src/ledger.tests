@@ -257,3 +257,14 @@ test "a cell whose row is in a sheet without its column has vanished, in any wor
   ])
   expect ledger.see_sheet("We saw 5 wet bags in hold 3.", "Hold,Net (kg)\n1,12437") == "vanished"
 }
+
+test "a warning outlasts new words that put its figure beside a hold or a month" {
+  var ledger = Ledger.new()
+  _ = ledger.see("Hold 2 had 312 wet bags.", "1,12437,118 2,8200,312")
+  text = each(
+    "In No. 2 hold 312 bags were wet.",
+    "In the after hold 312 bags were wet.",
+    "In hold 2, 312 may have been wet.",
+  )
+  expect ledger.see(text, "1,12437,118 2,8200,320") == "stale 320"
+}
