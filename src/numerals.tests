@@ -56,3 +56,25 @@ test "spans are in order, whatever the text" (picks: List<u8>, tail: Text) {
   spans = find(picks.map(pick => vocabulary[pick % 14]).join("") + tail, Set())
   for at in 1..spans.size { expect spans[at - 1].end <= spans[at].start }
 }
+
+test "a number is a figure after any name or date that's whole without it" (pick: u16) {
+  number = "{1 + pick % 1800}"
+  opening = each(
+    "In No. 2 hold",
+    "In no 4 hatch",
+    "In the forward hold",
+    "On the first day",
+    "In hold 2",
+    "In that lot",
+    "The containers hold",
+    "On 9 May",
+    "On May 9,",
+    "In May 2027",
+  )
+  expect typed("{opening} {number} {each("bags", "wet bags")} were found.") == [number]
+  expect typed("In No. 2 hold {number} were wet.") == [number]
+  expect typed("Of these, {number} may have been wet.") == [number]
+  if pick % 1800 >= 31 {
+    expect typed("{each("In March", "On May 9,")} {number} were wet.") == [number]
+  }
+}
