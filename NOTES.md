@@ -36,6 +36,9 @@
 **Figures**
 - Dates, times, ranges such as 10-12, codes, and names such as "hold 2" aren't figures. Numbers below
   a hundred may be written in words, and their corrections are given in digits.
+- A number after "No. 2 hold" is a figure. So is a count of packages after "this hold" or "the
+  forward hold", unless the sheets have a hold of that number. Beside a month, only 1 to 31 and 1900
+  to 2099 are part of a date, and "may" needs its capital.
 - A name that only the sheets make one, such as "pier 5", stays a name after its row has gone, for as
   long as a sentence with a figure uses it. A new label doesn't make a name of a linked figure,
   unless that's a whole number below 100 that agrees with its source.

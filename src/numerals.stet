@@ -59,6 +59,8 @@ fn is_month(word: Str) -> Bool {
   months.words().any(month => word == month or word == month[..3]) or word == "sept"
 }
 
+fn is_article(word: Str) -> Bool { word is "the" | "this" | "that" | "each" | "same" | "per" }
+
 fn is_clause_break(word: Str) -> Bool {
   word is "," | ";" | "|" | "and" | "but" | "while" | "whereas" | "with" | "against" | "plus"
 }
@@ -132,14 +134,40 @@ fn Scanner.is_fragment(self, at: Size, last: Size, numeral: Numeral) -> Bool {
     or last == at and @is_joined(at) and (@tokens[at + 1].kind is :word or @word(at + 1) == "-")
 }
 
+// "May" needs its capital, since "12 may be wet" is no date.
+fn Scanner.has_month(self, at: Int) -> Bool {
+  is_month(@word(at)) and not @text[@tokens[at].start..].starts_with("may")
+}
+
 // Whether a number is a day or a year beside a month, as in "6 to 8 May" or "May 9, 2027".
 fn Scanner.is_date(self, at: Size) -> Bool {
-  is_month(@word(@before(at)))
-    or is_month(@word(at + 1))
-    or @word(at + 1) is "to" | "and"
-      and @word(at + 2).to_u64() is not none
-      and is_month(@word(at + 3))
-    or @word(at - 1) == "," and is_month(@word(@before(at - 2))) and @word(at).size == 4
+  match @word(at).to_int() else terms.spelled_number(@word(at)) {
+    some(1..=31) => @has_month(@before(at))
+      or @has_month(at + 1)
+      or @word(at + 1) is "to" | "and" and @word(at + 2).to_u64() is not none and @has_month(at + 3)
+    some(1900..=2099) => is_month(@word(@before(at)))
+      or @has_month(at + 1)
+      or @word(at - 1) == "," and is_month(@word(@before(at - 2)))
+    else => false
+  }
+}
+
+// Whether a word such as "hold" has its number before it, as in "No. 2 hold" but not in "truck No.
+// 2 lot".
+fn Scanner.is_numbered(self, at: Int) -> Bool {
+  sign = @before(at - 1)
+  @word(at - 1).to_u64() is not none
+    and terms.is_number_sign(@word(sign))
+    and not terms.is_naming(@word(sign - 1))
+}
+
+// Whether a word such as "hold" needs no number, as in "this hold" or "the forward hold".
+fn Scanner.has_article(self, at: Int) -> Bool {
+  is_article(@word(at - 1))
+    or is_article(@word(at - 2))
+      and @tokens[at - 1].kind is :word
+      and not terms.is_naming(@word(at - 1))
+      and not terms.is_filler(@word(at - 1))
 }
 
 // Whether a number ends a container number, which the sheets may not have. "Gave 1243700" and "RICE
@@ -156,9 +184,10 @@ fn Scanner.is_name(self, at: Size, numeral: Numeral, follows_name: Bool) -> Bool
   if numeral.unit is not none or @word(at).has(',') { return false }
   before = @word(@before(at))
   if terms.is_naming(before) {
-    // "In this hold 12 bags were wet" isn't about hold 12.
-    has_article = @word(@before(at) - 1) is "the" | "this" | "that" | "each" | "same" | "per"
-    if not (has_article and numeral.is_count) { return true }
+    // Neither "in No. 2 hold 12 bags were wet" nor "in this hold 12 bags were" is about hold 12.
+    is_numbered = @is_numbered(@before(at))
+    if is_numbered and numeral.is_count { return false }
+    if not (is_numbered or numeral.is_count and @has_article(@before(at))) { return true }
   }
 
   if numeral.amount.places > 0 { return false }

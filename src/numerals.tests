@@ -19,6 +19,7 @@ test "dates, times, codes and names aren't figures" {
       "The 3rd 20-foot box MSKU4471, B-12, 10-12 of them, two hundred and five.",
       "From 6 to 8 January, under v1.2, for USD1,200.",
       "In hold 2 bags were torn, one of them badly.",
+      "We note that in hold 2 bags were torn, as on truck No. 4 lot 7.",
     )
   ).is_empty()
 }

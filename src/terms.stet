@@ -40,7 +40,8 @@ const tens: List<Text> = [
 // The term that stands for a column's total.
 pub const total = "total"
 
-// These three take a word in lower case.
+// These four take a word in lower case.
+pub fn is_filler(word: Str) -> Bool { filler.has(word) }
 pub fn is_naming(word: Str) -> Bool { naming.has(word) }
 pub fn is_counted(word: Str) -> Bool { counted.has(word) }
 pub fn is_number_sign(word: Str) -> Bool { word is "no" | "nos" | "nr" }
