@@ -268,3 +268,11 @@ test "a warning outlasts new words that put its figure beside a hold or a month"
   )
   expect ledger.see(text, "1,12437,118 2,8200,320") == "stale 320"
 }
+
+test "a container's figure isn't given the weight of the one that takes its place" {
+  (text, header) = ("MSKU1234567 weighed 12.4 t.", "Hold,Container,Net (kg)")
+  var ledger = Ledger.new()
+  _ = ledger.see_sheet(text, "{header}\n1,MSKU1234567,12437\n2,TGHU7654321,8200")
+  later = each("1,CMAU1111111,9100\n2,TGHU7654321,8200", "2,MSKU1234567,12437\n1,TGHU7654321,8200")
+  expect ledger.see_sheet(text, "{header}\n{later}") == "vanished"
+}
