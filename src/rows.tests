@@ -54,3 +54,34 @@ test "named rows survive any mix of sorting, correcting, adding and removing" (
   expect origins("Hold,Wet,Torn", earlier.join(" "), later.map(row => row.0).join(" "))
     == later.map(row => row.1)
 }
+
+// What a row is about. Only a cargo's name doesn't show by itself that it's another row's.
+type Subject = container | lot | cargo
+
+fn Subject.label(self, id: Int) -> Text {
+  match self {
+    :container => "MSKU{1111111 * (id + 1)}"
+    :lot => "{id + 1}"
+    :cargo => ["Rice", "Tea", "Maize", "Sugar", "Coffee", "Salt", "Urea", "Cocoa"][id]
+  }
+}
+
+test "no row is taken for another, however they're restowed, replaced and recounted" (
+  subject: Subject,
+  changes: [(Bool, Bool); 4],
+  seed: u64,
+) {
+  var ids: List<Int> = [0, 1, 2, 3], rng = random.new(seed)
+  earlier = ids.map(id => "{id + 1},{subject.label(id)},{id + 1}00")
+  rng.shuffle(edit ids)
+  var later = List<Text>()
+  for hold, (is_replaced, is_recounted) in changes {
+    if is_replaced and subject is not :cargo { ids[hold] += 4 }
+    id = ids[hold]
+    later.push("{hold + 1},{subject.label(id)},{id + 1}0{if is_recounted { 5 } else { 0 }}")
+  }
+
+  for hold, origin in origins("Hold,{subject.name},Net", earlier.join(" "), later.join(" ")) {
+    expect if ids[hold] == hold { origin == hold } else { origin is none or origin == ids[hold] }
+  }
+}
