@@ -63,6 +63,9 @@
 - A row is known by its labels, then by its other numbers, then by its neighbours. If that's in
   doubt, it has vanished. It's followed into another sheet if it arrives unchanged, and no sooner
   than it leaves.
+- A row that keeps its first labels may change its later ones, but never its container. If its
+  numbers change in the same save and it has no container, it has vanished when it names another lot,
+  hold or the like, or when a label has passed between it and another row.
 
 **Links**
 - Labels count most: those in the figure's clause, then its sentence, then its headings and the

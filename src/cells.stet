@@ -57,3 +57,10 @@ pub fn is_naming_header(header: Str) -> Bool {
   words.all(word => terms.is_naming(word) or word == "number")
     and words.any(word => terms.is_naming(word) and not terms.is_number_sign(word))
 }
+
+// "Lot" says which thing a row is about, but "Date" and "Gang" only when and by whom it was
+// counted.
+pub fn is_identifying_header(header: Str) -> Bool {
+  is_naming_header(header)
+    and not terms.pieces(header).any(word => word is "date" | "day" | "shift" | "gang" | "crane")
+}

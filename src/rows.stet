@@ -2,13 +2,21 @@
 //
 // When in doubt, a row isn't recognized. Its figures are then reported as having lost their source,
 // which does less harm than quoting another row's numbers for them.
+import ./cells
 import ./pairing { Pairing, positions, unique_pairs }
 import ./sheet { Sheet }
 import ./terms
 
 // Each row's cells in the columns that both versions have. The first `name_count` are its labels,
 // and the rest its measures.
-type Versions { before: List<List<Text>>, after: List<List<Text>>, name_count: Size, width: Size }
+type Versions {
+  before: List<List<Text>>,
+  after: List<List<Text>>,
+  name_count: Size,
+  width: Size,
+  // The labels that say which thing a row is about, such as its lot.
+  identifying: List<Size>,
+}
 
 fn Versions.of(earlier: Sheet, later: Sheet, columns: Pairing) -> Versions {
   kept = positions(later.columns.size).filter(at => columns.earlier_of[at] is not none)
@@ -20,11 +28,13 @@ fn Versions.of(earlier: Sheet, later: Sheet, columns: Pairing) -> Versions {
     after: later.rows.map(row => order.map(at => row.cells[at].lower_ascii())),
     name_count: labels.size,
     width: order.size,
+    identifying: positions(labels.size)
+      .filter(at => cells.is_identifying_header(later.columns[labels[at]].header)),
   }
 }
 
-fn unless_blank(cells: [Text]) -> List<Text>? {
-  if cells.all(cell => cell == "") { none } else { copy cells }
+fn unless_blank(row: [Text]) -> List<Text>? {
+  if row.all(cell => cell == "") { none } else { copy row }
 }
 
 // Pairs rows that are the same, apart from serial numbers and remarks.
@@ -35,7 +45,7 @@ fn Versions.join_unchanged(self, edit pairs: Pairing, is_eligible: fn(Size) -> B
   )
 }
 
-// Pairs rows whose first `count` labels no other row has.
+// Pairs rows whose first `count` labels no other row has, unless the rest leave it in doubt.
 fn Versions.join_named(self, edit pairs: Pairing, earliers: [Size], count: Size) {
   if earliers.all(at => pairs.later_of[at] is not none) { return }
   found = unique_pairs(
@@ -44,12 +54,54 @@ fn Versions.join_named(self, edit pairs: Pairing, earliers: [Size], count: Size)
     at => unless_blank(@before[at][..count]),
     at => unless_blank(@after[at][..count]),
   )
-  for (from, to) in found { pairs.join(from, to) }
+  (losers, gainers) = @trades(pairs, count, Set.of(found))
+  for (from, to) in found {
+    is_traded = losers.has(from) or gainers.has(to)
+    if pairs.later_of[from] is none and @may_be_same(from, to, is_traded) { pairs.join(from, to) }
+  }
+}
+
+// Returns the unpaired rows that would have lost a label of their own to another, if the `proposed`
+// pairs were right, and those that would have gained one. Only labels from `first` on count.
+fn Versions.trades(
+  self,
+  pairs: Pairing,
+  first: Size,
+  proposed: Set<(Size, Size)>,
+) -> (Set<Size>, Set<Size>) {
+  var traded = List<(Size, Size)>()
+  for column in first..@name_count {
+    found = unique_pairs(
+      pairs.free_earlier(),
+      pairs.free_later(),
+      at => unless_blank(@before[at][column..column + 1]),
+      at => unless_blank(@after[at][column..column + 1]),
+    )
+    traded += found.filter(pair => not proposed.has(pair))
+  }
+
+  (Set.of(traded.map(pair => pair.0)), Set.of(traded.map(pair => pair.1)))
+}
+
+// Whether a row may be one that has the same first labels. Its container settles that. Otherwise,
+// if its numbers have changed too, it mustn't be about another lot, or have traded a label.
+fn Versions.may_be_same(self, from: Size, to: Size, is_traded: Bool) -> Bool {
+  (earlier, later) = (@before[from], @after[to])
+  if earlier[..@name_count] == later[..@name_count] { return true }
+  (old_terms, new_terms) = (@label_terms(earlier), @label_terms(later))
+  if terms.differ_in_container(old_terms, new_terms) { return false }
+  if old_terms.any(term => terms.is_container(term) and new_terms.has(term)) { return true }
+  if earlier[@name_count..] == later[@name_count..] { return true }
+  not is_traded and @identifying.all(at => later[at] == "" or is_respelled(earlier[at], later[at]))
+}
+
+fn Versions.label_terms(self, row: [Text]) -> Set<Text> {
+  Set.of(row[..@name_count].flat_map(label => terms.of(label).keys()))
 }
 
 // Returns a row's other cells, if a measure among them can vouch for it.
-fn Versions.all_but(self, cells: [Text], skipped: Size) -> List<Text>? {
-  var others = copy cells
+fn Versions.all_but(self, row: [Text], skipped: Size) -> List<Text>? {
+  var others = copy row
   others[skipped] = ""
   is_telling = others[@name_count..].any(cell => cell.bytes.any(byte => byte is '1'..='9'))
   if is_telling { others } else { none }

@@ -85,3 +85,14 @@ test "no row is taken for another, however they're restowed, replaced and recoun
     expect if ids[hold] == hold { origin == hold } else { origin is none or origin == ids[hold] }
   }
 }
+
+test "a recount may come with another date, a new seal or a label that was missing" {
+  expect origins("Hold,Date,Wet", "1,2027-01-06,5", "1,2027-01-07,7") == [0]
+  expect origins("Container,Seal,Wet", "MSKU1234567,81,5", "MSKU1234567,95,7") == [0]
+  expect origins("Hold,Lot,Wet", "1,,5", "1,4,7") == [0]
+  expect origins("Hold,Clerk,Wet", "1,Ann,5 2,Bob,6", "1,Bob,5 2,Ann,6") == [0, 1]
+}
+
+test "a cargo that moves into an emptied hold isn't the one that was there" {
+  expect origins("Hold,Cargo,Net", "1,Rice,500 2,Tea,600", "1,Tea,600") == [none]
+}
