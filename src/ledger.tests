@@ -276,3 +276,10 @@ test "a container's figure isn't given the weight of the one that takes its plac
   later = each("1,CMAU1111111,9100\n2,TGHU7654321,8200", "2,MSKU1234567,12437\n1,TGHU7654321,8200")
   expect ledger.see_sheet(text, "{header}\n{later}") == "vanished"
 }
+
+test "an item's figure stays with that item when another is corrected to the same number" {
+  text = "Item 4472 had 7 wet bags."
+  var ledger = Ledger.new()
+  _ = ledger.see_sheet(text, "Item,Wet\n4471,5\n4472,7")
+  expect ledger.see_sheet(text, "Item,Wet\n4471,7\n4472,9") == "stale 9"
+}
