@@ -96,3 +96,16 @@ test "a recount may come with another date, a new seal or a label that was missi
 test "a cargo that moves into an emptied hold isn't the one that was there" {
   expect origins("Hold,Cargo,Net", "1,Rice,500 2,Tea,600", "1,Tea,600") == [none]
 }
+
+test "rows are followed by their codes, whatever the codes' header is" (
+  counts: [(u8, u8); 4],
+  first: u16,
+  seed: u64,
+) {
+  header = each("Item", "No.", "#", "Line", "S/N", "Lot")
+  var order: List<Size> = [0, 1, 2, 3], rng = random.new(seed)
+  earlier = order.map(at => "{Int(first) + 2 + at},{counts[at].0 % 3}")
+  rng.shuffle(edit order)
+  later = order.map(at => "{Int(first) + 2 + at},{counts[at].1 % 3}")
+  expect origins("{header},Wet", earlier.join(" "), later.join(" ")) == order.map(at => some(at))
+}
