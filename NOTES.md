@@ -54,6 +54,7 @@
 
 **Sheets**
 - The header is the first well-filled row with no numbers. Columns such as "Hold" name their rows.
+  So does a first column such as "No." or "Item", unless it has a 1, and so only counts them.
 - A column's total leaves out cells of text, and rows marked "total" or "subtotal". If such a row
   agrees with the sum, the figure is linked to the sum, so editing that row alone flags nothing.
 - A sheet's decimal mark is judged from its cells, and semicolons suggest a comma. A file that isn't

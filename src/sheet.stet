@@ -88,7 +88,9 @@ fn describe_column(header: Str, at: Size, rows: [Row], mark: Mark) -> Column {
   unit = cells.header_unit(header) else (if cell_units.size == 1 { cell_units[0] } else { none })
   is_text = texts > numbers and unit is none
   role: Role = if at == 0 and not is_text and is_serial_header(header) {
-    :serial
+    // A count begins at 1. Other numbers are codes, which stay with their rows.
+    is_count = rows.any(row => cells.quantity(row.cells[at], mark)?.amount == Amount.new(1))
+    if is_count or numbers == 0 { :serial } else { :label }
   } else if is_text and terms.pieces(header).any(word => is_remark_word(word)) {
     :remarks
   } else if is_text or cells.is_naming_header(header) {
