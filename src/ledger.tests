@@ -283,3 +283,10 @@ test "an item's figure stays with that item when another is corrected to the sam
   _ = ledger.see_sheet(text, "Item,Wet\n4471,5\n4472,7")
   expect ledger.see_sheet(text, "Item,Wet\n4471,7\n4472,9") == "stale 9"
 }
+
+test "a figure has vanished when its column is replaced by one with like numbers" {
+  text = "Hold 1 had 3 wet bags."
+  var ledger = Ledger.new()
+  _ = ledger.see_sheet(text, "Hold,Wet\n1,3\n2,1\n3,2")
+  expect ledger.see_sheet(text, "Hold,Torn\n1,2\n2,3\n3,1") == "vanished"
+}
