@@ -1,3 +1,5 @@
+import random
+
 // Returns the earlier position of each later column.
 fn origins(earlier: Str, later: Str) -> List<Size?> {
   follow(sheet.parse("tally.csv", earlier), sheet.parse("tally.csv", later)).earlier_of
@@ -23,4 +25,19 @@ test "columns with no header" {
   expect origins("Rice,5\nTea,6", "Rice,1,5\nTea,2,6") == [0, none, 1]
   expect origins("Rice,5\nTea,6", "Rice,7\nTea,8") == [0, 1]
   expect origins("Rice,5\nTea,6", "Rice,1,7\nTea,2,8") == [0, none, none]
+}
+
+test "a column under a new header is the old one just when most rows read as they did" (
+  counts: [(u8, Bool); 6],
+  seed: u64,
+) {
+  var order: List<Size> = [0, 1, 2, 3, 4, 5], rng = random.new(seed)
+  header = each("Hold", "Hatch")
+  earlier = order.map(at => "{at + 11},{1 + counts[at].0 % 3}")
+  rng.shuffle(edit order)
+  later =
+    order.map(at => "{at + 11},{1 + (Int(counts[at].0) + if counts[at].1 { 0 } else { 1 }) % 3}")
+  is_renamed = counts.count(((_, is_kept)) => is_kept) > 3
+  expect origins("Hold,Wet\n{earlier.join("\n")}", "{header},Torn\n{later.join("\n")}")
+    == [0, if is_renamed { 1 } else { none }]
 }
