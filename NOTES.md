@@ -61,6 +61,7 @@
   UTF-8 is read as Latin-1.
 - A sheet that's missing, malformed or left off the command line has vanished until it's back. On
   the first run, one that can't be read is an error instead.
+- A column under a new header is the old one if more than half of its rows read as they did.
 - A row is known by its labels, then by its other numbers, then by its neighbours. If that's in
   doubt, it has vanished. It's followed into another sheet if it arrives unchanged, and no sooner
   than it leaves.

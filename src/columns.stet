@@ -14,12 +14,57 @@ fn title_key(column: Column) -> List<Text>? {
 }
 
 // Blanks and zeros are in too many columns to tell them apart.
-fn contents(tally: Sheet, at: Size) -> Set<Text> {
-  Set.of(tally.rows.filter_map(row => if row.is_gone or row.cells[at] is "" | "0" {
-    none
-  } else {
-    row.cells[at]
-  }))
+fn contents(tally: Sheet, at: Size, place_of: fn(Size) -> Text) -> Set<Text> {
+  var found = Set<Text>()
+  for row_at, row in tally.rows {
+    if not row.is_gone and row.cells[at] is not "" | "0" {
+      found.add("{place_of(row_at)}\t{row.cells[at]}")
+    }
+  }
+
+  found
+}
+
+// Each row's cells in the columns `labels`, and which of the rows with those cells it is.
+fn places(tally: Sheet, labels: [Size]) -> List<Text> {
+  var seen = Map<Text, Int>()
+  tally.rows.map(row => {
+    name = labels.map(at => row.cells[at].lower_ascii()).join("\t")
+    seen.increment(name)
+    "{name}\t{seen[name]}"
+  })
+}
+
+fn join_alike(edit pairs: Pairing, before: Map<Size, Set<Text>>, after: Map<Size, Set<Text>>) {
+  pairs.join_likeliest(before.keys(), after.keys(), (from, to) => {
+    shared = pairing.overlap(before[from], after[to])
+    if shared > 50 { shared } else { none }
+  })
+}
+
+// Any two columns of counts have the same few numbers, so those have to be in the same rows. The
+// labels come first, since they say which rows those are.
+fn join_renamed(edit pairs: Pairing, earlier: Sheet, later: Sheet) {
+  if pairs.free_earlier().is_empty() or pairs.free_later().is_empty() { return }
+  (old_labels, new_labels) = (labels_in(earlier), labels_in(later))
+  join_alike(
+    edit pairs,
+    Map.of(old_labels, at => (at, contents(earlier, at, _ => ""))),
+    Map.of(new_labels, at => (at, contents(later, at, _ => ""))),
+  )
+
+  kept = new_labels.filter(at => pairs.earlier_of[at] is not none)
+  old_places = places(earlier, kept.filter_map(at => pairs.earlier_of[at]))
+  new_places = places(later, kept)
+  join_alike(
+    edit pairs,
+    Map.of(pairs.free_earlier(), at => (at, contents(earlier, at, row => old_places[row]))),
+    Map.of(pairs.free_later(), at => (at, contents(later, at, row => new_places[row]))),
+  )
+}
+
+fn labels_in(tally: Sheet) -> List<Size> {
+  positions(tally.columns.size).filter(at => tally.columns[at].role is :label)
 }
 
 pub fn follow(earlier: Sheet, later: Sheet) -> Pairing {
@@ -43,12 +88,7 @@ pub fn follow(earlier: Sheet, later: Sheet) -> Pairing {
     pairs.join(from, to)
   }
 
-  old_contents = Map.of(pairs.free_earlier(), at => (at, contents(earlier, at)))
-  new_contents = Map.of(pairs.free_later(), at => (at, contents(later, at)))
-  pairs.join_likeliest(old_contents.keys(), new_contents.keys(), (from, to) => {
-    shared = pairing.overlap(old_contents[from], new_contents[to])
-    if shared > 50 { shared } else { none }
-  })
+  join_renamed(edit pairs, earlier, later)
 
   // Headers that are blank or repeated go by their order, unless one has been added or removed.
   for from in pairs.free_earlier() {
