@@ -290,3 +290,17 @@ test "a figure has vanished when its column is replaced by one with like numbers
   _ = ledger.see_sheet(text, "Hold,Wet\n1,3\n2,1\n3,2")
   expect ledger.see_sheet(text, "Hold,Torn\n1,2\n2,3\n3,1") == "vanished"
 }
+
+test "a unit that's typed in one cell doesn't make another's figure stale" {
+  text = "Hold 1 gave 12.4 t."
+  var ledger = Ledger.new()
+  _ = ledger.see_sheet(text, "Hold,Net\n1,12.4\n2,8.2\n3,0.5")
+  expect ledger.see_sheet(text, "Hold,Net\n1,12.4\n2,8.2\n3,480 kg") == "current"
+}
+
+test "a third decimal that's typed in one cell doesn't turn it into thousands" {
+  text = "Hold 1 gave 12.4 t."
+  var ledger = Ledger.new()
+  _ = ledger.see_sheet(text, "Hold;Net (t)\n1;12.43\n2;8")
+  expect ledger.see_sheet(text, "Hold;Net (t)\n1;12.437\n2;8") == "current"
+}
