@@ -121,3 +121,44 @@ test "one typo doesn't change a sheet's decimal mark, but a new export does" {
     expect book.reading(cell) == "1,200"
   }
 }
+
+// A cell's number has these digits after its mark, and then this unit.
+data Entry { whole: u8, fraction: Fraction, suffix: Suffix }
+
+table Fraction | digits: Str {
+  absent       | ""
+  tenths       | "4"
+  thousandths  | "437"
+}
+
+table Suffix | text: Str {
+  bare       | ""
+  tonnes     | " t"
+  kilograms  | " kg"
+}
+
+fn Entry.text(self, mark: Str) -> Text {
+  "{Int(@whole) + 1}{if @fraction is :absent { "" } else { mark }}{@fraction.digits}{@suffix.text}"
+}
+
+test "a correction is read as it's typed, and changes no other cell" (
+  first: Entry,
+  others: [Entry; 2],
+  corrected: Entry,
+) {
+  (separator, mark) = each((";", "."), (";", ","), ("\t", "."), ("\t", ","))
+  var book = Book.new(), versions = List<Map<Source, Quantity>>()
+
+  // The first version's tenths show which mark the sheet has.
+  for entry in [Entry { ..first, fraction: :tenths }, corrected] {
+    rest = "Tea|{others[0].text(mark)}\nSalt|{others[1].text(mark)}"
+    book.load([("a.csv", "Cargo|Net\nRice|{entry.text(mark)}\n{rest}".replace("|", separator))])
+    versions.push(book.values())
+  }
+
+  [rice, tea, salt] = book.sheets[0].rows.map<Source>(
+    row => :cell(row.id, book.sheets[0].columns[1].id)
+  ) else panic("three rows")
+  expect versions[1][rice].amount.places == corrected.fraction.digits.size
+  expect [tea, salt].all(source => versions[1][source] == versions[0][source])
+}
