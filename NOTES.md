@@ -59,6 +59,9 @@
   agrees with the sum, the figure is linked to the sum, so editing that row alone flags nothing.
 - A sheet's decimal mark is judged from its cells, and semicolons suggest a comma. A file that isn't
   UTF-8 is read as Latin-1.
+- If a header has no unit, bare numbers take the one unit that other cells of their column have.
+  Later edits don't change the unit of a bare number that they leave alone, or a mark that still
+  reads every cell. A column with both bare numbers of no unit and weights has no total.
 - A sheet that's missing, malformed or left off the command line has vanished until it's back. On
   the first run, one that can't be read is an error instead.
 - A column under a new header is the old one if more than half of its rows read as they did.

@@ -105,7 +105,7 @@ pub fn Book.revise(edit self, take fresh: List<Sheet>) {
 
   for from in pairs.free_earlier() {
     before = earlier[from]
-    emptied = Sheet { name: before.name, mark: before.mark, columns: [], rows: [], is_gone: true }
+    emptied = Sheet { ..before, columns: [], rows: [], is_gone: true }
     @sheets.push(@revised(before, emptied, edit column_ids))
   }
 
@@ -152,7 +152,9 @@ fn Book.revised(edit self, earlier: Sheet, later: Sheet, edit column_ids: Map<Te
   row_pairs = rows.follow(earlier, later, column_pairs)
   var all_columns = copy later.columns
   for at, edit column in all_columns {
-    if column_pairs.earlier_of[at] is some(from) { column.id = earlier.columns[from].id }
+    from = column_pairs.earlier_of[at] else continue
+    column.id = earlier.columns[from].id
+    if later.would_change_unit(at, earlier, from) { column.unit = earlier.columns[from].unit }
   }
 
   var origins = copy column_pairs.earlier_of
@@ -230,6 +232,7 @@ spec fn is_same_sheet(kept: Sheet, tally: Sheet) -> Bool {
   kept.id == tally.id
     and kept.name == tally.name
     and kept.mark == tally.mark
+    and kept.separator == tally.separator
     and kept.is_gone == tally.is_gone
     and kept.columns == tally.columns
     and kept.rows.filter(row => not row.is_gone) == tally.rows.filter(row => not row.is_gone)

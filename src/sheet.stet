@@ -23,6 +23,8 @@ pub data Row { number: Size, cells: List<Text>, id: Int = 0, is_gone: Bool = fal
 pub data Sheet {
   name: Text,
   mark: Mark,
+  // What's between the cells. It's 0 if that wasn't saved.
+  separator: u8 = 0,
   columns: List<Column>,
   rows: List<Row>,
   id: Int = 0,
@@ -121,11 +123,12 @@ pub fn parse(name: Str, text: Str) -> Sheet {
   }
 
   columns = List.filled_by(headers.size, at => describe_column(headers[at], at, rows, mark))
-  Sheet { name, mark, columns, rows }
+  Sheet { name, mark, separator, columns, rows }
 }
 
 // Whether reading a sheet by another mark than its earlier version would change more cells that
-// nobody has touched than it would make readable. One typo mustn't turn every 1,200 into 1.2.
+// nobody has touched than it would make readable. One typo mustn't turn every 1,200 into 1.2. If
+// either mark reads every cell, only a new export with another separator changes it.
 pub fn Sheet.would_misread(self, earlier: Sheet) -> Bool {
   if @mark == earlier.mark { return false }
   untouched = Set.of(earlier.rows.flat_map(row => row.cells))
@@ -140,7 +143,24 @@ pub fn Sheet.would_misread(self, earlier: Sheet) -> Bool {
     }
   }
 
-  changed > 0 and changed >= gained
+  changed > 0 and changed >= gained or gained == 0 and @separator == earlier.separator
+}
+
+// Whether a unit in some of a column's cells would change a bare number that nobody has touched.
+// One "480 kg" mustn't turn a column of tonnes into kilograms.
+pub fn Sheet.would_change_unit(self, at: Size, earlier: Sheet, from: Size) -> Bool {
+  (column, before) = (@columns[at], earlier.columns[from])
+  if column.unit == before.unit { return false }
+  if (cells.header_unit(column.header) else cells.header_unit(before.header)) is not none {
+    return false
+  }
+
+  untouched = Set.of(earlier.rows.map(row => row.cells[from]))
+  @rows.any(row => {
+    untouched.has(row.cells[at])
+      and cells.quantity(row.cells[at], @mark) is some(Quantity { amount: number, unit: none })
+      and not number.digits.is_zero()
+  })
 }
 
 pub fn Sheet.quantity(self, row: Row, at: Size) -> Quantity? {
