@@ -141,3 +141,7 @@ test "a sentence about one day doesn't link to another day's column" {
   expect sources("On day 2 the rice gave 120 t.", days) == "-"
   expect sources("On day 1 the rice gave 120 t.", days) == "B2"
 }
+
+test "a count is linked to a column whose header gives the size of its packages" {
+  expect sources("Hold 1 gave 24,874 bags.", "Hold,Bags (50 kg)\n1,24874\n2,16370") == "B2"
+}
