@@ -22,3 +22,14 @@ test "rows that add up others" {
   expect is_total_label(each("TOTAL", "Grand total:", "Hold 1 sub-total", "Subtotal"))
   expect not is_total_label(each("Total loss", "Totally wet", "Hold 1"))
 }
+
+test "a package's size is never its column's unit, and a weight's unit always is" (size: u8) {
+  (packages, unit) = (each("Bags", "Wet cartons", "Drums"), each("kg", "lb", "l"))
+  written = "{size}{each("", ".5")} {unit}"
+  expect header_unit(
+    each("{packages} ({written})", "{packages} of {written}", "{written} {packages}")
+  ) is none
+  expect header_unit(
+    each("{packages} ({unit})", "{packages}, day {size} ({unit})", "Pier {written}")
+  ) == units.named(unit)
+}
