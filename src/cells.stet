@@ -33,7 +33,15 @@ pub fn is_total_label(cell: Str) -> Bool {
     and not words.any(word => word is "loss" | "losses")
 }
 
-// Finds the unit in a header such as "Weight (kg)", "net_mt" or "% wet", but not in "50 kg bags".
+// Whether a number after these words is the size of some packages, and not a name such as "day 2".
+fn has_packages(words: [Text]) -> Bool {
+  lower = words.map(word => word.lower_ascii())
+  lower.any(word => terms.is_counted(word) and word.ends_with("s"))
+    and not (lower.last() is some(last) and terms.is_naming(last))
+}
+
+// Finds the unit in a header such as "Weight (kg)", "net_mt" or "% wet", but not in "50 kg bags" or
+// "Bags (50 kg)".
 pub fn header_unit(header: Str) -> Unit? {
   words = unicode
     .split_where(
@@ -44,7 +52,10 @@ pub fn header_unit(header: Str) -> Unit? {
     .map(word => copy word)
   for at, word in reverse words {
     previous: Str = if at > 0 { words[at - 1] } else { "" }
-    if previous.to_int() is not none and at + 1 < words.size { continue }
+    if previous.to_int() is not none and (at + 1 < words.size or has_packages(words[..at - 1])) {
+      continue
+    }
+
     if (units.named("{previous} {word}") else units.named(word)) is some(unit) { return unit }
   }
 
