@@ -304,3 +304,10 @@ test "a third decimal that's typed in one cell doesn't turn it into thousands" {
   _ = ledger.see_sheet(text, "Hold;Net (t)\n1;12.43\n2;8")
   expect ledger.see_sheet(text, "Hold;Net (t)\n1;12.437\n2;8") == "current"
 }
+
+test "a count has lost its source when that becomes a weight" {
+  text = "Hold 1 had 12 wet bags."
+  var ledger = Ledger.new()
+  _ = ledger.see_sheet(text, "Hold,Wet\n1,12\n2,8")
+  expect ledger.see_sheet(text, "Hold,Wet (t)\n1,0.6\n2,0.4") == "vanished"
+}
