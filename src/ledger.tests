@@ -1,3 +1,4 @@
+import ./units
 import ./verdict
 
 fn Ledger.see(edit self, text: Str, body: Str) -> Text {
@@ -310,4 +311,27 @@ test "a count has lost its source when that becomes a weight" {
   var ledger = Ledger.new()
   _ = ledger.see_sheet(text, "Hold,Wet\n1,12\n2,8")
   expect ledger.see_sheet(text, "Hold,Wet (t)\n1,0.6\n2,0.4") == "vanished"
+}
+
+test "no unit's quantity is ever read as a count, but a bare weight may get its unit" (
+  unit: units.Unit,
+  is_in_header: Bool,
+  is_retyped: Bool,
+) {
+  spelling = unit.spellings.cut(',').0
+  if spelling == "" { return }
+  later = if is_in_header {
+    "Hold,Net ({spelling})\n1,112\n2,8"
+  } else {
+    "Hold,Net\n1,112 {spelling}\n2,8"
+  }
+
+  (noun, expected) = each((" bags", "vanished"), ("", "current"))
+  var ledger = Ledger.new()
+  _ = ledger.see_sheet("Hold 1 had 112{noun} net.", "Hold,Net\n1,112\n2,8")
+  if is_retyped {
+    _ = ledger.see_sheet("Hold 1 had 113{noun} net.", "Hold,Net\n1,113\n2,8")
+  }
+
+  expect ledger.see_sheet("Hold 1 had 112{noun} net.", later) == expected
 }
