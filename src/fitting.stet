@@ -72,6 +72,7 @@ fn plain_style(numeral: Numeral, conversion: Conversion?) -> Style {
     places: numeral.amount.places,
     zeros: zero_counts(numeral)[0],
     direction: numeral.hedge else :nearest,
+    is_count: numeral.is_count,
   }
 }
 
@@ -119,9 +120,8 @@ pub fn restyle(earlier: Style, numeral: Numeral, nearby: [Unit], source: Quantit
   var style = Style { ..plain_style(numeral, conversion), is_negated: earlier.is_negated }
   is_round_enough =
     numeral.amount.trailing_zeros() >= earlier.zeros or numeral.amount.digits.is_zero()
-  if earlier.zeros > 0 and is_round_enough and earlier == Style { ..style, zeros: earlier.zeros } {
-    style = earlier
-  }
+  is_alike = style == Style { ..earlier, zeros: style.zeros, is_count: style.is_count }
+  if earlier.zeros > 0 and is_round_enough and is_alike { style.zeros = earlier.zeros }
 
   value = source else return style
   if style.gives(value, numeral.amount) { return style }

@@ -24,6 +24,8 @@ pub data Style {
   direction: Direction = :nearest,
   // A difference of -120 may be reported as a shortage of 120.
   is_negated: Bool = false,
+  // A figure with no conversion may count packages, and then its source can't have a unit.
+  is_count: Bool = false,
 }
 
 pub Style is Json
@@ -31,7 +33,10 @@ pub Style is Json
 // Returns the sizes of the source's unit and the figure's, or none if they measure different
 // things.
 fn Style.unit_sizes(self, source: Quantity) -> (Int, Int)? {
-  conversion = @conversion else return (1, 1)
+  conversion = @conversion else {
+    return if @is_count and source.unit is not none { none } else { (1, 1) }
+  }
+
   unit = source.unit else conversion.assumed
   if unit.dimension == conversion.shown.dimension {
     (unit.size, conversion.shown.size)
@@ -86,7 +91,7 @@ proof fn close_multiples(a: Int, b: Int, step: Int, scale: Int) {
 }
 
 pub spec fn Style.can_convert(self, source: Quantity) -> Bool {
-  conversion = @conversion else return true
+  conversion = @conversion else return not @is_count or source.unit is none
   (source.unit else conversion.assumed).dimension == conversion.shown.dimension
 }
 
