@@ -335,3 +335,10 @@ test "no unit's quantity is ever read as a count, but a bare weight may get its 
 
   expect ledger.see_sheet("Hold 1 had 112{noun} net.", later) == expected
 }
+
+test "a remark with the word total doesn't take its row out of the total" {
+  (text, rice) = ("In all 1,100 bags were landed.", "Hold,Bags,Condition\n1,500,good")
+  var ledger = Ledger.new()
+  _ = ledger.see_sheet(text, "{rice}\n2,600,good")
+  expect ledger.see_sheet(text, "{rice}\n2,600,12 wet in total") == "current"
+}
