@@ -80,3 +80,10 @@ test "a total in mixed units is the sum of the cells as they're written" (
 test "mixed units may cancel out" {
   expect total_of("Cargo,Net\nLoaded,1.5 t\nLanded,-1500 kg", 1) == "0"
 }
+
+test "what's written after a named row's numbers doesn't change the total" (counts: [u8; 2]) {
+  header = each("Condition", "Damage", "")
+  remark = each("total wetting", "12 in total", "a total of 3 torn", "see totals")
+  rows = "1,{counts[0]},good\n2,{counts[1]},{remark}\n{each("Total,9,{remark}", "2,9,Sub-total", ",9,Total rice")}"
+  expect total_of("Hold,Bags,{header}\n{rows}", 1) == "{Int(counts[0]) + counts[1]}"
+}
