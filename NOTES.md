@@ -58,6 +58,7 @@
   So does a first column such as "No." or "Item", unless it has a 1, and so only counts them.
 - A column's total leaves out cells of text, and rows marked "total" or "subtotal". If such a row
   agrees with the sum, the figure is linked to the sum, so editing that row alone flags nothing.
+  After a row's name and a number, the word only marks it in a cell that says nothing else.
 - A sheet's decimal mark is judged from its cells, and semicolons suggest a comma. A file that isn't
   UTF-8 is read as Latin-1.
 - If a header has no unit, bare numbers take the one unit that other cells of their column have.

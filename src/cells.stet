@@ -29,9 +29,14 @@ pub fn is_placeholder(cell: Str) -> Bool {
 pub fn is_total_label(cell: Str) -> Bool {
   if not cell.lower_ascii().contains("total") { return false }
   words = terms.pieces(cell)
-  words.any(word => word is "total" | "totals" | "subtotal" | "subtotals")
-    and not words.any(word => word is "loss" | "losses")
+  words.any(word => is_total_word(word)) and not words.any(word => word is "loss" | "losses")
 }
+
+pub fn says_only_total(cell: Str) -> Bool {
+  terms.pieces(cell).all(word => is_total_word(word) or word is "sub" | "grand")
+}
+
+fn is_total_word(word: Str) -> Bool { word is "total" | "totals" | "subtotal" | "subtotals" }
 
 // Whether a number after these words is the size of some packages, and not a name such as "day 2".
 fn has_packages(words: [Text]) -> Bool {

@@ -172,9 +172,15 @@ pub fn Sheet.quantity(self, row: Row, at: Size) -> Quantity? {
   Quantity { ..found, unit: found.unit else @columns[at].unit }
 }
 
+// What follows a row's name and a number is a remark, unless all that it says is "total".
 pub fn Sheet.is_total_row(self, row: Row) -> Bool {
+  var is_named = false, is_remark = false
   for at, column in @columns {
-    if column.role is not :remarks and cells.is_total_label(row.cells[at]) { return true }
+    cell = row.cells[at]
+    if cell == "" or column.role is :remarks { continue }
+    if cells.is_total_label(cell) and (not is_remark or cells.says_only_total(cell)) { return true }
+    if column.role is :label { is_named = true }
+    if column.role is :measure and is_named { is_remark = true }
   }
 
   false
