@@ -145,3 +145,7 @@ test "a sentence about one day doesn't link to another day's column" {
 test "a count is linked to a column whose header gives the size of its packages" {
   expect sources("Hold 1 gave 24,874 bags.", "Hold,Bags (50 kg)\n1,24874\n2,16370") == "B2"
 }
+
+test "a total row agrees with its column though it drops a zero" {
+  expect sources("In total 21 t were landed.", "Hold,Net (t)\n1,12.5\n2,8.5\nTotal,21") == "total"
+}
