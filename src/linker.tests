@@ -1,3 +1,4 @@
+import ./amount { Amount }
 import ./book { Book }
 import ./sheet
 
@@ -148,4 +149,26 @@ test "a count is linked to a column whose header gives the size of its packages"
 
 test "a total row agrees with its column though it drops a zero" {
   expect sources("In total 21 t were landed.", "Hold,Net (t)\n1,12.5\n2,8.5\nTotal,21") == "total"
+}
+
+test "a total row is a second source just when its value isn't the sum" (
+  tenths: (u8, u8),
+  is_off: Bool,
+) {
+  (first, second) = (Int(tenths.0) + 100, Int(tenths.1) + 100)
+  grams = (first + second) * 100_000 + if is_off { 1 } else { 0 }
+  (tonnes, kilograms) = (Amount.new(grams, 6), Amount.new(grams, 3))
+  cell =
+    each("{tonnes.format()}", "{tonnes.trimmed().format()}", "{kilograms.format(grouping: "")} kg")
+  rows = "1,{Amount.new(first, 1).format()}\n2,{Amount.new(second, 1).format()}\nTotal,{cell}"
+  found = sources(
+    "In total {Amount.new(first + second, 1).format()} t were landed.",
+    "Hold,Net (t)\n{rows}",
+  )
+  expect found == if is_off and not cell.ends_with("kg") { "B4|total" } else { "total" }
+
+  // A row in another unit only loses to the sum because it needs converting.
+  found_in_kilograms =
+    sources("In total {(first + second) * 100} kg were landed.", "Hold,Net (t)\n{rows}")
+  expect (found_in_kilograms == "total") == not is_off
 }
