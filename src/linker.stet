@@ -130,7 +130,9 @@ pub fn quotable(catalog: Catalog, values: Map<Source, Quantity>) -> List<(Source
   claim every pair in result { values.get(pair.0) == pair.1 }
 
   values.filter_map((source, value) => {
-    is_restated = catalog.restated_total(source) is some(total) and values.get(total) == value
+    is_restated = catalog.restated_total(source) is some(total)
+      and values.get(total) is some(sum)
+      and sum.is_same_as(value)
     if is_restated { none } else { (source, value) }
   })
 }

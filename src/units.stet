@@ -86,6 +86,12 @@ pub fn Quantity.plus(self, other: Quantity) -> Quantity? {
   total
 }
 
+// Whether the two are equal, however they're written, as 21 t and 21,000.0 kg are.
+pub fn Quantity.is_same_as(self, other: Quantity) -> Bool {
+  negated = Quantity { ..other, amount: other.amount.times(Amount.new(-1)) }
+  @plus(negated) is some(difference) and difference.amount.digits.is_zero()
+}
+
 proof fn adds_in_one_unit(sum: Quantity, first: Quantity, second: Quantity) {
   require sum.unit == first.unit, sum.unit == second.unit
   require sum.amount.places == max(first.amount.places, second.amount.places)
