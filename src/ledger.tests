@@ -342,3 +342,8 @@ test "a remark with the word total doesn't take its row out of the total" {
   _ = ledger.see_sheet(text, "{rice}\n2,600,good")
   expect ledger.see_sheet(text, "{rice}\n2,600,12 wet in total") == "current"
 }
+
+test "a new title doesn't link a figure to a cell that has come to match it" {
+  var ledger = started("# Survey\nWe took 177 samples.")
+  expect ledger.see("# Final survey\nWe took 177 samples.", "1,12437,177 2,8200,12") == "unlinked"
+}
