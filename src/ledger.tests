@@ -347,3 +347,20 @@ test "a new title doesn't link a figure to a cell that has come to match it" {
   var ledger = started("# Survey\nWe took 177 samples.")
   expect ledger.see("# Final survey\nWe took 177 samples.", "1,12437,177 2,8200,12") == "unlinked"
 }
+
+table Edit      | text: Str {
+  untouched     | "# Survey\nIt rained. We found 177."
+  retitled      | "# Findings\nIt rained. We found 177."
+  after_another | "# Survey\nIt snowed. We found 177."
+  reworded      | "# Survey\nIt rained. Later we came upon 177."
+  labelled      | "# Survey\nIt rained. We found 177 wet."
+}
+
+test "a figure with no source is linked later just when its words mention one" (edits: List<Edit>) {
+  var ledger = started(Edit.untouched.text), is_labelled = false
+  for step in edits {
+    if step is :labelled { is_labelled = true }
+    expect ledger.see(step.text, "1,12437,177 2,8200,12")
+      == if is_labelled { "current" } else { "unlinked" }
+  }
+}
