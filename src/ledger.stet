@@ -289,6 +289,8 @@ fn carry_links(
     return linker.link_retyped(figure, sentence, earlier)
   }
 
+  if earlier.links.is_empty() { return linker.link_late(figure, sentence) }
+
   // Two editions may give different terms to the same words.
   is_reworded = if old_sentence.edition == sentence.edition {
     earlier.terms != figure.terms
@@ -298,11 +300,5 @@ fn carry_links(
     old_sentence.text != sentence.text or old_sentence.heading != sentence.heading
   }
 
-  if is_reworded {
-    linker.link_reworded(figure, sentence, earlier.links)
-  } else if earlier.links.is_empty() {
-    linker.link_late(figure, sentence)
-  } else {
-    earlier.links
-  }
+  if is_reworded { linker.link_reworded(figure, sentence, earlier.links) } else { earlier.links }
 }
