@@ -172,3 +172,8 @@ test "a total row is a second source just when its value isn't the sum" (
     sources("In total {(first + second) * 100} kg were landed.", "Hold,Net (t)\n{rows}")
   expect (found_in_kilograms == "total") == not is_off
 }
+
+test "part of a number in words isn't linked by itself" {
+  expect sources("Twenty five bags were wet.", "Hold,Wet\n1,25\n2,5") == "B2"
+  expect sources("Two dozen bags were wet.", "Hold,Wet\n1,24\n2,2") == ""
+}
