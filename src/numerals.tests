@@ -79,3 +79,21 @@ test "a number is a figure after any name or date that's whole without it" (pick
     expect typed("{each("In March", "On May 9,")} {number} were wet.") == [number]
   }
 }
+
+test "a number in words is read whole or not at all" {
+  (ten, tens) = each(("Twenty", 20), ("fifty", 50), ("ninety", 90))
+  (one, ones) = each(("one", 1), ("five", 5), ("nine", 9))
+  words = "{ten}{each("-", " ", "\n")}{one}"
+  expect found("{words} bags were wet.").map(pair => pair.0.amount) == [Amount.new(tens + ones)]
+  expect typed(
+    each(
+      "{words} dozen bags",
+      "{one} hundred and {words} bags",
+      "{one} thousand {words} bags",
+      "{one} thousand five hundred bags",
+      "{one} thousand and {words} bags",
+      "{ones} dozen bags",
+    )
+  ).is_empty()
+  expect typed("{ten}, {one} bags") == [ten, one]
+}
