@@ -35,7 +35,8 @@
 ## Other rules
 **Figures**
 - Dates, times, ranges such as 10-12, codes, and names such as "hold 2" aren't figures. Numbers below
-  a hundred may be written in words, and their corrections are given in digits.
+  a hundred may be written in words, with or without a hyphen, and their corrections are given in
+  digits. Dozens aren't figures.
 - A number after "No. 2 hold" is a figure. So is a count of packages after "this hold" or "the
   forward hold", unless the sheets have a hold of that number. Beside a month, only 1 to 31 and 1900
   to 2099 are part of a date, and "may" needs its capital.

@@ -114,13 +114,16 @@ fn Scanner.numeral(self, at: Size) -> (Numeral, Mark, Size)? {
   (numeral, mark, last)
 }
 
-// Whether a number is part of something else, as in 3rd, 007, v1.2, 20-foot, "one of" or "two
-// hundred".
+// Whether a number is part of something else, as in 3rd, 007, v1.2, 20-foot, "one of", "2 dozen" or
+// "two hundred".
 fn Scanner.is_fragment(self, at: Size, last: Size, numeral: Numeral) -> Bool {
   word = @word(at)
+  if @word(at + 1) == "dozen" { return true }
   if numeral.is_spelled {
+    next = if @word(last + 1) == "and" { last + 2 } else { last + 1 }
     return word == "one" and not numeral.is_count and numeral.unit is none
       or @word(at + 1) == "hundred"
+      or @word(last) == "thousand" and terms.spelled_number(@word(next)) is not none
       or [at - 1, at - 2].any(i => @word(i) is "hundred" | "thousand")
   }
 
@@ -218,9 +221,25 @@ fn plain(suffix: Str) -> Text {
   if bare.trim_start() == bare { words } else { " {words}" }
 }
 
+// Makes one token of "twenty five", as there is of "twenty-five".
+fn join_number_words(take all: List<Token>) -> List<Token> {
+  var joined = List<Token>()
+  for token in take all {
+    if edit joined.last() is some(last)
+        and terms.spelled_number("{last.text}-{token.text}") is not none {
+      last.text.add("-{token.text}")
+      last.end = token.end
+    } else {
+      joined.push(token)
+    }
+  }
+
+  joined
+}
+
 // Returns a sentence's figures and clause breaks, in order.
 pub fn find(text: Str, names: Set<Text>) -> List<Span> {
-  scanner = Scanner { text, tokens: tokens.split(text), names }
+  scanner = Scanner { text, tokens: join_number_words(tokens.split(text)), names }
   var spans = List<Span>(), listed_name: Int? = none
   for at, token in scanner.tokens {
     if is_clause_break(token.text) {
