@@ -364,3 +364,10 @@ test "a figure with no source is linked later just when its words mention one" (
       == if is_labelled { "current" } else { "unlinked" }
   }
 }
+
+test "a figure after not more than is stale once its source is more" {
+  text = "Hold 1 gave not more than 12 t."
+  var ledger = Ledger.new()
+  _ = ledger.see(text, "1,12000,1 2,8200,2")
+  expect ledger.see(text, "1,12900,1 2,8200,2") == "stale 13 t"
+}
