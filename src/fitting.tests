@@ -67,3 +67,23 @@ test "the index misses no value that a plain search finds" (
       .first_where(fit => fit.style.gives(value, numeral.amount))
   }
 }
+
+test "a figure that gives a bound only fits a source on the right side of it" (tenths: u8) {
+  (words, is_upper) = each(
+    ("over", false),
+    ("more than", false),
+    ("at least", false),
+    ("under", true),
+    ("less than", true),
+    ("fewer than", true),
+    ("not over", true),
+    ("no more than", true),
+    ("not more than", true),
+    ("not under", false),
+    ("no less than", false),
+    ("not fewer than", false),
+  )
+  source = 110 + Int(tenths) % 21
+  is_within = if is_upper { 110 < source <= 120 } else { 120 <= source < 130 }
+  expect (fitted("{words} 12 t", "{source / 10}.{source % 10} t") is not none) == is_within
+}
