@@ -50,7 +50,7 @@
 - In the report, 1,200 is twelve hundred, and 12,5 is 12.5. An ordinary space doesn't group digits.
 - A ton is a metric tonne, unless it's called long or short. A count of packages is never a weight,
   and has lost its source if that gets a unit, unless it was linked by a version that didn't note this.
-- A half rounds away from zero. "Over 12" was rounded down, and "nearly 13" up.
+- A half rounds away from zero. "Over 12" was rounded down, and "nearly 13" and "not over 13" up.
 - 12,400 is exact if its source was. If it follows "about", or its source was 12,437, it's rounded to
   hundreds. A round number keeps two significant digits, unless it's hedged and needs fewer.
 

@@ -110,8 +110,24 @@ fn Scanner.numeral(self, at: Size) -> (Numeral, Mark, Size)? {
     and (terms.is_counted(@word(last + 1))
       or terms.is_counted(@word(last + 2)) and @tokens[last + 1].kind is :word)
   before = if @word(at - 1) is "$" | "€" | "£" { at - 2 } else { @before(at) }
-  numeral.hedge = hedge_of(@word(before)) else hedge_of("{@word(before - 1)} {@word(before)}")
+  numeral.hedge = @hedge(before)
   (numeral, mark, last)
+}
+
+// Returns the hedge that ends with this token. "No more than" is the opposite of "more than".
+fn Scanner.hedge(self, at: Int) -> Direction? {
+  (direction, first) = if hedge_of(@word(at)) is some(found) {
+    (found, at)
+  } else {
+    (try hedge_of("{@word(at - 1)} {@word(at)}"), at - 1)
+  }
+
+  if @word(first - 1) is not "no" | "not" { return direction }
+  match direction {
+    :nearest => :nearest
+    :down => :up
+    :up => :down
+  }
 }
 
 // Whether a number is part of something else, as in 3rd, 007, v1.2, 20-foot, "one of", "2 dozen" or
