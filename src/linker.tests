@@ -177,3 +177,7 @@ test "part of a number in words isn't linked by itself" {
   expect sources("Twenty five bags were wet.", "Hold,Wet\n1,25\n2,5") == "B2"
   expect sources("Two dozen bags were wet.", "Hold,Wet\n1,24\n2,2") == ""
 }
+
+test "a starboard tank's figure isn't linked to the port tank" {
+  expect sources("Tank 1S had 500 m3.", "Tank,Volume (m3)\n1P,500\n1S,600\n2P,7") == "-"
+}
