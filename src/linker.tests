@@ -181,3 +181,15 @@ test "part of a number in words isn't linked by itself" {
 test "a starboard tank's figure isn't linked to the port tank" {
   expect sources("Tank 1S had 500 m3.", "Tank,Volume (m3)\n1P,500\n1S,600\n2P,7") == "-"
 }
+
+test "rows that differ only in the letter after their number are told apart" (picks: (u8, u8)) {
+  (first, second) = (Char(65 + picks.0 % 26), Char(65 + picks.1 % 26))
+  if first == second { return }
+
+  // "2T" and "2K" are quantities, and not names.
+  if [first, second].any(letter => letter is 'G' | 'K' | 'L' | 'M' | 'T') { return }
+  (other, expected) = each((500, "B3"), (600, "-"))
+  bays = "Bay,Bags\n2{first},500\n2{second},{other}\n3,7"
+  expect sources("Bay 2{first} had 500 bags.", bays) == "B2"
+  expect sources("Bay 2{second} had 500 bags.", bays) == expected
+}
