@@ -37,6 +37,8 @@ const tens: List<Text> = [
   "twenty", "thirty", "forty", "fifty", "sixty", "seventy", "eighty", "ninety",
 ]
 
+const digit = ascii_set("0123456789")
+
 // The term that stands for a column's total.
 pub const total = "total"
 
@@ -121,10 +123,19 @@ fn code(piece: Str, previous: Str) -> Text? {
   if piece.size == 1 and piece != "s" { piece } else { none }
 }
 
+// Returns the codes such as the 1S of "tank 1S", whose letter alone might be passed over as filler.
+fn lettered_codes(text: Str) -> List<Text> {
+  unicode
+    .split_where(text, c => not c.is_digit() and not unicode.is_letter(c))
+    .filter(word => word.size > 1 and word.bytes.skip(0, digit) == word.size - 1)
+    .map(word => word.lower_ascii())
+    .filter(word => is_filler(word.last_bytes(1)))
+}
+
 // Returns the terms of some text, in which every number is taken to name something.
 pub fn of(text: Str) -> Set<Text> {
   words = pieces(text)
-  var found = Set<Text>(), subject = ""
+  var found = Set.of(lettered_codes(text)), subject = ""
   for at, word in words {
     previous: Str = if at > 0 { words[at - 1] } else { "" }
     if words.get(at + 1) is some(digits) and is_container_number(word, digits) { continue }
