@@ -371,3 +371,10 @@ test "a figure after not more than is stale once its source is more" {
   _ = ledger.see(text, "1,12000,1 2,8200,2")
   expect ledger.see(text, "1,12900,1 2,8200,2") == "stale 13 t"
 }
+
+test "a figure in the report's table keeps its link when its column moves" {
+  var ledger = Ledger.new()
+  _ = ledger.see_sheet("|Hold|Wet|Torn|\n|1|12|31|", "Hold,Wet,Torn\n1,12,31\n2,4,9")
+  expect ledger.see_sheet("|Hold|Torn|Wet|\n|1|31|12|", "Hold,Wet,Torn\n1,13,31\n2,4,9")
+    == "current; stale 13"
+}
