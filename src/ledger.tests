@@ -1,3 +1,4 @@
+import random
 import ./units
 import ./verdict
 
@@ -377,4 +378,32 @@ test "a figure in the report's table keeps its link when its column moves" {
   _ = ledger.see_sheet("|Hold|Wet|Torn|\n|1|12|31|", "Hold,Wet,Torn\n1,12,31\n2,4,9")
   expect ledger.see_sheet("|Hold|Torn|Wet|\n|1|31|12|", "Hold,Wet,Torn\n1,13,31\n2,4,9")
     == "current; stale 13"
+}
+
+test "each figure in a table is judged by its own header, however the table is laid out" (
+  layouts: [(u64, Bool); 2],
+  is_corrected: [Bool; 3],
+) {
+  var ledger = Ledger.new()
+  for version, (seed, is_in_tonnes) in layouts {
+    added = is_corrected.map(is_changed => if is_changed and version > 0 { 1 } else { 0 })
+    weight: (Str, Str, Str) = if is_in_tonnes {
+      ("Net (t)", "12.4", "13.4")
+    } else {
+      ("Net (kg)", "12437", "13437")
+    }
+
+    var cells = [
+      (weight, added[0]),
+      (("Wet", "12", "13"), added[1]),
+      (("Torn", "31", "32"), added[2]),
+    ]
+    var rng = random.new(seed)
+    rng.shuffle(edit cells)
+    text =
+      "|Hold|{cells.map(cell => cell.0.0).join("|")}|\n|1|{cells.map(cell => cell.0.1).join("|")}|"
+    row = "1,{12 + added[0]}437,{12 + added[1]},{31 + added[2]}"
+    expect ledger.see_sheet(text, "Hold,Net (kg),Wet,Torn\n{row}\n2,8200,4,9")
+      == cells.map(cell => if cell.1 == 0 { "current" } else { "stale {cell.0.2}" }).join("; ")
+  }
 }
