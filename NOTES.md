@@ -102,7 +102,8 @@
 - Rewording moves a link only to a source that gives the figure and that the new words label better.
   A number of one or two significant digits whose sentence now names another row is a new figure.
 - A figure that's typed over keeps its labelled or flagged source unless another gives the new number
-  and is labelled as well, so a mistyped correction is stale.
+  and is labelled as well, so a mistyped correction is stale. In a table, it's only typed over if its
+  header is the same. Elsewhere, one with no unit keeps its old unit unless it fits in another.
 - The rules for new links apply wherever a figure is given a source, `relink` included, and a source
   that they rule out doesn't make it uncertain. They don't apply to a link that it already has.
 - A sentence that's pasted back has the links that it had. If it comes back in other words, it loses

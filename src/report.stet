@@ -24,7 +24,8 @@ pub data Figure {
 
 pub data Sentence {
   text: Text,
-  // The text without its figures, which stays the same when one is corrected.
+  // The text without its figures, which stays the same when one is corrected. In a table, their
+  // headers take their places.
   frame: Text,
   heading: Text,
   terms: Set<Text>,
@@ -90,7 +91,7 @@ fn frame_of(text: Str, clauses: [Clause]) -> Text {
   var frame = "", done = 0
   for clause in clauses {
     for span in clause.figures {
-      frame.add("{text[done..span.start]}#")
+      frame.add("{text[done..span.start]}#{clause.header}")
       done = span.end
     }
   }
