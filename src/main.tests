@@ -420,3 +420,13 @@ test "a small number is linked if its words say what it counts, and stays linked
     )
   })
 }
+
+test "a sheet keeps its links when a copy of it appears in another folder" with scenarios {
+  with_files(() => {
+    _ = run_command(check_all)
+    write_file("backup/a.csv", tally)
+    write_file("tally/a.csv", corrected)
+    result = run_command("check r.md tally backup")
+    expect result.exit_code == 1 and result.stdout.contains("12.4 t should be 12.9 t")
+  })
+}
