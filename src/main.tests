@@ -430,3 +430,18 @@ test "a sheet keeps its links when a copy of it appears in another folder" with 
     expect result.exit_code == 1 and result.stdout.contains("12.4 t should be 12.9 t")
   })
 }
+
+test "links stay with their file, whatever else is named and however" with scenarios {
+  with_files(() => {
+    write_file("other/a.csv", "Hold,Net (kg),Wet\n1,500,1\n2,8200,4\n")
+    expect run_command("check r.md {each("tally", "tally other", "./other ./tally/a.csv")}")
+      == all_well
+
+    write_file("other/a.csv", tally)
+    write_file("tally/a.csv", each(corrected, "Hold,Net (kg),Wet\n1,12870,4\n2,8300,3\n"))
+    sheets = each("tally/", "other tally", "./tally other/a.csv", "other/../tally other")
+    result = run_command("check r.md {sheets}")
+    expect result.stdout.contains("12.4 t should be 12.9 t")
+      and result.stdout.ends_with("2 figures: 1 ok, 1 stale.\n")
+  })
+}
