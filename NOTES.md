@@ -68,6 +68,7 @@
   reads every cell. A column with both bare numbers of no unit and weights has no total.
 - A sheet that's missing, malformed or left off the command line has vanished until it's back. On
   the first run, one that can't be read is an error instead.
+- A sheet is known by where it is beside the report, then by its file's name, then by most of its rows.
 - A column under a new header is the old one if more than half of its rows read as they did.
 - A row is known by its labels, then by its other numbers, then by its neighbours. If that's in
   doubt, it has vanished. It's followed into another sheet if it arrives unchanged, and no sooner

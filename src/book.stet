@@ -127,9 +127,11 @@ fn note_headers(edit ids: Map<Text, Int>, all: [Column]) {
   }
 }
 
-// A sheet is known by its name, or if it's been renamed, by most of its rows.
+// A sheet is known by where it is. If it's been moved, it's known by its name, and if it's been
+// renamed, by most of its rows.
 fn pair_sheets(earlier: [Sheet], later: [Sheet]) -> Pairing {
   var pairs = Pairing.new(earlier.size, later.size)
+  pairs.join_in_order(at => copy earlier[at].location, at => copy later[at].location)
   pairs.join_in_order(at => some(copy earlier[at].name), at => some(copy later[at].name))
   if pairs.free_earlier().is_empty() or pairs.free_later().is_empty() { return pairs }
   (before, after) = (earlier.map(tally => lines(tally)), later.map(tally => lines(tally)))
@@ -231,6 +233,7 @@ fn Book.identify_arrivals(edit self) {
 spec fn is_same_sheet(kept: Sheet, tally: Sheet) -> Bool {
   kept.id == tally.id
     and kept.name == tally.name
+    and kept.location == tally.location
     and kept.mark == tally.mark
     and kept.separator == tally.separator
     and kept.is_gone == tally.is_gone

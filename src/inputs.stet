@@ -53,6 +53,24 @@ fn Tallies.note(edit self, e: io.Error) {
   @problems.push("{e.unquoted()}")
 }
 
+// Returns the way to a file from the report's folder, which stays the same if the job is moved.
+fn location(file_path: Str, report_path: Str) -> Text {
+  (from, to) = (report_path.cut_last('/').0.split('/').list(), file_path.split('/').list())
+  var shared = 0
+  while shared < from.size and to.get(shared) == from[shared] { shared += 1 }
+  "../".repeat(from.size - shared) + to[shared..].join("/")
+}
+
+expect location("/job/a.csv", "/job/r.md") == "a.csv"
+expect location("/job/tally/a.csv", "/job/text/r.md") == "../tally/a.csv"
+
+fn read_sheet(path: Path, name: Str, report_path: Str) -> Sheet {
+  Sheet {
+    ..sheet.parse(name, read_text(path)),
+    location: location(io.real_path(path), report_path),
+  }
+}
+
 pub fn Inputs.read_sheets(self) -> Tallies {
   var tallies = Tallies {}, files = List<Path>(), seen = Set<(Int, Int)>()
   for argument in @sheets {
@@ -72,11 +90,12 @@ pub fn Inputs.read_sheets(self) -> Tallies {
     }
   }
 
-  // A sheet goes by its file's name, so that it doesn't matter which folder the program runs in.
+  // A sheet is listed by its file's name, unless another has that too.
   names = files.map(path => file_name(path))
+  report_path = io.real_path(@report)
   for at, path in files {
     name = if names.count(other => other == names[at]) > 1 { path.display() } else { names[at] }
-    tallies.sheets.push(sheet.parse(name, read_text(path)) catch e {
+    tallies.sheets.push(read_sheet(path, name, report_path) catch e {
       match e {
         io.Error(cause) => tallies.note(cause)
         Unusable(cause) => tallies.problems.push(cause.message)

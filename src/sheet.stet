@@ -22,6 +22,8 @@ pub data Row { number: Size, cells: List<Text>, id: Int = 0, is_gone: Bool = fal
 
 pub data Sheet {
   name: Text,
+  // The way to its file from the report's folder, however the user spelled their paths.
+  location: Text? = none,
   mark: Mark,
   // What's between the cells. It's 0 if that wasn't saved.
   separator: u8 = 0,
