@@ -2,7 +2,8 @@
 
 ## Open questions about the spec
 - **Which file formats?** The spec names none. A report is plain text or Markdown, in English, and a
-  tally sheet is CSV or TSV. Word and Excel files are refused, with a message that says so.
+  tally sheet is CSV or TSV. Word and Excel files are refused, with a message that says so. In a
+  folder they're passed over without one, and a symbolic link that leads out of it can't be read.
 - **What happens to an uncertain figure when only some of its possible sources change?** It isn't
   known to be stale, so it's listed as "maybe stale", with what each source would have it show.
 - **How does a warning end, if the link was wrong or the source is gone for good?** The spec doesn't
@@ -19,7 +20,25 @@
   link of that place, though rule 5 would have it keep its own if it was moved.
 - **Is a small number still a figure once a label spells it?** If a row "Pier 5" is added, the 5 of
   "pier 5" becomes a name, and any link that it had is set aside unless it's flagged. That heals a
-  name that was typed ahead of its row, at the price of rule 8 for a figure such as "rice 12".
+  name that was typed ahead of its row, at the price of rule 8 for a figure such as "rice 12",
+  which isn't watched for as long as that label is there.
+- **Should a warning outlast a figure that can't be recognized?** It doesn't. If a stale 12.4 is
+  reworded and mistyped as 12.8 in one save, it's a new figure with no source. As "312-bag" or
+  "312/500", it's no figure at all. Either way `check` passes. It could warn of each flagged figure
+  that goes, but then deleting a sentence would need a way to end that warning.
+- **Was it renumbered, or corrected?** Rows that only have a count from 1 are followed by their
+  numbers. So if item 2 goes from 7 to 9 as item 1 goes to 7, "item 2 had 7" passes. A count that
+  starts higher is taken for codes, so renumbering it moves or loses links.
+- **Is a hold with another cargo the same row?** It is, since a cargo can't be told from a clerk. So
+  if its rice is replaced by maize, "the rice weighed 12.4 t" is given the maize's weight.
+- **Which rows are totals?** Only the word marks one. So a receiver called "Total Energies" is left
+  out of the sum with no warning, while a row called "Sum", a total with no label and a header of
+  numbers are added in.
+- **Is a file of the same name the same sheet?** It is if the old one isn't given too, so that a
+  folder can be moved. Checking against landed/t.csv in place of loaded/t.csv makes figures stale,
+  and not vanished.
+- **Should a heading rule out a row?** Only the sentence does. One that's copied from under "Hold 1"
+  to under "Hold 2" keeps hold 1's source, and passes, until its figure is changed.
 
 ## Rules that must always hold
 1. My report and my tally sheets are never edited.
@@ -37,9 +56,9 @@
 - Dates, times, ranges such as 10-12, codes, and names such as "hold 2" aren't figures. Numbers below
   a hundred may be written in words, with or without a hyphen, and their corrections are given in
   digits. Dozens aren't figures.
-- A number after "No. 2 hold" is a figure. So is a count of packages after "this hold" or "the
-  forward hold", unless the sheets have a hold of that number. Beside a month, only 1 to 31 and 1900
-  to 2099 are part of a date, and "may" needs its capital.
+- A count of packages after "No. 2 hold" is a figure. So is any other number there, or a count after
+  "this hold" or "the forward hold", unless the sheets have a hold of that number.
+- Beside a month, only 1 to 31 and 1900 to 2099 are part of a date. A day's "May" needs its capital.
 - A name that only the sheets make one, such as "pier 5", stays a name after its row has gone, for as
   long as a sentence with a figure uses it. A new label doesn't make a name of a linked figure,
   unless that's a whole number below 100 that agrees with its source.
@@ -50,7 +69,8 @@
 - "Tank 1S" and "tank 1P" are different rows. With a space, as in "1 S", an A, I or S isn't seen.
 - In the report, 1,200 is twelve hundred, and 12,5 is 12.5. An ordinary space doesn't group digits.
 - A ton is a metric tonne, unless it's called long or short. A count of packages is never a weight,
-  and has lost its source if that gets a unit, unless it was linked by a version that didn't note this.
+  and has lost its source if that gets a unit. A link from an older REPORT.links may not know that
+  it's a count until it's typed over or relinked.
 - A half rounds away from zero. "Over 12" was rounded down, and "nearly 13" and "not over 13" up.
 - 12,400 is exact if its source was. If it follows "about", or its source was 12,437, it's rounded to
   hundreds. A round number keeps two significant digits, unless it's hedged and needs fewer.
@@ -65,10 +85,11 @@
   UTF-8 is read as Latin-1.
 - If a header has no unit, bare numbers take the one unit that other cells of their column have.
   Later edits don't change the unit of a bare number that they leave alone, or a mark that still
-  reads every cell. A column with both bare numbers of no unit and weights has no total.
+  reads every cell. If that leaves numbers with no unit among weights, the column has no total.
+- "Bags (50 kg)" is a column of counts.
 - A sheet that's missing, malformed or left off the command line has vanished until it's back. On
   the first run, one that can't be read is an error instead.
-- A sheet is known by where it is beside the report, then by its file's name, then by most of its rows.
+- A sheet is known by its path from the report, then by its file's name, then by most of its rows.
 - A column under a new header is the old one if more than half of its rows read as they did.
 - A row is known by its labels, then by its other numbers, then by its neighbours. If that's in
   doubt, it has vanished. It's followed into another sheet if it arrives unchanged, and no sooner

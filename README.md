@@ -27,7 +27,8 @@ Now edit and save any file in tmp/demo. If hold 1's weight in weights.csv goes f
 | `stalefig relink REPORT SHEETS... --at 7:19` | Links that figure afresh, if its link is wrong or its source is gone for good. |
 
 The links are kept in REPORT.links, beside the report. Start while the figures still agree with the
-sheets: one that was outdated before the first run has nothing to be linked to.
+sheets: one that was outdated before the first run has nothing to be linked to. For the same reason,
+take REPORT.links along if you rename or copy the report, or open it through a symbolic link.
 
 A figure isn't linked to a row or column when its words name another one in its place. A whole number
 below 100 isn't watched until its sentence says what it counts: by its column ("9 were torn"), by
@@ -48,7 +49,8 @@ still link it, as "the maize took 9 days" would be. A link that a figure already
 ## What's proved
 
 The proofs begin with the figures, words and cells that were read, and are about runs that don't
-panic.
+panic. They take for granted which row, column and sheet is which after a save. Telling one that has
+moved from one that has vanished is only tested.
 
 **Verdicts**
 - A figure is flagged exactly when one of its sources has vanished or no longer gives it. It's
@@ -61,6 +63,7 @@ panic.
 **Values**
 - A column's total is the exact sum of its numbers, even in mixed units, leaving out rows that have
   gone or are marked as totals. It has one exactly when it has numbers and they're of one kind.
+  Deciding which rows are totals, and which unit a bare number has, is only tested.
 - Every value that's judged is such a total or a cell that's still there, and none is left out.
   That no two rows or columns are taken for the same one is only tested.
 
@@ -80,14 +83,15 @@ panic.
   successor, or is kept with them in case it's pasted back.
 - A figure is recognized if the report is unedited. It's also recognized, wherever its sentence has
   moved under the same headings, if only the figures have changed and no other sentence, even a
-  deleted one, has those words. Recognizing it in other cases, such as new words, is only tested.
+  deleted one, has those words. In a table, its headers have to be the same too. Recognizing it in
+  other cases, such as new words, is only tested.
 - Rewording only costs a figure a link if it's left with one that the new words label better. Any
   new link gives the figure, and is labelled better than all the old ones. Scoring the labels is only
   tested.
 - A flagged figure that's recognized as typed over still has a link, unless it's now in another kind
   of unit.
 - Forgetting what has gone changes nothing that's still in the sheets, and keeps the row or sheet of
-  every link, even a deleted sentence's. Recognizing a row that moves or comes back is only tested.
+  every link, even a deleted sentence's.
 - `relink` itself changes the links of no figure that starts anywhere else.
 
 **New links**
