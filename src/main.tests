@@ -445,3 +445,71 @@ test "links stay with their file, whatever else is named and however" with scena
       and result.stdout.ends_with("2 figures: 1 ok, 1 stale.\n")
   })
 }
+
+const first_section = "## Hold 1\n\nWe counted 24,874 bags, of which 12 were wet.\n"
+
+test "a section that's copied under another hold doesn't keep the first one's cells"
+    with scenarios {
+  with_files(() => {
+    expect_listing(first_section, holds, 0, """
+      We counted 24,874 bags, of which 12 were wet.
+        r.md:3:12: ok: 24,874
+          t.csv C2 (Hold 1, Rice, Bags) is 24874
+        r.md:3:34: ok: 12
+          t.csv D2 (Hold 1, Rice, Wet) is 12
+
+      2 figures: 2 ok.
+
+      """)
+
+    expect_listing(
+      "{first_section}\n## Hold 2\n\nWe counted 16,370 bags, of which 12 were wet.\n",
+      holds.replace(",12,", ",13,"),
+      1,
+      """
+        We counted 24,874 bags, of which 12 were wet.
+          r.md:3:12: ok: 24,874
+            t.csv C2 (Hold 1, Rice, Bags) is 24874
+          r.md:3:34: stale: 12 should be 13
+            t.csv D2 (Hold 1, Rice, Wet) is 13
+
+        We counted 16,370 bags, of which 12 were wet.
+          r.md:7:12: ok: 16,370
+            t.csv C3 (Hold 2, Maize, Bags) is 16370
+          r.md:7:34: no source: 12
+
+        4 figures: 1 no source, 2 ok, 1 stale.
+
+        """,
+    )
+  })
+}
+
+test "a heading rules out other rows, but not a total or a row that's mentioned" with scenarios {
+  with_files(() => {
+    expect_listing(
+      "## Hold 2\n\n### Damage\n\nThere were 31 torn bags. The coffee had 5 wet bags.\n\nHold 1 was opened next. It had 12 wet bags.\n\nIn all, 47 bags were torn.\n",
+      holds,
+      0,
+      """
+        There were 31 torn bags.
+          r.md:5:12: no source: 31
+
+        The coffee had 5 wet bags.
+          r.md:5:41: ok: 5
+            t.csv D4 (Hold 3, Coffee, Wet) is 5
+
+        It had 12 wet bags.
+          r.md:7:32: ok: 12
+            t.csv D2 (Hold 1, Rice, Wet) is 12
+
+        In all, 47 bags were torn.
+          r.md:9:9: ok: 47
+            t.csv (total of Torn) is 47
+
+        4 figures: 1 no source, 3 ok.
+
+        """,
+    )
+  })
+}
