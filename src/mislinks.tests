@@ -177,3 +177,67 @@ test "a small number is linked only if its words say what it counts" (
     if says_what and naming is not none { expect found.has(place) }
   }
 }
+
+// What else is among a section's headings. None of it says which row it's about.
+table Nesting | above: Str                  | below: Str {
+  alone       | ""                          | ""
+  under_title | "# Voyage 42 from Santos\n" | ""
+  over_topic  | ""                          | "### Damage\n"
+  over_day    | ""                          | "### Day 1\n#### Photo 3\n"
+  over_tank   | ""                          | "### Tank 3\n"
+}
+
+fn Hold.section(self, container: Spelling?, nesting: Nesting, body: Str) -> Text {
+  title = @called(if container is some(spelling) { :container(spelling) } else { :hold })
+  "{nesting.above}## {title}\n{nesting.below}{body}"
+}
+
+test "a figure is linked to the row that its heading names, or to none" (
+  tally: Tally,
+  hold: Hold,
+  misread: Hold,
+  damage: Damage,
+  container: Spelling?,
+  nesting: Nesting,
+  opening: Bool,
+) {
+  number = tally.value(Place { hold: misread, damage })
+  meant = Place { hold, damage }
+  expected: List<Place> = if tally.value(meant) == number { [meant] } else { [] }
+  body = "{if opening { "From Santos, " } else { "" }}{number} bags were found {damage.name}."
+  text = hold.section(container, nesting, body)
+  for route in Route.all {
+    // A sentence that's cut and comes back word for word has been moved, and keeps its links.
+    is_moved = route is :after_deleted_twin
+    twin = misread.section(container, nesting, if is_moved { "Here {body}" } else { body })
+    expect (route, route.sources(tally, text, number, twin)) == (route, expected)
+  }
+}
+
+test "under any heading, a figure is linked to the row that its words mention" (
+  tally: Tally,
+  heading: Hold,
+  hold: Hold,
+  damage: Damage,
+  naming: Naming,
+  nesting: Nesting,
+  is_in_sentence_before: Bool,
+) {
+  meant = Place { hold, damage }
+  number = tally.value(meant)
+  body = if is_in_sentence_before {
+    "We opened {hold.called(naming)}. There {number} bags were found {damage.name}."
+  } else {
+    meant.sentence(number, naming)
+  }
+
+  found = Route.typed.sources(tally, heading.section(none, nesting, body), number, "")
+
+  // The sentence before counts for no more than a heading, whose own row may have the number too.
+  rival = Place { hold: heading, damage }
+  if is_in_sentence_before and tally.value(rival) == number {
+    expect not found.is_empty() and found.all(place => place == meant or place == rival)
+  } else {
+    expect found == [meant]
+  }
+}
