@@ -20,6 +20,8 @@ pub data SheetEntry {
   number_headers: List<Set<Text>> = [],
   // The package words that are a row's whole label, such as "Cartons".
   package_labels: Set<Text> = Set(),
+  // The terms that more than one row has.
+  shared_terms: Set<Text> = Set(),
 }
 
 // "Wet bags" doesn't name a row of "Wet hides" or of "Rice in bags".
@@ -69,6 +71,7 @@ pub fn Catalog.new(book: Book) -> Catalog {
       catalog.columns[(tally.id, column.id)] = entry
     }
 
+    var seen = Set<Text>()
     for at, row in tally.rows {
       var row_terms = Set<Text>()
       for label in labels(tally, row) {
@@ -79,7 +82,13 @@ pub fn Catalog.new(book: Book) -> Catalog {
         }
       }
 
-      if not row.is_gone { present.row_ids.push(row.id) }
+      if not row.is_gone {
+        present.row_ids.push(row.id)
+        for term in row_terms {
+          if not seen.add(term) { present.shared_terms.add(term) }
+        }
+      }
+
       catalog.note_names(row_terms)
       catalog.rows[row.id] = RowEntry {
         sheet_id: tally.id,

@@ -193,3 +193,35 @@ test "rows that differ only in the letter after their number are told apart" (pi
   expect sources("Bay 2{first} had 500 bags.", bays) == "B2"
   expect sources("Bay 2{second} had 500 bags.", bays) == expected
 }
+
+test "the nearest heading that names a hold counts, until its section ends" {
+  expect sources("# Hold 1\n## Hold 3\nWe saw 118 torn and 12 wet.") == "E4 -"
+  expect sources("# Hold 1\n## Hold 3\n## Notes\nWe saw 118 torn and 12 wet.") == "- D2"
+  expect sources("## Hold 1\n## Notes\nWe saw 118 torn.") == "E4"
+  expect sources("## Holds 1 and 3\nWe saw 118 torn and 12 wet.") == "E4 D2"
+}
+
+test "a heading names a row as a sentence would" {
+  expect sources("# No. 2 hold\nWe saw 118 torn.") == "-"
+  expect sources("# Hold 2: 3 bags torn\nWe saw 118 torn.") == "- -"
+  expect sources("# Hold 2\nWe saw 118.", "Stow,Torn\nHold 2,7\nDeck,118") == "-"
+  expect sources("# Pier 4\nWe saw 118.", "Place,Torn\nPier 4,7\nPier 5,118") == "-"
+  tanks = "Tank,Volume (m3)\n1P,500\n1S,600\n2P,7"
+  expect sources("# Tank 1S\n500 m3 or 600 m3\n# Tank 1P\n500 m3 or 600 m3", tanks) == "- B3 B2 -"
+}
+
+test "a heading that names a day or a cargo rules nothing out" {
+  expect sources("# Rice\nWe saw 118 torn.") == "E4"
+  expect sources("# Day 1\nWe saw 118 torn.", "Day,Torn\n1,7\n2,118") == "B3"
+}
+
+test "only the sentence just before may mention another hold" {
+  expect sources("# Hold 1\nHold 3 was opened. It smelled. We saw 118 torn.") == "-"
+  expect sources("# Hold 1\nHold 3 was opened.\n\nWe saw 118 torn.") == "-"
+}
+
+test "a word that rows share doesn't mention one, even if the heading's hold has no row yet" {
+  cargoes = "Hold,Cargo,Wet\n1,Rice,112\n2,Rice,104\n3,Tea,105"
+  expect sources("# Hold {each(2, 4)}\nThe rice had 112 wet. The tea had 105 wet.", cargoes)
+    == "- C4"
+}

@@ -8,6 +8,8 @@ pub data Passage {
   // All the headings above it, from the outermost.
   heading: Text,
   opens_paragraph: Bool,
+  // How deep it is, if it's a heading itself.
+  level: Int? = none,
   // The headers of the columns, if it's a table's row.
   headers: List<Text> = [],
 }
@@ -58,9 +60,9 @@ fn is_entry(line: Str) -> Bool {
 
 fn is_rule(line: Str) -> Bool { line.bytes.all(byte => byte is '-' | '=' | '|' | ':' | ' ') }
 
-fn Splitter.add(edit self, start: Size, end: Size, opens_paragraph: Bool) {
+fn Splitter.add(edit self, start: Size, end: Size, opens_paragraph: Bool, level: Int? = none) {
   heading = @headings.map(((_, title)) => title).join(" / ")
-  @passages.push(Passage { start, end, heading, opens_paragraph, headers: @headers })
+  @passages.push(Passage { start, end, heading, opens_paragraph, level, headers: @headers })
 }
 
 fn Splitter.close_paragraph(edit self) {
@@ -80,7 +82,7 @@ fn Splitter.close_paragraph(edit self) {
 
 fn Splitter.add_heading(edit self, level: Int, start: Size, end: Size) {
   @headings.retain(((outer, _)) => outer < level)
-  @add(start, end, true)
+  @add(start, end, true, level)
   @headings.push((level, @text[start..end].trim()))
 }
 

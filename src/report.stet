@@ -31,6 +31,10 @@ pub data Sentence {
   terms: Set<Text>,
   // The terms of its headings and of the sentence before it, and the last names in its paragraph.
   background: Set<Text>,
+  // What each of its headings names, if that's a hold or the like, from the nearest outwards.
+  subjects: List<Set<Text>> = [],
+  // The terms of the sentence before it in its paragraph.
+  previous: Set<Text> = Set(),
   figures: List<Figure>,
   // Which rules made its terms. The first edition took container numbers apart.
   edition: Int = 1,
@@ -154,6 +158,7 @@ fn read_sentence(
 pub fn parse(text: Str, known_names: Set<Text>) -> List<Sentence> {
   var sentences = List<Sentence>(), locator = Locator { text }
   var previous_terms = Set<Text>(), last_names = Set<Text>()
+  var subjects = List<(Int, Set<Text>)>()
   for passage in prose.split(text) {
     if passage.opens_paragraph {
       previous_terms.clear()
@@ -162,7 +167,13 @@ pub fn parse(text: Str, known_names: Set<Text>) -> List<Sentence> {
 
     var sentence = read_sentence(passage, known_names, edit locator, edit last_names)
     sentence.background.add_all(previous_terms.filter(term => not terms.is_name(term)))
-    previous_terms = copy sentence.terms
+    sentence.previous = replace(edit previous_terms, sentence.terms)
+    if passage.level is some(level) { subjects.retain(((outer, _)) => outer < level) }
+    sentence.subjects = subjects.map(((_, subject)) => subject)
+    if passage.level is some(level) and terms.subject_of(sentence.terms) is some(subject) {
+      subjects.insert(0, (level, subject))
+    }
+
     if sentence.figures.is_empty() { continue }
     sentence.background.add_all(terms.of(passage.heading))
     sentences.push(sentence)

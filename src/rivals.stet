@@ -20,7 +20,39 @@ pub spec fn is_ruled_out(
   tally = sheet_at(catalog, own.sheet)
   has_rival_name(tally, own, figure, sentence)
     or has_rival_column(tally, own, figure)
-    or source is :cell(_, _) and has_rival_row(catalog, own, figure, sentence)
+    or source is :cell(_, _)
+      and (has_rival_row(catalog, own, figure, sentence) or any depth in 0..sentence.subjects.size {
+        has_rival_heading(catalog, own, sentence, depth)
+      })
+}
+
+// Under one hold's heading, another hold's row is ruled out if nothing nearer has a word of it.
+pub proof fn heading_keeps_out_other_holds(
+  catalog: Catalog,
+  source: Source,
+  figure: Figure,
+  sentence: Sentence,
+  depth: Size,
+) {
+  require source is :cell(_, _), depth < sentence.subjects.size
+  claim if catalog.labels_of(source) is some(own) and is_foreign(own.row, sentence, depth) {
+    is_ruled_out(catalog, source, figure, sentence)
+  }
+}
+
+spec fn is_foreign(row: Set<Text>, sentence: Sentence, depth: Int) -> Bool {
+  subject = sentence.subjects.get(depth) else return false
+  (terms.contradict(row, subject) or terms.differ_in_container(row, subject))
+    and every term in row {
+      terms.is_kind_of_name(term, row) or not is_near(term, sentence, depth)
+    }
+}
+
+// Whether a term is in a sentence, the one before it, or one of its subjects as far as this one.
+spec fn is_near(term: Str, sentence: Sentence, depth: Int) -> Bool {
+  sentence.terms.has(term)
+    or sentence.previous.has(term)
+    or any at, subject in sentence.subjects { at <= depth and subject.has(term) }
 }
 
 spec fn sheet_at(catalog: Catalog, at: Int) -> SheetEntry {
@@ -61,6 +93,45 @@ spec fn has_rival_row(catalog: Catalog, own: Labels, figure: Figure, sentence: S
 
   fits_another_row(catalog, own, sentence.terms, says_total)
     and (not clause_mentions_row or fits_another_row(catalog, own, figure.terms, says_total))
+}
+
+// Whether one of a sentence's subjects is another row than the source's, which nothing mentions.
+spec fn has_rival_heading(catalog: Catalog, own: Labels, sentence: Sentence, depth: Int) -> Bool {
+  subject = sentence.subjects.get(depth) else return false
+  tally = sheet_at(catalog, own.sheet)
+  says_total = cells.is_total_label(sentence.text)
+  is_in_sheet = names_some_row(catalog, own.sheet, subject)
+  mentions_row = any term in own.row {
+    is_near(term, sentence, depth)
+      and is_row_word(tally, term, says_total)
+      and not terms.is_kind_of_name(term, own.row)
+      and (is_in_sheet or terms.names_subject(term) or not tally.shared_terms.has(term))
+  }
+
+  not mentions_row
+      and (terms.contradict(own.row, subject) or terms.differ_in_container(own.row, subject))
+    or fits_another_row(catalog, own, words_under(sentence, depth, own.row), says_total)
+}
+
+spec fn names_some_row(catalog: Catalog, sheet: Int, subject: Set<Text>) -> Bool {
+  any name in subject { terms.is_name(name) and some_row_has(catalog, sheet, [name]) }
+}
+
+// Returns one of a sentence's subjects, and the terms of a row that are in the sentence, the one
+// before it or a nearer subject.
+fn words_under(sentence: Sentence, depth: Int, row: Set<Text>) -> Set<Text> {
+  claim every term: Text {
+    result.has(term)
+      == (sentence.subjects[depth].has(term) or row.has(term) and is_near(term, sentence, depth))
+  }
+
+  mentions = row.filter(term => {
+    sentence.terms.has(term)
+      or sentence.previous.has(term)
+      or sentence.subjects[..depth].any(nearer => nearer.has(term))
+  })
+
+  mentions.union(sentence.subjects[depth])
 }
 
 spec fn is_row_word(tally: SheetEntry, term: Str, says_total: Bool) -> Bool {
@@ -147,7 +218,7 @@ pub fn Wording.names_another(edit self, source: Source) -> Bool {
   own = @rivals.catalog.labels_of(source) else return false
   @has_other_name(own)
     or @names_other_column(own)
-    or source is :cell(_, _) and @names_other_row(own)
+    or source is :cell(_, _) and (@names_other_row(own) or @is_under_other_row(own))
 }
 
 // As "hold 2" is for a cell of hold 1, even if the sheet has no hold 2.
@@ -198,6 +269,43 @@ fn Wording.names_other_row(edit self, own: Labels) -> Bool {
   not in_clause.any(term => own.row.has(term)) or @favours_other_row(own, in_clause)
 }
 
+// A nearer heading that names a tank doesn't free a figure from the hold that the tank is under.
+fn Wording.is_under_other_row(edit self, own: Labels) -> Bool {
+  claim result == any depth in 0..@sentence.subjects.size {
+    has_rival_heading(@rivals.catalog, own, @sentence, depth)
+  }
+
+  for depth in 0..@sentence.subjects.size {
+    if @heading_names_other_row(own, depth) { return true }
+  }
+
+  false
+}
+
+fn Wording.heading_names_other_row(edit self, own: Labels, depth: Size) -> Bool {
+  require depth < @sentence.subjects.size
+  claim result == has_rival_heading(@rivals.catalog, own, @sentence, depth)
+
+  subject = @sentence.subjects[depth]
+  words = words_under(@sentence, depth, own.row)
+  names = @row_names(own, words)
+  if terms.contradict(own.row, subject) or terms.differ_in_container(own.row, subject) {
+    // Until the heading's row is there to compare with, it may share any word that others do.
+    is_in_sheet = @has_named_row(own.sheet, subject)
+    shared = @rivals.catalog.sheets[own.sheet].shared_terms
+    is_mentioned = names.any(term => {
+      own.row.has(term)
+        and not terms.is_kind_of_name(term, own.row)
+        and (is_in_sheet or terms.names_subject(term) or not shared.has(term))
+    })
+
+    if not is_mentioned { return true }
+  }
+
+  proof names_stand_for_words(@rivals.catalog, own, names, words, @says_total)
+  @favours_other_row(own, names)
+}
+
 // Returns the words that name a row of the source's sheet, or its own row even if that has gone.
 // "All" has the term of a total, but it's too common a word to name a row such as "Total".
 fn Wording.row_names(self, own: Labels, words: Set<Text>) -> List<Text> {
@@ -222,6 +330,16 @@ fn Wording.favours_other_row(edit self, own: Labels, names: [Text]) -> Bool {
     }
 
     if not own.row.has(term) and @has_row(own.sheet, copy shared + [term]) { return true }
+  }
+
+  false
+}
+
+fn Wording.has_named_row(edit self, sheet: Size, subject: Set<Text>) -> Bool {
+  claim result == names_some_row(@rivals.catalog, sheet, subject)
+
+  for name in subject {
+    if terms.is_name(name) and @has_row(sheet, [name]) { return true }
   }
 
   false

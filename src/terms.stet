@@ -20,6 +20,13 @@ const naming = word_set("""
   photo annex appendix sheet code date year ticket
   """)
 
+// These say when or by whom something was counted, or where it's written, and not what it is.
+const circumstances = word_set("""
+  date day week year shift gang crane voyage imo page section clause paragraph figure fig table photo
+  annex appendix sheet january february march april may june july august september october november
+  december jan feb mar apr jun jul aug sep sept oct nov dec
+  """)
+
 const counted = word_set("""
   bags sacks cartons boxes cases crates drums pallets bales bundles coils rolls pieces pcs packages
   pkgs units containers bag sack carton box case crate drum pallet bale bundle coil roll piece package
@@ -123,11 +130,15 @@ fn code(piece: Str, previous: Str) -> Text? {
   if piece.size == 1 and piece != "s" { piece } else { none }
 }
 
+fn is_lettered_code(word: Str) -> Bool {
+  word.size > 1 and word.bytes.skip(0, digit) == word.size - 1
+}
+
 // Returns the codes such as the 1S of "tank 1S", whose letter alone might be passed over as filler.
 fn lettered_codes(text: Str) -> List<Text> {
   unicode
     .split_where(text, c => not c.is_digit() and not unicode.is_letter(c))
-    .filter(word => word.size > 1 and word.bytes.skip(0, digit) == word.size - 1)
+    .filter(word => is_lettered_code(word))
     .map(word => word.lower_ascii())
     .filter(word => is_filler(word.last_bytes(1)))
 }
@@ -171,6 +182,19 @@ pub fn is_kind_of_name(term: Str, all: Set<Text>) -> Bool {
 
 const packages: Set<Text> = Set.of(counted.map(word => stem(word)))
 const generic: Set<Text> = Set.of(naming.union(counted).map(word => stem(word)))
+
+const circumstantial: Set<Text> = Set.of(circumstances.map(word => stem(word)))
+
+// Whether a term names a hold, a container or the like, as "day 2" and "photo 3" don't.
+pub fn names_subject(term: Str) -> Bool {
+  is_name(term) and not circumstantial.has(term.cut(' ').0)
+}
+
+// Returns the terms by which a heading names a hold or the like, with the letter of "tank 1P".
+pub fn subject_of(heading: Set<Text>) -> Set<Text>? {
+  if not heading.any(term => names_subject(term)) { return none }
+  heading.filter(term => names_subject(term) or term.size == 1 or is_lettered_code(term))
+}
 
 pub fn is_package(term: Str) -> Bool { packages.has(term) }
 
