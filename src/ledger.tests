@@ -407,3 +407,42 @@ test "each figure in a table is judged by its own header, however the table is l
       == cells.map(cell => if cell.1 == 0 { "current" } else { "stale {cell.0.2}" }).join("; ")
   }
 }
+
+const counted = "We counted 24,874 bags, of which 12 were wet."
+
+// Hold 1 has been recounted if `wet` isn't 12.
+fn Ledger.see_holds(edit self, text: Str, wet: Int = 12, other_wet: Int = 4) -> Text {
+  @see_sheet(text, "Hold,Bags,Wet\n1,24874,{wet}\n2,16370,{other_wet}\n3,1605,5")
+}
+
+test "a small figure is a new one when its heading's hold is changed" {
+  var ledger = Ledger.new()
+  _ = ledger.see_holds("# Hold 1\n{counted}")
+  expect ledger.see_holds("# Hold 2\n{counted}", wet: 13) == "current; unlinked"
+  expect ledger.see_holds("# Hold 1\n{counted}", wet: 13) == "current; stale 13"
+}
+
+test "a section may be copied with its heading, and given its hold in a later save" {
+  var ledger = Ledger.new()
+  for copies in 1..3 { _ = ledger.see_holds("# Hold 1\n{counted}\n".repeat(copies)) }
+  second = counted.replace("24,874", each("24,874", "16,370"))
+  expect ledger.see_holds("# Hold 1\n{counted}\n# Hold 2\n{second}", wet: 13)
+    == "current; stale 13; current; unlinked"
+}
+
+test "a copy doesn't take the links of a sentence that's reworded in the same save" {
+  var ledger = Ledger.new()
+  _ = ledger.see_holds("# Hold 1\n{counted}")
+  (reworded, expected) = each(
+    (counted.replace("were", "were found"), "stale 13"),
+    (counted.replace("12 were", "13 were found"), "current"),
+  )
+  text = "# Hold 1\n{reworded}\n# Hold 2\n{counted.replace("24,874", "16,370")}"
+  expect ledger.see_holds(text, wet: 13) == "current; {expected}; current; unlinked"
+}
+
+test "a sentence that's cut, and pasted under another hold in a later save, keeps its links" {
+  var ledger = Ledger.new()
+  for text in ["# Hold 1\n{counted}", ""] { _ = ledger.see_holds(text) }
+  expect ledger.see_holds("# Hold 2\n{counted}", wet: 13) == "current; stale 13"
+}
