@@ -446,3 +446,79 @@ test "a sentence that's cut, and pasted under another hold in a later save, keep
   for text in ["# Hold 1\n{counted}", ""] { _ = ledger.see_holds(text) }
   expect ledger.see_holds("# Hold 2\n{counted}", wet: 13) == "current; stale 13"
 }
+
+// The three holds' sections, in some order, each of which has a sentence or is empty.
+data Layout { seed: u64, is_filled: [Bool; 3], has_topics: Bool }
+
+fn Layout.holds(self) -> List<Int> {
+  var holds: List<Int> = [1, 2, 3], rng = random.new(@seed)
+  rng.shuffle(edit holds)
+  holds
+}
+
+fn Layout.section(self, hold: Int, body: Str) -> Text {
+  "# Hold {hold}\n{if @has_topics { "## Damage\n" } else { "" }}{body}\n"
+}
+
+const findings: List<Text> = [
+  "We counted 24,874 bags, of which 12 were wet.",
+  "Of the 16,370 bags, 4 were wet.",
+  "Water had reached 5 wet bags.",
+]
+
+test "changing headings' holds does what changing them in the sentences would" (
+  layout: Layout,
+  new_holds: [u8; 3],
+  is_recounted: Bool,
+  is_twelve_twice: Bool,
+) {
+  var by_headings = Ledger.new(), by_sentences = Ledger.new()
+  for is_changed in [false, true] {
+    var headed = "", plain = ""
+    for hold in layout.holds() {
+      named = if is_changed { 1 + Int(new_holds[hold - 1]) % 4 } else { hold }
+      is_filled = layout.is_filled[hold - 1]
+      headed.add(layout.section(named, if is_filled { findings[hold - 1] } else { "All was dry." }))
+      if is_filled { plain.add("In hold {named}: {findings[hold - 1]}\n\n") }
+    }
+
+    wet = if is_changed and is_recounted { 13 } else { 12 }
+    other_wet = if is_changed and is_twelve_twice { 12 } else { 4 }
+    expect by_headings.see_holds(headed, wet, other_wet)
+      == by_sentences.see_holds(plain, wet, other_wet)
+  }
+}
+
+fn Ledger.links_of(self, text: Str) -> List<List<Link>>? {
+  @sentences.first_where(sentence => sentence.text == text)?.figures.map(figure => figure.links)
+}
+
+test "sentences keep their links as they move among the holds, in one save or two" (
+  layout: Layout,
+  moves: List<(u8, u8, Bool)>,
+  is_twelve_twice: Bool,
+) {
+  var ledger = Ledger.new(), homes: [Int?; 3] = [1, 2, 3], steps = [homes] + List<[Int?; 3]>()
+  for (which, hold, is_cut_first) in moves {
+    homes[which % 3] = none
+    if is_cut_first { steps.push(homes) }
+    homes[which % 3] = 1 + Int(hold) % 3
+    steps.push(homes)
+  }
+
+  var first_links = List<List<List<Link>>?>()
+  for at, step in steps {
+    text = layout.holds().map(hold => {
+      present =
+        findings.filter(finding => step[findings.find(finding) else panic("listed")] == hold)
+      layout.section(hold, present.join("\n\n"))
+    })
+
+    _ = ledger.see_holds(text.join(""), other_wet: if at > 0 and is_twelve_twice { 12 } else { 4 })
+    links = findings.map(finding => ledger.links_of(finding))
+    if at == 0 { first_links = links }
+    for which, home in step {
+      if home is not none { expect links[which] == first_links[which] }
+    }
+  }
+}
