@@ -3,7 +3,7 @@ import ./report
 
 // Fits a sentence's first figure to one cell.
 fn fitted(text: Str, cell: Str) -> Fit? {
-  figure = report.parse(text, Set())[0].figures[0]
+  figure = report.parse(text, Set()).sentences[0].figures[0]
   value = cells.quantity(cell, :point) else panic("the cell is a number")
   var result: Fit? = none
   Index.new([(:cell(1, 1), value)])

@@ -6,7 +6,8 @@ import ./lineage { Origin, Spot, are_only_alike, is_unedited }
 import ./linker { Linker, quotable }
 import ./naming { known_names, names_in_use }
 import ./numerals { Numeral }
-import ./report { Figure, Position, Sentence }
+import ./report { Figure, Position, Section, Sentence }
+import ./sections { Cutting, Sections, Shift }
 import ./sheet { Sheet }
 import ./units { Quantity }
 import ./verdict { Link }
@@ -18,6 +19,9 @@ pub type Ledger {
   pub readonly sentences: List<Sentence> = [],
   // Deleted sentences whose figures had links, in case they're pasted back.
   deleted: List<Sentence> = [],
+  // Those of them whose words have been in the report since.
+  repeated: Set<Cutting> = Set(),
+  outline: List<Section> = [],
   // The values that sources have lost since the report's figures were last edited.
   former: List<(Source, Quantity)> = [],
   // The sheets' names that the sentences use. "Pier 5" is still a name once its row has gone.
@@ -37,19 +41,24 @@ pub fn Ledger.update(edit self, report_text: Str, take sheets: List<Sheet>) {
     new_book.values(),
     lost_values(before.quoted(), new_book.values()),
   )
-  spec parsed = report.parse(
+  spec read_report = report.parse(
     report_text,
     known_names(Catalog.new(new_book), before.names, before.sentences, new_book.values()),
   )
+  spec parsed = read_report.sentences
+  spec old_report = report.restore(before.sentences, before.outline)
+  spec shifts = Sections.new(old_report, before.deleted, before.repeated, read_report)
 
   // The ledger has the report's figures, and the sheets' rows.
   claim differ_only_in_links(@sentences, parsed) and @book.has_all_present(new_book)
 
   // No figure is given a source that its words rule out, unless it goes on from one that had it.
-  claim adds_only_allowed(judged_by, before.sentences, before.deleted, parsed, @sentences)
+  claim adds_only_allowed(judged_by, before.sentences, before.deleted, parsed, shifts, @sentences)
 
   // Each linked figure passes its links on, or is kept with them in case it's pasted back.
-  claim loses_no_link(judged_by, before.sentences, before.deleted, parsed, @sentences, @deleted)
+  claim loses_no_link(
+    judged_by, before.sentences, before.deleted, parsed, shifts, @sentences, @deleted,
+  )
 
   // It does pass them on if the report wasn't edited, or if its sentence can't be mistaken.
   claim follows_plain_cases(judged_by, before.sentences, before.deleted, parsed, @sentences)
@@ -72,8 +81,14 @@ pub fn Ledger.update(edit self, report_text: Str, take sheets: List<Sheet>) {
   catalog = Catalog.new(@book)
   names = known_names(catalog, @names, @sentences, values)
   later = report.parse(report_text, names)
-  is_edited = later.map(sentence => sentence.text) != @sentences.map(sentence => sentence.text)
-  (@sentences, @deleted) = follow(Linker.new(catalog, values, former), @sentences, @deleted, later)
+  is_edited =
+    later.sentences.map(sentence => sentence.text) != @sentences.map(sentence => sentence.text)
+  saved = report.restore(@sentences, @outline)
+  layout = Sections.new(saved, @deleted, @repeated, later)
+  (@sentences, @deleted) =
+    follow(Linker.new(catalog, values, former), @sentences, @deleted, later.sentences, layout)
+  @repeated = sections.repeated(@repeated, @deleted, @sentences)
+  @outline = later.outline
   @former = if is_edited { [] } else { former }
   @names = names_in_use(@sentences, @deleted, names)
   @book.forget_gone(sources_in(@sentences) + sources_in(@deleted) + @former.map(pair => pair.0))
@@ -130,15 +145,16 @@ fn follow(
   live: [Sentence],
   deleted: [Sentence],
   later: [Sentence],
+  layout: Sections,
 ) -> (List<Sentence>, List<Sentence>) {
   claim differ_only_in_links(result.0, later)
-  claim adds_only_allowed(linker, live, deleted, later, result.0)
-  claim loses_no_link(linker, live, deleted, later, result.0, result.1)
+  claim adds_only_allowed(linker, live, deleted, later, layout, result.0)
+  claim loses_no_link(linker, live, deleted, later, layout, result.0, result.1)
   claim follows_plain_cases(linker, live, deleted, later, result.0)
   claim if reads_same(live, later) { has_same_links(result.0, live) }
 
   earlier = live + deleted
-  traced = lineage.trace_origins(earlier, live.size, later)
+  traced = lineage.trace_origins(earlier, live.size, later, layout)
   var linked = copy later, continued = Set<Spot>()
   for sentence_at, sentence in later {
     invariant differ_only_in_links(linked, later)
@@ -162,13 +178,26 @@ fn follow(
 
       place = Spot { sentence: sentence_at, figure: at }
       var origin = traced[place]
+      shift: Shift = if origin is :continued(spot) {
+        layout.shift(spot.sentence, sentence_at)
+      } else {
+        :stayed
+      }
+
       if origin is :continued(spot)
           and spot.sentence >= live.size
-          and not is_pasted_back(linker, earlier[spot.sentence], spot.figure, figure, sentence) {
+          and not is_pasted_back(
+            linker,
+            earlier[spot.sentence],
+            spot.figure,
+            figure,
+            sentence,
+            shift,
+          ) {
         origin = :copied(spot)
       }
 
-      links = links_from(linker, earlier, origin, figure, sentence)
+      links = links_from(linker, earlier, origin, figure, sentence, shift)
       if origin is :continued(spot)
           and (spot.sentence < live.size
             or is_taken_over(earlier[spot.sentence], spot.figure, sentence, links)) {
@@ -188,6 +217,7 @@ fn links_from(
   origin: Origin,
   figure: Figure,
   sentence: Sentence,
+  shift: Shift,
 ) -> List<Link> {
   claim if origin is :continued(spot) {
     figure_at(earlier, spot) is some(before)
@@ -206,7 +236,7 @@ fn links_from(
     }
     :continued(spot) => {
       old_sentence = earlier[spot.sentence]
-      carry_links(linker, old_sentence.figures[spot.figure], old_sentence, figure, sentence)
+      carry_links(linker, old_sentence.figures[spot.figure], old_sentence, figure, sentence, shift)
     }
   }
 }
@@ -237,13 +267,14 @@ fn left_behind(take earlier: List<Sentence>, continued: Set<Spot>) -> List<Sente
 }
 
 // Whether a figure is the deleted one that it looks like. It isn't if its words rule out a source
-// that the old words allowed.
+// that the old words allowed, or if it's only a copy and its new headings do.
 fn is_pasted_back(
   linker: Linker,
   deleted: Sentence,
   at: Size,
   figure: Figure,
   sentence: Sentence,
+  shift: Shift,
 ) -> Bool {
   claim if result {
     deleted.figures.get(at) is some(before)
@@ -251,7 +282,7 @@ fn is_pasted_back(
       or deleted.text == sentence.text
   }
 
-  if deleted.text == sentence.text { return true }
+  if deleted.text == sentence.text and shift is not :copied { return true }
   links = linker.allowed(deleted.figures[at].links, deleted.figures[at], deleted)
   linker.allowed(links, figure, sentence) == links
 }
@@ -281,6 +312,7 @@ fn carry_links(
   old_sentence: Sentence,
   figure: Figure,
   sentence: Sentence,
+  shift: Shift,
 ) -> List<Link> {
   claim linker.allows_new(result, earlier.links, figure, sentence)
   claim carries(linker, earlier, old_sentence, figure, sentence, result)
@@ -290,6 +322,7 @@ fn carry_links(
   }
 
   if earlier.links.is_empty() { return linker.link_late(figure, sentence) }
+  if shift is :moved and old_sentence.text == sentence.text { return earlier.links }
 
   // Two editions may give different terms to the same words.
   is_reworded = if old_sentence.edition == sentence.edition {

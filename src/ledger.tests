@@ -522,3 +522,44 @@ test "sentences keep their links as they move among the holds, in one save or tw
     }
   }
 }
+
+test "a sentence keeps its links when it's moved to a new section, or its old one is removed" {
+  var ledger = Ledger.new()
+  _ = ledger.see_holds("# Hold 1\n{counted}\n# Hold 2\nAll was dry.")
+  text = each(
+    "# Hold 2\nAll was dry. {counted}",
+    "# Hold 3\n{counted}\n# Hold 1\n# Hold 2\nAll was dry.",
+    "# Hold 1\n# Hold 2\n{counted.replace("We", "Here we")}",
+    "# Hold 1\n# Hold 2\n# Summary\n{counted}",
+  )
+  expect ledger.see_holds(text, wet: 13) == "current; stale 13"
+}
+
+test "a figure whose sentence names its hold doesn't go with its heading" {
+  var ledger = Ledger.new()
+  _ = ledger.see_holds("# Hold 2\nHold 1 had 12 wet bags.")
+  expect ledger.see_holds("# Hold 3\nHold 1 had 12 wet bags.", wet: 13) == "stale 13"
+}
+
+test "a heading that's added above an uncertain figure settles it" {
+  var ledger = Ledger.new()
+  expect ledger.see_holds("12 bags were wet.", other_wet: 12) == "current?"
+  expect ledger.see_holds("# Hold 1\n12 bags were wet.", wet: 13, other_wet: 12) == "stale 13"
+}
+
+test "a link that a copy or a changed heading left behind isn't pasted under another hold" {
+  (first, second) = ("# Hold 1\n{counted}\n", "# Hold 2\n{counted}\n")
+  (texts, expected) = each<(List<Text>, Str)>(
+    ([first + first, first, first + second], "current; current; unlinked; unlinked"),
+    ([second, "", second], "current; unlinked"),
+  )
+  var ledger = Ledger.new(), found = ledger.see_holds(first)
+  for text in texts { found = ledger.see_holds(text) }
+  expect found == expected
+}
+
+test "a number that's new under one hold isn't one that has been deleted under another" {
+  var ledger = Ledger.new()
+  _ = ledger.see_holds("# Hold 1\n12 bags were wet.\n# Hold 2")
+  expect ledger.see_holds("# Hold 1\n# Hold 2\nWe took 12 samples.") == "unlinked"
+}

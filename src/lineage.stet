@@ -2,6 +2,7 @@
 import ./amount { Amount }
 import ./pairing { Pairing, overlap }
 import ./report { Figure, Sentence }
+import ./sections { Sections }
 import ./terms
 
 part proofs/lineage
@@ -96,7 +97,14 @@ fn is_distinctive(number: Amount) -> Bool {
 
 // Scores two figures that have the same number. One that was deleted or edited in this very save is
 // `is_recent`, and needs no words in common. Returns none if they're about different things.
-fn likeness(before: Version, from: Size, after: Version, to: Size, is_recent: Bool) -> Int? {
+fn likeness(
+  before: Version,
+  from: Size,
+  after: Version,
+  to: Size,
+  is_recent: Bool,
+  is_moved: Bool = false,
+) -> Int? {
   (old_sentence, new_sentence) = (before.sentence(from), after.sentence(to))
   (old_figure, new_figure) = (before.figure(from), after.figure(to))
   is_same_text = before.keys[from].text == after.keys[to].text
@@ -109,7 +117,7 @@ fn likeness(before: Version, from: Size, after: Version, to: Size, is_recent: Bo
   sentence = if is_same_text { 100 } else { overlap(old_sentence.terms, new_sentence.terms) }
   if not is_distinctive(new_figure.numeral.amount) {
     if not is_same_text and terms.contradict(old_figure.terms, new_sentence.terms) { return none }
-    if not is_recent
+    if not (is_recent or is_moved)
         and (clause < 50
           or sentence == 0
           or terms.contradict(old_sentence.background, new_sentence.background)) {
@@ -123,6 +131,24 @@ fn likeness(before: Version, from: Size, after: Version, to: Size, is_recent: Bo
   shared = old_figure.terms.count(term => terms.is_descriptive(term) and new_figure.terms.has(term))
   surroundings = 2 * sentence + overlap(old_sentence.background, new_sentence.background)
   4 * (unit + clause + 100 * shared) + surroundings
+}
+
+// Whether a figure of the last save can't be a later one, because of the holds that they're under.
+// A small number goes with its heading's hold, unless its sentence is moved with some of its words.
+fn is_kept_apart(before: Version, from: Size, after: Version, to: Size, layout: Sections) -> Bool {
+  (earlier, later) = (before.spots[from].sentence, after.spots[to].sentence)
+  match layout.shift(earlier, later) {
+    :stayed => return false
+    :copied => return true
+    :renumbered => {}
+    :moved => if before.keys[from].text == after.keys[to].text
+        or before.sentence(from).terms.has_any(after.sentence(to).terms) {
+      return false
+    }
+  }
+
+  not is_distinctive(after.figure(to).numeral.amount)
+    and layout.contradict(earlier, before.figure(from).terms, later)
 }
 
 // A deleted sentence is only known by its keys if it's back untouched.
@@ -177,17 +203,23 @@ fn pair_by_keys(before: Version, live_count: Size, after: Version) -> Pairing {
 }
 
 // Pairs what's left by its numbers, the figures that were there at the last save first.
-fn pair_by_likeness(edit pairs: Pairing, before: Version, live_figures: Size, after: Version) {
+fn pair_by_likeness(
+  edit pairs: Pairing,
+  before: Version,
+  live_figures: Size,
+  after: Version,
+  layout: Sections,
+) {
   claim pairs.extends(old pairs)
 
   for is_recent in [true, false] {
     earliers = before.by_amount(pairs.free_earlier().filter(at => (at < live_figures) == is_recent))
     for number, laters in after.by_amount(pairs.free_later()) {
-      pairs.join_likeliest(
-        earliers.get(number) else continue,
-        laters,
-        (from, to) => likeness(before, from, after, to, is_recent),
-      )
+      pairs.join_likeliest(earliers.get(number) else continue, laters, (from, to) => {
+        if is_recent and is_kept_apart(before, from, after, to, layout) { return none }
+        shift = layout.shift(before.spots[from].sentence, after.spots[to].sentence)
+        likeness(before, from, after, to, is_recent, is_moved: shift is :moved)
+      })
     }
   }
 }
@@ -250,6 +282,7 @@ pub fn trace_origins(
   earlier: [Sentence],
   live_count: Size,
   later: [Sentence],
+  layout: Sections,
 ) -> Map<Spot, Origin> {
   require live_count <= earlier.size
 
@@ -271,7 +304,7 @@ pub fn trace_origins(
   live_figures = before.spots.partition_point(spot => spot.sentence < live_count)
   var pairs = pair_by_keys(before, live_count, after)
   spec keyed = pairs
-  pair_by_likeness(edit pairs, before, live_figures, after)
+  pair_by_likeness(edit pairs, before, live_figures, after, layout)
   linked = before.by_amount(
     pairing.positions(live_figures).filter(at => not before.figure(at).links.is_empty())
   )

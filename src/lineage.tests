@@ -2,7 +2,7 @@ import ./style { Style }
 import ./verdict { Link }
 
 fn linked(text: Str) -> List<Sentence> {
-  var sentences = report.parse(text, Set())
+  var sentences = report.parse(text, Set()).sentences
   for edit sentence in sentences {
     for edit figure in sentence.figures {
       figure.links.push(Link { source: :total(1, 1), style: Style {} })
@@ -12,10 +12,19 @@ fn linked(text: Str) -> List<Sentence> {
   sentences
 }
 
+fn traced(live: [Sentence], deleted: [Sentence], later: report.Report) -> Map<Spot, Origin> {
+  (saved, repeated) = (report.restore(live, []), Set<sections.Cutting>())
+  trace_origins(
+    live + deleted,
+    live.size,
+    later.sentences,
+    Sections.new(saved, deleted, repeated, later),
+  )
+}
+
 // Writes each origin as sentence.figure, with + for a copy.
 fn origins(earlier: Str, later: Str, deleted: Str = "") -> Text {
-  live = linked(earlier)
-  trace_origins(live + linked(deleted), live.size, report.parse(later, Set()))
+  traced(linked(earlier), linked(deleted), report.parse(later, Set()))
     .map((_, origin) => match origin {
       :continued(spot) => "{spot.sentence}.{spot.figure}"
       :copied(spot) => "+{spot.sentence}.{spot.figure}"
@@ -59,7 +68,7 @@ test "a sentence that's pasted back or copied is known, but a chance number isn'
 
 test "an unchanged sentence isn't about another row, though one of its names has been forgotten" {
   text = "Pier 4 and pier 5 had 16 wet bags."
-  earlier = report.parse(text, Set.of(["pier 4", "pier 5"]))
-  expect trace_origins(earlier, 1, report.parse(text, Set.of(["pier 4"]))).values()
+  earlier = report.parse(text, Set.of(["pier 4", "pier 5"])).sentences
+  expect traced(earlier, [], report.parse(text, Set.of(["pier 4"]))).values()
     == [:new, :continued(Spot { sentence: 0, figure: 0 })]
 }

@@ -17,7 +17,7 @@ fn sources(text: Str, sheet_text: Str = tally) -> Text {
   (catalog, values) = (Catalog.new(book), book.values())
   linker = Linker.new(catalog, values, [])
   var found = List<Text>()
-  for sentence in report.parse(text, catalog.names) {
+  for sentence in report.parse(text, catalog.names).sentences {
     for figure in sentence.figures {
       places = linker.link(figure, sentence).map(link => {
         words =

@@ -40,7 +40,17 @@ pub data Sentence {
   edition: Int = 1,
 }
 
+// A sentence, a heading or a table's row, whether or not it has figures.
+pub data Entry { text: Text, heading: Text, is_heading: Bool, has_figures: Bool }
+
+// A run of the report that's under the same subjects. Each heading that has one begins another.
+pub data Section { subjects: List<Set<Text>>, entries: List<Entry> }
+
+// Only the sentences that have figures are among `sentences`.
+pub data Report { sentences: List<Sentence>, outline: List<Section> }
+
 pub Sentence is Json
+pub Section is Json
 
 // Turns offsets into positions. It's asked in order, so it reads the text once.
 type Locator { text: Str, offset: Size = 0, position: Position = Position { line: 1, column: 1 } }
@@ -154,9 +164,28 @@ fn read_sentence(
   sentence
 }
 
-// Returns the sentences that have figures. `known_names` has the sheets' names, such as "pier 4".
-pub fn parse(text: Str, known_names: Set<Text>) -> List<Sentence> {
-  var sentences = List<Sentence>(), locator = Locator { text }
+fn extend_outline(
+  edit outline: List<Section>,
+  sentence: Sentence,
+  subjects: [Set<Text>],
+  is_heading: Bool = false,
+  opens_section: Bool = false,
+) {
+  if opens_section or outline.last()?.subjects != subjects {
+    outline.push(Section { subjects, entries: [] })
+  }
+
+  outline[outline.size - 1].entries.push(Entry {
+    text: sentence.text,
+    heading: sentence.heading,
+    is_heading,
+    has_figures: not sentence.figures.is_empty(),
+  })
+}
+
+// `known_names` has the sheets' names, such as "pier 4".
+pub fn parse(text: Str, known_names: Set<Text>) -> Report {
+  var found = Report { sentences: [], outline: [] }, locator = Locator { text }
   var previous_terms = Set<Text>(), last_names = Set<Text>()
   var subjects = List<(Int, Set<Text>)>()
   for passage in prose.split(text) {
@@ -168,16 +197,38 @@ pub fn parse(text: Str, known_names: Set<Text>) -> List<Sentence> {
     var sentence = read_sentence(passage, known_names, edit locator, edit last_names)
     sentence.background.add_all(previous_terms.filter(term => not terms.is_name(term)))
     sentence.previous = replace(edit previous_terms, sentence.terms)
-    if passage.level is some(level) { subjects.retain(((outer, _)) => outer < level) }
-    sentence.subjects = subjects.map(((_, subject)) => subject)
-    if passage.level is some(level) and terms.subject_of(sentence.terms) is some(subject) {
-      subjects.insert(0, (level, subject))
+    var opens_section = false
+    if passage.level is some(level) {
+      subjects.retain(((outer, _)) => outer < level)
+      if terms.subject_of(sentence.terms) is some(subject) {
+        subjects.insert(0, (level, subject))
+        opens_section = true
+      }
     }
 
+    sentence.subjects = subjects.map(((_, subject)) => subject)
+    is_heading = passage.level is not none
+    extend_outline(edit found.outline, sentence, sentence.subjects, is_heading, opens_section)
     if sentence.figures.is_empty() { continue }
     sentence.background.add_all(terms.of(passage.heading))
-    sentences.push(sentence)
+    found.sentences.push(sentence)
   }
 
-  sentences
+  found
+}
+
+// Returns a report that was saved. If its outline wasn't, the sentences give what they can of it.
+pub fn restore(sentences: [Sentence], outline: [Section]) -> Report {
+  if outline.sum(section => section.entries.count(entry => entry.has_figures)) == sentences.size {
+    return Report { sentences, outline }
+  }
+
+  var rebuilt = List<Section>()
+  for sentence in sentences {
+    subjects =
+      sentence.heading.split_text(" / ").filter_map(title => terms.subject_of(terms.of(title)))
+    extend_outline(edit rebuilt, sentence, subjects.reversed())
+  }
+
+  Report { sentences, outline: rebuilt }
 }

@@ -1,4 +1,6 @@
-fn figures(text: Str) -> List<Figure> { parse(text, Set()).flat_map(sentence => sentence.figures) }
+fn figures(text: Str) -> List<Figure> {
+  parse(text, Set()).sentences.flat_map(sentence => sentence.figures)
+}
 
 test "a figure's position counts lines and characters" {
   expect figures("Café: 12 t\n\nThere were\n  30 bags.").map(figure => figure.position)
@@ -6,7 +8,7 @@ test "a figure's position counts lines and characters" {
 }
 
 test "a frame is the sentence without its figures" {
-  sentence = parse("Nothing here. Hold 1 had\n12.4 t, or  300 bags.", Set())[0]
+  sentence = parse("Nothing here. Hold 1 had\n12.4 t, or  300 bags.", Set()).sentences[0]
   expect sentence.text == "Hold 1 had 12.4 t, or 300 bags."
   expect sentence.frame == "Hold 1 had #, or # bags."
 }
@@ -19,7 +21,7 @@ test "a clause takes the last name before it" {
 
 test "the background has the headings, the sentence before and the paragraph's last name" {
   text = "# Rice\nHold 9 was dry.\n\nWe opened hold 1. It smelled. 5 were wet."
-  expect parse(text, Set())[0].background == Set.of(["ric", "hold 1", "smell"])
+  expect parse(text, Set()).sentences[0].background == Set.of(["ric", "hold 1", "smell"])
 }
 
 test "a table's headers label its figures, and give their units" {
@@ -28,5 +30,5 @@ test "a table's headers label its figures, and give their units" {
 }
 
 test "any text can be read" (text: Text) {
-  expect parse(text, Set()).all(sentence => not sentence.figures.is_empty())
+  expect parse(text, Set()).sentences.all(sentence => not sentence.figures.is_empty())
 }

@@ -7,8 +7,13 @@ fn revised(earlier: Book, take sheets: List<Sheet>) -> Book {
   later
 }
 
-fn origins_of(live: [Sentence], deleted: [Sentence], later: [Sentence]) -> Map<Spot, Origin> {
-  lineage.trace_origins(live + deleted, live.size, later)
+fn origins_of(
+  live: [Sentence],
+  deleted: [Sentence],
+  later: [Sentence],
+  layout: Sections,
+) -> Map<Spot, Origin> {
+  lineage.trace_origins(live + deleted, live.size, later, layout)
 }
 
 spec fn figure_at(sentences: [Sentence], spot: Spot) -> Figure? {
@@ -79,10 +84,11 @@ spec fn adds_only_allowed(
   live: [Sentence],
   deleted: [Sentence],
   later: [Sentence],
+  layout: Sections,
   linked: [Sentence],
 ) -> Bool {
   opaque
-  origins = origins_of(live, deleted, later)
+  origins = origins_of(live, deleted, later, layout)
   every place: Spot {
     if figure_at(later, place) is some(figure) {
       origins.get(place) is some(origin)
@@ -184,12 +190,13 @@ spec fn loses_no_link(
   live: [Sentence],
   deleted: [Sentence],
   later: [Sentence],
+  layout: Sections,
   linked: [Sentence],
   kept: [Sentence],
 ) -> Bool {
   opaque
   earlier = live + deleted
-  origins = origins_of(live, deleted, later)
+  origins = origins_of(live, deleted, later, layout)
   every spot: Spot {
     if figure_at(earlier, spot) is some(figure) and figure.links.size > 0 {
       is_kept(kept, earlier[spot.sentence], spot.figure) or any place: Spot {
