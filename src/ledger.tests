@@ -563,3 +563,10 @@ test "a number that's new under one hold isn't one that has been deleted under a
   _ = ledger.see_holds("# Hold 1\n12 bags were wet.\n# Hold 2")
   expect ledger.see_holds("# Hold 1\n# Hold 2\nWe took 12 samples.") == "unlinked"
 }
+
+test "a sum that's put at the foot of a sheet doesn't double its total" {
+  (text, tally) = ("In all 41,244 bags were landed.", "Hold,Bags\n1,24874\n2,16370")
+  var ledger = Ledger.new()
+  _ = ledger.see_sheet(text, tally)
+  expect ledger.see_sheet(text, "{tally}\n{each("", "Sum")},41244") == "current"
+}

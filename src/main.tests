@@ -513,3 +513,57 @@ test "a heading rules out other rows, but not a total or a row that's mentioned"
     )
   })
 }
+
+// Checks a report against the folder s, after writing these files.
+fn check_folder(files: [(Str, Str)]) -> CommandResult {
+  for (name, text) in files { write_file(name, text) }
+  run_command("check r.md s --all")
+}
+
+test "a total row that's called Sum, or has no label, isn't added in" with scenarios {
+  with_files(() => {
+    first = check_folder([
+      ("r.md", "In all 41,244 bags were landed, and 152 were wet. In all 325 drums were landed.\n"),
+      ("s/t.csv", "Hold,Bags,Wet\n1,24874,112\n2,16370,40\n,41244,152\n"),
+      ("s/u.csv", "Receiver,Drums\nShell,120\nVitol,205\nSum,325\n"),
+    ])
+    expect first == CommandResult {
+      stdout: """
+        In all 41,244 bags were landed, and 152 were wet.
+          r.md:1:8: ok: 41,244
+            t.csv (total of Bags) is 41,244
+          r.md:1:37: ok: 152
+            t.csv (total of Wet) is 152
+
+        In all 325 drums were landed.
+          r.md:1:58: ok: 325
+            u.csv (total of Drums) is 325
+
+        3 figures: 3 ok.
+
+        """,
+    }
+
+    second = check_folder([
+      ("s/t.csv", "Hold,Bags,Wet\n1,24870,115\n2,16370,40\n,41244,152\n"),
+      ("s/u.csv", "Receiver,Drums\nShell,120\nVitol,207\nSum,325\n"),
+    ])
+    expect second == CommandResult {
+      exit_code: 1,
+      stdout: """
+        In all 41,244 bags were landed, and 152 were wet.
+          r.md:1:8: stale: 41,244 should be 41,240
+            t.csv (total of Bags) is 41,240
+          r.md:1:37: stale: 152 should be 155
+            t.csv (total of Wet) is 155
+
+        In all 325 drums were landed.
+          r.md:1:58: stale: 325 should be 327
+            u.csv (total of Drums) is 327
+
+        3 figures: 3 stale.
+
+        """,
+    }
+  })
+}
