@@ -162,3 +162,66 @@ test "a correction is read as it's typed, and changes no other cell" (
   expect versions[1][rice].amount.places == corrected.fraction.digits.size
   expect [tea, salt].all(source => versions[1][source] == versions[0][source])
 }
+
+table Foot   | label: Str {
+  total      | "Total"
+  sum        | "Sum"
+  shouted    | "SUM:"
+  unlabelled | ""
+}
+
+// One thing that a save does to a sheet that ends with its sum.
+type Change =
+  | correct(which: u8, bags: u8, wet: u8)
+  | add_above(bags: u8, wet: u8)
+  | add_below(bags: u8, wet: u8, is_labelled: Bool)
+  | add_up_again(slip: u8)
+
+// A row with no label has no wet bags, so it's never a sum by chance.
+fn line_of(label: Str, bags: Int, wet: u8) -> (Text, Int, Int) {
+  (label, bags, if label == "" { 0 } else { 1 + Int(wet) % 50 })
+}
+
+test "whatever is done to a sheet, its total is the sum of all but its own total row" (
+  foot: Foot,
+  saves: List<([Change?; 3], Bool)>,
+) {
+  // Each row has a label, its bags and its wet bags. The first `above` come before the total.
+  var lines: List<(Text, Int, Int)> = [("1", 24_874, 112), ("2", 16_370, 40)], above = 2
+  var written = (41_244, 152), book = Book.new()
+  for (changes, is_emptied_after) in [([none; 3], false)] + saves {
+    for change in changes.filter_map(change => change) {
+      label = "{lines.size + 1}"
+      match change {
+        :correct(which, bags, wet) => {
+          edit line = lines[Int(which) % lines.size]
+          line = line_of(line.0, 16_000 + Int(bags), wet)
+        }
+        :add_above(bags, wet) => {
+          lines.insert(above, line_of(label, Int(bags), wet))
+          above += 1
+        }
+        :add_below(bags, wet, is_labelled) => {
+          lines.push(line_of(if is_labelled { label } else { "" }, Int(bags), wet))
+        }
+        :add_up_again(slip) => {
+          written =
+            (lines.sum(line => line.1) + Int(slip) % 3, lines.sum(line => line.2) + Int(slip) % 2)
+        }
+      }
+    }
+
+    var texts = lines.map(line => "{line.0},{line.1},{line.2}")
+    texts.insert(above, "{foot.label},{written.0},{written.1}")
+    book.load([("a.csv", "Hold,Bags,Wet\n{texts.join("\n")}")])
+    book.forget_gone([])
+    book = json.decode_saved<Book>(json.encode(book))
+    totals = [1, 2].map(at => book.sheets[0].total(at)?.amount.digits.to_int())
+    expect totals == [some(lines.sum(line => line.1)), some(lines.sum(line => line.2))]
+
+    if is_emptied_after {
+      book.load([("a.csv", "")])
+      book.forget_gone([])
+    }
+  }
+}
