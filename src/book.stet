@@ -4,6 +4,7 @@ import ./columns
 import ./pairing { Pairing, positions }
 import ./rows
 import ./sheet { Column, Row, Sheet }
+import ./totals
 import ./units { Quantity }
 
 // A row's id is unique in the book, and a column's in its sheet. Columns with the same header share
@@ -185,7 +186,9 @@ fn Book.revised(edit self, earlier: Sheet, later: Sheet, edit column_ids: Map<Te
   }
 
   mark = if later.would_misread(earlier) { earlier.mark } else { later.mark }
-  Sheet { ..later, mark, id: earlier.id, columns: all_columns, rows: all_rows }
+  var tally = Sheet { ..later, mark, id: earlier.id, columns: all_columns, rows: all_rows }
+  totals.mark(edit tally, earlier, row_pairs)
+  tally
 }
 
 // A row's labels and measures by their columns' ids, if it has a label.
@@ -264,7 +267,8 @@ pub spec fn Book.remembers(self, before: Book, source: Source) -> Bool {
   }
 }
 
-// Forgets the rows and sheets that have gone, unless they're among these sources.
+// Forgets the rows and sheets that have gone, unless they're among these sources. A total with no
+// label is kept while its whole sheet is away, since it may not add up when that's back.
 pub fn Book.forget_gone(edit self, wanted: [Source]) {
   claim @has_all_present(old self)
   claim every source in wanted { @remembers(old self, source) }
@@ -272,10 +276,13 @@ pub fn Book.forget_gone(edit self, wanted: [Source]) {
   // The ids of what's forgotten are never given out again.
   claim @last_id == old @last_id
 
-  ids = Set.of(wanted.map(source => match source {
-    :cell(row, _) => row
-    :total(id, _) => id
-  }))
+  awaited = @sheets.flat_map(tally => totals.awaited(tally).map(at => tally.rows[at].id))
+  ids = Set.of(
+    awaited + wanted.map(source => match source {
+      :cell(row, _) => row
+      :total(id, _) => id
+    })
+  )
 
   for at, edit tally in @sheets {
     invariant @sheets.size == old @sheets.size

@@ -73,9 +73,10 @@ pub fn Catalog.new(book: Book) -> Catalog {
 
     var seen = Set<Text>()
     for at, row in tally.rows {
+      is_sum = tally.is_labelled_sum(row)
       var row_terms = Set<Text>()
       for label in labels(tally, row) {
-        found = terms.of(label)
+        found = if is_sum and cells.says_only_sum(label) { total_terms } else { terms.of(label) }
         row_terms.add_all(found)
         if not row.is_gone and found.all(term => terms.is_package(term)) {
           present.package_labels.add_all(found)

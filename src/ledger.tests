@@ -570,3 +570,10 @@ test "a sum that's put at the foot of a sheet doesn't double its total" {
   _ = ledger.see_sheet(text, tally)
   expect ledger.see_sheet(text, "{tally}\n{each("", "Sum")},41244") == "current"
 }
+
+test "rewording doesn't move a stale total to the row that was left behind" {
+  (tally, label) = ("Receiver,Drums\nShell,120\nVitol", each("", "Sum", "Total"))
+  var ledger = Ledger.new()
+  _ = ledger.see_sheet("We landed 325 drums.", "{tally},205\n{label},325")
+  expect ledger.see_sheet("The sum was 325 drums.", "{tally},207\n{label},325") == "stale 327"
+}

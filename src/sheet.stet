@@ -18,7 +18,14 @@ pub type Role =
 pub data Column { header: Text, role: Role, unit: Unit?, id: Int = 0, is_gone: Bool = false }
 
 // `number` is the one that a spreadsheet shows beside the row. There's a cell for every column.
-pub data Row { number: Size, cells: List<Text>, id: Int = 0, is_gone: Bool = false }
+pub data Row {
+  number: Size,
+  cells: List<Text>,
+  id: Int = 0,
+  is_gone: Bool = false,
+  // It has no label, and is known to be a total, whether or not it still adds up.
+  is_bare_total: Bool = false,
+}
 
 pub data Sheet {
   name: Text,
@@ -81,10 +88,13 @@ fn find_header(rows: [Row], mark: Mark) -> Int? {
 fn describe_column(header: Str, at: Size, rows: [Row], mark: Mark) -> Column {
   var numbers = 0, texts = 0, cell_units = List<Unit>()
   for row in rows {
-    if cells.quantity(row.cells[at], mark) is some(quantity) {
+    cell = row.cells[at]
+    if cells.quantity(cell, mark) is some(quantity) {
       numbers += 1
       if quantity.unit is some(unit) { _ = cell_units.push_unique(unit) }
-    } else if not cells.is_placeholder(row.cells[at]) and not cells.is_total_label(row.cells[at]) {
+    } else if not cells.is_placeholder(cell)
+        and not cells.is_total_label(cell)
+        and not cells.says_only_sum(cell) {
       texts += 1
     }
   }
@@ -176,6 +186,9 @@ pub fn Sheet.quantity(self, row: Row, at: Size) -> Quantity? {
 
 // What follows a row's name and a number is a remark, unless all that it says is "total".
 pub fn Sheet.is_total_row(self, row: Row) -> Bool {
+  claim if row.is_bare_total { result }
+
+  if row.is_bare_total or @is_labelled_sum(row) { return true }
   var is_named = false, is_remark = false
   for at, column in @columns {
     cell = row.cells[at]
@@ -183,6 +196,33 @@ pub fn Sheet.is_total_row(self, row: Row) -> Bool {
     if cells.is_total_label(cell) and (not is_remark or cells.says_only_total(cell)) { return true }
     if column.role is :label { is_named = true }
     if column.role is :measure and is_named { is_remark = true }
+  }
+
+  false
+}
+
+// Whether "Sum" is all that a row is called. Beside another label, it may be somebody's name.
+pub fn Sheet.is_labelled_sum(self, row: Row) -> Bool {
+  var has_sum = false
+  for at, column in @columns {
+    cell = row.cells[at]
+    if cell == "" or column.role is :remarks { continue }
+    if cells.says_only_sum(cell) {
+      has_sum = true
+    } else if column.role is :label {
+      return false
+    } else if column.role is :measure and has_sum {
+      break
+    }
+  }
+
+  has_sum
+}
+
+// A row's place in a count, under "No.", is enough of a label.
+pub fn Sheet.has_label(self, row: Row) -> Bool {
+  for at, column in @columns {
+    if column.role is :label | :serial and row.cells[at] != "" { return true }
   }
 
   false

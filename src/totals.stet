@@ -1,0 +1,70 @@
+// Recognizes a sheet's own total when it has no label, and follows it from version to version.
+import ./cells
+import ./pairing { Pairing, positions }
+import ./sheet { Sheet }
+
+// Returns the last row, if it has no label and adds up two or more rows that all have one.
+fn closing_sum(tally: Sheet) -> Size? {
+  last = try tally.rows.find_last_where(row => not row.is_gone)
+  if last < 2 or tally.has_label(tally.rows[last]) or not tally.has_label(tally.rows[last - 1]) {
+    return none
+  }
+
+  added = tally.rows[..last].filter(row => not tally.is_total_row(row))
+  if added.size < 2 or not added.all(row => tally.has_label(row)) { return none }
+  above = Sheet { ..tally, rows: added }
+  adds_up = positions(tally.columns.size).any(at => {
+    tally.quantity(tally.rows[last], at) is some(written)
+      and above.total(at) is some(sum)
+      and sum.is_same_as(written)
+  })
+
+  if adds_up { last } else { none }
+}
+
+// Returns the totals of a sheet that has lost all of its rows, as when its file is missing.
+pub fn awaited(tally: Sheet) -> List<Size> {
+  if tally.rows.any(row => not row.is_gone) { return [] }
+  positions(tally.rows.size).filter(at => tally.rows[at].is_bare_total)
+}
+
+// Returns the totals to look for in the next version. An older REPORT.links doesn't mark its
+// totals, so the last row is tried again.
+fn known(tally: Sheet, rows: Pairing) -> List<Size> {
+  closing = closing_sum(tally)
+  away = awaited(tally)
+  positions(tally.rows.size).filter(at => {
+    row = tally.rows[at]
+    at == closing
+      or away.has(at)
+      or row.is_bare_total and (not row.is_gone or rows.later_of[at] is not none)
+  })
+}
+
+fn magnitude(tally: Sheet, at: Size) -> F64 {
+  tally.rows[at].cells
+    .filter_map(cell => cells.quantity(cell, tally.mark))
+    .sum(number => number.amount.approximate().abs())
+}
+
+// Marks the rows of `later` that are totals with no label.
+pub fn mark(edit later: Sheet, earlier: Sheet, rows: Pairing) {
+  for from in known(earlier, rows) {
+    if rows.later_of[from] is some(to) and later.has_label(later.rows[to]) { continue }
+
+    heirs = positions(rows.earlier_of.size).filter(to => {
+      (rows.earlier_of[to] else from) == from
+        and not later.has_label(later.rows[to])
+        and not later.rows[to].is_bare_total
+    })
+
+    // Among new rows with no label, a total that has been added up again is the largest.
+    before = magnitude(earlier, from)
+    heir = heirs.first_where(to => magnitude(later, to) == before)
+      else heirs.max_by(to => magnitude(later, to))
+      else continue
+    later.rows[heir].is_bare_total = true
+  }
+
+  if closing_sum(later) is some(last) { later.rows[last].is_bare_total = true }
+}
