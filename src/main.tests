@@ -567,3 +567,39 @@ test "a total row that's called Sum, or has no label, isn't added in" with scena
     }
   })
 }
+
+test "a correction that's mistyped as its sentence is reworded is still stale" with scenarios {
+  with_files(() => {
+    (text, recounted) = ("Hold 1 discharged 1,243.7 t.\n", holds.replace("1243700", "1241950"))
+    expect_listing(text, holds, 0, """
+      Hold 1 discharged 1,243.7 t.
+        r.md:1:19: ok: 1,243.7 t
+          t.csv F2 (Hold 1, Rice, Net weight (kg)) is 1243700
+
+      1 figure: 1 ok.
+
+      """)
+
+    expect_listing(text, recounted, 1, """
+      Hold 1 discharged 1,243.7 t.
+        r.md:1:19: stale: 1,243.7 t should be 1,242.0 t
+          t.csv F2 (Hold 1, Rice, Net weight (kg)) is 1241950
+
+      1 figure: 1 stale.
+
+      """)
+
+    expect_listing("Hold 1 finally discharged 1,224.0 t in 3 days.\n", recounted, 1, """
+      Hold 1 finally discharged 1,224.0 t in 3 days.
+        r.md:1:27: stale: 1,224.0 t should be 1,242.0 t
+          t.csv F2 (Hold 1, Rice, Net weight (kg)) is 1241950
+        r.md:1:40: no source: 3
+
+      2 figures: 1 no source, 1 stale.
+
+      """)
+
+    expect run_command("relink r.md t.csv --at 1:27").stdout.contains("no source: 1,224.0 t")
+    expect run_command("check r.md t.csv") == CommandResult { stdout: "2 figures: 2 no source.\n" }
+  })
+}
