@@ -21,6 +21,7 @@ data Job {
   quotes: List<Quote> = [],
   // The quotes that have been cut from the report, to be pasted back.
   clipboard: List<Quote> = [],
+  slips: Int = 0,
 }
 
 type Step =
@@ -31,6 +32,8 @@ type Step =
   | quote(hold: u8, is_weight: Bool)
   | reword(which: u8)
   | correct(which: u8)
+  // Rewords some of the flagged figures' sentences, and mistypes their corrections.
+  | slip(are_picked: [Bool; 4], error: u8)
   | lose_or_find_sheet
   | remove_idle_pier
   | cut(which: u8)
@@ -78,6 +81,15 @@ fn Job.apply(edit self, step: Step) {
       quote = @quotes.get(Int(which) % 4) else return
       shown = @truth(quote.hold, quote.is_weight) else return
       @quotes[Int(which) % 4].shown = shown
+    }
+    :slip(are_picked, error) => for at in 0..min(4, @quotes.size) {
+      quote = @quotes[at]
+      if not are_picked[at] or @truth(quote.hold, quote.is_weight) == quote.shown { continue }
+
+      // No cell or total has ever given such a number, and no other figure has it.
+      @slips += 1
+      shown = 100_001 + 10_000 * @slips + 10 * Int(error)
+      @quotes[at] = Quote { ..quote, shown, wording: quote.wording + 1 }
     }
     :lose_or_find_sheet => @is_sheet_lost = not @is_sheet_lost
     :remove_idle_pier => _ = @idle_piers.pop()
@@ -143,10 +155,7 @@ fn expect_agreement(job: Job, state: Ledger) {
   }
 }
 
-test "every verdict is the model's, after each save and after a restart" (
-  steps: List<Step>,
-  are_piers: Bool,
-) {
+fn expect_model(steps: [Step], are_piers: Bool) {
   var job = Job { are_piers }, state = Ledger.new()
   for step in [:quote(0, true), :quote(1, true), :quote(2, false)] + steps {
     job.apply(step)
@@ -158,4 +167,22 @@ test "every verdict is the model's, after each save and after a restart" (
     state.update(job.report_text(), job.sheets())
     expect json.encode(state) == saved
   }
+}
+
+test "every verdict is the model's, after each save and after a restart" (
+  steps: List<Step>,
+  are_piers: Bool,
+) {
+  expect_model(steps, are_piers)
+}
+
+test "and so it is when flagged figures are reworded and mistyped in one save" (
+  seed: u64,
+  are_picked: [Bool; 4],
+  error: u8,
+  steps: [Step; 4],
+  are_piers: Bool,
+) {
+  recount: List<Step> = [:quote(2, true), :shuffle(seed), :set_row(0, 0, 1), :set_row(1, 250, 3)]
+  expect_model(recount + [:slip(are_picked, error)] + steps, are_piers)
 }
