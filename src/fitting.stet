@@ -54,6 +54,11 @@ fn conversions(numeral: Numeral, nearby: [Unit], source: Unit?) -> List<(Convers
   ways
 }
 
+// Whether some value in this unit could give the figure.
+pub fn can_give(source: Unit?, numeral: Numeral, nearby: [Unit]) -> Bool {
+  not conversions(numeral, nearby, source).is_empty()
+}
+
 // How many last digits may have been rounded away, the likeliest first. A round number is taken to
 // have two significant digits, and only a hedged one may have fewer.
 fn zero_counts(numeral: Numeral) -> List<Size> {

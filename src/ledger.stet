@@ -9,6 +9,7 @@ import ./numerals { Numeral }
 import ./report { Figure, Position, Section, Sentence }
 import ./sections { Cutting, Sections, Shift }
 import ./sheet { Sheet }
+import ./slips
 import ./units { Quantity }
 import ./verdict { Link }
 
@@ -39,7 +40,7 @@ pub fn Ledger.update(edit self, report_text: Str, take sheets: List<Sheet>) {
   spec judged_by = Linker.new(
     Catalog.new(new_book),
     new_book.values(),
-    lost_values(before.quoted(), new_book.values()),
+    lost_values(before.quoted(before.book.values()), new_book.values()),
   )
   spec read_report = report.parse(
     report_text,
@@ -73,7 +74,8 @@ pub fn Ledger.update(edit self, report_text: Str, take sheets: List<Sheet>) {
     }
   }
 
-  old_values = @quoted()
+  last_values = @book.values()
+  old_values = @quoted(last_values)
   @book.revise(sheets)
   values = @book.values()
   former = lost_values(old_values, values)
@@ -85,8 +87,14 @@ pub fn Ledger.update(edit self, report_text: Str, take sheets: List<Sheet>) {
     later.sentences.map(sentence => sentence.text) != @sentences.map(sentence => sentence.text)
   saved = report.restore(@sentences, @outline)
   layout = Sections.new(saved, @deleted, @repeated, later)
-  (@sentences, @deleted) =
-    follow(Linker.new(catalog, values, former), @sentences, @deleted, later.sentences, layout)
+  (@sentences, @deleted) = follow(
+    Linker.new(catalog, values, former),
+    @sentences,
+    @deleted,
+    later.sentences,
+    layout,
+    last_values,
+  )
   @repeated = sections.repeated(@repeated, @deleted, @sentences)
   @outline = later.outline
   @former = if is_edited { [] } else { former }
@@ -95,8 +103,8 @@ pub fn Ledger.update(edit self, report_text: Str, take sheets: List<Sheet>) {
 }
 
 // Returns the values that the user may have seen since the report's figures were last edited.
-fn Ledger.quoted(self) -> List<(Source, Quantity)> {
-  @former + quotable(Catalog.new(@book), @book.values())
+fn Ledger.quoted(self, values: Map<Source, Quantity>) -> List<(Source, Quantity)> {
+  @former + quotable(Catalog.new(@book), values)
 }
 
 fn lost_values(
@@ -140,12 +148,14 @@ pub fn Ledger.relink(edit self, position: Position) -> Bool {
 }
 
 // Links the figures of `later`. Returns those sentences, and the ones that now count as deleted.
+// `last_values` has what the sources read at the last look.
 fn follow(
   linker: Linker,
   live: [Sentence],
   deleted: [Sentence],
   later: [Sentence],
   layout: Sections,
+  last_values: Map<Source, Quantity>,
 ) -> (List<Sentence>, List<Sentence>) {
   claim differ_only_in_links(result.0, later)
   claim adds_only_allowed(linker, live, deleted, later, layout, result.0)
@@ -208,7 +218,39 @@ fn follow(
     }
   }
 
+  // A guess may be wrong, so the flagged figure is still kept in case it's pasted back.
+  flagged = slips.lost_warnings(live, continued, last_values, linker.values)
+  guesses = slips.guess(linker, layout, flagged, linked, new_and_unlinked(linked, traced))
+  for place, spot in guesses {
+    invariant differ_only_in_links(linked, later)
+    invariant are_settled(
+      linker,
+      earlier,
+      live.size,
+      later,
+      traced,
+      linked,
+      continued,
+      later.size,
+      0,
+    )
+
+    sentence = later[place.sentence]
+    before = live[spot.sentence].figures[spot.figure]
+    linked[place.sentence].figures[place.figure].links =
+      linker.link_mistyped(sentence.figures[place.figure], sentence, before)
+  }
+
   (linked, left_behind(earlier, continued))
+}
+
+fn new_and_unlinked(linked: [Sentence], origins: Map<Spot, Origin>) -> Set<Spot> {
+  claim every place in result { origins.get(place) is some(:new | :copied(_)) }
+
+  Set.of(origins.filter_map((place, origin) => {
+    is_unlinked = linked[place.sentence].figures[place.figure].links.is_empty()
+    if is_unlinked and origin is not :continued(_) { place } else { none }
+  }))
 }
 
 fn links_from(

@@ -5,7 +5,7 @@ import ./fitting { Index }
 import ./report { Figure, Sentence }
 import ./rivals { Rivals, Wording, is_ruled_out }
 import ./terms
-import ./units { Quantity }
+import ./units { Quantity, Unit }
 import ./verdict { Link, gives }
 
 // Between sources that are labelled equally well, which one is believed.
@@ -148,8 +148,11 @@ fn Linker.evidence(self, source: Source, figure: Figure, sentence: Sentence) -> 
 
 fn Linker.has_like_unit(self, source: Source, figure: Figure) -> Bool {
   shown = figure.numeral.unit else return false
-  unit = @catalog.column_unit(source) else @values.get(source)?.unit
-  unit?.dimension == shown.dimension
+  @unit_of(source)?.dimension == shown.dimension
+}
+
+fn Linker.unit_of(self, source: Source) -> Unit? {
+  @catalog.column_unit(source) else @values.get(source)?.unit
 }
 
 // Nearly every small number is in some cell, so its words have to say what it counts.
@@ -428,4 +431,42 @@ pub fn Linker.link_retyped(
   }
 
   likeliest(offers)
+}
+
+// Links a figure that may be the flagged one `earlier`, mistyped among other words. It gets the
+// sources that it mentions, and could have been newly linked to but for its value.
+pub fn Linker.link_mistyped(
+  self,
+  figure: Figure,
+  sentence: Sentence,
+  earlier: Figure,
+) -> List<Link> {
+  claim @allows(result, figure, sentence)
+  claim if figure.numeral.unit?.dimension != earlier.numeral.unit?.dimension { result.is_empty() }
+
+  if figure.numeral.unit?.dimension != earlier.numeral.unit?.dimension { return [] }
+  links = @allowed(earlier.links, figure, sentence).filter(link => {
+    @evidence(link.source, figure, sentence).is_named
+      and fitting.can_give(@unit_of(link.source), figure.numeral, figure.nearby_units)
+  })
+
+  if links.is_empty() { return [] }
+  converted = links.map(link => in_nearby_unit(link, earlier, figure))
+  @link_retyped(figure, sentence, Figure { ..earlier, links: converted })
+}
+
+// A figure that had its unit from a table's header, or from another figure, takes the new one's.
+fn in_nearby_unit(link: Link, earlier: Figure, figure: Figure) -> Link {
+  claim result.source == link.source
+
+  var converted = copy link
+  if edit converted.style.conversion is some(units)
+      and earlier.nearby_units.has(units.shown)
+      and not figure.nearby_units.has(units.shown)
+      and figure.nearby_units.first_where(unit => unit.dimension == units.shown.dimension)
+        is some(unit) {
+    units.shown = unit
+  }
+
+  converted
 }

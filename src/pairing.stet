@@ -47,6 +47,11 @@ fn free(partners: [Size?]) -> List<Size> {
   found
 }
 
+// Counts the items that come before the first with a partner.
+pub fn free_run(partners: [Size?]) -> Size {
+  partners.find_where(partner => partner is not none) else partners.size
+}
+
 // Groups positions by their keys. One that has no key is left out.
 pub fn group<K: Key + Owned + Copy>(positions: [Size], key: fn(Size) -> K?) -> Map<K, List<Size>> {
   var groups = Map<K, List<Size>>()

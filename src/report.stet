@@ -52,6 +52,12 @@ pub data Report { sentences: List<Sentence>, outline: List<Section> }
 pub Sentence is Json
 pub Section is Json
 
+// Returns none for a section that's about no hold or the like.
+pub fn Section.title(self) -> Text? {
+  names = @subjects.map(subject => subject.keys().sorted().join(","))
+  if names.is_empty() { none } else { names.join("/") }
+}
+
 // Turns offsets into positions. It's asked in order, so it reads the text once.
 type Locator { text: Str, offset: Size = 0, position: Position = Position { line: 1, column: 1 } }
 

@@ -3,7 +3,7 @@
 // When in doubt, a row isn't recognized. Its figures are then reported as having lost their source,
 // which does less harm than quoting another row's numbers for them.
 import ./cells
-import ./pairing { Pairing, positions, unique_pairs }
+import ./pairing { Pairing, free_run, positions, unique_pairs }
 import ./sheet { Sheet }
 import ./terms
 
@@ -159,10 +159,6 @@ fn Versions.join_in_place(self, edit pairs: Pairing, live_count: Size) {
       }
     }
   }
-}
-
-fn free_run(partners: [Size?]) -> Size {
-  partners.find_where(partner => partner is not none) else partners.size
 }
 
 pub fn follow(earlier: Sheet, later: Sheet, columns: Pairing) -> Pairing {

@@ -23,11 +23,7 @@ fn Side.new(version: Report) -> Side {
 
 fn Side.subjects(self, section: Size) -> [Set<Text>] { @report.outline[section].subjects }
 
-// Returns none for a section that's about no hold or the like.
-fn Side.title(self, section: Size) -> Text? {
-  names = @subjects(section).map(subject => subject.keys().sorted().join(","))
-  if names.is_empty() { none } else { names.join("/") }
-}
+fn Side.title(self, section: Size) -> Text? { @report.outline[section].title() }
 
 fn Side.body(self, section: Size) -> List<Text> {
   @report.outline[section].entries.filter(entry => not entry.is_heading).map(entry => entry.text)
@@ -118,6 +114,9 @@ pub fn Sections.new(
   left = if after.titled().is_empty() { Set<Size>() } else { left_in_place(before, after, pairs) }
   Sections { before, after, deleted, repeated, pairs, left_in_place: left }
 }
+
+pub fn Sections.earlier(self) -> read Report { @before.report }
+pub fn Sections.later(self) -> read Report { @after.report }
 
 pub fn Sections.shift(self, from: Size, to: Size) -> Shift {
   sentence = @after.report.sentences[to]
