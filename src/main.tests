@@ -603,3 +603,13 @@ test "a correction that's mistyped as its sentence is reworded is still stale" w
     expect run_command("check r.md t.csv") == CommandResult { stdout: "2 figures: 2 no source.\n" }
   })
 }
+
+fn not_read(path: Str) -> Text { "stalefig: {path} isn't read (save it as CSV)\n" }
+
+test "an Excel file in a folder is named, and changes nothing else" with scenarios {
+  with_files(() => {
+    write_file("tally/damage.xlsx", "PK\u{3}\u{4}")
+    expect run_command("check r.md tally")
+      == CommandResult { ..all_well, stderr: not_read("tally/damage.xlsx") }
+  })
+}
