@@ -613,3 +613,38 @@ test "an Excel file in a folder is named, and changes nothing else" with scenari
       == CommandResult { ..all_well, stderr: not_read("tally/damage.xlsx") }
   })
 }
+
+test "each spreadsheet is read, has a twin that is, or is named once" with scenarios {
+  with_files(() => {
+    (stem, is_seen) =
+      each(("b", true), ("b.old", true), ("~b", true), (".b", false), ("~$b", false))
+    name = "{stem}.{each("xlsx", "XLS", "ods")}"
+    (other, is_twin) = each(
+      ("{stem}.csv", true),
+      ("{stem}.TSV", true),
+      ("{stem}2.csv", false),
+      ("{stem}.xlsx.bak", false),
+    )
+    for file in [name, other, "folder.xlsx/c.txt"] { write_file("tally/{file}", "") }
+    stderr = if is_seen and not is_twin { not_read("tally/{name}") } else { "" }
+    expect run_command("check r.md tally ./tally") == CommandResult { ..all_well, stderr }
+    expect run_command("relink r.md tally --at 1:13").stderr == stderr
+    expect run_command(check_all) == all_well
+  })
+}
+
+test "the watcher names each spreadsheet once, even one that comes later" with scenarios {
+  with_files(() => {
+    write_file("tally/b.xlsx", "")
+    watcher = start_watching("tally")
+    write_file("tally/c.ods", "")
+    both = not_read("tally/b.xlsx") + not_read("tally/c.ods")
+    expect becomes_true(1s, () => watcher.stderr() == both)
+    expect watcher.stdout() == all_well.stdout
+
+    write_file("tally/b.xlsx", "PK")
+    write_file("tally/a.csv", corrected)
+    expect_news(watcher, stale_listing)
+    expect consistently(10s, () => watcher.stderr() == both)
+  })
+}
