@@ -33,7 +33,7 @@ pub unique type Alarm {
 
 // What can't be reached counts as missing here. Whoever reads it says why.
 fn files_at(place: Place) -> List<Path> {
-  inputs.expand(place.path) catch _ { [] }
+  (inputs.expand(place.path) + inputs.workbooks_in(place.path)) catch _ { [] }
 }
 
 fn stats_of(places: [Place]) -> List<io.Stat?> {
@@ -57,7 +57,8 @@ fn Alarm.matters(self, change: Change) -> Bool {
   name = change.name.utf8_lossy()
   name == ""
     or @names.has((change.id, name))
-    or @sheet_folders.has(change.id) and inputs.is_sheet_name(name)
+    or @sheet_folders.has(change.id)
+      and (inputs.is_sheet_name(name) or inputs.is_workbook_name(name))
 }
 
 // Returns the next changes that matter, or nothing if there are none in time.

@@ -1,13 +1,19 @@
 // Reads the report and the tally sheets.
 import csv
 import io
+import system
 import ./sheet { Sheet }
 
 // Each of `sheets` is a file, or a folder of them.
 pub data Inputs { report: Path, sheets: List<Path> }
 
-// The sheets that could be read, and a message for each one that couldn't.
-pub data Tallies { sheets: List<Sheet> = [], problems: List<Text> = [] }
+// The sheets that could be read, a message for each one that couldn't, and the paths of the
+// spreadsheets that were passed over in a folder.
+pub data Tallies {
+  sheets: List<Sheet> = [],
+  problems: List<Text> = [],
+  passed_over: List<Text> = [],
+}
 
 // A file that stops the work, and why.
 pub data Unusable { message: Text }
@@ -32,9 +38,15 @@ pub fn Inputs.read_report(self) -> Text {
 
 // Editors keep their locks and drafts under hidden names, or names that begin with ~.
 pub fn is_sheet_name(name: Str) -> Bool {
+  not name.starts_with(".") and not name.starts_with("~") and is_csv_name(name)
+}
+
+fn is_csv_name(name: Str) -> Bool { name.lower_ascii().cut_last('.').1 is some("csv" | "tsv") }
+
+pub fn is_workbook_name(name: Str) -> Bool {
   not name.starts_with(".")
-    and not name.starts_with("~")
-    and name.lower_ascii().cut_last('.').1 is some("csv" | "tsv")
+    and not name.starts_with("~$")
+    and name.lower_ascii().cut_last('.').1 is some("xlsx" | "xls" | "ods")
 }
 
 pub fn is_folder(path: Path) -> Bool { io.stat(path)?.kind == :folder }
@@ -43,6 +55,26 @@ pub fn is_folder(path: Path) -> Bool { io.stat(path)?.kind == :folder }
 pub fn expand(path: Path) -> List<Path> {
   if not is_folder(path) { return [path] }
   io.list_names(path).filter(name => is_sheet_name(name)).map<Path>(name => "{path}/{name}")
+}
+
+// Returns a folder's Excel and OpenDocument files, apart from those that have been saved as CSV
+// too.
+pub fn workbooks_in(path: Path) -> List<Path> {
+  if not is_folder(path) { return [] }
+  names = io.list_names(path)
+  exported = Set.of(names.filter(name => is_csv_name(name)).map(name => copy name.cut_last('.').0))
+  names
+    .filter(name => is_workbook_name(name) and not exported.has(name.cut_last('.').0)).map<Path>(
+      name => "{path}/{name}"
+    )
+    // One that can't be looked at isn't read either.
+    .filter(file => not (is_folder(file) catch _ { false }))
+}
+
+pub fn name_passed_over(paths: [Text]) {
+  for path in paths {
+    Log.line("stalefig: {system.unquoted_line(path)} isn't read (save it as CSV)")
+  }
 }
 
 pub fn file_name(path: Path) -> Text { path.name()?.bytes.utf8_lossy() else path.display() }
@@ -71,10 +103,22 @@ fn read_sheet(path: Path, name: Str, report_path: Str) -> Sheet {
   }
 }
 
+// Returns the files that an argument stands for, and notes those that are passed over. `seen` has
+// the devices and inodes of what has been looked at.
+fn Tallies.look_in(edit self, argument: Path, edit seen: Set<(Int, Int)>) -> List<Path> {
+  if io.stat(argument) is some(stat)
+      and stat.kind is :folder
+      and seen.add((stat.device, stat.inode)) {
+    @passed_over += workbooks_in(argument).map(path => path.display())
+  }
+
+  expand(argument)
+}
+
 pub fn Inputs.read_sheets(self) -> Tallies {
   var tallies = Tallies {}, files = List<Path>(), seen = Set<(Int, Int)>()
   for argument in @sheets {
-    paths = expand(argument) catch e {
+    paths = tallies.look_in(argument, edit seen) catch e {
       tallies.note(e)
       continue
     }

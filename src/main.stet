@@ -63,6 +63,7 @@ fn check(files: Inputs, options: Check) -> u8 {
   claim store.refresh.calls.size <= 1
 
   refreshed = store.refresh(files)
+  inputs.name_passed_over(refreshed.passed_over)
   all = listing.findings(refreshed.ledger)
   shown = all.filter(finding => options.all or finding.needs_attention())
   io.write_stdout(
@@ -81,6 +82,7 @@ fn relink(files: Inputs, options: Relink) -> u8 {
   position = parse_position(options.at)
     else return cli.report(cli.invalid("stalefig", "--at takes LINE:COLUMN, such as 12:5"))
   refreshed = store.refresh(files, position)
+  inputs.name_passed_over(refreshed.passed_over)
   shown = listing.findings(refreshed.ledger).filter(finding => finding.position == position)
   body = listing.write(refreshed.ledger, files.report.display(), shown)
   io.write_stdout(body + listing.problems(refreshed.problems))

@@ -5,8 +5,9 @@ import ./inputs { Inputs, Unusable }
 import ./ledger { Ledger }
 import ./report { Position }
 
-// The ledger as it was saved, and a message for each sheet that couldn't be read.
-pub data Refreshed { ledger: Ledger, problems: List<Text> }
+// The ledger as it was saved, a message for each sheet that couldn't be read, and the paths of the
+// spreadsheets that were passed over.
+pub data Refreshed { ledger: Ledger, problems: List<Text>, passed_over: List<Text> }
 
 fn links_path(report_path: Path) -> Path { "{report_path}.links" }
 
@@ -30,7 +31,7 @@ pub fn refresh(files: Inputs, relinked: Position? = none) -> Refreshed {
   }
 
   path = links_path(files.report)
-  var refreshed = Refreshed { ledger: Ledger.new(), problems: [] }
+  var refreshed = Refreshed { ledger: Ledger.new(), problems: [], passed_over: [] }
   io.update(path, saved => {
     var state = if saved is some(bytes) { decode(bytes, path) } else { Ledger.new() }
     report_text = files.read_report()
@@ -46,7 +47,12 @@ pub fn refresh(files: Inputs, relinked: Position? = none) -> Refreshed {
     }
 
     encoded = json.encode(state)
-    refreshed = Refreshed { ledger: state, problems: tallies.problems }
+    refreshed = Refreshed {
+      ledger: state,
+      problems: tallies.problems,
+      passed_over: tallies.passed_over,
+    }
+
     encoded.into_bytes()
   }) catch io.Error(e) {
     fail Unusable { message: "{e.unquoted()}" }

@@ -50,11 +50,16 @@ pub fn run(files: Inputs, places: [Place]) {
         and (news == "" or last io.write_stdout(out) returned _ and out.ends_with(news))
   }
 
-  var news = News {}, last_failure: Text? = none, is_first = true
+  var news = News {}, last_failure: Text? = none, is_first = true, named = Set<Text>()
   while not tasks.is_canceled() {
     alarm = Alarm.set(places)
     var failure: Text? = none
-    text = news.tell(store.refresh(files), files.report.display()) catch e {
+    text = {
+      refreshed = store.refresh(files)
+      inputs.name_passed_over(refreshed.passed_over.filter(path => not named.has(path)))
+      named.extend(refreshed.passed_over)
+      news.tell(refreshed, files.report.display())
+    } catch e {
       if is_first or tasks.is_canceled() { fail e }
       failure = e.message
       news.summary = ""

@@ -34,9 +34,14 @@ await 'should be 13.0 t'
 await 'should be 14.0 t'
 if grep vanished out; then exit 1; fi
 
+# A spreadsheet arrives, which can't be read.
+printf PK > sheets/damage.xlsx
+await "damage.xlsx isn't read"
+
 # The report is replaced at the far end of its link.
 sed -i 's/12.4/14.0/' elsewhere/report.md
 await '1 figure: 1 ok.'
+[ "$(grep -c damage.xlsx out)" = 1 ]
 
 # The whole folder goes, and another takes its place.
 rm -r sheets
