@@ -648,3 +648,34 @@ test "the watcher names each spreadsheet once, even one that comes later" with s
     expect consistently(10s, () => watcher.stderr() == both)
   })
 }
+
+// This was saved before headings ruled rows out, or a row with no label could be a total. So the 12
+// is linked to hold 1, and the 41,244 to the last row.
+const second_edition_links: [u8] = embed "second_edition.links"
+
+test "links that were saved before these rules are kept, and their sheet's total is known"
+    with scenarios {
+  with_files(() => {
+    write_file("r.md.links", second_edition_links)
+    write_file("t.csv", "Hold,Bags,Wet\n1,24870,13\n2,16370,4\n,41244,16\n")
+    write_file("r.md", "# Hold 2\n12 were wet.\n# Totals\nIn all 41,244 bags.\n")
+    listed = run_command("check r.md t.csv --all").stdout
+    expect listed.contains("12 should be 13") and listed.contains("t.csv B4 (Bags) is 41244")
+
+    write_file("r.md", "In all 41,240 bags were landed.")
+    expect run_command("check r.md t.csv --all").stdout.contains("(total of Bags) is 41,240")
+  })
+}
+
+test "a slip or a changed heading is seen in the first save after those links" with scenarios {
+  with_files(() => {
+    write_file("r.md.links", second_edition_links)
+    write_file("t.csv", "Hold,Bags,Wet\n1,24874,13\n2,16370,4\n,41244,16\n")
+    (section, expected) = each(
+      ("# Hold 2\nIn hold 1, 31 were wet.", "stale: 31 should be 13"),
+      ("# Hold 3\n12 were wet.", "no source: 12"),
+    )
+    write_file("r.md", "{section}\n# Totals\nIn all 41,244 bags.\n")
+    expect run_command("check r.md t.csv --all").stdout.contains(expected)
+  })
+}
