@@ -57,18 +57,21 @@ pub fn expand(path: Path) -> List<Path> {
   io.list_names(path).filter(name => is_sheet_name(name)).map<Path>(name => "{path}/{name}")
 }
 
-// Returns a folder's Excel and OpenDocument files, apart from those that have been saved as CSV
-// too.
+// Returns a folder's Excel and OpenDocument files, apart from those that are there as CSV too.
 pub fn workbooks_in(path: Path) -> List<Path> {
   if not is_folder(path) { return [] }
   names = io.list_names(path)
   exported = Set.of(names.filter(name => is_csv_name(name)).map(name => copy name.cut_last('.').0))
-  names
-    .filter(name => is_workbook_name(name) and not exported.has(name.cut_last('.').0)).map<Path>(
-      name => "{path}/{name}"
-    )
+  var found = List<Path>()
+  for name in names {
+    if not is_workbook_name(name) or exported.has(name.cut_last('.').0) { continue }
+
     // One that can't be looked at isn't read either.
-    .filter(file => not (is_folder(file) catch _ { false }))
+    file: Path = "{path}/{name}"
+    if not (is_folder(file) catch _ { false }) { found.push(file) }
+  }
+
+  found
 }
 
 pub fn name_passed_over(paths: [Text]) {

@@ -3,8 +3,12 @@ import ./pairing { Pairing, group, overlap, positions }
 import ./report { Report, Section, Sentence }
 import ./terms
 
-// How a sentence has come to be under other subjects than an earlier one, if it has.
-pub type Shift = stayed | renumbered | moved | copied
+// How a later sentence has come to be under other subjects than an earlier one, if it has.
+pub type Shift =
+  | stayed
+  | renumbered  // It's where it was, and its headings have changed.
+  | moved
+  | copied  // The earlier one has a successor in its own section.
 
 // A deleted sentence's headings and text.
 pub type Cutting = (Text, Text)
