@@ -1,44 +1,15 @@
 # Notes
 
 ## Open questions about the spec
-- **Which file formats?** The spec names none. A report is plain text or Markdown, in English, and a
-  tally sheet is CSV or TSV. Word and Excel files are refused, with a message that says so. In a
-  folder they're passed over without one, and a symbolic link that leads out of it can't be read.
-- **What happens to an uncertain figure when only some of its possible sources change?** It isn't
-  known to be stale, so it's listed as "maybe stale", with what each source would have it show.
-- **How does a warning end, if the link was wrong or the source is gone for good?** The spec doesn't
-  say. The user runs `relink` on that one figure.
-- **Does a package word name a source's own column?** The ticket only says that it doesn't name
-  another. It does, so that "of the 500 bags some were wet" is linked to a Bags cell of 500. The
-  price is that "500 wet bags" is too, if no Wet cell gives it.
-- **Does a word that two rows share mention either?** The ticket only says so of headers. It's taken
-  not to, or "hold 2 had 12 wet bags of rice" would be linked to the rice in hold 1.
-- **May a sentence that names one row be linked to a column's total?** The ticket only rules out
-  cells, so it still may.
-- **Was it moved, or typed over?** Two sentences may differ only in their figures. If one takes the
-  other's place, after the same words, no program can tell. It counts as typed over, and so has the
-  link of that place, though rule 5 would have it keep its own if it was moved.
-- **Is a small number still a figure once a label spells it?** If a row "Pier 5" is added, the 5 of
-  "pier 5" becomes a name, and any link that it had is set aside unless it's flagged. That heals a
-  name that was typed ahead of its row, at the price of rule 8 for a figure such as "rice 12",
-  which isn't watched for as long as that label is there.
-- **Should a warning outlast a figure that can't be recognized?** It doesn't. If a stale 12.4 is
-  reworded and mistyped as 12.8 in one save, it's a new figure with no source. As "312-bag" or
-  "312/500", it's no figure at all. Either way `check` passes. It could warn of each flagged figure
-  that goes, but then deleting a sentence would need a way to end that warning.
-- **Was it renumbered, or corrected?** Rows that only have a count from 1 are followed by their
-  numbers. So if item 2 goes from 7 to 9 as item 1 goes to 7, "item 2 had 7" passes. A count that
-  starts higher is taken for codes, so renumbering it moves or loses links.
-- **Is a hold with another cargo the same row?** It is, since a cargo can't be told from a clerk. So
-  if its rice is replaced by maize, "the rice weighed 12.4 t" is given the maize's weight.
-- **Which rows are totals?** Only the word marks one. So a receiver called "Total Energies" is left
-  out of the sum with no warning, while a row called "Sum", a total with no label and a header of
-  numbers are added in.
-- **Is a file of the same name the same sheet?** It is if the old one isn't given too, so that a
-  folder can be moved. Checking against landed/t.csv in place of loaded/t.csv makes figures stale,
-  and not vanished.
-- **Should a heading rule out a row?** Only the sentence does. One that's copied from under "Hold 1"
-  to under "Hold 2" keeps hold 1's source, and passes, until its figure is changed.
+- **Does an outer heading count, when a nearer one names something else?** The ticket takes the
+  nearest, but rule 9 has no exception. So under "Hold 1" and then "Tank 3", hold 2's row is still
+  ruled out, unless the nearer heading mentions it.
+- **Should a heading rule out another hold's column, or its sheet?** The ticket only says rows. So a
+  column "Hold 1", or a file hold1.csv, may still be linked under "Hold 2".
+- **Is a column of zeros enough to make a total?** By the ticket's words it is, so a last row whose
+  label was forgotten is left out of the sum if, say, nothing was torn in any row.
+- **Is a slip nearest to the flagged figure, or to its source?** It's taken to be the figure, since a
+  source may have vanished.
 
 ## Rules that must always hold
 1. My report and my tally sheets are never edited.
@@ -50,6 +21,10 @@
 6. Stopping the program, or a crash, doesn't lose the links that it has saved.
 7. A figure is never newly linked to a row or column when its words name another one in its place.
 8. A figure that has a link doesn't silently lose it to the rules for new links.
+9. A figure under one hold's heading is never newly linked to another hold's row, unless its words
+   mention that row.
+10. A row that's known as a total is never added into a total.
+11. Links that I've already saved are kept.
 
 ## Other rules
 **Figures**
@@ -76,11 +51,20 @@
   hundreds. A round number keeps two significant digits, unless it's hedged and needs fewer.
 
 **Sheets**
+- Word and Excel files that are named on the command line are refused. In a folder, each file that
+  ends in .xlsx, .xls or .ods, in any case, is named on standard error, unless it's hidden, begins
+  with "~$" or has a CSV or TSV of the same name beside it. A symbolic link that leads out of the
+  folder can't be read.
 - The header is the first well-filled row with no numbers. Columns such as "Hold" name their rows.
   So does a first column such as "No." or "Item", unless it has a 1, and so only counts them.
 - A column's total leaves out cells of text, and rows marked "total" or "subtotal". If such a row
   agrees with the sum, the figure is linked to the sum, so editing that row alone flags nothing.
   After a row's name and a number, the word only marks it in a cell that says nothing else.
+- A row is also a total if "Sum" is its only label. So is a last row with no label, if it follows two
+  or more rows that all have one, and in some column equals their sum. Other totals aren't among
+  those rows, and a number under "No." counts as a label.
+- A total with no label stays one until it gets a label, wherever it moves and even if its sheet is
+  missing for a while. If it changes as rows with no label are added, it's the largest of them.
 - A sheet's decimal mark is judged from its cells, and semicolons suggest a comma. A file that isn't
   UTF-8 is read as Latin-1.
 - If a header has no unit, bare numbers take the one unit that other cells of their column have.
@@ -103,13 +87,21 @@
   sentence before. A unit of the right kind counts as a word in the clause. Between equal labels,
   the value that needs the least conversion wins.
 - A figure with no unit isn't linked to a cell or total if its clause names another number column of
-  that sheet, and not the source's own. A package word such as "bags" doesn't name another column,
-  nor does the "hold" of "hold 2", or a total's "in all". A word that both headers have names neither.
+  that sheet, and not the source's own. A package word such as "bags" names a source's own column but
+  not another, nor does the "hold" of "hold 2", or a total's "in all". A word that both headers have
+  names neither.
 - A sentence that names another row of the sheet, by any label, and doesn't mention the source's row,
   isn't linked to that cell. A word that both rows have mentions neither. A header's word names no
-  row, nor does a package word in a longer label. "Total" names a total's row, but "all" doesn't.
+  row, nor does a package word in a longer label. "Total" names a total's row, even one that's
+  labelled "Sum", but "all" doesn't.
 - A sentence that names hold 2 isn't linked to hold 1's row, even if there's no hold 2, unless its
   clause mentions that row as well. The same goes for container numbers.
+- A sentence that names one row may be linked to a column's total.
+- A heading that names a hold, tank, container or the like rules out other rows, as that name would
+  in the sentence. A date, day, shift, gang, crane, voyage or part of the report, such as "Photo 3",
+  isn't such a name. It doesn't rule out a column's total, or a row that's mentioned by the sentence,
+  the one before it in its paragraph or a nearer heading. While the heading's hold has no row, a word
+  that several rows share mentions none.
 - A whole number below 100, as it's written, is linked only where one of these is so. "12.0" and "2
   million" aren't such numbers.
   - The words near it mention the source's column, by its header and not its sheet's name.
@@ -122,10 +114,23 @@
 - A new figure that mentions its source may be linked by any value that the source has had since the
   report's figures were last saved. It's then stale at once.
 - Rewording moves a link only to a source that gives the figure and that the new words label better.
-  A number of one or two significant digits whose sentence now names another row is a new figure.
+  A number of one or two significant digits whose sentence now names another row is a new figure,
+  and so is one whose heading's hold is changed.
+- A sentence that's moved under another hold's heading keeps its links, even if it's cut in one save
+  and pasted in the next. It's a copy if it's still in its own section too, even reworded. If a hold's
+  heading goes as a new one comes, or the headings are as many as they were and the text stays in its
+  order, it's the heading that has changed.
 - A figure that's typed over keeps its labelled or flagged source unless another gives the new number
   and is labelled as well, so a mistyped correction is stale. In a table, it's only typed over if its
   header is the same. Elsewhere, one with no unit keeps its old unit unless it fits in another.
+- When a save replaces a flagged figure's sentence, and no figure in the replacement is linked to its
+  source, a new figure there with no source counts as that one typed over. It has to have the same
+  kind of unit, or neither has one, mention the source, and be allowed as a new link but for its
+  value. If several fit, it's the nearest to the flagged figure, and then the first.
+  - A figure is flagged if it was at the last look, or would be by the sheets as they are now.
+  - The replacement is what's new between the same neighbours, and each new sentence there goes with
+    the old one that it's most like. If there's none, it's a sentence anywhere that only adds a few
+    words to the old one.
 - The rules for new links apply wherever a figure is given a source, `relink` included, and a source
   that they rule out doesn't make it uncertain. They don't apply to a link that it already has.
 - A sentence that's pasted back has the links that it had. If it comes back in other words, it loses
@@ -137,4 +142,5 @@
 **Watching**
 - A save is read once its files have been quiet for 150 ms, or 2 s if one is still open. What inotify
   can't see, such as a network share, is polled every 2 s.
+- The watcher names each Excel file once, when it first finds it.
 - A damaged REPORT.links is reported, and never replaced.

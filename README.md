@@ -5,7 +5,8 @@ each figure came from, and when a source changes, it lists the outdated sentence
 that they should now show. It never edits the report or the sheets.
 
 The report is plain text or Markdown, in English. The sheets are CSV or TSV files, or folders of
-them. It runs on Linux.
+them. An Excel or OpenDocument file in a folder isn't read, and standard error says so, unless a CSV
+or TSV of the same name is beside it. It runs on Linux.
 
 ## Try it
 
@@ -30,12 +31,21 @@ The links are kept in REPORT.links, beside the report. Start while the figures s
 sheets: one that was outdated before the first run has nothing to be linked to. For the same reason,
 take REPORT.links along if you rename or copy the report, or open it through a symbolic link.
 
-A figure isn't linked to a row or column when its words name another one in its place. A whole number
-below 100 isn't watched until its sentence says what it counts: by its column ("9 were torn"), by
-what its row is ("9 of the maize"), by packages and a row ("9 bags in hold 2") or by a unit ("96 t").
-Its headings and the sentence before may say so too. This is still a guess, and a chance word can
-still link it, as "the maize took 9 days" would be. A link that a figure already has is kept, so use
-`relink` on one that's wrong.
+A figure isn't linked to a row or column when its words name another one in its place. Under a
+heading such as "Hold 2", it isn't linked to another hold's row, unless its sentence or the one
+before mentions that row.
+
+A whole number below 100 isn't watched until its sentence says what it counts: by its column ("9 were
+torn"), by what its row is ("9 of the maize"), by packages and a row ("9 bags in hold 2") or by a
+unit ("96 t"). Its headings and the sentence before may say so too. This is still a guess, and a
+chance word can still link it, as "the maize took 9 days" would be. A link that a figure already has
+is kept, so use `relink` on one that's wrong.
+
+If you reword a flagged figure's sentence and mistype the correction, the new number is taken for it,
+and stays flagged. That's a guess too, which `relink` ends. Deleting the sentence ends its warning.
+
+A column's total leaves out the sheet's own: a row that says "total" or just "Sum", or a last row with
+no label that adds up the rows above it.
 
 | A figure is | When |
 |-|-|
@@ -45,6 +55,49 @@ still link it, as "the maize took 9 days" would be. A link that a figure already
 | maybe stale | it's uncertain, and only some of those sources read differently |
 | source vanished | its row, column or sheet is gone, or its cell no longer holds that kind of number |
 | no source | nothing in the sheets that its words allow gives it, so it isn't watched |
+
+## Where a wrong figure can still pass
+
+**Headings**
+- Only headings that begin with # count, and they only rule out rows. A column "Hold 1", a file
+  hold1.csv or a column's total may still be linked under "Hold 2", as may a row that's mentioned by
+  chance. "Day 2" and "Maize" rule nothing out.
+- A sentence that's moved under another hold keeps its links. So does a figure of three or more
+  significant digits when you change its hold, in its heading or its sentence, unless the new hold's
+  row gives it too.
+- A heading that's changed while other sections are added or removed may be taken for a move.
+
+**Totals**
+- A row with no label is added in unless it has been seen as the last row, adding up two or more
+  labelled ones. So is one called "Sum of holds", and a header of numbers.
+- A receiver called "Total Energies" is left out with no warning. So is a last row with no label that
+  equals a sum by chance, even of zeros, or a row with none that's added as such a total is removed.
+- A figure that's linked to a total row's own cell follows that cell, and not the rows above. That
+  happens if it's typed while the row doesn't add up, or was linked before the row was known as a
+  total. `check --all` shows a cell's address for it, and `relink` moves it once the row adds up.
+
+**Corrections**
+- A mistyped correction in a reworded sentence isn't caught if it changes its kind of unit, no longer
+  mentions its source, happens to match another cell, or is beside a figure that quotes the source.
+- Nor is it if the sentence is moved and loses a word, or the figure is deleted in one save and typed
+  in the next. As "312-bag" or "312/500", it's no figure at all.
+- If two sentences differ only in their figures, and one takes the other's place, it counts as typed
+  over, and gets the link of that place.
+
+**Names and rows**
+- A small figure that a label spells, as a row "Rice 12" does "rice 12", isn't watched while that
+  label is there, unless it was flagged.
+- "500 wet bags" may be linked to a Bags cell of 500, if no Wet cell gives it. "Hold 2 had 21 wet
+  bags" may be linked to the total of Wet.
+- Rows that only have a count from 1 are followed by their numbers. So if item 2 goes from 7 to 9 as
+  item 1 goes to 7, "item 2 had 7" passes. A count that starts higher is taken for codes, so
+  renumbering it moves or loses links.
+- A hold is the same row with another cargo, so "the rice weighed 12.4 t" is judged by the maize that
+  replaces it.
+- A file of the same name is the same sheet, if the old one isn't given too. So landed/t.csv takes over
+  the links of loaded/t.csv.
+- The figures from an Excel file aren't watched. If a CSV of the same name is beside it, nothing says
+  when that's out of date.
 
 ## What's proved
 
@@ -63,7 +116,8 @@ moved from one that has vanished is only tested.
 **Values**
 - A column's total is the exact sum of its numbers, even in mixed units, leaving out rows that have
   gone or are marked as totals. It has one exactly when it has numbers and they're of one kind.
-  Deciding which rows are totals, and which unit a bare number has, is only tested.
+  Deciding which rows are totals, remembering one with no label, and finding which unit a bare number
+  has, are only tested.
 - Every value that's judged is such a total or a cell that's still there, and none is left out.
   That no two rows or columns are taken for the same one is only tested.
 
@@ -98,16 +152,19 @@ moved from one that has vanished is only tested.
 - No figure is given a source when its words name another row or column in its place, by the rules in
   NOTES.md. That covers one that's typed, copied, reworded, typed over, relinked, or linked later
   than it was typed. Only a source that it already had is exempt.
-- Splitting text into words and names, and listing a sheet's labels, are only tested. So is that a
-  figure which should get a new link does get it.
+- Under one hold's heading, those rules refuse another hold's row if none of that row's words is in
+  the sentence, the one before it or a heading that's as near.
+- Splitting text into words and names, finding what a heading names, and listing a sheet's labels,
+  are only tested. So is telling a move from a copy or a changed heading, and that a figure which
+  should get a new link does get it, as a mistyped correction among new words should.
 
 It's also proved that the program's only call that writes a file is the one that saves REPORT.links.
 
 ## What's only tested
 
 Apart from what's named above: reading the report and the sheets, the sizes of units, finding and
-ranking sources, the rule for small numbers, and loading, updating and saving REPORT.links in turn
-with other runs. That each row has a cell for every column is checked at run time.
+ranking sources, the rule for small numbers, naming Excel files, and loading, updating and saving
+REPORT.links in turn with other runs. That each row has a cell for every column is checked at run time.
 Which source a figure came from is a guess from its value and the words near it, so look over
 `check --all` before you sign a report.
 
