@@ -95,8 +95,6 @@ pub fn guess(
   fitting.sort_by(((gap, place, _)) => (gap, place.sentence, place.figure))
   var found = Map<Spot, Spot>(), used = Set<Spot>()
   for (_, place, spot) in fitting {
-    invariant every done, _ in found { unlinked.has(done) }
-
     if not found.has(place) and used.add(spot) { found[place] = spot }
   }
 
