@@ -1,15 +1,13 @@
 # Notes
 
 ## Open questions about the spec
-- **Does an outer heading count, when a nearer one names something else?** The ticket takes the
-  nearest, but rule 9 has no exception. So under "Hold 1" and then "Tank 3", hold 2's row is still
-  ruled out, unless the nearer heading mentions it.
-- **Should a heading rule out another hold's column, or its sheet?** The ticket only says rows. So a
-  column "Hold 1", or a file hold1.csv, may still be linked under "Hold 2".
-- **Is a column of zeros enough to make a total?** By the ticket's words it is, so a last row whose
-  label was forgotten is left out of the sum if, say, nothing was torn in any row.
-- **Is a slip nearest to the flagged figure, or to its source?** It's taken to be the figure, since a
-  source may have vanished.
+- **Does a sentence that names one of a group's own rows rule the group out?** The ticket makes a
+  group a row with its labels, so it does. "On 7 January hold 2 had 111" isn't linked to all of hold
+  2, but nor is "hold 2 gave 10,010 bags of rice and sugar".
+- **Are 07/01/2027 and 2027-01-07 one label?** The ticket only excuses case and spacing. They're taken
+  to be one, so that a row with its date written another way isn't left out of its day.
+- **Does a date excuse another hold?** A date now mentions a row, but rule 7 comes first. So "on 8
+  January hold 2 had 31" isn't linked to hold 3's row of that day.
 
 ## Rules that must always hold
 1. My report and my tally sheets are never edited.
@@ -25,6 +23,9 @@
    mention that row.
 10. A row that's known as a total is never added into a total.
 11. Links that I've already saved are kept.
+12. A group's total is the exact sum of the rows that have its labels now, each counted once, in
+    whatever order they stand.
+13. A figure is never newly linked to a group that its words don't mention.
 
 ## Other rules
 **Figures**
@@ -61,8 +62,8 @@
   agrees with the sum, the figure is linked to the sum, so editing that row alone flags nothing.
   After a row's name and a number, the word only marks it in a cell that says nothing else.
 - A row is also a total if "Sum" is its only label. So is a last row with no label, if it follows two
-  or more rows that all have one, and in some column equals their sum. Other totals aren't among
-  those rows, and a number under "No." counts as a label.
+  or more rows that all have one, and in some column equals their sum, which isn't zero. Other
+  totals aren't among those rows, and a number under "No." counts as a label.
 - A total with no label stays one until it gets a label, wherever it moves and even if its sheet is
   missing for a while. If it changes as rows with no label are added, it's the largest of them.
 - A sheet's decimal mark is judged from its cells, and semicolons suggest a comma. A file that isn't
@@ -82,6 +83,38 @@
   numbers change in the same save and it has no container, it has vanished when it names another lot,
   hold or the like, or when a label has passed between it and another row.
 
+**Dates**
+- "7 January", "7th of January", "January 7th", "7-Jan-27" and "7 Jan 2027" all mention a label
+  07/01/2027 or 2027-01-07. If both give a year, it has to agree. A month or a year alone mentions no
+  date, and "6 to 8 January" only mentions the last.
+- A column's dates are read day first, unless one of them can only be month first. 07/01/2027 in the
+  report is read as the column's are.
+- A label 07/01 is only a date under a header that says "date" or "day". Nothing is a date under one
+  such as "Lot", or straight after such a word in the report.
+- A date rules out a row only if another row has that date. It doesn't say what a small number counts.
+
+**Groups**
+- A label column groups its sheet if two rows have the same label in it, and several do if two rows
+  agree in all of them. Each label or combination is then a group, even with one row. Case and spacing
+  don't matter. A blank is no label, total rows are in no group, and groups don't span sheets.
+- A figure is only linked to a group if each of its labels is mentioned by the sentence or table row,
+  the sentence before in its paragraph, or a heading. That takes all of the label's words, or one that
+  no other label of the sheet has. Two labels of a column that have just the same words, as 2 and 02
+  do, are never mentioned.
+- For the other rules on new links, a group is a row with its labels. "Total" counts as one of its
+  words, and a word that only total rows have doesn't rule it out.
+- Where several in one column give the figure, a group beats:
+  - one that has only some of its labels.
+  - a cell in one of its rows, unless the words mention more of that row's labels than it has. Then
+    the cell wins.
+  - a total or subtotal row's cell, even if the group only gave the figure before a correction.
+  - the column's total, if the sentence or a heading mentions any of its labels. Otherwise they tie.
+- Rewording doesn't move a link from a cell to a group that would have beaten it. `relink` does.
+- A group is whichever rows have its labels now. A linked one lasts while any row has them, even if
+  they no longer repeat. It has vanished when none has, one of its columns is gone or its numbers
+  can't be added, until it's back. It follows a renamed column or sheet as a column's total does.
+- Its labels are listed in column order, as its first row spells them, or did when it last had one.
+
 **Links**
 - Labels count most: those in the figure's clause, then its sentence, then its headings and the
   sentence before. A unit of the right kind counts as a word in the clause. Between equal labels,
@@ -95,13 +128,15 @@
   row, nor does a package word in a longer label. "Total" names a total's row, even one that's
   labelled "Sum", but "all" doesn't.
 - A sentence that names hold 2 isn't linked to hold 1's row, even if there's no hold 2, unless its
-  clause mentions that row as well. The same goes for container numbers.
+  clause mentions that row by more than a date. The same goes for container numbers.
 - A sentence that names one row may be linked to a column's total.
 - A heading that names a hold, tank, container or the like rules out other rows, as that name would
   in the sentence. A date, day, shift, gang, crane, voyage or part of the report, such as "Photo 3",
   isn't such a name. It doesn't rule out a column's total, or a row that's mentioned by the sentence,
   the one before it in its paragraph or a nearer heading. While the heading's hold has no row, a word
   that several rows share mentions none.
+- An outer heading still counts when a nearer one names something else, as "Tank 3" does under "Hold
+  1". No heading rules out a column or a sheet.
 - A whole number below 100, as it's written, is linked only where one of these is so. "12.0" and "2
   million" aren't such numbers.
   - The words near it mention the source's column, by its header and not its sheet's name.
