@@ -3,7 +3,8 @@ import ./cells
 import ./pairing { Pairing, positions }
 import ./sheet { Sheet }
 
-// Returns the last row, if it has no label and adds up two or more rows that all have one.
+// Returns the last row, if it has no label and adds up two or more rows that all have one. A column
+// of zeros adds up whatever the row is, so it doesn't count.
 fn closing_sum(tally: Sheet) -> Size? {
   last = try tally.rows.find_last_where(row => not row.is_gone)
   if last < 2 or tally.has_label(tally.rows[last]) or not tally.has_label(tally.rows[last - 1]) {
@@ -15,6 +16,7 @@ fn closing_sum(tally: Sheet) -> Size? {
   above = Sheet { ..tally, rows: added }
   adds_up = positions(tally.columns.size).any(at => {
     tally.quantity(tally.rows[last], at) is some(written)
+      and not written.amount.digits.is_zero()
       and above.total(at) is some(sum)
       and sum.is_same_as(written)
   })

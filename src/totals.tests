@@ -28,6 +28,12 @@ test "any other row with no label is added in" {
   expect totals_of(each("Hold,Bags", "No.,Bags"), ["1,10 2,20 3,30"]) == "60"
 }
 
+test "a sum of zero isn't enough to make a total" {
+  wet = each(("0", "0", "0"), ("nil", "0.0", "0"), ("4", "-4", "0"))
+  expect totals_of("Hold,Bags,Wet", ["1,10,{wet.0} 2,20,{wet.1} ,5,{wet.2}"]) == "35"
+  expect totals_of("Hold,Bags,Wet", ["1,10,{wet.0} 2,20,{wet.1} ,30,{wet.2}"]) == "30"
+}
+
 test "a row is no longer a total once it has a label, nor is one that comes after it has gone" {
   expect totals_of("Hold,Bags", ["1,10 2,20 ,30", "1,10 2,20 3,30"]) == "30 60"
   expect totals_of("Hold,Bags", ["1,10 2,20 ,30", "1,10 2,20", "1,10 2,20 ,7"]) == "30 30 37"
