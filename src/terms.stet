@@ -49,9 +49,10 @@ const digit = ascii_set("0123456789")
 // The term that stands for a column's total.
 pub const total = "total"
 
-// These four take a word in lower case.
+// These five take a word in lower case.
 pub fn is_filler(word: Str) -> Bool { filler.has(word) }
 pub fn is_naming(word: Str) -> Bool { naming.has(word) }
+pub fn is_subject_word(word: Str) -> Bool { naming.has(word) and not circumstances.has(word) }
 pub fn is_counted(word: Str) -> Bool { counted.has(word) }
 pub fn is_number_sign(word: Str) -> Bool { word is "no" | "nos" | "nr" }
 
