@@ -1,6 +1,7 @@
 // Looks up a source's labels and its place in the sheets, even after it has vanished.
 import ./book { Book, Source }
 import ./cells
+import ./labels { Reader }
 import ./sheet { Column, Row, Sheet }
 import ./terms
 import ./units { Quantity, Unit }
@@ -41,17 +42,10 @@ pub type Catalog {
   columns: Map<(Int, Int), ColumnEntry> = Map(),
 }
 
-// Returns a row's labels, with the header before any that would mean nothing alone.
-fn labels(tally: Sheet, row: Row) -> List<Text> {
-  var found = List<Text>()
-  for at, column in tally.columns {
-    cell = row.cells[at]
-    if column.role is not :label or cell == "" { continue }
-    needs_header = (cell[0].is_digit() or cell.size == 1) and column.header != ""
-    found.push(if needs_header { "{column.header} {cell}" } else { cell })
-  }
-
-  found
+fn spelled_labels(tally: Sheet, row: Row) -> List<Text> {
+  tally.label_columns()
+    .filter(at => row.cells[at] != "")
+    .map(at => labels.spell(tally.columns[at].header, row.cells[at]))
 }
 
 pub fn Catalog.new(book: Book) -> Catalog {
@@ -71,12 +65,20 @@ pub fn Catalog.new(book: Book) -> Catalog {
       catalog.columns[(tally.id, column.id)] = entry
     }
 
+    readers = tally.label_columns().map(at => (at, Reader.new(tally, at)))
     var seen = Set<Text>()
     for at, row in tally.rows {
       is_sum = tally.is_labelled_sum(row)
       var row_terms = Set<Text>()
-      for label in labels(tally, row) {
-        found = if is_sum and cells.says_only_sum(label) { total_terms } else { terms.of(label) }
+      for (column, reader) in readers {
+        cell = row.cells[column]
+        if cell == "" { continue }
+        found = if is_sum and cells.says_only_sum(cell) {
+          total_terms
+        } else {
+          reader.terms_of(cell)
+        }
+
         row_terms.add_all(found)
         if not row.is_gone and found.all(term => terms.is_package(term)) {
           present.package_labels.add_all(found)
@@ -177,7 +179,7 @@ pub fn Catalog.describe(self, source: Source, value: Quantity?) -> Text {
   header = if column.header == "" { "column {letters(place.column)}" } else { column.header }
   row_at = place.row else return describe_total(tally, place.column, header, value)
   row = tally.rows[row_at]
-  title = (labels(tally, row) + [header]).join(", ")
+  title = (spelled_labels(tally, row) + [header]).join(", ")
   if row.is_gone or column.is_gone { return "{tally.name} ({title}) is gone" }
   cell = row.cells[place.column]
   "{tally.name} {letters(place.column)}{row.number} ({title}) is {if cell == "" { "empty" } else { cell }}"

@@ -46,7 +46,7 @@ fn join_alike(edit pairs: Pairing, before: Map<Size, Set<Text>>, after: Map<Size
 // labels come first, since they say which rows those are.
 fn join_renamed(edit pairs: Pairing, earlier: Sheet, later: Sheet) {
   if pairs.free_earlier().is_empty() or pairs.free_later().is_empty() { return }
-  (old_labels, new_labels) = (labels_in(earlier), labels_in(later))
+  (old_labels, new_labels) = (earlier.label_columns(), later.label_columns())
   join_alike(
     edit pairs,
     Map.of(old_labels, at => (at, contents(earlier, at, _ => ""))),
@@ -61,10 +61,6 @@ fn join_renamed(edit pairs: Pairing, earlier: Sheet, later: Sheet) {
     Map.of(pairs.free_earlier(), at => (at, contents(earlier, at, row => old_places[row]))),
     Map.of(pairs.free_later(), at => (at, contents(later, at, row => new_places[row]))),
   )
-}
-
-fn labels_in(tally: Sheet) -> List<Size> {
-  positions(tally.columns.size).filter(at => tally.columns[at].role is :label)
 }
 
 pub fn follow(earlier: Sheet, later: Sheet) -> Pairing {

@@ -225,3 +225,41 @@ test "a word that rows share doesn't mention one, even if the heading's hold has
   expect sources("# Hold {each(2, 4)}\nThe rice had 112 wet. The tea had 105 wet.", cargoes)
     == "- C4"
 }
+
+const by_date = "Date,Hold,Wet\n06/01/2027,1,158\n07/01/2027,2,158\n08/01/2027,3,131"
+
+test "a date mentions its row, wherever the words have it" {
+  text = each(
+    "On 7 January 158 were wet.",
+    "On January 7th, 2027 we saw 158 wet.",
+    "It rained on 7 Jan 2027. We saw 158 wet.",
+    "## 7 January\nWe saw 158 wet.",
+    "## 2.1 Damage, 07/01/2027\nWe saw 158 wet.",
+    "| Date | Wet |\n|-|-|\n| 07/01/2027 | 158 |",
+    "| Item | 7 Jan |\n|-|-|\n| Wet | 158 |",
+  )
+  expect sources(text, each(copy by_date, by_date.replace("07/01/2027", "2027-01-07"))) == "C3"
+}
+
+test "a date that no row has mentions none, and rules none out" {
+  expect sources("On {each("9 January", "7 January 2026")} we saw 158 wet.", by_date) == "C2|C3"
+  expect sources("On 7 January, 2026 we saw 158 wet.", by_date) == "- C2|C3"
+}
+
+test "another row's date rules a row out, and its own doesn't excuse another hold" {
+  expect sources("On 7 January we saw 131 wet.", by_date) == "-"
+  expect sources("On 8 January hold {each(2, 4)} had 131 wet.", by_date) == "-"
+  expect sources("## Hold 2 - {each("3 January", "03/01/2027")}\nWe saw 131 wet.", by_date) == "-"
+}
+
+test "a column's dates are day first, unless one can only be month first" {
+  (other, expected) = each(("12/01/2027", "B2"), ("13/01/2027", "B2"), ("01/13/2027", "B3"))
+  dated = "Date,Wet\n07/01/2027,158\n01/07/2027,158\n{other},1"
+  expect sources("On 7 January we saw 158 wet.", dated) == expected
+}
+
+test "a figure isn't part of a date, nor is a lot's number" {
+  expect sources("In January 7 bags were wet.", "Date,Wet\n6 Jan,7\n7 Jan,7") == "B2|B3"
+  expect sources("On 7 January we saw 158 wet.", by_date.replace("Date,Hold", "Lot,Hold"))
+    == "C2|C3"
+}

@@ -167,8 +167,15 @@ fn Scanner.is_date(self, at: Size) -> Bool {
     some(1900..=2099) => is_month(@word(@before(at)))
       or @has_month(at + 1)
       or @word(at - 1) == "," and is_month(@word(@before(at - 2)))
+      or @ends_day(if @word(at - 1) == "," { at - 2 } else { at - 1 })
     else => false
   }
+}
+
+// Whether a token is the last of "May 9" or "May 9th".
+fn Scanner.ends_day(self, at: Int) -> Bool {
+  day = if @word(at) is "st" | "nd" | "rd" | "th" { at - 1 } else { at }
+  @word(day).to_int() is some(1..=31) and @has_month(@before(day))
 }
 
 // Whether a word such as "hold" has its number before it, as in "No. 2 hold" but not in "truck No.

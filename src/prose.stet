@@ -1,5 +1,6 @@
 // Splits plain text or Markdown into sentences. A heading or a table's row counts as one.
 import unicode
+import ./dates
 
 pub data Passage {
   // The bytes of the report that it covers.
@@ -80,10 +81,13 @@ fn Splitter.close_paragraph(edit self) {
   if not @text[start..end].is_blank() { @add(start, end, start == first) }
 }
 
-fn Splitter.add_heading(edit self, level: Int, start: Size, end: Size) {
+// The text from `start` to `title` looks like a section's number, but may be a date's day. Either
+// way it's no part of the heading that saved sentences are known by.
+fn Splitter.add_heading(edit self, level: Int, start: Size, title: Size, end: Size) {
   @headings.retain(((outer, _)) => outer < level)
-  @add(start, end, true, level)
-  @headings.push((level, @text[start..end].trim()))
+  is_dated = dates.find_in_prose(@text[start..end]).any(date => start + date.start < title)
+  @add(if is_dated { start } else { title }, end, true, level)
+  @headings.push((level, @text[title..end].trim()))
 }
 
 // Takes the line that runs from `start`, after its indentation, to `end`.
@@ -102,6 +106,7 @@ fn Splitter.add_line(edit self, start: Size, end: Size) {
     after_number = line.bytes.skip(level + 1, section_number)
     @add_heading(
       level,
+      start + level,
       start + if line.get(after_number) == ' ' { after_number } else { level },
       end,
     )

@@ -2,6 +2,7 @@
 import json { Json }
 import unicode
 import ./cells
+import ./dates { Date }
 import ./numerals { Numeral, Span, Spelling }
 import ./prose { Passage }
 import ./terms
@@ -33,10 +34,13 @@ pub data Sentence {
   background: Set<Text>,
   // What each of its headings names, if that's a hold or the like, from the nearest outwards.
   subjects: List<Set<Text>> = [],
+  // The terms of all its headings, without their figures.
+  titles: Set<Text> = Set(),
   // The terms of the sentence before it in its paragraph.
   previous: Set<Text> = Set(),
   figures: List<Figure>,
-  // Which rules made its terms. The first edition took container numbers apart.
+  // Which rules made its terms. The first edition took container numbers apart, and the second
+  // had no dates.
   edition: Int = 1,
 }
 
@@ -74,11 +78,37 @@ fn Locator.locate(edit self, offset: Size) -> Position {
 // A clause's figures, and the terms of the rest of it. In a table, `header` is its column's.
 data Clause { figures: List<Span> = [], terms: Set<Text> = Set(), header: Text = "" }
 
+// No figure is part of a date, as in "in May 12 bags were wet", unless it may well be the year.
+fn dates_in(text: Str, spans: [Span]) -> List<Date> {
+  var masked = "", done = 0
+  for span in spans {
+    :figure(numeral, spelling) = span.meaning else continue
+    if spelling.text.size == 4 and not numeral.is_count and numeral.unit is none { continue }
+    masked.add(text[done..span.start] + "x".repeat(span.end - span.start))
+    done = span.end
+  }
+
+  dates.find_in_prose(masked + text[done..])
+}
+
+// Returns the terms of part of a text. A date ends a name, so "hold 2, 3 May" doesn't name hold 3.
+fn terms_between(text: Str, start: Size, end: Size, all_dates: [Date]) -> Set<Text> {
+  var found = Set<Text>(), done = start
+  for date in all_dates {
+    if not (start <= date.start < end) { continue }
+    found.add_all(terms.of(text[done..date.start]))
+    found.extend(date.mentioning_terms())
+    done = date.start
+  }
+
+  found.union(terms.of(text[done..end]))
+}
+
 fn split_clauses(text: Str, spans: [Span], headers: [Text]) -> List<Clause> {
   var clauses = List<Clause>(), clause = Clause {}, done = 0, column = 0
+  all_dates = dates_in(text, spans)
   for span in spans {
-    between = text[done..span.start]
-    clause.terms.add_all(terms.of(between))
+    clause.terms.add_all(terms_between(text, done, span.start, all_dates))
     done = span.end
     if span.meaning is :figure(numeral, spelling) {
       if is_row_name(clause.header, numeral) {
@@ -86,6 +116,9 @@ fn split_clauses(text: Str, spans: [Span], headers: [Text]) -> List<Clause> {
       } else {
         clause.figures.push(span)
         clause.terms.add_all(terms.of(clause.header))
+        for date in dates.find_in_prose(clause.header) {
+          clause.terms.extend(date.mentioning_terms())
+        }
       }
     } else {
       if text[span.start..span.end] == "|" { column += 1 }
@@ -93,7 +126,7 @@ fn split_clauses(text: Str, spans: [Span], headers: [Text]) -> List<Clause> {
     }
   }
 
-  clause.terms.add_all(terms.of(text[done..]))
+  clause.terms.add_all(terms_between(text, done, text.size, all_dates))
   clauses.push(clause)
   clauses
 }
@@ -143,7 +176,7 @@ fn read_sentence(
     terms: Set(),
     background: last_names,
     figures: [],
-    edition: 2,
+    edition: 3,
   }
 
   var names = Set<Text>()
@@ -193,7 +226,7 @@ fn extend_outline(
 pub fn parse(text: Str, known_names: Set<Text>) -> Report {
   var found = Report { sentences: [], outline: [] }, locator = Locator { text }
   var previous_terms = Set<Text>(), last_names = Set<Text>()
-  var subjects = List<(Int, Set<Text>)>()
+  var subjects = List<(Int, Set<Text>)>(), titles = List<(Int, Set<Text>)>()
   for passage in prose.split(text) {
     if passage.opens_paragraph {
       previous_terms.clear()
@@ -205,6 +238,8 @@ pub fn parse(text: Str, known_names: Set<Text>) -> Report {
     sentence.previous = replace(edit previous_terms, sentence.terms)
     var opens_section = false
     if passage.level is some(level) {
+      titles.retain(((outer, _)) => outer < level)
+      titles.push((level, sentence.terms))
       subjects.retain(((outer, _)) => outer < level)
       if terms.subject_of(sentence.terms) is some(subject) {
         subjects.insert(0, (level, subject))
@@ -216,7 +251,9 @@ pub fn parse(text: Str, known_names: Set<Text>) -> Report {
     is_heading = passage.level is not none
     extend_outline(edit found.outline, sentence, sentence.subjects, is_heading, opens_section)
     if sentence.figures.is_empty() { continue }
+    for (_, title) in titles { sentence.titles.add_all(title) }
     sentence.background.add_all(terms.of(passage.heading))
+    sentence.background.add_all(sentence.titles.filter(term => terms.is_date(term)))
     found.sentences.push(sentence)
   }
 

@@ -61,7 +61,10 @@ spec fn sheet_at(catalog: Catalog, at: Int) -> SheetEntry {
 
 spec fn has_rival_name(tally: SheetEntry, own: Labels, figure: Figure, sentence: Sentence) -> Bool {
   mentions_row = any term in own.row {
-    figure.terms.has(term) and tally.can_name_row(term) and not terms.is_kind_of_name(term, own.row)
+    figure.terms.has(term)
+      and tally.can_name_row(term)
+      and not terms.is_kind_of_name(term, own.row)
+      and not terms.is_date(term)
   }
 
   terms.contradict(own.column, sentence.terms)
@@ -221,7 +224,7 @@ pub fn Wording.names_another(edit self, source: Source) -> Bool {
     or source is :cell(_, _) and (@names_other_row(own) or @is_under_other_row(own))
 }
 
-// As "hold 2" is for a cell of hold 1, even if the sheet has no hold 2.
+// As "hold 2" is for a cell of hold 1, even if the sheet has no hold 2, or hold 1 has that date.
 fn Wording.has_other_name(self, own: Labels) -> Bool {
   claim result == has_rival_name(sheet_at(@rivals.catalog, own.sheet), own, @figure, @sentence)
 
@@ -232,6 +235,7 @@ fn Wording.has_other_name(self, own: Labels) -> Bool {
     @figure.terms.has(term)
       and @rivals.catalog.sheets[own.sheet].can_name_row(term)
       and not terms.is_kind_of_name(term, own.row)
+      and not terms.is_date(term)
   })
 }
 

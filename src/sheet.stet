@@ -4,6 +4,7 @@ import json { Json }
 import unicode
 import ./amount { Amount, Mark }
 import ./cells
+import ./pairing { positions }
 import ./terms
 import ./units { Quantity, Unit }
 
@@ -217,6 +218,10 @@ pub fn Sheet.is_labelled_sum(self, row: Row) -> Bool {
   }
 
   has_sum
+}
+
+pub fn Sheet.label_columns(self) -> List<Size> {
+  positions(@columns.size).filter(at => @columns[at].role is :label)
 }
 
 // A row's place in a count, under "No.", is enough of a label.

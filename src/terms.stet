@@ -1,7 +1,8 @@
 // Reduces labels and sentences to terms that can be compared.
 //
 // A term is the stem of a word, such as "damag", or a name, such as "hold 2". Only names have a
-// space in them. A container number is one name, such as "msku# 1234567".
+// space in them. A container number is one name, such as "msku# 1234567". The terms that
+// dates.stet adds, such as "7/jan", are the only ones with a slash.
 import text_search
 import unicode
 import ./units
@@ -173,6 +174,8 @@ pub fn of(text: Str) -> Set<Text> {
 }
 
 pub fn is_name(term: Str) -> Bool { term.has(' ') }
+
+pub fn is_date(term: Str) -> Bool { term.has('/') }
 
 pub fn is_container(term: Str) -> Bool { term.has('#') }
 
