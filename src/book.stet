@@ -1,15 +1,19 @@
 // All of a report's sheets, with ids that stay with their rows and columns from version to version.
 import json { Json }
 import ./columns
+import ./groups
 import ./pairing { Pairing, positions }
 import ./rows
-import ./sheet { Column, Row, Sheet }
+import ./sheet { Column, Label, Row, Sheet }
 import ./totals
 import ./units { Quantity }
 
 // A row's id is unique in the book, and a column's in its sheet. Columns with the same header share
 // an id, so that a cell stays the same source when its row moves to another sheet.
-pub type Source = cell(row: Int, column: Int) | total(sheet: Int, column: Int)
+pub type Source =
+  | cell(row: Int, column: Int)
+  | total(sheet: Int, column: Int)
+  | group(sheet: Int, group: Int, column: Int)
 
 pub type Book { pub readonly sheets: List<Sheet> = [], last_id: Int = 0 }
 
@@ -27,6 +31,7 @@ spec fn is_read_from(tally: Sheet, at: Size, source: Source, value: Quantity) ->
     :cell(id, column) => column == tally.columns[at].id and any row in tally.rows {
       row.id == id and not row.is_gone and tally.quantity(row, at) == value
     }
+    :group(id, _, column) => id == tally.id and column == tally.columns[at].id
   }
 }
 
@@ -65,6 +70,7 @@ pub fn Book.values(self) -> Map<Source, Quantity> {
     invariant are_read_from(@sheets, values)
     invariant every done in @sheets[..sheet_at] { has_columns(values, done, done.columns.size) }
 
+    members = groups.members(tally, tally.groups)
     for at, column in tally.columns {
       invariant are_read_from(@sheets, values) and has_columns(values, tally, at)
       invariant every done in @sheets[..sheet_at] { has_columns(values, done, done.columns.size) }
@@ -72,6 +78,12 @@ pub fn Book.values(self) -> Map<Source, Quantity> {
       if tally.total(at) is some(total) {
         prove is_read_from(tally, at, :total(tally.id, column.id), total)
         values[:total(tally.id, column.id)] = total
+      }
+
+      for group_at, sum in groups.totals(tally, members, at) {
+        if sum is some(total) {
+          values[:group(tally.id, tally.groups[group_at].id, column.id)] = total
+        }
       }
 
       spec before = values
@@ -106,11 +118,16 @@ pub fn Book.revise(edit self, take fresh: List<Sheet>) {
 
   for from in pairs.free_earlier() {
     before = earlier[from]
-    emptied = Sheet { ..before, columns: [], rows: [], is_gone: true }
+    emptied = Sheet { ..before, columns: [], rows: [], groups: [], is_gone: true }
     @sheets.push(@revised(before, emptied, edit column_ids))
   }
 
   @identify_arrivals()
+}
+
+// Starts to add up the groups that have these labels, in the sheet `at`.
+pub fn Book.add_groups(edit self, at: Size, wanted: [List<Label>]) {
+  @sheets[at].groups = groups.extended(@sheets[at], wanted)
 }
 
 fn Book.new_id(edit self) -> Int {
@@ -188,6 +205,7 @@ fn Book.revised(edit self, earlier: Sheet, later: Sheet, edit column_ids: Map<Te
   mark = if later.would_misread(earlier) { earlier.mark } else { later.mark }
   var tally = Sheet { ..later, mark, id: earlier.id, columns: all_columns, rows: all_rows }
   totals.mark(edit tally, earlier, row_pairs)
+  tally.groups = groups.respelled(tally, earlier.groups)
   tally
 }
 
@@ -263,12 +281,17 @@ pub spec fn Book.remembers(self, before: Book, source: Source) -> Bool {
         row.id != id or any kept in @sheets { is_same_sheet(kept, tally) and kept.rows.has(row) }
       }
       :total(id, _) => tally.id != id or any kept in @sheets { is_same_sheet(kept, tally) }
+      :group(id, group_id, _) => tally.id != id or any kept in @sheets {
+        is_same_sheet(kept, tally)
+          and every group in tally.groups { group.id != group_id or kept.groups.has(group) }
+      }
     }
   }
 }
 
-// Forgets the rows and sheets that have gone, unless they're among these sources. A total with no
-// label is kept while its whole sheet is away, since it may not add up when that's back.
+// Forgets the groups, and the rows and sheets that have gone, unless they're among these sources. A
+// total with no label is kept while its whole sheet is away, since it may not add up when that's
+// back.
 pub fn Book.forget_gone(edit self, wanted: [Source]) {
   claim @has_all_present(old self)
   claim every source in wanted { @remembers(old self, source) }
@@ -280,9 +303,13 @@ pub fn Book.forget_gone(edit self, wanted: [Source]) {
   ids = Set.of(
     awaited + wanted.map(source => match source {
       :cell(row, _) => row
-      :total(id, _) => id
+      :total(id, _) | :group(id, _, _) => id
     })
   )
+
+  wanted_groups = Set.of(wanted.filter_map(source => {
+    if source is :group(id, group, _) { (id, group) } else { none }
+  }))
 
   for at, edit tally in @sheets {
     invariant @sheets.size == old @sheets.size
@@ -293,6 +320,8 @@ pub fn Book.forget_gone(edit self, wanted: [Source]) {
       }
     }
 
+    sheet_id = tally.id
+    tally.groups.retain(group => wanted_groups.has((sheet_id, group.id)))
     if not (tally.is_gone and ids.has(tally.id)) {
       proof keeps_present_rows(tally.rows, ids)
       tally.rows.retain(row => not row.is_gone or ids.has(row.id))

@@ -1,7 +1,7 @@
 // Looks up a source's labels and its place in the sheets, even after it has vanished.
 import ./book { Book, Source }
 import ./cells
-import ./labels { Reader }
+import ./labels
 import ./sheet { Column, Row, Sheet }
 import ./terms
 import ./units { Quantity, Unit }
@@ -65,18 +65,18 @@ pub fn Catalog.new(book: Book) -> Catalog {
       catalog.columns[(tally.id, column.id)] = entry
     }
 
-    readers = tally.label_columns().map(at => (at, Reader.new(tally, at)))
+    label_columns = tally.label_columns()
     var seen = Set<Text>()
     for at, row in tally.rows {
       is_sum = tally.is_labelled_sum(row)
       var row_terms = Set<Text>()
-      for (column, reader) in readers {
+      for column in label_columns {
         cell = row.cells[column]
         if cell == "" { continue }
         found = if is_sum and cells.says_only_sum(cell) {
           total_terms
         } else {
-          reader.terms_of(cell)
+          labels.terms_of(tally.columns[column], cell)
         }
 
         row_terms.add_all(found)
@@ -133,6 +133,7 @@ pub fn Catalog.labels_of(self, source: Source) -> Labels? {
       row = try @rows.get(row_id)
       (try @columns.get((row.sheet_id, column))).labels_in(row.terms)
     }
+    :group(_, _, _) => none
   }
 }
 
@@ -149,7 +150,7 @@ pub fn Catalog.restated_total(self, source: Source) -> Source? {
 
 fn Catalog.place(self, source: Source) -> Place? {
   (key, row): ((Int, Int), Size?) = match source {
-    :total(sheet_id, column) => ((sheet_id, column), none)
+    :total(sheet_id, column) | :group(sheet_id, _, column) => ((sheet_id, column), none)
     :cell(row_id, column) => {
       entry = try @rows.get(row_id)
       ((entry.sheet_id, column), some(entry.at))

@@ -1,9 +1,12 @@
 // Finds dates in labels and sentences, and gives them terms that match when the days do.
+import json { Json }
 import unicode
 import ./terms
 
 // How a column's dates such as 07/01/2027 are read.
 pub type Order = day_first | month_first
+
+pub Order is Json
 
 // Which way round a date that's all in numbers can be read.
 type Form = plain | either_way | only_month_first
@@ -27,10 +30,17 @@ pub fn Date.mentioning_terms(self) -> List<Text> {
 
 pub fn Date.label_terms(self, order: Order) -> List<Text> {
   (day, month) = @day_and_month(order)
-  year = @year.map(number => "{number}") else ""
   in_numbers = if order is :day_first { "{day}/{month}" } else { "{month}/{day}" }
-  [day_term(day, month), "{day_term(day, month)}/{year}", "{in_numbers}/{year}"]
+  [day_term(day, month), @key(order), "{in_numbers}/{@year_text()}"]
 }
+
+// It's the same for a label's date however that's written.
+pub fn Date.key(self, order: Order) -> Text {
+  (day, month) = @day_and_month(order)
+  "{day_term(day, month)}/{@year_text()}"
+}
+
+fn Date.year_text(self) -> Text { @year.map(number => "{number}") else "" }
 
 fn Date.day_and_month(self, order: Order) -> (Int, Int) {
   if @form is :either_way and order is :month_first { (@month, @day) } else { (@day, @month) }

@@ -1,7 +1,8 @@
 // Reads the cells that say what a row is about.
+import unicode
 import ./cells
 import ./dates { Date, Order }
-import ./sheet { Sheet }
+import ./sheet { Column, Row }
 import ./terms
 
 // Puts the header before a label that would mean nothing alone.
@@ -10,43 +11,40 @@ pub fn spell(header: Str, cell: Str) -> Text {
   if needs_header { "{header} {cell}" } else { cell }
 }
 
-// Which of a column's cells may be dates. Lot 10-12-27 isn't one, and 07/01 only is under "Date".
-type Dating = no_dates | whole_dates | all_dates
-
-// How one column's labels are read.
-pub type Reader { header: Text, dating: Dating, order: Order = :day_first }
-
-pub fn Reader.new(tally: Sheet, at: Size) -> Reader {
-  header = tally.columns[at].header
-  dating: Dating = if cells.is_identifying_header(header) {
-    :no_dates
-  } else if terms.pieces(header).any(word => word is "date" | "day") {
-    :all_dates
-  } else {
-    :whole_dates
-  }
-
-  var reader = Reader { header, dating }, seen = Set<Str>()
-  for row in tally.rows {
-    cell = row.cells[at]
-    if row.is_gone or not has_date_mark(cell) or not seen.add(cell) { continue }
-    if reader.date_in(cell)?.is_only_month_first() == true { reader.order = :month_first }
-  }
-
-  reader
+// Lot 10-12-27 isn't a date, and 07/01 is only one under a header such as "Date".
+fn date_in(header: Str, cell: Str) -> Date? {
+  date = try dates.find(cell, needs_year: false).first()
+  if cells.is_identifying_header(header) { return none }
+  is_dated = terms.pieces(header).any(word => word is "date" | "day")
+  if is_dated { date } else { dates.find(cell).first() }
 }
 
-fn has_date_mark(cell: Str) -> Bool { cell.bytes.any(byte => byte is '/' | '-' | '.') }
+pub fn date_order(header: Str, rows: [Row], at: Size) -> Order {
+  var seen = Set<Str>()
+  for row in rows {
+    cell = row.cells[at]
+    if not cell.bytes.any(byte => byte is '/' | '-' | '.') or not seen.add(cell) { continue }
+    if date_in(header, cell)?.is_only_month_first() == true { return :month_first }
+  }
 
-fn Reader.date_in(self, cell: Str) -> Date? {
-  if @dating is :no_dates { return none }
-  dates.find(cell, needs_year: @dating is :whole_dates).first()
+  :day_first
 }
 
 // A date's year or month isn't a term by itself, since it would mention every row.
-pub fn Reader.terms_of(self, cell: Str) -> Set<Text> {
-  date = @date_in(cell) else return terms.of(spell(@header, cell))
+pub fn terms_of(column: Column, cell: Str) -> Set<Text> {
+  date = date_in(column.header, cell) else return terms.of(spell(column.header, cell))
   var found = terms.of(cell[..date.start]).union(terms.of(cell[date.end..]))
-  found.extend(date.label_terms(@order))
+  found.extend(date.label_terms(column.date_order))
   found
+}
+
+// Returns what two cells have in common if they're the same label, or none for a blank.
+pub fn key(column: Column, cell: Str) -> Text? {
+  text = if date_in(column.header, cell) is some(date) {
+    "{cell[..date.start]}<{date.key(column.date_order)}>{cell[date.end..]}"
+  } else {
+    copy cell
+  }
+
+  if cell == "" { none } else { unicode.words(unicode.name_key(text)).join("") }
 }

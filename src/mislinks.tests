@@ -94,6 +94,7 @@ fn Route.sources(self, tally: Tally, text: Str, number: Int, twin: Str) -> List<
     (row_id, column_id): (Int?, Int) = match link.source {
       :cell(row, column) => (some(row), column)
       :total(_, column) => (none, column)
+      :group(_, _, _) => panic("no group has a cell's number")
     }
 
     columns = read_sheet.columns.last_items(3)

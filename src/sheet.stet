@@ -4,6 +4,8 @@ import json { Json }
 import unicode
 import ./amount { Amount, Mark }
 import ./cells
+import ./dates { Order }
+import ./labels
 import ./pairing { positions }
 import ./terms
 import ./units { Quantity, Unit }
@@ -16,7 +18,14 @@ pub type Role =
 
 // A book gives out the ids, which last from one version of a sheet to the next. It also keeps what
 // has gone from the files, after what's still there, to describe it and in case it comes back.
-pub data Column { header: Text, role: Role, unit: Unit?, id: Int = 0, is_gone: Bool = false }
+pub data Column {
+  header: Text,
+  role: Role,
+  unit: Unit?,
+  date_order: Order = :day_first,
+  id: Int = 0,
+  is_gone: Bool = false,
+}
 
 // `number` is the one that a spreadsheet shows beside the row. There's a cell for every column.
 pub data Row {
@@ -28,6 +37,12 @@ pub data Row {
   is_bare_total: Bool = false,
 }
 
+// A cell's text, with its column's id.
+pub data Label { column: Int, text: Text }
+
+// Whichever rows have these labels, which are in column order. Its id is unique in its sheet.
+pub data Group { id: Int, labels: List<Label> }
+
 pub data Sheet {
   name: Text,
   // The way to its file from the report's folder, however the user spelled their paths.
@@ -37,6 +52,8 @@ pub data Sheet {
   separator: u8 = 0,
   columns: List<Column>,
   rows: List<Row>,
+  // There are too many combinations of labels to add up, so these are only the ones in use.
+  groups: List<Group> = [],
   id: Int = 0,
   is_gone: Bool = false,
 } where rows.all(row => row.cells.size == columns.size)
@@ -114,7 +131,8 @@ fn describe_column(header: Str, at: Size, rows: [Row], mark: Mark) -> Column {
     :measure
   }
 
-  Column { header, role, unit }
+  date_order: Order = if role is :label { labels.date_order(header, rows, at) } else { :day_first }
+  Column { header, role, unit, date_order }
 }
 
 fn is_serial_header(header: Str) -> Bool {
@@ -224,6 +242,10 @@ pub fn Sheet.label_columns(self) -> List<Size> {
   positions(@columns.size).filter(at => @columns[at].role is :label)
 }
 
+pub fn Sheet.labels_at(self, row: Size, columns: [Size]) -> List<Label> {
+  columns.map(at => Label { column: @columns[at].id, text: @rows[row].cells[at] })
+}
+
 // A row's place in a count, under "No.", is enough of a label.
 pub fn Sheet.has_label(self, row: Row) -> Bool {
   for at, column in @columns {
@@ -261,24 +283,26 @@ pub spec fn is_total(total: Quantity, items: [Quantity]) -> Bool {
   }
 }
 
-// Adds up a column, without the sheet's own totals. It has no total if it has no numbers, or if
-// they're of different kinds.
+// Adds up a column, without the sheet's own totals.
 pub fn Sheet.total(self, at: Size) -> Quantity? {
   claim (result is not none) == can_add(@addends(at, @rows.size))
   claim if result is some(total) { is_total(total, @addends(at, @rows.size)) }
 
-  var sum: Quantity? = none
-  for done, row in @rows {
-    invariant if sum is some(so_far) {
-      is_total(so_far, @addends(at, done))
-    } else {
-      @addends(at, done).size == 0
-    }
+  add_up(@rows.filter_map(row => @addend(row, at)))
+}
 
-    next = @addend(row, at) else continue
+// There's no total if there are no numbers, or if they're of different kinds.
+pub fn add_up(items: [Quantity]) -> Quantity? {
+  claim (result is not none) == can_add(items)
+  claim if result is some(total) { is_total(total, items) }
+
+  var sum: Quantity? = none
+  for done, next in items {
+    invariant if sum is some(so_far) { is_total(so_far, items[..done]) } else { done == 0 }
+
     if sum is some(so_far) {
       added = try so_far.plus(next)
-      proof total_grows(added, so_far, @addends(at, done), next)
+      proof total_grows(added, so_far, items[..done], next)
       sum = added
     } else {
       proof total_starts(next)
