@@ -1,8 +1,11 @@
 // Looks up a source's labels and its place in the sheets, even after it has vanished.
 import ./book { Book, Source }
 import ./cells
+import ./glossary { Glossary, Phrase }
 import ./labels
-import ./sheet { Column, Row, Sheet }
+import ./pairing { positions }
+import ./report { Sentence }
+import ./sheet { Group, Row, Sheet }
 import ./terms
 import ./units { Quantity, Unit }
 
@@ -10,6 +13,19 @@ import ./units { Quantity, Unit }
 data Place { sheet: Size, column: Size, row: Size? }
 
 data RowEntry { sheet_id: Int, at: Size, terms: Set<Text>, is_total: Bool }
+
+// A group's labels are positions in its sheet's glossary.
+data GroupEntry {
+  at: Size,
+  labels: List<Size>,
+  phrases: List<Phrase>,
+  terms: Set<Text>,
+  // Its columns still group the sheet.
+  is_grouping: Bool,
+}
+
+// What's only needed of a sheet that has groups. `text_rows` has each column's uncounted cells.
+data Grouped { glossary: Glossary, text_rows: List<List<Size>> }
 
 // A column's terms are those of its header and of its sheet's name.
 data ColumnEntry { sheet: Size, at: Size, header: Set<Text>, terms: Set<Text> }
@@ -23,6 +39,8 @@ pub data SheetEntry {
   package_labels: Set<Text> = Set(),
   // The terms that more than one row has.
   shared_terms: Set<Text> = Set(),
+  // The terms that only total rows have.
+  total_row_terms: Set<Text> = Set(),
 }
 
 // "Wet bags" doesn't name a row of "Wet hides" or of "Rice in bags".
@@ -30,8 +48,14 @@ pub fn SheetEntry.can_name_row(self, term: Str) -> Bool {
   not @header_terms.has(term) and (@package_labels.has(term) or not terms.is_package(term))
 }
 
-// The terms that a source goes by, and its sheet's position in the book.
-pub data Labels { sheet: Size, row: read Set<Text>, header: read Set<Text>, column: read Set<Text> }
+// The terms that a source goes by, and its sheet's position in the book. A group's are its `row`.
+pub data Labels {
+  sheet: Size,
+  row: read Set<Text>,
+  header: read Set<Text>,
+  column: read Set<Text>,
+  is_group: Bool,
+}
 
 pub type Catalog {
   book: read Book,
@@ -40,6 +64,8 @@ pub type Catalog {
   pub readonly sheets: List<SheetEntry> = [],
   rows: Map<Int, RowEntry> = Map(),
   columns: Map<(Int, Int), ColumnEntry> = Map(),
+  groups: Map<(Int, Int), GroupEntry> = Map(),
+  grouped: Map<Int, Grouped> = Map(),
 }
 
 fn spelled_labels(tally: Sheet, row: Row) -> List<Text> {
@@ -68,7 +94,7 @@ pub fn Catalog.new(book: Book) -> Catalog {
     label_columns = tally.label_columns()
     var seen = Set<Text>()
     for at, row in tally.rows {
-      is_sum = tally.is_labelled_sum(row)
+      (is_sum, is_total) = (tally.is_labelled_sum(row), tally.is_total_row(row))
       var row_terms = Set<Text>()
       for column in label_columns {
         cell = row.cells[column]
@@ -88,23 +114,47 @@ pub fn Catalog.new(book: Book) -> Catalog {
       if not row.is_gone {
         present.row_ids.push(row.id)
         for term in row_terms {
-          if not seen.add(term) { present.shared_terms.add(term) }
+          if seen.add(term) {
+            if is_total { present.total_row_terms.add(term) }
+          } else {
+            present.shared_terms.add(term)
+            if not is_total { present.total_row_terms.swap_remove(term) }
+          }
         }
       }
 
       catalog.note_names(row_terms)
-      catalog.rows[row.id] = RowEntry {
-        sheet_id: tally.id,
-        at,
-        terms: row_terms,
-        is_total: tally.is_total_row(row),
-      }
+      catalog.rows[row.id] = RowEntry { sheet_id: tally.id, at, terms: row_terms, is_total }
     }
 
     catalog.sheets.push(present)
   }
 
+  for sheet_at in 0..book.sheets.size { catalog.note_groups(sheet_at) }
   catalog
+}
+
+fn Catalog.note_groups(edit self, sheet_at: Size) {
+  tally = @book.sheets[sheet_at]
+  if tally.groups.is_empty() { return }
+  var glossary = Glossary.new(tally)
+  for at, group in tally.groups {
+    own = group.labels.map(label => glossary.find(label) else panic("a group's labels are listed"))
+    phrases = own.map(label => glossary.entries[label].phrase)
+    @groups[(tally.id, group.id)] = GroupEntry {
+      at,
+      labels: own,
+      phrases,
+      terms: Set.of(phrases.flat_map(phrase => phrase.terms.keys())),
+      is_grouping: glossary.is_grouped_by(own),
+    }
+  }
+
+  text_rows = List.filled_by(tally.columns.size, at => {
+    if tally.columns[at].role is :measure { rows_of_text(tally, at) } else { [] }
+  })
+
+  @grouped[tally.id] = Grouped { glossary, text_rows }
 }
 
 fn Catalog.note_names(edit self, all: Set<Text>) {
@@ -133,12 +183,40 @@ pub fn Catalog.labels_of(self, source: Source) -> Labels? {
       row = try @rows.get(row_id)
       (try @columns.get((row.sheet_id, column))).labels_in(row.terms)
     }
-    :group(_, _, _) => none
+    :group(sheet_id, id, column) => {
+      group = try @groups.get((sheet_id, id))
+      (try @columns.get((sheet_id, column))).labels_in(group.terms, is_group: true)
+    }
   }
 }
 
-fn ColumnEntry.labels_in(self, row: Set<Text>) -> Labels {
-  Labels { sheet: @sheet, row, header: @header, column: @terms }
+// Returns how each of a group's labels is mentioned.
+pub fn Catalog.phrases_of(self, source: Source) -> [Phrase]? { (try @group(source)).phrases[..] }
+
+fn Catalog.group(self, source: Source) -> read GroupEntry? {
+  :group(sheet_id, id, _) = source else return none
+  @groups.get((sheet_id, id))
+}
+
+// Whether a source is a group that the sentence, the one before it and its headings don't mention
+// every label of.
+pub fn Catalog.is_unmentioned_group(self, source: Source, sentence: Sentence) -> Bool {
+  if source is not :group(_, _, _) { return false }
+  phrases = @phrases_of(source) else return true
+  not phrases.all(phrase => phrase.is_mentioned(sentence))
+}
+
+// Whether a source is a group whose labels no longer repeat. It only lasts for the links it has.
+pub fn Catalog.is_lapsed_group(self, source: Source) -> Bool {
+  @group(source) is some(group) and not group.is_grouping
+}
+
+fn Catalog.is_in_group(self, sheet_id: Int, row: Size, group: GroupEntry) -> Bool {
+  group.labels.all(label => @grouped[sheet_id].glossary.has(row, label))
+}
+
+fn ColumnEntry.labels_in(self, row: Set<Text>, is_group: Bool = false) -> Labels {
+  Labels { sheet: @sheet, row, header: @header, column: @terms, is_group }
 }
 
 // Returns the total of a cell's column, if the cell is in a row such as "Total".
@@ -178,7 +256,15 @@ pub fn Catalog.describe(self, source: Source, value: Quantity?) -> Text {
   tally = @book.sheets[place.sheet]
   column = tally.columns[place.column]
   header = if column.header == "" { "column {letters(place.column)}" } else { column.header }
-  row_at = place.row else return describe_total(tally, place.column, header, value)
+  if @group(source) is some(group) {
+    text_rows = @grouped[tally.id].text_rows[place.column]
+    skipped = text_rows.count(row => @is_in_group(tally.id, row, group))
+    title = "{header} for {spell_group(tally, tally.groups[group.at])}"
+    return describe_total(tally, title, header, value, skipped)
+  }
+
+  row_at = place.row
+    else return describe_total(tally, header, header, value, rows_of_text(tally, place.column).size)
   row = tally.rows[row_at]
   title = (spelled_labels(tally, row) + [header]).join(", ")
   if row.is_gone or column.is_gone { return "{tally.name} ({title}) is gone" }
@@ -186,19 +272,33 @@ pub fn Catalog.describe(self, source: Source, value: Quantity?) -> Text {
   "{tally.name} {letters(place.column)}{row.number} ({title}) is {if cell == "" { "empty" } else { cell }}"
 }
 
-fn describe_total(tally: Sheet, at: Size, header: Str, value: Quantity?) -> Text {
-  total = value else return "{tally.name} (total of {header}) is gone"
-  var text = "{tally.name} (total of {header}) is {total.amount.format()}"
-  if total.unit is some(unit) and total.unit != cells.header_unit(header) {
-    text.add(" {unit.spellings.cut(',').0}")
-  }
+fn spell_group(tally: Sheet, group: Group) -> Text {
+  spelled = group.labels.map(label => {
+    column = tally.columns.first_where(column => column.id == label.column)
+      else panic("a sheet keeps the columns that have gone")
+    labels.spell(column.header, label.text)
+  })
 
-  skipped = tally.rows.count(row => {
+  spelled.join(", ")
+}
+
+// Returns the rows that a column's total leaves out because they have text in place of a number.
+fn rows_of_text(tally: Sheet, at: Size) -> List<Size> {
+  positions(tally.rows.size).filter(row_at => {
+    row = tally.rows[row_at]
     not row.is_gone
       and row.cells[at] is not "" | "-"
       and tally.quantity(row, at) is none
       and not tally.is_total_row(row)
   })
+}
+
+fn describe_total(tally: Sheet, title: Str, header: Str, value: Quantity?, skipped: Int) -> Text {
+  total = value else return "{tally.name} (total of {title}) is gone"
+  var text = "{tally.name} (total of {title}) is {total.amount.format()}"
+  if total.unit is some(unit) and total.unit != cells.header_unit(header) {
+    text.add(" {unit.spellings.cut(',').0}")
+  }
 
   if skipped > 0 {
     text.add(", not counting {skipped.with_noun("cell", "cells")} of text")

@@ -1,7 +1,7 @@
 // Finds the rows that have a group's labels, and adds them up.
 import ./labels
 import ./pairing { positions }
-import ./sheet { Column, Group, Label, Row, Sheet }
+import ./sheet { Group, Label, Row, Sheet }
 import ./units { Quantity }
 
 // Returns what identifies a label, if its column is still there.
@@ -9,6 +9,8 @@ fn key_of(tally: Sheet, label: Label) -> (Size, Text)? {
   at = try tally.columns.find_where(column => column.id == label.column and not column.is_gone)
   (at, try labels.key(tally.columns[at], label.text))
 }
+
+fn is_counted(tally: Sheet, row: Row) -> Bool { not row.is_gone and not tally.is_total_row(row) }
 
 // One column's labels, by row, and the rows that have each. A row that isn't counted has none.
 data Listing { keys: List<Text?>, rows: Map<Text, List<Size>> }
@@ -30,10 +32,22 @@ fn Listing.new(tally: Sheet, at: Size, counted: [Bool]) -> Listing {
   listing
 }
 
+// Whether two rows have the same label in some column.
+pub fn has_any(tally: Sheet) -> Bool {
+  tally.label_columns().any(at => {
+    var seen = Set<Text>()
+    tally.rows.any(row => {
+      is_counted(tally, row)
+        and labels.key(tally.columns[at], row.cells[at]) is some(key)
+        and not seen.add(key)
+    })
+  })
+}
+
 // Returns the positions of the rows in each of `groups`.
 pub fn members(tally: Sheet, groups: [Group]) -> List<List<Size>> {
   if groups.is_empty() { return [] }
-  counted = tally.rows.map(row => not row.is_gone and not tally.is_total_row(row))
+  counted = tally.rows.map(row => is_counted(tally, row))
   var listings = Map<Size, Listing>(), found = List<List<Size>>()
   for group in groups {
     wanted = group.labels.filter_map(label => key_of(tally, label))

@@ -4,6 +4,7 @@ import ./book { Book, Source }
 import ./catalog { Catalog }
 import ./lineage { Origin, Spot, are_only_alike, is_unedited }
 import ./linker { Linker, quotable }
+import ./mentions
 import ./naming { known_names, names_in_use }
 import ./numerals { Numeral }
 import ./report { Figure, Position, Section, Sentence }
@@ -36,7 +37,7 @@ pub fn Ledger.new() -> Ledger { Ledger { book: Book.new() } }
 // Moves on to the report and the sheets as they are now.
 pub fn Ledger.update(edit self, report_text: Str, take sheets: List<Sheet>) {
   spec before = old self
-  spec new_book = revised(before.book, old sheets)
+  spec new_book = revised(before.book, old sheets, report_text, before.names)
   spec judged_by = Linker.new(
     Catalog.new(new_book),
     new_book.values(),
@@ -77,6 +78,7 @@ pub fn Ledger.update(edit self, report_text: Str, take sheets: List<Sheet>) {
   last_values = @book.values()
   old_values = @quoted(last_values)
   @book.revise(sheets)
+  mentions.add_from_report(edit @book, report_text, @names)
   values = @book.values()
   former = lost_values(old_values, values)
 
@@ -118,8 +120,8 @@ fn lost_values(
 // no such figure.
 pub fn Ledger.relink(edit self, position: Position) -> Bool {
   spec before = old self
-  spec judged_by = Linker.new(Catalog.new(before.book), before.book.values(), [])
-  claim identical(self, Ledger { ..before, sentences: @sentences })
+  claim identical(self, Ledger { ..before, book: @book, sentences: @sentences })
+  claim @book.has_all_present(before.book)
   claim differ_only_in_links(@sentences, before.sentences)
   claim result == any sentence in before.sentences {
     any figure in sentence.figures { figure.position == position }
@@ -127,6 +129,7 @@ pub fn Ledger.relink(edit self, position: Position) -> Bool {
 
   // No other figure's links change, and each new one gives the figure and isn't ruled out.
   claim every sentence_at, sentence in before.sentences {
+    judged_by = Linker.new(Catalog.new(@book), @book.values(), [])
     every at, figure in sentence.figures {
       links = links_at(@sentences, sentence_at, at)
       links == figure.links
@@ -135,10 +138,11 @@ pub fn Ledger.relink(edit self, position: Position) -> Bool {
     }
   }
 
-  (catalog, values) = (Catalog.new(@book), @book.values())
   for sentence_at in 0..@sentences.size {
     sentence = @sentences[sentence_at]
     at = sentence.figures.find_where(figure => figure.position == position) else continue
+    mentions.add_from_sentence(edit @book, sentence)
+    (catalog, values) = (Catalog.new(@book), @book.values())
     links = Linker.new(catalog, values, []).link_afresh(sentence.figures[at], sentence)
     @sentences[sentence_at].figures[at].links = links
     return true

@@ -133,7 +133,7 @@ pub fn quotable(catalog: Catalog, values: Map<Source, Quantity>) -> List<(Source
     is_restated = catalog.restated_total(source) is some(total)
       and values.get(total) is some(sum)
       and sum.is_same_as(value)
-    if is_restated { none } else { (source, value) }
+    if is_restated or catalog.is_lapsed_group(source) { none } else { (source, value) }
   })
 }
 

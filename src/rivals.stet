@@ -7,8 +7,9 @@ import ./terms
 
 part proofs/rivals
 
-// Whether a figure's words name another row or column in a source's place. It's the rule as
-// NOTES.md gives it, and looks at every row where the code uses an index and a cache.
+// Whether a figure's words name another row or column in a source's place, or don't mention its
+// group. It's the rule as NOTES.md gives it, and looks at every row where the code uses an index
+// and a cache.
 pub spec fn is_ruled_out(
   catalog: Catalog,
   source: Source,
@@ -16,11 +17,12 @@ pub spec fn is_ruled_out(
   sentence: Sentence,
 ) -> Bool {
   opaque
+  if catalog.is_unmentioned_group(source, sentence) { return true }
   own = catalog.labels_of(source) else return false
   tally = sheet_at(catalog, own.sheet)
   has_rival_name(tally, own, figure, sentence)
     or has_rival_column(tally, own, figure)
-    or source is :cell(_, _)
+    or source is not :total(_, _)
       and (has_rival_row(catalog, own, figure, sentence) or any depth in 0..sentence.subjects.size {
         has_rival_heading(catalog, own, sentence, depth)
       })
@@ -34,7 +36,7 @@ pub proof fn heading_keeps_out_other_holds(
   sentence: Sentence,
   depth: Size,
 ) {
-  require source is :cell(_, _), depth < sentence.subjects.size
+  require source is not :total(_, _), depth < sentence.subjects.size
   claim if catalog.labels_of(source) is some(own) and is_foreign(own.row, sentence, depth) {
     is_ruled_out(catalog, source, figure, sentence)
   }
@@ -91,7 +93,7 @@ spec fn has_rival_column(tally: SheetEntry, own: Labels, figure: Figure) -> Bool
 spec fn has_rival_row(catalog: Catalog, own: Labels, figure: Figure, sentence: Sentence) -> Bool {
   says_total = cells.is_total_label(sentence.text)
   clause_mentions_row = any term in figure.terms {
-    own.row.has(term) and is_row_word(sheet_at(catalog, own.sheet), term, says_total)
+    own.row.has(term) and is_row_word(sheet_at(catalog, own.sheet), own, term, says_total)
   }
 
   fits_another_row(catalog, own, sentence.terms, says_total)
@@ -106,7 +108,7 @@ spec fn has_rival_heading(catalog: Catalog, own: Labels, sentence: Sentence, dep
   is_in_sheet = names_some_row(catalog, own.sheet, subject)
   mentions_row = any term in own.row {
     is_near(term, sentence, depth)
-      and is_row_word(tally, term, says_total)
+      and is_row_word(tally, own, term, says_total)
       and not terms.is_kind_of_name(term, own.row)
       and (is_in_sheet or terms.names_subject(term) or not tally.shared_terms.has(term))
   }
@@ -137,8 +139,10 @@ fn words_under(sentence: Sentence, depth: Int, row: Set<Text>) -> Set<Text> {
   mentions.union(sentence.subjects[depth])
 }
 
-spec fn is_row_word(tally: SheetEntry, term: Str, says_total: Bool) -> Bool {
-  tally.can_name_row(term) and (says_total or term != terms.total)
+spec fn is_row_word(tally: SheetEntry, own: Labels, term: Str, says_total: Bool) -> Bool {
+  tally.can_name_row(term)
+    and (says_total or term != terms.total)
+    and not (own.is_group and tally.total_row_terms.has(term))
 }
 
 // Whether some row has each of these words that the source's row has, and one that it lacks.
@@ -152,10 +156,10 @@ spec fn fits_another_row(
   any id in tally.row_ids {
     other = catalog.row_words(id)
     (any term in words {
-      is_row_word(tally, term, says_total) and other.has(term) and not own.row.has(term)
+      is_row_word(tally, own, term, says_total) and other.has(term) and not own.row.has(term)
     })
       and every term in words {
-        if is_row_word(tally, term, says_total) and own.row.has(term) { other.has(term) }
+        if is_row_word(tally, own, term, says_total) and own.row.has(term) { other.has(term) }
       }
   }
 }
@@ -218,10 +222,11 @@ pub fn Wording.new(rivals: Rivals, figure: Figure, sentence: Sentence) -> Wordin
 pub fn Wording.names_another(edit self, source: Source) -> Bool {
   claim result == is_ruled_out(@rivals.catalog, source, @figure, @sentence)
 
+  if @rivals.catalog.is_unmentioned_group(source, @sentence) { return true }
   own = @rivals.catalog.labels_of(source) else return false
   @has_other_name(own)
     or @names_other_column(own)
-    or source is :cell(_, _) and (@names_other_row(own) or @is_under_other_row(own))
+    or source is not :total(_, _) and (@names_other_row(own) or @is_under_other_row(own))
 }
 
 // As "hold 2" is for a cell of hold 1, even if the sheet has no hold 2, or hold 1 has that date.
@@ -311,13 +316,15 @@ fn Wording.heading_names_other_row(edit self, own: Labels, depth: Size) -> Bool 
 }
 
 // Returns the words that name a row of the source's sheet, or its own row even if that has gone.
-// "All" has the term of a total, but it's too common a word to name a row such as "Total".
+// "All" has the term of a total, but it's too common a word to name a row such as "Total". A
+// subtotal's row is no rival to the group that it adds up.
 fn Wording.row_names(self, own: Labels, words: Set<Text>) -> List<Text> {
   claim are_row_names(result, @rivals.catalog, own, words, @says_total)
 
+  tally = @rivals.catalog.sheets[own.sheet]
   words.filter_map(term => {
-    is_name = @rivals.rows[own.sheet].has(term)
-      or own.row.has(term) and @rivals.catalog.sheets[own.sheet].can_name_row(term)
+    if own.is_group and tally.total_row_terms.has(term) { return none }
+    is_name = @rivals.rows[own.sheet].has(term) or own.row.has(term) and tally.can_name_row(term)
     if is_name and (@says_total or term != terms.total) { term } else { none }
   })
 }

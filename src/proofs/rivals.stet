@@ -58,10 +58,12 @@ spec fn are_row_names(
   says_total: Bool,
 ) -> Bool {
   tally = sheet_at(catalog, own.sheet)
-  (every name in names { words.has(name) and is_row_word(tally, name, says_total) })
+  (every name in names {
+    words.has(name) and is_row_word(tally, own, name, says_total)
+  })
     and every term in words {
       is_used = own.row.has(term) or any id in tally.row_ids { catalog.row_words(id).has(term) }
-      if is_used and is_row_word(tally, term, says_total) { names.has(term) }
+      if is_used and is_row_word(tally, own, term, says_total) { names.has(term) }
     }
 }
 
