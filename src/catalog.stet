@@ -211,6 +211,30 @@ pub fn Catalog.is_lapsed_group(self, source: Source) -> Bool {
   @group(source) is some(group) and not group.is_grouping
 }
 
+// Whether a group has all the labels of another in its sheet, and more.
+pub fn Catalog.has_more_labels(self, group: Source, other: Source) -> Bool {
+  @group(group) is some(more)
+    and @group(other) is some(fewer)
+    and more.labels.size > fewer.labels.size
+    and fewer.labels.all(label => more.labels.has(label))
+}
+
+// Whether a sentence mentions more labels of a cell's row than a group has. Returns none unless the
+// row is in the group.
+pub fn Catalog.mentions_more_of_row(
+  self,
+  cell: Source,
+  group: Source,
+  sentence: Sentence,
+) -> Bool? {
+  (:cell(row_id, _), :group(sheet_id, _, _)) = (cell, group) else return none
+  (row, entry) = (try @rows.get(row_id), try @group(group))
+  if row.sheet_id != sheet_id or not @is_in_group(sheet_id, row.at, entry) { return none }
+  glossary = @grouped[sheet_id].glossary
+  own = glossary.labels_of(row.at)
+  own.count(label => glossary.entries[label].phrase.is_mentioned(sentence)) > entry.labels.size
+}
+
 fn Catalog.is_in_group(self, sheet_id: Int, row: Size, group: GroupEntry) -> Bool {
   group.labels.all(label => @grouped[sheet_id].glossary.has(row, label))
 }
@@ -237,6 +261,11 @@ fn Catalog.place(self, source: Source) -> Place? {
 
   column = try @columns.get(key)
   Place { sheet: column.sheet, column: column.at, row }
+}
+
+// Returns the positions of a source's sheet and column.
+pub fn Catalog.column_of(self, source: Source) -> (Size, Size)? {
+  @place(source).map(place => (place.sheet, place.column))
 }
 
 pub fn Catalog.column_unit(self, source: Source) -> Unit? {

@@ -2,6 +2,7 @@
 import ./book { Source }
 import ./catalog { Catalog, Labels }
 import ./fitting { Index }
+import ./precedence { choose }
 import ./report { Figure, Sentence }
 import ./rivals { Rivals, Wording, is_ruled_out }
 import ./terms
@@ -9,11 +10,11 @@ import ./units { Quantity, Unit }
 import ./verdict { Link, gives }
 
 // Between sources that are labelled equally well, which one is believed.
-table Standing | rank: Int {
+pub table Standing | rank: Int {
   // It may be the figure's source, but it doesn't give the number that's been typed.
-  outdated     | 0
-  matching     | 1
-  established  | 2
+  outdated         | 0
+  matching         | 1
+  established      | 2
 }
 
 // Labels count first, then a source's standing, and then how closely its value fits.
@@ -141,6 +142,12 @@ fn Linker.evidence(self, source: Source, figure: Figure, sentence: Sentence) -> 
   var evidence = @catalog.labels_of(source).map(labels => weigh(labels, figure, sentence))
     else Evidence { score: 0, is_named: false }
 
+  // A group that's mentioned is a total too, so "in all" is no reason to prefer its column's.
+  if source is :group(_, _, _) and not @catalog.is_unmentioned_group(source, sentence) {
+    evidence.score += weight(terms.total, figure, sentence)
+    evidence.is_named = true
+  }
+
   // The t of "18 t" points to a column of weights as much as a word beside it would.
   if @has_like_unit(source, figure) { evidence.score += clause_weight }
   evidence
@@ -233,14 +240,14 @@ pub fn Linker.link(self, figure: Figure, sentence: Sentence) -> List<Link> {
   claim @allows(result, figure, sentence)
 
   overtaken = @search(@former, :outdated, figure, sentence, must_be_named: true)
-  likeliest(@matches(figure, sentence) + overtaken)
+  choose(@catalog, @matches(figure, sentence) + overtaken, [], sentence)
 }
 
 // Links a figure by the sheets as they are now, whatever came before.
 pub fn Linker.link_afresh(self, figure: Figure, sentence: Sentence) -> List<Link> {
   claim every link in result { @is_match(link, figure, sentence) }
 
-  likeliest(@matches(figure, sentence))
+  choose(@catalog, @matches(figure, sentence), [], sentence)
 }
 
 // Links a figure that had no source when it was typed. Sooner or later some cell will match it by
@@ -248,12 +255,12 @@ pub fn Linker.link_afresh(self, figure: Figure, sentence: Sentence) -> List<Link
 pub fn Linker.link_late(self, figure: Figure, sentence: Sentence) -> List<Link> {
   claim every link in result { @is_match(link, figure, sentence) }
 
-  likeliest(@matches(figure, sentence, must_be_named: true))
+  choose(@catalog, @matches(figure, sentence, must_be_named: true), [], sentence)
 }
 
 // Whether `after` has the links `before`, apart from what better labels have changed. A link is
 // only lost to a source that the new words label better, and a new one has to be better than them
-// all.
+// all, or be a total that the rules for groups tie with one that is.
 pub spec fn Linker.outlast_rewording(
   self,
   before: [Link],
@@ -268,8 +275,11 @@ pub spec fn Linker.outlast_rewording(
   })
     and every link in after {
       before.has(link)
-        or @is_match(link, figure, sentence) and every other in before {
-          @score(link, figure, sentence) > @score(other, figure, sentence)
+        or @is_match(link, figure, sentence) and any leader in after {
+          (leader == link or precedence.are_tied(@catalog, link.source, leader.source, sentence))
+            and every other in before {
+              @score(leader, figure, sentence) > @score(other, figure, sentence)
+            }
         }
     }
 }
@@ -280,12 +290,11 @@ pub fn Linker.link_reworded(self, figure: Figure, sentence: Sentence, links: [Li
   claim if not links.is_empty() { not result.is_empty() }
   claim @outlast_rewording(links, result, figure, sentence)
 
-  var offers = @matches(figure, sentence)
-  spec found = offers
+  var offers = List<Offer>()
   for at, link in links {
-    invariant offers.size == found.size + at and offers[..found.size] == found
+    invariant offers.size == at
     invariant every done in 0..at {
-      offer = offers[found.size + done]
+      offer = offers[done]
       offer.link == links[done]
         and offer.rank.labels == @score(links[done], figure, sentence)
         and offer.rank.standing == Standing.established.rank
@@ -296,7 +305,7 @@ pub fn Linker.link_reworded(self, figure: Figure, sentence: Sentence, links: [Li
     offers.push(Offer { link, rank: Rank { labels, standing: Standing.established.rank } })
   }
 
-  likeliest(offers)
+  choose(@catalog, @matches(figure, sentence), offers, sentence)
 }
 
 // Whether a figure's words rule nothing out about a link, and say what a small number counts.
@@ -338,10 +347,20 @@ pub fn Linker.link_copied(
   links = if sentence.text == twin_sentence.text {
     twin.links.filter(link => not wording.names_another(link.source))
   } else {
-    @allowed(twin.links, figure, sentence)
+    @unbeaten(@allowed(twin.links, figure, sentence), figure, sentence)
   }
 
   @link_retyped(figure, sentence, Figure { ..twin, links })
+}
+
+// Returns those of `links` that wouldn't lose as new ones, by the rules for groups.
+fn Linker.unbeaten(self, links: [Link], figure: Figure, sentence: Sentence) -> List<Link> {
+  claim every link in result { links.has(link) }
+
+  rank = Rank { labels: 0, standing: Standing.matching.rank }
+  offers = links.map(link => Offer { link, rank })
+  precedence.unbeaten(@catalog, offers, @matches(figure, sentence), sentence)
+    .map(offer => offer.link)
 }
 
 pub spec fn has_source(links: [Link], source: Source) -> Bool {
@@ -394,12 +413,11 @@ pub fn Linker.link_retyped(
   claim @outlast_retyping(earlier, result, figure, sentence)
 
   if earlier.links.is_empty() { return @link(figure, sentence) }
-  var offers = @matches(figure, sentence)
+  var offers = List<Offer>()
   for at, old_link in earlier.links {
     invariant every offer in offers {
       offer.rank.labels == @score(offer.link, figure, sentence)
-        and (has_source(earlier.links, offer.link.source)
-          or @is_match(offer.link, figure, sentence))
+        and has_source(earlier.links, offer.link.source)
     }
 
     invariant every done in earlier.links[..at] {
@@ -430,7 +448,7 @@ pub fn Linker.link_retyped(
     }
   }
 
-  likeliest(offers)
+  choose(@catalog, @matches(figure, sentence), offers, sentence)
 }
 
 // Links a figure that may be the flagged one `earlier`, mistyped among other words. It gets the
