@@ -3,6 +3,7 @@ import json { Json }
 import ./columns
 import ./groups
 import ./pairing { Pairing, positions }
+import ./revisions { Revision }
 import ./rows
 import ./sheet { Column, Label, Row, Sheet }
 import ./totals
@@ -15,7 +16,12 @@ pub type Source =
   | total(sheet: Int, column: Int)
   | group(sheet: Int, group: Int, column: Int)
 
-pub type Book { pub readonly sheets: List<Sheet> = [], last_id: Int = 0 }
+pub type Book {
+  pub readonly sheets: List<Sheet> = [],
+  last_id: Int = 0,
+  // The changes to sheets that have groups, since they were last forgotten.
+  revisions: List<Revision> = [],
+}
 
 pub Source is Json
 pub Book is Json
@@ -130,6 +136,13 @@ pub fn Book.add_groups(edit self, at: Size, wanted: [List<Label>]) {
   @sheets[at].groups = groups.extended(@sheets[at], wanted)
 }
 
+// Returns the totals that the groups have had since the revisions were last forgotten.
+pub fn Book.former_totals(self) -> List<(Source, Quantity)> {
+  @sheets.flat_map(tally => revisions.former_totals(tally, @revisions))
+}
+
+pub fn Book.forget_revisions(edit self) { @revisions.clear() }
+
 fn Book.new_id(edit self) -> Int {
   @last_id += 1
   @last_id
@@ -206,6 +219,10 @@ fn Book.revised(edit self, earlier: Sheet, later: Sheet, edit column_ids: Map<Te
   var tally = Sheet { ..later, mark, id: earlier.id, columns: all_columns, rows: all_rows }
   totals.mark(edit tally, earlier, row_pairs)
   tally.groups = groups.respelled(tally, earlier.groups)
+  if revisions.between(earlier, tally, row_pairs, @revisions) is some(revision) {
+    @revisions.push(revision)
+  }
+
   tally
 }
 

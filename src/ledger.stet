@@ -38,16 +38,17 @@ pub fn Ledger.new() -> Ledger { Ledger { book: Book.new() } }
 pub fn Ledger.update(edit self, report_text: Str, take sheets: List<Sheet>) {
   spec before = old self
   spec new_book = revised(before.book, old sheets, report_text, before.names)
-  spec judged_by = Linker.new(
-    Catalog.new(new_book),
-    new_book.values(),
-    lost_values(before.quoted(before.book.values()), new_book.values()),
-  )
   spec read_report = report.parse(
     report_text,
     known_names(Catalog.new(new_book), before.names, before.sentences, new_book.values()),
   )
   spec parsed = read_report.sentences
+  spec judged_by = Linker.new(
+    Catalog.new(new_book),
+    new_book.values(),
+    lost_values(before.quoted(before.book.values()), new_book.values())
+      + lost_totals(new_book, Catalog.new(new_book), is_edited(before.sentences, parsed)),
+  )
   spec old_report = report.restore(before.sentences, before.outline)
   spec shifts = Sections.new(old_report, before.deleted, before.repeated, read_report)
 
@@ -85,12 +86,11 @@ pub fn Ledger.update(edit self, report_text: Str, take sheets: List<Sheet>) {
   catalog = Catalog.new(@book)
   names = known_names(catalog, @names, @sentences, values)
   later = report.parse(report_text, names)
-  is_edited =
-    later.sentences.map(sentence => sentence.text) != @sentences.map(sentence => sentence.text)
+  has_edits = is_edited(@sentences, later.sentences)
   saved = report.restore(@sentences, @outline)
   layout = Sections.new(saved, @deleted, @repeated, later)
   (@sentences, @deleted) = follow(
-    Linker.new(catalog, values, former),
+    Linker.new(catalog, values, copy former + lost_totals(@book, catalog, has_edits)),
     @sentences,
     @deleted,
     later.sentences,
@@ -99,9 +99,21 @@ pub fn Ledger.update(edit self, report_text: Str, take sheets: List<Sheet>) {
   )
   @repeated = sections.repeated(@repeated, @deleted, @sentences)
   @outline = later.outline
-  @former = if is_edited { [] } else { former }
+  @former = if has_edits { [] } else { former }
+  if has_edits { @book.forget_revisions() }
   @names = names_in_use(@sentences, @deleted, names)
   @book.forget_gone(sources_in(@sentences) + sources_in(@deleted) + @former.map(pair => pair.0))
+}
+
+fn is_edited(live: [Sentence], later: [Sentence]) -> Bool {
+  later.map(sentence => sentence.text) != live.map(sentence => sentence.text)
+}
+
+// Returns the totals that the user may have added up since the last edit. Only a new figure needs
+// them.
+fn lost_totals(book: Book, catalog: Catalog, has_edits: Bool) -> List<(Source, Quantity)> {
+  if not has_edits { return [] }
+  book.former_totals().filter(((source, _)) => not catalog.is_lapsed_group(source))
 }
 
 // Returns the values that the user may have seen since the report's figures were last edited.
