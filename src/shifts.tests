@@ -1,0 +1,152 @@
+// Plays a surveyor whose tally has a row for each shift, and compares each link and verdict with a
+// model that adds up the rows by itself.
+import json
+import random
+import ./catalog { Catalog }
+import ./ledger { Ledger }
+import ./sheet
+import ./verdict
+import ./book
+
+// A day, a hold and a cargo, each of which may be left out.
+type Picks = [Bool?; 3]
+
+// Its bags are odd and from 101 up, and its labels are spelled in one of two ways.
+data Line { picks: Picks, size: u8, is_respelled: Bool }
+
+fn Line.bags(self) -> Int { 101 + 2 * Int(@size) }
+
+fn Line.is_in(self, group: Picks) -> Bool {
+  [0, 1, 2].all(at => group[at] is none or group[at] == @picks[at])
+}
+
+// What each column has for false and true, how that's respelled, and how the report mentions it.
+const written: List<List<Text>> = [
+  ["06/01/2027", "07/01/2027", "2027-01-06", "7 JAN 2027", "6 January", "January 7th"],
+  ["1", "2", "1", "2", "hold 1", "No. 2 hold"],
+  ["Rice", "Soya meal", "RICE", "soya  Meal", "the rice", "the soya"],
+]
+
+fn words_for(picks: Picks, offset: Int) -> List<Text> {
+  [0, 1, 2].map(at => {
+    picks[at].map(pick => written[at][offset + if pick { 1 } else { 0 }]) else ""
+  })
+}
+
+// Each row has its own ticket, so none is taken for a total.
+fn sheet_of(lines: [Line]) -> sheet.Sheet {
+  var text = "Date,Hold,Cargo,Ticket,Bags\n"
+  for at, line in lines {
+    labels = words_for(line.picks, if line.is_respelled { 2 } else { 0 })
+    text.add("{labels.join(",")},{at + 1},{line.bags()}\n")
+  }
+
+  sheet.parse("a.csv", text + "06/01/2027,1,Subtotal,,1\n06/01/2027,1,Rice,Total,1")
+}
+
+fn total_of(lines: [Line], group: Picks) -> Int? {
+  own = lines.filter(line => line.is_in(group))
+  if own.is_empty() { none } else { own.sum(line => line.bags()) }
+}
+
+// Whether two rows agree in all of the columns that it has labels in.
+fn is_group(lines: [Line], group: Picks) -> Bool {
+  used = [0, 1, 2].filter(at => group[at] is not none)
+  keys =
+    lines.map(line => used.filter_map(at => line.picks[at])).filter(key => key.size == used.size)
+  not used.is_empty() and Set.of(keys).size < keys.size
+}
+
+fn sentence(group: Picks, number: Int) -> Text {
+  "For {words_for(group, 4).filter(word => word != "").join(" of ")} we counted {number} bags."
+}
+
+// Returns the labels of a source, if it's a group.
+fn picks_of(state: Ledger, source: book.Source) -> Picks? {
+  if source is not :group(_, _, _) { return none }
+  line = Catalog.new(state.book).describe(source, none).lower_ascii()
+  pick = [("6/01|01-06", "07/01|7 jan"), ("hold 1", "hold 2"), ("rice", "soya")].map(
+    ((no, yes)) => {
+      if yes.split('|').any(word => line.contains(word)) { return some(true) }
+      if no.split('|').any(word => line.contains(word)) { some(false) } else { none }
+    }
+  )
+
+  [pick[0], pick[1], pick[2]]
+}
+
+const first_lines: List<Line> = [
+  Line { picks: [false, false, false], size: 0, is_respelled: false },
+  Line { picks: [true, false, true], size: 7, is_respelled: false },
+  Line { picks: [true, true, true], size: 50, is_respelled: true },
+]
+
+test "a figure gets the group that it names if that gives it, and never one that it doesn't mention" (
+  drawn: [Line; 4],
+  meant: Picks,
+  misread: Picks,
+) {
+  lines = first_lines + drawn
+  number = total_of(lines, each(meant, misread)) else return
+  other = sentence(misread, total_of(lines, misread) else 3)
+  var state = Ledger.new()
+  if each(false, true) { state.update(other, [sheet_of(lines)]) }
+  state.update("{other}\n\n{sentence(meant, number)}", [sheet_of(lines)])
+  found = state.sentences[1].figures[0].links.map(link => picks_of(state, link.source))
+  for group in found.filter_map(picks => picks) {
+    expect is_group(lines, group) and total_of(lines, group) == number
+    expect [0, 1, 2].all(at => group[at] is none or group[at] == meant[at])
+  }
+
+  if is_group(lines, meant) and total_of(lines, meant) == number { expect found == [some(meant)] }
+}
+
+type Step =
+  | add(Line)
+  | delete(which: u8)
+  | correct(which: u8, Line)
+  | shuffle(seed: u64)
+  | quote(Picks)
+  | retype(which: u8)
+
+data Job { lines: List<Line>, quotes: List<(Picks, Int)> = [] }
+
+fn Job.apply(edit self, step: Step) {
+  match step {
+    :add(line) => @lines.push(line)
+    :delete(which) => if @lines.size > 1 { _ = @lines.remove(Int(which) % @lines.size) }
+    :correct(which, line) => @lines[Int(which) % @lines.size] = line
+    :shuffle(seed) => {
+      var rng = random.new(seed)
+      rng.shuffle(edit @lines)
+    }
+    :quote(group) => if is_group(@lines, group) and @quotes.all(quote => quote.0 != group) {
+      @quotes.push((group, total_of(@lines, group) else return))
+    }
+    :retype(which) => if edit @quotes.get(Int(which) % 4) is some(quote) {
+      quote.1 = total_of(@lines, quote.0) else return
+    }
+  }
+}
+
+test "a group's figure is judged by the rows that have its labels now" (steps: [Step; 10]) {
+  var job = Job { lines: first_lines }, state = Ledger.new()
+  opening: List<Step> = [:quote([none, false, none]), :quote([true, none, true])]
+  for step in opening + steps {
+    job.apply(step)
+    text = job.quotes.map(((group, number)) => sentence(group, number)).join("\n\n")
+    state.update(text, [sheet_of(job.lines)])
+    for at, (group, number) in job.quotes {
+      figure = state.sentences[at].figures[0]
+      found = verdict.judge(figure.numeral.amount, figure.links, state.book.values())
+      truth = total_of(job.lines, group)
+      expect found.readings.map(reading => reading?.digits.to_int()) == [truth]
+      expect found.status.is_outdated == (truth != number)
+    }
+
+    saved = json.encode(state)
+    state = json.decode_saved<Ledger>(saved)
+    state.update(text, [sheet_of(job.lines)])
+    expect json.encode(state) == saved
+  }
+}
