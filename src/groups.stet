@@ -44,34 +44,41 @@ pub fn has_any(tally: Sheet) -> Bool {
   })
 }
 
+// Finds rows by their labels. Many groups have some of the same, so it remembers what it has found.
+type Roster { listings: Map<Size, Listing>, found: Map<List<(Size, Text)>, List<Size>> = Map() }
+
+fn Roster.rows_with(edit self, wanted: [(Size, Text)]) -> List<Size> {
+  (at, key) = wanted.last() else return []
+  if wanted.size == 1 { return @listings[at].rows.get(key) else [] }
+  if @found.get(wanted) is some(rows) { return rows }
+  wider = @rows_with(wanted[..wanted.size - 1])
+  keys = @listings[at].keys[..]
+  rows = wider.filter(row => keys[row] == key)
+  @found[copy wanted] = rows
+  rows
+}
+
+// It starts from the rarest label, to look at the fewest rows.
+fn Roster.members(edit self, tally: Sheet, group: Group) -> List<Size> {
+  var wanted = List<(Size, Text)>()
+  for label in group.labels { wanted.push(key_of(tally, label) else return []) }
+  wanted.sort_by_int(((at, key)) => @listings[at].rows.get(key)?.size else 0)
+  @rows_with(wanted)
+}
+
 // Returns the positions of the rows in each of `groups`.
 pub fn members(tally: Sheet, groups: [Group]) -> List<List<Size>> {
   if groups.is_empty() { return [] }
   counted = tally.rows.map(row => is_counted(tally, row))
-  var listings = Map<Size, Listing>(), found = List<List<Size>>()
-  for group in groups {
-    wanted = group.labels.filter_map(label => key_of(tally, label))
-    for (at, _) in wanted {
-      _ = listings.get_or_insert_by(at, () => Listing.new(tally, at, counted))
-    }
-
-    found.push(if wanted.size == group.labels.size { rows_with(listings, wanted) } else { [] })
+  used = Set.of(groups.flat_map(group => group.labels.map(label => label.column)))
+  var listings = Map<Size, Listing>(), all = List<List<Size>>()
+  for at, column in tally.columns {
+    if used.has(column.id) { listings[at] = Listing.new(tally, at, counted) }
   }
 
-  found
-}
-
-// Only the rows of the rarest label are looked at.
-fn rows_with(listings: Map<Size, Listing>, wanted: [(Size, Text)]) -> List<Size> {
-  (first, rarest) =
-    wanted.min_by(((at, key)) => listings[at].rows.get(key)?.size else 0) else return []
-  var rows = copy (listings[first].rows.get(rarest) else return [])
-  for (at, key) in wanted {
-    keys = listings[at].keys[..]
-    if at != first or key != rarest { rows.retain(row => keys[row] == key) }
-  }
-
-  rows
+  var roster = Roster { listings }
+  for group in groups { all.push(roster.members(tally, group)) }
+  all
 }
 
 // Returns the total of each group's `rows` in the column `at`, added up as the whole column's is.

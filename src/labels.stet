@@ -13,6 +13,8 @@ pub fn spell(header: Str, cell: Str) -> Text {
 
 // Lot 10-12-27 isn't a date, and 07/01 is only one under a header such as "Date".
 fn date_in(header: Str, cell: Str) -> Date? {
+  digits = cell.bytes.count(byte => byte.is_digit())
+  if digits == 0 or digits == cell.size { return none }
   date = try dates.find(cell, needs_year: false).first()
   if cells.is_identifying_header(header) { return none }
   is_dated = terms.pieces(header).any(word => word is "date" | "day")

@@ -37,6 +37,8 @@ type Finder {
   glossary: Glossary,
   // Words that mention a label have one of the terms that it's under here.
   by_term: Map<Text, List<Size>>,
+  // The rows that have all of some labels. Many sentences ask the same.
+  rows: Map<List<Size>, List<Size>> = Map(),
 }
 
 fn Finder.new(take glossary: Glossary) -> Finder {
@@ -70,43 +72,44 @@ fn Finder.labels_in(self, sentence: Sentence) -> List<Size> {
 }
 
 fn Finder.groups_in(edit self, sentences: [Sentence]) -> List<List<Label>> {
-  // Each has its first row.
-  var combinations = Map<List<Size>, Size>()
+  var found = Set<List<Size>>()
   for mentioned in Set.of(sentences.map(sentence => @labels_in(sentence))) {
     for at, label in mentioned {
-      rows = @glossary.entries[label].rows[..]
-      combine(@glossary, [label], mentioned[..at], mentioned[at + 1..], rows, edit combinations)
+      _ = @rows.get_or_insert_by([label], () => @glossary.entries[label].rows)
+      @combine([label], mentioned[..at], mentioned[at + 1..], edit found)
     }
   }
 
-  var found = List<List<Label>>()
-  for own, first_row in combinations {
-    if not @glossary.is_grouped_by(own) { continue }
+  found.filter_map(own => {
+    if not @glossary.is_grouped_by(own) { return none }
     columns = own.map(label => @glossary.entries[label].column).sorted()
-    found.push(@glossary.tally.labels_at(first_row, columns))
-  }
-
-  found
+    @glossary.tally.labels_at(@rows[own][0], columns)
+  })
 }
 
-// Finds each way to add some of the `rest` to the labels `taken`, which `rows` have. None leaves
-// out a label that all of its rows have, since it would lose to the group with that label too, or
-// to its only row's cell.
-fn combine(
-  glossary: Glossary,
-  taken: [Size],
+// Finds each way to add some of the `rest` to the labels `taken`. None leaves out a label that all
+// of its rows have, since it would lose to the group with that label too, or to its only row's
+// cell.
+fn Finder.combine(
+  edit self,
+  taken: List<Size>,
   left_out: [Size],
   rest: [Size],
-  rows: [Size],
-  edit found: Map<List<Size>, Size>,
+  edit found: Set<List<Size>>,
 ) {
-  if rows.is_empty() or left_out.any(label => rows.all(row => glossary.has(row, label))) { return }
+  rows = @rows[taken][..]
+  if rows.is_empty() or left_out.any(label => rows.all(row => @glossary.has(row, label))) { return }
   next = rest.first() else {
-    found[copy taken] = rows[0]
+    found.add(taken)
     return
   }
 
-  narrowed = rows.filter(row => glossary.has(row, next))
-  combine(glossary, copy taken + [next], left_out, rest[1..], narrowed, edit found)
-  combine(glossary, taken, copy left_out + [next], rest[1..], rows, edit found)
+  with_next = copy taken + [next]
+  if not @rows.has(with_next) {
+    narrowed = rows.filter(row => @glossary.has(row, next))
+    @rows[with_next] = narrowed
+  }
+
+  @combine(with_next, left_out, rest[1..], edit found)
+  @combine(taken, copy left_out + [next], rest[1..], edit found)
 }

@@ -130,13 +130,15 @@ fn words_under(sentence: Sentence, depth: Int, row: Set<Text>) -> Set<Text> {
       == (sentence.subjects[depth].has(term) or row.has(term) and is_near(term, sentence, depth))
   }
 
-  mentions = row.filter(term => {
-    sentence.terms.has(term)
-      or sentence.previous.has(term)
-      or sentence.subjects[..depth].any(nearer => nearer.has(term))
-  })
+  row.filter(term => is_in_reach(term, sentence, depth)).union(sentence.subjects[depth])
+}
 
-  mentions.union(sentence.subjects[depth])
+fn is_in_reach(term: Str, sentence: Sentence, depth: Int) -> Bool {
+  claim result == is_near(term, sentence, depth)
+
+  sentence.terms.has(term)
+    or sentence.previous.has(term)
+    or sentence.subjects[..depth + 1].any(subject => subject.has(term))
 }
 
 spec fn is_row_word(tally: SheetEntry, own: Labels, term: Str, says_total: Bool) -> Bool {
@@ -296,9 +298,18 @@ fn Wording.heading_names_other_row(edit self, own: Labels, depth: Size) -> Bool 
   claim result == has_rival_heading(@rivals.catalog, own, @sentence, depth)
 
   subject = @sentence.subjects[depth]
+  is_other = terms.contradict(own.row, subject) or terms.differ_in_container(own.row, subject)
+
+  // Most rows are settled here, without gathering any words.
+  if is_other and not own.row.any(term => {
+    is_in_reach(term, @sentence, depth) and not terms.is_kind_of_name(term, own.row)
+  }) {
+    return true
+  }
+
   words = words_under(@sentence, depth, own.row)
   names = @row_names(own, words)
-  if terms.contradict(own.row, subject) or terms.differ_in_container(own.row, subject) {
+  if is_other {
     // Until the heading's row is there to compare with, it may share any word that others do.
     is_in_sheet = @has_named_row(own.sheet, subject)
     shared = @rivals.catalog.sheets[own.sheet].shared_terms
