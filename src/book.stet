@@ -37,7 +37,11 @@ spec fn is_read_from(tally: Sheet, at: Size, source: Source, value: Quantity) ->
     :cell(id, column) => column == tally.columns[at].id and any row in tally.rows {
       row.id == id and not row.is_gone and tally.quantity(row, at) == value
     }
-    :group(id, _, column) => id == tally.id and column == tally.columns[at].id
+    :group(id, group_id, column) => id == tally.id
+      and column == tally.columns[at].id
+      and any group in tally.groups {
+        group.id == group_id and sheet.is_total(value, groups.addends_in(tally, group, at))
+      }
   }
 }
 
@@ -56,6 +60,11 @@ spec fn has_columns(values: Map<Source, Quantity>, tally: Sheet, count: Int) -> 
       (if sheet.can_add(tally.addends(at, tally.rows.size)) {
         values.has(:total(tally.id, column.id))
       })
+        and (every group in tally.groups {
+          if sheet.can_add(groups.addends_in(tally, group, at)) {
+            values.has(:group(tally.id, group.id, column.id))
+          }
+        })
         and every row in tally.rows {
           if tally.quantity(row, at) is not none { values.has(:cell(row.id, column.id)) }
         }
@@ -65,7 +74,8 @@ spec fn has_columns(values: Map<Source, Quantity>, tally: Sheet, count: Int) -> 
 
 // What each source reads now. One that has vanished isn't there.
 pub fn Book.values(self) -> Map<Source, Quantity> {
-  // A cell's value is its own, and a total's is the exact sum of its column.
+  // A cell's value is its own, and a total's is the exact sum of its column, or of its group's
+  // rows.
   claim are_read_from(@sheets, result)
 
   // No number or total is left out, to be taken for vanished.
@@ -86,9 +96,20 @@ pub fn Book.values(self) -> Map<Source, Quantity> {
         values[:total(tally.id, column.id)] = total
       }
 
+      spec earlier = values
       for group_at, sum in groups.totals(tally, members, at) {
+        invariant are_read_from(@sheets, values)
+        invariant every source, _ in earlier { values.has(source) }
+        invariant every done in tally.groups[..group_at] {
+          if sheet.can_add(groups.addends_in(tally, done, at)) {
+            values.has(:group(tally.id, done.id, column.id))
+          }
+        }
+
         if sum is some(total) {
-          values[:group(tally.id, tally.groups[group_at].id, column.id)] = total
+          source: Source = :group(tally.id, tally.groups[group_at].id, column.id)
+          prove is_read_from(tally, at, source, total)
+          values[source] = total
         }
       }
 
@@ -334,6 +355,12 @@ pub fn Book.forget_gone(edit self, wanted: [Source]) {
     invariant every done in 0..at {
       is_same_sheet(@sheets[done], (old @sheets)[done]) and every row in (old @sheets)[done].rows {
         if ids.has(row.id) { @sheets[done].rows.has(row) }
+      }
+    }
+
+    invariant every done in 0..at {
+      every group in (old @sheets)[done].groups {
+        if wanted_groups.has((@sheets[done].id, group.id)) { @sheets[done].groups.has(group) }
       }
     }
 

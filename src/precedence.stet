@@ -8,18 +8,74 @@ import ./verdict { Link }
 // Returns the likeliest of the sources that were `found` for a figure, and those that it `held`
 // before. One that it held can only be outranked, and never beaten.
 pub fn choose(catalog: Catalog, found: [Offer], held: [Offer], sentence: Sentence) -> List<Link> {
-  all = found + held
-  running = unbeaten(catalog, found, all, sentence) + held
-  best = likeliest(running)
-  leaders = running.filter(offer => offer.link.source is not :cell(_, _) and best.has(offer.link))
-  tied = running.filter(offer => {
-    leaders.any(leader => {
-      leader.rank.standing == offer.rank.standing
-        and are_tied(catalog, offer.link.source, leader.link.source, sentence)
-    }) and not best.has(offer.link)
-  })
+  // Each link is the likeliest, or is tied with one that is.
+  claim every link in result {
+    is_among_first(catalog, link, result, found + held, held, sentence)
+  }
 
-  best + tied.map(offer => offer.link)
+  // One that it held is only lost to a likelier one.
+  claim every offer in held {
+    result.has(offer.link)
+      or any other in found + held { result.has(other.link) and other.rank > offer.rank }
+  }
+
+  likeliest_or_tied(catalog, unbeaten(catalog, found, found + held, sentence) + held, sentence)
+}
+
+// Whether a link is one of the `offers`, and it or one that it's tied with is among those `chosen`
+// and ranks as high as all the `rivals`.
+spec fn is_among_first(
+  catalog: Catalog,
+  link: Link,
+  chosen: [Link],
+  offers: [Offer],
+  rivals: [Offer],
+  sentence: Sentence,
+) -> Bool {
+  any offer in offers {
+    offer.link == link and any leader in offers {
+      chosen.has(leader.link)
+        and (every other in rivals { other.rank <= leader.rank })
+        and leader.rank.standing == offer.rank.standing
+        and (leader == offer or are_tied(catalog, link.source, leader.link.source, sentence))
+    }
+  }
+}
+
+fn likeliest_or_tied(catalog: Catalog, offers: [Offer], sentence: Sentence) -> List<Link> {
+  claim every link in result {
+    is_among_first(catalog, link, result, offers, offers, sentence)
+  }
+
+  claim every offer in offers {
+    result.has(offer.link)
+      or any other in offers { result.has(other.link) and other.rank > offer.rank }
+  }
+
+  var chosen = likeliest(offers)
+  best = offers.max_by(offer => offer.rank)?.rank else return []
+  spec first = chosen
+  for leader in offers {
+    invariant every link in first { chosen.has(link) }
+    invariant every link in chosen {
+      is_among_first(catalog, link, first, offers, offers, sentence)
+    }
+
+    if leader.rank != best or leader.link.source is :cell(_, _) { continue }
+    for offer in offers {
+      invariant every link in first { chosen.has(link) }
+      invariant every link in chosen {
+        is_among_first(catalog, link, first, offers, offers, sentence)
+      }
+
+      if offer.rank.standing == best.standing
+          and are_tied(catalog, offer.link.source, leader.link.source, sentence) {
+        _ = chosen.push_unique(offer.link)
+      }
+    }
+  }
+
+  chosen
 }
 
 // Returns the `offers` that none of the `others` beats.

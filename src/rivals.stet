@@ -42,6 +42,23 @@ pub proof fn heading_keeps_out_other_holds(
   }
 }
 
+// No group is allowed unless each of its labels has a word in the sentence, the one before it or a
+// heading.
+pub proof fn keeps_out_unmentioned_groups(
+  catalog: Catalog,
+  source: Source,
+  figure: Figure,
+  sentence: Sentence,
+) {
+  require source is :group(_, _, _)
+  claim is_ruled_out(catalog, source, figure, sentence)
+    or catalog.phrases_of(source) is some(phrases) and every phrase in phrases {
+      any term in phrase.telling {
+        sentence.terms.has(term) or sentence.previous.has(term) or sentence.titles.has(term)
+      }
+    }
+}
+
 spec fn is_foreign(row: Set<Text>, sentence: Sentence, depth: Int) -> Bool {
   subject = sentence.subjects.get(depth) else return false
   (terms.contradict(row, subject) or terms.differ_in_container(row, subject))
