@@ -263,3 +263,7 @@ test "a figure isn't part of a date, nor is a lot's number" {
   expect sources("On 7 January we saw 158 wet.", by_date.replace("Date,Hold", "Lot,Hold"))
     == "C2|C3"
 }
+
+test "nor is a figure with a decimal point the day of the month before it" {
+  expect sources("In January 12.5 were wet.", "Date,Wet\n6 Jan,12.5\n12 Jan,12.5") == "B2|B3"
+}

@@ -83,7 +83,7 @@ fn dates_in(text: Str, spans: [Span]) -> List<Date> {
   var masked = "", done = 0
   for span in spans {
     :figure(numeral, spelling) = span.meaning else continue
-    if spelling.text.size == 4 and not numeral.is_count and numeral.unit is none { continue }
+    if spelling.text.to_int() is some(1900..=2099) and not numeral.is_count { continue }
     masked.add(text[done..span.start] + "x".repeat(span.end - span.start))
     done = span.end
   }
