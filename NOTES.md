@@ -109,7 +109,8 @@
     the cell wins.
   - a total or subtotal row's cell, even if the group only gave the figure before a correction.
   - the column's total, if the sentence or a heading mentions any of its labels. Otherwise they tie.
-- Rewording doesn't move a link from a cell to a group that would have beaten it. `relink` does.
+- Rewording doesn't move a link from a cell to its row's group, or from a subtotal to a group in its
+  column. `relink` does.
 - A group is whichever rows have its labels now. A linked one lasts while any row has them, even if
   they no longer repeat. It has vanished when none has, one of its columns is gone or its numbers
   can't be added, until it's back. It follows a renamed column or sheet as a column's total does.

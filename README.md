@@ -1,8 +1,8 @@
 # stalefig
 
-Watches a written report and the tally sheets behind it. It works out which cell or column total
-each figure came from, and when a source changes, it lists the outdated sentences with the figures
-that they should now show. It never edits the report or the sheets.
+Watches a written report and the tally sheets behind it. It works out which cell, column total
+or group's total each figure came from, and when a source changes, it lists the outdated sentences
+with the figures that they should now show. It never edits the report or the sheets.
 
 The report is plain text or Markdown, in English. The sheets are CSV or TSV files, or folders of
 them. An Excel or OpenDocument file in a folder isn't read, and standard error says so, unless a CSV
@@ -45,7 +45,7 @@ If you reword a flagged figure's sentence and mistype the correction, the new nu
 and stays flagged. That's a guess too, which `relink` ends. Deleting the sentence ends its warning.
 
 A column's total leaves out the sheet's own: a row that says "total" or just "Sum", or a last row with
-no label that adds up the rows above it.
+no label that adds up the rows above it, to something other than zero.
 
 | A figure is | When |
 |-|-|
@@ -56,7 +56,50 @@ no label that adds up the rows above it.
 | source vanished | its row, column or sheet is gone, or its cell no longer holds that kind of number |
 | no source | nothing in the sheets that its words allow gives it, so it isn't watched |
 
+## Totals by hold, B/L or date
+
+If a tally has a row for each shift, "Hold 2 had 111 wet bags" adds up several rows:
+
+    tally.csv (total of Wet for Hold 2) is 111
+    tally.csv (total of Wet for Date 07/01/2027, Hold 2) is 70
+
+A label column groups its sheet if two rows have the same label in it, and several do together if two
+rows agree in all of them. Each label or combination is then a group, even if it has only one row.
+Case and spacing don't matter. Blanks and total rows are in no group, and groups don't span sheets.
+
+A figure is only linked to a group if each of its labels is mentioned in the sentence or table row,
+the sentence before, or a heading. "7 January", "January 7th" and "7 Jan 2027" all mention 07/01/2027
+or 2027-01-07, for a row as well as a group. If both give a year, it has to agree. A column's dates
+are read day first, unless one of them can only be month first.
+
+| Where several in one column give the figure | The source is |
+|-|-|
+| a group, and one with only some of its labels | the first |
+| a group, and a cell in one of its rows | the group, unless the words mention more of that row's labels |
+| a group, and a subtotal's cell | the group |
+| a group, and the column's total | the group, or both if only the sentence before mentions it |
+
+A group is whichever rows have its labels now, so a row that you correct from hold 2 to hold 3 changes
+both. It has vanished when no row has them, one of its columns is gone, or its numbers can't be added.
+A figure that's already linked to a cell stays so until you `relink` it.
+
+These get no source, so look for them in `check --all`:
+- A sum over several labels of one column, as for "holds 1 and 2" or "6 to 8 January".
+- A group's total in a clause that also names some of its rows, as "hold 2 gave 10,010 bags of rice
+  and sugar" and "by 7 January hold 2 had 111" do. Under "Hold 2", so does a day's total for all
+  holds.
+- A total by a column of bare numbers, unless it has a header such as "Hold" or "Lot". For a bill of
+  lading, use a label such as BL-103, and write that or "B/L No. 103". In "B/L 103", 103 is a figure.
+
 ## Where a wrong figure can still pass
+
+**Groups**
+- A row with a mistyped label, such as "Rcie", or BL102 for BL-102, is left out of its group with no
+  warning. So is one whose hold is left blank because it's the same as above.
+- A figure that's typed while no label repeats is linked to a cell, and doesn't follow later rows.
+- If you change only the date or cargo in a sentence, its figure keeps the old group, unless the new
+  one gives it too.
+- In a month-first column with no day after the 12th, 01/07/2027 is taken for 1 July.
 
 **Headings**
 - Only headings that begin with # count, and they only rule out rows. A column "Hold 1", a file
@@ -71,7 +114,7 @@ no label that adds up the rows above it.
 - A row with no label is added in unless it has been seen as the last row, adding up two or more
   labelled ones. So is one called "Sum of holds", and a header of numbers.
 - A receiver called "Total Energies" is left out with no warning. So is a last row with no label that
-  equals a sum by chance, even of zeros, or a row with none that's added as such a total is removed.
+  equals a sum by chance, or a row with none that's added as such a total is removed.
 - A figure that's linked to a total row's own cell follows that cell, and not the rows above. That
   happens if it's typed while the row doesn't add up, or was linked before the row was known as a
   total. `check --all` shows a cell's address for it, and `relink` moves it once the row adds up.
@@ -94,8 +137,8 @@ no label that adds up the rows above it.
   renumbering it moves or loses links.
 - A hold is the same row with another cargo, so "the rice weighed 12.4 t" is judged by the maize that
   replaces it.
-- A file of the same name is the same sheet, if the old one isn't given too. So landed/t.csv takes over
-  the links of loaded/t.csv.
+- A file of the same name is the same sheet, if the old one isn't given too. So landed/t.csv takes
+  over the links of loaded/t.csv.
 - The figures from an Excel file aren't watched. If a CSV of the same name is beside it, nothing says
   when that's out of date.
 
@@ -111,14 +154,18 @@ moved from one that has vanished is only tested.
 - A vanished source always gets the verdict "source vanished", even if it's one of many.
 - The number that it should show is the source's, converted exactly and rounded as the figure was.
 - A figure is uncertain exactly when it has several links. Of the sources that were ranked, all that
-  tie for first are linked, and no other.
+  tie for first are linked, and no other, except where the rules for groups tie a group with its
+  column's total. Which sources those rules tie, or drop before the ranking, is only tested.
 
 **Values**
 - A column's total is the exact sum of its numbers, even in mixed units, leaving out rows that have
   gone or are marked as totals. It has one exactly when it has numbers and they're of one kind.
   Deciding which rows are totals, remembering one with no label, and finding which unit a bare number
   has, are only tested.
-- Every value that's judged is such a total or a cell that's still there, and none is left out.
+- A group's total is likewise the exact sum of the rows that have all of its labels now, each counted
+  once wherever it stands. Telling when two cells are the same label is only tested.
+- Every value that's judged is such a total or a cell that's still there, and none is left out. For
+  groups, that's of those in use. Finding the ones that a report mentions is only tested.
   That no two rows or columns are taken for the same one is only tested.
 
 **What you're told**
@@ -140,34 +187,37 @@ moved from one that has vanished is only tested.
   deleted one, has those words. In a table, its headers have to be the same too. Recognizing it in
   other cases, such as new words, is only tested.
 - Rewording only costs a figure a link if it's left with one that the new words label better. Any
-  new link gives the figure, and is labelled better than all the old ones. Scoring the labels is only
-  tested.
+  new link gives the figure, and it, or a total that it's tied with by the rules for groups, is
+  labelled better than all the old ones. Scoring the labels is only tested.
 - A flagged figure that's recognized as typed over still has a link, unless it's now in another kind
   of unit.
-- Forgetting what has gone changes nothing that's still in the sheets, and keeps the row or sheet of
-  every link, even a deleted sentence's.
+- Forgetting what has gone changes nothing that's still in the sheets, and keeps the row, group or
+  sheet of every link, even a deleted sentence's.
 - `relink` itself changes the links of no figure that starts anywhere else.
 
 **New links**
 - No figure is given a source when its words name another row or column in its place, by the rules in
   NOTES.md. That covers one that's typed, copied, reworded, typed over, relinked, or linked later
   than it was typed. Only a source that it already had is exempt.
-- Under one hold's heading, those rules refuse another hold's row if none of that row's words is in
+- Under one hold's heading, those rules refuse another hold's row or group if none of its words is in
   the sentence, the one before it or a heading that's as near.
-- Splitting text into words and names, finding what a heading names, and listing a sheet's labels,
-  are only tested. So is telling a move from a copy or a changed heading, and that a figure which
-  should get a new link does get it, as a mistyped correction among new words should.
+- They refuse a group unless each of its labels has a word in the sentence, the one before it or a
+  heading. That those words are enough to tell it from other labels is only tested.
+- Splitting text into words, names and dates, finding what a heading names, and listing a sheet's
+  labels, are only tested. So is telling a move from a copy or a changed heading, and that a figure
+  which should get a new link does get it, as a mistyped correction among new words should.
 
 It's also proved that the program's only call that writes a file is the one that saves REPORT.links.
 
 ## What's only tested
 
 Apart from what's named above: reading the report and the sheets, the sizes of units, finding and
-ranking sources, the rule for small numbers, naming Excel files, and loading, updating and saving
-REPORT.links in turn with other runs. That each row has a cell for every column is checked at run time.
-Which source a figure came from is a guess from its value and the words near it, so look over
-`check --all` before you sign a report.
+ranking sources, a group's earlier totals, the rule for small numbers, naming Excel files, and
+loading, updating and saving REPORT.links in turn with other runs. That each row has a cell for
+every column is checked at run time. Which source a figure came from is a guess from its value and
+the words near it, so look over `check --all` before you sign a report.
 
 src/model.tests compares random editing sessions with a model, and src/mislinks.tests draws figures
-that have another cell's number. src/main.tests tries crashes, power cuts and runs at the same time.
-The scripts in test/ use real inotify, and a sheet of 50,000 rows.
+that have another cell's number. src/shifts.tests does both for groups. src/main.tests tries
+crashes, power cuts and runs at the same time. The scripts in test/ use real inotify, and sheets of
+50,000 rows.

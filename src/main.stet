@@ -15,7 +15,7 @@ import ./watch
 claim never uses files except [files.read, io.update]
 claim never uses io.update except [store.refresh]
 
-// Links the figures in a report (text or Markdown) to the cells and column totals of tally sheets
+// Links the figures in a report (text or Markdown) to the cells and totals of tally sheets
 // (CSV files, or folders of them), and lists the sentences that have gone out of date.
 type Command =
   // keep watching, and print what's new whenever a file is saved

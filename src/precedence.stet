@@ -52,6 +52,10 @@ fn likeliest_or_tied(catalog: Catalog, offers: [Offer], sentence: Sentence) -> L
       or any other in offers { result.has(other.link) and other.rank > offer.rank }
   }
 
+  claim every offer in offers {
+    if every other in offers { other.rank <= offer.rank } { result.has(offer.link) }
+  }
+
   var chosen = likeliest(offers)
   best = offers.max_by(offer => offer.rank)?.rank else return []
   spec first = chosen
