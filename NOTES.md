@@ -101,8 +101,8 @@
   the sentence before in its paragraph, or a heading. That takes all of the label's words, or one that
   no other label of the sheet has. Two labels of a column that have just the same words, as 2 and 02
   do, are never mentioned.
-- For the other rules on new links, a group is a row with its labels. "Total" counts as one of its
-  words, and a word that only total rows have doesn't rule it out.
+- For the other rules on new links, a group is a row with its labels. A word that only total rows
+  have doesn't rule it out. If it equals its column's total, "in all" labels both.
 - Where several in one column give the figure, a group beats:
   - one that has only some of its labels.
   - a cell in one of its rows, unless the words mention more of that row's labels than it has. Then

@@ -142,15 +142,23 @@ fn Linker.evidence(self, source: Source, figure: Figure, sentence: Sentence) -> 
   var evidence = @catalog.labels_of(source).map(labels => weigh(labels, figure, sentence))
     else Evidence { score: 0, is_named: false }
 
-  // A group that's mentioned is a total too, so "in all" is no reason to prefer its column's.
   if source is :group(_, _, _) and not @catalog.is_unmentioned_group(source, sentence) {
-    evidence.score += weight(terms.total, figure, sentence)
     evidence.is_named = true
+
+    // "In all" labels it as well as it does its column's total, if they're the same.
+    if @is_whole_column(source) { evidence.score += weight(terms.total, figure, sentence) }
   }
 
   // The t of "18 t" points to a column of weights as much as a word beside it would.
   if @has_like_unit(source, figure) { evidence.score += clause_weight }
   evidence
+}
+
+fn Linker.is_whole_column(self, group: Source) -> Bool {
+  group is :group(sheet, _, column)
+    and @values.get(group) is some(own)
+    and @values.get(:total(sheet, column)) is some(whole)
+    and own.is_same_as(whole)
 }
 
 fn Linker.has_like_unit(self, source: Source, figure: Figure) -> Bool {

@@ -1,5 +1,6 @@
 import ./ledger { Ledger }
 import ./mentions { linked, see, sources }
+import ./sheet
 
 // Only hold 2 has wet bags, and only one of its rows has torn ones.
 const tally = """
@@ -92,4 +93,14 @@ test "no edit to a stale figure hands it to the subtotal that was forgotten" {
   ] {
     expect see(edit state, text, corrected) == "Bags for Hold 2"
   }
+}
+
+test "the word total doesn't make a group likelier than another sheet's row with its labels" {
+  summary = sheet.parse("b.csv", "Hold,Bags\n1,8190\n2,10010")
+  text = "Hold 2 gave a total of 10,010 bags."
+  var state = Ledger.new()
+  is_linked_first = each(false, true)
+  if is_linked_first { state.update("Hold 2 gave 10,010 bags.", [summary]) }
+  state.update(text, [sheet.parse("a.csv", tally), summary])
+  expect linked(state) == if is_linked_first { "B3" } else { "B3|Bags for Hold 2" }
 }
