@@ -60,14 +60,8 @@ fn likeliest_or_tied(catalog: Catalog, offers: [Offer], sentence: Sentence) -> L
   best = offers.max_by(offer => offer.rank)?.rank else return []
   spec first = chosen
   for leader in offers {
-    invariant every link in first { chosen.has(link) }
-    invariant every link in chosen {
-      is_among_first(catalog, link, first, offers, offers, sentence)
-    }
-
     if leader.rank != best or leader.link.source is :cell(_, _) { continue }
     for offer in offers {
-      invariant every link in first { chosen.has(link) }
       invariant every link in chosen {
         is_among_first(catalog, link, first, offers, offers, sentence)
       }

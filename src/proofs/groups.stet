@@ -65,7 +65,6 @@ proof fn keys_stand_for_labels(tally: Sheet, group: Group, wanted: [(Size, Text)
   claim rows_in(tally, group) == if wanted.size > 0 { rows_with_all(tally, wanted) } else { [] }
 
   if wanted.size > 0 {
-    prove every row: Int { is_member(tally, row, group) == has_all(tally, row, wanted) }
     filter_same(
       range_list(0, tally.rows.size),
       row => is_member(tally, row, group),
