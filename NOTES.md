@@ -1,13 +1,16 @@
 # Notes
 
 ## Open questions about the spec
-- **Does a sentence that names one of a group's own rows rule the group out?** The ticket makes a
-  group a row with its labels, so it does. "On 7 January hold 2 had 111" isn't linked to all of hold
-  2, but nor is "hold 2 gave 10,010 bags of rice and sugar".
-- **Are 07/01/2027 and 2027-01-07 one label?** The ticket only excuses case and spacing. They're taken
-  to be one, so that a row with its date written another way isn't left out of its day.
-- **Does a date excuse another hold?** A date now mentions a row, but rule 7 comes first. So "on 8
-  January hold 2 had 31" isn't linked to hold 3's row of that day.
+- **Does the sheet's own total take the last hold?** It doesn't. A row that's called "Sum", or has no
+  label, would stop being a total, against rule 10. A grand "Total" would pass for that hold's row.
+  A subtotal does take its hold.
+- **Is "Total" a label for the rows below?** Only where it's merged down rows of its own, as in
+  "Total, Day" and then ", Night". Otherwise a row that's added under a subtotal would be left out of
+  every sum.
+- **Is a blank row that's moved under another hold the same row?** It's as if its hold were retyped,
+  by rule 14. So a figure that's linked to its cell is flagged, and doesn't pass under the wrong hold.
+- **Does a running number under "No." stop a row from taking labels?** It does, since it's the row's
+  first cell that isn't blank.
 
 ## Rules that must always hold
 1. My report and my tally sheets are never edited.
@@ -26,6 +29,8 @@
 12. A group's total is the exact sum of the rows that have its labels now, each counted once, in
     whatever order they stand.
 13. A figure is never newly linked to a group that its words don't mention.
+14. A row that takes its labels from above gives the same answers as if I'd typed them.
+15. A label that I typed is never replaced by one from above.
 
 ## Other rules
 **Figures**
@@ -62,10 +67,10 @@
   agrees with the sum, the figure is linked to the sum, so editing that row alone flags nothing.
   After a row's name and a number, the word only marks it in a cell that says nothing else.
 - A row is also a total if "Sum" is its only label. So is a last row with no label, if it follows two
-  or more rows that all have one, and in some column equals their sum, which isn't zero. Other
+  or more rows that all have or take one, and in some column equals their sum, which isn't zero. Other
   totals aren't among those rows, and a number under "No." counts as a label.
-- A total with no label stays one until it gets a label, wherever it moves and even if its sheet is
-  missing for a while. If it changes as rows with no label are added, it's the largest of them.
+- A total with no label stays one until a label is typed in it, wherever it moves and even if its
+  sheet is missing for a while. If it changes as rows with none typed are added, it's the largest.
 - A sheet's decimal mark is judged from its cells, and semicolons suggest a comma. A file that isn't
   UTF-8 is read as Latin-1.
 - If a header has no unit, bare numbers take the one unit that other cells of their column have.
@@ -83,12 +88,23 @@
   numbers change in the same save and it has no container, it has vanished when it names another lot,
   hold or the like, or when a label has passed between it and another row.
 
+**Labels from above**
+- Each blank label before a row's first cell that isn't blank takes the nearest label above it in its
+  column, even past a row that has none there. Counts, weights, remarks and running numbers aren't
+  labels, and nor is a header, even one that's repeated further down.
+- A total row takes labels only if it's a subtotal. That's one that begins with another label or with
+  "subtotal", or one of several that begin with the same "total" and don't follow another total row.
+- The word that marks a total row is passed over for the label above it. It's only taken by the next
+  row, if that begins in a later column where the total row has a label too.
+- A row whose labels were typed and then merged goes on taking them, even if it now looks like a total.
+
 **Dates**
 - "7 January", "7th of January", "January 7th", "7-Jan-27" and "7 Jan 2027" all mention a label
   07/01/2027 or 2027-01-07. If both give a year, it has to agree. A month or a year alone mentions no
   date, and "6 to 8 January" only mentions the last.
 - A column's dates are read day first, unless one of them can only be month first. 07/01/2027 in the
   report is read as the column's are.
+- 07/01/2027 and 2027-01-07 in one column are one label.
 - A label 07/01 is only a date under a header that says "date" or "day". Nothing is a date under one
   such as "Lot", or straight after such a word in the report.
 - A date rules out a row only if another row has that date. It doesn't say what a small number counts.
@@ -96,13 +112,15 @@
 **Groups**
 - A label column groups its sheet if two rows have the same label in it, and several do if two rows
   agree in all of them. Each label or combination is then a group, even with one row. Case and spacing
-  don't matter. A blank is no label, total rows are in no group, and groups don't span sheets.
+  don't matter. A cell that stays blank is no label, total rows are in no group, and groups don't span
+  sheets.
 - A figure is only linked to a group if each of its labels is mentioned by the sentence or table row,
   the sentence before in its paragraph, or a heading. That takes all of the label's words, or one that
   no other label of the sheet has. Two labels of a column that have just the same words, as 2 and 02
   do, are never mentioned.
-- For the other rules on new links, a group is a row with its labels. A word that only total rows
-  have doesn't rule it out. If it equals its column's total, "in all" labels both.
+- For the other rules on new links, a group is a row with its labels, so naming one of its own rows
+  rules it out. A word that only total rows have doesn't. If it equals its column's total, "in all"
+  labels both.
 - Where several in one column give the figure, a group beats:
   - one that has only some of its labels.
   - a cell in one of its rows, unless the words mention more of that row's labels than it has. Then
