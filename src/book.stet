@@ -1,10 +1,10 @@
 // All of a report's sheets, with ids that stay with their rows and columns from version to version.
 import json { Json }
+import ./blanks
 import ./columns
 import ./groups
 import ./pairing { Pairing, positions }
 import ./revisions { Revision }
-import ./rows
 import ./sheet { Column, Label, Row, Sheet }
 import ./totals
 import ./units { Quantity }
@@ -196,20 +196,29 @@ fn pair_sheets(earlier: [Sheet], later: [Sheet]) -> Pairing {
 }
 
 fn lines(tally: Sheet) -> Set<Text> {
-  Set.of(tally.rows.map(row => row.cells.filter(cell => cell != "").join("\t")))
+  Set.of(blanks.all_filled(tally).rows.map(row => row.cells.filter(cell => cell != "").join("\t")))
 }
 
 // Gives a sheet the ids of its earlier version, and adds the rows and columns that have gone. A row
 // that's new to it keeps the id 0 for now.
-fn Book.revised(edit self, earlier: Sheet, later: Sheet, edit column_ids: Map<Text, Int>) -> Sheet {
+fn Book.revised(
+  edit self,
+  earlier: Sheet,
+  take later: Sheet,
+  edit column_ids: Map<Text, Int>,
+) -> Sheet {
   column_pairs = columns.follow(earlier, later)
-  row_pairs = rows.follow(earlier, later, column_pairs)
   var all_columns = copy later.columns
   for at, edit column in all_columns {
     from = column_pairs.earlier_of[at] else continue
     column.id = earlier.columns[from].id
     if later.would_change_unit(at, earlier, from) { column.unit = earlier.columns[from].unit }
   }
+
+  // A total is known by its numbers, so it matters how they're read.
+  if later.would_misread(earlier) { later.mark = earlier.mark }
+  later.columns = all_columns
+  row_pairs = blanks.fill_and_follow(earlier, edit later, column_pairs)
 
   var origins = copy column_pairs.earlier_of
   for from in column_pairs.free_earlier() {
@@ -236,9 +245,7 @@ fn Book.revised(edit self, earlier: Sheet, later: Sheet, edit column_ids: Map<Te
     all_rows.push(Row { ..row, cells, is_gone: true })
   }
 
-  mark = if later.would_misread(earlier) { earlier.mark } else { later.mark }
-  var tally = Sheet { ..later, mark, id: earlier.id, columns: all_columns, rows: all_rows }
-  totals.mark(edit tally, earlier, row_pairs)
+  var tally = Sheet { ..later, id: earlier.id, columns: all_columns, rows: all_rows }
   tally.groups = groups.respelled(tally, earlier.groups)
   if revisions.between(earlier, tally, row_pairs, @revisions) is some(revision) {
     @revisions.push(revision)

@@ -1,4 +1,5 @@
 // Recognizes a sheet's columns after they've been moved, renamed or given another unit.
+import ./blanks
 import ./pairing { Pairing, positions, unique_pairs }
 import ./sheet { Column, Sheet }
 import ./terms
@@ -45,7 +46,6 @@ fn join_alike(edit pairs: Pairing, before: Map<Size, Set<Text>>, after: Map<Size
 // Any two columns of counts have the same few numbers, so those have to be in the same rows. The
 // labels come first, since they say which rows those are.
 fn join_renamed(edit pairs: Pairing, earlier: Sheet, later: Sheet) {
-  if pairs.free_earlier().is_empty() or pairs.free_later().is_empty() { return }
   (old_labels, new_labels) = (earlier.label_columns(), later.label_columns())
   join_alike(
     edit pairs,
@@ -84,7 +84,9 @@ pub fn follow(earlier: Sheet, later: Sheet) -> Pairing {
     pairs.join(from, to)
   }
 
-  join_renamed(edit pairs, earlier, later)
+  if not pairs.free_earlier().is_empty() and not pairs.free_later().is_empty() {
+    join_renamed(edit pairs, blanks.all_filled(earlier), blanks.all_filled(later))
+  }
 
   // Headers that are blank or repeated go by their order, unless one has been added or removed.
   for from in pairs.free_earlier() {

@@ -29,8 +29,9 @@ test "case, spacing and the way that a date is written don't matter" {
   expect followed([0], ["Date,Bags;07/01/2027,1;2027-01-07,2;7/1/27,4;07/01/2026,8"]) == "7"
 }
 
-test "blanks and total rows are in no group" {
-  expect followed([0], ["Hold,Cargo,Bags;1,Rice,10;,Tea,20;1,Subtotal,30;1,,40"]) == "50"
+test "total rows, and blanks with no label above, are in no group" {
+  rows = "1,Rice,10;,Tea,20;1,Subtotal,30;1,,40"
+  expect followed([0], ["Hold,Cargo,Bags;{rows}", "Hold,Cargo,Bags;,Salt,5;{rows}"]) == "70 70"
 }
 
 test "a group is gone without its rows, its columns or its sheet, until they're back" {

@@ -35,6 +35,9 @@ pub data Row {
   is_gone: Bool = false,
   // It has no label, and is known to be a total, whether or not it still adds up.
   is_bare_total: Bool = false,
+  // This many of its first cells are blank in the file, and have any labels that it took from
+  // above.
+  blanks: Size = 0,
 }
 
 // A cell's text, with its column's id.
@@ -72,6 +75,16 @@ fn read_rows(text: Str, separator: csv.Separator) -> List<Row> {
   width = rows.map(row => row.cells.size).max() else 0
   for edit row in rows { row.cells.grow_to(width, "") }
   rows
+}
+
+// A row that has gone keeps the labels that it had, since nothing is above it.
+pub fn Row.as_written(self) -> Row {
+  var row = copy self
+  if not @is_gone {
+    for at in 0..@blanks { row.cells[at] = "" }
+  }
+
+  row
 }
 
 fn Row.filled(self) -> Int { @cells.count(cell => cell != "") }

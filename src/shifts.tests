@@ -44,16 +44,30 @@ fn sheet_of(lines: [Line]) -> sheet.Sheet {
   sheet.parse("a.csv", text + "06/01/2027,1,Subtotal,,1\n06/01/2027,1,Rice,Total,1")
 }
 
+// Each blank that a line begins with means the nearest label above it.
+fn typed_out(lines: [Line]) -> List<Line> {
+  List.filled_by(lines.size, row => {
+    var line = copy lines[row]
+    for at in 0..3 {
+      if lines[row].picks[at] is not none { break }
+      line.picks[at] = lines[..row].filter_map(above => above.picks[at]).last()
+    }
+
+    line
+  })
+}
+
 fn total_of(lines: [Line], group: Picks) -> Int? {
-  own = lines.filter(line => line.is_in(group))
+  own = typed_out(lines).filter(line => line.is_in(group))
   if own.is_empty() { none } else { own.sum(line => line.bags()) }
 }
 
 // Whether two rows agree in all of the columns that it has labels in.
 fn is_group(lines: [Line], group: Picks) -> Bool {
   used = [0, 1, 2].filter(at => group[at] is not none)
-  keys =
-    lines.map(line => used.filter_map(at => line.picks[at])).filter(key => key.size == used.size)
+  keys = typed_out(lines)
+    .map(line => used.filter_map(at => line.picks[at]))
+    .filter(key => key.size == used.size)
   not used.is_empty() and Set.of(keys).size < keys.size
 }
 

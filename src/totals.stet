@@ -1,15 +1,14 @@
 // Recognizes a sheet's own total when it has no label, and follows it from version to version.
 import ./cells
 import ./pairing { Pairing, positions }
-import ./sheet { Sheet }
+import ./sheet { Row, Sheet }
 
-// Returns the last row, if it has no label and adds up two or more rows that all have one. A column
-// of zeros adds up whatever the row is, so it doesn't count.
+// Returns the last row, if no label is typed in it and it adds up two or more rows that all have
+// one. A column of zeros adds up whatever the row is, so it doesn't count.
 fn closing_sum(tally: Sheet) -> Size? {
   last = try tally.rows.find_last_where(row => not row.is_gone)
-  if last < 2 or tally.has_label(tally.rows[last]) or not tally.has_label(tally.rows[last - 1]) {
-    return none
-  }
+  if last < 2 or tally.has_label(tally.rows[last].as_written()) { return none }
+  if not tally.has_label(tally.rows[last - 1]) { return none }
 
   added = tally.rows[..last].filter(row => not tally.is_total_row(row))
   if added.size < 2 or not added.all(row => tally.has_label(row)) { return none }
@@ -22,6 +21,12 @@ fn closing_sum(tally: Sheet) -> Size? {
   })
 
   if adds_up { last } else { none }
+}
+
+// Marks such a row as a total, which gives back any labels that it took.
+pub fn mark_closing_sum(edit tally: Sheet) {
+  last = closing_sum(tally) else return
+  tally.rows[last] = Row { ..tally.rows[last].as_written(), is_bare_total: true }
 }
 
 // Returns the totals of a sheet that has lost all of its rows, as when its file is missing.
@@ -49,7 +54,7 @@ fn magnitude(tally: Sheet, at: Size) -> F64 {
     .sum(number => number.amount.approximate().abs())
 }
 
-// Marks the rows of `later` that are totals with no label.
+// Marks the rows of `later`, as it's written, that go on from a total with no label.
 pub fn mark(edit later: Sheet, earlier: Sheet, rows: Pairing) {
   for from in known(earlier, rows) {
     if rows.later_of[from] is some(to) and later.has_label(later.rows[to]) { continue }
@@ -67,6 +72,4 @@ pub fn mark(edit later: Sheet, earlier: Sheet, rows: Pairing) {
       else continue
     later.rows[heir].is_bare_total = true
   }
-
-  if closing_sum(later) is some(last) { later.rows[last].is_bare_total = true }
 }

@@ -1,0 +1,81 @@
+// Gives a row that begins with blank labels the ones above it, as a merged cell is meant to.
+import ./cells
+import ./pairing { Pairing }
+import ./rows
+import ./sheet { Row, Sheet }
+import ./totals
+
+// Counts the blanks that a row begins with, if a label is among them.
+fn leading_blanks(tally: Sheet, row: Row) -> Size {
+  count = row.cells.find_where(cell => cell != "") else 0
+  if tally.columns[..count].any(column => column.role is :label) { count } else { 0 }
+}
+
+// Whether a cell is a label for the rows below. A total's own word would make totals of them.
+fn is_handed_down(tally: Sheet, row: Row, at: Size) -> Bool {
+  (column, cell) = (tally.columns[at], row.cells[at])
+  if column.role is not :label or cell == "" or cell == column.header { return false }
+  not ((cells.is_total_label(cell) or cells.says_only_sum(cell)) and tally.is_total_row(row))
+}
+
+// Fills in the leading blanks of each row that `takes` labels.
+fn filled_rows(tally: Sheet, takes: [Bool]) -> List<Row> {
+  var above: List<Text> = List.filled(tally.columns.size, ""), done = List<Row>()
+  for row_at, row in tally.rows {
+    var own = copy row
+    count = if row.is_gone { 0 } else { leading_blanks(tally, row) }
+    if count > 0 { own.blanks = count }
+    for at in 0..above.size {
+      if at < count and takes[row_at] { own.cells[at] = above[at] }
+      if is_handed_down(tally, row, at) { above[at] = row.cells[at] }
+    }
+
+    done.push(own)
+  }
+
+  done
+}
+
+// Fills in every row, to compare two versions before their totals are known.
+pub fn all_filled(tally: Sheet) -> Sheet {
+  Sheet { ..tally, rows: filled_rows(tally, tally.rows.map(_ => true)) }
+}
+
+// Fills in a sheet as it was read, apart from its own totals.
+fn settle(edit tally: Sheet) {
+  if tally.rows.any(row => leading_blanks(tally, row) > 0) {
+    tally.rows = filled_rows(tally, tally.rows.map(row => not tally.is_total_row(row)))
+  }
+
+  totals.mark_closing_sum(edit tally)
+}
+
+fn has_taken_any(tally: Sheet) -> Bool {
+  tally.rows.any(row => row.cells[..row.blanks].any(cell => cell != ""))
+}
+
+// Whether it's a total that has blanks where another row would have taken labels.
+fn is_left_blank(tally: Sheet, row: Row) -> Bool {
+  leading_blanks(tally, row) > 0 and tally.is_total_row(row)
+}
+
+// Fills in `later`, and pairs its rows with those of `earlier`. A total with no label takes none,
+// so it has to be found first, among the rows as they're written.
+pub fn fill_and_follow(earlier: Sheet, edit later: Sheet, columns: Pairing) -> Pairing {
+  written = Sheet { ..earlier, rows: earlier.rows.map(row => row.as_written()) }
+  written_pairs = rows.follow(written, later, columns)
+  totals.mark(edit later, earlier, written_pairs)
+  settle(edit later)
+  if not has_taken_any(earlier) and not has_taken_any(later) { return written_pairs }
+
+  // A row that has turned out to be a total has lost its labels, but is still the same row.
+  var pairs = rows.follow(earlier, later, columns)
+  for to in pairs.free_later() {
+    from = written_pairs.earlier_of[to] else continue
+    if is_left_blank(earlier, earlier.rows[from]) or is_left_blank(later, later.rows[to]) {
+      pairs.join(from, to)
+    }
+  }
+
+  pairs
+}

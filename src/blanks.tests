@@ -1,0 +1,78 @@
+import ./book { Book }
+
+// Reads each version of a sheet in turn. A space stands for a line break.
+fn book_after(header: Str, versions: [Str]) -> Book {
+  var book = Book.new()
+  for lines in versions {
+    book.revise([sheet.parse("a.csv", "{header} {lines}".replace(" ", "\n"))])
+  }
+
+  book
+}
+
+// Returns the rows that the last version is taken to have, with a * before each total.
+fn read_as(header: Str, versions: [Str]) -> Text {
+  tally = book_after(header, versions).sheets[0]
+  tally.rows
+    .filter(row => not row.is_gone)
+    .map(row => "{if tally.is_total_row(row) { "*" } else { "" }}{row.cells.join(",")}")
+    .join(" ")
+}
+
+// Returns the earlier position of each later row.
+fn origins(header: Str, earlier: Str, later: Str) -> List<Int?> {
+  before = book_after(header, [earlier]).sheets[0].rows
+  book_after(header, [earlier, later]).sheets[0].rows
+    .filter(row => not row.is_gone)
+    .map(row => before.find_where(other => other.id == row.id))
+}
+
+test "labels are taken up to a row's first cell that isn't blank" {
+  expect read_as("Hold,Cargo,Bags,Mark", ["1,Rice,5,A 2,,6, ,,7, ,Tea,8,"])
+    == "1,Rice,5,A 2,,6, 2,Rice,7, 2,Tea,8,"
+  expect read_as("No.,Hold,Bags", ["1,1,5 2,,6 ,,7"]) == "1,1,5 2,,6 ,1,7"
+}
+
+test "only labels are taken" {
+  expect read_as("Remarks,Wet,Hold,Bags", ["torn,3,1,5 ,,,6"]) == "torn,3,1,5 ,,1,6"
+  expect read_as("Hold,Shift,Bags", [",Day,4 1,Day,5 Hold,Shift,Bags ,,6"])
+    == ",Day,4 1,Day,5 Hold,Shift,Bags 1,Day,6"
+}
+
+test "the sheet's own total takes no label" {
+  foot = each(",,35", ",Sum,99", ",Total,99", ",Grand-total,35")
+  expect read_as("Hold,Shift,Bags", ["1,Day,10 ,,20 2,Day,5 {foot}"])
+    == "1,Day,10 1,Day,20 2,Day,5 *{foot}"
+  expect read_as("Hold,Bags", ["1,10 ,20 ,30", "1,11 ,30 ,20 ,7"]) == "1,11 *,30 1,20 1,7"
+}
+
+test "a row under a total isn't one, but may take its hold" {
+  word = each("Subtotal", "Total", "Sum")
+  expect read_as("Hold,Shift,Bags", ["1,Day,10 {word},,10 ,Night,5"])
+    == "1,Day,10 *{word},,10 1,Night,5"
+  expect read_as("Hold,Shift,Bags", ["1,Day,9 2,Total,5 ,,5"]) == "1,Day,9 *2,Total,5 2,Day,5"
+}
+
+test "a row is known by the labels that it takes" {
+  header = "Hold,Shift,Bags"
+  expect origins(header, "1,Day,1 ,Night,2 2,Day,3 ,Night,4", "2,Night,5 ,Day,6 1,Day,7 ,Night,8")
+    == [3, 2, 0, 1]
+  expect origins(header, "1,Day,1 ,Night,2 2,Day,3", "1,Day,1 2,Day,3 ,Night,2") == [0, 2, none]
+}
+
+test "a total isn't mistaken for a row of the last hold" {
+  expect origins("Hold,Bags", "1,10 2,20 ,30", "2,25 1,11 ,36")[..2] == [1, 0]
+  expect origins("Hold,Cargo,Bags", "1,Rice,10 2,Tea,20 ,Total,31", "1,Rice,10 3,Oil,4 ,Total,31")
+    == [0, none, 2]
+}
+
+test "a row that turns out to be a total is the same row" {
+  expect origins("Hold,Bags", "1,10 2,20 ,31", each("1,10 2,20 ,30", "1,11 2,20 ,31")) == [0, 1, 2]
+}
+
+test "a sheet and a column may be renamed as their labels are merged" {
+  var book = book_after("Hold,Wet", ["1,3 1,4 1,5 1,6"])
+  before = book.values()
+  book.revise([sheet.parse("b.csv", "Hold,Soaked\n1,3\n,4\n,5\n,6")])
+  expect book.values() == before
+}
