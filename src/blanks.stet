@@ -50,13 +50,19 @@ fn settle(edit tally: Sheet) {
   totals.mark_closing_sum(edit tally)
 }
 
+// An older REPORT.links has its rows as they're written, and may not have its totals marked.
+pub fn upgrade(edit saved: Sheet) {
+  if saved.rows.all(row => row.blanks == 0) { settle(edit saved) }
+}
+
 fn has_taken_any(tally: Sheet) -> Bool {
   tally.rows.any(row => row.cells[..row.blanks].any(cell => cell != ""))
 }
 
-// Whether it's a total that has blanks where another row would have taken labels.
+// Whether it has blanks where another row would have taken labels. It's a total, or it had gone
+// before an upgrade.
 fn is_left_blank(tally: Sheet, row: Row) -> Bool {
-  leading_blanks(tally, row) > 0 and tally.is_total_row(row)
+  leading_blanks(tally, row) > 0 and (row.is_gone or tally.is_total_row(row))
 }
 
 // Fills in `later`, and pairs its rows with those of `earlier`. A total with no label takes none,
@@ -68,7 +74,7 @@ pub fn fill_and_follow(earlier: Sheet, edit later: Sheet, columns: Pairing) -> P
   settle(edit later)
   if not has_taken_any(earlier) and not has_taken_any(later) { return written_pairs }
 
-  // A row that has turned out to be a total has lost its labels, but is still the same row.
+  // Such a row is the same one with its labels or without, as when it turns out to be a total.
   var pairs = rows.follow(earlier, later, columns)
   for to in pairs.free_later() {
     from = written_pairs.earlier_of[to] else continue

@@ -1217,3 +1217,38 @@ test "a header isn't a label, and an empty line makes no difference" with scenar
     }
   })
 }
+
+// This was saved before labels were taken from above, and after the evening's row was deleted. So
+// the 3,980 and the 315 are linked to rows with no hold, and the 10,010 to nothing.
+const fourth_edition_links: [u8] = embed "fourth_edition.links"
+
+test "links to rows that had no hold are kept, even to one that had gone" with scenarios {
+  with_files(() => {
+    write_file("r.md.links", fourth_edition_links)
+    write_file(
+      "r.md",
+      """
+        By night we had 3,980 bags.
+
+        The evening gave 315 bags.
+
+        In all 8,505 bags were landed.
+
+        Hold 2 gave 10,010 bags.
+        """,
+    )
+
+    (first, second) = each(("", ""), ("1", "2"))
+    rows = "Hold,Shift,Bags\n2,Day,5120\n{second},Night,4890\n1,Day,4210\n{first},Night,3970\n"
+    write_file("t.csv", "{rows},,18200")
+    listed = run_command("check r.md t.csv --all").stdout
+    expect listed.contains("3,980 should be 3,970\n    t.csv C5 (Hold 1, Night, Bags) is 3970")
+    expect listed.contains("t.csv (Evening, Bags) is gone")
+    expect listed.contains("t.csv (total of Bags) is 18,190")
+    expect listed.contains("t.csv (total of Bags for Hold 2) is 10,010")
+
+    write_file("t.csv", "{rows},Evening,315\n,,18200")
+    expect run_command("check r.md t.csv --all").stdout
+      .contains("C6 (Hold 1, Evening, Bags) is 315")
+  })
+}

@@ -35,16 +35,12 @@ pub fn awaited(tally: Sheet) -> List<Size> {
   positions(tally.rows.size).filter(at => tally.rows[at].is_bare_total)
 }
 
-// Returns the totals to look for in the next version. An older REPORT.links doesn't mark its
-// totals, so the last row is tried again.
+// Returns the totals to look for in the next version.
 fn known(tally: Sheet, rows: Pairing) -> List<Size> {
-  closing = closing_sum(tally)
   away = awaited(tally)
   positions(tally.rows.size).filter(at => {
     row = tally.rows[at]
-    at == closing
-      or away.has(at)
-      or row.is_bare_total and (not row.is_gone or rows.later_of[at] is not none)
+    away.has(at) or row.is_bare_total and (not row.is_gone or rows.later_of[at] is not none)
   })
 }
 
