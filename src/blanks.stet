@@ -18,6 +18,15 @@ fn is_handed_down(tally: Sheet, row: Row, at: Size) -> Bool {
   not ((cells.is_total_label(cell) or cells.says_only_sum(cell)) and tally.is_total_row(row))
 }
 
+// Whether a row with `count` blanks is more of the total `previous`, as ", Night" is of "Total,
+// Day".
+fn continues_total(tally: Sheet, previous: Row, count: Size) -> Bool {
+  previous.cells[..count].any(cell => cells.is_total_label(cell))
+    and tally.columns[count].role is :label
+    and previous.cells[count] != ""
+    and tally.is_total_row(previous)
+}
+
 // Fills in the leading blanks of each row that `takes` labels.
 fn filled_rows(tally: Sheet, takes: [Bool]) -> List<Row> {
   var above: List<Text> = List.filled(tally.columns.size, ""), done = List<Row>()
@@ -25,8 +34,15 @@ fn filled_rows(tally: Sheet, takes: [Bool]) -> List<Row> {
     var own = copy row
     count = if row.is_gone { 0 } else { leading_blanks(tally, row) }
     if count > 0 { own.blanks = count }
+    if takes[row_at] {
+      is_total = done.last() is some(previous) and continues_total(tally, previous, count)
+      for at in 0..count {
+        if tally.columns[at].role is not :label { continue }
+        own.cells[at] = if is_total { done[row_at - 1].cells[at] } else { above[at] }
+      }
+    }
+
     for at in 0..above.size {
-      if at < count and takes[row_at] { own.cells[at] = above[at] }
       if is_handed_down(tally, row, at) { above[at] = row.cells[at] }
     }
 
@@ -41,10 +57,34 @@ pub fn all_filled(tally: Sheet) -> Sheet {
   Sheet { ..tally, rows: filled_rows(tally, tally.rows.map(_ => true)) }
 }
 
+// Returns which rows take labels. A subtotal is one hold's, but the sheet's own total isn't.
+fn takers(tally: Sheet) -> List<Bool> {
+  is_total = tally.rows.map(row => tally.is_total_row(row))
+  var takes = is_total.map(total => not total), namesakes = Map<Text, List<Size>>()
+  for row_at, row in tally.rows {
+    if not is_total[row_at] or row.is_bare_total or tally.is_labelled_sum(row) { continue }
+    at = row.cells.find_where(cell => cell != "") else continue
+    first = row.cells[at]
+    if not cells.is_total_label(first) {
+      takes[row_at] = tally.columns[at].role is :label
+    } else if cells.says_subtotal(first) {
+      takes[row_at] = true
+    } else if row_at > 0 and not is_total[row_at - 1] {
+      namesakes.get_or_insert(first.lower_ascii(), []).push(row_at)
+    }
+  }
+
+  for _, alike in namesakes {
+    for row_at in alike { takes[row_at] = alike.size > 1 }
+  }
+
+  takes
+}
+
 // Fills in a sheet as it was read, apart from its own totals.
 fn settle(edit tally: Sheet) {
   if tally.rows.any(row => leading_blanks(tally, row) > 0) {
-    tally.rows = filled_rows(tally, tally.rows.map(row => not tally.is_total_row(row)))
+    tally.rows = filled_rows(tally, takers(tally))
   }
 
   totals.mark_closing_sum(edit tally)

@@ -46,6 +46,27 @@ test "the sheet's own total takes no label" {
   expect read_as("Hold,Bags", ["1,10 ,20 ,30", "1,11 ,30 ,20 ,7"]) == "1,11 *,30 1,20 1,7"
 }
 
+test "a subtotal takes its hold, and the total after it doesn't" {
+  word = each("Subtotal", "Sub-total", "Total")
+  expect read_as("Hold,Shift,Bags", ["1,Day,10 ,{word},10 2,Day,5 ,{word},5 ,Total,15"])
+    == "1,Day,10 *1,{word},10 2,Day,5 *2,{word},5 *,Total,15"
+  expect read_as("Hold,Cargo,Shift,Bags", ["1,Tea,Day,10 ,Tea,Total,10"])
+    == "1,Tea,Day,10 *1,Tea,Total,10"
+}
+
+test "no label makes an ordinary row of a total" {
+  foot = each(",,9,Subtotal", ",,9,Total-rice", ",Sum,9,", ",,9,Sum")
+  expect read_as("Hold,Shift,Bags,State", ["1,Day,5,good {foot} 2,Day,6,good {foot}"])
+    == "1,Day,5,good *{foot} 2,Day,6,good *{foot}"
+}
+
+test "the word Total may be merged down rows of its own" {
+  expect read_as("Hold,Shift,Bags", [
+    "1,Day,1 ,Night,2 Total,Day,1 ,Night,2 ,Evening,0 2,Day,3 ,,4",
+  ]) == "1,Day,1 1,Night,2 *Total,Day,1 *Total,Night,2 *Total,Evening,0 2,Day,3 2,Day,4"
+  expect read_as("Hold,Shift,Bags", ["1,Day,1 Total,Day,1 ,,2"]) == "1,Day,1 *Total,Day,1 1,Day,2"
+}
+
 test "a row under a total isn't one, but may take its hold" {
   word = each("Subtotal", "Total", "Sum")
   expect read_as("Hold,Shift,Bags", ["1,Day,10 {word},,10 ,Night,5"])

@@ -36,6 +36,10 @@ pub fn says_only_total(cell: Str) -> Bool {
   terms.pieces(cell).all(word => is_total_word(word) or word is "sub" | "grand")
 }
 
+pub fn says_subtotal(cell: Str) -> Bool {
+  terms.pieces(cell).any(word => word is "sub" | "subtotal" | "subtotals")
+}
+
 pub fn says_only_sum(cell: Str) -> Bool { cell.trim_chars(decoration).equals_no_case_ascii("sum") }
 
 const decoration = ascii_set(" .:=*")
