@@ -2,7 +2,7 @@
 import ./cells
 import ./pairing { Pairing }
 import ./rows
-import ./sheet { Row, Sheet }
+import ./sheet { Blanks, Row, Sheet }
 import ./totals
 
 // Counts the blanks that a row begins with, if a label is among them.
@@ -10,6 +10,8 @@ fn leading_blanks(tally: Sheet, row: Row) -> Size {
   count = row.cells.find_where(cell => cell != "") else 0
   if tally.columns[..count].any(column => column.role is :label) { count } else { 0 }
 }
+
+fn has_blanks(tally: Sheet) -> Bool { tally.rows.any(row => leading_blanks(tally, row) > 0) }
 
 // Whether a cell is a label for the rows below. A total's own word would make totals of them.
 fn is_handed_down(tally: Sheet, row: Row, at: Size) -> Bool {
@@ -33,7 +35,7 @@ fn filled_rows(tally: Sheet, takes: [Bool]) -> List<Row> {
   for row_at, row in tally.rows {
     var own = copy row
     count = if row.is_gone { 0 } else { leading_blanks(tally, row) }
-    if count > 0 { own.blanks = count }
+    if count > 0 { own.blanks = Blanks { count, were_typed: row.is_merged() } }
     if takes[row_at] {
       is_total = done.last() is some(previous) and continues_total(tally, previous, count)
       for at in 0..count {
@@ -62,7 +64,9 @@ fn takers(tally: Sheet) -> List<Bool> {
   is_total = tally.rows.map(row => tally.is_total_row(row))
   var takes = is_total.map(total => not total), namesakes = Map<Text, List<Size>>()
   for row_at, row in tally.rows {
-    if not is_total[row_at] or row.is_bare_total or tally.is_labelled_sum(row) { continue }
+    if not is_total[row_at] or row.is_bare_total { continue }
+    takes[row_at] = row.is_merged()
+    if row.is_merged() or tally.is_labelled_sum(row) { continue }
     at = row.cells.find_where(cell => cell != "") else continue
     first = row.cells[at]
     if not cells.is_total_label(first) {
@@ -83,20 +87,18 @@ fn takers(tally: Sheet) -> List<Bool> {
 
 // Fills in a sheet as it was read, apart from its own totals.
 fn settle(edit tally: Sheet) {
-  if tally.rows.any(row => leading_blanks(tally, row) > 0) {
-    tally.rows = filled_rows(tally, takers(tally))
-  }
+  if has_blanks(tally) { tally.rows = filled_rows(tally, takers(tally)) }
 
   totals.mark_closing_sum(edit tally)
 }
 
 // An older REPORT.links has its rows as they're written, and may not have its totals marked.
 pub fn upgrade(edit saved: Sheet) {
-  if saved.rows.all(row => row.blanks == 0) { settle(edit saved) }
+  if saved.rows.all(row => row.blanks is none) { settle(edit saved) }
 }
 
 fn has_taken_any(tally: Sheet) -> Bool {
-  tally.rows.any(row => row.cells[..row.blanks].any(cell => cell != ""))
+  tally.rows.any(row => row.cells[..row.blanks?.count else 0].any(cell => cell != ""))
 }
 
 // Whether it has blanks where another row would have taken labels. It's a total, or it had gone
@@ -105,11 +107,26 @@ fn is_left_blank(tally: Sheet, row: Row) -> Bool {
   leading_blanks(tally, row) > 0 and (row.is_gone or tally.is_total_row(row))
 }
 
+// Notes the rows of `later` that have had labels typed where they now take the same ones.
+fn note_merges(earlier: Sheet, edit later: Sheet, columns: Pairing, written_pairs: Pairing) {
+  if not has_blanks(later) { return }
+  same = rows.unchanged(earlier, all_filled(later), columns)
+  for to in 0..later.rows.size {
+    count = leading_blanks(later, later.rows[to])
+    before = earlier.rows[same.earlier_of[to] else written_pairs.earlier_of[to] else continue]
+    has_merged = same.earlier_of[to] is not none and count > (before.blanks?.count else 0)
+    if count > 0 and (has_merged or before.is_merged()) {
+      later.rows[to].blanks = Blanks { count, were_typed: true }
+    }
+  }
+}
+
 // Fills in `later`, and pairs its rows with those of `earlier`. A total with no label takes none,
 // so it has to be found first, among the rows as they're written.
 pub fn fill_and_follow(earlier: Sheet, edit later: Sheet, columns: Pairing) -> Pairing {
   written = Sheet { ..earlier, rows: earlier.rows.map(row => row.as_written()) }
   written_pairs = rows.follow(written, later, columns)
+  note_merges(earlier, edit later, columns, written_pairs)
   totals.mark(edit later, earlier, written_pairs)
   settle(edit later)
   if not has_taken_any(earlier) and not has_taken_any(later) { return written_pairs }

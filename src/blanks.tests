@@ -97,3 +97,24 @@ test "a sheet and a column may be renamed as their labels are merged" {
   book.revise([sheet.parse("b.csv", "Hold,Soaked\n1,3\n,4\n,5\n,6")])
   expect book.values() == before
 }
+
+test "merging doesn't make a total of a row that looks like one" {
+  (typed, merged) = ("1,10,1 1,20,2 1,25,3", "1,10,1 ,20,2 ,25,3")
+  expect read_as("Hold,Bags,Wet", [merged]) == "1,10,1 1,20,2 *,25,3"
+  expect read_as("Hold,Bags,Wet", [typed, merged, merged]) == typed
+  expect read_as("Hold,Bags,Wet", [typed, merged, "", merged]) == typed
+  expect read_as("Hold,Bags,Wet", [typed, merged, "1,10,1 ,20,2 ,26,3"]) == "1,10,1 1,20,2 1,26,3"
+
+  (typed_row, merged_row) = each(("1,Sum,5,", ",Sum,5,"), ("1,Tea,5,total-wet", ",,5,total-wet"))
+  versions = ["1,Tea,9,good {typed_row}", "1,Tea,9,good {merged_row}"]
+  expect read_as("Hold,Receiver,Bags,State", [versions[0], versions[1], versions[1]]) == versions[0]
+}
+
+test "a merged row isn't taken for a total that's deleted, nor a total for a deleted row" {
+  expect read_as("Hold,Bags", ["1,10 1,20 2,5 ,35", "1,10 ,20 2,5"]) == "1,10 1,20 2,5"
+  expect read_as("Hold,Bags", ["1,500 1,500 ,1000", "1,500 ,500"]) == "1,500 *,500"
+}
+
+test "a total's row keeps a hold that was typed in it and merged" {
+  expect origins("Hold,Shift,Bags", "1,Day,5 1,Total,6", "1,Day,5 ,Total,6") == [0, 1]
+}

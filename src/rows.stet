@@ -45,6 +45,17 @@ fn Versions.join_unchanged(self, edit pairs: Pairing, is_eligible: fn(Size) -> B
   )
 }
 
+// If a correction makes a row the twin of another, the other one stays who it was.
+fn Versions.join_untouched(self, edit pairs: Pairing, live_count: Size) {
+  if live_count == @after.size {
+    for at in 0..live_count {
+      if @before[at] == @after[at] { pairs.join(at, at) }
+    }
+  }
+
+  @join_unchanged(edit pairs, at => at < live_count)
+}
+
 // Pairs rows whose first `count` labels no other row has, unless the rest leave it in doubt.
 fn Versions.join_named(self, edit pairs: Pairing, earliers: [Size], count: Size) {
   if earliers.all(at => pairs.later_of[at] is not none) { return }
@@ -161,20 +172,23 @@ fn Versions.join_in_place(self, edit pairs: Pairing, live_count: Size) {
   }
 }
 
+// Pairs only the rows that haven't changed.
+pub fn unchanged(earlier: Sheet, later: Sheet, columns: Pairing) -> Pairing {
+  versions = Versions.of(earlier, later, columns)
+  live_count = earlier.rows.partition_point(row => not row.is_gone)
+  var pairs = Pairing.new(earlier.rows.size, later.rows.size)
+  versions.join_untouched(edit pairs, live_count)
+  versions.join_unchanged(edit pairs, at => at >= live_count)
+  pairs
+}
+
 pub fn follow(earlier: Sheet, later: Sheet, columns: Pairing) -> Pairing {
   versions = Versions.of(earlier, later, columns)
   live_count = earlier.rows.partition_point(row => not row.is_gone)
   var pairs = Pairing.new(earlier.rows.size, later.rows.size)
   if versions.width == 0 { return pairs }
 
-  // If a correction makes a row the twin of another, the other one stays who it was.
-  if live_count == later.rows.size {
-    for at in 0..live_count {
-      if versions.before[at] == versions.after[at] { pairs.join(at, at) }
-    }
-  }
-
-  versions.join_unchanged(edit pairs, at => at < live_count)
+  versions.join_untouched(edit pairs, live_count)
 
   // The first labels say which row it is. A later one, such as a date, may change with a recount.
   everyone = positions(earlier.rows.size)

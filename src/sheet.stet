@@ -35,9 +35,14 @@ pub data Row {
   is_gone: Bool = false,
   // It has no label, and is known to be a total, whether or not it still adds up.
   is_bare_total: Bool = false,
-  // This many of its first cells are blank in the file, and have any labels that it took from
-  // above.
-  blanks: Size = 0,
+  blanks: Blanks? = none,
+}
+
+// A row's first `count` cells are blank in the file, and have any labels that it took from above.
+pub data Blanks {
+  count: Size,
+  // It had those labels before they were merged, so their absence doesn't make it a total.
+  were_typed: Bool = false,
 }
 
 // A cell's text, with its column's id.
@@ -80,12 +85,14 @@ fn read_rows(text: Str, separator: csv.Separator) -> List<Row> {
 // A row that has gone keeps the labels that it had, since nothing is above it.
 pub fn Row.as_written(self) -> Row {
   var row = copy self
-  if not @is_gone {
-    for at in 0..@blanks { row.cells[at] = "" }
+  if @blanks is some(blanks) and not @is_gone {
+    for at in 0..blanks.count { row.cells[at] = "" }
   }
 
   row
 }
+
+pub fn Row.is_merged(self) -> Bool { @blanks?.were_typed == true }
 
 fn Row.filled(self) -> Int { @cells.count(cell => cell != "") }
 

@@ -3,24 +3,27 @@ import ./cells
 import ./pairing { Pairing, positions }
 import ./sheet { Row, Sheet }
 
-// Returns the last row, if no label is typed in it and it adds up two or more rows that all have
-// one. A column of zeros adds up whatever the row is, so it doesn't count.
-fn closing_sum(tally: Sheet) -> Size? {
-  last = try tally.rows.find_last_where(row => not row.is_gone)
-  if last < 2 or tally.has_label(tally.rows[last].as_written()) { return none }
-  if not tally.has_label(tally.rows[last - 1]) { return none }
-
-  added = tally.rows[..last].filter(row => not tally.is_total_row(row))
-  if added.size < 2 or not added.all(row => tally.has_label(row)) { return none }
-  above = Sheet { ..tally, rows: added }
-  adds_up = positions(tally.columns.size).any(at => {
-    tally.quantity(tally.rows[last], at) is some(written)
+// Whether some column of a row equals the sum of the rows above. A column of zeros adds up whatever
+// the row is, so it doesn't count.
+fn adds_up(tally: Sheet, row: Size) -> Bool {
+  above = Sheet { ..tally, rows: tally.rows[..row] }
+  positions(tally.columns.size).any(at => {
+    tally.quantity(tally.rows[row], at) is some(written)
       and not written.amount.digits.is_zero()
       and above.total(at) is some(sum)
       and sum.is_same_as(written)
   })
+}
 
-  if adds_up { last } else { none }
+// Returns the last row, if no label was typed in it and it adds up two or more that all have one.
+fn closing_sum(tally: Sheet) -> Size? {
+  last = try tally.rows.find_last_where(row => not row.is_gone)
+  if tally.rows[last].is_merged() or tally.has_label(tally.rows[last].as_written()) { return none }
+  if last < 2 or not tally.has_label(tally.rows[last - 1]) { return none }
+
+  added = tally.rows[..last].filter(row => not tally.is_total_row(row))
+  if added.size < 2 or not added.all(row => tally.has_label(row)) { return none }
+  if adds_up(tally, last) { last } else { none }
 }
 
 // Marks such a row as a total, which gives back any labels that it took.
@@ -55,10 +58,12 @@ pub fn mark(edit later: Sheet, earlier: Sheet, rows: Pairing) {
   for from in known(earlier, rows) {
     if rows.later_of[from] is some(to) and later.has_label(later.rows[to]) { continue }
 
+    // A total that's added up again may look just like a deleted row with its labels merged.
     heirs = positions(rows.earlier_of.size).filter(to => {
       (rows.earlier_of[to] else from) == from
         and not later.has_label(later.rows[to])
         and not later.rows[to].is_bare_total
+        and (not later.rows[to].is_merged() or to + 1 == later.rows.size and adds_up(later, to))
     })
 
     // Among new rows with no label, a total that has been added up again is the largest.
