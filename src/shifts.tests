@@ -4,6 +4,7 @@ import json
 import random
 import ./catalog { Catalog }
 import ./ledger { Ledger }
+import ./listing
 import ./sheet
 import ./verdict
 import ./book
@@ -162,5 +163,82 @@ test "a group's figure is judged by the rows that have its labels now" (steps: [
     state = json.decode_saved<Ledger>(saved)
     state.update(text, [sheet_of(job.lines)])
     expect json.encode(state) == saved
+  }
+}
+
+// Blanks each label that a line begins with, for as long as it's the nearest one above.
+fn merged(lines: [Line]) -> List<Line> {
+  full = typed_out(lines)
+  List.filled_by(lines.size, row => {
+    var line = copy full[row]
+    for at in 0..3 {
+      if line.picks[at] != full[..row].filter_map(above => above.picks[at]).last() { break }
+      line.picks[at] = none
+    }
+
+    // Blanking its date mustn't give it a hold that it didn't have.
+    if typed_out(full[..row] + [line])[row] == full[row] { line } else { full[row] }
+  })
+}
+
+table Foot   | labels: Str {
+  unlabelled | ",,"
+  sum        | ",,Sum"
+  grand      | ",Total,"
+  first      | "Total,,"
+}
+
+// It has no tickets, so a row may have no label of its own. None is as large as two others.
+fn bare_sheet(lines: [Line], foot: Foot?, slip: Int) -> sheet.Sheet {
+  var text = "Date,Hold,Cargo,Bags\n"
+  for line in lines {
+    text.add("{words_for(line.picks, 0).join(",")},{1000 + line.bags()}\n")
+  }
+
+  if foot is some(kind) {
+    text.add("{kind.labels},{lines.sum(line => 1000 + line.bags()) + slip}")
+  }
+
+  sheet.parse("a.csv", text)
+}
+
+type Edit = change(Step) | merge | type_out | quote_row(which: u8) | quote_sum(Picks) | misadd
+
+fn page_of(state: Ledger) -> Text { listing.write(state, "r.md", listing.findings(state)) }
+
+test "a sheet with blanks is listed just as if they were typed, whatever is done to it" (
+  foot: Foot?,
+  saves: [[Edit; 2]; 6],
+) {
+  var job = Job { lines: first_lines }, text = "", slip = 0
+  var with_blanks = Ledger.new(), without = Ledger.new()
+  opening: List<[Edit; 2]> = [[:quote_row(1), :quote_sum([none, false, none])]]
+  for edits in opening + saves {
+    for next in edits {
+      full = typed_out(job.lines)
+      match next {
+        :change(step) => job.apply(step)
+        :merge => job.lines = merged(job.lines)
+        :type_out => job.lines = full
+        :quote_row(which) => {
+          line = full[Int(which) % full.size]
+          text.add("{sentence(line.picks, 1000 + line.bags())}\n\n")
+        }
+        :quote_sum(group) => {
+          own = full.filter(line => line.is_in(group))
+          text.add("{sentence(group, own.sum(line => 1000 + line.bags()))}\n\n")
+        }
+        :misadd => slip += 1
+      }
+    }
+
+    with_blanks.update(text, [bare_sheet(job.lines, foot, slip)])
+    without.update(text, [bare_sheet(typed_out(job.lines), foot, slip)])
+    expect page_of(with_blanks) == page_of(without)
+
+    saved = json.encode(with_blanks)
+    with_blanks = json.decode_saved<Ledger>(saved)
+    with_blanks.update(text, [bare_sheet(job.lines, foot, slip)])
+    expect json.encode(with_blanks) == saved
   }
 }

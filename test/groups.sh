@@ -41,3 +41,24 @@ report gave > shifts.md
 
 report yielded > shifts.md
 [ "$("$PROGRAM" check shifts.md shifts.csv | tail -n 1)" = '2,000 figures: 1,750 ok, 250 stale.' ]
+
+# Blanks each date, shift and hold that a row begins with, while it's the one above.
+merge() {
+  awk -F, -v OFS=, '{
+    split($0, typed); for (i = 1; i <= 3 && $i == above[i]; i++) $i = ""
+    for (i = 1; i <= 3; i++) above[i] = typed[i]
+    print
+  }'
+}
+
+# The rows are sorted, merged and given a total with no label, and then typed out again.
+foot=$(rows 0 | awk -F, '{ sound += $5 } END { printf ",,,,%d,,", sound }')
+{ echo "$header"; rows 0 | sort | merge; echo "$foot"; } > shifts.csv
+[ "$("$PROGRAM" check shifts.md shifts.csv)" = '2,000 figures: 2,000 ok.' ]
+
+{ echo "$header"; rows 1 | sort | merge; echo "$foot"; } > shifts.csv
+"$PROGRAM" check shifts.md shifts.csv --all > merged.txt || [ $? = 1 ]
+[ "$(tail -n 1 merged.txt)" = '2,000 figures: 1,750 ok, 250 stale.' ]
+
+{ echo "$header"; rows 1 | sort; echo "$foot"; } > shifts.csv
+"$PROGRAM" check shifts.md shifts.csv --all | cmp - merged.txt
