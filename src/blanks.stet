@@ -5,6 +5,8 @@ import ./rows
 import ./sheet { Blanks, Row, Sheet }
 import ./totals
 
+part proofs/blanks
+
 // Counts the blanks that a row begins with, if a label is among them.
 fn leading_blanks(tally: Sheet, row: Row) -> Size {
   count = row.cells.find_where(cell => cell != "") else 0
@@ -20,8 +22,7 @@ fn is_handed_down(tally: Sheet, row: Row, at: Size) -> Bool {
   not ((cells.is_total_label(cell) or cells.says_only_sum(cell)) and tally.is_total_row(row))
 }
 
-// Whether a row with `count` blanks is more of the total `previous`, as ", Night" is of "Total,
-// Day".
+// Whether a row with `count` blanks goes on with a total, as ",Night" does after "Total,Day".
 fn continues_total(tally: Sheet, previous: Row, count: Size) -> Bool {
   previous.cells[..count].any(cell => cells.is_total_label(cell))
     and tally.columns[count].role is :label
@@ -31,8 +32,22 @@ fn continues_total(tally: Sheet, previous: Row, count: Size) -> Bool {
 
 // Fills in the leading blanks of each row that `takes` labels.
 fn filled_rows(tally: Sheet, takes: [Bool]) -> List<Row> {
+  require takes.size == tally.rows.size
+  claim differ_only_where_open(result, tally)
+  claim if are_blanks_of(tally.rows, tally) { are_blanks_of(result, tally) }
+  claim every row, does_take in takes {
+    if does_take {
+      has_nearest(result, tally, row)
+    } else {
+      result[row].cells == tally.rows[row].cells
+    }
+  }
+
   var above: List<Text> = List.filled(tally.columns.size, ""), done = List<Row>()
   for row_at, row in tally.rows {
+    invariant above.size == tally.columns.size and done.size == row_at
+    invariant every at, label in above { is_nearest(tally, row_at, at, label) }
+
     var own = copy row
     count = if row.is_gone { 0 } else { leading_blanks(tally, row) }
     if count > 0 { own.blanks = Blanks { count, were_typed: row.is_merged() } }
@@ -61,9 +76,26 @@ pub fn all_filled(tally: Sheet) -> Sheet {
 
 // Returns which rows take labels. A subtotal is one hold's, but the sheet's own total isn't.
 fn takers(tally: Sheet) -> List<Bool> {
+  // Only a total is refused them, and one with no label always is.
+  claim result.size == tally.rows.size
+  claim every at, row in tally.rows {
+    if result[at] { not row.is_bare_total } else { tally.is_total_row(row) }
+  }
+
   is_total = tally.rows.map(row => tally.is_total_row(row))
   var takes = is_total.map(total => not total), namesakes = Map<Text, List<Size>>()
   for row_at, row in tally.rows {
+    invariant takes.size == tally.rows.size
+    invariant every at, own in tally.rows {
+      if takes[at] { not own.is_bare_total } else { is_total[at] }
+    }
+
+    invariant every _, alike in namesakes {
+      every at in alike {
+        at < takes.size and is_total[at] and not tally.rows[at].is_bare_total
+      }
+    }
+
     if not is_total[row_at] or row.is_bare_total { continue }
     takes[row_at] = row.is_merged()
     if row.is_merged() or tally.is_labelled_sum(row) { continue }
@@ -79,7 +111,19 @@ fn takers(tally: Sheet) -> List<Bool> {
   }
 
   for _, alike in namesakes {
-    for row_at in alike { takes[row_at] = alike.size > 1 }
+    invariant takes.size == tally.rows.size
+    invariant every at, own in tally.rows {
+      if takes[at] { not own.is_bare_total } else { is_total[at] }
+    }
+
+    for row_at in alike {
+      invariant takes.size == tally.rows.size
+      invariant every at, own in tally.rows {
+        if takes[at] { not own.is_bare_total } else { is_total[at] }
+      }
+
+      takes[row_at] = alike.size > 1
+    }
   }
 
   takes
@@ -87,8 +131,18 @@ fn takers(tally: Sheet) -> List<Bool> {
 
 // Fills in a sheet as it was read, apart from its own totals.
 fn settle(edit tally: Sheet) {
-  if has_blanks(tally) { tally.rows = filled_rows(tally, takers(tally)) }
+  claim if are_blanks_of(old tally.rows, old tally) {
+    differ_only_where_open(tally.rows, old tally)
+  }
 
+  // Every row that isn't a total takes the nearest labels.
+  claim every at, row in old tally.rows {
+    (old tally).is_total_row(row)
+      or tally.rows[at].is_bare_total
+      or has_nearest(tally.rows, old tally, at)
+  }
+
+  if has_blanks(tally) { tally.rows = filled_rows(tally, takers(tally)) }
   totals.mark_closing_sum(edit tally)
 }
 
@@ -109,9 +163,15 @@ fn is_left_blank(tally: Sheet, row: Row) -> Bool {
 
 // Notes the rows of `later` that have had labels typed where they now take the same ones.
 fn note_merges(earlier: Sheet, edit later: Sheet, columns: Pairing, written_pairs: Pairing) {
+  claim later.has_same_cells(old later)
+  claim if are_blanks_of(old later.rows, old later) { are_blanks_of(later.rows, later) }
+
   if not has_blanks(later) { return }
   same = rows.unchanged(earlier, all_filled(later), columns)
   for to in 0..later.rows.size {
+    invariant later.has_same_cells(old later)
+    invariant if are_blanks_of(old later.rows, old later) { are_blanks_of(later.rows, later) }
+
     count = leading_blanks(later, later.rows[to])
     before = earlier.rows[same.earlier_of[to] else written_pairs.earlier_of[to] else continue]
     has_merged = same.earlier_of[to] is not none and count > (before.blanks?.count else 0)
@@ -124,12 +184,26 @@ fn note_merges(earlier: Sheet, edit later: Sheet, columns: Pairing, written_pair
 // Fills in `later`, and pairs its rows with those of `earlier`. A total with no label takes none,
 // so it has to be found first, among the rows as they're written.
 pub fn fill_and_follow(earlier: Sheet, edit later: Sheet, columns: Pairing) -> Pairing {
-  written = Sheet { ..earlier, rows: earlier.rows.map(row => row.as_written()) }
-  written_pairs = rows.follow(written, later, columns)
+  require later.rows.all(row => row.blanks is none)
+
+  // No label that was typed is replaced, and no count or weight is carried down.
+  claim differ_only_where_open(later.rows, old later)
+
+  has_taken = has_taken_any(earlier)
+  written_pairs = if has_taken {
+    rows.follow(
+      Sheet { ..earlier, rows: earlier.rows.map(row => row.as_written()) },
+      later,
+      columns,
+    )
+  } else {
+    rows.follow(earlier, later, columns)
+  }
+
   note_merges(earlier, edit later, columns, written_pairs)
   totals.mark(edit later, earlier, written_pairs)
   settle(edit later)
-  if not has_taken_any(earlier) and not has_taken_any(later) { return written_pairs }
+  if not has_taken and not has_taken_any(later) { return written_pairs }
 
   // Such a row is the same one with its labels or without, as when it turns out to be a total.
   var pairs = rows.follow(earlier, later, columns)

@@ -266,6 +266,13 @@ pub fn Sheet.labels_at(self, row: Size, columns: [Size]) -> List<Label> {
   columns.map(at => Label { column: @columns[at].id, text: @rows[row].cells[at] })
 }
 
+// Whether it has the columns and cells of `other`, whatever has been noted about its rows.
+pub spec fn Sheet.has_same_cells(self, other: Sheet) -> Bool {
+  @columns == other.columns
+    and @rows.size == other.rows.size
+    and every at, row in @rows { row.cells == other.rows[at].cells }
+}
+
 // A row's place in a count, under "No.", is enough of a label.
 pub fn Sheet.has_label(self, row: Row) -> Bool {
   for at, column in @columns {
