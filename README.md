@@ -44,8 +44,8 @@ is kept, so use `relink` on one that's wrong.
 If you reword a flagged figure's sentence and mistype the correction, the new number is taken for it,
 and stays flagged. That's a guess too, which `relink` ends. Deleting the sentence ends its warning.
 
-A column's total leaves out the sheet's own: a row that says "total" or just "Sum", or a last row with
-no label that adds up the rows above it, to something other than zero.
+A column's total leaves out the sheet's own: a row that says "total" or just "Sum", or a last row
+with no label typed in it that adds up the rows above, to something other than zero.
 
 | A figure is | When |
 |-|-|
@@ -56,6 +56,29 @@ no label that adds up the rows above it, to something other than zero.
 | source vanished | its row, column or sheet is gone, or its cell no longer holds that kind of number |
 | no source | nothing in the sheets that its words allow gives it, so it isn't watched |
 
+## Blank labels
+
+A hold or a date may be written once, and merged down its shifts:
+
+    Hold,Shift,Bags
+    1,Day,4210
+    ,Night,3980
+    2,Day,5120
+    ,Night,4890
+
+A row that begins with blank labels takes, for each, the nearest label above it in that column, just
+as if you'd typed it. So the last row is `C5 (Hold 2, Night, Bags)`, and hold 2 has 10,010 bags.
+
+- That goes from the left, up to the row's first cell that isn't blank, even if that's only a running
+  number. A later blank stays blank, and so does one with no label above it. A header isn't a label.
+- A count or weight is never carried down, and empty lines make no difference.
+- The labels come from the sheet as it stands. If you correct a hold, the blank rows under it change
+  too, and a blank row that you move under another hold is that hold's. A figure that's linked to its
+  cell is flagged, as if you'd retyped the hold.
+- Typing the labels out, or merging them, flags nothing.
+- A subtotal takes its hold, but the sheet's own total takes none. A row under a total takes the label
+  above the word "Total", unless that's merged down its shifts, as in `Total,Day` and then `,Night`.
+
 ## Totals by hold, B/L or date
 
 If a tally has a row for each shift, "Hold 2 had 111 wet bags" adds up several rows:
@@ -63,9 +86,10 @@ If a tally has a row for each shift, "Hold 2 had 111 wet bags" adds up several r
     tally.csv (total of Wet for Hold 2) is 111
     tally.csv (total of Wet for Date 07/01/2027, Hold 2) is 70
 
-A label column groups its sheet if two rows have the same label in it, and several do together if two
-rows agree in all of them. Each label or combination is then a group, even if it has only one row.
-Case and spacing don't matter. Blanks and total rows are in no group, and groups don't span sheets.
+A label column groups its sheet if two rows have the same label in it, and several do together if
+two rows agree in all of them. Each label or combination is then a group, even if it has only one
+row. Case and spacing don't matter. Total rows and cells that stay blank are in no group, and groups
+don't span sheets.
 
 A figure is only linked to a group if each of its labels is mentioned in the sentence or table row,
 the sentence before, or a heading. "7 January", "January 7th" and "7 Jan 2027" all mention 07/01/2027
@@ -93,9 +117,19 @@ These get no source, so look for them in `check --all`:
 
 ## Where a wrong figure can still pass
 
+**Blank labels**
+- A label that was only forgotten is taken from above too, so its row is counted in that group with no
+  warning. So is a subtotal that has no label at all.
+- A last row with no label typed in it is taken for the total if one of its numbers equals the sum
+  above, unless you'd typed its labels before you merged them. If that's by chance, type its hold.
+- If a "total" such as "Total Energies" is merged down rows that have no other label, they take the
+  label above it.
+- Under a header that isn't one like "Hold" or "Lot", a column holds labels if most of its filled cells
+  are text. So merging can change how a mix such as 1, 2 and Deck is read.
+
 **Groups**
 - A row with a mistyped label, such as "Rcie", or BL102 for BL-102, is left out of its group with no
-  warning. So is one whose hold is left blank because it's the same as above.
+  warning.
 - A figure that's typed while no label repeats is linked to a cell, and doesn't follow later rows.
 - If you change only the date or cargo in a sentence, its figure keeps the old group, unless the new
   one gives it too.
@@ -112,9 +146,9 @@ These get no source, so look for them in `check --all`:
 
 **Totals**
 - A row with no label is added in unless it has been seen as the last row, adding up two or more
-  labelled ones. So is one called "Sum of holds", and a header of numbers.
+  that have or take one. So is one called "Sum of holds", and a header of numbers.
 - A receiver called "Total Energies" is left out with no warning. So is a last row with no label that
-  equals a sum by chance, or a row with none that's added as such a total is removed.
+  equals a sum by chance, or a row with none that's added or changed as such a total is removed.
 - A figure that's linked to a total row's own cell follows that cell, and not the rows above. That
   happens if it's typed while the row doesn't add up, or was linked before the row was known as a
   total. `check --all` shows a cell's address for it, and `relink` moves it once the row adds up.
@@ -156,6 +190,13 @@ moved from one that has vanished is only tested.
 - A figure is uncertain exactly when it has several links. Of the sources that were ranked, all that
   tie for first are linked, and no other, except where the rules for groups tie a group with its
   column's total. Which sources those rules tie, or drop before the ranking, is only tested.
+
+**Blank labels**
+- Filling in a sheet changes no cell but a blank label that has only blanks to its left. So it never
+  replaces a label that you typed, or carries down a count or weight.
+- Each such blank gets the nearest label above it, unless its row is a total or comes straight after
+  one. Those rows are only tested. So is telling which columns hold labels, passing over a total's
+  word or a repeated header, and that the answers are then the same as if you'd typed the labels.
 
 **Values**
 - A column's total is the exact sum of its numbers, even in mixed units, leaving out rows that have
@@ -218,6 +259,6 @@ every column is checked at run time. Which source a figure came from is a guess 
 the words near it, so look over `check --all` before you sign a report.
 
 src/model.tests compares random editing sessions with a model, and src/mislinks.tests draws figures
-that have another cell's number. src/shifts.tests does both for groups. src/main.tests tries
-crashes, power cuts and runs at the same time. The scripts in test/ use real inotify, and sheets of
-50,000 rows.
+that have another cell's number. src/shifts.tests does both for groups, and compares sheets that
+have blank labels with the same ones typed out. src/main.tests tries crashes, power cuts and runs at
+the same time. The scripts in test/ use real inotify, and sheets of 50,000 rows.
