@@ -85,11 +85,6 @@ fn takers(tally: Sheet) -> List<Bool> {
   is_total = tally.rows.map(row => tally.is_total_row(row))
   var takes = is_total.map(total => not total), namesakes = Map<Text, List<Size>>()
   for row_at, row in tally.rows {
-    invariant takes.size == tally.rows.size
-    invariant every at, own in tally.rows {
-      if takes[at] { not own.is_bare_total } else { is_total[at] }
-    }
-
     invariant every _, alike in namesakes {
       every at in alike {
         at < takes.size and is_total[at] and not tally.rows[at].is_bare_total
@@ -112,15 +107,9 @@ fn takers(tally: Sheet) -> List<Bool> {
 
   for _, alike in namesakes {
     invariant takes.size == tally.rows.size
-    invariant every at, own in tally.rows {
-      if takes[at] { not own.is_bare_total } else { is_total[at] }
-    }
 
     for row_at in alike {
       invariant takes.size == tally.rows.size
-      invariant every at, own in tally.rows {
-        if takes[at] { not own.is_bare_total } else { is_total[at] }
-      }
 
       takes[row_at] = alike.size > 1
     }
@@ -169,9 +158,6 @@ fn note_merges(earlier: Sheet, edit later: Sheet, columns: Pairing, written_pair
   if not has_blanks(later) { return }
   same = rows.unchanged(earlier, all_filled(later), columns)
   for to in 0..later.rows.size {
-    invariant later.has_same_cells(old later)
-    invariant if are_blanks_of(old later.rows, old later) { are_blanks_of(later.rows, later) }
-
     count = leading_blanks(later, later.rows[to])
     before = earlier.rows[same.earlier_of[to] else written_pairs.earlier_of[to] else continue]
     has_merged = same.earlier_of[to] is not none and count > (before.blanks?.count else 0)

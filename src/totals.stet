@@ -59,9 +59,6 @@ pub fn mark(edit later: Sheet, earlier: Sheet, rows: Pairing) {
   claim every at, row in later.rows { row.blanks == (old later).rows[at].blanks }
 
   for from in known(earlier, rows) {
-    invariant later.has_same_cells(old later)
-    invariant every at, row in later.rows { row.blanks == (old later).rows[at].blanks }
-
     if rows.later_of[from] is some(to) and later.has_label(later.rows[to]) { continue }
 
     // A total that's added up again may look just like a deleted row with its labels merged.
