@@ -179,35 +179,42 @@ These get no source, so look for them in `check --all`:
 ## What's proved
 
 The proofs begin with the figures, words and cells that were read, and are about runs that don't
-panic. They take for granted which row, column and sheet is which after a save. Telling one that has
-moved from one that has vanished is only tested.
+panic. They all rely on four steps that are only tested, and REVIEWS.md lists a bug in each:
+- Telling a figure from a name or a date, and a column of numbers from one of labels.
+- Matching the report's words to a sheet's labels. Today, "lot B5" isn't matched to the row B5, and so
+  may be linked to B6.
+- Choosing a sheet's decimal mark and a bare number's unit, and keeping them from save to save.
+- Telling which row, column and sheet is which after a save: whether it has moved, gone or come back.
 
 **Verdicts**
 - A figure is flagged exactly when one of its sources has vanished or no longer gives it. It's
   called stale exactly when none has vanished and none gives it.
 - A vanished source always gets the verdict "source vanished", even if it's one of many.
 - The number that it should show is the source's, converted exactly and rounded as the figure was.
-- A figure is uncertain exactly when it has several links. Of the sources that were ranked, all that
-  tie for first are linked, and no other, except where the rules for groups tie a group with its
-  column's total. Which sources those rules tie, or drop before the ranking, is only tested.
+  Working out how the figure was rounded, and from which unit, is only tested.
+- A figure is uncertain exactly when it has several links.
+- No source is picked from among equally likely ones. What's proved is that the ranking keeps all that
+  tie for first, and adds none but a group or total that the rules for groups tie with one. Which
+  sources are ranked, and that the figure is then linked to all that are kept, is only tested.
 
 **Blank labels**
 - Filling in a sheet changes no cell but a blank label that has only blanks to its left. So it never
   replaces a label that you typed, or carries down a count or weight.
 - Each such blank gets the nearest label above it, unless its row is a total or comes straight after
-  one. Those rows are only tested. So is telling which columns hold labels, passing over a total's
-  word or a repeated header, and that the answers are then the same as if you'd typed the labels.
+  one. Those rows are only tested, as is passing over a total's word or a repeated header.
+- That every sheet is filled in, and then gives the same answers as if you'd typed its labels, is only
+  tested.
 
 **Values**
 - A column's total is the exact sum of its numbers, even in mixed units, leaving out rows that have
-  gone or are marked as totals. It has one exactly when it has numbers and they're of one kind.
-  Deciding which rows are totals, remembering one with no label, and finding which unit a bare number
-  has, are only tested.
+  gone or are marked as totals. A cell such as "300*" is text, so it's left out too. A column has a
+  total exactly when it has numbers and they're of one kind. Deciding which rows are totals, and
+  remembering one with no label, are only tested.
 - A group's total is likewise the exact sum of the rows that have all of its labels now, each counted
   once wherever it stands. Telling when two cells are the same label is only tested.
-- Every value that's judged is such a total or a cell that's still there, and none is left out. For
-  groups, that's of those in use. Finding the ones that a report mentions is only tested.
-  That no two rows or columns are taken for the same one is only tested.
+- Figures are only judged by such totals and by cells that are still there, and none of those is
+  overlooked. Finding the groups that a report mentions is only tested. So is that no two rows or
+  columns are taken for the same one.
 
 **What you're told**
 - `check` prints every figure that's flagged or uncertain, with its sentence, its place, its verdict
@@ -227,9 +234,9 @@ moved from one that has vanished is only tested.
   moved under the same headings, if only the figures have changed and no other sentence, even a
   deleted one, has those words. In a table, its headers have to be the same too. Recognizing it in
   other cases, such as new words, is only tested.
-- Rewording only costs a figure a link if it's left with one that the new words label better. Any
-  new link gives the figure, and it, or a total that it's tied with by the rules for groups, is
-  labelled better than all the old ones. Scoring the labels is only tested.
+- Rewording only takes a link from a figure if it's left with one that the new words label better.
+- A source that it gains by rewording gives the figure, and is labelled better than all the old ones,
+  or is tied by the rules for groups with one that is. Scoring the labels is only tested.
 - A flagged figure that's recognized as typed over still has a link, unless it's now in another kind
   of unit.
 - Forgetting what has gone changes nothing that's still in the sheets, and keeps the row, group or
@@ -244,11 +251,11 @@ moved from one that has vanished is only tested.
   the sentence, the one before it or a heading that's as near.
 - They refuse a group unless each of its labels has a word in the sentence, the one before it or a
   heading. That those words are enough to tell it from other labels is only tested.
-- Splitting text into words, names and dates, finding what a heading names, and listing a sheet's
-  labels, are only tested. So is telling a move from a copy or a changed heading, and that a figure
-  which should get a new link does get it, as a mistyped correction among new words should.
+- Finding what a heading names, and telling a move from a copy or a changed heading, are only tested.
+  So is that a figure which should get a new link does get it.
 
-It's also proved that the program's only call that writes a file is the one that saves REPORT.links.
+Your report and sheets are never edited. What's proved is that the only call that writes a file is the
+one that saves the links. That its file is REPORT.links is only tested.
 
 ## What's only tested
 
