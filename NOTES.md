@@ -1,16 +1,7 @@
 # Notes
 
 ## Open questions about the spec
-- **Does the sheet's own total take the last hold?** It doesn't. A row that's called "Sum", or has no
-  label, would stop being a total, against rule 10. A grand "Total" would pass for that hold's row.
-  A subtotal does take its hold.
-- **Is "Total" a label for the rows below?** Only where it's merged down rows of its own, as in
-  "Total, Day" and then ", Night". Otherwise a row that's added under a subtotal would be left out of
-  every sum.
-- **Is a blank row that's moved under another hold the same row?** It's as if its hold were retyped,
-  by rule 14. So a figure that's linked to its cell is flagged, and doesn't pass under the wrong hold.
-- **Does a running number under "No." stop a row from taking labels?** It does, since it's the row's
-  first cell that isn't blank.
+None.
 
 ## Rules that must always hold
 1. My report and my tally sheets are never edited.
@@ -31,6 +22,8 @@
 13. A figure is never newly linked to a group that its words don't mention.
 14. A row that takes its labels from above gives the same answers as if I'd typed them.
 15. A label that I typed is never replaced by one from above.
+16. A sheet that's emptied, away or renamed, and then back, gives its figures the answers that they'd
+    have had if it had never left.
 
 ## Other rules
 **Figures**
