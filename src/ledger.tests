@@ -577,3 +577,11 @@ test "rewording doesn't move a stale total to the row that was left behind" {
   _ = ledger.see_sheet("We landed 325 drums.", "{tally},205\n{label},325")
   expect ledger.see_sheet("The sum was 325 drums.", "{tally},207\n{label},325") == "stale 327"
 }
+
+test "a title or two notes that are added to a sheet change no verdict" {
+  text = "Hold 1 gave 500 bags.\n\nHold 1 gave 600 bags."
+  (title, notes) = each(("Vessel:,MV Star\n", ""), ("", ",recounted,JS"))
+  var ledger = Ledger.new()
+  expect ledger.see_sheet(text, "Hold,Bags\n1,500\n2,600") == "current; unlinked"
+  expect ledger.see_sheet(text, "{title}Hold,Bags\n1,510\n2,600{notes}") == "stale 510; unlinked"
+}

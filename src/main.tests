@@ -1252,3 +1252,48 @@ test "links to rows that had no hold are kept, even to one that had gone" with s
       .contains("C6 (Hold 1, Evening, Bags) is 315")
   })
 }
+
+test "lines such as Vessel and Port above the header are a title" with scenarios {
+  with_files(() => {
+    write_file(
+      "r.md",
+      """
+        Hold 1 gave 703 bags.
+
+        Hold 1 gave 1,157 bags.
+
+        Hold 1 gave 642 bags by night.
+        """,
+    )
+
+    write_file(
+      "t.csv",
+      """
+        Vessel:,MV Star,Port:,Lagos,,
+        Receiver,Delta Mills,Berth,North,,
+        Hold,Shift,Bags,Wet,Torn,Net (t)
+        1,Day,515,3,1,25.75
+        1,Night,642,4,2,32.10
+        2,Day,703,9,5,35.15
+        """,
+    )
+
+    expect run_command("check r.md t.csv --all") == CommandResult {
+      stdout: """
+        Hold 1 gave 703 bags.
+          r.md:1:13: no source: 703
+
+        Hold 1 gave 1,157 bags.
+          r.md:3:13: ok: 1,157
+            t.csv (total of Bags for Hold 1) is 1,157
+
+        Hold 1 gave 642 bags by night.
+          r.md:5:13: ok: 642
+            t.csv C5 (Hold 1, Night, Bags) is 642
+
+        3 figures: 1 no source, 2 ok.
+
+        """,
+    }
+  })
+}
