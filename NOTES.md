@@ -54,8 +54,14 @@ None.
   ends in .xlsx, .xls or .ods, in any case, is named on standard error, unless it's hidden, begins
   with "~$" or has a CSV or TSV of the same name beside it. A symbolic link that leads out of the
   folder can't be read.
-- The header is the first well-filled row with no numbers. Columns such as "Hold" name their rows.
-  So does a first column such as "No." or "Item", unless it has a 1, and so only counts them.
+- The header is the well-filled row with no numbers, above the data, that best names the columns of
+  numbers, or the last of several that do so equally. A word over such a column counts once, a usual
+  one such as "Hold", "Bags" or "Net (t)" twice, and "tbc" or "none" not at all. In a sheet with no
+  numbers, it's the first. A number after "Voyage" or a colon doesn't begin the data.
+- Text past the end of the header, beside no more than half of the rows, is a note. It's listed with
+  its row, but isn't a label.
+- Columns such as "Hold" name their rows. So does a first column such as "No." or "Item", unless it
+  has a 1, and so only counts them.
 - A column's total leaves out cells of text, and rows marked "total" or "subtotal". If such a row
   agrees with the sum, the figure is linked to the sum, so editing that row alone flags nothing.
   After a row's name and a number, the word only marks it in a cell that says nothing else.

@@ -117,6 +117,12 @@ These get no source, so look for them in `check --all`:
 
 ## Where a wrong figure can still pass
 
+**Headers**
+- The header is the row above the numbers that best names their columns, and lines above it are a
+  title. That's a guess. With no usual word such as "Hold", "Bags" or "Net" over the numbers, a first
+  row such as `Rice,awaited` is taken for it, and so is a title over a header with an empty first cell.
+  `check --all` shows each source's header.
+
 **Blank labels**
 - A label that was only forgotten is taken from above too, so its row is counted in that group with no
   warning. So is a subtotal that has no label at all.

@@ -134,7 +134,11 @@ pub fn Book.values(self) -> Map<Source, Quantity> {
 
 // Moves on to the sheets as they've just been read.
 pub fn Book.revise(edit self, take fresh: List<Sheet>) {
-  for edit tally in @sheets { blanks.upgrade(edit tally) }
+  for edit tally in @sheets {
+    tally.upgrade_header()
+    blanks.upgrade(edit tally)
+  }
+
   earlier = replace(edit @sheets, [])
   pairs = pair_sheets(earlier, fresh)
   var column_ids = Map<Text, Int>()

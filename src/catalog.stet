@@ -69,8 +69,8 @@ pub type Catalog {
 }
 
 fn spelled_labels(tally: Sheet, row: Row) -> List<Text> {
-  tally.label_columns()
-    .filter(at => row.cells[at] != "")
+  positions(tally.columns.size)
+    .filter(at => tally.columns[at].role is :label | :notes and row.cells[at] != "")
     .map(at => labels.spell(tally.columns[at].header, row.cells[at]))
 }
 

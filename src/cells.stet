@@ -88,3 +88,21 @@ pub fn is_identifying_header(header: Str) -> Bool {
   is_naming_header(header)
     and not terms.pieces(header).any(word => word is "date" | "day" | "shift" | "gang" | "crane")
 }
+
+// Whether a cell begins a detail in a title, as "Draft:" and "Voyage" do.
+pub fn introduces_value(cell: Str) -> Bool {
+  if cell.ends_with(":") { return true }
+  cell != "" and not cell.bytes.any(byte => byte.is_digit()) and is_identifying_header(cell)
+}
+
+// Whether a cell reads like the header of a column of numbers: "Hold 1", "Wet" or "Loaded (t)".
+pub fn is_usual_header(cell: Str) -> Bool {
+  words = terms.pieces(cell)
+  words.any(word => terms.is_counted(word) or is_tally_word(word))
+    or words is [_, .., last] and units.named(last) is not none
+}
+
+fn is_tally_word(word: Str) -> Bool {
+  word is "hold" | "hatch" | "tank" | "lot" | "net" | "gross" | "weight" | "qty" | "quantity"
+    or word is "count" | "sound" | "wet" | "torn" | "damage" | "damaged" | "short" | "total"
+}

@@ -77,3 +77,19 @@ test "no title or note changes a verdict, whenever it comes or goes" (
 
   expect verdicts(without).map(found => found.status) == [:stale, :current, :unlinked, :stale]
 }
+
+fn header_of(lines: Str) -> Text {
+  sheet.parse("a.csv", lines.replace(" / ", "\n")).columns.map(column => column.header).join(",")
+}
+
+test "a first row that has words for its numbers isn't the header" {
+  row = each("Rice,none", "Rice,not yet counted", "Rice,300*", "BL-101,dry")
+  expect header_of("Cargo,Slack / {row} / Tea,5") == "Cargo,Slack"
+  header = each("Cargo,Bags", "Cargo,Loaded (t)")
+  expect header_of("{header} / Rice,awaited / Tea,5") == header
+}
+
+test "a header may be of days, and a sheet may have none" {
+  expect header_of("Vessel,MV Star,Port / Cargo,7 Jan,8 Jan / Rice,5,6") == "Cargo,7 Jan,8 Jan"
+  expect header_of(each("Rice,20 / Tea,none / Oil,5", "MV Star / 1,500 / Signed,J Smith")) == ","
+}

@@ -1297,3 +1297,20 @@ test "lines such as Vessel and Port above the header are a title" with scenarios
     }
   })
 }
+
+// This was saved while "Vessel:, MV Star" was taken for the header, so the 700 is linked to hold 2.
+const title_as_header_links: [u8] = embed "title_as_header.links"
+
+test "links that were saved under a title are kept under the header" with scenarios {
+  with_files(() => {
+    write_file("r.md.links", title_as_header_links)
+    write_file(
+      "r.md",
+      "Hold 1 gave 500 bags.\n\nHold 1 gave 700 bags.\n\nIn all 1,200 bags were landed.\n",
+    )
+    write_file("t.csv", "{each("Vessel:,MV Star,\n", "")}Hold,Bags,Wet\n2,720,4\n1,510,3\n")
+    listed = run_command("check r.md t.csv").stdout
+    expect listed.contains("500 should be 510") and listed.contains("700 should be 720")
+    expect listed.contains("t.csv (total of Bags) is 1,230")
+  })
+}

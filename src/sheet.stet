@@ -5,6 +5,7 @@ import unicode
 import ./amount { Amount, Mark }
 import ./cells
 import ./dates { Order }
+import ./headers
 import ./labels
 import ./pairing { positions }
 import ./terms
@@ -15,6 +16,7 @@ pub type Role =
   | label    // It says what a row is about.
   | serial   // It counts the rows, and is renumbered when they move.
   | remarks  // It's free text, which is often rewritten.
+  | notes    // It's text beside some of the rows, past the end of the header.
 
 // A book gives out the ids, which last from one version of a sheet to the next. It also keeps what
 // has gone from the files, after what's still there, to describe it and in case it comes back.
@@ -96,6 +98,10 @@ pub fn Row.is_merged(self) -> Bool { @blanks?.were_typed == true }
 
 fn Row.filled(self) -> Int { @cells.count(cell => cell != "") }
 
+pub fn Row.has_number(self, mark: Mark) -> Bool {
+  @cells.any(cell => cells.quantity(cell, mark) is not none)
+}
+
 // Goes by the cells that only one mark can read. Semicolons suggest a decimal comma.
 fn choose_mark(rows: [Row], separator: csv.Separator) -> Mark {
   var lead = 0
@@ -110,20 +116,8 @@ fn choose_mark(rows: [Row], separator: csv.Separator) -> Mark {
   if lead > 0 or lead == 0 and separator == ';' { :comma } else { :point }
 }
 
-// The header is the first row that has no numbers and is more than half as full as the fullest. The
-// rows above it are a title. There's none if a row of data comes first.
-fn find_header(rows: [Row], mark: Mark) -> Int? {
-  fullest = try rows.map(row => row.filled()).max()
-  for at, row in rows {
-    if 2 * row.filled() <= fullest { continue }
-    if row.cells.all(cell => cells.quantity(cell, mark) is none) { return at }
-    if row.filled() == fullest { break }
-  }
-
-  none
-}
-
-fn describe_column(header: Str, at: Size, rows: [Row], mark: Mark) -> Column {
+fn describe_column(header_row: [Text], at: Size, rows: [Row], mark: Mark) -> Column {
+  header = header_row[at]
   var numbers = 0, texts = 0, cell_units = List<Unit>()
   for row in rows {
     cell = row.cells[at]
@@ -145,6 +139,8 @@ fn describe_column(header: Str, at: Size, rows: [Row], mark: Mark) -> Column {
     if is_count or numbers == 0 { :serial } else { :label }
   } else if is_text and terms.pieces(header).any(word => is_remark_word(word)) {
     :remarks
+  } else if is_text and is_past_end(header_row, at) and 2 * texts <= rows.size {
+    :notes
   } else if is_text or cells.is_naming_header(header) {
     :label
   } else {
@@ -153,6 +149,10 @@ fn describe_column(header: Str, at: Size, rows: [Row], mark: Mark) -> Column {
 
   date_order: Order = if role is :label { labels.date_order(header, rows, at) } else { :day_first }
   Column { header, role, unit, date_order }
+}
+
+fn is_past_end(header_row: [Text], at: Size) -> Bool {
+  header_row.find_last_where(header => header != "") is some(last) and last < at
 }
 
 fn is_serial_header(header: Str) -> Bool {
@@ -167,14 +167,42 @@ pub fn parse(name: Str, text: Str) -> Sheet {
   separator = csv.guess_separator(text)
   var rows = read_rows(text, separator)
   mark = choose_mark(rows, separator)
-  var headers: List<Text> = List.filled(rows.first()?.cells.size else 0, "")
-  if find_header(rows, mark) is some(at) {
-    headers = rows[at].cells
+  var header_row: List<Text> = List.filled(rows.first()?.cells.size else 0, "")
+  if headers.find(rows, mark) is some(at) {
+    header_row = rows[at].cells
     rows.remove_range(0, at + 1)
   }
 
-  columns = List.filled_by(headers.size, at => describe_column(headers[at], at, rows, mark))
+  columns = List.filled_by(header_row.size, at => describe_column(header_row, at, rows, mark))
   Sheet { name, mark, separator, columns, rows }
+}
+
+// An older REPORT.links may have a sheet's header among its rows. The columns keep their ids,
+// unless the sheet has had that header before, and so has columns that are waiting for it.
+pub fn Sheet.upgrade_header(edit self) {
+  if @rows.all(row => row.is_gone or row.has_number(@mark)) { return }
+  present =
+    @rows.filter(row => not row.is_gone).map(row => Row { ..row.as_written(), blanks: none })
+  own = Row {
+    number: 0,
+    cells: @columns.map(column => if column.is_gone { "" } else { column.header }),
+  }
+
+  count = headers.find([own] + present, @mark) else 0
+  header_row = (present.get(count - 1) else return).cells
+  if @columns.any(
+    column => column.is_gone and column.header != "" and header_row.has(column.header)
+  ) {
+    return
+  }
+
+  for at, edit column in @columns {
+    if column.is_gone { continue }
+    column = Column { ..describe_column(header_row, at, present[count..], @mark), id: column.id }
+  }
+
+  titles = present[..count].map(row => Row { ..row, is_gone: true })
+  @rows = copy present[count..] + titles + @rows.filter(row => row.is_gone)
 }
 
 // Whether reading a sheet by another mark than its earlier version would change more cells that
