@@ -585,3 +585,11 @@ test "a title or two notes that are added to a sheet change no verdict" {
   expect ledger.see_sheet(text, "Hold,Bags\n1,500\n2,600") == "current; unlinked"
   expect ledger.see_sheet(text, "{title}Hold,Bags\n1,510\n2,600{notes}") == "stale 510; unlinked"
 }
+
+test "a sheet with decimal commas reads the same after it has been seen empty" {
+  (text, weights) = ("Hold 1 gave 412.5 t.", "Hold;Net (t)\n1;412,500\n2;96,300")
+  var ledger = Ledger.new()
+  expect ledger.see_sheet(text, weights) == "current"
+  expect ledger.see_sheet(text, "") == "vanished"
+  expect ledger.see_sheet(text, weights) == "current"
+}
