@@ -1,0 +1,93 @@
+// Takes a sheet away and brings it back, and compares each answer with a job where it never left.
+import json
+import ./ledger { Ledger }
+import ./listing
+import ./sheet { Sheet }
+
+// A sheet's two versions, in which " / " ends a line, and a report on the first.
+data Job { first: Text, corrected: Text, report: Text }
+
+// Each of these is only read right by what's remembered of the version before.
+const jobs: List<Job> = [
+  Job {
+    first: "Hold;Net (t) / 1;412,500 / 2;96,300",
+    corrected: "Hold;Net (t) / 1;412,700 / 2;96,300",
+    report: "Hold 1 gave 412.5 t. In all there were 508.8 t.",
+  },
+  Job {
+    first: "Hold,Net / 1,12.5 t / 2,480",
+    corrected: "Hold,Net / 1,12600 kg / 2,480",
+    report: "Hold 2 gave 480 t. In all there were 492.5 t.",
+  },
+  Job {
+    first: "Hold,Bags / 1,511 / 1,622 / 1,733 / 2,844",
+    corrected: "Hold,Bags / 1,511 / 1,625 / 1,733 / 2,844",
+    report: "Hold 1 had a lift of 622 bags. Hold 1 gave 1,866 bags.",
+  },
+  Job {
+    first: "Hold,Bags,Wet / 1,511,12 / 2,622,7 / 3,733,9",
+    corrected: "Hold,Bags,Soaked / 1,511,15 / 2,622,7 / 3,733,9",
+    report: "Hold 1 had 12 wet bags. Hold 3 gave 733 bags.",
+  },
+  Job {
+    first: "Hold,Bags / 1,511 / 2,622 / ,1133",
+    corrected: "Hold,Bags / 1,515 / 2,622 / ,1133",
+    report: "In all 1,133 bags were landed. Hold 2 gave 622 bags.",
+  },
+  Job {
+    first: "Hold,Cargo,Bags / 1,Rice,511 / 2,Tea,622 / 3,Salt,733",
+    corrected: "Hold,Cargo,Bags / 1,Oil,515 / 2,Tea,622",
+    report: "Hold 1 gave 511 bags. Hold 3 gave 733 bags.",
+  },
+]
+
+type Absence = emptied | header_only | title_only | missing
+
+fn sheet_at(path: Str, lines: Str) -> Sheet {
+  Sheet { ..sheet.parse(path, lines.replace(" / ", "\n")), location: path }
+}
+
+// Returns the sheets that are read during an absence.
+fn Absence.sheets(self, lines: Str) -> List<Sheet> {
+  header = lines.cut_text(" / ").0
+  match self {
+    :emptied => [sheet_at("a.csv", "")]
+    :header_only => [sheet_at("a.csv", header)]
+    :title_only => [sheet_at("a.csv", "Vessel:,MV Star / {header}")]
+    :missing => []
+  }
+}
+
+// Returns the listing, after making sure that a restart and a second look would change nothing.
+fn look(edit state: Ledger, text: Str, sheets: List<Sheet>) -> Text {
+  state.update(text, sheets)
+  saved = json.encode(state)
+  state = json.decode_saved<Ledger>(saved)
+  state.update(text, sheets)
+  expect json.encode(state) == saved
+  listing.write(state, "r.md", listing.findings(state))
+}
+
+// The report may be edited while the sheet is away, and the sheet may be corrected before it's
+// back.
+data Trip { absences: [Absence?; 3], is_report_edited: Bool, is_corrected: Bool }
+
+test "a sheet that's back gives the answers that it would have if it had never left" (
+  trips: [Trip; 2],
+) {
+  job = each(jobs)
+  var travelled = Ledger.new(), stayed = Ledger.new(), lines = job.first[..], text = copy job.report
+  _ = look(edit travelled, text, [sheet_at("a.csv", lines)])
+  expect not look(edit stayed, text, [sheet_at("a.csv", lines)]).contains("no source")
+  for trip in trips {
+    for absence in trip.absences.filter_map(absence => absence) {
+      if trip.is_report_edited { text.add("\n\nIt rained for 41 hours.") }
+      _ = look(edit travelled, text, absence.sheets(lines))
+      _ = look(edit stayed, text, [sheet_at("a.csv", lines)])
+    }
+
+    if trip.is_corrected { lines = job.corrected }
+    back = [sheet_at("a.csv", lines)]
+    expect look(edit travelled, text, back) == look(edit stayed, text, back)
+  }
+}
