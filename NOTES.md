@@ -78,6 +78,8 @@ None.
 - "Bags (50 kg)" is a column of counts.
 - A sheet that's missing, malformed or left off the command line has vanished until it's back. On
   the first run, one that can't be read is an error instead.
+- A sheet that has no numbers is taken for emptied. When it has some again, it's compared with its
+  last version that did.
 - A sheet is known by its path from the report, then by its file's name, then by most of its rows.
 - A column under a new header is the old one if more than half of its rows read as they did.
 - A row is known by its labels, then by its other numbers, then by its neighbours. If that's in

@@ -9,6 +9,8 @@ import ./sheet { Column, Label, Row, Sheet }
 import ./totals
 import ./units { Quantity }
 
+part departures
+
 // A row's id is unique in the book, and a column's in its sheet. Columns with the same header share
 // an id, so that a cell stays the same source when its row moves to another sheet.
 pub type Source =
@@ -21,6 +23,8 @@ pub type Book {
   last_id: Int = 0,
   // The changes to sheets that have groups, since they were last forgotten.
   revisions: List<Revision> = [],
+  // Sheets as they were just before they went away or were emptied.
+  departures: List<Sheet> = [],
 }
 
 pub Source is Json
@@ -139,6 +143,7 @@ pub fn Book.revise(edit self, take fresh: List<Sheet>) {
     blanks.upgrade(edit tally)
   }
 
+  @bring_back(fresh)
   earlier = replace(edit @sheets, [])
   pairs = pair_sheets(earlier, fresh)
   var column_ids = Map<Text, Int>()
@@ -221,6 +226,10 @@ fn Book.revised(
   }
 
   // A total is known by its numbers, so it matters how they're read.
+  if not later.has_numbers() {
+    (later.mark, later.separator) = (earlier.mark, earlier.separator)
+  }
+
   if later.would_misread(earlier) { later.mark = earlier.mark }
   later.columns = all_columns
   row_pairs = blanks.fill_and_follow(earlier, edit later, column_pairs)
@@ -256,6 +265,7 @@ fn Book.revised(
     @revisions.push(revision)
   }
 
+  @note_departure(earlier, tally)
   tally
 }
 
@@ -385,6 +395,8 @@ pub fn Book.forget_gone(edit self, wanted: [Source]) {
   }
 
   @sheets.retain(tally => not tally.is_gone or not tally.rows.is_empty() or ids.has(tally.id))
+  kept = Set.of(@sheets.map(tally => tally.id))
+  @departures.retain(left => kept.has(left.id))
 }
 
 proof fn keeps_present_rows(all: [Row], ids: Set<Int>) {

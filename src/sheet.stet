@@ -251,6 +251,26 @@ pub fn Sheet.quantity(self, row: Row, at: Size) -> Quantity? {
   Quantity { ..found, unit: found.unit else @columns[at].unit }
 }
 
+pub fn Sheet.has_numbers(self) -> Bool {
+  @rows.any(row => positions(@columns.size).any(at => @quantity(row, at) is not none))
+}
+
+// A sheet that was saved without its location only has its name.
+pub fn Sheet.path(self) -> Str { @location else @name }
+
+// Returns one of its rows with a cell for each of another version's columns.
+pub fn Sheet.moved_row(self, row: Row, to: [Column]) -> Row {
+  moved = to.map(column => {
+    if @columns.find_where(own => own.id == column.id) is some(at) {
+      copy row.cells[at]
+    } else {
+      ""
+    }
+  })
+
+  Row { ..row, cells: moved }
+}
+
 // What follows a row's name and a number is a remark, unless all that it says is "total".
 pub fn Sheet.is_total_row(self, row: Row) -> Bool {
   claim if row.is_bare_total { result }
