@@ -41,13 +41,16 @@ const jobs: List<Job> = [
   },
 ]
 
-type Absence = emptied | header_only | title_only | missing
+type Absence = emptied | header_only | title_only | missing | unreadable
+
+// What else is in the folder meanwhile. It stays there when the sheet is back.
+type Neighbour = old_copy | renamed_copy | some_rows
 
 fn sheet_at(path: Str, lines: Str) -> Sheet {
   Sheet { ..sheet.parse(path, lines.replace(" / ", "\n")), location: path }
 }
 
-// Returns the sheets that are read during an absence.
+// Returns the sheet as it's read during an absence.
 fn Absence.sheets(self, lines: Str) -> List<Sheet> {
   header = lines.cut_text(" / ").0
   match self {
@@ -55,6 +58,18 @@ fn Absence.sheets(self, lines: Str) -> List<Sheet> {
     :header_only => [sheet_at("a.csv", header)]
     :title_only => [sheet_at("a.csv", "Vessel:,MV Star / {header}")]
     :missing => []
+    :unreadable => [Sheet { ..sheet_at("a.csv", ""), is_gone: true }]
+  }
+}
+
+fn Neighbour.sheet(self, lines: Str) -> Sheet {
+  match self {
+    :old_copy => sheet_at("old.csv", lines)
+    :renamed_copy => sheet_at("older.csv", lines)
+    :some_rows => {
+      all = lines.split_text(" / ")
+      sheet_at("b.csv", "{all[0]} / {all[all.size - 1]}")
+    }
   }
 }
 
@@ -90,4 +105,26 @@ test "a sheet that's back gives the answers that it would have if it had never l
     back = [sheet_at("a.csv", lines)]
     expect look(edit travelled, text, back) == look(edit stayed, text, back)
   }
+}
+
+test "and so it does whatever has taken its place meanwhile" (
+  saves: [(Absence, Neighbour?); 3],
+  is_seen: [Bool; 3],
+  keeps_neighbour: Bool,
+  is_corrected: Bool,
+) {
+  job = each(jobs)
+  var travelled = Ledger.new(), stayed = Ledger.new(), others = List<Sheet>()
+  _ = look(edit travelled, job.report, [sheet_at("a.csv", job.first)])
+  _ = look(edit stayed, job.report, [sheet_at("a.csv", job.first)])
+  for at, (absence, neighbour) in saves {
+    if at > 0 and not is_seen[at] { continue }
+    others = [neighbour].filter_map(kind => kind?.sheet(job.first))
+    _ = look(edit travelled, job.report, absence.sheets(job.first) + others)
+  }
+
+  back = [sheet_at("a.csv", if is_corrected { job.corrected } else { job.first })]
+  expected = look(edit stayed, job.report, back)
+  expect look(edit travelled, job.report, if keeps_neighbour { others + back } else { back })
+    == expected
 }
