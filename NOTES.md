@@ -1,7 +1,10 @@
 # Notes
 
 ## Open questions about the spec
-None.
+- **Does a figure that's first linked to a renamed sheet go back with the others?** It does, if the
+  sheet had that row before, and had links then. So one that you type between renaming tally.csv and
+  exporting it again follows the new export. The cost is that a figure about a similar sheet, typed
+  while that stood in for yours, needs `relink`.
 
 ## Rules that must always hold
 1. My report and my tally sheets are never edited.
@@ -81,10 +84,16 @@ None.
 - A sheet that has no numbers is taken for emptied. When it has some again, it's compared with its
   last version that did.
 - A sheet is known by its path from the report, then by its file's name, then by most of its rows.
+  Its links go back as soon as any file is at a path that it has had, the first such path if there
+  are several. Rows that were added meanwhile stay with the other file, if that's still given.
+- A sheet that's given but can't be read hasn't been renamed, and its rows haven't moved. That goes
+  for a missing file that's named on the command line too.
 - A column under a new header is the old one if more than half of its rows read as they did.
 - A row is known by its labels, then by its other numbers, then by its neighbours. If that's in
   doubt, it has vanished. It's followed into another sheet if it arrives unchanged, and no sooner
-  than it leaves.
+  than it leaves, but not into a new copy of the sheet that it's deleted from. Its links go back when
+  it does, unchanged or under its whole name. So do those of all a sheet's rows, when it's back with
+  at least half of them after being emptied or away.
 - A row that keeps its first labels may change its later ones, but never its container. If its
   numbers change in the same save and it has no container, it has vanished when it names another lot,
   hold or the like, or when a label has passed between it and another row.

@@ -178,7 +178,11 @@ These get no source, so look for them in `check --all`:
 - A hold is the same row with another cargo, so "the rice weighed 12.4 t" is judged by the maize that
   replaces it.
 - A file of the same name is the same sheet, if the old one isn't given too. So landed/t.csv takes
-  over the links of loaded/t.csv.
+  over the links of loaded/t.csv, until that's back.
+- A new file that has most of a missing sheet's rows is taken for it, renamed. The links go back when
+  any file is at the old path again, even an unrelated one, and take along those that were made to the
+  same rows and totals meanwhile. `relink` moves one that belongs to the other file.
+- A row that's corrected while it's in another sheet only goes back if no other row has its labels.
 - The figures from an Excel file aren't watched. If a CSV of the same name is beside it, nothing says
   when that's out of date.
 

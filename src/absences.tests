@@ -58,7 +58,7 @@ fn Absence.sheets(self, lines: Str) -> List<Sheet> {
     :header_only => [sheet_at("a.csv", header)]
     :title_only => [sheet_at("a.csv", "Vessel:,MV Star / {header}")]
     :missing => []
-    :unreadable => [Sheet { ..sheet_at("a.csv", ""), is_gone: true }]
+    :unreadable => [sheet.unreadable("a.csv", "a.csv")]
   }
 }
 
@@ -127,4 +127,95 @@ test "and so it does whatever has taken its place meanwhile" (
   expected = look(edit stayed, job.report, back)
   expect look(edit travelled, job.report, if keeps_neighbour { others + back } else { back })
     == expected
+}
+
+const holds = "Hold,Bags / 1,511 / 2,622 / 3,733"
+
+test "a row that only the stand-in has had stays with it, and goes along if it's renamed back" {
+  text = "Hold 1 gave 511 bags. Hold 4 gave 844 bags."
+  var state = Ledger.new()
+  _ = look(edit state, text, [sheet_at("a.csv", holds)])
+  _ = look(edit state, text, [sheet_at("b.csv", "{holds} / 4,844")])
+  (sheets, source) = each<(List<Sheet>, Str)>(
+    ([sheet_at("a.csv", holds), sheet_at("b.csv", "{holds} / 4,845")], "b.csv B5"),
+    ([sheet_at("a.csv", "{holds} / 4,845")], "a.csv B5"),
+  )
+  listed = look(edit state, text, sheets)
+  expect listed.contains("ok: 511\n    a.csv B2")
+  expect listed.contains("844 should be 845\n    {source}")
+}
+
+test "a row that's deleted as a copy is made hasn't moved, but one that's cut out has" {
+  text = "Hold 3 gave 733 bags."
+  var state = Ledger.new()
+  _ = look(edit state, text, [sheet_at("a.csv", holds)])
+  (own, other, found) = each(
+    ("Hold,Bags / 1,515 / 2,622", holds, "a.csv (Hold 3, Bags) is gone"),
+    ("Hold,Bags / 1,511", "Hold,Bags / 2,622 / 3,733", "b.csv B3"),
+    ("Hold,Bags / 4,844", holds, "b.csv B4"),
+  )
+  expect look(edit state, text, [sheet_at("a.csv", own), sheet_at("b.csv", other)]).contains(found)
+}
+
+test "a row that has moved twice goes back to the first sheet that has it" {
+  (text, header) = ("Hold 1 gave 511 bags.", "Hold,Bags / 9,1")
+  var state = Ledger.new()
+  for (counts, found) in [
+    (["511", "", ""], "a.csv"),
+    (["", "511", ""], "b.csv"),
+    (["", "", "511"], "c.csv"),
+    (["", "512", "511"], "b.csv"),
+    (["513", "512", "511"], "a.csv"),
+    (["513", "", "511"], "a.csv"),
+    (["513", "511", "511"], "a.csv"),
+  ] {
+    sheets = List.filled_by(3, at => {
+      sheet_at(
+        "{["a", "b", "c"][at]}.csv",
+        if counts[at] == "" { header } else { "{header} / 1,{counts[at]}" },
+      )
+    })
+
+    expect look(edit state, text, sheets).contains("{found} B3")
+  }
+}
+
+// A file has some of these rows, or it isn't given or can't be read.
+type File = rows([Bool; 4], has_wet: Bool) | absent | broken
+
+test "however files come and go, ids stay unique and no linked source is lost" (
+  saves: [([File; 3], Bool); 6],
+) {
+  lines = ["1,Day,511", "1,Night,622", "2,Day,733", ",,1866"]
+  quotes = ["Hold 1 gave 1,133 bags.", "Hold 2 gave 733 bags.", "In all 1,866 bags were landed."]
+  var state = Ledger.new(), quoted = 1
+  for (files, quotes_more) in saves {
+    if quotes_more and quoted < quotes.size { quoted += 1 }
+    var sheets = List<Sheet>()
+    for at, file in files {
+      path = "{at}.csv"
+      match file {
+        :rows(kept, has_wet) => {
+          body = [0, 1, 2, 3].filter(line => kept[line]).map(line => " / {lines[line]}").join("")
+          sheets.push(sheet_at(path, "Hold,Shift,Bags{if has_wet { ",Wet" } else { "" }}{body}"))
+        }
+        :absent => {}
+        :broken => sheets.push(sheet.unreadable(path, path))
+      }
+    }
+
+    expect not look(edit state, quotes[..quoted].join(" "), sheets).contains("without its column")
+    ids = state.book.sheets.flat_map(tally => [tally.id] + tally.rows.map(row => row.id))
+    expect Set.of(ids).size == ids.size and not ids.has(0)
+  }
+}
+
+test "a sheet that's emptied and comes back under another name is read as it was" {
+  job = each(jobs[..2])
+  var state = Ledger.new()
+  for sheets in [[sheet_at("a.csv", job.first)], [sheet_at("a.csv", "")]] {
+    _ = look(edit state, job.report, sheets)
+  }
+
+  expect look(edit state, job.report, [sheet_at("b.csv", job.first)]).count(": ok: ") == 2
 }

@@ -23,7 +23,7 @@ pub type Book {
   last_id: Int = 0,
   // The changes to sheets that have groups, since they were last forgotten.
   revisions: List<Revision> = [],
-  // Sheets as they were just before they went away or were emptied.
+  // Sheets as they were just before they went away, were emptied or were renamed, in order.
   departures: List<Sheet> = [],
 }
 
@@ -136,30 +136,35 @@ pub fn Book.values(self) -> Map<Source, Quantity> {
   values
 }
 
-// Moves on to the sheets as they've just been read.
-pub fn Book.revise(edit self, take fresh: List<Sheet>) {
+// Moves on to the sheets as they've just been read. One that couldn't be is given as gone.
+pub fn Book.revise(edit self, take given: List<Sheet>) {
   for edit tally in @sheets {
     tally.upgrade_header()
     blanks.upgrade(edit tally)
   }
 
-  @bring_back(fresh)
+  returned = @bring_back(given)
+  unreadable = given.filter(tally => tally.is_gone)
+  given.retain(tally => not tally.is_gone)
   earlier = replace(edit @sheets, [])
-  pairs = pair_sheets(earlier, fresh)
-  var column_ids = Map<Text, Int>()
+  pairs = pair_sheets(earlier, given, unreadable)
+  var column_ids = Map<Text, Int>(), closed = Set<Int>()
   for tally in earlier { note_headers(edit column_ids, tally.columns) }
-  for at, tally in take fresh {
+  for at, tally in take given {
     before = if pairs.earlier_of[at] is some(from) { earlier[from] } else { @blank_sheet() }
-    @sheets.push(@revised(before, tally, edit column_ids))
+    full = @last_full(before, tally)
+    @sheets.push(@revised(full else before, tally, edit column_ids))
   }
 
   for from in pairs.free_earlier() {
     before = earlier[from]
     emptied = Sheet { ..before, columns: [], rows: [], groups: [], is_gone: true }
     @sheets.push(@revised(before, emptied, edit column_ids))
+    if is_unreadable(before, unreadable) { closed.add(before.id) }
   }
 
-  @identify_arrivals()
+  @reclaim_rows(returned)
+  @identify_arrivals(closed.union(@copies_of(earlier)))
 }
 
 // Starts to add up the groups that have these labels, in the sheet `at`.
@@ -190,14 +195,19 @@ fn note_headers(edit ids: Map<Text, Int>, all: [Column]) {
 }
 
 // A sheet is known by where it is. If it's been moved, it's known by its name, and if it's been
-// renamed, by most of its rows.
-fn pair_sheets(earlier: [Sheet], later: [Sheet]) -> Pairing {
+// renamed, by most of its rows. One that's `unreadable` has been neither.
+fn pair_sheets(earlier: [Sheet], later: [Sheet], unreadable: [Sheet]) -> Pairing {
   var pairs = Pairing.new(earlier.size, later.size)
   pairs.join_in_order(at => copy earlier[at].location, at => copy later[at].location)
-  pairs.join_in_order(at => some(copy earlier[at].name), at => some(copy later[at].name))
-  if pairs.free_earlier().is_empty() or pairs.free_later().is_empty() { return pairs }
+  may_have_moved = earlier.map(tally => not is_unreadable(tally, unreadable))
+  pairs.join_in_order(
+    at => if may_have_moved[at] { some(copy earlier[at].name) } else { none },
+    at => some(copy later[at].name),
+  )
+  missing = pairs.free_earlier().filter(at => may_have_moved[at])
+  if missing.is_empty() or pairs.free_later().is_empty() { return pairs }
   (before, after) = (earlier.map(tally => lines(tally)), later.map(tally => lines(tally)))
-  pairs.join_likeliest(pairs.free_earlier(), pairs.free_later(), (from, to) => {
+  pairs.join_likeliest(missing, pairs.free_later(), (from, to) => {
     shared = pairing.overlap(before[from], after[to])
     if shared > 50 { shared } else { none }
   })
@@ -226,10 +236,6 @@ fn Book.revised(
   }
 
   // A total is known by its numbers, so it matters how they're read.
-  if not later.has_numbers() {
-    (later.mark, later.separator) = (earlier.mark, earlier.separator)
-  }
-
   if later.would_misread(earlier) { later.mark = earlier.mark }
   later.columns = all_columns
   row_pairs = blanks.fill_and_follow(earlier, edit later, column_pairs)
@@ -249,7 +255,10 @@ fn Book.revised(
   note_headers(edit column_ids, all_columns)
   var all_rows = copy later.rows
   for at, edit row in all_rows {
-    if row_pairs.earlier_of[at] is some(from) { row.id = earlier.rows[from].id }
+    if row_pairs.earlier_of[at] is some(from) {
+      (row.id, row.moved_id) = (earlier.rows[from].id, earlier.rows[from].moved_id)
+    }
+
     row.cells.grow_to(all_columns.size, "")
   }
 
@@ -278,12 +287,13 @@ fn portable_key(tally: Sheet, row: Row) -> List<(Int, Text)>? {
 }
 
 // A row that's new to its sheet takes the id of one just like it that has left another, or a new
-// id.
-fn Book.identify_arrivals(edit self) {
+// id. No row moves into or out of the `closed` sheets.
+fn Book.identify_arrivals(edit self, closed: Set<Int>) {
   var departed = Map<List<(Int, Text)>, List<Int>>(), moved = Set<Int>()
   for tally in @sheets {
+    if closed.has(tally.id) { continue }
     for row in reverse tally.rows {
-      if row.is_gone and portable_key(tally, row) is some(key) {
+      if row.is_gone and row.moved_id is none and portable_key(tally, row) is some(key) {
         departed.get_or_insert(key, []).push(row.id)
       }
     }
@@ -293,7 +303,8 @@ fn Book.identify_arrivals(edit self) {
     for at in 0..@sheets[sheet_at].rows.size {
       if @sheets[sheet_at].rows[at].id != 0 { continue }
       key = portable_key(@sheets[sheet_at], @sheets[sheet_at].rows[at])
-      earlier_id = if key is some(cells) and edit departed.get(cells) is some(ids) {
+      is_open = not closed.has(@sheets[sheet_at].id)
+      earlier_id = if is_open and key is some(cells) and edit departed.get(cells) is some(ids) {
         ids.pop()
       } else {
         none
@@ -305,8 +316,14 @@ fn Book.identify_arrivals(edit self) {
     }
   }
 
-  for edit tally in @sheets {
-    tally.rows.retain(row => not (row.is_gone and moved.has(row.id)))
+  for sheet_at in 0..@sheets.size {
+    for at in 0..@sheets[sheet_at].rows.size {
+      Row { id, is_gone, .. } = @sheets[sheet_at].rows[at]
+      if not (is_gone and moved.has(id)) { continue }
+      own_id = @new_id()
+      edit row = @sheets[sheet_at].rows[at]
+      (row.id, row.moved_id) = (own_id, some(id))
+    }
   }
 }
 
@@ -351,7 +368,7 @@ pub spec fn Book.remembers(self, before: Book, source: Source) -> Bool {
 
 // Forgets the groups, and the rows and sheets that have gone, unless they're among these sources. A
 // total with no label is kept while its whole sheet is away, since it may not add up when that's
-// back.
+// back. So is the place of a row that has moved, and a renamed sheet's, while they have links.
 pub fn Book.forget_gone(edit self, wanted: [Source]) {
   claim @has_all_present(old self)
   claim every source in wanted { @remembers(old self, source) }
@@ -360,12 +377,17 @@ pub fn Book.forget_gone(edit self, wanted: [Source]) {
   claim @last_id == old @last_id
 
   awaited = @sheets.flat_map(tally => totals.awaited(tally).map(at => tally.rows[at].id))
-  ids = Set.of(
-    awaited + wanted.map(source => match source {
-      :cell(row, _) => row
-      :total(id, _) | :group(id, _, _) => id
-    })
-  )
+  linked = wanted.map(source => match source {
+    :cell(row, _) => row
+    :total(id, _) | :group(id, _, _) => id
+  })
+
+  linked_ids = Set.of(linked)
+  vacated = @sheets.flat_map(tally => {
+    tally.rows.filter_map(row => if linked_ids.has(try row.moved_id) { row.id } else { none })
+  })
+
+  ids = Set.of(awaited + vacated + linked)
 
   wanted_groups = Set.of(wanted.filter_map(source => {
     if source is :group(id, group, _) { (id, group) } else { none }
@@ -395,8 +417,7 @@ pub fn Book.forget_gone(edit self, wanted: [Source]) {
   }
 
   @sheets.retain(tally => not tally.is_gone or not tally.rows.is_empty() or ids.has(tally.id))
-  kept = Set.of(@sheets.map(tally => tally.id))
-  @departures.retain(left => kept.has(left.id))
+  @departures = awaited_departures(@departures, @sheets, linked_ids)
 }
 
 proof fn keeps_present_rows(all: [Row], ids: Set<Int>) {

@@ -1,28 +1,61 @@
-// Keeps a sheet as it was when it left, so that it goes on from there when it's back.
+// Gives a sheet or a row its links again when it's back where it was.
 part of book
 
-// Notes a sheet that has just lost its numbers.
+// Notes a sheet that has just lost its numbers, or seems to have been renamed.
 fn Book.note_departure(edit self, earlier: Sheet, later: Sheet) {
-  if later.has_numbers() or not earlier.has_numbers() { return }
-  @departures.push(Sheet { ..earlier, location: earlier.location else later.location })
+  is_renamed = earlier.location is not none and earlier.location != later.location
+  if not is_renamed and (later.has_numbers() or not earlier.has_numbers()) { return }
+  left = Sheet { ..earlier, location: earlier.location else later.location }
+  if not @departures.any(other => other.id == left.id and other.path() == left.path()) {
+    @departures.push(left)
+  }
 }
 
-// Puts back each sheet that's among the `fresh` ones again.
-fn Book.bring_back(edit self, fresh: [Sheet]) {
-  given = Map.of(positions(fresh.size), at => (copy fresh[at].path(), at))
+// Puts back each sheet that has left and is among the `given` ones again, at the first of its paths
+// that is. Returns the ids of the rows that each had, by its own id.
+fn Book.bring_back(edit self, given: [Sheet]) -> Map<Int, Set<Int>> {
+  by_path = Map.of(positions(given.size), at => (copy given[at].path(), at))
+  var returned = Map<Int, Set<Int>>()
   for left in replace(edit @departures, []) {
-    if given.get(left.path()) is some(at) and fresh[at].has_numbers() {
-      @restore(left)
+    if returned.has(left.id) { continue }
+    at = @sheets.find_where(tally => tally.id == left.id) else panic("a departure has its sheet")
+    is_elsewhere = @sheets[at].path() != left.path()
+    if by_path.get(left.path()) is some(found) and (is_elsewhere or given[found].has_numbers()) {
+      has_stand_in = is_elsewhere and by_path.has(@sheets[at].path())
+      if is_elsewhere and not has_stand_in and written(@sheets[at]) == written(given[found]) {
+        // It has only got its name back, so what happened to it meanwhile still counts.
+        @sheets[at].location = left.location
+        returned[left.id] = Set()
+      } else {
+        home = @restored(copy @sheets[at], left, has_stand_in)
+        returned[left.id] = Set.of(home.rows.filter(row => not row.is_gone).map(row => row.id))
+        @sheets[at] = home
+      }
     } else {
       @departures.push(left)
     }
   }
+
+  returned
 }
 
-fn Book.restore(edit self, left: Sheet) {
-  at = @sheets.find_where(tally => tally.id == left.id) else panic("a departure has its sheet")
-  meanwhile = @sheets[at]
+fn written(tally: Sheet) -> List<List<Text>> {
+  tally.rows
+    .filter(row => not row.is_gone)
+    .map(row => row.as_written().cells.filter(cell => cell != ""))
+}
 
+// Returns the version to go on from, for a sheet that may have been emptied and then renamed.
+fn Book.last_full(edit self, earlier: Sheet, later: Sheet) -> Sheet? {
+  if earlier.has_numbers() or not later.has_numbers() { return none }
+  left =
+    try @departures.first_where(left => left.id == earlier.id and left.path() == earlier.path())
+  @restored(earlier, copy left, has_stand_in: false)
+}
+
+// Returns a sheet as it `left`. A stand-in that's still given becomes a sheet of its own, and keeps
+// the rows that only it has had.
+fn Book.restored(edit self, meanwhile: Sheet, left: Sheet, has_stand_in: Bool) -> Sheet {
   // The groups and columns that it has had since may have links.
   var home = Sheet { ..left, rows: [], groups: meanwhile.groups }
   for column in meanwhile.columns {
@@ -31,18 +64,30 @@ fn Book.restore(edit self, left: Sheet) {
     }
   }
 
-  // A row whose id has been forgotten gets a new one.
-  held = Set.of(meanwhile.rows.map(row => row.id))
+  // A row may have moved on since, or have been forgotten.
+  held = Map.of(meanwhile.rows, row => (row.linked_id(), (row.id, row.moved_id)))
   for row in left.rows {
-    if row.is_gone and not held.has(row.id) { continue }
-    id = if held.has(row.id) { row.id } else { @new_id() }
-    home.rows.push(Row { ..left.moved_row(row, home.columns), id })
+    if row.is_gone and not held.has(row.linked_id()) { continue }
+    (id, moved_id) = held.get(row.linked_id()) else (@new_id(), none)
+    home.rows.push(Row { ..left.moved_row(row, home.columns), id, moved_id })
   }
 
-  own_ids = Set.of(left.rows.map(row => row.id))
+  own_ids = Set.of(left.rows.map(row => row.linked_id()))
+  var other_rows = List<Row>()
   for row in meanwhile.rows {
-    if own_ids.has(row.id) { continue }
-    home.rows.push(Row { ..meanwhile.moved_row(row, home.columns), is_gone: true })
+    if own_ids.has(row.linked_id()) {
+      if has_stand_in {
+        other_rows.push(Row { ..row, id: @new_id(), moved_id: none })
+      }
+    } else if has_stand_in {
+      other_rows.push(row)
+    } else {
+      home.rows.push(Row { ..meanwhile.moved_row(row, home.columns), is_gone: true })
+    }
+  }
+
+  if has_stand_in {
+    @sheets.push(Sheet { ..meanwhile, id: @new_id(), rows: other_rows, groups: [] })
   }
 
   unpaired = Pairing.new(meanwhile.rows.size, home.rows.size)
@@ -50,5 +95,67 @@ fn Book.restore(edit self, left: Sheet) {
     @revisions.push(revision)
   }
 
-  @sheets[at] = home
+  home
+}
+
+// Gives each row that's back in a sheet the id that it took to another. If a sheet has `returned`
+// with at least half of its rows, the others were deleted and not moved, so they take theirs too.
+fn Book.reclaim_rows(edit self, returned: Map<Int, Set<Int>>) {
+  // Ids only grow, so the sheet that a row left first has the least id for it.
+  var claimants = Map<Int, Int>()
+  for tally in @sheets {
+    had = returned.get(tally.id) else Set()
+    is_back = 2 * tally.rows.count(row => not row.is_gone and had.has(row.id)) >= had.size
+    for row in tally.rows {
+      id = row.moved_id else continue
+      if row.is_gone and not (is_back and had.has(row.id)) { continue }
+      claimants[id] = min(row.id, claimants.get(id) else row.id)
+    }
+  }
+
+  if claimants.is_empty() { return }
+  for sheet_at in 0..@sheets.size {
+    for at in 0..@sheets[sheet_at].rows.size {
+      Row { id, moved_id, .. } = @sheets[sheet_at].rows[at]
+      first = claimants.get(moved_id else id) else continue
+      if moved_id is not none and id < first { continue }
+      own_id = if id == first and moved_id is some(linked) { linked } else { @new_id() }
+      edit row = @sheets[sheet_at].rows[at]
+      (row.id, row.moved_id) = (own_id, none)
+    }
+  }
+}
+
+// Returns the ids of the new sheets that are just what another was until now, if that still has
+// some of its rows. A row that's in such a copy hasn't moved there.
+fn Book.copies_of(self, earlier: [Sheet]) -> Set<Int> {
+  known = Set.of(earlier.map(tally => tally.id))
+  added = @sheets.filter(tally => not known.has(tally.id))
+  if added.is_empty() { return Set() }
+  lasting = Set.of(@sheets.filter_map(tally => {
+    if tally.rows.any(row => not row.is_gone and row.id != 0) { tally.id } else { none }
+  }))
+
+  originals = Set.of(earlier.filter(tally => lasting.has(tally.id)).map(tally => written(tally)))
+  Set.of(added.filter(tally => originals.has(written(tally))).map(tally => tally.id))
+}
+
+// Whether a sheet is a file that couldn't be read, or is in such a folder. A file that isn't there
+// only has a name.
+fn is_unreadable(tally: Sheet, unreadable: [Sheet]) -> Bool {
+  unreadable.any(other => {
+    path = other.location else return "/{tally.path()}".ends_with("/{other.name}")
+    "{tally.path()}/".starts_with("{path}/")
+  })
+}
+
+// A renamed sheet's old path only matters to the links that it had there.
+fn awaited_departures(departures: [Sheet], sheets: [Sheet], linked_ids: Set<Int>) -> List<Sheet> {
+  paths = Map.of(sheets, tally => (tally.id, copy tally.path()))
+  departures.filter(left => {
+    path = paths.get(left.id) else return false
+    path == left.path()
+      or linked_ids.has(left.id)
+      or left.rows.any(row => linked_ids.has(row.linked_id()))
+  })
 }

@@ -7,7 +7,7 @@ import ./sheet { Sheet }
 // Each of `sheets` is a file, or a folder of them.
 pub data Inputs { report: Path, sheets: List<Path> }
 
-// The sheets that could be read, a message for each one that couldn't, and the paths of the
+// The sheets, a message for each one that couldn't be read, and the paths of the
 // spreadsheets that were passed over in a folder.
 pub data Tallies {
   sheets: List<Sheet> = [],
@@ -82,10 +82,20 @@ pub fn name_passed_over(paths: [Text]) {
 
 pub fn file_name(path: Path) -> Text { path.name()?.bytes.utf8_lossy() else path.display() }
 
-// Notes a sheet that's out of reach. A failing disk says nothing about the sheet, so that fails.
-fn Tallies.note(edit self, e: io.Error) {
+// Says why a sheet is out of reach. A failing disk says nothing about the sheet, so that fails.
+fn explain(e: io.Error) -> Text {
   if e.reason is not :missing | :denied | :not_file | :not_folder { fail e }
-  @problems.push("{e.unquoted()}")
+  "{e.unquoted()}"
+}
+
+fn Tallies.note_unreadable(edit self, path: Path, report_path: Str, problem: Text) {
+  found = some(location(io.real_path(path), report_path)) catch e {
+    _ = explain(e)
+    none
+  }
+
+  @sheets.push(sheet.unreadable(file_name(path), found))
+  @problems.push(problem)
 }
 
 // Returns the way to a file from the report's folder, which stays the same if the job is moved.
@@ -120,15 +130,16 @@ fn Tallies.look_in(edit self, argument: Path, edit seen: Set<(Int, Int)>) -> Lis
 
 pub fn Inputs.read_sheets(self) -> Tallies {
   var tallies = Tallies {}, files = List<Path>(), seen = Set<(Int, Int)>()
+  report_path = io.real_path(@report)
   for argument in @sheets {
     paths = tallies.look_in(argument, edit seen) catch e {
-      tallies.note(e)
+      tallies.note_unreadable(argument, report_path, explain(e))
       continue
     }
 
     for path in paths {
       stat = io.stat(path) catch e {
-        tallies.note(e)
+        tallies.note_unreadable(path, report_path, explain(e))
         continue
       }
 
@@ -139,16 +150,16 @@ pub fn Inputs.read_sheets(self) -> Tallies {
 
   // A sheet is listed by its file's name, unless another has that too.
   names = files.map(path => file_name(path))
-  report_path = io.real_path(@report)
   for at, path in files {
     name = if names.count(other => other == names[at]) > 1 { path.display() } else { names[at] }
     tallies.sheets.push(read_sheet(path, name, report_path) catch e {
-      match e {
-        io.Error(cause) => tallies.note(cause)
-        Unusable(cause) => tallies.problems.push(cause.message)
-        csv.ParseError(cause) => tallies.problems.push("{path.display()}: {cause}")
+      problem = match e {
+        io.Error(cause) => explain(cause)
+        Unusable(cause) => cause.message
+        csv.ParseError(cause) => "{path.display()}: {cause}"
       }
 
+      tallies.note_unreadable(path, report_path, problem)
       continue
     })
   }

@@ -38,6 +38,8 @@ pub data Row {
   // It has no label, and is known to be a total, whether or not it still adds up.
   is_bare_total: Bool = false,
   blanks: Blanks? = none,
+  // It has gone to another sheet, where it has this id.
+  moved_id: Int? = none,
 }
 
 // A row's first `count` cells are blank in the file, and have any labels that it took from above.
@@ -93,6 +95,9 @@ pub fn Row.as_written(self) -> Row {
 
   row
 }
+
+// The id that its links have, wherever it is now.
+pub fn Row.linked_id(self) -> Int { @moved_id else @id }
 
 pub fn Row.is_merged(self) -> Bool { @blanks?.were_typed == true }
 
@@ -175,6 +180,11 @@ pub fn parse(name: Str, text: Str) -> Sheet {
 
   columns = List.filled_by(header_row.size, at => describe_column(header_row, at, rows, mark))
   Sheet { name, mark, separator, columns, rows }
+}
+
+// Stands for a file or a folder that was given, and couldn't be read.
+pub fn unreadable(name: Str, location: Text?) -> Sheet {
+  Sheet { name, location, mark: :point, columns: [], rows: [], is_gone: true }
 }
 
 // An older REPORT.links may have a sheet's header among its rows. The columns keep their ids,
