@@ -79,7 +79,7 @@ fn look(edit state: Ledger, text: Str, sheets: List<Sheet>) -> Text {
   saved = json.encode(state)
   state = json.decode_saved<Ledger>(saved)
   state.update(text, sheets)
-  expect json.encode(state) == saved
+  expect json.encode(state) == saved and state.book.is_sound()
   listing.write(state, "r.md", listing.findings(state))
 }
 

@@ -167,6 +167,14 @@ pub fn Book.revise(edit self, take given: List<Sheet>) {
   @identify_arrivals(closed.union(@copies_of(earlier)))
 }
 
+// Whether its parts fit together, as those of a damaged REPORT.links may not.
+pub fn Book.is_sound(self) -> Bool {
+  ids = Set.of(@sheets.map(tally => tally.id))
+  ids.size == @sheets.size
+    and @sheets.all(tally => tally.is_sound())
+    and @departures.all(left => left.is_sound() and ids.has(left.id))
+}
+
 // Starts to add up the groups that have these labels, in the sheet `at`.
 pub fn Book.add_groups(edit self, at: Size, wanted: [List<Label>]) {
   @sheets[at].groups = groups.extended(@sheets[at], wanted)

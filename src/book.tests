@@ -81,7 +81,7 @@ test "ids stay unique, and reading the same files again changes nothing" (
 
     var again = copy book
     again.load([("a.csv", texts[0]), ("b.csv", texts[1])])
-    expect again == book
+    expect again == book and book.is_sound()
   }
 }
 

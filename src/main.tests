@@ -118,6 +118,16 @@ test "damaged links are reported, and not replaced" with scenarios {
   })
 }
 
+test "so are links that can be read, but give two columns one id" with scenarios {
+  with_files(() => {
+    _ = run_command(check_all)
+    saved = read_file("r.md.links") else panic("the links were saved")
+    write_file("r.md.links", saved.replace(`"id":3,`, `"id":2,`))
+    result = run_command(check_all)
+    expect result.exit_code == 2 and result.stderr.contains("r.md.links is damaged")
+  })
+}
+
 test "whatever fails, the links are the old ones or the new" with scenarios {
   with_files(() => {
     _ = run_command(check_all)

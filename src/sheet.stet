@@ -261,6 +261,13 @@ pub fn Sheet.quantity(self, row: Row, at: Size) -> Quantity? {
   Quantity { ..found, unit: found.unit else @columns[at].unit }
 }
 
+pub fn Sheet.is_sound(self) -> Bool {
+  ids = Set.of(@columns.map(column => column.id))
+  ids.size == @columns.size
+    and @groups.all(group => group.labels.all(label => ids.has(label.column) and label.text != ""))
+    and @rows.all(row => row.is_gone or (row.blanks?.count else 0) < @columns.size)
+}
+
 pub fn Sheet.has_numbers(self) -> Bool {
   @rows.any(row => positions(@columns.size).any(at => @quantity(row, at) is not none))
 }

@@ -12,10 +12,14 @@ pub data Refreshed { ledger: Ledger, problems: List<Text>, passed_over: List<Tex
 fn links_path(report_path: Path) -> Path { "{report_path}.links" }
 
 fn decode(saved: [u8], path: Path) -> Ledger {
-  json.decode_saved<Ledger>(saved) catch e {
-    fail Unusable {
-      message: "{path.display()} is damaged ({e}). Remove it to link every figure afresh",
-    }
+  state = json.decode_saved<Ledger>(saved) catch e { fail damaged(path, "{e}") }
+  if not state.book.is_sound() { fail damaged(path, "its sheets don't fit together") }
+  state
+}
+
+fn damaged(path: Path, cause: Str) -> Unusable {
+  Unusable {
+    message: "{path.display()} is damaged ({cause}). Remove it to link every figure afresh",
   }
 }
 
