@@ -593,3 +593,14 @@ test "a sheet with decimal commas reads the same after it has been seen empty" {
   expect ledger.see_sheet(text, "") == "vanished"
   expect ledger.see_sheet(text, weights) == "current"
 }
+
+test "a name such as B5 keeps out another lot's row, and finds its own group" {
+  lots = "Lot,Shift,Bags\nB5,Day,4210\n,Night,3980\nB6,Day,5120\n,Night,4890"
+  (text, found) = each(
+    ("Lot B5 gave 5,120 bags.", "unlinked"),
+    ("## Lot B5\nIt gave 5,120 bags.", "unlinked"),
+    ("Lot B6 gave 10,010 bags.", "current"),
+  )
+  var ledger = Ledger.new()
+  expect ledger.see_sheet(text, lots) == found
+}
