@@ -1,5 +1,6 @@
 // Plays a surveyor who may type another cell's number, in a sheet where many cells are equal.
 // However the figure reaches the report, it's linked to what its words name, or to nothing.
+import ./book
 import ./ledger { Ledger }
 import ./sheet { Sheet }
 
@@ -241,4 +242,38 @@ test "under any heading, a figure is linked to the row that its words mention" (
   } else {
     expect found == [meant]
   }
+}
+
+data Code { letter: u8, has_hyphen: Bool, number: u8 }
+
+fn Code.text(self, prefix: Str) -> Text {
+  letter = Char(u8(65 + Int(@letter) % 26))
+  "{prefix}{letter}{if @has_hyphen { "-" } else { "" }}{[1, 3, 12, 101][@number % 4]}"
+}
+
+// Returns each figure's sources, when the codes have this before their letters.
+fn sources_by_code(codes: [Code; 3], kind: Str, prefix: Str) -> List<List<book.Source>> {
+  [first, second, absent] = codes.map(code => code.text(prefix)) else panic("three codes")
+  rows = "{first},Day,4210,4 {first},Night,3980,9 {second},Day,5120,9 {second},Night,4890,7"
+  var text = ""
+  for code in [first, second, absent] {
+    for number in ["4,210", "5,120", "8,190", "10,010", "4 wet", "9 wet"] {
+      text.add("# Findings\n{kind} {code} gave {number} bags.\n\nFrom {code} came {number} bags.\n")
+      text.add("# {kind} {code}\nIt gave {number} bags.\n")
+    }
+  }
+
+  var state = Ledger.new()
+  state.update(text, [sheet.parse("a.csv", "{kind},Shift,B/L bags,Wet\n{rows.replace(" ", "\n")}")])
+  state.sentences.flat_map(sentence => {
+    sentence.figures.map(figure => figure.links.map(link => link.source))
+  })
+}
+
+test "a name with one letter is linked just as one with two is" (codes: [Code; 3]) {
+  if Set.of(codes.map(code => code.text("").replace("-", ""))).size < 3 { return }
+  kind = each("Lot", "Tank", "Mark")
+  found = sources_by_code(codes, kind, "")
+  expect found == sources_by_code(codes, kind, "Q")
+  expect found[0].size == 1 and found[3].is_empty()
 }
