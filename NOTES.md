@@ -43,6 +43,9 @@
   letters, and a hyphen or slash before the last digit. Seven plain digits after a space are still a
   figure, unless a sheet has that container, or the letters are capitals that end in U or follow
   "container" or "no.".
+- Letters and a number, as in B5, R-12 or AB5, are one name, and not the word before them and that
+  number. So "hold H1" doesn't name hold 1. With a space, an A, I or S isn't seen. M3 is a volume in
+  lower case or in brackets.
 - "Tank 1S" and "tank 1P" are different rows. With a space, as in "1 S", an A, I or S isn't seen.
 - In the report, 1,200 is twelve hundred, and 12,5 is 12.5. An ordinary space doesn't group digits.
 - A ton is a metric tonne, unless it's called long or short. A count of packages is never a weight,

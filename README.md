@@ -191,8 +191,7 @@ These get no source, so look for them in `check --all`:
 The proofs begin with the figures, words and cells that were read, and are about runs that don't
 panic. They all rely on four steps that are only tested, and REVIEWS.md lists a bug in each:
 - Telling a figure from a name or a date, and a column of numbers from one of labels.
-- Matching the report's words to a sheet's labels. Today, "lot B5" isn't matched to the row B5, and so
-  may be linked to B6.
+- Matching the report's words to a sheet's labels.
 - Choosing a sheet's decimal mark and a bare number's unit, and keeping them from save to save.
 - Telling which row, column and sheet is which after a save: whether it has moved, gone or come back.
 

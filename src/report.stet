@@ -39,8 +39,8 @@ pub data Sentence {
   // The terms of the sentence before it in its paragraph.
   previous: Set<Text> = Set(),
   figures: List<Figure>,
-  // Which rules made its terms. The first edition took container numbers apart, and the second
-  // had no dates.
+  // Which rules made its terms. The first edition took container numbers apart, the second had no
+  // dates, and the third took B5 apart.
   edition: Int = 1,
 }
 
@@ -176,7 +176,7 @@ fn read_sentence(
     terms: Set(),
     background: last_names,
     figures: [],
-    edition: 3,
+    edition: 4,
   }
 
   var names = Set<Text>()

@@ -2,7 +2,8 @@
 //
 // A term is the stem of a word, such as "damag", or a name, such as "hold 2". Only names have a
 // space in them. A container number is one name, such as "msku# 1234567". The terms that
-// dates.stet adds, such as "7/jan", are the only ones with a slash.
+// dates.stet adds, such as "7/jan", are the only ones with a slash. The letter of "B5" is "b-", to
+// tell it from the B of "B/L".
 import text_search
 import unicode
 import ./units
@@ -80,32 +81,38 @@ pub fn is_container_number(letters: Str, digits: Str) -> Bool {
   is_digits(digits, 7) and is_container_prefix(letters)
 }
 
-// Splits text into runs of letters and runs of digits, without case or accents. A container's last
-// digit is joined to the six before it.
-pub fn pieces(text: Str) -> List<Text> {
-  var found = List<Text>(), was_digit: Bool? = none
+// A run of letters or of digits, and the text between it and the one before.
+data Run { text: Text = "", gap: Text = "" }
+
+// Splits text into runs, without case or accents. A container's last digit is joined to the six
+// before it.
+fn runs(text: Str) -> List<Run> {
+  var found = List<Run>(), was_digit: Bool? = none, gap = ""
   for c in text_search.fold(text).chars {
     if not c.is_digit() and not unicode.is_letter(c) {
       was_digit = none
+      gap.push_char(c)
       continue
     }
 
-    if was_digit != c.is_digit() { found.push("") }
-    found[found.size - 1].push_char(c)
+    if was_digit != c.is_digit() { found.push(Run { gap: replace(edit gap, "") }) }
+    found[found.size - 1].text.push_char(c)
     was_digit = c.is_digit()
   }
 
   for at in reverse 2..found.size {
-    if is_digits(found[at], 1)
-        and is_digits(found[at - 1], 6)
-        and is_container_prefix(found[at - 2]) {
+    if is_digits(found[at].text, 1)
+        and is_digits(found[at - 1].text, 6)
+        and is_container_prefix(found[at - 2].text) {
       last = found.remove(at)
-      found[at - 1].add(last)
+      found[at - 1].text.add(last.text)
     }
   }
 
   found
 }
+
+pub fn pieces(text: Str) -> List<Text> { runs(text).map(run => run.text) }
 
 fn stem(word: Str) -> Text {
   if totaling.has(word) { return total }
@@ -145,19 +152,43 @@ fn lettered_codes(text: Str) -> List<Text> {
     .filter(word => is_filler(word.last_bytes(1)))
 }
 
+// Whether a letter, or a word that's no term by itself, begins a name such as B5, R-12 or MT4. The
+// volume in "Net (M3)" or "m3" doesn't.
+fn is_prefix(word: Str, next: Run, text: Str) -> Bool {
+  if not next.text[0].is_digit() or next.gap is not "" | "-" | "–" | "/" | "." | "_" {
+    return false
+  }
+
+  if next.gap == "" and units.named(word + next.text) is not none {
+    capitals = (word + next.text).upper_ascii()
+    return text.contains(capitals) and not text.contains("({capitals})")
+  }
+
+  is_letter(word) or filler.has(word) and not is_naming(word) or units.named(word) is not none
+}
+
+fn is_letter(word: Str) -> Bool { word.size == 1 and word[0].is_letter() }
+
 // Returns the terms of some text, in which every number is taken to name something.
 pub fn of(text: Str) -> Set<Text> {
-  words = pieces(text)
+  words = runs(text)
   var found = Set.of(lettered_codes(text)), subject = ""
-  for at, word in words {
-    previous: Str = if at > 0 { words[at - 1] } else { "" }
-    if words.get(at + 1) is some(digits) and is_container_number(word, digits) { continue }
+  for at, run in words {
+    word = run.text
+    previous: Str = if at > 0 { words[at - 1].text } else { "" }
+    next = words.get(at + 1)
+    if next is some(digits) and is_container_number(word, digits.text) { continue }
     if is_container_number(previous, word) {
       found.add("{previous}# {word}")
       subject = ""
+    } else if next is some(digits)
+        and (at == 0 or run.gap != "")
+        and is_prefix(word, digits, text) {
+      subject = "{word}-"
+      found.add(subject)
     } else if code(word, previous) is some(number) {
-      if is_number_sign(previous) and words.get(at + 1) is some(next) and is_naming(next) {
-        subject = stem(next)  // As in "No. 2 hold".
+      if is_number_sign(previous) and next is some(noun) and is_naming(noun.text) {
+        subject = stem(noun.text)  // As in "No. 2 hold".
       }
 
       if subject != "" { found.add("{subject} {number}") }
@@ -167,6 +198,11 @@ pub fn of(text: Str) -> Set<Text> {
       found.add(subject)
     } else if not is_number_sign(word) and word is not "and" | "number" {
       subject = ""
+    }
+
+    // "B 5" is B5 too. "A 20-foot box" is no name.
+    if is_letter(word) and subject != "" and not filler.has(word) and next is some(digits) {
+      if digits.gap.is_blank() and digits.text[0].is_digit() { subject = "{word}-" }
     }
   }
 

@@ -35,3 +35,14 @@ test "numbers in words" {
 }
 
 test "any text has terms" (text: Text) { expect not of(text).has("") }
+
+test "a letter and a number are one name, whatever word is before them" {
+  expect of(each("Lot B5", "lot b-5", "lot no. B/05")) == Set.of(["lot", "b-", "b- 5"])
+  expect of(each("B 5", "lot B 5")).has("b- 5")
+  expect contradict(of(each("MT4", "lot MT-4")), of("MT5"))
+}
+
+test "a unit, an article and a number sign begin no name" {
+  expect of(each("Volume (M3)", "volume in m3", "volume, ft3")) == of("volume")
+  expect of("hold No.2") == of("hold 2") and not of("a 20-foot box").any(term => is_name(term))
+}
