@@ -97,3 +97,46 @@ test "a number in words is read whole or not at all" {
   ).is_empty()
   expect typed("{ten}, {one} bags") == [ten, one]
 }
+
+const cargo_names: Set<Text> =
+  Set.of(["MSKU1234567", "BL-102", "BL-103", "B5", "B6"].flat_map(label => terms.of(label).keys()))
+
+// Returns each figure, with none for each clause break.
+fn reading(text: Str) -> List<Numeral?> {
+  find(text, cargo_names).map(span => {
+    if span.meaning is :figure(numeral, _) { some(numeral) } else { none }
+  })
+}
+
+test "shorthand is read as if its commas and spaces were there" (pick: u16, is_grouped: Bool) {
+  count = each(6, 103, 1 + Int(pick))
+  number = if is_grouped { count.with_commas() } else { "{count}" }
+  code = each("MSKU1234567", "MSKU 123456 7", "MSKU123456 7", "TGHU7654321", "BL-102", "lot B5")
+  tail = each("bags", "wet bags", "t", "were wet")
+  expect reading("From {code} {number} {tail}.") == reading("From MSKU1234567, {number} {tail}.")
+
+  first = each("4,210 bags", "12 wet cartons", "210.5 t", "5 metric tons", "12 m3", "3%")
+  expect reading("It gave {first}/{number} {tail}.") == reading("It gave {first}, {number} {tail}.")
+  for (joined, spaced) in [
+    ("{number}bags/210.5 t", "{number} bags, 210.5 t"),
+    ("{number}x50 kg bags", "{number} x 50 kg bags"),
+    ("{number}X12.5kg", "{number} x 12.5 kg"),
+    ("{number}x40 ft containers", "{number} x 40 ft containers"),
+  ] {
+    expect reading(joined) == reading(spaced)
+  }
+}
+
+test "dates, ranges, fractions, sizes and codes with a slash still aren't figures" {
+  text = each(
+    "BL-102 07/01/2027, BL-102 7 January, 7/Jan/2027 and MSKU1234567 10-12 bags.",
+    "312/500 bags, and 10-12 bags/14-16 t.",
+    "BL/102, B/L/103, lot T/12, MSKU123456/7 and ref. ABC/2027.",
+    "A 20x8 ft container, a 2x4 and 0x1F.",
+  )
+  expect reading(text).all(figure => figure is none)
+}
+
+test "a container with a space before its last digit is a name only if a sheet has it" {
+  expect reading("MSKU 123456 7").is_empty() and reading("MSKU 123456 8").size == 2
+}
