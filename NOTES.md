@@ -43,6 +43,10 @@
   letters, and a hyphen or slash before the last digit. Seven plain digits after a space are still a
   figure, unless a sheet has that container, or the letters are capitals that end in U or follow
   "container" or "no.".
+- "MSKU 123456 7" is a name only if a sheet has that container.
+- A number straight after a code such as BL-102, or after the slash of "4,210 bags/" or "210.5 t/", is
+  read as if a comma came before it. "5,120bags" is read as if spaced, and so is "4,210x50" before
+  packages, or a unit that isn't a length.
 - Letters and a number, as in B5, R-12 or AB5, are one name, and not the word before them and that
   number. So "hold H1" doesn't name hold 1. With a space, an A, I or S isn't seen. M3 is a volume in
   lower case or in brackets.

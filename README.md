@@ -168,6 +168,8 @@ These get no source, so look for them in `check --all`:
   over, and gets the link of that place.
 
 **Names and rows**
+- A number after a slash is only a figure if the slash follows packages or a unit. So the 3 of "12
+  wet/3 torn" isn't watched, and nor is the count in "BL-102/1926 bags".
 - A small figure that a label spells, as a row "Rice 12" does "rice 12", isn't watched while that
   label is there, unless it was flagged.
 - "500 wet bags" may be linked to a Bags cell of 500, if no Wet cell gives it. "Hold 2 had 21 wet

@@ -604,3 +604,18 @@ test "a name such as B5 keeps out another lot's row, and finds its own group" {
   var ledger = Ledger.new()
   expect ledger.see_sheet(text, lots) == found
 }
+
+test "a count after a code doesn't stop the sheets' other names from being names" {
+  text = "Under BL-102 103 bags were landed.\n\nUnder BL 103 we had 400 bags."
+  var ledger = Ledger.new()
+  for _ in 0..2 {
+    expect ledger.see_sheet(text, "B/L,Bags\nBL-102,103\nBL-103,400") == "current; current"
+  }
+}
+
+test "a new container doesn't silence a flagged figure that would be its last digit" {
+  text = "After MSKU 123456 7 bags were wet."
+  var ledger = Ledger.new()
+  expect ledger.see_sheet(text, "Cargo,Wet\nRice,7\nTea,1") == "unlinked; current"
+  expect ledger.see_sheet(text, "Cargo,Wet\nRice,8\nMSKU1234567,1") == "unlinked; stale 8"
+}

@@ -3,6 +3,7 @@
 import ./book { Source }
 import ./catalog { Catalog }
 import ./report { Figure, Sentence }
+import ./shorthand
 import ./terms
 import ./tokens
 import ./units { Quantity }
@@ -30,12 +31,14 @@ pub fn known_names(
   names
 }
 
-// Returns the names that a figure would make with the word before it.
+// Returns the names that a figure would make with the word before it, or as part of a container.
 fn names_for(figure: Figure, sentence: Sentence) -> Set<Text> {
   words = tokens.split(sentence.text)
   var found = Set<Text>()
   for at, word in words {
-    if at > 0 and word.text == figure.spelling.text {
+    if at == 0 or word.text != figure.spelling.text { continue }
+    found.add_all(shorthand.containers_in(words[..at].last_items(2) + words[at..].first_items(2)))
+    if not shorthand.is_code(words[at - 1]) {
       found.add_all(terms.of("{words[at - 1].text} {word.text}"))
     }
   }

@@ -1,6 +1,7 @@
 // Tells a sentence's figures from its other numbers, such as dates and the names of holds.
 import json { Json }
 import ./amount { Amount, Mark }
+import ./shorthand
 import ./style { Direction }
 import ./terms
 import ./tokens { Token }
@@ -143,6 +144,7 @@ fn Scanner.is_fragment(self, at: Size, last: Size, numeral: Numeral) -> Bool {
       or [at - 1, at - 2].any(i => @word(i) is "hundred" | "thousand")
   }
 
+  if @is_times(at - 1) and not @is_package_size(at) { return true }
   ends_code = @is_joined(at - 2)
     and @is_joined(at - 1)
     and @word(at - 1) is "." | ","
@@ -150,7 +152,26 @@ fn Scanner.is_fragment(self, at: Size, last: Size, numeral: Numeral) -> Bool {
   ends_code
     or word.starts_with("0") and word.get(1) is some('0'..='9')
     or @is_joined(at - 1) and @word(at - 1) is "/" | "#" | "^"
-    or last == at and @is_joined(at) and (@tokens[at + 1].kind is :word or @word(at + 1) == "-")
+    or last == at and @runs_on(at)
+}
+
+// Whether a number is joined to a hyphen, or to a word other than its packages.
+fn Scanner.runs_on(self, at: Size) -> Bool {
+  if not @is_joined(at) { return false }
+  if @is_times(at + 1) { return not @is_package_size(at + 2) }
+  @word(at + 1) == "-" or @tokens[at + 1].kind is :word and not terms.is_counted(@word(at + 1))
+}
+
+// Whether a token is the x of "4x50".
+fn Scanner.is_times(self, at: Int) -> Bool {
+  @word(at) == "x" and @is_joined(at - 1) and @is_joined(at) and @tokens[at + 1].kind is :number
+}
+
+// Whether a number is the size of some packages, as in "50 kg" or "40 ft containers", and not one
+// side of "20x8 ft".
+fn Scanner.is_package_size(self, at: Int) -> Bool {
+  units.named(@word(at + 1)) is some(unit) and unit.dimension is not :length
+    or [at + 1, at + 2].any(i => terms.is_counted(@word(i)) and @word(i).ends_with("s"))
 }
 
 // "May" needs its capital, since "12 may be wet" is no date.
@@ -163,6 +184,7 @@ fn Scanner.is_date(self, at: Size) -> Bool {
   match @word(at).to_int() else terms.spelled_number(@word(at)) {
     some(1..=31) => @has_month(@before(at))
       or @has_month(at + 1)
+      or @word(at + 1) == "/" and is_month(@word(at + 2).cut('/').0)
       or @word(at + 1) is "to" | "and" and @word(at + 2).to_u64() is not none and @has_month(at + 3)
     some(1900..=2099) => is_month(@word(@before(at)))
       or @has_month(at + 1)
@@ -262,7 +284,12 @@ fn join_number_words(take all: List<Token>) -> List<Token> {
 
 // Returns a sentence's figures and clause breaks, in order.
 pub fn find(text: Str, names: Set<Text>) -> List<Span> {
-  scanner = Scanner { text, tokens: join_number_words(tokens.split(text)), names }
+  scanner = Scanner {
+    text,
+    tokens: shorthand.expand(join_number_words(tokens.split(text)), names),
+    names,
+  }
+
   var spans = List<Span>(), listed_name: Int? = none
   for at, token in scanner.tokens {
     if is_clause_break(token.text) {

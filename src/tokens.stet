@@ -1,6 +1,8 @@
 // Splits a sentence into words, numbers and symbols.
 import unicode
 import ./amount
+import ./terms
+import ./units
 
 pub type Kind = word | number | symbol
 
@@ -29,13 +31,26 @@ fn continues(kind: Kind, chars: [Char], at: Size) -> Bool {
   }
 }
 
+// Whether a word in lower case says what a number is a number of.
+pub fn is_measure(word: Str) -> Bool { terms.is_counted(word) or units.named(word) is not none }
+
+// Whether a word ends here though a number is joined to it, as in "bags/210" and "4x50". It began
+// at `first`.
+fn ends_before_number(word: Str, chars: [Char], first: Size, at: Size) -> Bool {
+  if chars.get(at) == '/' {
+    return is_digit_at(chars, at + 1) and is_measure(word.lower_ascii())
+  }
+
+  word is "x" | "X" and is_digit_at(chars, first - 1) and is_digit_at(chars, at)
+}
+
 // Leaves out spaces, and Markdown's marks for emphasis and code.
 pub fn split(text: Str) -> List<Token> {
   chars = text.char_list()
   var tokens = List<Token>(), at = 0, end = 0
   while at < chars.size {
     first = chars[at]
-    start = end
+    (start, first_at) = (end, at)
     kind: Kind = if starts_number(chars, at) {
       :number
     } else if unicode.is_letter(first) {
@@ -48,6 +63,7 @@ pub fn split(text: Str) -> List<Token> {
       end += chars[at].utf8_size()
       at += 1
       if not continues(kind, chars, at) { break }
+      if kind is :word and ends_before_number(text[start..end], chars, first_at, at) { break }
     }
 
     if not first.is_space() and first is not '*' | '_' | '`' {
