@@ -619,3 +619,11 @@ test "a new container doesn't silence a flagged figure that would be its last di
   expect ledger.see_sheet(text, "Cargo,Wet\nRice,7\nTea,1") == "unlinked; current"
   expect ledger.see_sheet(text, "Cargo,Wet\nRice,8\nMSKU1234567,1") == "unlinked; stale 8"
 }
+
+test "subtotals with no label that are added later double nothing" {
+  text = "Hold 2 gave 10,010 bags."
+  (first, second) = ("Hold,Shift,Bags\n1,Day,4210\n1,Night,3980", "2,Day,5120\n2,Night,4890")
+  var ledger = Ledger.new()
+  expect ledger.see_sheet(text, "{first}\n{second}") == "current"
+  expect ledger.see_sheet(text, "{first}\n,,8190\n{second}\n,,10010") == "current"
+}

@@ -1455,3 +1455,84 @@ test "a figure is seen straight after a code or a slash, and joined to its packa
     }
   })
 }
+
+test "a subtotal with no label is left out of its hold, and stays one through a correction"
+    with scenarios {
+  with_files(() => {
+    write_file(
+      "r.md",
+      """
+        Hold 1 gave 8,190 bags.
+
+        Hold 2 gave 10,010 bags.
+
+        In all 18,200 bags were landed.
+        """,
+    )
+
+    write_file(
+      "t.csv",
+      """
+        Hold,Shift,Bags
+        1,Day,4210
+        1,Night,3980
+        ,,8190
+        2,Day,5120
+        ,Night,4890
+        ,,10010
+        """,
+    )
+
+    expect run_command("check r.md t.csv --all") == CommandResult {
+      stdout: """
+        Hold 1 gave 8,190 bags.
+          r.md:1:13: ok: 8,190
+            t.csv (total of Bags for Hold 1) is 8,190
+
+        Hold 2 gave 10,010 bags.
+          r.md:3:13: ok: 10,010
+            t.csv (total of Bags for Hold 2) is 10,010
+
+        In all 18,200 bags were landed.
+          r.md:5:8: ok: 18,200
+            t.csv (total of Bags) is 18,200
+
+        3 figures: 3 ok.
+
+        """,
+    }
+
+    write_file(
+      "t.csv",
+      """
+        Hold,Shift,Bags
+        1,Day,4210
+        1,Night,3980
+        ,,8190
+        2,Day,5120
+        ,Night,4900
+        ,,10010
+        """,
+    )
+
+    expect run_command("check r.md t.csv --all") == CommandResult {
+      exit_code: 1,
+      stdout: """
+        Hold 1 gave 8,190 bags.
+          r.md:1:13: ok: 8,190
+            t.csv (total of Bags for Hold 1) is 8,190
+
+        Hold 2 gave 10,010 bags.
+          r.md:3:13: stale: 10,010 should be 10,020
+            t.csv (total of Bags for Hold 2) is 10,020
+
+        In all 18,200 bags were landed.
+          r.md:5:8: stale: 18,200 should be 18,210
+            t.csv (total of Bags) is 18,210
+
+        3 figures: 1 ok, 2 stale.
+
+        """,
+    }
+  })
+}
