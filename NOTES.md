@@ -80,6 +80,12 @@
   totals aren't among those rows, and a number under "No." counts as a label.
 - A total with no label stays one until a label is typed in it, wherever it moves and even if its
   sheet is missing for a while. If it changes as rows with none typed are added, it's the largest.
+- A row with no label typed is a subtotal if each of its numbers equals the sum of the rows just above
+  that share their first label, there are two or more of those, and not all its numbers are zero. They
+  go back as far as that label does, or to a total row. A last row that so adds up the whole sheet is
+  its total instead.
+- Such a subtotal stays one as a total with no label does, among its own hold's rows. It takes that
+  first label, and no other.
 - A sheet's decimal mark is judged from its cells, and semicolons suggest a comma. A file that isn't
   UTF-8 is read as Latin-1.
 - If a header has no unit, bare numbers take the one unit that other cells of their column have.

@@ -45,7 +45,9 @@ If you reword a flagged figure's sentence and mistype the correction, the new nu
 and stays flagged. That's a guess too, which `relink` ends. Deleting the sentence ends its warning.
 
 A column's total leaves out the sheet's own: a row that says "total" or just "Sum", or a last row
-with no label typed in it that adds up the rows above, to something other than zero.
+with no label typed in it that adds up the rows above, to something other than zero. It also
+leaves out a subtotal with no label: a row whose numbers all equal the sums of two or more rows just
+above that share their first label, such as a hold. Either stays a total through later corrections.
 
 | A figure is | When |
 |-|-|
@@ -125,7 +127,9 @@ These get no source, so look for them in `check --all`:
 
 **Blank labels**
 - A label that was only forgotten is taken from above too, so its row is counted in that group with no
-  warning. So is a subtotal that has no label at all.
+  warning. So is a subtotal with no label that has never been seen to add up, or that adds up only some
+  of the rows with its first label, as one hold's does under a date. A row that equals those above by
+  chance is left out as a subtotal, until you type its hold.
 - A last row with no label typed in it is taken for the total if one of its numbers equals the sum
   above, unless you'd typed its labels before you merged them. If that's by chance, type its hold.
 - If a "total" such as "Total Energies" is merged down rows that have no other label, they take the
@@ -151,8 +155,8 @@ These get no source, so look for them in `check --all`:
 - A heading that's changed while other sections are added or removed may be taken for a move.
 
 **Totals**
-- A row with no label is added in unless it has been seen as the last row, adding up two or more
-  that have or take one. So is one called "Sum of holds", and a header of numbers.
+- A row with no label is added in unless it has been seen as a subtotal, or as the last row, adding
+  up two or more that have or take one. So is one called "Sum of holds", and a header of numbers.
 - A receiver called "Total Energies" is left out with no warning. So is a last row with no label that
   equals a sum by chance, or a row with none that's added or changed as such a total is removed.
 - A figure that's linked to a total row's own cell follows that cell, and not the rows above. That

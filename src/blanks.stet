@@ -3,6 +3,7 @@ import ./cells
 import ./pairing { Pairing }
 import ./rows
 import ./sheet { Blanks, Row, Sheet }
+import ./subtotals
 import ./totals
 
 part proofs/blanks
@@ -138,6 +139,44 @@ fn settle(edit tally: Sheet) {
 // An older REPORT.links has its rows as they're written, and may not have its totals marked.
 pub fn upgrade(edit saved: Sheet) {
   if saved.rows.all(row => row.blanks is none) { settle(edit saved) }
+  if not has_bare_row(saved) { return }
+  for at in subtotals.find(saved) {
+    saved.rows[at] = Row { ..saved.rows[at].as_written(), is_bare_total: true, is_subtotal: true }
+  }
+
+  totals.mark_closing_sum(edit saved)
+}
+
+// Whether some row may be a subtotal that isn't marked as one.
+fn has_bare_row(tally: Sheet) -> Bool {
+  tally.rows.any(row => not row.is_subtotal and subtotals.is_bare(tally, row))
+}
+
+fn mark_as_subtotals(edit tally: Sheet, found: [Size]) {
+  claim tally.has_same_cells(old tally)
+  claim every at, row in tally.rows { row.blanks == (old tally).rows[at].blanks }
+
+  for at in found {
+    tally.rows[at].is_bare_total = true
+    tally.rows[at].is_subtotal = true
+  }
+}
+
+// Marks the subtotals of `later`, as it's written: those that it had, and those that add up now.
+fn mark_subtotals(earlier: Sheet, edit later: Sheet, columns: Pairing, written_pairs: Pairing) {
+  claim later.has_same_cells(old later)
+  claim every at, row in later.rows { row.blanks == (old later).rows[at].blanks }
+
+  if earlier.rows.any(row => row.is_subtotal) {
+    (before, after) = (all_filled(earlier), all_filled(later))
+    known = subtotals.follow(before, after, rows.follow(before, after, columns), written_pairs)
+    mark_as_subtotals(edit later, known.keys())
+  }
+
+  if has_bare_row(later) {
+    found = subtotals.find(Sheet { ..later, rows: filled_rows(later, takers(later)) })
+    mark_as_subtotals(edit later, found)
+  }
 }
 
 fn has_taken_any(tally: Sheet) -> Bool {
@@ -150,6 +189,10 @@ fn is_left_blank(tally: Sheet, row: Row) -> Bool {
   leading_blanks(tally, row) > 0 and (row.is_gone or tally.is_total_row(row))
 }
 
+fn is_unchanged(earlier: Row, later: Row) -> Bool {
+  earlier.cells.filter(cell => cell != "") == later.cells.filter(cell => cell != "")
+}
+
 // Notes the rows of `later` that have had labels typed where they now take the same ones.
 fn note_merges(earlier: Sheet, edit later: Sheet, columns: Pairing, written_pairs: Pairing) {
   claim later.has_same_cells(old later)
@@ -158,6 +201,13 @@ fn note_merges(earlier: Sheet, edit later: Sheet, columns: Pairing, written_pair
   if not has_blanks(later) { return }
   same = rows.unchanged(earlier, all_filled(later), columns)
   for to in 0..later.rows.size {
+    // A subtotal may have the very numbers of a row that has just been corrected.
+    if written_pairs.earlier_of[to] is some(from)
+        and earlier.rows[from].is_subtotal
+        and is_unchanged(earlier.rows[from], later.rows[to]) {
+      continue
+    }
+
     count = leading_blanks(later, later.rows[to])
     before = earlier.rows[same.earlier_of[to] else written_pairs.earlier_of[to] else continue]
     has_merged = same.earlier_of[to] is not none and count > (before.blanks?.count else 0)
@@ -188,6 +238,7 @@ pub fn fill_and_follow(earlier: Sheet, edit later: Sheet, columns: Pairing) -> P
 
   note_merges(earlier, edit later, columns, written_pairs)
   totals.mark(edit later, earlier, written_pairs)
+  mark_subtotals(earlier, edit later, columns, written_pairs)
   settle(edit later)
   if not has_taken and not has_taken_any(later) { return written_pairs }
 

@@ -118,3 +118,35 @@ test "a merged row isn't taken for a total that's deleted, nor a total for a del
 test "a total's row keeps a hold that was typed in it and merged" {
   expect origins("Hold,Shift,Bags", "1,Day,5 1,Total,6", "1,Day,5 ,Total,6") == [0, 1]
 }
+
+test "a row with no label is a subtotal if all its numbers add up the hold above" {
+  (rows, expected) = each(
+    ("1,10,1 1,20,2 ,30,3", "1,10,1 1,20,2 *,30,3"),
+    ("1,10, ,20, ,30.0,0", "1,10, 1,20, *,30.0,0"),
+    ("1,10,1 1,20,2 ,30,", "1,10,1 1,20,2 *,30,"),
+    ("1,1,1 1,2,1 ,3,2 1,4,1 1,5,1 ,9,2", "1,1,1 1,2,1 *,3,2 1,4,1 1,5,1 *,9,2"),
+    ("1,10,1 1,20,2 ,30,4", "1,10,1 1,20,2 1,30,4"),
+    ("1,0,0 1,0,0 ,0,0", "1,0,0 1,0,0 1,0,0"),
+    ("1,10,1 ,10,1", "1,10,1 1,10,1"),
+    ("1,10,1 3,20,2 ,30,3", "1,10,1 3,20,2 3,30,3"),
+  )
+  expect read_as("Hold,Bags,Wet", ["{rows} 2,7,7"]) == "{expected} 2,7,7"
+}
+
+test "merging makes no subtotal, and typing a label ends one" {
+  (typed, merged) = ("1,10 1,20 1,30 2,7", "1,10 ,20 ,30 2,7")
+  expect read_as("Hold,Bags", [merged]) == "1,10 1,20 *,30 2,7"
+  expect read_as("Hold,Bags", each([typed, merged, merged], [merged, merged, typed])) == typed
+}
+
+test "a subtotal is told from rows that have its numbers" {
+  expect read_as("Hold,Wet", ["1,0 1,5 ,5 2,7", "1,0 1,6 ,5 2,7"]) == "1,0 1,6 *,5 2,7"
+  expect read_as("Hold,Wet", ["1,3 1,2 ,5 2,7", "1,3 1,5 ,9 2,7"]) == "1,3 1,5 *,9 2,7"
+  expect read_as("Hold,Wet", ["1,3 ,2 ,5 2,4 ,5 ,9", "1,3 ,3 ,6 2,4 ,5 ,9 3,1"])
+    == "1,3 1,3 *,6 2,4 2,5 *,9 3,1"
+}
+
+test "a subtotal that was left behind goes with its hold when that's corrected" {
+  expect read_as("Hold,Bags", ["1,10 ,20 ,30 2,7", "1,11 ,20 ,30 2,7", "3,11 ,20 ,30 2,7"])
+    == "3,11 3,20 *,30 2,7"
+}

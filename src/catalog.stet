@@ -6,6 +6,7 @@ import ./labels
 import ./pairing { positions }
 import ./report { Sentence }
 import ./sheet { Group, Row, Sheet }
+import ./subtotals
 import ./terms
 import ./units { Quantity, Unit }
 
@@ -95,9 +96,10 @@ pub fn Catalog.new(book: Book) -> Catalog {
     var seen = Set<Text>()
     for at, row in tally.rows {
       (is_sum, is_total) = (tally.is_labelled_sum(row), tally.is_total_row(row))
+      subtotal = subtotals.with_hold(tally, at)
       var row_terms = Set<Text>()
       for column in label_columns {
-        cell = row.cells[column]
+        cell = if subtotal is some(own) { own.cells[column][..] } else { row.cells[column][..] }
         if cell == "" { continue }
         found = if is_sum and cells.says_only_sum(cell) {
           total_terms
@@ -294,7 +296,7 @@ pub fn Catalog.describe(self, source: Source, value: Quantity?) -> Text {
 
   row_at = place.row
     else return describe_total(tally, header, header, value, rows_of_text(tally, place.column).size)
-  row = tally.rows[row_at]
+  row = subtotals.with_hold(tally, row_at) else tally.rows[row_at]
   title = (spelled_labels(tally, row) + [header]).join(", ")
   if row.is_gone or column.is_gone { return "{tally.name} ({title}) is gone" }
   cell = row.cells[place.column]

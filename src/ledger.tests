@@ -627,3 +627,9 @@ test "subtotals with no label that are added later double nothing" {
   expect ledger.see_sheet(text, "{first}\n{second}") == "current"
   expect ledger.see_sheet(text, "{first}\n,,8190\n{second}\n,,10010") == "current"
 }
+
+test "a subtotal with no label is its hold's, and no other's" {
+  sheet_text = "Hold,Bags\n1,4210\n1,3980\n,8190\n2,5120"
+  var ledger = Ledger.new()
+  expect ledger.see_sheet("Hold {each(2, 3)} gave 8,190 bags.", sheet_text) == "unlinked"
+}

@@ -37,6 +37,8 @@ pub data Row {
   is_gone: Bool = false,
   // It has no label, and is known to be a total, whether or not it still adds up.
   is_bare_total: Bool = false,
+  // It's such a total, but only of the hold above it.
+  is_subtotal: Bool = false,
   blanks: Blanks? = none,
   // It has gone to another sheet, where it has this id.
   moved_id: Int? = none,

@@ -19,7 +19,9 @@ fn adds_up(tally: Sheet, row: Size) -> Bool {
 fn closing_sum(tally: Sheet) -> Size? {
   last = try tally.rows.find_last_where(row => not row.is_gone)
   if tally.rows[last].is_merged() or tally.has_label(tally.rows[last].as_written()) { return none }
-  if last < 2 or not tally.has_label(tally.rows[last - 1]) { return none }
+  if last < 2 or not (tally.has_label(tally.rows[last - 1]) or tally.rows[last - 1].is_subtotal) {
+    return none
+  }
 
   added = tally.rows[..last].filter(row => not tally.is_total_row(row))
   if added.size < 2 or not added.all(row => tally.has_label(row)) { return none }
@@ -38,11 +40,12 @@ pub fn awaited(tally: Sheet) -> List<Size> {
   positions(tally.rows.size).filter(at => tally.rows[at].is_bare_total)
 }
 
-// Returns the totals to look for in the next version.
+// Returns the totals to look for in the next version, apart from subtotals.
 fn known(tally: Sheet, rows: Pairing) -> List<Size> {
   away = awaited(tally)
   positions(tally.rows.size).filter(at => {
     row = tally.rows[at]
+    if row.is_subtotal { return false }
     away.has(at) or row.is_bare_total and (not row.is_gone or rows.later_of[at] is not none)
   })
 }
@@ -51,6 +54,13 @@ fn magnitude(tally: Sheet, at: Size) -> F64 {
   tally.rows[at].cells
     .filter_map(cell => cells.quantity(cell, tally.mark))
     .sum(number => number.amount.approximate().abs())
+}
+
+// Among new rows with no label, a total that has been added up again is the largest.
+pub fn likeliest_heir(earlier: Sheet, from: Size, later: Sheet, heirs: [Size]) -> Size? {
+  before = magnitude(earlier, from)
+  heirs.first_where(to => magnitude(later, to) == before)
+    else heirs.max_by(to => magnitude(later, to))
 }
 
 // Marks the rows of `later`, as it's written, that go on from a total with no label.
@@ -69,11 +79,7 @@ pub fn mark(edit later: Sheet, earlier: Sheet, rows: Pairing) {
         and (not later.rows[to].is_merged() or to + 1 == later.rows.size and adds_up(later, to))
     })
 
-    // Among new rows with no label, a total that has been added up again is the largest.
-    before = magnitude(earlier, from)
-    heir = heirs.first_where(to => magnitude(later, to) == before)
-      else heirs.max_by(to => magnitude(later, to))
-      else continue
+    heir = likeliest_heir(earlier, from, later, heirs) else continue
     later.rows[heir].is_bare_total = true
   }
 }
