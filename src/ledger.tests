@@ -633,3 +633,11 @@ test "a subtotal with no label is its hold's, and no other's" {
   var ledger = Ledger.new()
   expect ledger.see_sheet("Hold {each(2, 3)} gave 8,190 bags.", sheet_text) == "unlinked"
 }
+
+test "a weight isn't taken from a total of bags and kilograms" {
+  text = "Hold 1 had 12 wet bags and gave 1,243.7 t."
+  items = "Item,Hold 1,Hold 2\nWet bags,12,4\nNet weight (kg),1243700,818500"
+  var ledger = Ledger.new()
+  expect ledger.see_sheet(text, items) == "current; current"
+  expect ledger.see_sheet(text, items.replace(",12,", ",60,")) == "stale 60; current"
+}

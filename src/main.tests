@@ -1536,3 +1536,46 @@ test "a subtotal with no label is left out of its hold, and stays one through a 
     }
   })
 }
+
+test "a lot is known by a name such as B5, and a row of weights by its unit" with scenarios {
+  with_files(() => {
+    write_file(
+      "r.md",
+      """
+        Lot B5 gave 5,120 bags.
+
+        Lot B6 gave 10,010 bags.
+
+        Lot B5 gave 3,980 bags by night.
+
+        Hold 1 had 12 wet bags and gave 1,243.7 t.
+        """,
+    )
+
+    write_file("t.csv", "Lot,Shift,Bags\nB5,Day,4210\n,Night,3980\nB6,Day,5120\n,Night,4890\n")
+    write_file("u.csv", "Item,Hold 1,Hold 2\nWet bags,12,4\nNet weight (kg),1243700,818500\n")
+    expect run_command("check r.md t.csv u.csv --all") == CommandResult {
+      stdout: """
+        Lot B5 gave 5,120 bags.
+          r.md:1:13: no source: 5,120
+
+        Lot B6 gave 10,010 bags.
+          r.md:3:13: ok: 10,010
+            t.csv (total of Bags for B6) is 10,010
+
+        Lot B5 gave 3,980 bags by night.
+          r.md:5:13: ok: 3,980
+            t.csv C3 (B5, Night, Bags) is 3980
+
+        Hold 1 had 12 wet bags and gave 1,243.7 t.
+          r.md:7:12: ok: 12
+            u.csv B2 (Wet bags, Hold 1) is 12
+          r.md:7:33: ok: 1,243.7 t
+            u.csv B3 (Net weight (kg), Hold 1) is 1243700
+
+        5 figures: 1 no source, 4 ok.
+
+        """,
+    }
+  })
+}
