@@ -169,6 +169,10 @@
   isn't linked to that cell. A word that both rows have mentions neither. A header's word names no
   row, nor does a package word in a longer label. "Total" names a total's row, even one that's
   labelled "Sum", but "all" doesn't.
+- A figure's unit mentions a row that's labelled with its kind, by a unit or by "weight" or "volume",
+  unless the column's header gives a unit or packages. It counts as a word in the clause, but a name
+  such as "hold 2" still rules the row out. Nor is such a figure linked to a total of rows that aren't
+  all labelled with one kind, if any is.
 - A sentence that names hold 2 isn't linked to hold 1's row, even if there's no hold 2, unless its
   clause mentions that row by more than a date. The same goes for container numbers.
 - A sentence that names one row may be linked to a column's total.

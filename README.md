@@ -172,6 +172,9 @@ These get no source, so look for them in `check --all`:
   over, and gets the link of that place.
 
 **Names and rows**
+- A figure's unit mentions a row that's labelled with that kind, as "t" does "Net (kg)" or "Weight". So
+  "96.7 t net" passes by a row "Gross (kg)", if the row "Net" gives no unit. A label's unit isn't used
+  to convert its numbers, and where no label gives one, a weight may be linked to the column's total.
 - A number after a slash is only a figure if the slash follows packages or a unit. So the 3 of "12
   wet/3 torn" isn't watched, and nor is the count in "BL-102/1926 bags".
 - A small figure that a label spells, as a row "Rice 12" does "rice 12", isn't watched while that

@@ -2,18 +2,20 @@
 import ./book { Book, Source }
 import ./cells
 import ./glossary { Glossary, Phrase }
+import ./groups
 import ./labels
 import ./pairing { positions }
 import ./report { Sentence }
 import ./sheet { Group, Row, Sheet }
 import ./subtotals
 import ./terms
-import ./units { Quantity, Unit }
+import ./units { Dimension, Quantity, Unit }
 
 // Positions in the book. A total has no row.
 data Place { sheet: Size, column: Size, row: Size? }
 
-data RowEntry { sheet_id: Int, at: Size, terms: Set<Text>, is_total: Bool }
+// `kind` is the kind of quantity that a label says the row has.
+data RowEntry { sheet_id: Int, at: Size, terms: Set<Text>, is_total: Bool, kind: Dimension? }
 
 // A group's labels are positions in its sheet's glossary.
 data GroupEntry {
@@ -29,7 +31,14 @@ data GroupEntry {
 data Grouped { glossary: Glossary, text_rows: List<List<Size>> }
 
 // A column's terms are those of its header and of its sheet's name.
-data ColumnEntry { sheet: Size, at: Size, header: Set<Text>, terms: Set<Text> }
+data ColumnEntry {
+  sheet: Size,
+  at: Size,
+  header: Set<Text>,
+  terms: Set<Text>,
+  // Its header gives a unit or packages, which a row's label can't change.
+  has_own_kind: Bool,
+}
 
 // What a sheet has now, without the rows and columns that have gone.
 pub data SheetEntry {
@@ -56,6 +65,13 @@ pub data Labels {
   header: read Set<Text>,
   column: read Set<Text>,
   is_group: Bool,
+  // The kind of quantity that a cell has by its row's label.
+  kind: Dimension? = none,
+}
+
+// Returns the row's term for its kind of quantity, if a figure's unit is of that kind.
+pub fn Labels.term_for(self, unit: Unit?) -> Text? {
+  if @kind is some(kind) and unit?.dimension == kind { terms.of_kind(kind) } else { none }
 }
 
 pub type Catalog {
@@ -67,6 +83,8 @@ pub type Catalog {
   columns: Map<(Int, Int), ColumnEntry> = Map(),
   groups: Map<(Int, Int), GroupEntry> = Map(),
   grouped: Map<Int, Grouped> = Map(),
+  // The totals of rows that are labelled with different kinds of quantity.
+  mixed: Set<Source> = Set(),
 }
 
 fn spelled_labels(tally: Sheet, row: Row) -> List<Text> {
@@ -87,13 +105,15 @@ pub fn Catalog.new(book: Book) -> Catalog {
         if column.role is :measure { present.number_headers.push(header) }
       }
 
-      entry = ColumnEntry { sheet: sheet_at, at, header, terms: header.union(title) }
+      has_own_kind =
+        cells.header_unit(column.header) is not none or header.any(term => terms.is_package(term))
+      entry = ColumnEntry { sheet: sheet_at, at, header, terms: header.union(title), has_own_kind }
       catalog.note_names(entry.terms)
       catalog.columns[(tally.id, column.id)] = entry
     }
 
     label_columns = tally.label_columns()
-    var seen = Set<Text>()
+    var seen = Set<Text>(), kinds = Map<Str, Dimension?>()
     for at, row in tally.rows {
       (is_sum, is_total) = (tally.is_labelled_sum(row), tally.is_total_row(row))
       subtotal = subtotals.with_hold(tally, at)
@@ -113,6 +133,13 @@ pub fn Catalog.new(book: Book) -> Catalog {
         }
       }
 
+      kind = label_columns
+        .filter_map(column => {
+          cell = row.cells[column]
+          kinds.get_or_insert_by(cell, () => cells.label_kind(cell))
+        })
+        .first()
+      if kind is some(found) { row_terms.add(terms.of_kind(found)) }
       if not row.is_gone {
         present.row_ids.push(row.id)
         for term in row_terms {
@@ -126,15 +153,42 @@ pub fn Catalog.new(book: Book) -> Catalog {
       }
 
       catalog.note_names(row_terms)
-      catalog.rows[row.id] = RowEntry { sheet_id: tally.id, at, terms: row_terms, is_total }
+      catalog.rows[row.id] = RowEntry { sheet_id: tally.id, at, terms: row_terms, is_total, kind }
     }
 
     catalog.sheets.push(present)
   }
 
-  for sheet_at in 0..book.sheets.size { catalog.note_groups(sheet_at) }
+  for sheet_at, tally in book.sheets {
+    catalog.note_groups(sheet_at)
+    catalog.note_mixed_totals(tally)
+  }
+
   catalog
 }
+
+fn Catalog.note_mixed_totals(edit self, tally: Sheet) {
+  kinds = tally.rows.map(row => @rows[row.id].kind)
+  if kinds.all(kind => kind is none) { return }
+  members = groups.members(tally, tally.groups)
+  for at, column in tally.columns {
+    if @columns[(tally.id, column.id)].has_own_kind { continue }
+    is_added = tally.rows.map(row => tally.addend(row, at) is not none)
+    if are_mixed(positions(kinds.size), is_added, kinds) { @mixed.add(:total(tally.id, column.id)) }
+    for group_at, rows in members {
+      if are_mixed(rows, is_added, kinds) {
+        @mixed.add(:group(tally.id, tally.groups[group_at].id, column.id))
+      }
+    }
+  }
+}
+
+fn are_mixed(rows: [Size], is_added: [Bool], kinds: [Dimension?]) -> Bool {
+  Set.of(rows.filter(row => is_added[row]).map(row => kinds[row])).size > 1
+}
+
+// Whether a source adds up different kinds of quantity, such as bags and kilograms.
+pub fn Catalog.is_mixed(self, source: Source) -> Bool { @mixed.has(source) }
 
 fn Catalog.note_groups(edit self, sheet_at: Size) {
   tally = @book.sheets[sheet_at]
@@ -183,7 +237,11 @@ pub fn Catalog.labels_of(self, source: Source) -> Labels? {
     :total(sheet_id, column) => (try @columns.get((sheet_id, column))).labels_in(total_terms)
     :cell(row_id, column) => {
       row = try @rows.get(row_id)
-      (try @columns.get((row.sheet_id, column))).labels_in(row.terms)
+      entry = try @columns.get((row.sheet_id, column))
+      Labels {
+        ..entry.labels_in(row.terms),
+        kind: if entry.has_own_kind { none } else { row.kind },
+      }
     }
     :group(sheet_id, id, column) => {
       group = try @groups.get((sheet_id, id))

@@ -2,7 +2,7 @@
 import unicode
 import ./amount { Amount, Mark }
 import ./terms
-import ./units { Quantity, Unit }
+import ./units { Dimension, Quantity, Unit }
 
 // Reads a cell such as 12, 12.5 t, $1,200, (40), 3 bags or nil.
 pub fn quantity(cell: Str, mark: Mark) -> Quantity? {
@@ -73,6 +73,27 @@ pub fn header_unit(header: Str) -> Unit? {
   }
 
   none
+}
+
+// Finds the kind of quantity that a row's label says it has, as "Net (kg)" and "Weight" do. "Rice
+// 25 kg", "Grade L" and "MT Star" don't.
+pub fn label_kind(label: Str) -> Dimension? {
+  words = terms.pieces(label)
+  if words.any(word => word is "weight" | "wt") { return :mass }
+  if words.has("volume") { return :volume }
+  if not label.has('%')
+      and not words.any(word => units.named(word) is not none or word == "cubic") {
+    return none
+  }
+
+  text = label.cut_last('(').1 else label
+  parts = text.replace(".", " ").words().map(word => copy word)
+  for at, part in parts {
+    is_initials = part.size <= 2 and part.bytes.all(byte => byte is 'A'..='Z')
+    if part[0].is_digit() or is_initials and (part.size == 1 or at + 1 < parts.size) { return none }
+  }
+
+  header_unit(text)?.dimension
 }
 
 // "Hold" and "Lot no." name their rows, but "No." alone may count something.

@@ -33,3 +33,11 @@ test "a package's size is never its column's unit, and a weight's unit always is
     each("{packages} ({unit})", "{packages}, day {size} ({unit})", "Pier {written}")
   ) == units.named(unit)
 }
+
+test "the kind of quantity in a row's label" {
+  expect label_kind(each("Net weight", "Hold 1 net (kg)", "net_kg", "Landed MT", "Tonnes")) == :mass
+  expect label_kind(each("Oil (L)", "Oil, m3", "Volume")) == :volume
+  expect label_kind("Moisture %") == :ratio
+  expect label_kind(each("Wet bags", "Rice 25 kg", "Bags (50 kg)", "Grade L", "MT Star", "B/L", ""))
+    is none
+}

@@ -85,6 +85,7 @@ fn weigh(labels: Labels, figure: Figure, sentence: Sentence) -> Evidence {
     if found > 0 { is_column_named = true }
   }
 
+  if labels.term_for(figure.numeral.unit) is not none { is_row_named = true }
   Evidence { score, is_named: is_row_named or is_column_named }
 }
 
@@ -149,7 +150,7 @@ fn Linker.evidence(self, source: Source, figure: Figure, sentence: Sentence) -> 
     if @is_whole_column(source) { evidence.score += weight(terms.total, figure, sentence) }
   }
 
-  // The t of "18 t" points to a column of weights as much as a word beside it would.
+  // The t of "18 t" points to a column or row of weights as much as a word beside it would.
   if @has_like_unit(source, figure) { evidence.score += clause_weight }
   evidence
 }
@@ -164,14 +165,17 @@ fn Linker.is_whole_column(self, group: Source) -> Bool {
 fn Linker.has_like_unit(self, source: Source, figure: Figure) -> Bool {
   shown = figure.numeral.unit else return false
   @unit_of(source)?.dimension == shown.dimension
+    or @catalog.labels_of(source)?.kind == shown.dimension
 }
 
 fn Linker.unit_of(self, source: Source) -> Unit? {
   @catalog.column_unit(source) else @values.get(source)?.unit
 }
 
-// Nearly every small number is in some cell, so its words have to say what it counts.
+// Nearly every small number is in some cell, so its words have to say what it counts. And a total
+// of bags and kilograms only gives a weight by chance.
 fn Linker.may_be_chance(self, source: Source, figure: Figure, sentence: Sentence) -> Bool {
+  if figure.numeral.unit is not none and @catalog.is_mixed(source) { return true }
   if not figure.numeral.is_small() or @has_like_unit(source, figure) { return false }
   own = @catalog.labels_of(source) else return true
   if own.header.any(term => is_mentioned(term, own, figure, sentence)) { return false }

@@ -267,3 +267,11 @@ test "a figure isn't part of a date, nor is a lot's number" {
 test "nor is a figure with a decimal point the day of the month before it" {
   expect sources("In January 12.5 were wet.", "Date,Wet\n6 Jan,12.5\n12 Jan,12.5") == "B2|B3"
 }
+
+test "a unit doesn't mention a row of weights in the place of another, or under a header's unit" {
+  weights = "Item,Hold 1\nWet bags,12\nGross (kg),96700\nNet (kg),96300"
+  expect sources("Hold 1 had 12 wet bags and gave 96.3 t net.", weights) == "B2 B4"
+  expect sources("Hold 1 gave 96.7 t net.", weights) == "-"
+  expect sources("Of the net, we landed 96.7 t.", weights) == "-"
+  expect sources("The tea gave 96.3 t.", "Cargo,Net (t)\nRice (kg),96.3\nTea,12") == "-"
+}

@@ -115,6 +115,15 @@ spec fn has_rival_row(catalog: Catalog, own: Labels, figure: Figure, sentence: S
 
   fits_another_row(catalog, own, sentence.terms, says_total)
     and (not clause_mentions_row or fits_another_row(catalog, own, figure.terms, says_total))
+    and if own.term_for(figure.numeral.unit) is some(kind) {
+      fits_another_row(catalog, own, with_term(sentence.terms, kind), says_total)
+    }
+}
+
+fn with_term(words: Set<Text>, added: Text) -> Set<Text> {
+  claim every term: Text { result.has(term) == (words.has(term) or term == added) }
+
+  words.union(Set.of([added]))
 }
 
 // Whether one of a sentence's subjects is another row than the source's, which nothing mentions.
@@ -285,13 +294,20 @@ fn is_about_row(term: Str, row: Set<Text>) -> Bool {
 }
 
 // A sentence may be about both the rice and the rice bran, so a clause that mentions the source's
-// row has the last word.
+// row has the last word. A figure's unit mentions a row that's labelled with its kind.
 fn Wording.names_other_row(edit self, own: Labels) -> Bool {
   claim result == has_rival_row(@rivals.catalog, own, @figure, @sentence)
 
   in_sentence = @row_names(own, @sentence.terms)
   proof names_stand_for_words(@rivals.catalog, own, in_sentence, @sentence.terms, @says_total)
   if not @favours_other_row(own, in_sentence) { return false }
+  if own.term_for(@figure.numeral.unit) is some(kind) {
+    words = with_term(@sentence.terms, kind)
+    with_unit = @row_names(own, words)
+    proof names_stand_for_words(@rivals.catalog, own, with_unit, words, @says_total)
+    if not @favours_other_row(own, with_unit) { return false }
+  }
+
   in_clause = @row_names(own, @figure.terms)
   proof names_stand_for_words(@rivals.catalog, own, in_clause, @figure.terms, @says_total)
   not in_clause.any(term => own.row.has(term)) or @favours_other_row(own, in_clause)

@@ -6,7 +6,7 @@
 // tell it from the B of "B/L".
 import text_search
 import unicode
-import ./units
+import ./units { Dimension }
 
 fn word_set(words: Str) -> Set<Text> { Set.of(words.words().map(word => copy word)) }
 
@@ -50,6 +50,9 @@ const digit = ascii_set("0123456789")
 
 // The term that stands for a column's total.
 pub const total = "total"
+
+// The term of a row that's labelled with a kind of quantity. No word has it.
+pub fn of_kind(kind: Dimension) -> Text { "={kind.name}" }
 
 // These five take a word in lower case.
 pub fn is_filler(word: Str) -> Bool { filler.has(word) }
