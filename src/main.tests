@@ -1579,3 +1579,38 @@ test "a lot is known by a name such as B5, and a row of weights by its unit" wit
     }
   })
 }
+
+// This was saved with the 5,120 linked to lot B6, the 10,010 to its subtotal's cell and the weight
+// to a total of bags and kilograms. The 210.5 wasn't seen.
+const fifth_edition_links: [u8] = embed "fifth_edition.links"
+
+test "links that wouldn't be made now are kept, and a saved sheet's subtotal is known"
+    with scenarios {
+  with_files(() => {
+    write_file("r.md.links", fifth_edition_links)
+    listed = check_folder([
+      (
+        "r.md",
+        """
+          ## Lot B5
+          It gave 5,120 drums.
+          ## Holds
+          Hold 1 gave 4,210 bags/210.5 t.
+
+          Hold 2 gave 10,010 bags.
+
+          Hold 3 had 12 wet bags and gave 1,243.7 t.
+          """,
+      ),
+      ("s/a.csv", "Lot,Drums\nB5,77\nB6,5125"),
+      ("s/b.csv", "Hold,Bags,Net (t)\n1,4200,210.5\n2,5130,\n2,4890,\n,10015,"),
+      ("s/c.csv", "Item,Hold 3\nWet bags,60\nNet (kg),1243700"),
+    ]).stdout
+    for number in ["5,125", "4,200", "10,015", "60", "1,243.8 t"] {
+      expect listed.contains("should be {number}\n")
+    }
+
+    expect listed.contains("ok: 210.5 t") and listed.contains("b.csv B5 (Hold 2, Bags) is 10015")
+    expect run_command("relink r.md s --at 8:33").stdout.contains("c.csv B3 (Net (kg), Hold 3)")
+  })
+}
