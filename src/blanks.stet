@@ -140,9 +140,10 @@ fn settle(edit tally: Sheet) {
 pub fn upgrade(edit saved: Sheet) {
   if saved.rows.all(row => row.blanks is none) { settle(edit saved) }
   if not has_bare_row(saved) { return }
-  for at in subtotals.find(saved) {
-    saved.rows[at] = Row { ..saved.rows[at].as_written(), is_bare_total: true, is_subtotal: true }
-  }
+  found = subtotals.find(saved)
+  saved.rows = List.filled_by(saved.rows.size, at => {
+    if found.has(at) { saved.rows[at].as_written().as_subtotal() } else { saved.rows[at] }
+  })
 
   totals.mark_closing_sum(edit saved)
 }
@@ -152,14 +153,13 @@ fn has_bare_row(tally: Sheet) -> Bool {
   tally.rows.any(row => not row.is_subtotal and subtotals.is_bare(tally, row))
 }
 
-fn mark_as_subtotals(edit tally: Sheet, found: [Size]) {
+fn mark_as_subtotals(edit tally: Sheet, found: Set<Size>) {
   claim tally.has_same_cells(old tally)
   claim every at, row in tally.rows { row.blanks == (old tally).rows[at].blanks }
 
-  for at in found {
-    tally.rows[at].is_bare_total = true
-    tally.rows[at].is_subtotal = true
-  }
+  tally.rows = List.filled_by(tally.rows.size, at => {
+    if found.has(at) { tally.rows[at].as_subtotal() } else { tally.rows[at] }
+  })
 }
 
 // Marks the subtotals of `later`, as it's written: those that it had, and those that add up now.
@@ -170,7 +170,7 @@ fn mark_subtotals(earlier: Sheet, edit later: Sheet, columns: Pairing, written_p
   if earlier.rows.any(row => row.is_subtotal) {
     (before, after) = (all_filled(earlier), all_filled(later))
     known = subtotals.follow(before, after, rows.follow(before, after, columns), written_pairs)
-    mark_as_subtotals(edit later, known.keys())
+    mark_as_subtotals(edit later, known)
   }
 
   if has_bare_row(later) {

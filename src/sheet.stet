@@ -101,6 +101,8 @@ pub fn Row.as_written(self) -> Row {
 // The id that its links have, wherever it is now.
 pub fn Row.linked_id(self) -> Int { @moved_id else @id }
 
+pub fn Row.as_subtotal(self) -> Row { Row { ..self, is_bare_total: true, is_subtotal: true } }
+
 pub fn Row.is_merged(self) -> Bool { @blanks?.were_typed == true }
 
 fn Row.filled(self) -> Int { @cells.count(cell => cell != "") }

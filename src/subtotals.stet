@@ -51,13 +51,16 @@ fn Run.is_added_up_by(self, tally: Sheet, row: Row) -> Bool {
 
 // Returns the rows that add up the hold above them, in a sheet whose blanks have been filled in. A
 // last row that adds up all the others is the sheet's own total.
-pub fn find(filled: Sheet) -> List<Size> {
+pub fn find(filled: Sheet) -> Set<Size> {
+  // A row that has a label, or had one before it was merged, is never taken for one.
+  claim every at in result { filled.rows.get(at) is some(row) and is_bare(filled, row) }
+
   count = filled.rows.partition_point(row => not row.is_gone)
-  var found = List<Size>(), run = Run {}, added = 0
+  var found = Set<Size>(), run = Run {}, added = 0
   for at, row in filled.rows[..count] {
     is_whole = at + 1 == count and run.size == added
     if not is_whole and is_bare(filled, row) and run.is_added_up_by(filled, row) {
-      if row.is_bare_total or not filled.is_total_row(row) { found.push(at) }
+      if row.is_bare_total or not filled.is_total_row(row) { found.add(at) }
       run = Run {}
     } else if filled.is_total_row(row) {
       run = Run {}
