@@ -65,9 +65,10 @@
   with "~$" or has a CSV or TSV of the same name beside it. A symbolic link that leads out of the
   folder can't be read.
 - The header is the well-filled row with no numbers, above the data, that best names the columns of
-  numbers, or the last of several that do so equally. A word over such a column counts once, a usual
-  one such as "Hold", "Bags" or "Net (t)" twice, and "tbc" or "none" not at all. In a sheet with no
-  numbers, it's the first. A number after "Voyage" or a colon doesn't begin the data.
+  numbers. A word over such a column counts once, a usual one such as "Hold", "Bags" or "Net (t)"
+  twice, and "tbc", "none" or a repeat not at all. A word in the first column counts once, and breaks a
+  tie. Then the last such row wins, or the first if the sheet has no numbers. A number after "Voyage"
+  or a colon doesn't begin the data.
 - Text past the end of the header, beside no more than half of the rows, is a note. It's listed with
   its row, but isn't a label.
 - Columns such as "Hold" name their rows. So does a first column such as "No." or "Item", unless it

@@ -66,10 +66,11 @@ fn Book.restored(edit self, meanwhile: Sheet, left: Sheet, has_stand_in: Bool) -
 
   // A row may have moved on since, or have been forgotten.
   held = Map.of(meanwhile.rows, row => (row.linked_id(), (row.id, row.moved_id)))
+  var rows = List<Row>()
   for row in left.rows {
     if row.is_gone and not held.has(row.linked_id()) { continue }
     (id, moved_id) = held.get(row.linked_id()) else (@new_id(), none)
-    home.rows.push(Row { ..left.moved_row(row, home.columns), id, moved_id })
+    rows.push(Row { ..left.moved_row(row, home.columns), id, moved_id })
   }
 
   own_ids = Set.of(left.rows.map(row => row.linked_id()))
@@ -82,10 +83,11 @@ fn Book.restored(edit self, meanwhile: Sheet, left: Sheet, has_stand_in: Bool) -
     } else if has_stand_in {
       other_rows.push(row)
     } else {
-      home.rows.push(Row { ..meanwhile.moved_row(row, home.columns), is_gone: true })
+      rows.push(Row { ..meanwhile.moved_row(row, home.columns), is_gone: true })
     }
   }
 
+  home.rows = rows
   if has_stand_in {
     @sheets.push(Sheet { ..meanwhile, id: @new_id(), rows: other_rows, groups: [] })
   }

@@ -6,7 +6,7 @@ import ./pairing { positions }
 import ./sheet { Row }
 
 // Of the rows with no numbers that come before the data, the header is the one that best names the
-// columns of numbers. If that's a tie, it's the last.
+// columns of numbers. If that's a tie, it's the last that has a word in the first column too.
 pub fn find(rows: [Row], mark: Mark) -> Int? {
   numbers = rows.map(row => number_positions(row, mark))
   columns = number_columns(numbers)
@@ -26,8 +26,10 @@ pub fn find(rows: [Row], mark: Mark) -> Int? {
   first = first_row.cells.find_where(cell => cell != "") else panic("it has a number")
   candidates.max_by(at => {
     row = rows[at].cells
-    has_corner = not columns.has(first) and row[first] != "" and not has_digit(row[first])
-    (columns.sum(column => aptness(row[column])) + (if has_corner { 1 } else { 0 }), at)
+    has_corner = row[first] != "" and not has_digit(row[first])
+    names = Set.of(columns.map(column => row[column])).keys()
+    score = names.sum(name => aptness(name))
+    (if has_corner and not columns.has(first) { score + 1 } else { score }, has_corner, at)
   })
 }
 

@@ -93,3 +93,8 @@ test "a header may be of days, and a sheet may have none" {
   expect header_of("Vessel,MV Star,Port / Cargo,7 Jan,8 Jan / Rice,5,6") == "Cargo,7 Jan,8 Jan"
   expect header_of(each("Rice,20 / Tea,none / Oil,5", "MV Star / 1,500 / Signed,J Smith")) == ","
 }
+
+test "a line of packages or units under the header isn't the header" {
+  (header, row) = each(("Hold,Loaded,Landed", "1,5,6"), ("Cargo,Loaded,Landed", "Rice,5,6"))
+  expect header_of("{header} / {each(",bags,bags", ",bags,kg")} / {row}") == header
+}
