@@ -31,6 +31,11 @@ The links are kept in REPORT.links, beside the report. Start while the figures s
 sheets: one that was outdated before the first run has nothing to be linked to. For the same reason,
 take REPORT.links along if you rename or copy the report, or open it through a symbolic link.
 
+A sheet that's emptied, away or renamed picks up where it left off once it's back at its old path,
+and takes its links back from any file that has stood in for it. So does a row that's back in the sheet
+that it was cut from. A sheet that's given but can't be read has vanished, and is never taken for
+renamed.
+
 A figure isn't linked to a row or column when its words name another one in its place. Under a
 heading such as "Hold 2", it isn't linked to another hold's row, unless its sentence or the one
 before mentions that row.
@@ -121,9 +126,11 @@ These get no source, so look for them in `check --all`:
 
 **Headers**
 - The header is the row above the numbers that best names their columns, and lines above it are a
-  title. That's a guess. With no usual word such as "Hold", "Bags" or "Net" over the numbers, a first
-  row such as `Rice,awaited` is taken for it, and so is a title over a header with an empty first cell.
-  `check --all` shows each source's header.
+  title. That's a guess, so see that `check --all` gives the right headers. If yours has no usual word
+  such as "Hold", "Bags" or "Net" over its numbers, a first row such as `Rice,awaited` is taken for it.
+  So may a title be, if the header's first cell is empty.
+- A title's number needs a colon, as in `Draft:,9.5`, if it's over the only column of numbers.
+- Notes beside more than half of the rows are taken for labels.
 
 **Blank labels**
 - A label that was only forgotten is taken from above too, so its row is counted in that group with no
@@ -198,9 +205,9 @@ These get no source, so look for them in `check --all`:
 ## What's proved
 
 The proofs begin with the figures, words and cells that were read, and are about runs that don't
-panic. They all rely on four steps that are only tested, and REVIEWS.md lists a bug in each:
-- Telling a figure from a name or a date, and a column of numbers from one of labels.
-- Matching the report's words to a sheet's labels.
+panic. They all rely on four steps that are only tested, and REVIEWS.md lists an open bug in each:
+- Telling a figure from a name or a date, a header from a title, and numbers from labels.
+- Matching the report's words and units to a sheet's labels.
 - Choosing a sheet's decimal mark and a bare number's unit, and keeping them from save to save.
 - Telling which row, column and sheet is which after a save: whether it has moved, gone or come back.
 
@@ -227,7 +234,8 @@ panic. They all rely on four steps that are only tested, and REVIEWS.md lists a 
 - A column's total is the exact sum of its numbers, even in mixed units, leaving out rows that have
   gone or are marked as totals. A cell such as "300*" is text, so it's left out too. A column has a
   total exactly when it has numbers and they're of one kind. Deciding which rows are totals, and
-  remembering one with no label, are only tested.
+  remembering one with no label, are only tested, except that adding up never makes a subtotal of a
+  row that's read as having a label typed or merged.
 - A group's total is likewise the exact sum of the rows that have all of its labels now, each counted
   once wherever it stands. Telling when two cells are the same label is only tested.
 - Figures are only judged by such totals and by cells that are still there, and none of those is
@@ -245,7 +253,8 @@ panic. They all rely on four steps that are only tested, and REVIEWS.md lists a 
 
 **Keeping links**
 - While the report reads the same, no change to the sheets changes a linked figure's links. A new
-  label can change how it reads, by making a number a name. That's only tested.
+  label can change how it reads, by making a number a name. That's only tested, as is which file a
+  link's row is in after a rename or a return.
 - After any edit, each linked figure either passes its links on to the one that's recognized as its
   successor, or is kept with them in case it's pasted back.
 - A figure is recognized if the report is unedited. It's also recognized, wherever its sentence has
@@ -285,5 +294,7 @@ the words near it, so look over `check --all` before you sign a report.
 
 src/model.tests compares random editing sessions with a model, and src/mislinks.tests draws figures
 that have another cell's number. src/shifts.tests does both for groups, and compares sheets that
-have blank labels with the same ones typed out. src/main.tests tries crashes, power cuts and runs at
-the same time. The scripts in test/ use real inotify, and sheets of 50,000 rows.
+have blank labels with the same ones typed out. src/absences.tests compares sheets that leave and come
+back with ones that never left, src/headers.tests ones that have titles and notes with ones that don't,
+and src/subtotals.tests totals with a model. src/main.tests tries crashes, power cuts and runs at the
+same time. The scripts in test/ use real inotify, and sheets of 50,000 rows.

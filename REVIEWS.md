@@ -1,5 +1,8 @@
 # Reviews
 
+Since these were written, bugs 1 and 2 of the first have been fixed, and bugs 1, 2 and 4 of the second.
+So has the first one's bug 4 for a sheet that has only its header, and a subtotal with no label.
+
 ## 2027-01-09, after "A blank hold means the same as above"
 
 I ran the built program on about 100 hand-made cases, and on these:
