@@ -46,7 +46,6 @@ fn filled_rows(tally: Sheet, takes: [Bool]) -> List<Row> {
 
   var above: List<Text> = List.filled(tally.columns.size, ""), done = List<Row>()
   for row_at, row in tally.rows {
-    invariant above.size == tally.columns.size and done.size == row_at
     invariant every at, label in above { is_nearest(tally, row_at, at, label) }
 
     var own = copy row
@@ -107,13 +106,7 @@ fn takers(tally: Sheet) -> List<Bool> {
   }
 
   for _, alike in namesakes {
-    invariant takes.size == tally.rows.size
-
-    for row_at in alike {
-      invariant takes.size == tally.rows.size
-
-      takes[row_at] = alike.size > 1
-    }
+    for row_at in alike { takes[row_at] = alike.size > 1 }
   }
 
   takes

@@ -42,7 +42,6 @@ fn Version.new(sentences: [Sentence], live_count: Size, edit numbers: Map<Text, 
   var version = Version { sentences }
   for at, sentence in sentences {
     invariant version.is_keyed_by(numbers) and version.lists(live_count, at, 0)
-    invariant if at <= live_count { version.spots.size == figures_before(sentences, at) }
 
     keys = Keys {
       text: number_of(sentence.text, edit numbers),

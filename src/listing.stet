@@ -171,9 +171,6 @@ pub fn findings(ledger: Ledger) -> List<Finding> {
   (catalog, values) = (Catalog.new(ledger.book), ledger.book.values())
   var all = List<Finding>()
   for sentence_at, sentence in ledger.sentences {
-    invariant covers(all, ledger.sentences[..sentence_at], values)
-    invariant are_founded(all, ledger.sentences, values)
-
     for at, figure in sentence.figures {
       invariant covers(all, ledger.sentences[..sentence_at], values)
       invariant are_founded(all, ledger.sentences, values)
