@@ -125,6 +125,7 @@ test "a row with no label is a subtotal if all its numbers add up the hold above
     ("1,10, ,20, ,30.0,0", "1,10, 1,20, *,30.0,0"),
     ("1,10,1 1,20,2 ,30,", "1,10,1 1,20,2 *,30,"),
     ("1,1,1 1,2,1 ,3,2 1,4,1 1,5,1 ,9,2", "1,1,1 1,2,1 *,3,2 1,4,1 1,5,1 *,9,2"),
+    ("1,9,9 Total,9,9 ,0,0 ,1,0 ,1,0", "1,9,9 *Total,9,9 1,0,0 1,1,0 *,1,0"),
     ("1,10,1 1,20,2 ,30,4", "1,10,1 1,20,2 1,30,4"),
     ("1,0,0 1,0,0 ,0,0", "1,0,0 1,0,0 1,0,0"),
     ("1,10,1 ,10,1", "1,10,1 1,10,1"),

@@ -177,9 +177,9 @@ type Change =
   | add_below(bags: u8, wet: u8, is_labelled: Bool)
   | add_up_again(slip: u8)
 
-// A row with no label has no wet bags, so it's never a sum by chance.
+// A row with no label has one wet bag, and no row has fewer, so it's never a sum by chance.
 fn line_of(label: Str, bags: Int, wet: u8) -> (Text, Int, Int) {
-  (label, bags, if label == "" { 0 } else { 1 + Int(wet) % 50 })
+  (label, bags, if label == "" { 1 } else { 1 + Int(wet) % 50 })
 }
 
 test "whatever is done to a sheet, its total is the sum of all but its own total row" (

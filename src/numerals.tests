@@ -108,13 +108,17 @@ fn reading(text: Str) -> List<Numeral?> {
   })
 }
 
-test "shorthand is read as if its commas and spaces were there" (pick: u16, is_grouped: Bool) {
+test "a figure after a code is read as if a comma came before it" (pick: u16, is_grouped: Bool) {
   count = each(6, 103, 1 + Int(pick))
   number = if is_grouped { count.with_commas() } else { "{count}" }
   code = each("MSKU1234567", "MSKU 123456 7", "MSKU123456 7", "TGHU7654321", "BL-102", "lot B5")
   tail = each("bags", "wet bags", "t", "were wet")
   expect reading("From {code} {number} {tail}.") == reading("From MSKU1234567, {number} {tail}.")
+}
 
+test "so is a figure after a slash, or one that's joined to its packages" (pick: u16) {
+  number = each("{pick}", Int(pick).with_commas())
+  tail = each("bags", "wet bags", "t", "were wet")
   first = each("4,210 bags", "12 wet cartons", "210.5 t", "5 metric tons", "12 m3", "3%")
   expect reading("It gave {first}/{number} {tail}.") == reading("It gave {first}, {number} {tail}.")
   for (joined, spaced) in [
