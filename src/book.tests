@@ -11,7 +11,10 @@ fn Book.source_of(self, number: Str) -> Source {
 
 fn Book.reading(self, source: Source) -> Text? { @values().get(source)?.amount.format() }
 
-fn Book.row_ids(self) -> Set<Int> { Set.of(@sheets.flat_map(one => one.rows.map(row => row.id))) }
+// The ids that links can have. The place that a row has left stands for that row.
+fn Book.row_ids(self) -> Set<Int> {
+  Set.of(@sheets.flat_map(one => one.rows.map(row => row.linked_id())))
+}
 
 const tally = "Hold,Net,Wet\n1,500,2\n2,600,3\n3,700,4"
 
