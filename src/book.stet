@@ -167,7 +167,6 @@ pub fn Book.revise(edit self, take given: List<Sheet>) {
   @identify_arrivals(closed.union(@copies_of(earlier)))
 }
 
-// Whether its parts fit together, as those of a damaged REPORT.links may not.
 pub fn Book.is_sound(self) -> Bool {
   ids = Set.of(@sheets.map(tally => tally.id))
   ids.size == @sheets.size

@@ -34,6 +34,11 @@ pub Ledger is Json { is_saved = true }
 
 pub fn Ledger.new() -> Ledger { Ledger { book: Book.new() } }
 
+// Whether its parts fit together, as those of a damaged REPORT.links may not.
+pub fn Ledger.is_sound(self) -> Bool {
+  @book.is_sound() and @sentences.all(sentence => not sentence.figures.is_empty())
+}
+
 // Moves on to the report and the sheets as they are now.
 pub fn Ledger.update(edit self, report_text: Str, take sheets: List<Sheet>) {
   spec before = old self

@@ -118,13 +118,20 @@ test "damaged links are reported, and not replaced" with scenarios {
   })
 }
 
-test "so are links that can be read, but give two columns one id" with scenarios {
+test "so are links that give two columns one id, or have a sentence with no figure" with scenarios {
   with_files(() => {
     _ = run_command(check_all)
     saved = read_file("r.md.links") else panic("the links were saved")
-    write_file("r.md.links", saved.replace(`"id":3,`, `"id":2,`))
+    (whole, spoiled) = each(
+      (`"id":3,`, `"id":2,`),
+      (
+        `"sentences":[`,
+        `"sentences":[{"text":"","frame":"","heading":"","terms":[],"background":[],"figures":[]},`,
+      ),
+    )
+    write_file("r.md.links", saved.replace(whole, spoiled))
     result = run_command(check_all)
-    expect result.exit_code == 2 and result.stderr.contains("r.md.links is damaged")
+    expect result.exit_code == 2 and result.stderr.contains("damaged (its parts don't fit")
   })
 }
 

@@ -13,7 +13,7 @@ fn links_path(report_path: Path) -> Path { "{report_path}.links" }
 
 fn decode(saved: [u8], path: Path) -> Ledger {
   state = json.decode_saved<Ledger>(saved) catch e { fail damaged(path, "{e}") }
-  if not state.book.is_sound() { fail damaged(path, "its sheets don't fit together") }
+  if not state.is_sound() { fail damaged(path, "its parts don't fit together") }
   state
 }
 
