@@ -25,6 +25,8 @@ pub type Book {
   revisions: List<Revision> = [],
   // Sheets as they were just before they went away, were emptied or were renamed, in order.
   departures: List<Sheet> = [],
+  // It's false if its sheets were saved when a title could be taken for the header.
+  knows_titles: Bool = false,
 }
 
 pub Source is Json
@@ -139,10 +141,11 @@ pub fn Book.values(self) -> Map<Source, Quantity> {
 // Moves on to the sheets as they've just been read. One that couldn't be is given as gone.
 pub fn Book.revise(edit self, take given: List<Sheet>) {
   for edit tally in @sheets {
-    tally.upgrade_header()
+    if not @knows_titles { tally.upgrade_header() }
     blanks.upgrade(edit tally)
   }
 
+  @knows_titles = true
   returned = @bring_back(given)
   unreadable = given.filter(tally => tally.is_gone)
   given.retain(tally => not tally.is_gone)

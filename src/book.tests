@@ -228,3 +228,12 @@ test "whatever is done to a sheet, its total is the sum of all but its own total
     }
   }
 }
+
+test "a title that's repeated under the header doesn't unseat it at the next look" {
+  text = "Hold,Hold,Net\nHold,Hold,Hold\nHold,Hold,Net\n1,Hold,Hold"
+  var book = Book.new()
+  book.load([("a.csv", text)])
+  var again = copy book
+  again.load([("a.csv", text)])
+  expect again == book
+}
