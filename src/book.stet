@@ -173,6 +173,7 @@ pub fn Book.revise(edit self, take given: List<Sheet>) {
 pub fn Book.is_sound(self) -> Bool {
   ids = Set.of(@sheets.map(tally => tally.id))
   ids.size == @sheets.size
+    and Size.of(@last_id) is not none
     and @sheets.all(tally => tally.is_sound())
     and @departures.all(left => left.is_sound() and ids.has(left.id))
 }

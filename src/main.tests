@@ -118,12 +118,14 @@ test "damaged links are reported, and not replaced" with scenarios {
   })
 }
 
-test "so are links that give two columns one id, or have a sentence with no figure" with scenarios {
+test "so are links whose ids can't be right, or that have a sentence with no figure"
+    with scenarios {
   with_files(() => {
     _ = run_command(check_all)
     saved = read_file("r.md.links") else panic("the links were saved")
     (whole, spoiled) = each(
       (`"id":3,`, `"id":2,`),
+      (`"last_id":`, `"last_id":900000000000000000`),
       (
         `"sentences":[`,
         `"sentences":[{"text":"","frame":"","heading":"","terms":[],"background":[],"figures":[]},`,
