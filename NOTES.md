@@ -1,11 +1,5 @@
 # Notes
 
-## Open questions about the spec
-- **Does a figure that's first linked to a renamed sheet go back with the others?** It does, if the
-  sheet had that row before, and had links then. So one that you type between renaming tally.csv and
-  exporting it again follows the new export. The cost is that a figure about a similar sheet, typed
-  while that stood in for yours, needs `relink`.
-
 ## Rules that must always hold
 1. My report and my tally sheets are never edited.
 2. A figure is called stale when its source, rounded the same way, now reads differently, and only
@@ -13,19 +7,16 @@
 3. If a figure's source vanishes, I'm told, until it's back or I give the figure another.
 4. If several sources are equally likely, the figure is marked uncertain. None is picked for me.
 5. Moving rows, or moving and rewording sentences, doesn't lose a link or hand it to another row.
-6. Stopping the program, or a crash, doesn't lose the links that it has saved.
-7. A figure is never newly linked to a row or column when its words name another one in its place.
-8. A figure that has a link doesn't silently lose it to the rules for new links.
-9. A figure under one hold's heading is never newly linked to another hold's row, unless its words
-   mention that row.
-10. A row that's known as a total is never added into a total.
-11. Links that I've already saved are kept.
-12. A group's total is the exact sum of the rows that have its labels now, each counted once, in
-    whatever order they stand.
-13. A figure is never newly linked to a group that its words don't mention.
-14. A row that takes its labels from above gives the same answers as if I'd typed them.
-15. A label that I typed is never replaced by one from above.
-16. A sheet that's emptied, away or renamed, and then back, gives its figures the answers that they'd
+6. A link that has been saved isn't lost to a stop, a crash or a new version of the program, nor
+   silently to the rules for new links.
+7. A figure is never newly linked to a row or column when its words name another one in its place, or
+   to a group that they don't mention. Under one hold's heading, that rules out every other hold's row
+   that its words don't mention.
+8. A row that's known as a total is never added into a total. A group's total is the exact sum of the
+   other rows that have its labels now, each counted once, in whatever order they stand.
+9. A row that takes its labels from above gives the same answers as if I'd typed them, and a label
+   that I did type is never replaced.
+10. A sheet that's emptied, away or renamed, and then back, gives its figures the answers that they'd
     have had if it had never left.
 
 ## Other rules
@@ -100,9 +91,13 @@
 - A sheet is known by its path from the report, then by its file's name, then by most of its rows.
   Its links go back as soon as any file is at a path that it has had, the first such path if there
   are several. Rows that were added meanwhile stay with the other file, if that's still given.
+- A figure that's first linked to a renamed sheet goes back with the other links, if the sheet had that
+  row before, and had links then. So one that's typed between renaming tally.csv and exporting it again
+  follows the new export.
 - A sheet that's given but can't be read hasn't been renamed, and its rows haven't moved. That goes
   for a missing file that's named on the command line too.
-- A column under a new header is the old one if more than half of its rows read as they did.
+- A column under a new header is the old one if more than half of its rows read as they did. Blanks
+  and zeros aren't counted, either among those rows or in the whole.
 - A row is known by its labels, then by its other numbers, then by its neighbours. If that's in
   doubt, it has vanished. It's followed into another sheet if it arrives unchanged, and no sooner
   than it leaves, but not into a new copy of the sheet that it's deleted from. Its links go back when
