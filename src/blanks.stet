@@ -79,7 +79,7 @@ fn takers(tally: Sheet) -> List<Bool> {
   // Only a total is refused them, and one with no label always is.
   claim result.size == tally.rows.size
   claim every at, row in tally.rows {
-    if result[at] { not row.is_bare_total } else { tally.is_total_row(row) }
+    if result[at] { row.bare_total is none } else { tally.is_total_row(row) }
   }
 
   is_total = tally.rows.map(row => tally.is_total_row(row))
@@ -87,11 +87,11 @@ fn takers(tally: Sheet) -> List<Bool> {
   for row_at, row in tally.rows {
     invariant every _, alike in namesakes {
       every at in alike {
-        at < takes.size and is_total[at] and not tally.rows[at].is_bare_total
+        at < takes.size and is_total[at] and tally.rows[at].bare_total is none
       }
     }
 
-    if not is_total[row_at] or row.is_bare_total { continue }
+    if not is_total[row_at] or row.bare_total is not none { continue }
     takes[row_at] = row.is_merged()
     if row.is_merged() or tally.is_labelled_sum(row) { continue }
     at = row.cells.find_where(cell => cell != "") else continue
@@ -121,7 +121,7 @@ fn settle(edit tally: Sheet) {
   // Every row that isn't a total takes the nearest labels.
   claim every at, row in old tally.rows {
     (old tally).is_total_row(row)
-      or tally.rows[at].is_bare_total
+      or tally.rows[at].bare_total is not none
       or has_nearest(tally.rows, old tally, at)
   }
 
@@ -135,7 +135,11 @@ pub fn upgrade(edit saved: Sheet) {
   if not has_bare_row(saved) { return }
   found = subtotals.find(saved)
   saved.rows = List.filled_by(saved.rows.size, at => {
-    if found.has(at) { saved.rows[at].as_written().as_subtotal() } else { saved.rows[at] }
+    if found.has(at) {
+      Row { ..saved.rows[at].as_written(), bare_total: :of_hold }
+    } else {
+      saved.rows[at]
+    }
   })
 
   totals.mark_closing_sum(edit saved)
@@ -143,7 +147,7 @@ pub fn upgrade(edit saved: Sheet) {
 
 // Whether some row may be a subtotal that isn't marked as one.
 fn has_bare_row(tally: Sheet) -> Bool {
-  tally.rows.any(row => not row.is_subtotal and subtotals.is_bare(tally, row))
+  tally.rows.any(row => not row.is_bare_subtotal() and subtotals.is_bare(tally, row))
 }
 
 fn mark_as_subtotals(edit tally: Sheet, found: Set<Size>) {
@@ -151,7 +155,7 @@ fn mark_as_subtotals(edit tally: Sheet, found: Set<Size>) {
   claim every at, row in tally.rows { row.blanks == (old tally).rows[at].blanks }
 
   tally.rows = List.filled_by(tally.rows.size, at => {
-    if found.has(at) { tally.rows[at].as_subtotal() } else { tally.rows[at] }
+    if found.has(at) { Row { ..tally.rows[at], bare_total: :of_hold } } else { tally.rows[at] }
   })
 }
 
@@ -160,7 +164,7 @@ fn mark_subtotals(earlier: Sheet, edit later: Sheet, columns: Pairing, written_p
   claim later.has_same_cells(old later)
   claim every at, row in later.rows { row.blanks == (old later).rows[at].blanks }
 
-  if earlier.rows.any(row => row.is_subtotal) {
+  if earlier.rows.any(row => row.is_bare_subtotal()) {
     (before, after) = (all_filled(earlier), all_filled(later))
     known = subtotals.follow(before, after, rows.follow(before, after, columns), written_pairs)
     mark_as_subtotals(edit later, known)
@@ -196,7 +200,7 @@ fn note_merges(earlier: Sheet, edit later: Sheet, columns: Pairing, written_pair
   for to in 0..later.rows.size {
     // A subtotal may have the very numbers of a row that has just been corrected.
     if written_pairs.earlier_of[to] is some(from)
-        and earlier.rows[from].is_subtotal
+        and earlier.rows[from].is_bare_subtotal()
         and is_unchanged(earlier.rows[from], later.rows[to]) {
       continue
     }

@@ -185,6 +185,11 @@ fn line_of(label: Str, bags: Int, wet: u8) -> (Text, Int, Int) {
   (label, bags, if label == "" { 1 } else { 1 + Int(wet) % 50 })
 }
 
+// Only a type that's saved records which version its rows are.
+data Saved { book: Book }
+
+Saved is Json { is_saved = true }
+
 test "whatever is done to a sheet, its total is the sum of all but its own total row" (
   foot: Foot,
   saves: List<([Change?; 3], Bool)>,
@@ -218,7 +223,7 @@ test "whatever is done to a sheet, its total is the sum of all but its own total
     texts.insert(above, "{foot.label},{written.0},{written.1}")
     book.load([("a.csv", "Hold,Bags,Wet\n{texts.join("\n")}")])
     book.forget_gone([])
-    book = json.decode_saved<Book>(json.encode(book))
+    book = json.decode_saved<Saved>(json.encode(Saved { book })).book
     totals = [1, 2].map(at => book.sheets[0].total(at)?.amount.digits.to_int())
     expect totals == [some(lines.sum(line => line.1)), some(lines.sum(line => line.2))]
 

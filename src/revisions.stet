@@ -19,7 +19,7 @@ pub fn between(earlier: Sheet, later: Sheet, rows: Pairing, before: [Revision]) 
     if is_read_alike
         and rows.later_of[from] is some(to)
         and row.cells == later.rows[to].cells
-        and row.is_bare_total == later.rows[to].is_bare_total {
+        and (row.bare_total is none) == (later.rows[to].bare_total is none) {
       is_kept[to] = true
     } else {
       removed.push(from)

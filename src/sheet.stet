@@ -10,6 +10,7 @@ import ./labels
 import ./pairing { positions }
 import ./terms
 import ./units { Quantity, Unit }
+import ./upgrades
 
 pub type Role =
   | measure  // Its numbers can be quoted.
@@ -35,14 +36,16 @@ pub data Row {
   cells: List<Text>,
   id: Int = 0,
   is_gone: Bool = false,
-  // It has no label, and is known to be a total, whether or not it still adds up.
-  is_bare_total: Bool = false,
-  // It's such a total, but only of the hold above it.
-  is_subtotal: Bool = false,
+  bare_total: BareTotal? = none,
   blanks: Blanks? = none,
   // It has gone to another sheet, where it has this id.
   moved_id: Int? = none,
 }
+
+// A row with no label that's known to be a total, whether or not it still adds up.
+pub type BareTotal =
+  | of_sheet
+  | of_hold  // It's a subtotal of the hold above it.
 
 // A row's first `count` cells are blank in the file, and have any labels that it took from above.
 pub data Blanks {
@@ -74,6 +77,11 @@ pub data Sheet {
 
 pub Sheet is Json
 
+pub Row is Json {
+  version = 2
+  fn upgrade(take old: upgrades.RowV1) -> Row { upgrades.from_two_flags(old) }
+}
+
 fn read_rows(text: Str, separator: csv.Separator) -> List<Row> {
   leniency = csv.Leniency { quotes: :allow_stray, trim_around_quotes: true, allow_lone_cr: true }
   repaired = csv.repair(text, separator, leniency)
@@ -101,7 +109,7 @@ pub fn Row.as_written(self) -> Row {
 // The id that its links have, wherever it is now.
 pub fn Row.linked_id(self) -> Int { @moved_id else @id }
 
-pub fn Row.as_subtotal(self) -> Row { Row { ..self, is_bare_total: true, is_subtotal: true } }
+pub fn Row.is_bare_subtotal(self) -> Bool { @bare_total == :of_hold }
 
 pub fn Row.is_merged(self) -> Bool { @blanks?.were_typed == true }
 
@@ -294,9 +302,9 @@ pub fn Sheet.moved_row(self, row: Row, to: [Column]) -> Row {
 
 // What follows a row's name and a number is a remark, unless all that it says is "total".
 pub fn Sheet.is_total_row(self, row: Row) -> Bool {
-  claim if row.is_bare_total { result }
+  claim if row.bare_total is not none { result }
 
-  if row.is_bare_total or @is_labelled_sum(row) { return true }
+  if row.bare_total is not none or @is_labelled_sum(row) { return true }
   var is_named = false, is_remark = false
   for at, column in @columns {
     cell = row.cells[at]

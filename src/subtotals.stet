@@ -60,7 +60,7 @@ pub fn find(filled: Sheet) -> Set<Size> {
   for at, row in filled.rows[..count] {
     is_whole = at + 1 == count and run.size == added
     if not is_whole and is_bare(filled, row) and run.is_added_up_by(filled, row) {
-      if row.is_bare_total or not filled.is_total_row(row) { found.add(at) }
+      if row.bare_total is not none or not filled.is_total_row(row) { found.add(at) }
       run = Run {}
     } else if filled.is_total_row(row) {
       run = Run {}
@@ -77,7 +77,7 @@ pub fn find(filled: Sheet) -> Set<Size> {
 // in, so that `pairs` keeps each hold's rows apart. `written_pairs` is by the rows as they're
 // written.
 pub fn follow(earlier: Sheet, later: Sheet, pairs: Pairing, written_pairs: Pairing) -> Set<Size> {
-  is_free = later.rows.map(row => is_bare(later, row) and not row.is_bare_total)
+  is_free = later.rows.map(row => is_bare(later, row) and row.bare_total is none)
   spare = Set.of(positions(later.rows.size).filter(to => {
     is_free[to]
       and not (pairs.earlier_of[to] is some(from) and is_bare(earlier, earlier.rows[from]))
@@ -86,7 +86,10 @@ pub fn follow(earlier: Sheet, later: Sheet, pairs: Pairing, written_pairs: Pairi
   spare_under = group(spare.keys(), to => hold_of(later, later.rows[to]))
   var found = Set<Size>()
   for from, row in earlier.rows {
-    if not row.is_subtotal or row.is_gone and written_pairs.later_of[from] is none { continue }
+    if not row.is_bare_subtotal() or row.is_gone and written_pairs.later_of[from] is none {
+      continue
+    }
+
     var heirs = [pairs.later_of[from]].filter_map(to => to).filter(to => is_free[to])
     if hold_of(earlier, row) is some(hold) and spare_under.get(hold) is some(others) {
       heirs.extend(others)
@@ -104,7 +107,7 @@ pub fn follow(earlier: Sheet, later: Sheet, pairs: Pairing, written_pairs: Pairi
 
 // Returns a subtotal's row with the hold that it adds up.
 pub fn with_hold(tally: Sheet, at: Size) -> Row? {
-  if not tally.rows[at].is_subtotal or tally.rows[at].is_gone { return none }
+  if not tally.rows[at].is_bare_subtotal() or tally.rows[at].is_gone { return none }
   above = try tally.rows[..at].last_where(row => not tally.is_total_row(row))
   column = try first_label(tally, above)
   var row = copy tally.rows[at]

@@ -19,7 +19,8 @@ fn adds_up(tally: Sheet, row: Size) -> Bool {
 fn closing_sum(tally: Sheet) -> Size? {
   last = try tally.rows.find_last_where(row => not row.is_gone)
   if tally.rows[last].is_merged() or tally.has_label(tally.rows[last].as_written()) { return none }
-  if last < 2 or not (tally.has_label(tally.rows[last - 1]) or tally.rows[last - 1].is_subtotal) {
+  if last < 2
+      or not (tally.has_label(tally.rows[last - 1]) or tally.rows[last - 1].is_bare_subtotal()) {
     return none
   }
 
@@ -31,13 +32,14 @@ fn closing_sum(tally: Sheet) -> Size? {
 // Marks such a row as a total, which gives back any labels that it took.
 pub fn mark_closing_sum(edit tally: Sheet) {
   last = closing_sum(tally) else return
-  tally.rows[last] = Row { ..tally.rows[last].as_written(), is_bare_total: true }
+  row = tally.rows[last].as_written()
+  tally.rows[last] = Row { ..row, bare_total: row.bare_total else :of_sheet }
 }
 
 // Returns the totals of a sheet that has lost all of its rows, as when its file is missing.
 pub fn awaited(tally: Sheet) -> List<Size> {
   if tally.rows.any(row => not row.is_gone) { return [] }
-  positions(tally.rows.size).filter(at => tally.rows[at].is_bare_total)
+  positions(tally.rows.size).filter(at => tally.rows[at].bare_total is not none)
 }
 
 // Returns the totals to look for in the next version, apart from subtotals.
@@ -45,8 +47,8 @@ fn known(tally: Sheet, rows: Pairing) -> List<Size> {
   away = awaited(tally)
   positions(tally.rows.size).filter(at => {
     row = tally.rows[at]
-    if row.is_subtotal { return false }
-    away.has(at) or row.is_bare_total and (not row.is_gone or rows.later_of[at] is not none)
+    row.bare_total == :of_sheet
+      and (not row.is_gone or rows.later_of[at] is not none or away.has(at))
   })
 }
 
@@ -75,11 +77,11 @@ pub fn mark(edit later: Sheet, earlier: Sheet, rows: Pairing) {
     heirs = positions(rows.earlier_of.size).filter(to => {
       (rows.earlier_of[to] else from) == from
         and not later.has_label(later.rows[to])
-        and not later.rows[to].is_bare_total
+        and later.rows[to].bare_total is none
         and (not later.rows[to].is_merged() or to + 1 == later.rows.size and adds_up(later, to))
     })
 
     heir = likeliest_heir(earlier, from, later, heirs) else continue
-    later.rows[heir].is_bare_total = true
+    later.rows[heir].bare_total = :of_sheet
   }
 }
