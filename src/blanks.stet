@@ -1,5 +1,6 @@
 // Gives a row that begins with blank labels the ones above it, as a merged cell is meant to.
 import ./cells
+import ./heirs
 import ./pairing { Pairing }
 import ./rows
 import ./sheet { Blanks, Row, Sheet }
@@ -150,30 +151,14 @@ fn has_bare_row(tally: Sheet) -> Bool {
   tally.rows.any(row => not row.is_bare_subtotal() and subtotals.is_bare(tally, row))
 }
 
-fn mark_as_subtotals(edit tally: Sheet, found: Set<Size>) {
+// Marks the rows of a sheet, as it's written, that add up the hold above them now.
+fn mark_new_subtotals(edit tally: Sheet) {
   claim tally.has_same_cells(old tally)
   claim every at, row in tally.rows { row.blanks == (old tally).rows[at].blanks }
 
-  tally.rows = List.filled_by(tally.rows.size, at => {
-    if found.has(at) { Row { ..tally.rows[at], bare_total: :of_hold } } else { tally.rows[at] }
-  })
-}
-
-// Marks the subtotals of `later`, as it's written: those that it had, and those that add up now.
-fn mark_subtotals(earlier: Sheet, edit later: Sheet, columns: Pairing, written_pairs: Pairing) {
-  claim later.has_same_cells(old later)
-  claim every at, row in later.rows { row.blanks == (old later).rows[at].blanks }
-
-  if earlier.rows.any(row => row.is_bare_subtotal()) {
-    (before, after) = (all_filled(earlier), all_filled(later))
-    known = subtotals.follow(before, after, rows.follow(before, after, columns), written_pairs)
-    mark_as_subtotals(edit later, known)
-  }
-
-  if has_bare_row(later) {
-    found = subtotals.find(Sheet { ..later, rows: filled_rows(later, takers(later)) })
-    mark_as_subtotals(edit later, found)
-  }
+  if not has_bare_row(tally) { return }
+  found = subtotals.find(Sheet { ..tally, rows: filled_rows(tally, takers(tally)) })
+  for at in found { tally.rows[at].bare_total = :of_hold }
 }
 
 fn has_taken_any(tally: Sheet) -> Bool {
@@ -234,8 +219,8 @@ pub fn fill_and_follow(earlier: Sheet, edit later: Sheet, columns: Pairing) -> P
   }
 
   note_merges(earlier, edit later, columns, written_pairs)
-  totals.mark(edit later, earlier, written_pairs)
-  mark_subtotals(earlier, edit later, columns, written_pairs)
+  heirs.mark(earlier, edit later, columns, written_pairs)
+  mark_new_subtotals(edit later)
   settle(edit later)
   if not has_taken and not has_taken_any(later) { return written_pairs }
 

@@ -3,10 +3,10 @@ import json { Json }
 import ./blanks
 import ./columns
 import ./groups
+import ./heirs
 import ./pairing { Pairing, positions }
 import ./revisions { Revision }
 import ./sheet { Column, Label, Row, Sheet }
-import ./totals
 import ./units { Quantity }
 
 part departures
@@ -387,7 +387,7 @@ pub fn Book.forget_gone(edit self, wanted: [Source]) {
   // The ids of what's forgotten are never given out again.
   claim @last_id == old @last_id
 
-  awaited = @sheets.flat_map(tally => totals.awaited(tally).map(at => tally.rows[at].id))
+  awaited = @sheets.flat_map(tally => heirs.awaited(tally).map(at => tally.rows[at].id))
   linked = wanted.map(source => match source {
     :cell(row, _) => row
     :total(id, _) | :group(id, _, _) => id

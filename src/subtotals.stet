@@ -1,19 +1,18 @@
-// Recognizes a hold's subtotal when it has no label, and follows it from version to version.
+// Recognizes a hold's subtotal when it has no label, by its adding up the rows above.
 import ./labels
-import ./pairing { Pairing, group, positions }
+import ./pairing { positions }
 import ./sheet { Row, Sheet }
-import ./totals
 import ./units { Quantity }
 
 // A row's first label, which is typically its hold, with its column's id.
-type HoldKey = (Int, Text)
+pub type HoldKey = (Int, Text)
 
 fn first_label(tally: Sheet, row: Row) -> Size? {
   positions(row.cells.size)
     .first_where(at => tally.columns[at].role is :label and row.cells[at] != "")
 }
 
-fn hold_of(tally: Sheet, row: Row) -> HoldKey? {
+pub fn hold_of(tally: Sheet, row: Row) -> HoldKey? {
   at = try first_label(tally, row)
   (tally.columns[at].id, try labels.key(tally.columns[at], row.cells[at]))
 }
@@ -68,38 +67,6 @@ pub fn find(filled: Sheet) -> Set<Size> {
       run.add(filled, row)
       added += 1
     }
-  }
-
-  found
-}
-
-// Returns the rows of `later` that go on from a subtotal. All the blanks of both have been filled
-// in, so that `pairs` keeps each hold's rows apart. `written_pairs` is by the rows as they're
-// written.
-pub fn follow(earlier: Sheet, later: Sheet, pairs: Pairing, written_pairs: Pairing) -> Set<Size> {
-  is_free = later.rows.map(row => is_bare(later, row) and row.bare_total is none)
-  spare = Set.of(positions(later.rows.size).filter(to => {
-    is_free[to]
-      and not (pairs.earlier_of[to] is some(from) and is_bare(earlier, earlier.rows[from]))
-  }))
-
-  spare_under = group(spare.keys(), to => hold_of(later, later.rows[to]))
-  var found = Set<Size>()
-  for from, row in earlier.rows {
-    if not row.is_bare_subtotal() or row.is_gone and written_pairs.later_of[from] is none {
-      continue
-    }
-
-    var heirs = [pairs.later_of[from]].filter_map(to => to).filter(to => is_free[to])
-    if hold_of(earlier, row) is some(hold) and spare_under.get(hold) is some(others) {
-      heirs.extend(others)
-    }
-
-    // It has been moved, or its hold has been corrected.
-    moved = written_pairs.later_of[from]
-    if heirs.is_empty() and moved is some(to) and spare.has(to) { heirs.push(to) }
-    heirs.retain(to => not found.has(to))
-    found.add(totals.likeliest_heir(earlier, from, later, heirs) else continue)
   }
 
   found
