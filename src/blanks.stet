@@ -1,21 +1,16 @@
 // Gives a row that begins with blank labels the ones above it, as a merged cell is meant to.
 import ./cells
-import ./heirs
-import ./pairing { Pairing }
-import ./rows
 import ./sheet { Blanks, Row, Sheet }
-import ./subtotals
-import ./totals
 
 part proofs/blanks
 
 // Counts the blanks that a row begins with, if a label is among them.
-fn leading_blanks(tally: Sheet, row: Row) -> Size {
+pub fn leading_count(tally: Sheet, row: Row) -> Size {
   count = row.cells.find_where(cell => cell != "") else 0
   if tally.columns[..count].any(column => column.role is :label) { count } else { 0 }
 }
 
-fn has_blanks(tally: Sheet) -> Bool { tally.rows.any(row => leading_blanks(tally, row) > 0) }
+pub fn has_any(tally: Sheet) -> Bool { tally.rows.any(row => leading_count(tally, row) > 0) }
 
 // Whether a cell is a label for the rows below. A total's own word would make totals of them.
 fn is_handed_down(tally: Sheet, row: Row, at: Size) -> Bool {
@@ -50,7 +45,7 @@ fn filled_rows(tally: Sheet, takes: [Bool]) -> List<Row> {
     invariant every at, label in above { is_nearest(tally, row_at, at, label) }
 
     var own = copy row
-    count = if row.is_gone { 0 } else { leading_blanks(tally, row) }
+    count = if row.is_gone { 0 } else { leading_count(tally, row) }
     if count > 0 { own.blanks = Blanks { count, were_typed: row.is_merged() } }
     if takes[row_at] {
       is_total = done.last() is some(previous) and continues_total(tally, previous, count)
@@ -113,125 +108,22 @@ fn takers(tally: Sheet) -> List<Bool> {
   takes
 }
 
+// Returns a sheet as `fill` would leave it.
+pub fn filled(tally: Sheet) -> Sheet { Sheet { ..tally, rows: filled_rows(tally, takers(tally)) } }
+
 // Fills in a sheet as it was read, apart from its own totals.
-fn settle(edit tally: Sheet) {
-  claim if are_blanks_of(old tally.rows, old tally) {
-    differ_only_where_open(tally.rows, old tally)
-  }
+pub fn fill(edit tally: Sheet) {
+  claim differ_only_where_open(tally.rows, old tally)
+  claim if are_blanks_of(old tally.rows, old tally) { are_blanks_of(tally.rows, old tally) }
 
   // Every row that isn't a total takes the nearest labels.
   claim every at, row in old tally.rows {
-    (old tally).is_total_row(row)
-      or tally.rows[at].bare_total is not none
-      or has_nearest(tally.rows, old tally, at)
+    (old tally).is_total_row(row) or has_nearest(tally.rows, old tally, at)
   }
 
-  if has_blanks(tally) { tally.rows = filled_rows(tally, takers(tally)) }
-  totals.mark_closing_sum(edit tally)
+  if has_any(tally) { tally.rows = filled_rows(tally, takers(tally)) }
 }
 
-// An older REPORT.links has its rows as they're written, and may not have its totals marked.
-pub fn upgrade(edit saved: Sheet) {
-  if saved.rows.all(row => row.blanks is none) { settle(edit saved) }
-  if not has_bare_row(saved) { return }
-  found = subtotals.find(saved)
-  saved.rows = List.filled_by(saved.rows.size, at => {
-    if found.has(at) {
-      Row { ..saved.rows[at].as_written(), bare_total: :of_hold }
-    } else {
-      saved.rows[at]
-    }
-  })
-
-  totals.mark_closing_sum(edit saved)
-}
-
-// Whether some row may be a subtotal that isn't marked as one.
-fn has_bare_row(tally: Sheet) -> Bool {
-  tally.rows.any(row => not row.is_bare_subtotal() and subtotals.is_bare(tally, row))
-}
-
-// Marks the rows of a sheet, as it's written, that add up the hold above them now.
-fn mark_new_subtotals(edit tally: Sheet) {
-  claim tally.has_same_cells(old tally)
-  claim every at, row in tally.rows { row.blanks == (old tally).rows[at].blanks }
-
-  if not has_bare_row(tally) { return }
-  found = subtotals.find(Sheet { ..tally, rows: filled_rows(tally, takers(tally)) })
-  for at in found { tally.rows[at].bare_total = :of_hold }
-}
-
-fn has_taken_any(tally: Sheet) -> Bool {
+pub fn has_taken_any(tally: Sheet) -> Bool {
   tally.rows.any(row => row.cells[..row.blanks?.count else 0].any(cell => cell != ""))
-}
-
-// Whether it has blanks where another row would have taken labels. It's a total, or it had gone
-// before an upgrade.
-fn is_left_blank(tally: Sheet, row: Row) -> Bool {
-  leading_blanks(tally, row) > 0 and (row.is_gone or tally.is_total_row(row))
-}
-
-fn is_unchanged(earlier: Row, later: Row) -> Bool {
-  earlier.cells.filter(cell => cell != "") == later.cells.filter(cell => cell != "")
-}
-
-// Notes the rows of `later` that have had labels typed where they now take the same ones.
-fn note_merges(earlier: Sheet, edit later: Sheet, columns: Pairing, written_pairs: Pairing) {
-  claim later.has_same_cells(old later)
-  claim if are_blanks_of(old later.rows, old later) { are_blanks_of(later.rows, later) }
-
-  if not has_blanks(later) { return }
-  same = rows.unchanged(earlier, all_filled(later), columns)
-  for to in 0..later.rows.size {
-    // A subtotal may have the very numbers of a row that has just been corrected.
-    if written_pairs.earlier_of[to] is some(from)
-        and earlier.rows[from].is_bare_subtotal()
-        and is_unchanged(earlier.rows[from], later.rows[to]) {
-      continue
-    }
-
-    count = leading_blanks(later, later.rows[to])
-    before = earlier.rows[same.earlier_of[to] else written_pairs.earlier_of[to] else continue]
-    has_merged = same.earlier_of[to] is not none and count > (before.blanks?.count else 0)
-    if count > 0 and (has_merged or before.is_merged()) {
-      later.rows[to].blanks = Blanks { count, were_typed: true }
-    }
-  }
-}
-
-// Fills in `later`, and pairs its rows with those of `earlier`. A total with no label takes none,
-// so it has to be found first, among the rows as they're written.
-pub fn fill_and_follow(earlier: Sheet, edit later: Sheet, columns: Pairing) -> Pairing {
-  require later.rows.all(row => row.blanks is none)
-
-  // No label that was typed is replaced, and no count or weight is carried down.
-  claim differ_only_where_open(later.rows, old later)
-
-  has_taken = has_taken_any(earlier)
-  written_pairs = if has_taken {
-    rows.follow(
-      Sheet { ..earlier, rows: earlier.rows.map(row => row.as_written()) },
-      later,
-      columns,
-    )
-  } else {
-    rows.follow(earlier, later, columns)
-  }
-
-  note_merges(earlier, edit later, columns, written_pairs)
-  heirs.mark(earlier, edit later, columns, written_pairs)
-  mark_new_subtotals(edit later)
-  settle(edit later)
-  if not has_taken and not has_taken_any(later) { return written_pairs }
-
-  // Such a row is the same one with its labels or without, as when it turns out to be a total.
-  var pairs = rows.follow(earlier, later, columns)
-  for to in pairs.free_later() {
-    from = written_pairs.earlier_of[to] else continue
-    if is_left_blank(earlier, earlier.rows[from]) or is_left_blank(later, later.rows[to]) {
-      pairs.join(from, to)
-    }
-  }
-
-  pairs
 }

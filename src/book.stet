@@ -8,6 +8,8 @@ import ./pairing { Pairing, positions }
 import ./revisions { Revision }
 import ./sheet { Column, Label, Row, Sheet }
 import ./units { Quantity }
+import ./upgrades
+import ./versions
 
 part departures
 
@@ -142,7 +144,7 @@ pub fn Book.values(self) -> Map<Source, Quantity> {
 pub fn Book.revise(edit self, take given: List<Sheet>) {
   for edit tally in @sheets {
     if not @knows_titles { tally.upgrade_header() }
-    blanks.upgrade(edit tally)
+    upgrades.fill_and_mark_totals(edit tally)
   }
 
   @knows_titles = true
@@ -249,7 +251,7 @@ fn Book.revised(
   // A total is known by its numbers, so it matters how they're read.
   if later.would_misread(earlier) { later.mark = earlier.mark }
   later.columns = all_columns
-  row_pairs = blanks.fill_and_follow(earlier, edit later, column_pairs)
+  row_pairs = versions.follow_rows(earlier, edit later, column_pairs)
 
   var origins = copy column_pairs.earlier_of
   for from in column_pairs.free_earlier() {

@@ -22,6 +22,11 @@ pub fn is_bare(tally: Sheet, row: Row) -> Bool {
   not row.is_gone and not row.is_merged() and not tally.has_label(row.as_written())
 }
 
+// Whether some row may be a subtotal that isn't marked as one.
+pub fn may_have_new(tally: Sheet) -> Bool {
+  tally.rows.any(row => not row.is_bare_subtotal() and is_bare(tally, row))
+}
+
 // Rows that follow each other and have one hold. A column's sum is none if it can't be added.
 data Run { hold: HoldKey? = none, size: Int = 0, sums: Map<Size, Quantity?> = Map() }
 

@@ -1,6 +1,9 @@
 // What's only needed for a REPORT.links that an older version of the program saved.
 import json { Json }
-import ./sheet { BareTotal, Blanks, Row }
+import ./sheet { BareTotal, Blanks, Row, Sheet }
+import ./subtotals
+import ./totals
+import ./versions
 
 // A row as it was saved while a subtotal had both of these flags.
 pub data RowV1 {
@@ -21,4 +24,20 @@ pub fn from_two_flags(take saved: RowV1) -> Row {
   extent: BareTotal = if is_subtotal { :of_hold } else { :of_sheet }
   bare_total = if is_bare_total { some(extent) } else { none }
   Row { number, cells, id, is_gone, bare_total, blanks, moved_id }
+}
+
+// An older file has its rows as they're written, and may not have its totals marked.
+pub fn fill_and_mark_totals(edit saved: Sheet) {
+  if saved.rows.all(row => row.blanks is none) { versions.fill_and_mark_total(edit saved) }
+  if not subtotals.may_have_new(saved) { return }
+  found = subtotals.find(saved)
+  saved.rows = List.filled_by(saved.rows.size, at => {
+    if found.has(at) {
+      Row { ..saved.rows[at].as_written(), bare_total: :of_hold }
+    } else {
+      saved.rows[at]
+    }
+  })
+
+  totals.mark_closing_sum(edit saved)
 }

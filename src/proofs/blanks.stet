@@ -9,7 +9,7 @@ spec fn is_open(tally: Sheet, row: Int, at: Int) -> Bool {
 }
 
 // Whether `filled` has the sheet's own cells, except in such places.
-spec fn differ_only_where_open(filled: [Row], tally: Sheet) -> Bool {
+pub spec fn differ_only_where_open(filled: [Row], tally: Sheet) -> Bool {
   filled.size == tally.rows.size and every row, own in filled {
     own.cells.size == tally.columns.size and every at, cell in own.cells {
       cell == tally.rows[row].cells[at] or is_open(tally, row, at)
@@ -18,7 +18,7 @@ spec fn differ_only_where_open(filled: [Row], tally: Sheet) -> Bool {
 }
 
 // Whether the cells that each of `noted` counts as blank are so in the sheet.
-spec fn are_blanks_of(noted: [Row], tally: Sheet) -> Bool {
+pub spec fn are_blanks_of(noted: [Row], tally: Sheet) -> Bool {
   noted.size == tally.rows.size and every row, own in noted {
     if own.blanks is some(blanks) {
       every at in 0..blanks.count { tally.rows[row].cells.get(at) == "" }
@@ -39,7 +39,7 @@ spec fn is_nearest(tally: Sheet, count: Int, at: Size, label: Str) -> Bool {
 
 // Whether a row has the nearest label above in each open place. One that comes straight after a
 // total may go on with that instead.
-spec fn has_nearest(filled: [Row], tally: Sheet, row: Int) -> Bool {
+pub spec fn has_nearest(filled: [Row], tally: Sheet, row: Int) -> Bool {
   own = filled.get(row) else return false
   written = tally.rows.get(row) else return false
   if written.is_gone or written.cells.all(cell => cell == "") { return true }
