@@ -40,9 +40,9 @@ fn extract(tally: Sheet, rows: [Size]) -> Sheet {
 }
 
 // How many of a group's numbers are in one unit, and their sum.
-data Subtotal { count: Int = 0, sum: Amount = Amount.new(0) }
+data UnitSum { count: Int = 0, sum: Amount = Amount.new(0) }
 
-type Sums = Map<Source, Map<Unit?, Subtotal>>
+type Sums = Map<Source, Map<Unit?, UnitSum>>
 
 // Adds the rows to the sums of their groups, or with a `sign` of -1 takes them away. Returns the
 // sources that this changes.
@@ -57,9 +57,9 @@ fn apply(edit sums: Sums, tally: Sheet, all: [Group], sign: Int) -> List<Source>
       edit by_unit = sums.get_or_insert(source, Map())
       for row in rows {
         number = addends[row] else continue
-        edit subtotal = by_unit.get_or_insert(number.unit, Subtotal {})
-        subtotal.count += sign
-        subtotal.sum = subtotal.sum.plus(number.amount.times(Amount.new(sign)))
+        edit own = by_unit.get_or_insert(number.unit, UnitSum {})
+        own.count += sign
+        own.sum = own.sum.plus(number.amount.times(Amount.new(sign)))
       }
 
       changed.push(source)
@@ -69,9 +69,9 @@ fn apply(edit sums: Sums, tally: Sheet, all: [Group], sign: Int) -> List<Source>
   changed
 }
 
-fn total_of(by_unit: Map<Unit?, Subtotal>) -> Quantity? {
-  sheet.add_up(by_unit.filter_map((unit, subtotal) => {
-    if subtotal.count > 0 { Quantity { amount: subtotal.sum, unit } } else { none }
+fn total_of(by_unit: Map<Unit?, UnitSum>) -> Quantity? {
+  sheet.add_up(by_unit.filter_map((unit, own) => {
+    if own.count > 0 { Quantity { amount: own.sum, unit } } else { none }
   }))
 }
 
