@@ -1,10 +1,11 @@
 // Takes a sheet away and brings it back, and compares each answer with a job where it never left.
 import json
+import ./helpers { sheet_of }
 import ./ledger { Ledger }
 import ./listing
 import ./sheet { Sheet }
 
-// A sheet's two versions, in which " / " ends a line, and a report on the first.
+// A sheet's two versions, and a report on the first.
 data Job { first: Text, corrected: Text, report: Text }
 
 // Each of these is only read right by what's remembered of the version before.
@@ -46,9 +47,7 @@ type Absence = emptied | header_only | title_only | missing | unreadable
 // What else is in the folder meanwhile. It stays there when the sheet is back.
 type Neighbour = old_copy | renamed_copy | some_rows
 
-fn sheet_at(path: Str, lines: Str) -> Sheet {
-  Sheet { ..sheet.parse(path, lines.replace(" / ", "\n")), location: path }
-}
+fn sheet_at(path: Str, lines: Str) -> Sheet { Sheet { ..sheet_of(lines, path), location: path } }
 
 // Returns the sheet as it's read during an absence.
 fn Absence.sheets(self, lines: Str) -> List<Sheet> {

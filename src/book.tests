@@ -1,6 +1,4 @@
-fn Book.load(edit self, files: [(Str, Str)]) {
-  @revise(files.map(((name, text)) => sheet.parse(name, text)))
-}
+import ./helpers { load }
 
 // Finds the one source that reads this.
 fn Book.source_of(self, number: Str) -> Source {
@@ -20,46 +18,47 @@ const tally = "Hold,Net,Wet\n1,500,2\n2,600,3\n3,700,4"
 
 test "a cell and a total keep their ids through moves and corrections" {
   var book = Book.new()
-  book.load([("a.csv", tally)])
+  load(edit book, [("a.csv", tally)])
   (cell, total) = (book.source_of("600"), book.source_of("9"))
-  book.load([("a.csv", "Wet,Hold,Net\n1,4,600\n5,2,650\n2,1,500")])
+  load(edit book, [("a.csv", "Wet,Hold,Net\n1,4,600\n5,2,650\n2,1,500")])
   expect book.reading(cell) == "650" and book.reading(total) == "8"
 }
 
 test "a source that vanishes is the same one when it comes back" {
   var book = Book.new()
-  book.load([("a.csv", tally)])
+  load(edit book, [("a.csv", tally)])
   cell = book.source_of("600")
-  book.load(
+  load(
+    edit book,
     each<List<(Str, Str)>>(
       [],
       [("a.csv", "")],
       [("a.csv", "Hold,Net,Wet\n1,500,2")],
       [("a.csv", "Hold,Wet\n1,2\n2,3")],
       [("a.csv", tally.replace("600", "tbc")[..])],
-    )
+    ),
   )
   book.forget_gone([cell])
   expect book.reading(cell) is none
-  book.load([("a.csv", tally.replace("600", "601"))])
+  load(edit book, [("a.csv", tally.replace("600", "601"))])
   expect book.reading(cell) == "601"
 }
 
 test "a sheet may be renamed, and a row may move to another sheet" {
   var book = Book.new()
-  book.load([("a.csv", tally)])
+  load(edit book, [("a.csv", tally)])
   (cell, total) = (book.source_of("600"), book.source_of("9"))
-  book.load([("b.csv", tally)])
+  load(edit book, [("b.csv", tally)])
   expect book.reading(total) == "9"
-  book.load([("b.csv", "Hold,Net,Wet\n1,500,2"), ("c.csv", "Net,Wet,Hold\n600,3,2")])
+  load(edit book, [("b.csv", "Hold,Net,Wet\n1,500,2"), ("c.csv", "Net,Wet,Hold\n600,3,2")])
   expect book.reading(cell) == "600" and book.reading(total) == "2"
 }
 
 test "what's gone is forgotten unless it's wanted" {
   var book = Book.new()
-  book.load([("a.csv", tally)])
+  load(edit book, [("a.csv", tally)])
   cell = book.source_of("600")
-  book.load([])
+  load(edit book, [])
   book.forget_gone([cell])
   expect book.sheets[0].rows.size == 1
   book.forget_gone([])
@@ -75,7 +74,7 @@ test "ids stay unique, and reading the same files again changes nothing" (
   for files in versions {
     texts =
       files.map(file => file.map(row => row.map(pick => cell_texts[pick % 8]).join(",")).join("\n"))
-    book.load([("a.csv", texts[0]), ("b.csv", texts[1])])
+    load(edit book, [("a.csv", texts[0]), ("b.csv", texts[1])])
     row_ids = book.sheets.flat_map(one => one.rows.map(row => row.id))
     expect Set.of(row_ids).size == row_ids.size and not row_ids.has(0)
     expect book.sheets.all(
@@ -83,7 +82,7 @@ test "ids stay unique, and reading the same files again changes nothing" (
     )
 
     var again = copy book
-    again.load([("a.csv", texts[0]), ("b.csv", texts[1])])
+    load(edit again, [("a.csv", texts[0]), ("b.csv", texts[1])])
     expect again == book and book.is_sound()
   }
 }
@@ -95,7 +94,7 @@ test "a row's id outlasts any edit while it's wanted, and is never given out aga
   for (files, are_wanted) in versions {
     texts =
       files.map(file => file.map(row => row.map(pick => cell_texts[pick % 8]).join(",")).join("\n"))
-    book.load([("a.csv", texts[0]), ("b.csv", texts[1])])
+    load(edit book, [("a.csv", texts[0]), ("b.csv", texts[1])])
     (ids, values) = (book.row_ids(), book.values())
     expect ids.has_all(wanted) and not ids.has_any(forgotten)
 
@@ -108,19 +107,19 @@ test "a row's id outlasts any edit while it's wanted, and is never given out aga
 
 test "a repeated header isn't confused by a namesake that has gone" {
   var book = Book.new()
-  book.load([("a.csv", "Wet,Wet\n1,2")])
-  book.load([("a.csv", "Wet,Wet,Wet\n0,0,0")])
+  load(edit book, [("a.csv", "Wet,Wet\n1,2")])
+  load(edit book, [("a.csv", "Wet,Wet,Wet\n0,0,0")])
   var again = copy book
-  again.load([("a.csv", "Wet,Wet,Wet\n0,0,0")])
+  load(edit again, [("a.csv", "Wet,Wet,Wet\n0,0,0")])
   expect again == book
 }
 
 test "one typo doesn't change a sheet's decimal mark, but a new export does" {
   var book = Book.new()
-  book.load([("a.tsv", "Hold\tNet\n1\t1,200\n2\t1,300")])
+  load(edit book, [("a.tsv", "Hold\tNet\n1\t1,200\n2\t1,300")])
   cell = book.source_of("1,200")
   for text in ["Hold\tNet\n1\t1,200\n2\t1,30", "Hold;Net\n1;1.200\n2;1.300"] {
-    book.load([("a.tsv", text)])
+    load(edit book, [("a.tsv", text)])
     expect book.reading(cell) == "1,200"
   }
 }
@@ -155,7 +154,9 @@ test "a correction is read as it's typed, and changes no other cell" (
   // The first version's tenths show which mark the sheet has.
   for entry in [Entry { ..first, fraction: :tenths }, corrected] {
     rest = "Tea|{others[0].text(mark)}\nSalt|{others[1].text(mark)}"
-    book.load([("a.csv", "Cargo|Net\nRice|{entry.text(mark)}\n{rest}".replace("|", separator))])
+    load(edit book, [
+      ("a.csv", "Cargo|Net\nRice|{entry.text(mark)}\n{rest}".replace("|", separator)),
+    ])
     versions.push(book.values())
   }
 
@@ -221,14 +222,14 @@ test "whatever is done to a sheet, its total is the sum of all but its own total
 
     var texts = lines.map(line => "{line.0},{line.1},{line.2}")
     texts.insert(above, "{foot.label},{written.0},{written.1}")
-    book.load([("a.csv", "Hold,Bags,Wet\n{texts.join("\n")}")])
+    load(edit book, [("a.csv", "Hold,Bags,Wet\n{texts.join("\n")}")])
     book.forget_gone([])
     book = json.decode_saved<Saved>(json.encode(Saved { book })).book
     totals = [1, 2].map(at => book.sheets[0].total(at)?.amount.digits.to_int())
     expect totals == [some(lines.sum(line => line.1)), some(lines.sum(line => line.2))]
 
     if is_emptied_after {
-      book.load([("a.csv", "")])
+      load(edit book, [("a.csv", "")])
       book.forget_gone([])
     }
   }
@@ -237,8 +238,8 @@ test "whatever is done to a sheet, its total is the sum of all but its own total
 test "a title that's repeated under the header doesn't unseat it at the next look" {
   text = "Hold,Hold,Net\nHold,Hold,Hold\nHold,Hold,Net\n1,Hold,Hold"
   var book = Book.new()
-  book.load([("a.csv", text)])
+  load(edit book, [("a.csv", text)])
   var again = copy book
-  again.load([("a.csv", text)])
+  load(edit again, [("a.csv", text)])
   expect again == book
 }

@@ -1,15 +1,12 @@
-fn book_of(text: Str) -> Book {
-  var book = Book.new()
-  book.revise([sheet.parse("day1.csv", text)])
-  book
-}
+import ./helpers { load }
 
 fn described(book: Book, sources: [Source]) -> List<Text> {
   sources.map(source => Catalog.new(book).describe(source, book.values().get(source)))
 }
 
 test "sources are described by their place and their labels" {
-  book = book_of("Hold,Cargo,Net\n1,Rice,5 t\n2,Tea,tbc")
+  var book = Book.new()
+  load(edit book, [("day1.csv", "Hold,Cargo,Net / 1,Rice,5 t / 2,Tea,tbc")])
   expect described(book, book.values().keys()) == [
     "day1.csv (total of Net) is 5 t, not counting 1 cell of text",
     "day1.csv C2 (Hold 1, Rice, Net) is 5 t",
@@ -18,9 +15,10 @@ test "sources are described by their place and their labels" {
 }
 
 test "and so are those that have vanished" {
-  var book = book_of("Hold,Net\n1,5\n2,6")
+  var book = Book.new()
+  load(edit book, [("day1.csv", "Hold,Net / 1,5 / 2,6")])
   sources = book.values().keys()
-  book.revise([sheet.parse("day1.csv", "Hold,Net\n2,")])
+  load(edit book, [("day1.csv", "Hold,Net / 2,")])
   expect described(book, sources) == [
     "day1.csv (total of Net) is gone",
     "day1.csv (Hold 1, Net) is gone",

@@ -1,8 +1,9 @@
 import random
+import ./helpers { sheet_of }
 
 // Returns the earlier position of each later column.
 fn origins(earlier: Str, later: Str) -> List<Size?> {
-  follow(sheet.parse("tally.csv", earlier), sheet.parse("tally.csv", later)).earlier_of
+  follow(sheet_of(earlier), sheet_of(later)).earlier_of
 }
 
 const tally = "Hold,Net (kg),Wet\n1,1200,3\n2,900,4\n3,800,5"

@@ -1,19 +1,20 @@
 // Plays a surveyor who puts a title above a table, and notes beside its rows.
+import ./helpers { sheet_of }
 import ./ledger { Ledger }
 import ./sheet
 import ./verdict
 
 // In each, the first row's name has 500 and the second's has 700.
-table Layout | lines: Str                                        | first: Str | second: Str {
-  narrow     | "Hold,Bags 1,500 2,700 ,1200"                     | "hold 1"   | "hold 2"
-  wide       | "Hold,Shift,Bags,Wet 1,Day,500, 2,Day,700,4"      | "hold 1"   | "hold 2"
-  unfamiliar | "Cargo,Slack Rice,500 Tea,700"                    | "the rice" | "the tea"
-  uncounted  | "Cargo,Slack Salt,tbc Oil, Rice,500 Tea,700"      | "the rice" | "the tea"
-  in_words   | "Lot,Bags AB4,none AB5,500 AB6,700"               | "lot AB5"  | "lot AB6"
-  with_units | "Cargo,Slack,Swept ,,kg Rice,500,9 Tea,700,8"     | "the rice" | "the tea"
-  two_lines  | "Hold,Slack, ,Top,Bottom 1,500,9 2,700,8"         | "hold 1"   | "hold 2"
-  paged      | "Cargo,Slack,A Rice,500, Cargo,Slack,A Tea,700,8" | "the rice" | "the tea"
-  cornerless | ",Bags,Torn Rice,500,9 Tea,700,8"                 | "the rice" | "the tea"
+table Layout | lines: Str                                       | first: Str        | second: Str {
+  narrow     | "Hold,Bags / 1,500 / 2,700 / ,1200"              | "hold 1"          | "hold 2"
+  wide       | "Hold,Shift,Bags,Wet / 1,Day,500, / 2,Day,700,4" | "hold 1"          | "hold 2"
+  unfamiliar | "Cargo,Slack / Rice,500 / Tea,700"               | "the rice"        | "the tea"
+  uncounted  | "Cargo,Slack / Salt,tbc / Oil, / Rice,500 / Tea,700" | "the rice"    | "the tea"
+  in_words   | "Lot,Bags / AB4,none / AB5,500 / AB6,700"        | "lot AB5"         | "lot AB6"
+  with_units | "Cargo,Slack,Swept / ,,kg / Rice,500,9 / Tea,700,8" | "the rice"     | "the tea"
+  two_lines  | "Hold,Slack, / ,Top,Bottom / 1,500,9 / 2,700,8"  | "hold 1"          | "hold 2"
+  paged      | "Cargo,Slack,A / Rice,500, / Cargo,Slack,A / Tea,700,8" | "the rice" | "the tea"
+  cornerless | ",Bags,Torn / Rice,500,9 / Tea,700,8"            | "the rice"        | "the tea"
 }
 
 table Detail | key: Str      | value: Str {
@@ -35,7 +36,7 @@ fn Title.line(self) -> Text {
 }
 
 fn Layout.text(self, extras: Extras) -> Text {
-  var lines = @lines.split(' ').map(line => copy line)
+  var lines = @lines.split_text(" / ").map(line => copy line)
   if extras.noted_row is some(pick) {
     lines[lines.size - 1 - Int(pick) % 2].add(
       if extras.has_third_note { ",recounted,JS,see photo" } else { ",recounted,JS" }
@@ -79,7 +80,7 @@ test "no title or note changes a verdict, whenever it comes or goes" (
 }
 
 fn header_of(lines: Str) -> Text {
-  sheet.parse("a.csv", lines.replace(" / ", "\n")).columns.map(column => column.header).join(",")
+  sheet_of(lines).columns.map(column => column.header).join(",")
 }
 
 test "a first row that has words for its numbers isn't the header" {

@@ -1,6 +1,7 @@
 // Plays a surveyor who may type another cell's number, in a sheet where many cells are equal.
 // However the figure reaches the report, it's linked to what its words name, or to nothing.
 import ./book
+import ./helpers { sheet_of }
 import ./ledger { Ledger }
 import ./sheet { Sheet }
 
@@ -254,7 +255,7 @@ fn Code.text(self, prefix: Str) -> Text {
 // Returns each figure's sources, when the codes have this before their letters.
 fn sources_by_code(codes: [Code; 3], kind: Str, prefix: Str) -> List<List<book.Source>> {
   [first, second, absent] = codes.map(code => code.text(prefix)) else panic("three codes")
-  rows = "{first},Day,4210,4 {first},Night,3980,9 {second},Day,5120,9 {second},Night,4890,7"
+  rows = "{first},Day,4210,4 / {first},Night,3980,9 / {second},Day,5120,9 / {second},Night,4890,7"
   var text = ""
   for code in [first, second, absent] {
     for number in ["4,210", "5,120", "8,190", "10,010", "4 wet", "9 wet"] {
@@ -264,7 +265,7 @@ fn sources_by_code(codes: [Code; 3], kind: Str, prefix: Str) -> List<List<book.S
   }
 
   var state = Ledger.new()
-  state.update(text, [sheet.parse("a.csv", "{kind},Shift,B/L bags,Wet\n{rows.replace(" ", "\n")}")])
+  state.update(text, [sheet_of("{kind},Shift,B/L bags,Wet / {rows}")])
   state.sentences.flat_map(sentence => {
     sentence.figures.map(figure => figure.links.map(link => link.source))
   })

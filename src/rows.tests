@@ -1,42 +1,46 @@
 import random
 import ./columns
+import ./helpers { sheet_of }
 
-// Returns the earlier position of each later row. A space stands for a line break.
+// Returns the earlier position of each later row.
 fn origins(header: Str, earlier: Str, later: Str) -> List<Size?> {
-  before = sheet.parse("tally.csv", "{header} {earlier}".replace(" ", "\n"))
-  after = sheet.parse("tally.csv", "{header} {later}".replace(" ", "\n"))
+  (before, after) = (sheet_of("{header} / {earlier}"), sheet_of("{header} / {later}"))
   follow(before, after, columns.follow(before, after)).earlier_of
 }
 
 test "named rows are followed when they move and trade numbers at once" {
-  expect origins("Hold,Wet", "1,5 2,6 3,7", "2,5 4,7 1,6") == [1, none, 0]
+  expect origins("Hold,Wet", "1,5 / 2,6 / 3,7", "2,5 / 4,7 / 1,6") == [1, none, 0]
 }
 
 test "serial numbers and remarks don't say which row it is" {
-  expect origins("No.,Cargo,Wet,Remarks", "1,Rice,5,ok 2,Tea,6,torn", "1,Tea,7,ok 2,Rice,8,torn")
-    == [1, 0]
+  expect origins(
+    "No.,Cargo,Wet,Remarks",
+    "1,Rice,5,ok / 2,Tea,6,torn",
+    "1,Tea,7,ok / 2,Rice,8,torn",
+  ) == [1, 0]
 }
 
 test "a recount may change a later label" {
-  expect origins("Hold,Clerk,Wet", "1,Ann,5 2,Ann,6", "2,Ann,6 1,Bob,7") == [1, 0]
+  expect origins("Hold,Clerk,Wet", "1,Ann,5 / 2,Ann,6", "2,Ann,6 / 1,Bob,7") == [1, 0]
 }
 
 test "a label's typo may be mended, but another name is another row" {
-  expect origins("Cargo,Net", "Cofee,500 Tea,6", "Tea,6 Coffee,500") == [1, 0]
+  expect origins("Cargo,Net", "Cofee,500 / Tea,6", "Tea,6 / Coffee,500") == [1, 0]
   expect origins("Box,Net", "MSKU1234567,500", "MSKU123456-7,500") == [0]
-  expect origins("Cargo,Net", "Rice,500 Tea,6", "Maize,500 Tea,6") == [none, 1]
-  expect origins("Hold,Net", "3,500 5,6", "4,500 5,6") == [none, 1]
+  expect origins("Cargo,Net", "Rice,500 / Tea,6", "Maize,500 / Tea,6") == [none, 1]
+  expect origins("Hold,Net", "3,500 / 5,6", "4,500 / 5,6") == [none, 1]
   expect origins("Place,Net", "Hatch-A,500", "Hatch-B,500") == [none]
 }
 
 test "rows of one name are told apart by their other numbers, or by their neighbours" {
-  expect origins("Hold,Net,Wet", "1,500,2 1,600,3", "1,600,4 1,510,2") == [1, 0]
-  expect origins("Hold,Net", "1,500 1,600 1,700", "2,1 1,500 1,610 1,700") == [none, 0, 1, 2]
-  expect origins("Hold,Net", "1,500 1,600 1,700", "1,500 1,700 1,610") == [0, 2, none]
+  expect origins("Hold,Net,Wet", "1,500,2 / 1,600,3", "1,600,4 / 1,510,2") == [1, 0]
+  expect origins("Hold,Net", "1,500 / 1,600 / 1,700", "2,1 / 1,500 / 1,610 / 1,700")
+    == [none, 0, 1, 2]
+  expect origins("Hold,Net", "1,500 / 1,600 / 1,700", "1,500 / 1,700 / 1,610") == [0, 2, none]
 }
 
 test "a row that's corrected to match another doesn't take its place" {
-  expect origins("Net", "3 5", "5 5") == [0, 1]
+  expect origins("Net", "3 / 5", "5 / 5") == [0, 1]
 }
 
 test "named rows survive any mix of sorting, correcting, adding and removing" (
@@ -51,7 +55,7 @@ test "named rows survive any mix of sorting, correcting, adding and removing" (
   }
 
   rng.shuffle(edit later)
-  expect origins("Hold,Wet,Torn", earlier.join(" "), later.map(row => row.0).join(" "))
+  expect origins("Hold,Wet,Torn", earlier.join(" / "), later.map(row => row.0).join(" / "))
     == later.map(row => row.1)
 }
 
@@ -81,7 +85,7 @@ test "no row is taken for another, however they're restowed, replaced and recoun
     later.push("{hold + 1},{subject.label(id)},{id + 1}0{if is_recounted { 5 } else { 0 }}")
   }
 
-  for hold, origin in origins("Hold,{subject.name},Net", earlier.join(" "), later.join(" ")) {
+  for hold, origin in origins("Hold,{subject.name},Net", earlier.join(" / "), later.join(" / ")) {
     expect if ids[hold] == hold { origin == hold } else { origin is none or origin == ids[hold] }
   }
 }
@@ -90,11 +94,11 @@ test "a recount may come with another date, a new seal or a label that was missi
   expect origins("Hold,Date,Wet", "1,2027-01-06,5", "1,2027-01-07,7") == [0]
   expect origins("Container,Seal,Wet", "MSKU1234567,81,5", "MSKU1234567,95,7") == [0]
   expect origins("Hold,Lot,Wet", "1,,5", "1,4,7") == [0]
-  expect origins("Hold,Clerk,Wet", "1,Ann,5 2,Bob,6", "1,Bob,5 2,Ann,6") == [0, 1]
+  expect origins("Hold,Clerk,Wet", "1,Ann,5 / 2,Bob,6", "1,Bob,5 / 2,Ann,6") == [0, 1]
 }
 
 test "a cargo that moves into an emptied hold isn't the one that was there" {
-  expect origins("Hold,Cargo,Net", "1,Rice,500 2,Tea,600", "1,Tea,600") == [none]
+  expect origins("Hold,Cargo,Net", "1,Rice,500 / 2,Tea,600", "1,Tea,600") == [none]
 }
 
 test "rows are followed by their codes, whatever the codes' header is" (
@@ -107,5 +111,6 @@ test "rows are followed by their codes, whatever the codes' header is" (
   earlier = order.map(at => "{Int(first) + 2 + at},{counts[at].0 % 3}")
   rng.shuffle(edit order)
   later = order.map(at => "{Int(first) + 2 + at},{counts[at].1 % 3}")
-  expect origins("{header},Wet", earlier.join(" "), later.join(" ")) == order.map(at => some(at))
+  expect origins("{header},Wet", earlier.join(" / "), later.join(" / "))
+    == order.map(at => some(at))
 }
