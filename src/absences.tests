@@ -1,8 +1,6 @@
 // Takes a sheet away and brings it back, and compares each answer with a job where it never left.
-import json
-import ./helpers { sheet_of }
+import ./helpers { expect_steady, full_listing, save_all, sheet_of }
 import ./ledger { Ledger }
-import ./listing
 import ./sheet { Sheet }
 
 // A sheet's two versions, and a report on the first.
@@ -74,12 +72,10 @@ fn Neighbour.sheet(self, lines: Str) -> Sheet {
 
 // Returns the listing, after making sure that a restart and a second look would change nothing.
 fn look(edit state: Ledger, text: Str, sheets: List<Sheet>) -> Text {
-  state.update(text, sheets)
-  saved = json.encode(state)
-  state = json.decode_saved<Ledger>(saved)
-  state.update(text, sheets)
-  expect json.encode(state) == saved and state.book.is_sound()
-  listing.write(state, "r.md", listing.findings(state))
+  save_all(edit state, text, sheets)
+  expect_steady(edit state, text, sheets)
+  expect state.book.is_sound()
+  full_listing(state)
 }
 
 // The report may be edited while the sheet is away, and the sheet may be corrected before it's

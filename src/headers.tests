@@ -1,8 +1,6 @@
 // Plays a surveyor who puts a title above a table, and notes beside its rows.
-import ./helpers { sheet_of }
+import ./helpers { save, sheet_of, verdicts }
 import ./ledger { Ledger }
-import ./sheet
-import ./verdict
 
 // In each, the first row's name has 500 and the second's has 700.
 table Layout | lines: Str                                       | first: Str        | second: Str {
@@ -46,14 +44,6 @@ fn Layout.text(self, extras: Extras) -> Text {
   (extras.titles.filter_map(title => title?.line()) + lines).join("\n")
 }
 
-fn verdicts(state: Ledger) -> List<verdict.Verdict> {
-  state.sentences.flat_map(sentence => {
-    sentence.figures.map(
-      figure => verdict.judge(figure.numeral.amount, figure.links, state.book.values())
-    )
-  })
-}
-
 test "no title or note changes a verdict, whenever it comes or goes" (
   layout: Layout,
   versions: [Extras; 3],
@@ -69,10 +59,8 @@ test "no title or note changes a verdict, whenever it comes or goes" (
   for at, extras in versions {
     count = if at == 2 { "510" } else { "500" }
     (full, bare) = (layout.text(extras), layout.text(plain))
-    with_extras.update(text, [
-      sheet.parse("a.csv", full.replace("500", count).replace(",", separator)),
-    ])
-    without.update(text, [sheet.parse("a.csv", bare.replace("500", count))])
+    save(edit with_extras, text, full.replace("500", count).replace(",", separator))
+    save(edit without, text, bare.replace("500", count))
     expect verdicts(with_extras) == verdicts(without)
   }
 

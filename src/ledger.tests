@@ -1,31 +1,13 @@
 import random
+import ./helpers { save, save_all, see_statuses, sheet_of, statuses }
 import ./units
-import ./verdict
 
+// Moves on to a report and these rows, and lists the statuses.
 fn Ledger.see(edit self, text: Str, body: Str) -> Text {
-  @see_sheet(text, "Hold,Net (kg),Wet\n{body.replace(" ", "\n")}")
+  see_statuses(edit self, text, "Hold,Net (kg),Wet / {body}")
 }
 
-// Updates the ledger, and returns each figure's status and corrections, with ? if it's uncertain.
-fn Ledger.see_sheet(edit self, text: Str, sheet_text: Str) -> Text {
-  @update(text, [sheet.parse("a.csv", sheet_text)])
-  figures = @sentences.flat_map(sentence => sentence.figures)
-  figures
-    .map(figure => {
-      found = verdict.judge(figure.numeral.amount, figure.links, @book.values())
-      var line = found.status.name + if found.is_uncertain { "?" } else { "" }
-      for reading in found.readings {
-        if reading is some(number) and number != figure.numeral.amount {
-          line.add(" {figure.spelling.write(number)}")
-        }
-      }
-
-      line
-    })
-    .join("; ")
-}
-
-const rows = "1,12437,12 2,8200,12 3,500,5"
+const rows = "1,12437,12 / 2,8200,12 / 3,500,5"
 
 fn started(text: Str) -> Ledger {
   var ledger = Ledger.new()
@@ -36,14 +18,14 @@ fn started(text: Str) -> Ledger {
 test "a figure is stale only once its rounded source reads differently" {
   text = "Hold 1 had 12.4 t, of about 21,000 kg in all."
   var ledger = started(text)
-  expect ledger.see(text, "1,12449,12 2,8200,12 3,500,5") == "current; current"
-  expect ledger.see(text, "3,500,5 1,12850,12 2,8200,12") == "stale 12.9 t; stale 22,000 kg"
+  expect ledger.see(text, "1,12449,12 / 2,8200,12 / 3,500,5") == "current; current"
+  expect ledger.see(text, "3,500,5 / 1,12850,12 / 2,8200,12") == "stale 12.9 t; stale 22,000 kg"
   expect ledger.see(text, rows) == "current; current"
 }
 
 test "a warning outlasts rewording, cutting, pasting and copying" {
   var ledger = started("Hold 1 had 12 wet bags.")
-  changed = "1,12437,13 2,8200,12 3,500,5"
+  changed = "1,12437,13 / 2,8200,12 / 3,500,5"
   expect ledger.see("Water had reached 12 bags.", changed) == "stale 13"
   expect ledger.see("", changed) == ""
   expect ledger.see("# Findings\nWater had reached 12 bags.", changed) == "stale 13"
@@ -55,7 +37,7 @@ test "a warning outlasts rewording, cutting, pasting and copying" {
 
 test "a correction clears the warning, and a mistyped one doesn't" {
   var ledger = started("It came to 12.4 t.")
-  changed = "1,12870,12 2,8200,12 4,12900,0"
+  changed = "1,12870,12 / 2,8200,12 / 4,12900,0"
   expect ledger.see("It came to 12.8 t.", changed) == "stale 12.9 t"
   expect ledger.see("It came to 12.9 t.", changed) == "current"
   expect ledger.see("It came to 12,870 kg.", changed) == "current"
@@ -65,7 +47,7 @@ test "a correction clears the warning, and a mistyped one doesn't" {
 test "a correction may come before the sheet's" {
   var ledger = started("Hold 3 had 5 wet bags.")
   expect ledger.see("Hold 3 had 6 wet bags.", rows) == "stale 5"
-  expect ledger.see("Hold 3 had 6 wet bags.", "3,500,6 4,1,1") == "current"
+  expect ledger.see("Hold 3 had 6 wet bags.", "3,500,6 / 4,1,1") == "current"
 }
 
 test "a half-typed number leaves no link behind" {
@@ -76,7 +58,7 @@ test "a half-typed number leaves no link behind" {
 
 test "more words settle an uncertain figure, and so does a correction" {
   var ledger = Ledger.new()
-  changed = "1,12437,13 2,8200,12"
+  changed = "1,12437,13 / 2,8200,12"
   expect ledger.see("12 bags were wet.", rows) == "current?"
   expect ledger.see("12 bags were wet.", changed) == "maybe_stale? 13"
   (text, expected) = each(
@@ -89,45 +71,42 @@ test "more words settle an uncertain figure, and so does a correction" {
 
 test "a vanished source is reported until it's back, though another cell has its value" {
   var ledger = started("Hold 1 had 12 wet bags.")
-  expect ledger.see("Hold 1 had 12 wet bags.", "2,8200,12 4,12437,12") == "vanished"
-  expect ledger.see("We saw 12 wet bags.", "2,8200,12 4,12437,12") == "vanished"
-  expect ledger.see("We saw 12 wet bags.", "2,8200,12 1,12437,14") == "stale 14"
+  expect ledger.see("Hold 1 had 12 wet bags.", "2,8200,12 / 4,12437,12") == "vanished"
+  expect ledger.see("We saw 12 wet bags.", "2,8200,12 / 4,12437,12") == "vanished"
+  expect ledger.see("We saw 12 wet bags.", "2,8200,12 / 1,12437,14") == "stale 14"
 }
 
 test "a figure that's typed ahead of its sheet is linked later, if it mentions its source" {
   number = each(77, 177)
   text = "Hold 4 had {number} wet bags.\n\nWe took {number} samples."
   var ledger = started(text)
-  expect ledger.see(text, "{rows} 4,1,{number}") == "current; unlinked"
+  expect ledger.see(text, "{rows} / 4,1,{number}") == "current; unlinked"
 }
 
 test "a change of the column's unit changes nothing" {
   text = "Hold 1 had 12.4 t. Its weight was 12,437."
   var ledger = started(text)
-  ledger.update(text, [sheet.parse("a.csv", "Hold,Net (t)\n1,12.437\n2,8.2")])
-  values = ledger.book.values()
-  for figure in ledger.sentences.flat_map(sentence => sentence.figures) {
-    expect verdict.judge(figure.numeral.amount, figure.links, values).status is :current
-  }
+  save(edit ledger, text, "Hold,Net (t)\n1,12.437\n2,8.2")
+  expect statuses(ledger) == "current; current"
 }
 
 test "a figure whose source changed before the report was saved is stale at once" {
   var ledger = started("")
-  expect ledger.see("", "1,12437,12 2,8200,12 3,500,6") == ""
+  expect ledger.see("", "1,12437,12 / 2,8200,12 / 3,500,6") == ""
   text = "Hold 3 had 5 wet bags. Hold 1 had 12.4 t.\n\nWe took 5 samples.\n\nWe saw 12,437."
-  expect ledger.see(text, "2,12437,5 3,500,7") == "stale 7; vanished; unlinked; current"
+  expect ledger.see(text, "2,12437,5 / 3,500,7") == "stale 7; vanished; unlinked; current"
 }
 
 test "a value from before the report's last edit is forgotten" {
   var ledger = started("")
-  changed = "1,12437,12 3,500,6"
+  changed = "1,12437,12 / 3,500,6"
   _ = ledger.see("Hold 1 had 12.4 t.", changed)
   expect ledger.see("Hold 1 had 12.4 t. Hold 3 had 5 wet bags.", changed) == "current; unlinked"
 }
 
 test "a link outlasts words that name another column, and retyping among them" {
   var ledger = started("Hold 3 had a net of 500.")
-  changed = "1,12437,12 2,8200,12 3,510,5"
+  changed = "1,12437,12 / 2,8200,12 / 3,510,5"
   expect ledger.see("Hold 3 had 500 wet.", changed) == "stale 510"
   expect ledger.see("", changed) == ""
   expect ledger.see("Hold 3 had 500 wet.", changed) == "stale 510"
@@ -137,7 +116,7 @@ test "a link outlasts words that name another column, and retyping among them" {
 
 test "a deleted sentence keeps its link, though a like one names another column" {
   var ledger = started("Hold 3 had 500 net.")
-  changed = "1,12437,12 2,8200,12 3,510,5"
+  changed = "1,12437,12 / 2,8200,12 / 3,510,5"
   _ = ledger.see("", changed)
   expect ledger.see("Hold 3 had 500 wet.", changed) == "unlinked"
   expect ledger.see("Hold 3 had 500 wet.\n\nHold 3 had 500 net.", changed) == "unlinked; stale 510"
@@ -145,7 +124,7 @@ test "a deleted sentence keeps its link, though a like one names another column"
 
 test "a deleted sentence keeps its link, though a like one is about another source" {
   (cut, total, changed) =
-    ("In hold 3, 5 bags were wet.", "In total, 5 bags were wet.", "1,1,2 2,2,3")
+    ("In hold 3, 5 bags were wet.", "In total, 5 bags were wet.", "1,1,2 / 2,2,3")
   var ledger = started(cut)
   _ = ledger.see("", changed)
   expect ledger.see(total, changed) == "current"
@@ -154,7 +133,7 @@ test "a deleted sentence keeps its link, though a like one is about another sour
 
 test "words that no longer say what a number counts keep its link, and so does their copy" {
   var ledger = started("Hold 3 had 5 wet bags.")
-  (text, changed) = ("The count came to 5.", "1,12437,12 2,8200,12 3,500,6")
+  (text, changed) = ("The count came to 5.", "1,12437,12 / 2,8200,12 / 3,500,6")
   expect ledger.see(text, changed) == "stale 6"
   expect ledger.see("", changed) == ""
   expect ledger.see("The last count came to 5.", changed) == "stale 6"
@@ -165,19 +144,19 @@ test "words that no longer say what a number counts keep its link, and so does t
 
 test "a row that went before the report was saved is still mentioned by its label" {
   var ledger = started("")
-  expect ledger.see("Hold 1 had 12.4 t, unlike hold 2.", "2,8200,12 3,500,5") == "vanished"
+  expect ledger.see("Hold 1 had 12.4 t, unlike hold 2.", "2,8200,12 / 3,500,5") == "vanished"
 }
 
 test "a name stays a name after its row has gone, so its sentence keeps its link" {
   (text, other) = ("Pier 4 and pier 5 had 16 wet bags in all.", "We took 300 samples.")
   var ledger = started("")
-  ledger.update(text, [sheet.parse("a.csv", "Place,Wet\nPier 4,7\nPier 5,9")])
+  save(edit ledger, text, "Place,Wet\nPier 4,7\nPier 5,9")
   links = ledger.sentences[0].figures[0].links
   expect links is [Link { source: :total(_, _), .. }]
 
   later = each("Place,Wet\nPier 4,7", "Place,Wet\nPier 4,16\nQuay,1")
   for edited in [text, text, "{text}\n\n{other}", "{text}\n\n{other}", other, other, text] {
-    ledger.update(edited, [sheet.parse("a.csv", later)])
+    save(edit ledger, edited, later)
     if edited != other {
       expect ledger.sentences[0].figures.map(figure => figure.links) == [links]
     }
@@ -188,33 +167,35 @@ test "a mistyped label doesn't hide a warning by making its figure a name" {
   number = each(12, 1200)
   text = "Of rice {number} were landed, taking 400 minutes."
   var ledger = started("")
-  expect ledger.see_sheet(text, "Cargo,Landed\nRice,{number}\nTea,5") == "current; unlinked"
-  expect ledger.see_sheet(text, "Cargo,Landed\nRice {number}\nTea,5") == "vanished; unlinked"
-  expect ledger.see_sheet(text, "Cargo,Landed\nRice,13\nTea,5") == "stale 13; unlinked"
+  expect see_statuses(edit ledger, text, "Cargo,Landed\nRice,{number}\nTea,5")
+    == "current; unlinked"
+  expect see_statuses(edit ledger, text, "Cargo,Landed\nRice {number}\nTea,5")
+    == "vanished; unlinked"
+  expect see_statuses(edit ledger, text, "Cargo,Landed\nRice,13\nTea,5") == "stale 13; unlinked"
 }
 
 test "a number after a name isn't taken for another name that it might hide" {
   text = "In hold 3, 2 bags were wet."
   var ledger = Ledger.new()
-  for wet in [2, 7] { _ = ledger.see(text, "2,8200,12 3,500,{wet}") }
-  expect ledger.see("{text} Hold 2 had 12 wet.", "2,8200,12 3,500,7") == "stale 7; current"
+  for wet in [2, 7] { _ = ledger.see(text, "2,8200,12 / 3,500,{wet}") }
+  expect ledger.see("{text} Hold 2 had 12 wet.", "2,8200,12 / 3,500,7") == "stale 7; current"
   expect ledger.names == Set.of(["hold 2", "hold 3"])
 }
 
 test "a small figure that agrees with its source is a name only while a label makes it one" {
   text = "Of rice 12 were landed, taking 400 minutes."
   var ledger = started("")
-  expect ledger.see_sheet(text, "Cargo,Landed\nRice,12\nTea,5") == "current; unlinked"
-  expect ledger.see_sheet(text, "Cargo,Landed\nRice,12\nRice 12,tbc\nTea,5") == "unlinked"
-  _ = ledger.see_sheet(text, "Cargo,Landed\nRice,13\nTea,5")
-  expect ledger.see_sheet(text, "Cargo,Landed\nRice,13\nTea,5") == "stale 13; unlinked"
+  expect see_statuses(edit ledger, text, "Cargo,Landed\nRice,12\nTea,5") == "current; unlinked"
+  expect see_statuses(edit ledger, text, "Cargo,Landed\nRice,12\nRice 12,tbc\nTea,5") == "unlinked"
+  save(edit ledger, text, "Cargo,Landed\nRice,13\nTea,5")
+  expect see_statuses(edit ledger, text, "Cargo,Landed\nRice,13\nTea,5") == "stale 13; unlinked"
 }
 
 test "a large figure with a link is never made a name" {
   text = "Of rice 1200 were landed."
   var ledger = started("")
   for other in ["Tea", "Rice 1200"] {
-    expect ledger.see_sheet(text, "Cargo,Landed\nRice,1200\n{other},5") == "current"
+    expect see_statuses(edit ledger, text, "Cargo,Landed\nRice,1200\n{other},5") == "current"
   }
 }
 
@@ -224,15 +205,15 @@ test "a stale figure keeps its own row when a sentence just like it is moved or 
     ("The net was 8.2 t.", "stale 8.5 t"),
     ("The net was 8.2 t. The net was 12.4 t.", "stale 8.5 t; current"),
   )
-  expect ledger.see(text, "1,12437,12 2,8500,12") == expected
+  expect ledger.see(text, "1,12437,12 / 2,8500,12") == expected
 }
 
 test "a round figure that's typed over is rounded as it was" {
   var ledger = started("Hold 1 had a net of 12,400 kg.")
   text = "Hold 1 had a net of 12,900 kg."
-  expect ledger.see(text, "1,12900,12 2,8200,12") == "current"
-  expect ledger.see(text, "1,12949,12 2,8200,12") == "current"
-  expect ledger.see(text, "1,12950,12 2,8200,12") == "stale 13,000 kg"
+  expect ledger.see(text, "1,12900,12 / 2,8200,12") == "current"
+  expect ledger.see(text, "1,12949,12 / 2,8200,12") == "current"
+  expect ledger.see(text, "1,12950,12 / 2,8200,12") == "stale 13,000 kg"
 }
 
 test "a deleted sentence's link outlasts its row, and other figures that had none" {
@@ -240,7 +221,7 @@ test "a deleted sentence's link outlasts its row, and other figures that had non
   var ledger = started(text)
   for edited in ["", "We took 300 samples.", ""] { _ = ledger.see(edited, "1,12437,12") }
   expect ledger.see(text, "1,12437,12") == "vanished; unlinked"
-  expect ledger.see(text, "1,12437,12 3,500,6") == "stale 6; unlinked"
+  expect ledger.see(text, "1,12437,12 / 3,500,6") == "stale 6; unlinked"
 }
 
 test "a long number that shares no word with a deleted sentence doesn't take its link" {
@@ -252,66 +233,67 @@ test "a long number that shares no word with a deleted sentence doesn't take its
 
 test "a cell whose row is in a sheet without its column has vanished, in any words" {
   var ledger = started("Hold 3 had 5 wet bags.")
-  _ = ledger.see_sheet("Hold 3 had 5 wet bags.", "Hold,Net (kg)\n1,12437\n3,500")
-  ledger.update("Hold 3 had 5 wet bags.", [
-    sheet.parse("a.csv", "Hold,Net (kg)\n1,12437"),
-    sheet.parse("b.csv", "Hold,Net (kg)\n3,500"),
+  save(edit ledger, "Hold 3 had 5 wet bags.", "Hold,Net (kg)\n1,12437\n3,500")
+  save_all(edit ledger, "Hold 3 had 5 wet bags.", [
+    sheet_of("Hold,Net (kg) / 1,12437"),
+    sheet_of("Hold,Net (kg) / 3,500", "b.csv"),
   ])
-  expect ledger.see_sheet("We saw 5 wet bags in hold 3.", "Hold,Net (kg)\n1,12437") == "vanished"
+  expect see_statuses(edit ledger, "We saw 5 wet bags in hold 3.", "Hold,Net (kg)\n1,12437")
+    == "vanished"
 }
 
 test "a warning outlasts new words that put its figure beside a hold or a month" {
   var ledger = Ledger.new()
-  _ = ledger.see("Hold 2 had 312 wet bags.", "1,12437,118 2,8200,312")
+  _ = ledger.see("Hold 2 had 312 wet bags.", "1,12437,118 / 2,8200,312")
   text = each(
     "In No. 2 hold 312 bags were wet.",
     "In the after hold 312 bags were wet.",
     "In hold 2, 312 may have been wet.",
   )
-  expect ledger.see(text, "1,12437,118 2,8200,320") == "stale 320"
+  expect ledger.see(text, "1,12437,118 / 2,8200,320") == "stale 320"
 }
 
 test "a container's figure isn't given the weight of the one that takes its place" {
   (text, header) = ("MSKU1234567 weighed 12.4 t.", "Hold,Container,Net (kg)")
   var ledger = Ledger.new()
-  _ = ledger.see_sheet(text, "{header}\n1,MSKU1234567,12437\n2,TGHU7654321,8200")
+  save(edit ledger, text, "{header}\n1,MSKU1234567,12437\n2,TGHU7654321,8200")
   later = each("1,CMAU1111111,9100\n2,TGHU7654321,8200", "2,MSKU1234567,12437\n1,TGHU7654321,8200")
-  expect ledger.see_sheet(text, "{header}\n{later}") == "vanished"
+  expect see_statuses(edit ledger, text, "{header}\n{later}") == "vanished"
 }
 
 test "an item's figure stays with that item when another is corrected to the same number" {
   text = "Item 4472 had 7 wet bags."
   var ledger = Ledger.new()
-  _ = ledger.see_sheet(text, "Item,Wet\n4471,5\n4472,7")
-  expect ledger.see_sheet(text, "Item,Wet\n4471,7\n4472,9") == "stale 9"
+  save(edit ledger, text, "Item,Wet\n4471,5\n4472,7")
+  expect see_statuses(edit ledger, text, "Item,Wet\n4471,7\n4472,9") == "stale 9"
 }
 
 test "a figure has vanished when its column is replaced by one with like numbers" {
   text = "Hold 1 had 3 wet bags."
   var ledger = Ledger.new()
-  _ = ledger.see_sheet(text, "Hold,Wet\n1,3\n2,1\n3,2")
-  expect ledger.see_sheet(text, "Hold,Torn\n1,2\n2,3\n3,1") == "vanished"
+  save(edit ledger, text, "Hold,Wet\n1,3\n2,1\n3,2")
+  expect see_statuses(edit ledger, text, "Hold,Torn\n1,2\n2,3\n3,1") == "vanished"
 }
 
 test "a unit that's typed in one cell doesn't make another's figure stale" {
   text = "Hold 1 gave 12.4 t."
   var ledger = Ledger.new()
-  _ = ledger.see_sheet(text, "Hold,Net\n1,12.4\n2,8.2\n3,0.5")
-  expect ledger.see_sheet(text, "Hold,Net\n1,12.4\n2,8.2\n3,480 kg") == "current"
+  save(edit ledger, text, "Hold,Net\n1,12.4\n2,8.2\n3,0.5")
+  expect see_statuses(edit ledger, text, "Hold,Net\n1,12.4\n2,8.2\n3,480 kg") == "current"
 }
 
 test "a third decimal that's typed in one cell doesn't turn it into thousands" {
   text = "Hold 1 gave 12.4 t."
   var ledger = Ledger.new()
-  _ = ledger.see_sheet(text, "Hold;Net (t)\n1;12.43\n2;8")
-  expect ledger.see_sheet(text, "Hold;Net (t)\n1;12.437\n2;8") == "current"
+  save(edit ledger, text, "Hold;Net (t)\n1;12.43\n2;8")
+  expect see_statuses(edit ledger, text, "Hold;Net (t)\n1;12.437\n2;8") == "current"
 }
 
 test "a count has lost its source when that becomes a weight" {
   text = "Hold 1 had 12 wet bags."
   var ledger = Ledger.new()
-  _ = ledger.see_sheet(text, "Hold,Wet\n1,12\n2,8")
-  expect ledger.see_sheet(text, "Hold,Wet (t)\n1,0.6\n2,0.4") == "vanished"
+  save(edit ledger, text, "Hold,Wet\n1,12\n2,8")
+  expect see_statuses(edit ledger, text, "Hold,Wet (t)\n1,0.6\n2,0.4") == "vanished"
 }
 
 test "no unit's quantity is ever read as a count, but a bare weight may get its unit" (
@@ -329,24 +311,24 @@ test "no unit's quantity is ever read as a count, but a bare weight may get its 
 
   (noun, expected) = each((" bags", "vanished"), ("", "current"))
   var ledger = Ledger.new()
-  _ = ledger.see_sheet("Hold 1 had 112{noun} net.", "Hold,Net\n1,112\n2,8")
+  save(edit ledger, "Hold 1 had 112{noun} net.", "Hold,Net\n1,112\n2,8")
   if is_retyped {
-    _ = ledger.see_sheet("Hold 1 had 113{noun} net.", "Hold,Net\n1,113\n2,8")
+    save(edit ledger, "Hold 1 had 113{noun} net.", "Hold,Net\n1,113\n2,8")
   }
 
-  expect ledger.see_sheet("Hold 1 had 112{noun} net.", later) == expected
+  expect see_statuses(edit ledger, "Hold 1 had 112{noun} net.", later) == expected
 }
 
 test "a remark with the word total doesn't take its row out of the total" {
   (text, rice) = ("In all 1,100 bags were landed.", "Hold,Bags,Condition\n1,500,good")
   var ledger = Ledger.new()
-  _ = ledger.see_sheet(text, "{rice}\n2,600,good")
-  expect ledger.see_sheet(text, "{rice}\n2,600,12 wet in total") == "current"
+  save(edit ledger, text, "{rice}\n2,600,good")
+  expect see_statuses(edit ledger, text, "{rice}\n2,600,12 wet in total") == "current"
 }
 
 test "a new title doesn't link a figure to a cell that has come to match it" {
   var ledger = started("# Survey\nWe took 177 samples.")
-  expect ledger.see("# Final survey\nWe took 177 samples.", "1,12437,177 2,8200,12") == "unlinked"
+  expect ledger.see("# Final survey\nWe took 177 samples.", "1,12437,177 / 2,8200,12") == "unlinked"
 }
 
 table Edit      | text: Str {
@@ -361,7 +343,7 @@ test "a figure with no source is linked later just when its words mention one" (
   var ledger = started(Edit.untouched.text), is_labelled = false
   for step in edits {
     if step is :labelled { is_labelled = true }
-    expect ledger.see(step.text, "1,12437,177 2,8200,12")
+    expect ledger.see(step.text, "1,12437,177 / 2,8200,12")
       == if is_labelled { "current" } else { "unlinked" }
   }
 }
@@ -369,14 +351,14 @@ test "a figure with no source is linked later just when its words mention one" (
 test "a figure after not more than is stale once its source is more" {
   text = "Hold 1 gave not more than 12 t."
   var ledger = Ledger.new()
-  _ = ledger.see(text, "1,12000,1 2,8200,2")
-  expect ledger.see(text, "1,12900,1 2,8200,2") == "stale 13 t"
+  _ = ledger.see(text, "1,12000,1 / 2,8200,2")
+  expect ledger.see(text, "1,12900,1 / 2,8200,2") == "stale 13 t"
 }
 
 test "a figure in the report's table keeps its link when its column moves" {
   var ledger = Ledger.new()
-  _ = ledger.see_sheet("|Hold|Wet|Torn|\n|1|12|31|", "Hold,Wet,Torn\n1,12,31\n2,4,9")
-  expect ledger.see_sheet("|Hold|Torn|Wet|\n|1|31|12|", "Hold,Wet,Torn\n1,13,31\n2,4,9")
+  save(edit ledger, "|Hold|Wet|Torn|\n|1|12|31|", "Hold,Wet,Torn\n1,12,31\n2,4,9")
+  expect see_statuses(edit ledger, "|Hold|Torn|Wet|\n|1|31|12|", "Hold,Wet,Torn\n1,13,31\n2,4,9")
     == "current; stale 13"
 }
 
@@ -403,7 +385,7 @@ test "each figure in a table is judged by its own header, however the table is l
     text =
       "|Hold|{cells.map(cell => cell.0.0).join("|")}|\n|1|{cells.map(cell => cell.0.1).join("|")}|"
     row = "1,{12 + added[0]}437,{12 + added[1]},{31 + added[2]}"
-    expect ledger.see_sheet(text, "Hold,Net (kg),Wet,Torn\n{row}\n2,8200,4,9")
+    expect see_statuses(edit ledger, text, "Hold,Net (kg),Wet,Torn\n{row}\n2,8200,4,9")
       == cells.map(cell => if cell.1 == 0 { "current" } else { "stale {cell.0.2}" }).join("; ")
   }
 }
@@ -412,7 +394,7 @@ const counted = "We counted 24,874 bags, of which 12 were wet."
 
 // Hold 1 has been recounted if `wet` isn't 12.
 fn Ledger.see_holds(edit self, text: Str, wet: Int = 12, other_wet: Int = 4) -> Text {
-  @see_sheet(text, "Hold,Bags,Wet\n1,24874,{wet}\n2,16370,{other_wet}\n3,1605,5")
+  see_statuses(edit self, text, "Hold,Bags,Wet\n1,24874,{wet}\n2,16370,{other_wet}\n3,1605,5")
 }
 
 test "a small figure is a new one when its heading's hold is changed" {
@@ -567,31 +549,33 @@ test "a number that's new under one hold isn't one that has been deleted under a
 test "a sum that's put at the foot of a sheet doesn't double its total" {
   (text, tally) = ("In all 41,244 bags were landed.", "Hold,Bags\n1,24874\n2,16370")
   var ledger = Ledger.new()
-  _ = ledger.see_sheet(text, tally)
-  expect ledger.see_sheet(text, "{tally}\n{each("", "Sum")},41244") == "current"
+  save(edit ledger, text, tally)
+  expect see_statuses(edit ledger, text, "{tally}\n{each("", "Sum")},41244") == "current"
 }
 
 test "rewording doesn't move a stale total to the row that was left behind" {
   (tally, label) = ("Receiver,Drums\nShell,120\nVitol", each("", "Sum", "Total"))
   var ledger = Ledger.new()
-  _ = ledger.see_sheet("We landed 325 drums.", "{tally},205\n{label},325")
-  expect ledger.see_sheet("The sum was 325 drums.", "{tally},207\n{label},325") == "stale 327"
+  save(edit ledger, "We landed 325 drums.", "{tally},205\n{label},325")
+  expect see_statuses(edit ledger, "The sum was 325 drums.", "{tally},207\n{label},325")
+    == "stale 327"
 }
 
 test "a title or two notes that are added to a sheet change no verdict" {
   text = "Hold 1 gave 500 bags.\n\nHold 1 gave 600 bags."
   (title, notes) = each(("Vessel:,MV Star\n", ""), ("", ",recounted,JS"))
   var ledger = Ledger.new()
-  expect ledger.see_sheet(text, "Hold,Bags\n1,500\n2,600") == "current; unlinked"
-  expect ledger.see_sheet(text, "{title}Hold,Bags\n1,510\n2,600{notes}") == "stale 510; unlinked"
+  expect see_statuses(edit ledger, text, "Hold,Bags\n1,500\n2,600") == "current; unlinked"
+  expect see_statuses(edit ledger, text, "{title}Hold,Bags\n1,510\n2,600{notes}")
+    == "stale 510; unlinked"
 }
 
 test "a sheet with decimal commas reads the same after it has been seen empty" {
   (text, weights) = ("Hold 1 gave 412.5 t.", "Hold;Net (t)\n1;412,500\n2;96,300")
   var ledger = Ledger.new()
-  expect ledger.see_sheet(text, weights) == "current"
-  expect ledger.see_sheet(text, "") == "vanished"
-  expect ledger.see_sheet(text, weights) == "current"
+  expect see_statuses(edit ledger, text, weights) == "current"
+  expect see_statuses(edit ledger, text, "") == "vanished"
+  expect see_statuses(edit ledger, text, weights) == "current"
 }
 
 test "a name such as B5 keeps out another lot's row, and finds its own group" {
@@ -602,42 +586,42 @@ test "a name such as B5 keeps out another lot's row, and finds its own group" {
     ("Lot B6 gave 10,010 bags.", "current"),
   )
   var ledger = Ledger.new()
-  expect ledger.see_sheet(text, lots) == found
+  expect see_statuses(edit ledger, text, lots) == found
 }
 
 test "a count after a code doesn't stop the sheets' other names from being names" {
   text = "Under BL-102 103 bags were landed.\n\nUnder BL 103 we had 400 bags."
   var ledger = Ledger.new()
   for _ in 0..2 {
-    expect ledger.see_sheet(text, "B/L,Bags\nBL-102,103\nBL-103,400") == "current; current"
+    expect see_statuses(edit ledger, text, "B/L,Bags\nBL-102,103\nBL-103,400") == "current; current"
   }
 }
 
 test "a new container doesn't silence a flagged figure that would be its last digit" {
   text = "After MSKU 123456 7 bags were wet."
   var ledger = Ledger.new()
-  expect ledger.see_sheet(text, "Cargo,Wet\nRice,7\nTea,1") == "unlinked; current"
-  expect ledger.see_sheet(text, "Cargo,Wet\nRice,8\nMSKU1234567,1") == "unlinked; stale 8"
+  expect see_statuses(edit ledger, text, "Cargo,Wet\nRice,7\nTea,1") == "unlinked; current"
+  expect see_statuses(edit ledger, text, "Cargo,Wet\nRice,8\nMSKU1234567,1") == "unlinked; stale 8"
 }
 
 test "subtotals with no label that are added later double nothing" {
   text = "Hold 2 gave 10,010 bags."
   (first, second) = ("Hold,Shift,Bags\n1,Day,4210\n1,Night,3980", "2,Day,5120\n2,Night,4890")
   var ledger = Ledger.new()
-  expect ledger.see_sheet(text, "{first}\n{second}") == "current"
-  expect ledger.see_sheet(text, "{first}\n,,8190\n{second}\n,,10010") == "current"
+  expect see_statuses(edit ledger, text, "{first}\n{second}") == "current"
+  expect see_statuses(edit ledger, text, "{first}\n,,8190\n{second}\n,,10010") == "current"
 }
 
 test "a subtotal with no label is its hold's, and no other's" {
   sheet_text = "Hold,Bags\n1,4210\n1,3980\n,8190\n2,5120"
   var ledger = Ledger.new()
-  expect ledger.see_sheet("Hold {each(2, 3)} gave 8,190 bags.", sheet_text) == "unlinked"
+  expect see_statuses(edit ledger, "Hold {each(2, 3)} gave 8,190 bags.", sheet_text) == "unlinked"
 }
 
 test "a weight isn't taken from a total of bags and kilograms" {
   text = "Hold 1 had 12 wet bags and gave 1,243.7 t."
   items = "Item,Hold 1,Hold 2\nWet bags,12,4\nNet weight (kg),1243700,818500"
   var ledger = Ledger.new()
-  expect ledger.see_sheet(text, items) == "current; current"
-  expect ledger.see_sheet(text, items.replace(",12,", ",60,")) == "stale 60; current"
+  expect see_statuses(edit ledger, text, items) == "current; current"
+  expect see_statuses(edit ledger, text, items.replace(",12,", ",60,")) == "stale 60; current"
 }

@@ -1,8 +1,7 @@
-import ./sheet
+import ./helpers { ledger_after }
 
 fn listed(text: Str, earlier: Str, later: Str) -> Text {
-  var state = Ledger.new()
-  for tally in [earlier, later] { state.update(text, [sheet.parse("a.csv", tally)]) }
+  state = ledger_after([(text, earlier), (text, later)])
   all = findings(state)
   write(state, "r.md", all.filter(finding => finding.needs_attention())) + summary(all)
 }

@@ -1,7 +1,7 @@
 // Plays a surveyor who may type another cell's number, in a sheet where many cells are equal.
 // However the figure reaches the report, it's linked to what its words name, or to nothing.
 import ./book
-import ./helpers { sheet_of }
+import ./helpers { save, save_all, sheet_of }
 import ./ledger { Ledger }
 import ./sheet { Sheet }
 
@@ -57,7 +57,7 @@ fn Tally.sheets(self, added: Int = 0) -> List<Sheet> {
   })
 
   name = if @is_named_for_column { "wet discharge.csv" } else { "a.csv" }
-  [sheet.parse(name, "Hold,Cargo,Container,Port,{headers.join(",")}\n{rows.join("\n")}")]
+  [sheet_of("Hold,Cargo,Container,Port,{headers.join(",")}\n{rows.join("\n")}", name)]
 }
 
 // The ways that a figure comes to be given a source. Its twin is a true sentence with its number.
@@ -75,14 +75,15 @@ fn Route.sources(self, tally: Tally, text: Str, number: Int, twin: Str) -> List<
   var state = Ledger.new()
   match self {
     :typed => {}
-    :typed_before_sheet => state.update(text, [])
-    :typed_before_recount => state.update("", tally.sheets())
-    :reworded_without_link => state.update("It was {number}.", [])
-    :relinked | :beside_twin | :after_deleted_twin => state.update(twin, tally.sheets())
+    :typed_before_sheet => save_all(edit state, text, [])
+    :typed_before_recount => save_all(edit state, "", tally.sheets())
+    :reworded_without_link => save_all(edit state, "It was {number}.", [])
+    :relinked | :beside_twin | :after_deleted_twin => save_all(edit state, twin, tally.sheets())
   }
 
-  if self is :after_deleted_twin { state.update("", tally.sheets()) }
-  state.update(
+  if self is :after_deleted_twin { save_all(edit state, "", tally.sheets()) }
+  save_all(
+    edit state,
     if self is :beside_twin { "{twin}\n\n{text}" } else { copy text },
     tally.sheets(if self is :typed_before_recount { 5000 } else { 0 }),
   )
@@ -265,7 +266,7 @@ fn sources_by_code(codes: [Code; 3], kind: Str, prefix: Str) -> List<List<book.S
   }
 
   var state = Ledger.new()
-  state.update(text, [sheet_of("{kind},Shift,B/L bags,Wet / {rows}")])
+  save(edit state, text, "{kind},Shift,B/L bags,Wet / {rows}")
   state.sentences.flat_map(sentence => {
     sentence.figures.map(figure => figure.links.map(link => link.source))
   })

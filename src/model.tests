@@ -1,7 +1,7 @@
 // Plays a surveyor who edits the sheet and the report at random, and compares every verdict with a
 // model that knows which cell each figure was read from.
-import json
 import random
+import ./helpers { expect_steady, save_all, sheet_of, verdicts }
 import ./ledger { Ledger }
 import ./sheet
 import ./verdict
@@ -133,14 +133,14 @@ fn Job.sheets(self) -> List<sheet.Sheet> {
   }
 
   idle = @idle_piers.map(pier => "{if @are_columns_swapped { "," } else { "" }}{prefix}{pier}")
-  [sheet.parse("a.csv", (lines + idle).join("\n"))]
+  [sheet_of((lines + idle).join("\n"))]
 }
 
 fn expect_agreement(job: Job, state: Ledger) {
-  expect state.sentences.size == job.quotes.size
+  all = verdicts(state)
+  expect state.sentences.size == job.quotes.size and all.size == job.quotes.size
   for at, quote in job.quotes {
-    figure = state.sentences[at].figures[0]
-    found = verdict.judge(figure.numeral.amount, figure.links, state.book.values())
+    found = all[at]
     truth = job.truth(quote.hold, quote.is_weight)
     expected: verdict.Status = if truth is none {
       :vanished
@@ -159,13 +159,9 @@ fn expect_model(steps: [Step], are_piers: Bool) {
   var job = Job { are_piers }, state = Ledger.new()
   for step in [:quote(0, true), :quote(1, true), :quote(2, false)] + steps {
     job.apply(step)
-    state.update(job.report_text(), job.sheets())
+    save_all(edit state, job.report_text(), job.sheets())
     expect_agreement(job, state)
-
-    saved = json.encode(state)
-    state = json.decode_saved<Ledger>(saved)
-    state.update(job.report_text(), job.sheets())
-    expect json.encode(state) == saved
+    expect_steady(edit state, job.report_text(), job.sheets())
   }
 }
 

@@ -1,13 +1,11 @@
 // Plays a surveyor whose tally has a row for each shift, and compares each link and verdict with a
 // model that adds up the rows by itself.
-import json
 import random
-import ./catalog { Catalog }
-import ./ledger { Ledger }
-import ./listing
-import ./sheet
-import ./verdict
 import ./book
+import ./catalog { Catalog }
+import ./helpers { expect_steady, full_listing, save_all, sheet_of, verdicts }
+import ./ledger { Ledger }
+import ./sheet
 
 // A day, a hold and a cargo, each of which may be left out.
 type Picks = [Bool?; 3]
@@ -35,14 +33,14 @@ fn words_for(picks: Picks, offset: Int) -> List<Text> {
 }
 
 // Each row has its own ticket, so none is taken for a total.
-fn sheet_of(lines: [Line]) -> sheet.Sheet {
+fn ticketed_sheet(lines: [Line]) -> sheet.Sheet {
   var text = "Date,Hold,Cargo,Ticket,Bags\n"
   for at, line in lines {
     labels = words_for(line.picks, if line.is_respelled { 2 } else { 0 })
     text.add("{labels.join(",")},{at + 1},{line.bags()}\n")
   }
 
-  sheet.parse("a.csv", text + "06/01/2027,1,Subtotal,,1\n06/01/2027,1,Rice,Total,1")
+  sheet_of(text + "06/01/2027,1,Subtotal,,1\n06/01/2027,1,Rice,Total,1")
 }
 
 // Each blank that a line begins with means the nearest label above it.
@@ -105,8 +103,8 @@ test "a figure gets the group that it names if that gives it, and never one that
   number = total_of(lines, each(meant, misread)) else return
   other = sentence(misread, total_of(lines, misread) else 3)
   var state = Ledger.new()
-  if each(false, true) { state.update(other, [sheet_of(lines)]) }
-  state.update("{other}\n\n{sentence(meant, number)}", [sheet_of(lines)])
+  if each(false, true) { save_all(edit state, other, [ticketed_sheet(lines)]) }
+  save_all(edit state, "{other}\n\n{sentence(meant, number)}", [ticketed_sheet(lines)])
   found = state.sentences[1].figures[0].links.map(link => picks_of(state, link.source))
   for group in found.filter_map(picks => picks) {
     expect is_group(lines, group) and total_of(lines, group) == number
@@ -150,19 +148,16 @@ test "a group's figure is judged by the rows that have its labels now" (steps: [
   for step in opening + steps {
     job.apply(step)
     text = job.quotes.map(((group, number)) => sentence(group, number)).join("\n\n")
-    state.update(text, [sheet_of(job.lines)])
+    save_all(edit state, text, [ticketed_sheet(job.lines)])
+    all = verdicts(state)
     for at, (group, number) in job.quotes {
-      figure = state.sentences[at].figures[0]
-      found = verdict.judge(figure.numeral.amount, figure.links, state.book.values())
+      found = all[at]
       truth = total_of(job.lines, group)
       expect found.readings.map(reading => reading?.digits.to_int()) == [truth]
       expect found.status.is_outdated == (truth != number)
     }
 
-    saved = json.encode(state)
-    state = json.decode_saved<Ledger>(saved)
-    state.update(text, [sheet_of(job.lines)])
-    expect json.encode(state) == saved
+    expect_steady(edit state, text, [ticketed_sheet(job.lines)])
   }
 }
 
@@ -199,12 +194,10 @@ fn bare_sheet(lines: [Line], foot: Foot?, slip: Int) -> sheet.Sheet {
     text.add("{kind.labels},{lines.sum(line => 1000 + line.bags()) + slip}")
   }
 
-  sheet.parse("a.csv", text)
+  sheet_of(text)
 }
 
 type Edit = change(Step) | merge | type_out | quote_row(which: u8) | quote_sum(Picks) | misadd
-
-fn page_of(state: Ledger) -> Text { listing.write(state, "r.md", listing.findings(state)) }
 
 test "a sheet with blanks is listed just as if they were typed, whatever is done to it" (
   foot: Foot?,
@@ -232,13 +225,9 @@ test "a sheet with blanks is listed just as if they were typed, whatever is done
       }
     }
 
-    with_blanks.update(text, [bare_sheet(job.lines, foot, slip)])
-    without.update(text, [bare_sheet(typed_out(job.lines), foot, slip)])
-    expect page_of(with_blanks) == page_of(without)
-
-    saved = json.encode(with_blanks)
-    with_blanks = json.decode_saved<Ledger>(saved)
-    with_blanks.update(text, [bare_sheet(job.lines, foot, slip)])
-    expect json.encode(with_blanks) == saved
+    save_all(edit with_blanks, text, [bare_sheet(job.lines, foot, slip)])
+    save_all(edit without, text, [bare_sheet(typed_out(job.lines), foot, slip)])
+    expect full_listing(with_blanks) == full_listing(without)
+    expect_steady(edit with_blanks, text, [bare_sheet(job.lines, foot, slip)])
   }
 }

@@ -1,8 +1,7 @@
 // Lays a tally out with its kinds of quantity in rows, and expects each figure to follow its own
 // cell.
+import ./helpers { save, verdicts }
 import ./ledger { Ledger }
-import ./sheet
-import ./verdict
 
 type Layout = by_column | by_row
 
@@ -38,9 +37,8 @@ test "a weight follows the row that's labelled with its kind, and no other" (
   var state = Ledger.new()
   for (wet_now, gain_now) in [(11, 0), (Int(wet), Int(gain))] {
     lines = layout.text(labels[..if has_litres { 3 } else { 2 }], wet_now, gain_now)
-    state.update(text, [sheet.parse("a.csv", lines)])
-    figure = state.sentences[0].figures.last() else panic("it has a weight")
-    found = verdict.judge(figure.numeral.amount, figure.links, state.book.values())
+    save(edit state, text, lines)
+    found = verdicts(state).last() else panic("it has a weight")
     expect found.readings.map(reading => reading?.digits.to_int())
       == [some((1_243_750 + gain_now) / 100)]
   }

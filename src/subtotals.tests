@@ -1,10 +1,8 @@
 // Plays a surveyor who adds up each hold in a row with no label, and compares the totals with a
 // model that knows which rows those are.
-import json
 import random
+import ./helpers { expect_steady, save, sheet_of, verdicts }
 import ./ledger { Ledger }
-import ./sheet
-import ./verdict
 
 // Each count is from 101 to 199, so no row is the sum of two others. `subtotal` is as it's written.
 data Hold { number: Int, counts: List<Int>, subtotal: Int? = none }
@@ -71,22 +69,13 @@ test "whatever is done to a sheet, no subtotal is added to its hold or to the wh
 
   text = "Hold 1 gave 251 bags.\n\nHold 2 gave 288 bags.\n\nHold 3 gave 377 bags.\n\nIn all 916 bags came."
   var tally = Tally { holds, labels }, state = Ledger.new()
-  state.update(text, [sheet.parse("a.csv", tally.text())])
+  save(edit state, text, tally.text())
   for step in steps {
     tally.apply(step)
-    sheets = [sheet.parse("a.csv", tally.text())]
-    state.update(text, sheets)
+    save(edit state, text, tally.text())
     sums = tally.holds.sorted_by(hold => hold.number).map(hold => hold.counts.sum())
-    readings = state.sentences.flat_map(sentence => {
-      figure = sentence.figures[0]
-      verdict.judge(figure.numeral.amount, figure.links, state.book.values()).readings
-    })
-
+    readings = verdicts(state).flat_map(found => found.readings)
     expect readings.map(reading => reading?.digits.to_int() else 0) == sums + [sums.sum()]
-
-    saved = json.encode(state)
-    state = json.decode_saved<Ledger>(saved)
-    state.update(text, sheets)
-    expect json.encode(state) == saved
+    expect_steady(edit state, text, [sheet_of(tally.text())])
   }
 }
