@@ -1,6 +1,6 @@
 import ./amount { Amount }
 import ./book { Book }
-import ./sheet
+import ./helpers { list_sources, load }
 
 const tally = """
   Hold,Cargo,Net (kg),Wet,Torn
@@ -10,145 +10,136 @@ const tally = """
   Total,,28867,29,133
   """
 
-// Returns the sources of each figure: a cell's address, or a total's header.
-fn sources(text: Str, sheet_text: Str = tally) -> Text {
+// Lists the sources that the linker finds by itself. With no ledger, no group is added up.
+fn linked(text: Str, lines: Str = tally) -> Text {
   var book = Book.new()
-  book.revise([sheet.parse("a.csv", sheet_text)])
+  load(edit book, [("a.csv", lines)])
   (catalog, values) = (Catalog.new(book), book.values())
   linker = Linker.new(catalog, values, [])
-  var found = List<Text>()
-  for sentence in report.parse(text, catalog.names).sentences {
-    for figure in sentence.figures {
-      places = linker.link(figure, sentence).map(link => {
-        words =
-          catalog.describe(link.source, values.get(link.source)).words().map(word => copy word)
-        if link.source is :total(_, _) { "total" } else { words[1] }
-      })
+  links = report.parse(text, catalog.names).sentences.flat_map(sentence => {
+    sentence.figures.map(figure => linker.link(figure, sentence))
+  })
 
-      found.push(if places.is_empty() { "-" } else { places.sorted().join("|") })
-    }
-  }
-
-  found.join(" ")
+  list_sources(book, links)
 }
 
 test "a figure with one possible source needs no label" {
-  expect sources("It came to 12.4 t, or 27,419 lb, out of 28.9 t, on 77 pallets.")
-    == "C2 C2 total -"
+  expect linked("It came to 12.4 t, or 27,419 lb, out of 28.9 t, on 77 pallets.")
+    == "C2; C2; Net (kg); -"
 }
 
 test "labels choose among equal values" {
-  expect sources("Hold 1 had 12 wet bags, and hold 2 had 12 torn.") == "D2 E3"
-  expect sources("In No. 2 hold, 12 bags were wet and 12 torn.") == "D3 E3"
-  expect sources("The tea weighed 8.2 t, and the maize 8.2 t.") == "C4 C3"
-  expect sources("## Hold 2\nWet bags: 12") == "D3"
-  expect sources("| Hold | Wet | Net (t) |\n|-|-|-|\n| 2 | 12 | 8.2 |") == "D3 C3"
+  expect linked("Hold 1 had 12 wet bags, and hold 2 had 12 torn.") == "D2; E3"
+  expect linked("In No. 2 hold, 12 bags were wet and 12 torn.") == "D3; E3"
+  expect linked("The tea weighed 8.2 t, and the maize 8.2 t.") == "C4; C3"
+  expect linked("## Hold 2\nWet bags: 12") == "D3"
+  expect linked("| Hold | Wet | Net (t) |\n|-|-|-|\n| 2 | 12 | 8.2 |") == "D3; C3"
 }
 
 test "a tie keeps every source" {
-  expect sources("There were 12 wet bags.") == "D2|D3"
-  expect sources("The parcel weighed 8.2 t.") == "C3|C4"
+  expect linked("There were 12 wet bags.") == "D2|D3"
+  expect linked("The parcel weighed 8.2 t.") == "C3|C4"
 }
 
 test "a sentence about one hold doesn't link to another" {
-  expect sources("Hold 3 had 12 wet bags.") == "-"
-  expect sources("Unlike hold 1, the tea weighed 8.23 t.") == "C4"
+  expect linked("Hold 3 had 12 wet bags.") == "-"
+  expect linked("Unlike hold 1, the tea weighed 8.23 t.") == "C4"
 }
 
 test "a loose fit needs a label" {
-  expect sources("There were 120 torn bags. Five were wet.") == "E4 D4"
-  expect sources("The holds took 120 minutes to open.\n\nFive men came.") == "- -"
+  expect linked("There were 120 torn bags. Five were wet.") == "E4; D4"
+  expect linked("The holds took 120 minutes to open.\n\nFive men came.") == "-; -"
 }
 
 test "a total row that agrees with its column isn't a second source" {
-  expect sources("In total, 29 bags were wet.") == "total"
+  expect linked("In total, 29 bags were wet.") == "Wet"
 }
 
 test "a weight isn't taken for a count that another clause mentions" {
-  expect sources("Hold 1 gave 12 t, with 12 wet bags.") == "C2 D2"
+  expect linked("Hold 1 gave 12 t, with 12 wet bags.") == "C2; D2"
 }
 
 test "only the clause of a figure with no unit names another column" {
-  expect sources("Hold 3 had 118 wet bags.") == "-"
-  expect sources("Hold 3 had 118 wet or torn bags.") == "E4"
-  expect sources("Hold 3 had 118 damaged bags, and some were wet.") == "E4"
-  expect sources("Hold 3 gave 8,230 kg of wet tea.") == "C4"
+  expect linked("Hold 3 had 118 wet bags.") == "-"
+  expect linked("Hold 3 had 118 wet or torn bags.") == "E4"
+  expect linked("Hold 3 had 118 damaged bags, and some were wet.") == "E4"
+  expect linked("Hold 3 gave 8,230 kg of wet tea.") == "C4"
 }
 
 test "a package word names only a source's own column, and the hold of hold 1 names none" {
   counts = "Hold,Bags,Wet,Hold size\n1,500,112,900\n2,600,4,950"
-  expect sources("Hold 1 had 112 damaged bags.", counts) == "C2"
-  expect sources("Of the 500 bags some were wet.", counts) == "B2"
-  expect sources("The hides had 109 wet.", "Cargo,Wet,Torn\nWet hides,4,109\nTea,1,1") == "-"
+  expect linked("Hold 1 had 112 damaged bags.", counts) == "C2"
+  expect linked("Of the 500 bags some were wet.", counts) == "B2"
+  expect linked("The hides had 109 wet.", "Cargo,Wet,Torn\nWet hides,4,109\nTea,1,1") == "-"
 }
 
 test "a sentence that mentions the source's row may name others too" {
-  expect sources("The rice had 5 wet bags.") == "-"
-  expect sources("The rice and the tea had 12 bags wet and 5 wet.") == "D2 D4"
-  expect sources("The rice, maize and tea had 29 wet bags.") == "total"
+  expect linked("The rice had 5 wet bags.") == "-"
+  expect linked("The rice and the tea had 12 bags wet and 5 wet.") == "D2; D4"
+  expect linked("The rice, maize and tea had 29 wet bags.") == "Wet"
 }
 
 test "a word that two rows share mentions neither" {
   cargoes = "Hold,Cargo,Wet\n1,Rice,112\n2,Rice,104\n3,Rice bran,105"
-  expect sources(each("Hold 2 had 112 wet bags of rice.", "The rice bran had 112 wet."), cargoes)
+  expect linked(each("Hold 2 had 112 wet bags of rice.", "The rice bran had 112 wet."), cargoes)
     == "-"
-  expect sources("The rice had 112 wet bags, and the rice bran had 105.", cargoes) == "C2 C4"
+  expect linked("The rice had 112 wet bags, and the rice bran had 105.", cargoes) == "C2; C4"
 }
 
 test "a header's word doesn't name a row, nor does a package word in a longer label" {
   cargoes = "Cargo,Wet\nWet hides,112\nRice in bags,104\nDeck cargo,105\nCartons,106\nTea,107"
-  expect sources("The cargo had 107 wet bags.", cargoes) == "B6"
-  expect sources("The tea had 112 wet and 104 bags.", cargoes) == "- -"
-  expect sources("107 cartons were wet.", cargoes) == "-"
-  expect sources("Hold 4 had 104 wet bags.", "Hold,Cargo,Wet\n1,Rice in bags,104\n2,Tea,1") == "-"
+  expect linked("The cargo had 107 wet bags.", cargoes) == "B6"
+  expect linked("The tea had 112 wet and 104 bags.", cargoes) == "-; -"
+  expect linked("107 cartons were wet.", cargoes) == "-"
+  expect linked("Hold 4 had 104 wet bags.", "Hold,Cargo,Wet\n1,Rice in bags,104\n2,Tea,1") == "-"
 }
 
 test "only the word total names a total's row" {
-  expect sources("In total, 118 bags were torn.") == "-"
-  expect sources("All 118 torn bags were set aside.") == "E4"
+  expect linked("In total, 118 bags were torn.") == "-"
+  expect linked("All 118 torn bags were set aside.") == "E4"
 }
 
 test "a container that the sheet lacks doesn't get another's cell" {
   boxes = "Container,Damaged\nMSKU1234567,14\nTGHU7654321,15"
-  expect sources("{each("MSKU", "CMAU")} 1111111 had 14 damaged cartons.", boxes) == "-"
+  expect linked("{each("MSKU", "CMAU")} 1111111 had 14 damaged cartons.", boxes) == "-"
 }
 
 test "only a whole number below 100, as it's written, has to say what it counts" {
   counts = "Hold,Wet\n1,99\n2,100\n3,2000000\n4,-7"
-  expect sources("We saw 99, 100, 99.0, 2 million and -7.", counts) == "- B3 B2 B4|total -"
+  expect linked("We saw 99, 100, 99.0, 2 million and -7.", counts) == "-; B3; B2; B4|Wet; -"
 }
 
 test "a name, a word such as shift or a total doesn't describe a row" {
   lots = "Lot,Cargo hold,Shift,Wet\n123,1,Day shift,4\n124,2,Night shift,5"
-  expect sources(
+  expect linked(
     each("Lot 123 took 4 hours.", "Cargo hold 1 took 4 hours.", "The day shift took 4 hours."),
     lots,
   ) == "-"
-  expect sources("It took 9 hours in all.", lots) == "-"
-  expect sources("The day shift lost 4 bags, of 9 bags in all.", lots) == "D2 total"
+  expect linked("It took 9 hours in all.", lots) == "-"
+  expect linked("The day shift lost 4 bags, of 9 bags in all.", lots) == "D2; Wet"
 }
 
 test "a heading or the sentence before may say what a small number counts" {
-  expect sources(each("# Torn\nThere were 3.", "We opened the rice. There were 3.")) == "E2"
-  expect sources("We opened the rice.\n\nThere were 3.") == "-"
+  expect linked(each("# Torn\nThere were 3.", "We opened the rice. There were 3.")) == "E2"
+  expect linked("We opened the rice.\n\nThere were 3.") == "-"
 }
 
 test "a source that's ruled out doesn't make a figure uncertain" {
-  expect sources("It came to 12 t.", "Hold,Net (t),Gross\n1,12,12\n2,50,60") == "B2"
+  expect linked("It came to 12 t.", "Hold,Net (t),Gross\n1,12,12\n2,50,60") == "B2"
 }
 
 test "a sentence about one day doesn't link to another day's column" {
   days = "Cargo,Day 1,Day 2\nRice,120 t,130 t\nTea,7 t,8 t"
-  expect sources("On day 2 the rice gave 120 t.", days) == "-"
-  expect sources("On day 1 the rice gave 120 t.", days) == "B2"
+  expect linked("On day 2 the rice gave 120 t.", days) == "-"
+  expect linked("On day 1 the rice gave 120 t.", days) == "B2"
 }
 
 test "a count is linked to a column whose header gives the size of its packages" {
-  expect sources("Hold 1 gave 24,874 bags.", "Hold,Bags (50 kg)\n1,24874\n2,16370") == "B2"
+  expect linked("Hold 1 gave 24,874 bags.", "Hold,Bags (50 kg)\n1,24874\n2,16370") == "B2"
 }
 
 test "a total row agrees with its column though it drops a zero" {
-  expect sources("In total 21 t were landed.", "Hold,Net (t)\n1,12.5\n2,8.5\nTotal,21") == "total"
+  expect linked("In total 21 t were landed.", "Hold,Net (t)\n1,12.5\n2,8.5\nTotal,21") == "Net (t)"
 }
 
 test "a total row is a second source just when its value isn't the sum" (
@@ -161,25 +152,25 @@ test "a total row is a second source just when its value isn't the sum" (
   cell =
     each("{tonnes.format()}", "{tonnes.trimmed().format()}", "{kilograms.format(grouping: "")} kg")
   rows = "1,{Amount.new(first, 1).format()}\n2,{Amount.new(second, 1).format()}\nTotal,{cell}"
-  found = sources(
+  found = linked(
     "In total {Amount.new(first + second, 1).format()} t were landed.",
     "Hold,Net (t)\n{rows}",
   )
-  expect found == if is_off and not cell.ends_with("kg") { "B4|total" } else { "total" }
+  expect found == if is_off and not cell.ends_with("kg") { "B4|Net (t)" } else { "Net (t)" }
 
   // A row in another unit only loses to the sum because it needs converting.
   found_in_kilograms =
-    sources("In total {(first + second) * 100} kg were landed.", "Hold,Net (t)\n{rows}")
-  expect (found_in_kilograms == "total") == not is_off
+    linked("In total {(first + second) * 100} kg were landed.", "Hold,Net (t)\n{rows}")
+  expect (found_in_kilograms == "Net (t)") == not is_off
 }
 
 test "part of a number in words isn't linked by itself" {
-  expect sources("Twenty five bags were wet.", "Hold,Wet\n1,25\n2,5") == "B2"
-  expect sources("Two dozen bags were wet.", "Hold,Wet\n1,24\n2,2") == ""
+  expect linked("Twenty five bags were wet.", "Hold,Wet\n1,25\n2,5") == "B2"
+  expect linked("Two dozen bags were wet.", "Hold,Wet\n1,24\n2,2") == ""
 }
 
 test "a starboard tank's figure isn't linked to the port tank" {
-  expect sources("Tank 1S had 500 m3.", "Tank,Volume (m3)\n1P,500\n1S,600\n2P,7") == "-"
+  expect linked("Tank 1S had 500 m3.", "Tank,Volume (m3)\n1P,500\n1S,600\n2P,7") == "-"
 }
 
 test "rows that differ only in the letter after their number are told apart" (picks: (u8, u8)) {
@@ -190,40 +181,40 @@ test "rows that differ only in the letter after their number are told apart" (pi
   if [first, second].any(letter => letter is 'G' | 'K' | 'L' | 'M' | 'T') { return }
   (other, expected) = each((500, "B3"), (600, "-"))
   bays = "Bay,Bags\n2{first},500\n2{second},{other}\n3,7"
-  expect sources("Bay 2{first} had 500 bags.", bays) == "B2"
-  expect sources("Bay 2{second} had 500 bags.", bays) == expected
+  expect linked("Bay 2{first} had 500 bags.", bays) == "B2"
+  expect linked("Bay 2{second} had 500 bags.", bays) == expected
 }
 
 test "the nearest heading that names a hold counts, until its section ends" {
-  expect sources("# Hold 1\n## Hold 3\nWe saw 118 torn and 12 wet.") == "E4 -"
-  expect sources("# Hold 1\n## Hold 3\n## Notes\nWe saw 118 torn and 12 wet.") == "- D2"
-  expect sources("## Hold 1\n## Notes\nWe saw 118 torn.") == "E4"
-  expect sources("## Holds 1 and 3\nWe saw 118 torn and 12 wet.") == "E4 D2"
+  expect linked("# Hold 1\n## Hold 3\nWe saw 118 torn and 12 wet.") == "E4; -"
+  expect linked("# Hold 1\n## Hold 3\n## Notes\nWe saw 118 torn and 12 wet.") == "-; D2"
+  expect linked("## Hold 1\n## Notes\nWe saw 118 torn.") == "E4"
+  expect linked("## Holds 1 and 3\nWe saw 118 torn and 12 wet.") == "E4; D2"
 }
 
 test "a heading names a row as a sentence would" {
-  expect sources("# No. 2 hold\nWe saw 118 torn.") == "-"
-  expect sources("# Hold 2: 3 bags torn\nWe saw 118 torn.") == "- -"
-  expect sources("# Hold 2\nWe saw 118.", "Stow,Torn\nHold 2,7\nDeck,118") == "-"
-  expect sources("# Pier 4\nWe saw 118.", "Place,Torn\nPier 4,7\nPier 5,118") == "-"
+  expect linked("# No. 2 hold\nWe saw 118 torn.") == "-"
+  expect linked("# Hold 2: 3 bags torn\nWe saw 118 torn.") == "-; -"
+  expect linked("# Hold 2\nWe saw 118.", "Stow,Torn\nHold 2,7\nDeck,118") == "-"
+  expect linked("# Pier 4\nWe saw 118.", "Place,Torn\nPier 4,7\nPier 5,118") == "-"
   tanks = "Tank,Volume (m3)\n1P,500\n1S,600\n2P,7"
-  expect sources("# Tank 1S\n500 m3 or 600 m3\n# Tank 1P\n500 m3 or 600 m3", tanks) == "- B3 B2 -"
+  expect linked("# Tank 1S\n500 m3 or 600 m3\n# Tank 1P\n500 m3 or 600 m3", tanks) == "-; B3; B2; -"
 }
 
 test "a heading that names a day or a cargo rules nothing out" {
-  expect sources("# Rice\nWe saw 118 torn.") == "E4"
-  expect sources("# Day 1\nWe saw 118 torn.", "Day,Torn\n1,7\n2,118") == "B3"
+  expect linked("# Rice\nWe saw 118 torn.") == "E4"
+  expect linked("# Day 1\nWe saw 118 torn.", "Day,Torn\n1,7\n2,118") == "B3"
 }
 
 test "only the sentence just before may mention another hold" {
-  expect sources("# Hold 1\nHold 3 was opened. It smelled. We saw 118 torn.") == "-"
-  expect sources("# Hold 1\nHold 3 was opened.\n\nWe saw 118 torn.") == "-"
+  expect linked("# Hold 1\nHold 3 was opened. It smelled. We saw 118 torn.") == "-"
+  expect linked("# Hold 1\nHold 3 was opened.\n\nWe saw 118 torn.") == "-"
 }
 
 test "a word that rows share doesn't mention one, even if the heading's hold has no row yet" {
   cargoes = "Hold,Cargo,Wet\n1,Rice,112\n2,Rice,104\n3,Tea,105"
-  expect sources("# Hold {each(2, 4)}\nThe rice had 112 wet. The tea had 105 wet.", cargoes)
-    == "- C4"
+  expect linked("# Hold {each(2, 4)}\nThe rice had 112 wet. The tea had 105 wet.", cargoes)
+    == "-; C4"
 }
 
 const by_date = "Date,Hold,Wet\n06/01/2027,1,158\n07/01/2027,2,158\n08/01/2027,3,131"
@@ -238,40 +229,39 @@ test "a date mentions its row, wherever the words have it" {
     "| Date | Wet |\n|-|-|\n| 07/01/2027 | 158 |",
     "| Item | 7 Jan |\n|-|-|\n| Wet | 158 |",
   )
-  expect sources(text, each(copy by_date, by_date.replace("07/01/2027", "2027-01-07"))) == "C3"
+  expect linked(text, each(copy by_date, by_date.replace("07/01/2027", "2027-01-07"))) == "C3"
 }
 
 test "a date that no row has mentions none, and rules none out" {
-  expect sources("On {each("9 January", "7 January 2026")} we saw 158 wet.", by_date) == "C2|C3"
-  expect sources("On 7 January, 2026 we saw 158 wet.", by_date) == "- C2|C3"
+  expect linked("On {each("9 January", "7 January 2026")} we saw 158 wet.", by_date) == "C2|C3"
+  expect linked("On 7 January, 2026 we saw 158 wet.", by_date) == "-; C2|C3"
 }
 
 test "another row's date rules a row out, and its own doesn't excuse another hold" {
-  expect sources("On 7 January we saw 131 wet.", by_date) == "-"
-  expect sources("On 8 January hold {each(2, 4)} had 131 wet.", by_date) == "-"
-  expect sources("## Hold 2 - {each("3 January", "03/01/2027")}\nWe saw 131 wet.", by_date) == "-"
+  expect linked("On 7 January we saw 131 wet.", by_date) == "-"
+  expect linked("On 8 January hold {each(2, 4)} had 131 wet.", by_date) == "-"
+  expect linked("## Hold 2 - {each("3 January", "03/01/2027")}\nWe saw 131 wet.", by_date) == "-"
 }
 
 test "a column's dates are day first, unless one can only be month first" {
   (other, expected) = each(("12/01/2027", "B2"), ("13/01/2027", "B2"), ("01/13/2027", "B3"))
   dated = "Date,Wet\n07/01/2027,158\n01/07/2027,158\n{other},1"
-  expect sources("On 7 January we saw 158 wet.", dated) == expected
+  expect linked("On 7 January we saw 158 wet.", dated) == expected
 }
 
 test "a figure isn't part of a date, nor is a lot's number" {
-  expect sources("In January 7 bags were wet.", "Date,Wet\n6 Jan,7\n7 Jan,7") == "B2|B3"
-  expect sources("On 7 January we saw 158 wet.", by_date.replace("Date,Hold", "Lot,Hold"))
-    == "C2|C3"
+  expect linked("In January 7 bags were wet.", "Date,Wet\n6 Jan,7\n7 Jan,7") == "B2|B3"
+  expect linked("On 7 January we saw 158 wet.", by_date.replace("Date,Hold", "Lot,Hold")) == "C2|C3"
 }
 
 test "nor is a figure with a decimal point the day of the month before it" {
-  expect sources("In January 12.5 were wet.", "Date,Wet\n6 Jan,12.5\n12 Jan,12.5") == "B2|B3"
+  expect linked("In January 12.5 were wet.", "Date,Wet\n6 Jan,12.5\n12 Jan,12.5") == "B2|B3"
 }
 
 test "a unit doesn't mention a row of weights in the place of another, or under a header's unit" {
   weights = "Item,Hold 1\nWet bags,12\nGross (kg),96700\nNet (kg),96300"
-  expect sources("Hold 1 had 12 wet bags and gave 96.3 t net.", weights) == "B2 B4"
-  expect sources("Hold 1 gave 96.7 t net.", weights) == "-"
-  expect sources("Of the net, we landed 96.7 t.", weights) == "-"
-  expect sources("The tea gave 96.3 t.", "Cargo,Net (t)\nRice (kg),96.3\nTea,12") == "-"
+  expect linked("Hold 1 had 12 wet bags and gave 96.3 t net.", weights) == "B2; B4"
+  expect linked("Hold 1 gave 96.7 t net.", weights) == "-"
+  expect linked("Of the net, we landed 96.7 t.", weights) == "-"
+  expect linked("The tea gave 96.3 t.", "Cargo,Net (t)\nRice (kg),96.3\nTea,12") == "-"
 }

@@ -3,7 +3,7 @@ import server/scenarios {
   HostProcess, becomes_true, consistently, start_command, CommandResult, check_all_or_nothing,
   check_concurrent, read_file, remove_file, run_command, write_file,
 }
-import ./mentions { shifts }
+import ./helpers { shifts }
 
 const report_text = "Hold 1 gave 12.4 t. In all, 7 bags were wet.\n"
 const tally = "Hold,Net (kg),Wet\n1,12437,3\n2,8200,4\n"

@@ -1,48 +1,6 @@
 import ./catalog { Catalog }
+import ./helpers { first_sources, save, see_sources, shifts, sources }
 import ./ledger { Ledger }
-
-pub const shifts = """
-  Date,Shift,Hold,B/L,Sound,Torn,Wet,Net kg
-  06/01/2027,Day,1,BL-101,4210,14,3,211350
-  06/01/2027,Night,1,BL-101,3980,9,0,199450
-  06/01/2027,Day,2,BL-102,5120,22,41,259150
-  07/01/2027,Day,1,BL-101,4475,11,6,224600
-  07/01/2027,Day,2,BL-102,4890,17,58,248250
-  07/01/2027,Night,2,BL-102,3310,8,12,166500
-  08/01/2027,Day,3,BL-103,6020,31,0,302550
-  08/01/2027,Night,3,BL-103,2745,5,2,137600
-  TOTAL,,,,34750,117,122,1749450
-  """
-
-// Updates the ledger, and returns each figure's sources: a cell's address, or what a total is of.
-pub fn see(edit state: Ledger, text: Str, sheet_text: Str) -> Text {
-  state.update(text, [sheet.parse("a.csv", sheet_text)])
-  linked(state)
-}
-
-pub fn linked(state: Ledger) -> Text {
-  (catalog, values) = (Catalog.new(state.book), state.book.values())
-  figures = state.sentences.flat_map(sentence => sentence.figures)
-  found = figures.map(figure => {
-    places = figure.links.map(link => {
-      line = catalog.describe(link.source, values.get(link.source))
-      if line.cut_text("(total of ").1 is some(rest) {
-        copy rest.cut(')').0
-      } else {
-        line.words().map(word => copy word)[1]
-      }
-    })
-
-    if places.is_empty() { "-" } else { places.sorted().join("|") }
-  })
-
-  found.join("; ")
-}
-
-pub fn sources(text: Str, sheet_text: Str = shifts) -> Text {
-  var state = Ledger.new()
-  see(edit state, text, sheet_text)
-}
 
 test "a group is mentioned by the sentence, the one before, a heading or a table's row" {
   text = each(
@@ -51,7 +9,7 @@ test "a group is mentioned by the sentence, the one before, a heading or a table
     "# No. 2 hold\n## Damage\nWe found 111 wet bags.",
     "| Hold | Wet |\n|-|-|\n| 2 | 111 |",
   )
-  expect sources(text) == "Wet for Hold 2"
+  expect first_sources(text, shifts) == "Wet for Hold 2"
 }
 
 test "and by nothing else, though another sentence has it added up" {
@@ -62,14 +20,15 @@ test "and by nothing else, though another sentence has it added up" {
     "# Hold 2\n# Damage\nWe found 111 wet bags.",
     "# Hold 1, 2 January\nWe found 111 wet bags.",
   )
-  expect sources("Hold 2 had 47 torn bags.\n\n{text}") == "Torn for Hold 2; -"
+  expect first_sources("Hold 2 had 47 torn bags.\n\n{text}", shifts) == "Torn for Hold 2; -"
 }
 
 test "each of a group's labels may be mentioned in another place" {
-  expect sources("# 7 January\nWe opened hold 2. It had 70 wet bags.")
+  expect first_sources("# 7 January\nWe opened hold 2. It had 70 wet bags.", shifts)
     == "Wet for Date 07/01/2027, Hold 2"
-  expect sources("Hold 2 had 70 wet bags.\n\nOn 7 January we saw 70 wet bags.") == "-; -"
-  expect sources("On 7 January 2026 we landed 12,675 bags.") == "-"
+  expect first_sources("Hold 2 had 70 wet bags.\n\nOn 7 January we saw 70 wet bags.", shifts)
+    == "-; -"
+  expect first_sources("On 7 January 2026 we landed 12,675 bags.", shifts) == "-"
 }
 
 test "for the other rules, a group is a row with its labels" {
@@ -80,13 +39,13 @@ test "for the other rules, a group is a row with its labels" {
     "# Hold 1\nOn 7 January we landed 12,675 bags.",
     "Hold 2 took 47 hours.",
   )
-  expect sources(text) == "-"
-  expect sources("# Hold 1\nHold 2 gave about 674 t.") == "Net kg for Hold 2"
+  expect first_sources(text, shifts) == "-"
+  expect first_sources("# Hold 1\nHold 2 gave about 674 t.", shifts) == "Net kg for Hold 2"
 }
 
 test "a total row's words don't rule out a group" {
   tally = "Hold,Bags\n1,100\n1,23\n2,7\nTotal landed hold 1,120\nGrand total,130"
-  expect sources("Hold 1 landed a grand total of 123 bags.", tally) == "Bags for Hold 1"
+  expect first_sources("Hold 1 landed a grand total of 123 bags.", tally) == "Bags for Hold 1"
 }
 
 test "a label is mentioned by all of its words, or by one that no other has" {
@@ -101,41 +60,41 @@ test "a label is mentioned by all of its words, or by one that no other has" {
     ("We had 113 wet.", "-"),
     ("B/L No. 2 had 114 wet.", "-"),
   )
-  expect sources(text, tally) == expected
+  expect first_sources(text, tally) == expected
 }
 
 test "a name that only the sheet has may be a group's" {
-  expect sources("Pier 4 took 123 bags.", "Place,Bags\nPier 4,100\nPier 4,23\nPier 5,7")
+  expect first_sources("Pier 4 took 123 bags.", "Place,Bags\nPier 4,100\nPier 4,23\nPier 5,7")
     == "Bags for Pier 4"
 }
 
 test "a group that no longer repeats keeps its links, and gets no new ones" {
   var state = Ledger.new()
   text = "Hold 1 gave 123 bags."
-  expect see(edit state, text, "Hold,Bags\n1,100\n1,23\n2,7") == "Bags for Hold 1"
-  expect see(edit state, "{text}\n\nHold 1 had 100.", "Hold,Bags\n1,100\n2,7")
+  expect see_sources(edit state, text, "Hold,Bags\n1,100\n1,23\n2,7") == "Bags for Hold 1"
+  expect see_sources(edit state, "{text}\n\nHold 1 had 100.", "Hold,Bags\n1,100\n2,7")
     == "Bags for Hold 1; B2"
 }
 
 test "a figure with no source gets a group once that gives it, and so does one that's relinked" {
   var state = Ledger.new()
   text = "Hold 1 gave 123 bags.\n\nHold 2 gave 707 bags."
-  expect see(edit state, text, "Hold,Lot,Bags\n1,A,100\n2,B,707") == "-; C3"
-  expect see(edit state, text, "Hold,Lot,Bags\n1,A,100\n2,B,700\n1,C,23\n2,D,7")
+  expect see_sources(edit state, text, "Hold,Lot,Bags\n1,A,100\n2,B,707") == "-; C3"
+  expect see_sources(edit state, text, "Hold,Lot,Bags\n1,A,100\n2,B,700\n1,C,23\n2,D,7")
     == "Bags for Hold 1; C3"
   expect state.relink(state.sentences[1].figures[0].position)
-  expect linked(state) == "Bags for Hold 1; Bags for Hold 2"
+  expect sources(state) == "Bags for Hold 1; Bags for Hold 2"
 }
 
 test "a group is listed as its first row spells it, or did before it went" {
   var state = Ledger.new()
-  _ = see(edit state, "Hold 1 gave 123 t of rice.", "Hold,Cargo,Net\n1,Rice,100 t\n1,rice,23 t")
+  save(edit state, "Hold 1 gave 123 t of rice.", "Hold,Cargo,Net\n1,Rice,100 t\n1,rice,23 t")
   source = state.sentences[0].figures[0].links[0].source
   for (rows, expected) in [
     ("RICE,1,100 t\nrice,1,23 t\nRice,1,tbc\nTea,1,tbc", "123 t, not counting 1 cell of text"),
     ("Tea,1,5 t", "gone"),
   ] {
-    _ = see(edit state, "Hold 1 gave 123 t of rice.", "Cargo,Hold,Net\n{rows}")
+    save(edit state, "Hold 1 gave 123 t of rice.", "Cargo,Hold,Net\n{rows}")
     expect Catalog.new(state.book).describe(source, state.book.values().get(source))
       == "a.csv (total of Net for RICE, Hold 1) is {expected}"
   }

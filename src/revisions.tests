@@ -1,11 +1,11 @@
+import ./helpers { save, see_sources, shifts }
 import ./ledger { Ledger }
-import ./mentions { see, shifts }
 
 // Returns the sources of a report that's first saved with the last of these versions of a sheet.
 fn typed_during(versions: [Text], text: Str) -> Text {
   var state = Ledger.new()
-  for version in versions[..versions.size - 1] { _ = see(edit state, "", version) }
-  see(edit state, text, versions[versions.size - 1])
+  for version in versions[..versions.size - 1] { save(edit state, "", version) }
+  see_sources(edit state, text, versions[versions.size - 1])
 }
 
 test "a new figure is linked by any total that its group has had since the last edit" {
@@ -34,7 +34,7 @@ test "a subtotal that's forgotten in the same save doesn't get the figure" {
 test "a total from before the report's last edit is forgotten" {
   var state = Ledger.new()
   corrected = shifts.replace(",58,", ",50,")
-  _ = see(edit state, "", shifts)
-  _ = see(edit state, "We took 77 samples.", corrected)
-  expect see(edit state, "Hold 2 had 111 wet.", corrected) == "-"
+  save(edit state, "", shifts)
+  save(edit state, "We took 77 samples.", corrected)
+  expect see_sources(edit state, "Hold 2 had 111 wet.", corrected) == "-"
 }
