@@ -1,17 +1,16 @@
-// These tests run the real main on a simulated machine.
+// Runs the real main on a simulated machine. Other modules' tests do so by the helpers here.
 import server/scenarios {
-  CommandResult, HostProcess, becomes_true, check_all_or_nothing, check_concurrent, consistently,
-  read_file, remove_file, run_command, start_command, write_file,
+  CommandResult, check_concurrent, read_file, remove_file, run_command, write_file,
 }
 import ./helpers { shifts }
 
-const report_text = "Hold 1 gave 12.4 t. In all, 7 bags were wet.\n"
-const tally = "Hold,Net (kg),Wet\n1,12437,3\n2,8200,4\n"
-const corrected = "Hold,Net (kg),Wet\n2,8200,4\n1,12870,3\n"
-const check_all = "check r.md tally/a.csv"
-const all_well = CommandResult { stdout: "2 figures: 2 ok.\n" }
+pub const sample_report = "Hold 1 gave 12.4 t. In all, 7 bags were wet.\n"
+pub const sample_tally = "Hold,Net (kg),Wet\n1,12437,3\n2,8200,4\n"
+pub const corrected_tally = "Hold,Net (kg),Wet\n2,8200,4\n1,12870,3\n"
+pub const check_all = "check r.md tally/a.csv"
+pub const all_well = CommandResult { stdout: "2 figures: 2 ok.\n" }
 
-const stale_listing = """
+pub const stale_listing = """
   Hold 1 gave 12.4 t.
     r.md:1:13: stale: 12.4 t should be 12.9 t
       a.csv B3 (Hold 1, Net (kg)) is 12870
@@ -24,25 +23,44 @@ pub fn with_files(scene: fn()) {
   scenarios.run(
     main,
     autostart: false,
-    files: [("r.md", report_text), ("tally/a.csv", tally)],
+    files: [("r.md", sample_report), ("tally/a.csv", sample_tally)],
     scene,
   )
 }
 
-fn refusal(message: Str) -> CommandResult {
+pub fn refusal(message: Str) -> CommandResult {
   CommandResult { exit_code: 2, stderr: "stalefig: {message}\n" }
+}
+
+pub const three_holds = """
+  Hold,Cargo,Bags,Wet,Torn,Net weight (kg)
+  1,Rice,24874,12,31,1243700
+  2,Maize,16370,4,9,818500
+  3,Coffee,1605,5,7,96300
+  """
+
+pub fn expect_listing(text: Str, sheet_text: Str, exit_code: u8, stdout: Text) {
+  write_file("r.md", text)
+  write_file("t.csv", sheet_text)
+  expect run_command("check r.md t.csv --all") == CommandResult { exit_code, stdout }
+}
+
+// Checks a report against the folder s, after writing these files.
+pub fn check_folder(files: [(Str, Str)]) -> CommandResult {
+  for (name, text) in files { write_file(name, text) }
+  run_command("check r.md s --all")
 }
 
 test "a stale figure is listed until it's corrected, and no input is edited" with scenarios {
   with_files(() => {
     expect run_command(check_all) == all_well
-    write_file("tally/a.csv", corrected)
+    write_file("tally/a.csv", corrected_tally)
     for _ in 0..2 {
       expect run_command(check_all) == CommandResult { exit_code: 1, stdout: stale_listing }
     }
 
-    expect read_file("r.md") == report_text and read_file("tally/a.csv") == corrected
-    write_file("r.md", report_text.replace("12.4", "12.9"))
+    expect read_file("r.md") == sample_report and read_file("tally/a.csv") == corrected_tally
+    write_file("r.md", sample_report.replace("12.4", "12.9"))
     expect run_command(check_all) == all_well
   })
 }
@@ -66,8 +84,8 @@ test "an uncertain figure is always listed, and fails the check once it's outdat
 
 test "--all shows every link, and a sheet that's named twice counts once" with scenarios {
   with_files(() => {
-    write_file("tally/.~lock.a.csv", tally)
-    write_file("tally/a.csv.bak", tally)
+    write_file("tally/.~lock.a.csv", sample_tally)
+    write_file("tally/a.csv.bak", sample_tally)
     expect run_command("check r.md tally tally/a.csv --all").stdout == """
       Hold 1 gave 12.4 t.
         r.md:1:13: ok: 12.4 t
@@ -90,130 +108,8 @@ test "a sheet that's removed or broken has vanished, until it's back" with scena
     result = run_command(check_all)
     expect result.exit_code == 1 and result.stdout.contains("Can't read tally/a.csv: ")
     expect result.stdout.ends_with("2 figures: 2 source vanished.\n")
-    write_file("tally/a.csv", corrected)
+    write_file("tally/a.csv", corrected_tally)
     expect run_command(check_all).stdout == stale_listing
-  })
-}
-
-test "Latin-1 is read, and other files are refused" with scenarios {
-  with_files(() => {
-    write_file("r.docx", "PK\u{3}\u{4}\u{0}")
-    expect run_command("check r.docx tally")
-      == refusal("r.docx: not plain text (save it as UTF-8 text or CSV)")
-    expect run_command("check x.md tally") == refusal("x.md: no such file or folder")
-    expect run_command("check r.md x.csv") == refusal("x.csv: no such file or folder")
-    expect read_file("r.md.links") is none
-
-    write_file("b.csv", concat(["Cargo,Wet\nCaf", [0xe9], ",7\nTea,1"]))
-    expect run_command("check r.md b.csv --all").stdout.contains("(Café, Wet) is 7")
-  })
-}
-
-test "damaged links are reported, and not replaced" with scenarios {
-  with_files(() => {
-    write_file("r.md.links", "\{\"book\":")
-    result = run_command(check_all)
-    expect result.exit_code == 2 and result.stderr.contains("r.md.links is damaged")
-    expect read_file("r.md.links") == "\{\"book\":"
-  })
-}
-
-test "so are links whose ids can't be right, or that have a sentence with no figure"
-    with scenarios {
-  with_files(() => {
-    _ = run_command(check_all)
-    saved = read_file("r.md.links") else panic("the links were saved")
-    (whole, spoiled) = each(
-      (`"id":3,`, `"id":2,`),
-      (`"last_id":`, `"last_id":900000000000000000`),
-      (
-        `"sentences":[`,
-        `"sentences":[{"text":"","frame":"","heading":"","terms":[],"background":[],"figures":[]},`,
-      ),
-    )
-    write_file("r.md.links", saved.replace(whole, spoiled))
-    result = run_command(check_all)
-    expect result.exit_code == 2 and result.stderr.contains("damaged (its parts don't fit")
-  })
-}
-
-test "whatever fails, the links are the old ones or the new" with scenarios {
-  with_files(() => {
-    _ = run_command(check_all)
-    write_file("r.md", report_text + "Hold 2 gave 8.2 t.")
-    check_all_or_nothing(check_all)
-  })
-}
-
-test "two runs at once act as if one ran after the other" with scenarios {
-  with_files(() => {
-    write_file("b.csv", "Cargo,Wet\nRice,7\nTea,1")
-    check_concurrent(check_all, "check r.md tally b.csv")
-  })
-}
-
-fn start_watching(sheets: Str) -> HostProcess {
-  watcher = start_command("watch r.md {sheets}")
-  expect becomes_true(1s, () => watcher.stdout() != "")
-  watcher
-}
-
-// Waits for less than a poll takes, so it has to have been told of the save.
-fn expect_news(watcher: HostProcess, text: Str) {
-  expect becomes_true(1s, () => watcher.stdout().ends_with("-----\n{text}"))
-}
-
-test "the watcher reports each save that matters, and no other" with scenarios {
-  with_files(() => {
-    watcher = start_watching(each("tally", "tally/a.csv"))
-    write_file("tally/a.csv", tally.replace("12437", "12440"))
-    write_file("r.md", "Survey\n\n{report_text}")
-    expect consistently(10s, () => watcher.stdout() == all_well.stdout)
-
-    write_file("r.md", report_text)
-    write_file("tally/a.csv", corrected)
-    expect_news(watcher, stale_listing)
-    write_file("r.md", report_text.replace("12.4", "12.9"))
-    expect_news(watcher, """
-      Hold 1 gave 12.9 t.
-        r.md:1:13: ok: 12.9 t
-          a.csv B3 (Hold 1, Net (kg)) is 12870
-
-      2 figures: 2 ok.
-
-      """)
-    watcher.signal(:term)
-    expect watcher.wait_for_exit(1s) == 143 and watcher.stderr() == ""
-  })
-}
-
-test "the watcher outlasts a missing report, and a kill loses no link" with scenarios {
-  with_files(() => {
-    watcher = start_watching("tally")
-    remove_file("r.md")
-    expect_news(watcher, "Still watching, but can't check: r.md: no such file or folder\n")
-    expect consistently(10s, () => watcher.stdout().count("Still") == 1)
-    write_file("r.md", report_text)
-    expect_news(watcher, all_well.stdout)
-
-    watcher.signal(:kill)
-    write_file("tally/a.csv", corrected)
-    expect start_watching("tally").stdout() == stale_listing
-  })
-}
-
-test "two watchers and a check share the links" with scenarios {
-  with_files(() => {
-    watchers = [start_watching("tally"), start_watching("tally")]
-    write_file("tally/a.csv", corrected)
-    expect run_command(check_all).stdout == stale_listing
-    for watcher in watchers { expect_news(watcher, stale_listing) }
-  })
-}
-
-test "the watcher doesn't start without its report" with scenarios {
-  with_files(() => {
-    expect run_command("watch x.md tally") == refusal("x.md: no such file or folder")
   })
 }
 
@@ -232,27 +128,14 @@ test "relinking ends one figure's warning, and no other's" with scenarios {
 test "a relink isn't lost to a check that runs at the same time" with scenarios {
   with_files(() => {
     _ = run_command(check_all)
-    write_file("tally/a.csv", corrected)
+    write_file("tally/a.csv", corrected_tally)
     check_concurrent(check_all, "relink r.md tally --at 1:13")
   })
 }
 
-const holds = """
-  Hold,Cargo,Bags,Wet,Torn,Net weight (kg)
-  1,Rice,24874,12,31,1243700
-  2,Maize,16370,4,9,818500
-  3,Coffee,1605,5,7,96300
-  """
-
-fn expect_listing(text: Str, sheet_text: Str, exit_code: u8, stdout: Text) {
-  write_file("r.md", text)
-  write_file("t.csv", sheet_text)
-  expect run_command("check r.md t.csv --all") == CommandResult { exit_code, stdout }
-}
-
 test "a figure isn't linked to another column than the one that it names" with scenarios {
   with_files(() => {
-    expect_listing("Hold 2 had 9 wet bags.\n\nIn all 47 bags were wet.\n", holds, 0, """
+    expect_listing("Hold 2 had 9 wet bags.\n\nIn all 47 bags were wet.\n", three_holds, 0, """
       Hold 2 had 9 wet bags.
         r.md:1:12: no source: 9
 
@@ -265,7 +148,7 @@ test "a figure isn't linked to another column than the one that it names" with s
 
     expect_listing(
       "Hold 2 had 9 wet bags.\n\nIn all 47 bags were wet.\n",
-      holds.replace("4,9,", "9,14,"),
+      three_holds.replace("4,9,", "9,14,"),
       0,
       """
         Hold 2 had 9 wet bags.
@@ -305,7 +188,7 @@ test "a word that two headers share names neither column" with scenarios {
 
 test "a figure isn't linked to another row than the one that it names" with scenarios {
   with_files(() => {
-    expect_listing("The maize had 12 wet bags.\n", holds, 0, """
+    expect_listing("The maize had 12 wet bags.\n", three_holds, 0, """
       The maize had 12 wet bags.
         r.md:1:15: no source: 12
 
@@ -340,7 +223,7 @@ test "a small number isn't linked to a cell that only happens to have it" with s
   with_files(() => {
     expect_listing(
       "Discharge took 4 days with 5 gangs.\n\nMoisture was 12%.\n\nThe stow in hold 2 was 9 tiers high.\n",
-      holds,
+      three_holds,
       0,
       """
         Discharge took 4 days with 5 gangs.
@@ -364,7 +247,7 @@ test "a small number is linked if its words say what it counts, and stays linked
   with_files(() => {
     expect_listing(
       "Five bags of coffee showed water stains.\n\nHold 2 had 9 damaged bags.\n\nHold 3 gave 96 t.\n\nHold 1 gave 1,243.7 t of wet rice.\n",
-      holds,
+      three_holds,
       0,
       """
         Five bags of coffee showed water stains.
@@ -390,7 +273,7 @@ test "a small number is linked if its words say what it counts, and stays linked
 
     expect_listing(
       "Five bags of coffee showed water stains.\n\nThe count there came to 9 in the end.\n\nHold 3 gave 96 t.\n\nHold 1 gave 1,243.7 t of wet rice.\n",
-      holds.replace("4,9,", "4,14,"),
+      three_holds.replace("4,9,", "4,14,"),
       1,
       """
         Five bags of coffee showed water stains.
@@ -419,8 +302,8 @@ test "a small number is linked if its words say what it counts, and stays linked
 test "a sheet keeps its links when a copy of it appears in another folder" with scenarios {
   with_files(() => {
     _ = run_command(check_all)
-    write_file("backup/a.csv", tally)
-    write_file("tally/a.csv", corrected)
+    write_file("backup/a.csv", sample_tally)
+    write_file("tally/a.csv", corrected_tally)
     result = run_command("check r.md tally backup")
     expect result.exit_code == 1 and result.stdout.contains("12.4 t should be 12.9 t")
   })
@@ -432,8 +315,8 @@ test "links stay with their file, whatever else is named and however" with scena
     expect run_command("check r.md {each("tally", "tally other", "./other ./tally/a.csv")}")
       == all_well
 
-    write_file("other/a.csv", tally)
-    write_file("tally/a.csv", each(corrected, "Hold,Net (kg),Wet\n1,12870,4\n2,8300,3\n"))
+    write_file("other/a.csv", sample_tally)
+    write_file("tally/a.csv", each(corrected_tally, "Hold,Net (kg),Wet\n1,12870,4\n2,8300,3\n"))
     sheets = each("tally/", "other tally", "./tally other/a.csv", "other/../tally other")
     result = run_command("check r.md {sheets}")
     expect result.stdout.contains("12.4 t should be 12.9 t")
@@ -446,7 +329,7 @@ const first_section = "## Hold 1\n\nWe counted 24,874 bags, of which 12 were wet
 test "a section that's copied under another hold doesn't keep the first one's cells"
     with scenarios {
   with_files(() => {
-    expect_listing(first_section, holds, 0, """
+    expect_listing(first_section, three_holds, 0, """
       We counted 24,874 bags, of which 12 were wet.
         r.md:3:12: ok: 24,874
           t.csv C2 (Hold 1, Rice, Bags) is 24874
@@ -459,7 +342,7 @@ test "a section that's copied under another hold doesn't keep the first one's ce
 
     expect_listing(
       "{first_section}\n## Hold 2\n\nWe counted 16,370 bags, of which 12 were wet.\n",
-      holds.replace(",12,", ",13,"),
+      three_holds.replace(",12,", ",13,"),
       1,
       """
         We counted 24,874 bags, of which 12 were wet.
@@ -484,7 +367,7 @@ test "a heading rules out other rows, but not a total or a row that's mentioned"
   with_files(() => {
     expect_listing(
       "## Hold 2\n\n### Damage\n\nThere were 31 torn bags. The coffee had 5 wet bags.\n\nHold 1 was opened next. It had 12 wet bags.\n\nIn all, 47 bags were torn.\n",
-      holds,
+      three_holds,
       0,
       """
         There were 31 torn bags.
@@ -507,12 +390,6 @@ test "a heading rules out other rows, but not a total or a row that's mentioned"
         """,
     )
   })
-}
-
-// Checks a report against the folder s, after writing these files.
-pub fn check_folder(files: [(Str, Str)]) -> CommandResult {
-  for (name, text) in files { write_file(name, text) }
-  run_command("check r.md s --all")
 }
 
 test "a total row that's called Sum, or has no label, isn't added in" with scenarios {
@@ -565,8 +442,9 @@ test "a total row that's called Sum, or has no label, isn't added in" with scena
 
 test "a correction that's mistyped as its sentence is reworded is still stale" with scenarios {
   with_files(() => {
-    (text, recounted) = ("Hold 1 discharged 1,243.7 t.\n", holds.replace("1243700", "1241950"))
-    expect_listing(text, holds, 0, """
+    (text, recounted) =
+      ("Hold 1 discharged 1,243.7 t.\n", three_holds.replace("1243700", "1241950"))
+    expect_listing(text, three_holds, 0, """
       Hold 1 discharged 1,243.7 t.
         r.md:1:19: ok: 1,243.7 t
           t.csv F2 (Hold 1, Rice, Net weight (kg)) is 1243700
@@ -596,51 +474,6 @@ test "a correction that's mistyped as its sentence is reworded is still stale" w
 
     expect run_command("relink r.md t.csv --at 1:27").stdout.contains("no source: 1,224.0 t")
     expect run_command("check r.md t.csv") == CommandResult { stdout: "2 figures: 2 no source.\n" }
-  })
-}
-
-fn not_read(path: Str) -> Text { "stalefig: {path} isn't read (save it as CSV)\n" }
-
-test "an Excel file in a folder is named, and changes nothing else" with scenarios {
-  with_files(() => {
-    write_file("tally/damage.xlsx", "PK\u{3}\u{4}")
-    expect run_command("check r.md tally")
-      == CommandResult { ..all_well, stderr: not_read("tally/damage.xlsx") }
-  })
-}
-
-test "each spreadsheet is read, has a twin that is, or is named once" with scenarios {
-  with_files(() => {
-    (stem, is_seen) =
-      each(("b", true), ("b.old", true), ("~b", true), (".b", false), ("~$b", false))
-    name = "{stem}.{each("xlsx", "XLS", "ods")}"
-    (other, is_twin) = each(
-      ("{stem}.csv", true),
-      ("{stem}.TSV", true),
-      ("{stem}2.csv", false),
-      ("{stem}.xlsx.bak", false),
-    )
-    for file in [name, other, "folder.xlsx/c.txt"] { write_file("tally/{file}", "") }
-    stderr = if is_seen and not is_twin { not_read("tally/{name}") } else { "" }
-    expect run_command("check r.md tally ./tally") == CommandResult { ..all_well, stderr }
-    expect run_command("relink r.md tally --at 1:13").stderr == stderr
-    expect run_command(check_all) == all_well
-  })
-}
-
-test "the watcher names each spreadsheet once, even one that comes later" with scenarios {
-  with_files(() => {
-    write_file("tally/b.xlsx", "")
-    watcher = start_watching("tally")
-    write_file("tally/c.ods", "")
-    both = not_read("tally/b.xlsx") + not_read("tally/c.ods")
-    expect becomes_true(1s, () => watcher.stderr() == both)
-    expect watcher.stdout() == all_well.stdout
-
-    write_file("tally/b.xlsx", "PK")
-    write_file("tally/a.csv", corrected)
-    expect_news(watcher, stale_listing)
-    expect consistently(10s, () => watcher.stderr() == both)
   })
 }
 
@@ -1248,11 +1081,11 @@ test "links go back to a sheet that was renamed or emptied" with scenarios {
 test "a sheet that's given but can't be read hasn't been renamed" with scenarios {
   with_files(() => {
     _ = run_command(check_all)
-    write_file("other/b.csv", tally)
+    write_file("other/b.csv", sample_tally)
     if each(true, false) { remove_file("tally/a.csv") } else { write_file("tally/a.csv", "\"Hold") }
     sheets = "{each("tally/a.csv", "./other/../tally/a.csv")} other"
     expect run_command("check r.md {sheets}").stdout.ends_with("2 figures: 2 source vanished.\n")
-    write_file("tally/a.csv", corrected)
+    write_file("tally/a.csv", corrected_tally)
     expect run_command("check r.md {sheets}").stdout == stale_listing
   })
 }
