@@ -1,7 +1,9 @@
+import server/scenarios { CommandResult, run_command, write_file }
 import ./helpers { book_after, load }
+import ./main { with_files }
 
 // Returns the rows that the last version is taken to have, with a * before each total.
-fn read_as(header: Str, versions: [Str]) -> Text {
+pub fn read_as(header: Str, versions: [Str]) -> Text {
   tally = book_after(header, versions).sheets[0]
   tally.rows
     .filter(row => not row.is_gone)
@@ -122,45 +124,256 @@ test "a total's row keeps a hold that was typed in it and merged" {
   expect origins("Hold,Shift,Bags", "1,Day,5 / 1,Total,6", "1,Day,5 / ,Total,6") == [0, 1]
 }
 
-test "a row with no label is a subtotal if all its numbers add up the hold above" {
-  (rows, expected) = each(
-    ("1,10,1 / 1,20,2 / ,30,3", "1,10,1 / 1,20,2 / *,30,3"),
-    ("1,10, / ,20, / ,30.0,0", "1,10, / 1,20, / *,30.0,0"),
-    ("1,10,1 / 1,20,2 / ,30,", "1,10,1 / 1,20,2 / *,30,"),
-    (
-      "1,1,1 / 1,2,1 / ,3,2 / 1,4,1 / 1,5,1 / ,9,2",
-      "1,1,1 / 1,2,1 / *,3,2 / 1,4,1 / 1,5,1 / *,9,2",
-    ),
-    ("1,9,9 / Total,9,9 / ,0,0 / ,1,0 / ,1,0", "1,9,9 / *Total,9,9 / 1,0,0 / 1,1,0 / *,1,0"),
-    ("1,10,1 / 1,20,2 / ,30,4", "1,10,1 / 1,20,2 / 1,30,4"),
-    ("1,0,0 / 1,0,0 / ,0,0", "1,0,0 / 1,0,0 / 1,0,0"),
-    ("1,10,1 / ,10,1", "1,10,1 / 1,10,1"),
-    ("1,10,1 / 3,20,2 / ,30,3", "1,10,1 / 3,20,2 / 3,30,3"),
-  )
-  expect read_as("Hold,Bags,Wet", ["{rows} / 2,7,7"]) == "{expected} / 2,7,7"
+test "a blank hold or date is the one above, and typing it out or merging it changes nothing"
+    with scenarios {
+  with_files(() => {
+    write_file(
+      "r.md",
+      """
+        Hold 1 gave 12,665 bags.
+
+        Hold 2 had 70 wet bags on 7 January.
+
+        On 7 January hold 2 gave 3,310 bags by night.
+
+        Hold 1 gave 4,890 bags by day.
+        """,
+    )
+
+    listed = """
+      Hold 1 gave 12,665 bags.
+        r.md:1:13: ok: 12,665
+          t.csv (total of Bags for Hold 1) is 12,665
+
+      Hold 2 had 70 wet bags on 7 January.
+        r.md:3:12: ok: 70
+          t.csv (total of Wet for Hold 2, Date 07/01/2027) is 70
+
+      On 7 January hold 2 gave 3,310 bags by night.
+        r.md:5:26: ok: 3,310
+          t.csv D7 (Hold 2, Date 07/01/2027, Night, Bags) is 3310
+
+      Hold 1 gave 4,890 bags by day.
+        r.md:7:13: no source: 4,890
+
+      4 figures: 1 no source, 3 ok.
+
+      """
+
+    merged = """
+      Hold,Date,Shift,Bags,Wet
+      1,06/01/2027,Day,4210,3
+      ,,Night,3980,0
+      ,07/01/2027,Day,4475,6
+      2,06/01/2027,Day,5120,41
+      ,07/01/2027,Day,4890,58
+      ,,Night,3310,12
+      """
+
+    typed = """
+      Hold,Date,Shift,Bags,Wet
+      1,06/01/2027,Day,4210,3
+      1,06/01/2027,Night,3980,0
+      1,07/01/2027,Day,4475,6
+      2,06/01/2027,Day,5120,41
+      2,07/01/2027,Day,4890,58
+      2,07/01/2027,Night,3310,12
+      """
+
+    for text in [merged, typed] {
+      write_file("t.csv", text)
+      expect run_command("check r.md t.csv --all") == CommandResult { stdout: listed }
+    }
+
+    write_file("t.csv", merged.replace("3980", "3970") + "\n,,Evening,250,4\n")
+    expect run_command("check r.md t.csv") == CommandResult {
+      exit_code: 1,
+      stdout: """
+        Hold 1 gave 12,665 bags.
+          r.md:1:13: stale: 12,665 should be 12,655
+            t.csv (total of Bags for Hold 1) is 12,655
+
+        Hold 2 had 70 wet bags on 7 January.
+          r.md:3:12: stale: 70 should be 74
+            t.csv (total of Wet for Hold 2, Date 07/01/2027) is 74
+
+        4 figures: 1 no source, 1 ok, 2 stale.
+
+        """,
+    }
+  })
 }
 
-test "merging makes no subtotal, and typing a label ends one" {
-  (typed, merged) = ("1,10 / 1,20 / 1,30 / 2,7", "1,10 / ,20 / ,30 / 2,7")
-  expect read_as("Hold,Bags", [merged]) == "1,10 / 1,20 / *,30 / 2,7"
-  expect read_as("Hold,Bags", each([typed, merged, merged], [merged, merged, typed])) == typed
+test "blank rows change with the hold above them" with scenarios {
+  with_files(() => {
+    write_file(
+      "r.md",
+      """
+        Hold 1 gave 8,190 bags.
+
+        Hold 2 gave 10,325 bags.
+
+        Hold 3 gave 4,350 bags.
+        """,
+    )
+
+    write_file(
+      "t.csv",
+      """
+        Hold,Shift,Bags
+        1,Day,4210
+        ,Night,3980
+        2,Day,5120
+        ,Night,4890
+        ,Evening,315
+        3,Day,1605
+        ,Night,2745
+        """,
+    )
+
+    expect run_command("check r.md t.csv --all") == CommandResult {
+      stdout: """
+        Hold 1 gave 8,190 bags.
+          r.md:1:13: ok: 8,190
+            t.csv (total of Bags for Hold 1) is 8,190
+
+        Hold 2 gave 10,325 bags.
+          r.md:3:13: ok: 10,325
+            t.csv (total of Bags for Hold 2) is 10,325
+
+        Hold 3 gave 4,350 bags.
+          r.md:5:13: ok: 4,350
+            t.csv (total of Bags for Hold 3) is 4,350
+
+        3 figures: 3 ok.
+
+        """,
+    }
+
+    write_file(
+      "t.csv",
+      """
+        Hold,Shift,Bags
+        1,Day,4210
+        ,Night,3980
+        ,Evening,315
+        2,Day,5120
+        ,Night,4890
+        4,Day,1605
+        ,Night,2745
+        """,
+    )
+
+    expect run_command("check r.md t.csv --all") == CommandResult {
+      exit_code: 1,
+      stdout: """
+        Hold 1 gave 8,190 bags.
+          r.md:1:13: stale: 8,190 should be 8,505
+            t.csv (total of Bags for Hold 1) is 8,505
+
+        Hold 2 gave 10,325 bags.
+          r.md:3:13: stale: 10,325 should be 10,010
+            t.csv (total of Bags for Hold 2) is 10,010
+
+        Hold 3 gave 4,350 bags.
+          r.md:5:13: source vanished: 4,350
+            t.csv (total of Bags for Hold 3) is gone
+
+        3 figures: 2 stale, 1 source vanished.
+
+        """,
+    }
+  })
 }
 
-test "a subtotal is told from rows that have its numbers" {
-  expect read_as("Hold,Wet", ["1,0 / 1,5 / ,5 / 2,7", "1,0 / 1,6 / ,5 / 2,7"])
-    == "1,0 / 1,6 / *,5 / 2,7"
-  expect read_as("Hold,Wet", ["1,3 / 1,2 / ,5 / 2,7", "1,3 / 1,5 / ,9 / 2,7"])
-    == "1,3 / 1,5 / *,9 / 2,7"
-  expect read_as("Hold,Wet", [
-    "1,3 / ,2 / ,5 / 2,4 / ,5 / ,9",
-    "1,3 / ,3 / ,6 / 2,4 / ,5 / ,9 / 3,1",
-  ]) == "1,3 / 1,3 / *,6 / 2,4 / 2,5 / *,9 / 3,1"
+test "a blank after a row's first cell stays blank, and a count isn't carried down" with scenarios {
+  with_files(() => {
+    write_file(
+      "r.md",
+      """
+        The rice came to 5,815 bags.
+
+        Hold 2 gave 5,585 bags.
+
+        Hold 2 had 17 wet bags.
+        """,
+    )
+
+    write_file(
+      "t.csv",
+      """
+        Hold,Cargo,Bags,Wet
+        1,Rice,4210,3
+        2,,3980,17
+        ,Rice,1605,
+        """,
+    )
+
+    expect run_command("check r.md t.csv --all") == CommandResult {
+      stdout: """
+        The rice came to 5,815 bags.
+          r.md:1:18: ok: 5,815
+            t.csv (total of Bags for Rice) is 5,815
+
+        Hold 2 gave 5,585 bags.
+          r.md:3:13: ok: 5,585
+            t.csv (total of Bags for Hold 2) is 5,585
+
+        Hold 2 had 17 wet bags.
+          r.md:5:12: ok: 17
+            t.csv (total of Wet for Hold 2) is 17
+
+        3 figures: 3 ok.
+
+        """,
+    }
+  })
 }
 
-test "a subtotal that was left behind goes with its hold when that's corrected" {
-  expect read_as("Hold,Bags", [
-    "1,10 / ,20 / ,30 / 2,7",
-    "1,11 / ,20 / ,30 / 2,7",
-    "3,11 / ,20 / ,30 / 2,7",
-  ]) == "3,11 / 3,20 / *,30 / 2,7"
+test "a header isn't a label, and an empty line makes no difference" with scenarios {
+  with_files(() => {
+    write_file(
+      "r.md",
+      """
+        Hold 1 gave 8,695 bags.
+
+        Hold 2 gave 10,010 bags.
+
+        In all 18,828 bags were landed.
+        """,
+    )
+
+    write_file(
+      "t.csv",
+      """
+        Hold,Bags
+        ,123
+        1,4210
+        ,3980
+
+        ,505
+        2,5120
+        ,4890
+        """,
+    )
+
+    expect run_command("check r.md t.csv --all") == CommandResult {
+      stdout: """
+        Hold 1 gave 8,695 bags.
+          r.md:1:13: ok: 8,695
+            t.csv (total of Bags for Hold 1) is 8,695
+
+        Hold 2 gave 10,010 bags.
+          r.md:3:13: ok: 10,010
+            t.csv (total of Bags for Hold 2) is 10,010
+
+        In all 18,828 bags were landed.
+          r.md:5:8: ok: 18,828
+            t.csv (total of Bags) is 18,828
+
+        3 figures: 3 ok.
+
+        """,
+    }
+  })
 }

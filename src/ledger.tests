@@ -319,13 +319,6 @@ test "no unit's quantity is ever read as a count, but a bare weight may get its 
   expect see_statuses(edit ledger, "Hold 1 had 112{noun} net.", later) == expected
 }
 
-test "a remark with the word total doesn't take its row out of the total" {
-  (text, rice) = ("In all 1,100 bags were landed.", "Hold,Bags,Condition\n1,500,good")
-  var ledger = Ledger.new()
-  save(edit ledger, text, "{rice}\n2,600,good")
-  expect see_statuses(edit ledger, text, "{rice}\n2,600,12 wet in total") == "current"
-}
-
 test "a new title doesn't link a figure to a cell that has come to match it" {
   var ledger = started("# Survey\nWe took 177 samples.")
   expect ledger.see("# Final survey\nWe took 177 samples.", "1,12437,177 / 2,8200,12") == "unlinked"
@@ -546,21 +539,6 @@ test "a number that's new under one hold isn't one that has been deleted under a
   expect ledger.see_holds("# Hold 1\n# Hold 2\nWe took 12 samples.") == "unlinked"
 }
 
-test "a sum that's put at the foot of a sheet doesn't double its total" {
-  (text, tally) = ("In all 41,244 bags were landed.", "Hold,Bags\n1,24874\n2,16370")
-  var ledger = Ledger.new()
-  save(edit ledger, text, tally)
-  expect see_statuses(edit ledger, text, "{tally}\n{each("", "Sum")},41244") == "current"
-}
-
-test "rewording doesn't move a stale total to the row that was left behind" {
-  (tally, label) = ("Receiver,Drums\nShell,120\nVitol", each("", "Sum", "Total"))
-  var ledger = Ledger.new()
-  save(edit ledger, "We landed 325 drums.", "{tally},205\n{label},325")
-  expect see_statuses(edit ledger, "The sum was 325 drums.", "{tally},207\n{label},325")
-    == "stale 327"
-}
-
 test "a title or two notes that are added to a sheet change no verdict" {
   text = "Hold 1 gave 500 bags.\n\nHold 1 gave 600 bags."
   (title, notes) = each(("Vessel:,MV Star\n", ""), ("", ",recounted,JS"))
@@ -602,20 +580,6 @@ test "a new container doesn't silence a flagged figure that would be its last di
   var ledger = Ledger.new()
   expect see_statuses(edit ledger, text, "Cargo,Wet\nRice,7\nTea,1") == "unlinked; current"
   expect see_statuses(edit ledger, text, "Cargo,Wet\nRice,8\nMSKU1234567,1") == "unlinked; stale 8"
-}
-
-test "subtotals with no label that are added later double nothing" {
-  text = "Hold 2 gave 10,010 bags."
-  (first, second) = ("Hold,Shift,Bags\n1,Day,4210\n1,Night,3980", "2,Day,5120\n2,Night,4890")
-  var ledger = Ledger.new()
-  expect see_statuses(edit ledger, text, "{first}\n{second}") == "current"
-  expect see_statuses(edit ledger, text, "{first}\n,,8190\n{second}\n,,10010") == "current"
-}
-
-test "a subtotal with no label is its hold's, and no other's" {
-  sheet_text = "Hold,Bags\n1,4210\n1,3980\n,8190\n2,5120"
-  var ledger = Ledger.new()
-  expect see_statuses(edit ledger, "Hold {each(2, 3)} gave 8,190 bags.", sheet_text) == "unlinked"
 }
 
 test "a weight isn't taken from a total of bags and kilograms" {

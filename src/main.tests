@@ -392,54 +392,6 @@ test "a heading rules out other rows, but not a total or a row that's mentioned"
   })
 }
 
-test "a total row that's called Sum, or has no label, isn't added in" with scenarios {
-  with_files(() => {
-    first = check_folder([
-      ("r.md", "In all 41,244 bags were landed, and 152 were wet. In all 325 drums were landed.\n"),
-      ("s/t.csv", "Hold,Bags,Wet\n1,24874,112\n2,16370,40\n,41244,152\n"),
-      ("s/u.csv", "Receiver,Drums\nShell,120\nVitol,205\nSum,325\n"),
-    ])
-    expect first == CommandResult {
-      stdout: """
-        In all 41,244 bags were landed, and 152 were wet.
-          r.md:1:8: ok: 41,244
-            t.csv (total of Bags) is 41,244
-          r.md:1:37: ok: 152
-            t.csv (total of Wet) is 152
-
-        In all 325 drums were landed.
-          r.md:1:58: ok: 325
-            u.csv (total of Drums) is 325
-
-        3 figures: 3 ok.
-
-        """,
-    }
-
-    second = check_folder([
-      ("s/t.csv", "Hold,Bags,Wet\n1,24870,115\n2,16370,40\n,41244,152\n"),
-      ("s/u.csv", "Receiver,Drums\nShell,120\nVitol,207\nSum,325\n"),
-    ])
-    expect second == CommandResult {
-      exit_code: 1,
-      stdout: """
-        In all 41,244 bags were landed, and 152 were wet.
-          r.md:1:8: stale: 41,244 should be 41,240
-            t.csv (total of Bags) is 41,240
-          r.md:1:37: stale: 152 should be 155
-            t.csv (total of Wet) is 155
-
-        In all 325 drums were landed.
-          r.md:1:58: stale: 325 should be 327
-            u.csv (total of Drums) is 327
-
-        3 figures: 3 stale.
-
-        """,
-    }
-  })
-}
-
 test "a correction that's mistyped as its sentence is reworded is still stale" with scenarios {
   with_files(() => {
     (text, recounted) =
@@ -692,24 +644,6 @@ test "a heading chooses a group over the column's total, and rules out other gro
   })
 }
 
-test "a last row isn't left out because a column of zeros adds up" with scenarios {
-  with_files(() => {
-    expect_listing(
-      "In all 42,849 bags were landed.\n",
-      "Hold,Bags,Wet\n1,24874,0\n2,16370,0\n,1605,0\n",
-      0,
-      """
-        In all 42,849 bags were landed.
-          r.md:1:8: ok: 42,849
-            t.csv (total of Bags) is 42,849
-
-        1 figure: 1 ok.
-
-        """,
-    )
-  })
-}
-
 test "a group follows its sheet when that's renamed, and isn't added to another's" with scenarios {
   with_files(() => {
     write_file("r.md", "Hold 2 had 111 wet bags.")
@@ -718,260 +652,6 @@ test "a group follows its sheet when that's renamed, and isn't added to another'
     remove_file("tally/b.csv")
     write_file("tally/c.csv", shifts.replace(",58,", ",50,"))
     expect run_command("check r.md tally").stdout.contains("c.csv (total of Wet for Hold 2) is 103")
-  })
-}
-
-test "a blank hold or date is the one above, and typing it out or merging it changes nothing"
-    with scenarios {
-  with_files(() => {
-    write_file(
-      "r.md",
-      """
-        Hold 1 gave 12,665 bags.
-
-        Hold 2 had 70 wet bags on 7 January.
-
-        On 7 January hold 2 gave 3,310 bags by night.
-
-        Hold 1 gave 4,890 bags by day.
-        """,
-    )
-
-    listed = """
-      Hold 1 gave 12,665 bags.
-        r.md:1:13: ok: 12,665
-          t.csv (total of Bags for Hold 1) is 12,665
-
-      Hold 2 had 70 wet bags on 7 January.
-        r.md:3:12: ok: 70
-          t.csv (total of Wet for Hold 2, Date 07/01/2027) is 70
-
-      On 7 January hold 2 gave 3,310 bags by night.
-        r.md:5:26: ok: 3,310
-          t.csv D7 (Hold 2, Date 07/01/2027, Night, Bags) is 3310
-
-      Hold 1 gave 4,890 bags by day.
-        r.md:7:13: no source: 4,890
-
-      4 figures: 1 no source, 3 ok.
-
-      """
-
-    merged = """
-      Hold,Date,Shift,Bags,Wet
-      1,06/01/2027,Day,4210,3
-      ,,Night,3980,0
-      ,07/01/2027,Day,4475,6
-      2,06/01/2027,Day,5120,41
-      ,07/01/2027,Day,4890,58
-      ,,Night,3310,12
-      """
-
-    typed = """
-      Hold,Date,Shift,Bags,Wet
-      1,06/01/2027,Day,4210,3
-      1,06/01/2027,Night,3980,0
-      1,07/01/2027,Day,4475,6
-      2,06/01/2027,Day,5120,41
-      2,07/01/2027,Day,4890,58
-      2,07/01/2027,Night,3310,12
-      """
-
-    for text in [merged, typed] {
-      write_file("t.csv", text)
-      expect run_command("check r.md t.csv --all") == CommandResult { stdout: listed }
-    }
-
-    write_file("t.csv", merged.replace("3980", "3970") + "\n,,Evening,250,4\n")
-    expect run_command("check r.md t.csv") == CommandResult {
-      exit_code: 1,
-      stdout: """
-        Hold 1 gave 12,665 bags.
-          r.md:1:13: stale: 12,665 should be 12,655
-            t.csv (total of Bags for Hold 1) is 12,655
-
-        Hold 2 had 70 wet bags on 7 January.
-          r.md:3:12: stale: 70 should be 74
-            t.csv (total of Wet for Hold 2, Date 07/01/2027) is 74
-
-        4 figures: 1 no source, 1 ok, 2 stale.
-
-        """,
-    }
-  })
-}
-
-test "blank rows change with the hold above them" with scenarios {
-  with_files(() => {
-    write_file(
-      "r.md",
-      """
-        Hold 1 gave 8,190 bags.
-
-        Hold 2 gave 10,325 bags.
-
-        Hold 3 gave 4,350 bags.
-        """,
-    )
-
-    write_file(
-      "t.csv",
-      """
-        Hold,Shift,Bags
-        1,Day,4210
-        ,Night,3980
-        2,Day,5120
-        ,Night,4890
-        ,Evening,315
-        3,Day,1605
-        ,Night,2745
-        """,
-    )
-
-    expect run_command("check r.md t.csv --all") == CommandResult {
-      stdout: """
-        Hold 1 gave 8,190 bags.
-          r.md:1:13: ok: 8,190
-            t.csv (total of Bags for Hold 1) is 8,190
-
-        Hold 2 gave 10,325 bags.
-          r.md:3:13: ok: 10,325
-            t.csv (total of Bags for Hold 2) is 10,325
-
-        Hold 3 gave 4,350 bags.
-          r.md:5:13: ok: 4,350
-            t.csv (total of Bags for Hold 3) is 4,350
-
-        3 figures: 3 ok.
-
-        """,
-    }
-
-    write_file(
-      "t.csv",
-      """
-        Hold,Shift,Bags
-        1,Day,4210
-        ,Night,3980
-        ,Evening,315
-        2,Day,5120
-        ,Night,4890
-        4,Day,1605
-        ,Night,2745
-        """,
-    )
-
-    expect run_command("check r.md t.csv --all") == CommandResult {
-      exit_code: 1,
-      stdout: """
-        Hold 1 gave 8,190 bags.
-          r.md:1:13: stale: 8,190 should be 8,505
-            t.csv (total of Bags for Hold 1) is 8,505
-
-        Hold 2 gave 10,325 bags.
-          r.md:3:13: stale: 10,325 should be 10,010
-            t.csv (total of Bags for Hold 2) is 10,010
-
-        Hold 3 gave 4,350 bags.
-          r.md:5:13: source vanished: 4,350
-            t.csv (total of Bags for Hold 3) is gone
-
-        3 figures: 2 stale, 1 source vanished.
-
-        """,
-    }
-  })
-}
-
-test "a blank after a row's first cell stays blank, and a count isn't carried down" with scenarios {
-  with_files(() => {
-    write_file(
-      "r.md",
-      """
-        The rice came to 5,815 bags.
-
-        Hold 2 gave 5,585 bags.
-
-        Hold 2 had 17 wet bags.
-        """,
-    )
-
-    write_file(
-      "t.csv",
-      """
-        Hold,Cargo,Bags,Wet
-        1,Rice,4210,3
-        2,,3980,17
-        ,Rice,1605,
-        """,
-    )
-
-    expect run_command("check r.md t.csv --all") == CommandResult {
-      stdout: """
-        The rice came to 5,815 bags.
-          r.md:1:18: ok: 5,815
-            t.csv (total of Bags for Rice) is 5,815
-
-        Hold 2 gave 5,585 bags.
-          r.md:3:13: ok: 5,585
-            t.csv (total of Bags for Hold 2) is 5,585
-
-        Hold 2 had 17 wet bags.
-          r.md:5:12: ok: 17
-            t.csv (total of Wet for Hold 2) is 17
-
-        3 figures: 3 ok.
-
-        """,
-    }
-  })
-}
-
-test "a header isn't a label, and an empty line makes no difference" with scenarios {
-  with_files(() => {
-    write_file(
-      "r.md",
-      """
-        Hold 1 gave 8,695 bags.
-
-        Hold 2 gave 10,010 bags.
-
-        In all 18,828 bags were landed.
-        """,
-    )
-
-    write_file(
-      "t.csv",
-      """
-        Hold,Bags
-        ,123
-        1,4210
-        ,3980
-
-        ,505
-        2,5120
-        ,4890
-        """,
-    )
-
-    expect run_command("check r.md t.csv --all") == CommandResult {
-      stdout: """
-        Hold 1 gave 8,695 bags.
-          r.md:1:13: ok: 8,695
-            t.csv (total of Bags for Hold 1) is 8,695
-
-        Hold 2 gave 10,010 bags.
-          r.md:3:13: ok: 10,010
-            t.csv (total of Bags for Hold 2) is 10,010
-
-        In all 18,828 bags were landed.
-          r.md:5:8: ok: 18,828
-            t.csv (total of Bags) is 18,828
-
-        3 figures: 3 ok.
-
-        """,
-    }
   })
 }
 
@@ -1145,87 +825,6 @@ test "a figure is seen straight after a code or a slash, and joined to its packa
             u.csv B3 (Hold 2, Bags) is 5120
 
         6 figures: 6 ok.
-
-        """,
-    }
-  })
-}
-
-test "a subtotal with no label is left out of its hold, and stays one through a correction"
-    with scenarios {
-  with_files(() => {
-    write_file(
-      "r.md",
-      """
-        Hold 1 gave 8,190 bags.
-
-        Hold 2 gave 10,010 bags.
-
-        In all 18,200 bags were landed.
-        """,
-    )
-
-    write_file(
-      "t.csv",
-      """
-        Hold,Shift,Bags
-        1,Day,4210
-        1,Night,3980
-        ,,8190
-        2,Day,5120
-        ,Night,4890
-        ,,10010
-        """,
-    )
-
-    expect run_command("check r.md t.csv --all") == CommandResult {
-      stdout: """
-        Hold 1 gave 8,190 bags.
-          r.md:1:13: ok: 8,190
-            t.csv (total of Bags for Hold 1) is 8,190
-
-        Hold 2 gave 10,010 bags.
-          r.md:3:13: ok: 10,010
-            t.csv (total of Bags for Hold 2) is 10,010
-
-        In all 18,200 bags were landed.
-          r.md:5:8: ok: 18,200
-            t.csv (total of Bags) is 18,200
-
-        3 figures: 3 ok.
-
-        """,
-    }
-
-    write_file(
-      "t.csv",
-      """
-        Hold,Shift,Bags
-        1,Day,4210
-        1,Night,3980
-        ,,8190
-        2,Day,5120
-        ,Night,4900
-        ,,10010
-        """,
-    )
-
-    expect run_command("check r.md t.csv --all") == CommandResult {
-      exit_code: 1,
-      stdout: """
-        Hold 1 gave 8,190 bags.
-          r.md:1:13: ok: 8,190
-            t.csv (total of Bags for Hold 1) is 8,190
-
-        Hold 2 gave 10,010 bags.
-          r.md:3:13: stale: 10,010 should be 10,020
-            t.csv (total of Bags for Hold 2) is 10,020
-
-        In all 18,200 bags were landed.
-          r.md:5:8: stale: 18,200 should be 18,210
-            t.csv (total of Bags) is 18,210
-
-        3 figures: 1 ok, 2 stale.
 
         """,
     }

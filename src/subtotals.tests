@@ -1,8 +1,11 @@
 // Plays a surveyor who adds up each hold in a row with no label, and compares the totals with a
 // model that knows which rows those are.
 import random
-import ./helpers { expect_steady, save, sheet_of, verdicts }
+import server/scenarios { CommandResult, run_command, write_file }
+import ./blanks { read_as }
+import ./helpers { expect_steady, save, see_statuses, sheet_of, verdicts }
 import ./ledger { Ledger }
+import ./main { with_files }
 
 // Each count is from 101 to 199, so no row is the sum of two others. `subtotal` is as it's written.
 data Hold { number: Int, counts: List<Int>, subtotal: Int? = none }
@@ -78,4 +81,142 @@ test "whatever is done to a sheet, no subtotal is added to its hold or to the wh
     expect readings.map(reading => reading?.digits.to_int() else 0) == sums + [sums.sum()]
     expect_steady(edit state, text, [sheet_of(tally.text())])
   }
+}
+
+test "a row with no label is a subtotal if all its numbers add up the hold above" {
+  (rows, expected) = each(
+    ("1,10,1 / 1,20,2 / ,30,3", "1,10,1 / 1,20,2 / *,30,3"),
+    ("1,10, / ,20, / ,30.0,0", "1,10, / 1,20, / *,30.0,0"),
+    ("1,10,1 / 1,20,2 / ,30,", "1,10,1 / 1,20,2 / *,30,"),
+    (
+      "1,1,1 / 1,2,1 / ,3,2 / 1,4,1 / 1,5,1 / ,9,2",
+      "1,1,1 / 1,2,1 / *,3,2 / 1,4,1 / 1,5,1 / *,9,2",
+    ),
+    ("1,9,9 / Total,9,9 / ,0,0 / ,1,0 / ,1,0", "1,9,9 / *Total,9,9 / 1,0,0 / 1,1,0 / *,1,0"),
+    ("1,10,1 / 1,20,2 / ,30,4", "1,10,1 / 1,20,2 / 1,30,4"),
+    ("1,0,0 / 1,0,0 / ,0,0", "1,0,0 / 1,0,0 / 1,0,0"),
+    ("1,10,1 / ,10,1", "1,10,1 / 1,10,1"),
+    ("1,10,1 / 3,20,2 / ,30,3", "1,10,1 / 3,20,2 / 3,30,3"),
+  )
+  expect read_as("Hold,Bags,Wet", ["{rows} / 2,7,7"]) == "{expected} / 2,7,7"
+}
+
+test "merging makes no subtotal, and typing a label ends one" {
+  (typed, merged) = ("1,10 / 1,20 / 1,30 / 2,7", "1,10 / ,20 / ,30 / 2,7")
+  expect read_as("Hold,Bags", [merged]) == "1,10 / 1,20 / *,30 / 2,7"
+  expect read_as("Hold,Bags", each([typed, merged, merged], [merged, merged, typed])) == typed
+}
+
+test "a subtotal is told from rows that have its numbers" {
+  expect read_as("Hold,Wet", ["1,0 / 1,5 / ,5 / 2,7", "1,0 / 1,6 / ,5 / 2,7"])
+    == "1,0 / 1,6 / *,5 / 2,7"
+  expect read_as("Hold,Wet", ["1,3 / 1,2 / ,5 / 2,7", "1,3 / 1,5 / ,9 / 2,7"])
+    == "1,3 / 1,5 / *,9 / 2,7"
+  expect read_as("Hold,Wet", [
+    "1,3 / ,2 / ,5 / 2,4 / ,5 / ,9",
+    "1,3 / ,3 / ,6 / 2,4 / ,5 / ,9 / 3,1",
+  ]) == "1,3 / 1,3 / *,6 / 2,4 / 2,5 / *,9 / 3,1"
+}
+
+test "a subtotal that was left behind goes with its hold when that's corrected" {
+  expect read_as("Hold,Bags", [
+    "1,10 / ,20 / ,30 / 2,7",
+    "1,11 / ,20 / ,30 / 2,7",
+    "3,11 / ,20 / ,30 / 2,7",
+  ]) == "3,11 / 3,20 / *,30 / 2,7"
+}
+
+test "subtotals with no label that are added later double nothing" {
+  text = "Hold 2 gave 10,010 bags."
+  (first, second) = ("Hold,Shift,Bags\n1,Day,4210\n1,Night,3980", "2,Day,5120\n2,Night,4890")
+  var ledger = Ledger.new()
+  expect see_statuses(edit ledger, text, "{first}\n{second}") == "current"
+  expect see_statuses(edit ledger, text, "{first}\n,,8190\n{second}\n,,10010") == "current"
+}
+
+test "a subtotal with no label is its hold's, and no other's" {
+  sheet_text = "Hold,Bags\n1,4210\n1,3980\n,8190\n2,5120"
+  var ledger = Ledger.new()
+  expect see_statuses(edit ledger, "Hold {each(2, 3)} gave 8,190 bags.", sheet_text) == "unlinked"
+}
+
+test "a subtotal with no label is left out of its hold, and stays one through a correction"
+    with scenarios {
+  with_files(() => {
+    write_file(
+      "r.md",
+      """
+        Hold 1 gave 8,190 bags.
+
+        Hold 2 gave 10,010 bags.
+
+        In all 18,200 bags were landed.
+        """,
+    )
+
+    write_file(
+      "t.csv",
+      """
+        Hold,Shift,Bags
+        1,Day,4210
+        1,Night,3980
+        ,,8190
+        2,Day,5120
+        ,Night,4890
+        ,,10010
+        """,
+    )
+
+    expect run_command("check r.md t.csv --all") == CommandResult {
+      stdout: """
+        Hold 1 gave 8,190 bags.
+          r.md:1:13: ok: 8,190
+            t.csv (total of Bags for Hold 1) is 8,190
+
+        Hold 2 gave 10,010 bags.
+          r.md:3:13: ok: 10,010
+            t.csv (total of Bags for Hold 2) is 10,010
+
+        In all 18,200 bags were landed.
+          r.md:5:8: ok: 18,200
+            t.csv (total of Bags) is 18,200
+
+        3 figures: 3 ok.
+
+        """,
+    }
+
+    write_file(
+      "t.csv",
+      """
+        Hold,Shift,Bags
+        1,Day,4210
+        1,Night,3980
+        ,,8190
+        2,Day,5120
+        ,Night,4900
+        ,,10010
+        """,
+    )
+
+    expect run_command("check r.md t.csv --all") == CommandResult {
+      exit_code: 1,
+      stdout: """
+        Hold 1 gave 8,190 bags.
+          r.md:1:13: ok: 8,190
+            t.csv (total of Bags for Hold 1) is 8,190
+
+        Hold 2 gave 10,010 bags.
+          r.md:3:13: stale: 10,010 should be 10,020
+            t.csv (total of Bags for Hold 2) is 10,020
+
+        In all 18,200 bags were landed.
+          r.md:5:8: stale: 18,200 should be 18,210
+            t.csv (total of Bags) is 18,210
+
+        3 figures: 1 ok, 2 stale.
+
+        """,
+    }
+  })
 }

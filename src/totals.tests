@@ -1,4 +1,7 @@
-import ./helpers { book_after }
+import server/scenarios { CommandResult }
+import ./helpers { book_after, save, see_statuses }
+import ./ledger { Ledger }
+import ./main { check_folder, expect_listing, with_files }
 
 // Returns the total of the column Bags, after each of these versions of a sheet's rows.
 fn totals_of(header: Str, versions: [Str]) -> Text {
@@ -57,4 +60,92 @@ test "a total that's added up again is told from new rows with no label" {
 test "a total that was left behind is still one when it's cut and pasted back" {
   expect totals_of("Hold,Bags", ["1,10 / 2,20 / ,30", "1,11 / 2,20", ",30 / 1,11 / 2,20"])
     == "30 31 31"
+}
+
+test "a remark with the word total doesn't take its row out of the total" {
+  (text, rice) = ("In all 1,100 bags were landed.", "Hold,Bags,Condition\n1,500,good")
+  var ledger = Ledger.new()
+  save(edit ledger, text, "{rice}\n2,600,good")
+  expect see_statuses(edit ledger, text, "{rice}\n2,600,12 wet in total") == "current"
+}
+
+test "a sum that's put at the foot of a sheet doesn't double its total" {
+  (text, tally) = ("In all 41,244 bags were landed.", "Hold,Bags\n1,24874\n2,16370")
+  var ledger = Ledger.new()
+  save(edit ledger, text, tally)
+  expect see_statuses(edit ledger, text, "{tally}\n{each("", "Sum")},41244") == "current"
+}
+
+test "rewording doesn't move a stale total to the row that was left behind" {
+  (tally, label) = ("Receiver,Drums\nShell,120\nVitol", each("", "Sum", "Total"))
+  var ledger = Ledger.new()
+  save(edit ledger, "We landed 325 drums.", "{tally},205\n{label},325")
+  expect see_statuses(edit ledger, "The sum was 325 drums.", "{tally},207\n{label},325")
+    == "stale 327"
+}
+
+test "a total row that's called Sum, or has no label, isn't added in" with scenarios {
+  with_files(() => {
+    first = check_folder([
+      ("r.md", "In all 41,244 bags were landed, and 152 were wet. In all 325 drums were landed.\n"),
+      ("s/t.csv", "Hold,Bags,Wet\n1,24874,112\n2,16370,40\n,41244,152\n"),
+      ("s/u.csv", "Receiver,Drums\nShell,120\nVitol,205\nSum,325\n"),
+    ])
+    expect first == CommandResult {
+      stdout: """
+        In all 41,244 bags were landed, and 152 were wet.
+          r.md:1:8: ok: 41,244
+            t.csv (total of Bags) is 41,244
+          r.md:1:37: ok: 152
+            t.csv (total of Wet) is 152
+
+        In all 325 drums were landed.
+          r.md:1:58: ok: 325
+            u.csv (total of Drums) is 325
+
+        3 figures: 3 ok.
+
+        """,
+    }
+
+    second = check_folder([
+      ("s/t.csv", "Hold,Bags,Wet\n1,24870,115\n2,16370,40\n,41244,152\n"),
+      ("s/u.csv", "Receiver,Drums\nShell,120\nVitol,207\nSum,325\n"),
+    ])
+    expect second == CommandResult {
+      exit_code: 1,
+      stdout: """
+        In all 41,244 bags were landed, and 152 were wet.
+          r.md:1:8: stale: 41,244 should be 41,240
+            t.csv (total of Bags) is 41,240
+          r.md:1:37: stale: 152 should be 155
+            t.csv (total of Wet) is 155
+
+        In all 325 drums were landed.
+          r.md:1:58: stale: 325 should be 327
+            u.csv (total of Drums) is 327
+
+        3 figures: 3 stale.
+
+        """,
+    }
+  })
+}
+
+test "a last row isn't left out because a column of zeros adds up" with scenarios {
+  with_files(() => {
+    expect_listing(
+      "In all 42,849 bags were landed.\n",
+      "Hold,Bags,Wet\n1,24874,0\n2,16370,0\n,1605,0\n",
+      0,
+      """
+        In all 42,849 bags were landed.
+          r.md:1:8: ok: 42,849
+            t.csv (total of Bags) is 42,849
+
+        1 figure: 1 ok.
+
+        """,
+    )
+  })
 }
