@@ -1,6 +1,8 @@
 // Takes a sheet away and brings it back, and compares each answer with a job where it never left.
-import ./helpers { expect_steady, full_listing, save_all, sheet_of }
+import server/scenarios { CommandResult, remove_file, run_command, write_file }
+import ./helpers { expect_steady, full_listing, save_all, see_statuses, sheet_of }
 import ./ledger { Ledger }
+import ./main { check_all, check_folder, corrected_tally, sample_tally, stale_listing, with_files }
 import ./sheet { Sheet }
 
 // A sheet's two versions, and a report on the first.
@@ -213,4 +215,104 @@ test "a sheet that's emptied and comes back under another name is read as it was
   }
 
   expect look(edit state, job.report, [sheet_at("b.csv", job.first)]).count(": ok: ") == 2
+}
+
+test "a sheet with decimal commas reads the same after it has been seen empty" {
+  (text, weights) = ("Hold 1 gave 412.5 t.", "Hold;Net (t)\n1;412,500\n2;96,300")
+  var ledger = Ledger.new()
+  expect see_statuses(edit ledger, text, weights) == "current"
+  expect see_statuses(edit ledger, text, "") == "vanished"
+  expect see_statuses(edit ledger, text, weights) == "current"
+}
+
+test "a sheet that's removed or broken has vanished, until it's back" with scenarios {
+  with_files(() => {
+    _ = run_command(check_all)
+    if each(true, false) { remove_file("tally/a.csv") } else { write_file("tally/a.csv", "\"Hold") }
+    result = run_command(check_all)
+    expect result.exit_code == 1 and result.stdout.contains("Can't read tally/a.csv: ")
+    expect result.stdout.ends_with("2 figures: 2 source vanished.\n")
+    write_file("tally/a.csv", corrected_tally)
+    expect run_command(check_all).stdout == stale_listing
+  })
+}
+
+test "links go back to a sheet that was renamed or emptied" with scenarios {
+  with_files(() => {
+    write_file("r.md", "Hold 1 gave 4,210 bags.\n\nTank 1 gave 412.5 t.\n")
+    write_file("tally.csv", "Hold,Bags\n1,4210\n2,5120\n3,870\n")
+    write_file("w.csv", "Tank;Net (t)\n1;412,500\n2;96,300\n")
+    expect run_command("check r.md tally.csv w.csv --all") == CommandResult {
+      stdout: """
+        Hold 1 gave 4,210 bags.
+          r.md:1:13: ok: 4,210
+            tally.csv B2 (Hold 1, Bags) is 4210
+
+        Tank 1 gave 412.5 t.
+          r.md:3:13: ok: 412.5 t
+            w.csv B2 (Tank 1, Net (t)) is 412,500
+
+        2 figures: 2 ok.
+
+        """,
+    }
+
+    write_file("tally-old.csv", "Hold,Bags\n1,4210\n2,5120\n3,870\n")
+    write_file("w.csv", "")
+    expect run_command("check r.md tally-old.csv w.csv --all") == CommandResult {
+      exit_code: 1,
+      stdout: """
+        Hold 1 gave 4,210 bags.
+          r.md:1:13: ok: 4,210
+            tally-old.csv B2 (Hold 1, Bags) is 4210
+
+        Tank 1 gave 412.5 t.
+          r.md:3:13: source vanished: 412.5 t
+            w.csv (Tank 1, Net (t)) is gone
+
+        2 figures: 1 ok, 1 source vanished.
+
+        """,
+    }
+
+    write_file("tally.csv", "Hold,Bags\n1,4190\n2,5120\n3,870\n")
+    write_file("w.csv", "Tank;Net (t)\n1;412,500\n2;96,300\n")
+    expect run_command("check r.md tally.csv tally-old.csv w.csv --all") == CommandResult {
+      exit_code: 1,
+      stdout: """
+        Hold 1 gave 4,210 bags.
+          r.md:1:13: stale: 4,210 should be 4,190
+            tally.csv B2 (Hold 1, Bags) is 4190
+
+        Tank 1 gave 412.5 t.
+          r.md:3:13: ok: 412.5 t
+            w.csv B2 (Tank 1, Net (t)) is 412,500
+
+        2 figures: 1 ok, 1 stale.
+
+        """,
+    }
+  })
+}
+
+test "a sheet that's given but can't be read hasn't been renamed" with scenarios {
+  with_files(() => {
+    _ = run_command(check_all)
+    write_file("other/b.csv", sample_tally)
+    if each(true, false) { remove_file("tally/a.csv") } else { write_file("tally/a.csv", "\"Hold") }
+    sheets = "{each("tally/a.csv", "./other/../tally/a.csv")} other"
+    expect run_command("check r.md {sheets}").stdout.ends_with("2 figures: 2 source vanished.\n")
+    write_file("tally/a.csv", corrected_tally)
+    expect run_command("check r.md {sheets}").stdout == stale_listing
+  })
+}
+
+test "a link goes back with its row to the sheet that it was cut from" with scenarios {
+  with_files(() => {
+    _ = check_folder([("r.md", "Hold 1 had 12 wet bags."), ("s/a.csv", "Hold,Wet\n1,12\n2,5")])
+    moved = check_folder([("s/a.csv", "Hold,Wet\n2,5"), ("s/b.csv", "Hold,Wet\n1,12\n2,9")])
+    expect moved.stdout.contains("b.csv B2 (Hold 1, Wet) is 12")
+    back = check_folder([("s/a.csv", "Hold,Wet\n1,15\n2,5")])
+    expect back.stdout.contains("12 should be 15\n    a.csv B2")
+  })
 }

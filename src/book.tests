@@ -1,4 +1,7 @@
-import ./helpers { load }
+import server/scenarios { run_command, write_file }
+import ./helpers { load, save, see_statuses }
+import ./ledger { Ledger }
+import ./main { all_well, check_all, corrected_tally, sample_tally, with_files }
 
 // Finds the one source that reads this.
 fn Book.source_of(self, number: Str) -> Source {
@@ -242,4 +245,43 @@ test "a title that's repeated under the header doesn't unseat it at the next loo
   var again = copy book
   load(edit again, [("a.csv", text)])
   expect again == book
+}
+
+test "a unit that's typed in one cell doesn't make another's figure stale" {
+  text = "Hold 1 gave 12.4 t."
+  var ledger = Ledger.new()
+  save(edit ledger, text, "Hold,Net\n1,12.4\n2,8.2\n3,0.5")
+  expect see_statuses(edit ledger, text, "Hold,Net\n1,12.4\n2,8.2\n3,480 kg") == "current"
+}
+
+test "a third decimal that's typed in one cell doesn't turn it into thousands" {
+  text = "Hold 1 gave 12.4 t."
+  var ledger = Ledger.new()
+  save(edit ledger, text, "Hold;Net (t)\n1;12.43\n2;8")
+  expect see_statuses(edit ledger, text, "Hold;Net (t)\n1;12.437\n2;8") == "current"
+}
+
+test "a sheet keeps its links when a copy of it appears in another folder" with scenarios {
+  with_files(() => {
+    _ = run_command(check_all)
+    write_file("backup/a.csv", sample_tally)
+    write_file("tally/a.csv", corrected_tally)
+    result = run_command("check r.md tally backup")
+    expect result.exit_code == 1 and result.stdout.contains("12.4 t should be 12.9 t")
+  })
+}
+
+test "links stay with their file, whatever else is named and however" with scenarios {
+  with_files(() => {
+    write_file("other/a.csv", "Hold,Net (kg),Wet\n1,500,1\n2,8200,4\n")
+    expect run_command("check r.md {each("tally", "tally other", "./other ./tally/a.csv")}")
+      == all_well
+
+    write_file("other/a.csv", sample_tally)
+    write_file("tally/a.csv", each(corrected_tally, "Hold,Net (kg),Wet\n1,12870,4\n2,8300,3\n"))
+    sheets = each("tally/", "other tally", "./tally other/a.csv", "other/../tally other")
+    result = run_command("check r.md {sheets}")
+    expect result.stdout.contains("12.4 t should be 12.9 t")
+      and result.stdout.ends_with("2 figures: 1 ok, 1 stale.\n")
+  })
 }

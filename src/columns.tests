@@ -1,5 +1,6 @@
 import random
-import ./helpers { sheet_of }
+import ./helpers { save, see_statuses, sheet_of }
+import ./ledger { Ledger }
 
 // Returns the earlier position of each later column.
 fn origins(earlier: Str, later: Str) -> List<Size?> {
@@ -41,4 +42,11 @@ test "a column under a new header is the old one just when most rows read as the
   is_renamed = counts.count(((_, is_kept)) => is_kept) > 3
   expect origins("Hold,Wet\n{earlier.join("\n")}", "{header},Torn\n{later.join("\n")}")
     == [0, if is_renamed { 1 } else { none }]
+}
+
+test "a figure has vanished when its column is replaced by one with like numbers" {
+  text = "Hold 1 had 3 wet bags."
+  var ledger = Ledger.new()
+  save(edit ledger, text, "Hold,Wet\n1,3\n2,1\n3,2")
+  expect see_statuses(edit ledger, text, "Hold,Torn\n1,2\n2,3\n3,1") == "vanished"
 }

@@ -1,6 +1,8 @@
 // Plays a surveyor who puts a title above a table, and notes beside its rows.
-import ./helpers { save, sheet_of, verdicts }
+import server/scenarios { CommandResult, run_command, write_file }
+import ./helpers { save, see_statuses, sheet_of, verdicts }
 import ./ledger { Ledger }
+import ./main { with_files }
 
 // In each, the first row's name has 500 and the second's has 700.
 table Layout | lines: Str                                       | first: Str        | second: Str {
@@ -86,4 +88,58 @@ test "a header may be of days, and a sheet may have none" {
 test "a line of packages or units under the header isn't the header" {
   (header, row) = each(("Hold,Loaded,Landed", "1,5,6"), ("Cargo,Loaded,Landed", "Rice,5,6"))
   expect header_of("{header} / {each(",bags,bags", ",bags,kg")} / {row}") == header
+}
+
+test "a title or two notes that are added to a sheet change no verdict" {
+  text = "Hold 1 gave 500 bags.\n\nHold 1 gave 600 bags."
+  (title, notes) = each(("Vessel:,MV Star\n", ""), ("", ",recounted,JS"))
+  var ledger = Ledger.new()
+  expect see_statuses(edit ledger, text, "Hold,Bags\n1,500\n2,600") == "current; unlinked"
+  expect see_statuses(edit ledger, text, "{title}Hold,Bags\n1,510\n2,600{notes}")
+    == "stale 510; unlinked"
+}
+
+test "lines such as Vessel and Port above the header are a title" with scenarios {
+  with_files(() => {
+    write_file(
+      "r.md",
+      """
+        Hold 1 gave 703 bags.
+
+        Hold 1 gave 1,157 bags.
+
+        Hold 1 gave 642 bags by night.
+        """,
+    )
+
+    write_file(
+      "t.csv",
+      """
+        Vessel:,MV Star,Port:,Lagos,,
+        Receiver,Delta Mills,Berth,North,,
+        Hold,Shift,Bags,Wet,Torn,Net (t)
+        1,Day,515,3,1,25.75
+        1,Night,642,4,2,32.10
+        2,Day,703,9,5,35.15
+        """,
+    )
+
+    expect run_command("check r.md t.csv --all") == CommandResult {
+      stdout: """
+        Hold 1 gave 703 bags.
+          r.md:1:13: no source: 703
+
+        Hold 1 gave 1,157 bags.
+          r.md:3:13: ok: 1,157
+            t.csv (total of Bags for Hold 1) is 1,157
+
+        Hold 1 gave 642 bags by night.
+          r.md:5:13: ok: 642
+            t.csv C5 (Hold 1, Night, Bags) is 642
+
+        3 figures: 1 no source, 2 ok.
+
+        """,
+    }
+  })
 }

@@ -253,42 +253,6 @@ test "a warning outlasts new words that put its figure beside a hold or a month"
   expect ledger.see(text, "1,12437,118 / 2,8200,320") == "stale 320"
 }
 
-test "a container's figure isn't given the weight of the one that takes its place" {
-  (text, header) = ("MSKU1234567 weighed 12.4 t.", "Hold,Container,Net (kg)")
-  var ledger = Ledger.new()
-  save(edit ledger, text, "{header}\n1,MSKU1234567,12437\n2,TGHU7654321,8200")
-  later = each("1,CMAU1111111,9100\n2,TGHU7654321,8200", "2,MSKU1234567,12437\n1,TGHU7654321,8200")
-  expect see_statuses(edit ledger, text, "{header}\n{later}") == "vanished"
-}
-
-test "an item's figure stays with that item when another is corrected to the same number" {
-  text = "Item 4472 had 7 wet bags."
-  var ledger = Ledger.new()
-  save(edit ledger, text, "Item,Wet\n4471,5\n4472,7")
-  expect see_statuses(edit ledger, text, "Item,Wet\n4471,7\n4472,9") == "stale 9"
-}
-
-test "a figure has vanished when its column is replaced by one with like numbers" {
-  text = "Hold 1 had 3 wet bags."
-  var ledger = Ledger.new()
-  save(edit ledger, text, "Hold,Wet\n1,3\n2,1\n3,2")
-  expect see_statuses(edit ledger, text, "Hold,Torn\n1,2\n2,3\n3,1") == "vanished"
-}
-
-test "a unit that's typed in one cell doesn't make another's figure stale" {
-  text = "Hold 1 gave 12.4 t."
-  var ledger = Ledger.new()
-  save(edit ledger, text, "Hold,Net\n1,12.4\n2,8.2\n3,0.5")
-  expect see_statuses(edit ledger, text, "Hold,Net\n1,12.4\n2,8.2\n3,480 kg") == "current"
-}
-
-test "a third decimal that's typed in one cell doesn't turn it into thousands" {
-  text = "Hold 1 gave 12.4 t."
-  var ledger = Ledger.new()
-  save(edit ledger, text, "Hold;Net (t)\n1;12.43\n2;8")
-  expect see_statuses(edit ledger, text, "Hold;Net (t)\n1;12.437\n2;8") == "current"
-}
-
 test "a count has lost its source when that becomes a weight" {
   text = "Hold 1 had 12 wet bags."
   var ledger = Ledger.new()
@@ -537,23 +501,6 @@ test "a number that's new under one hold isn't one that has been deleted under a
   var ledger = Ledger.new()
   _ = ledger.see_holds("# Hold 1\n12 bags were wet.\n# Hold 2")
   expect ledger.see_holds("# Hold 1\n# Hold 2\nWe took 12 samples.") == "unlinked"
-}
-
-test "a title or two notes that are added to a sheet change no verdict" {
-  text = "Hold 1 gave 500 bags.\n\nHold 1 gave 600 bags."
-  (title, notes) = each(("Vessel:,MV Star\n", ""), ("", ",recounted,JS"))
-  var ledger = Ledger.new()
-  expect see_statuses(edit ledger, text, "Hold,Bags\n1,500\n2,600") == "current; unlinked"
-  expect see_statuses(edit ledger, text, "{title}Hold,Bags\n1,510\n2,600{notes}")
-    == "stale 510; unlinked"
-}
-
-test "a sheet with decimal commas reads the same after it has been seen empty" {
-  (text, weights) = ("Hold 1 gave 412.5 t.", "Hold;Net (t)\n1;412,500\n2;96,300")
-  var ledger = Ledger.new()
-  expect see_statuses(edit ledger, text, weights) == "current"
-  expect see_statuses(edit ledger, text, "") == "vanished"
-  expect see_statuses(edit ledger, text, weights) == "current"
 }
 
 test "a name such as B5 keeps out another lot's row, and finds its own group" {

@@ -1,6 +1,7 @@
 import random
 import ./columns
-import ./helpers { sheet_of }
+import ./helpers { save, see_statuses, sheet_of }
+import ./ledger { Ledger }
 
 // Returns the earlier position of each later row.
 fn origins(header: Str, earlier: Str, later: Str) -> List<Size?> {
@@ -113,4 +114,19 @@ test "rows are followed by their codes, whatever the codes' header is" (
   later = order.map(at => "{Int(first) + 2 + at},{counts[at].1 % 3}")
   expect origins("{header},Wet", earlier.join(" / "), later.join(" / "))
     == order.map(at => some(at))
+}
+
+test "a container's figure isn't given the weight of the one that takes its place" {
+  (text, header) = ("MSKU1234567 weighed 12.4 t.", "Hold,Container,Net (kg)")
+  var ledger = Ledger.new()
+  save(edit ledger, text, "{header}\n1,MSKU1234567,12437\n2,TGHU7654321,8200")
+  later = each("1,CMAU1111111,9100\n2,TGHU7654321,8200", "2,MSKU1234567,12437\n1,TGHU7654321,8200")
+  expect see_statuses(edit ledger, text, "{header}\n{later}") == "vanished"
+}
+
+test "an item's figure stays with that item when another is corrected to the same number" {
+  text = "Item 4472 had 7 wet bags."
+  var ledger = Ledger.new()
+  save(edit ledger, text, "Item,Wet\n4471,5\n4472,7")
+  expect see_statuses(edit ledger, text, "Item,Wet\n4471,7\n4472,9") == "stale 9"
 }
