@@ -1,6 +1,8 @@
+import server/scenarios
 import ./amount { Amount }
 import ./book { Book }
 import ./helpers { list_sources, load }
+import ./main { expect_listing, three_holds, with_files }
 
 const tally = """
   Hold,Cargo,Net (kg),Wet,Torn
@@ -264,4 +266,84 @@ test "a unit doesn't mention a row of weights in the place of another, or under 
   expect linked("Hold 1 gave 96.7 t net.", weights) == "-"
   expect linked("Of the net, we landed 96.7 t.", weights) == "-"
   expect linked("The tea gave 96.3 t.", "Cargo,Net (t)\nRice (kg),96.3\nTea,12") == "-"
+}
+
+test "a small number isn't linked to a cell that only happens to have it" with scenarios {
+  with_files(() => {
+    expect_listing(
+      "Discharge took 4 days with 5 gangs.\n\nMoisture was 12%.\n\nThe stow in hold 2 was 9 tiers high.\n",
+      three_holds,
+      0,
+      """
+        Discharge took 4 days with 5 gangs.
+          r.md:1:16: no source: 4
+          r.md:1:28: no source: 5
+
+        Moisture was 12%.
+          r.md:3:14: no source: 12%
+
+        The stow in hold 2 was 9 tiers high.
+          r.md:5:24: no source: 9
+
+        4 figures: 4 no source.
+
+        """,
+    )
+  })
+}
+
+test "a small number is linked if its words say what it counts, and stays linked" with scenarios {
+  with_files(() => {
+    expect_listing(
+      "Five bags of coffee showed water stains.\n\nHold 2 had 9 damaged bags.\n\nHold 3 gave 96 t.\n\nHold 1 gave 1,243.7 t of wet rice.\n",
+      three_holds,
+      0,
+      """
+        Five bags of coffee showed water stains.
+          r.md:1:1: ok: Five
+            t.csv D4 (Hold 3, Coffee, Wet) is 5
+
+        Hold 2 had 9 damaged bags.
+          r.md:3:12: ok: 9
+            t.csv E3 (Hold 2, Maize, Torn) is 9
+
+        Hold 3 gave 96 t.
+          r.md:5:13: ok: 96 t
+            t.csv F4 (Hold 3, Coffee, Net weight (kg)) is 96300
+
+        Hold 1 gave 1,243.7 t of wet rice.
+          r.md:7:13: ok: 1,243.7 t
+            t.csv F2 (Hold 1, Rice, Net weight (kg)) is 1243700
+
+        4 figures: 4 ok.
+
+        """,
+    )
+
+    expect_listing(
+      "Five bags of coffee showed water stains.\n\nThe count there came to 9 in the end.\n\nHold 3 gave 96 t.\n\nHold 1 gave 1,243.7 t of wet rice.\n",
+      three_holds.replace("4,9,", "4,14,"),
+      1,
+      """
+        Five bags of coffee showed water stains.
+          r.md:1:1: ok: Five
+            t.csv D4 (Hold 3, Coffee, Wet) is 5
+
+        The count there came to 9 in the end.
+          r.md:3:25: stale: 9 should be 14
+            t.csv E3 (Hold 2, Maize, Torn) is 14
+
+        Hold 3 gave 96 t.
+          r.md:5:13: ok: 96 t
+            t.csv F4 (Hold 3, Coffee, Net weight (kg)) is 96300
+
+        Hold 1 gave 1,243.7 t of wet rice.
+          r.md:7:13: ok: 1,243.7 t
+            t.csv F2 (Hold 1, Rice, Net weight (kg)) is 1243700
+
+        4 figures: 3 ok, 1 stale.
+
+        """,
+    )
+  })
 }

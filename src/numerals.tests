@@ -1,3 +1,6 @@
+import server/scenarios { CommandResult, run_command, write_file }
+import ./main { with_files }
+
 fn found(text: Str) -> List<(Numeral, Spelling)> {
   find(text, Set.of(["pier", "pier 4"])).filter_map(span => {
     if span.meaning is :figure(numeral, spelling) { (numeral, spelling) } else { none }
@@ -143,4 +146,55 @@ test "dates, ranges, fractions, sizes and codes with a slash still aren't figure
 
 test "a container with a space before its last digit is a name only if a sheet has it" {
   expect reading("MSKU 123456 7").is_empty() and reading("MSKU 123456 8").size == 2
+}
+
+test "a figure is seen straight after a code or a slash, and joined to its packages"
+    with scenarios {
+  with_files(() => {
+    write_file(
+      "r.md",
+      """
+        From container MSKU1234567 400 bags were landed.
+
+        Under BL-102 1926 bags were landed.
+
+        Container MSKU 123456 7 held 400 bags.
+
+        Hold 1 gave 4,210 bags/210.5 t on 07/01/2027.
+
+        Hold 2 gave 5,120bags.
+        """,
+    )
+
+    write_file("t.csv", "Container,B/L,Bags\nMSKU1234567,BL-101,400\nTGHU7654321,BL-102,1926\n")
+    write_file("u.csv", "Hold,Bags,Net (t)\n1,4210,210.5\n2,5120,256.0\n")
+    expect run_command("check r.md t.csv u.csv --all") == CommandResult {
+      stdout: """
+        From container MSKU1234567 400 bags were landed.
+          r.md:1:28: ok: 400
+            t.csv C2 (MSKU1234567, BL-101, Bags) is 400
+
+        Under BL-102 1926 bags were landed.
+          r.md:3:14: ok: 1926
+            t.csv C3 (TGHU7654321, BL-102, Bags) is 1926
+
+        Container MSKU 123456 7 held 400 bags.
+          r.md:5:30: ok: 400
+            t.csv C2 (MSKU1234567, BL-101, Bags) is 400
+
+        Hold 1 gave 4,210 bags/210.5 t on 07/01/2027.
+          r.md:7:13: ok: 4,210
+            u.csv B2 (Hold 1, Bags) is 4210
+          r.md:7:24: ok: 210.5 t
+            u.csv C2 (Hold 1, Net (t)) is 210.5
+
+        Hold 2 gave 5,120bags.
+          r.md:9:13: ok: 5,120
+            u.csv B3 (Hold 2, Bags) is 5120
+
+        6 figures: 6 ok.
+
+        """,
+    }
+  })
 }

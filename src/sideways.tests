@@ -1,6 +1,6 @@
 // Lays a tally out with its kinds of quantity in rows, and expects each figure to follow its own
 // cell.
-import ./helpers { save, verdicts }
+import ./helpers { save, see_statuses, verdicts }
 import ./ledger { Ledger }
 
 type Layout = by_column | by_row
@@ -42,4 +42,12 @@ test "a weight follows the row that's labelled with its kind, and no other" (
     expect found.readings.map(reading => reading?.digits.to_int())
       == [some((1_243_750 + gain_now) / 100)]
   }
+}
+
+test "a weight isn't taken from a total of bags and kilograms" {
+  text = "Hold 1 had 12 wet bags and gave 1,243.7 t."
+  items = "Item,Hold 1,Hold 2\nWet bags,12,4\nNet weight (kg),1243700,818500"
+  var ledger = Ledger.new()
+  expect see_statuses(edit ledger, text, items) == "current; current"
+  expect see_statuses(edit ledger, text, items.replace(",12,", ",60,")) == "stale 60; current"
 }

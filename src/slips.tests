@@ -1,4 +1,6 @@
+import server/scenarios { CommandResult, run_command }
 import ./helpers { ledger_after, statuses }
+import ./main { expect_listing, three_holds, with_files }
 
 const tally = "Hold,Cargo,Bags,Wet,Net (kg)\n1,Rice,24874,12,1243700\n2,Maize,16370,4,818500"
 const recounted = "Hold,Cargo,Bags,Wet,Net (kg)\n1,Rice,24870,13,1241950\n2,Maize,16370,4,818500"
@@ -99,4 +101,41 @@ test "sentences that are reworded together are told apart by their names, even w
     == "vanished; vanished"
   expect statuses(ledger_after([(earlier, tally), (later, recounted.replace("818500", "818000"))]))
     == "stale 1,242.0 t; stale 818.0 t"
+}
+
+test "a correction that's mistyped as its sentence is reworded is still stale" with scenarios {
+  with_files(() => {
+    (text, reweighed) =
+      ("Hold 1 discharged 1,243.7 t.\n", three_holds.replace("1243700", "1241950"))
+    expect_listing(text, three_holds, 0, """
+      Hold 1 discharged 1,243.7 t.
+        r.md:1:19: ok: 1,243.7 t
+          t.csv F2 (Hold 1, Rice, Net weight (kg)) is 1243700
+
+      1 figure: 1 ok.
+
+      """)
+
+    expect_listing(text, reweighed, 1, """
+      Hold 1 discharged 1,243.7 t.
+        r.md:1:19: stale: 1,243.7 t should be 1,242.0 t
+          t.csv F2 (Hold 1, Rice, Net weight (kg)) is 1241950
+
+      1 figure: 1 stale.
+
+      """)
+
+    expect_listing("Hold 1 finally discharged 1,224.0 t in 3 days.\n", reweighed, 1, """
+      Hold 1 finally discharged 1,224.0 t in 3 days.
+        r.md:1:27: stale: 1,224.0 t should be 1,242.0 t
+          t.csv F2 (Hold 1, Rice, Net weight (kg)) is 1241950
+        r.md:1:40: no source: 3
+
+      2 figures: 1 no source, 1 stale.
+
+      """)
+
+    expect run_command("relink r.md t.csv --at 1:27").stdout.contains("no source: 1,224.0 t")
+    expect run_command("check r.md t.csv") == CommandResult { stdout: "2 figures: 2 no source.\n" }
+  })
 }
