@@ -62,6 +62,55 @@ test "a stale figure is listed until it's corrected, and no input is edited" wit
   })
 }
 
+test "a hedged figure is rounded its own way, wherever its sentence and its row move"
+    with scenarios {
+  with_files(() => {
+    expect_listing(
+      "Hold 1 weighed about 12,400 kg.\n\nHold 2 weighed over 8.2 t.\n\nHold 3 weighed nearly 5.5 t.\n",
+      "Hold,Net (kg)\n1,12437\n2,8260\n3,5410\n",
+      0,
+      """
+        Hold 1 weighed about 12,400 kg.
+          r.md:1:22: ok: 12,400 kg
+            t.csv B2 (Hold 1, Net (kg)) is 12437
+
+        Hold 2 weighed over 8.2 t.
+          r.md:3:21: ok: 8.2 t
+            t.csv B3 (Hold 2, Net (kg)) is 8260
+
+        Hold 3 weighed nearly 5.5 t.
+          r.md:5:23: ok: 5.5 t
+            t.csv B4 (Hold 3, Net (kg)) is 5410
+
+        3 figures: 3 ok.
+
+        """,
+    )
+
+    expect_listing(
+      "For hold 3, the scale showed nearly 5.5 t.\n\nHold 1 weighed about 12,400 kg.\n\nHold 2 weighed over 8.2 t.\n",
+      "Hold,Net (kg)\n3,5501\n2,8299\n1,12450\n",
+      1,
+      """
+        For hold 3, the scale showed nearly 5.5 t.
+          r.md:1:37: stale: 5.5 t should be 5.6 t
+            t.csv B2 (Hold 3, Net (kg)) is 5501
+
+        Hold 1 weighed about 12,400 kg.
+          r.md:3:22: stale: 12,400 kg should be 12,500 kg
+            t.csv B4 (Hold 1, Net (kg)) is 12450
+
+        Hold 2 weighed over 8.2 t.
+          r.md:5:21: ok: 8.2 t
+            t.csv B3 (Hold 2, Net (kg)) is 8299
+
+        3 figures: 1 ok, 2 stale.
+
+        """,
+    )
+  })
+}
+
 test "an uncertain figure is always listed, and fails the check once it's outdated" with scenarios {
   with_files(() => {
     write_file("r.md", "7 bags were wet.")
@@ -107,6 +156,50 @@ test "relinking ends one figure's warning, and no other's" with scenarios {
     expect run_command("relink r.md tally --at 1:13")
       == CommandResult { stdout: "Hold 1 gave 12.4 t.\n  r.md:1:13: no source: 12.4 t\n\n" }
     expect run_command(check_all).stdout.ends_with("2 figures: 1 no source, 1 stale.\n")
+  })
+}
+
+test "relinking settles an uncertain figure by the sheet as it is now" with scenarios {
+  with_files(() => {
+    write_file("r.md", "A further 7 bags were torn.\n")
+    write_file("t.csv", "Hold,Torn\n1,7\n2,7\n3,4\n")
+    expect run_command("check r.md t.csv") == CommandResult {
+      stdout: """
+        A further 7 bags were torn.
+          r.md:1:11: uncertain: 7 (2 equally likely sources)
+            t.csv B2 (Hold 1, Torn) is 7
+            t.csv B3 (Hold 2, Torn) is 7
+
+        1 figure: 1 ok (1 uncertain).
+
+        """,
+    }
+
+    write_file("t.csv", "Hold,Torn\n1,7\n2,9\n3,4\n")
+    expect run_command("check r.md t.csv") == CommandResult {
+      exit_code: 1,
+      stdout: """
+        A further 7 bags were torn.
+          r.md:1:11: maybe stale, uncertain: 7 (2 equally likely sources)
+            t.csv B2 (Hold 1, Torn) is 7
+            t.csv B3 (Hold 2, Torn) is 9, which gives 9
+
+        1 figure: 1 maybe stale (1 uncertain).
+
+        """,
+    }
+
+    expect run_command("relink r.md t.csv --at 1:11") == CommandResult {
+      stdout: """
+        A further 7 bags were torn.
+          r.md:1:11: ok: 7
+            t.csv B2 (Hold 1, Torn) is 7
+
+
+        """,
+    }
+
+    expect run_command("relink r.md t.csv --at 1:12") == refusal("no figure starts at r.md:1:12")
   })
 }
 
