@@ -27,7 +27,7 @@ pub type Book {
   revisions: List<Revision> = [],
   // Sheets as they were just before they went away, were emptied or were renamed, in order.
   departures: List<Sheet> = [],
-  // It's false if its sheets were saved when a title could be taken for the header.
+  // Only upgrades.stet needs this. It's false if a saved title may have been taken for a header.
   knows_titles: Bool = false,
 }
 
@@ -142,12 +142,7 @@ pub fn Book.values(self) -> Map<Source, Quantity> {
 
 // Moves on to the sheets as they've just been read. One that couldn't be is given as gone.
 pub fn Book.revise(edit self, take given: List<Sheet>) {
-  for edit tally in @sheets {
-    if not @knows_titles { tally.upgrade_header() }
-    upgrades.fill_and_mark_totals(edit tally)
-  }
-
-  @knows_titles = true
+  upgrades.reread_sheets(edit @sheets, edit @knows_titles)
   returned = @bring_back(given)
   unreadable = given.filter(tally => tally.is_gone)
   given.retain(tally => not tally.is_gone)

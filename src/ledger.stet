@@ -12,6 +12,7 @@ import ./sections { Cutting, Sections, Shift }
 import ./sheet { Sheet }
 import ./slips
 import ./units { Quantity }
+import ./upgrades
 import ./verdict { Link }
 
 part proofs/ledger
@@ -54,7 +55,7 @@ pub fn Ledger.update(edit self, report_text: Str, take sheets: List<Sheet>) {
     lost_values(before.quoted(before.book.values()), new_book.values())
       + lost_totals(new_book, Catalog.new(new_book), is_edited(before.sentences, parsed)),
   )
-  spec old_report = report.restore(before.sentences, before.outline)
+  spec old_report = upgrades.saved_report(before.sentences, before.outline)
   spec shifts = Sections.new(old_report, before.deleted, before.repeated, read_report)
 
   // The ledger has the report's figures, and the sheets' rows.
@@ -92,7 +93,7 @@ pub fn Ledger.update(edit self, report_text: Str, take sheets: List<Sheet>) {
   names = known_names(catalog, @names, @sentences, values)
   later = report.parse(report_text, names)
   has_edits = is_edited(@sentences, later.sentences)
-  saved = report.restore(@sentences, @outline)
+  saved = upgrades.saved_report(@sentences, @outline)
   layout = Sections.new(saved, @deleted, @repeated, later)
   (@sentences, @deleted) = follow(
     Linker.new(catalog, values, copy former + lost_totals(@book, catalog, has_edits)),

@@ -1,4 +1,5 @@
 import ./style { Style }
+import ./upgrades
 import ./verdict { Link }
 
 fn linked(text: Str) -> List<Sentence> {
@@ -13,7 +14,7 @@ fn linked(text: Str) -> List<Sentence> {
 }
 
 fn traced(live: [Sentence], deleted: [Sentence], later: report.Report) -> Map<Spot, Origin> {
-  (saved, repeated) = (report.restore(live, []), Set<sections.Cutting>())
+  (saved, repeated) = (upgrades.saved_report(live, []), Set<sections.Cutting>())
   trace_origins(
     live + deleted,
     live.size,

@@ -7,6 +7,7 @@ import ./numerals { Numeral, Span, Spelling }
 import ./prose { Passage }
 import ./terms
 import ./units { Unit }
+import ./upgrades
 import ./verdict { Link }
 
 // Both count from 1, and a column counts characters.
@@ -39,8 +40,7 @@ pub data Sentence {
   // The terms of the sentence before it in its paragraph.
   previous: Set<Text> = Set(),
   figures: List<Figure>,
-  // Which rules made its terms. The first edition took container numbers apart, the second had no
-  // dates, and the third took B5 apart.
+  // Which rules made its terms, as upgrades.stet lists them.
   edition: Int = 1,
 }
 
@@ -176,7 +176,7 @@ fn read_sentence(
     terms: Set(),
     background: last_names,
     figures: [],
-    edition: 4,
+    edition: upgrades.current_edition,
   }
 
   var names = Set<Text>()
@@ -203,7 +203,7 @@ fn read_sentence(
   sentence
 }
 
-fn extend_outline(
+pub fn extend_outline(
   edit outline: List<Section>,
   sentence: Sentence,
   subjects: [Set<Text>],
@@ -258,20 +258,4 @@ pub fn parse(text: Str, known_names: Set<Text>) -> Report {
   }
 
   found
-}
-
-// Returns a report that was saved. If its outline wasn't, the sentences give what they can of it.
-pub fn restore(sentences: [Sentence], outline: [Section]) -> Report {
-  if outline.sum(section => section.entries.count(entry => entry.has_figures)) == sentences.size {
-    return Report { sentences, outline }
-  }
-
-  var rebuilt = List<Section>()
-  for sentence in sentences {
-    subjects =
-      sentence.heading.split_text(" / ").filter_map(title => terms.subject_of(terms.of(title)))
-    extend_outline(edit rebuilt, sentence, subjects.reversed())
-  }
-
-  Report { sentences, outline: rebuilt }
 }

@@ -133,7 +133,7 @@ fn choose_mark(rows: [Row], separator: csv.Separator) -> Mark {
   if lead > 0 or lead == 0 and separator == ';' { :comma } else { :point }
 }
 
-fn describe_column(header_row: [Text], at: Size, rows: [Row], mark: Mark) -> Column {
+pub fn describe_column(header_row: [Text], at: Size, rows: [Row], mark: Mark) -> Column {
   header = header_row[at]
   var numbers = 0, texts = 0, cell_units = List<Unit>()
   for row in rows {
@@ -197,34 +197,6 @@ pub fn parse(name: Str, text: Str) -> Sheet {
 // Stands for a file or a folder that was given, and couldn't be read.
 pub fn unreadable(name: Str, location: Text?) -> Sheet {
   Sheet { name, location, mark: :point, columns: [], rows: [], is_gone: true }
-}
-
-// An older REPORT.links may have a sheet's header among its rows. The columns keep their ids,
-// unless the sheet has had that header before, and so has columns that are waiting for it.
-pub fn Sheet.upgrade_header(edit self) {
-  if @rows.all(row => row.is_gone or row.has_number(@mark)) { return }
-  present =
-    @rows.filter(row => not row.is_gone).map(row => Row { ..row.as_written(), blanks: none })
-  own = Row {
-    number: 0,
-    cells: @columns.map(column => if column.is_gone { "" } else { column.header }),
-  }
-
-  count = headers.find([own] + present, @mark) else 0
-  header_row = (present.get(count - 1) else return).cells
-  if @columns.any(
-    column => column.is_gone and column.header != "" and header_row.has(column.header)
-  ) {
-    return
-  }
-
-  for at, edit column in @columns {
-    if column.is_gone { continue }
-    column = Column { ..describe_column(header_row, at, present[count..], @mark), id: column.id }
-  }
-
-  titles = present[..count].map(row => Row { ..row, is_gone: true })
-  @rows = copy present[count..] + titles + @rows.filter(row => row.is_gone)
 }
 
 // Whether reading a sheet by another mark than its earlier version would change more cells that

@@ -34,7 +34,7 @@ test "a saved link outlasts rewording and retyping" with scenarios {
 // is linked to hold 1, and the 41,244 to the last row.
 const before_headings: [u8] = embed "../test/old_links/before_headings.links"
 
-test "links that were saved before these rules are kept, and their sheet's total is known"
+test "links that were saved before headings counted are kept, and their sheet's total is known"
     with scenarios {
   with_files(() => {
     write_file("r.md.links", before_headings)
