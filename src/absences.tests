@@ -1,6 +1,7 @@
 // Takes a sheet away and brings it back, and compares each answer with a job where it never left.
 import server/scenarios { CommandResult, remove_file, run_command, write_file }
-import ./helpers { expect_steady, full_listing, save_all, see_statuses, sheet_of }
+import ./given { Given, Unreadable }
+import ./helpers { expect_steady, full_listing, see_statuses, sheet_of }
 import ./ledger { Ledger }
 import ./main { check_all, check_folder, corrected_tally, sample_tally, stale_listing, with_files }
 import ./sheet { Sheet }
@@ -47,21 +48,25 @@ type Absence = emptied | header_only | title_only | missing | unreadable
 // What else is in the folder meanwhile. It stays there when the sheet is back.
 type Neighbour = old_copy | renamed_copy | some_rows
 
-fn sheet_at(path: Str, lines: Str) -> Sheet { Sheet { ..sheet_of(lines, path), location: path } }
+fn sheet_at(path: Str, lines: Str) -> Given {
+  :sheet(Sheet { ..sheet_of(lines, path), location: path })
+}
+
+fn unreadable_at(path: Str) -> Given { :unreadable(Unreadable { name: path, location: path }) }
 
 // Returns the sheet as it's read during an absence.
-fn Absence.sheets(self, lines: Str) -> List<Sheet> {
+fn Absence.sheets(self, lines: Str) -> List<Given> {
   header = lines.cut_text(" / ").0
   match self {
     :emptied => [sheet_at("a.csv", "")]
     :header_only => [sheet_at("a.csv", header)]
     :title_only => [sheet_at("a.csv", "Vessel:,MV Star / {header}")]
     :missing => []
-    :unreadable => [sheet.unreadable("a.csv", "a.csv")]
+    :unreadable => [unreadable_at("a.csv")]
   }
 }
 
-fn Neighbour.sheet(self, lines: Str) -> Sheet {
+fn Neighbour.sheet(self, lines: Str) -> Given {
   match self {
     :old_copy => sheet_at("old.csv", lines)
     :renamed_copy => sheet_at("older.csv", lines)
@@ -73,8 +78,8 @@ fn Neighbour.sheet(self, lines: Str) -> Sheet {
 }
 
 // Returns the listing, after making sure that a restart and a second look would change nothing.
-fn look(edit state: Ledger, text: Str, sheets: List<Sheet>) -> Text {
-  save_all(edit state, text, sheets)
+fn look(edit state: Ledger, text: Str, sheets: List<Given>) -> Text {
+  state.update(text, sheets)
   expect_steady(edit state, text, sheets)
   expect state.book.is_sound()
   full_listing(state)
@@ -111,7 +116,7 @@ test "and so it does whatever has taken its place meanwhile" (
   is_corrected: Bool,
 ) {
   job = each(jobs)
-  var travelled = Ledger.new(), stayed = Ledger.new(), others = List<Sheet>()
+  var travelled = Ledger.new(), stayed = Ledger.new(), others = List<Given>()
   _ = look(edit travelled, job.report, [sheet_at("a.csv", job.first)])
   _ = look(edit stayed, job.report, [sheet_at("a.csv", job.first)])
   for at, (absence, neighbour) in saves {
@@ -133,7 +138,7 @@ test "a row that only the stand-in has had stays with it, and goes along if it's
   var state = Ledger.new()
   _ = look(edit state, text, [sheet_at("a.csv", holds)])
   _ = look(edit state, text, [sheet_at("b.csv", "{holds} / 4,844")])
-  (sheets, source) = each<(List<Sheet>, Str)>(
+  (sheets, source) = each<(List<Given>, Str)>(
     ([sheet_at("a.csv", holds), sheet_at("b.csv", "{holds} / 4,845")], "b.csv B5"),
     ([sheet_at("a.csv", "{holds} / 4,845")], "a.csv B5"),
   )
@@ -188,7 +193,7 @@ test "however files come and go, ids stay unique and no linked source is lost" (
   var state = Ledger.new(), quoted = 1
   for (files, quotes_more) in saves {
     if quotes_more and quoted < quotes.size { quoted += 1 }
-    var sheets = List<Sheet>()
+    var sheets = List<Given>()
     for at, file in files {
       path = "{at}.csv"
       match file {
@@ -197,7 +202,7 @@ test "however files come and go, ids stay unique and no linked source is lost" (
           sheets.push(sheet_at(path, "Hold,Shift,Bags{if has_wet { ",Wet" } else { "" }}{body}"))
         }
         :absent => {}
-        :broken => sheets.push(sheet.unreadable(path, path))
+        :broken => sheets.push(unreadable_at(path))
       }
     }
 

@@ -2,6 +2,7 @@
 import json { Json }
 import ./blanks
 import ./columns
+import ./given { Given, Unreadable }
 import ./groups
 import ./heirs
 import ./pairing { Pairing, positions }
@@ -140,17 +141,16 @@ pub fn Book.values(self) -> Map<Source, Quantity> {
   values
 }
 
-// Moves on to the sheets as they've just been read. One that couldn't be is given as gone.
-pub fn Book.revise(edit self, take given: List<Sheet>) {
+// Moves on to the files as they've just been read.
+pub fn Book.revise(edit self, take files: List<Given>) {
   upgrades.reread_sheets(edit @sheets, edit @knows_titles)
-  returned = @bring_back(given)
-  unreadable = given.filter(tally => tally.is_gone)
-  given.retain(tally => not tally.is_gone)
+  returned = @bring_back(files)
+  (later, unreadable) = given.separate(files)
   earlier = replace(edit @sheets, [])
-  pairs = pair_sheets(earlier, given, unreadable)
+  pairs = pair_sheets(earlier, later, unreadable)
   var column_ids = Map<Text, Int>(), closed = Set<Int>()
   for tally in earlier { note_headers(edit column_ids, tally.columns) }
-  for at, tally in take given {
+  for at, tally in take later {
     before = if pairs.earlier_of[at] is some(from) { earlier[from] } else { @blank_sheet() }
     full = @last_full(before, tally)
     @sheets.push(@revised(full else before, tally, edit column_ids))
@@ -160,7 +160,7 @@ pub fn Book.revise(edit self, take given: List<Sheet>) {
     before = earlier[from]
     emptied = Sheet { ..before, columns: [], rows: [], groups: [], is_gone: true }
     @sheets.push(@revised(before, emptied, edit column_ids))
-    if is_unreadable(before, unreadable) { closed.add(before.id) }
+    if unreadable.any(file => file.holds(before)) { closed.add(before.id) }
   }
 
   @reclaim_rows(returned)
@@ -204,10 +204,10 @@ fn note_headers(edit ids: Map<Text, Int>, all: [Column]) {
 
 // A sheet is known by where it is. If it's been moved, it's known by its name, and if it's been
 // renamed, by most of its rows. One that's `unreadable` has been neither.
-fn pair_sheets(earlier: [Sheet], later: [Sheet], unreadable: [Sheet]) -> Pairing {
+fn pair_sheets(earlier: [Sheet], later: [Sheet], unreadable: [Unreadable]) -> Pairing {
   var pairs = Pairing.new(earlier.size, later.size)
   pairs.join_in_order(at => copy earlier[at].location, at => copy later[at].location)
-  may_have_moved = earlier.map(tally => not is_unreadable(tally, unreadable))
+  may_have_moved = earlier.map(tally => not unreadable.any(file => file.holds(tally)))
   pairs.join_in_order(
     at => if may_have_moved[at] { some(copy earlier[at].name) } else { none },
     at => some(copy later[at].name),

@@ -11,18 +11,19 @@ fn Book.note_departure(edit self, earlier: Sheet, later: Sheet) {
   }
 }
 
-// Puts back each sheet that has left and is among the `given` ones again, at the first of its paths
+// Puts back each sheet that has left and is among the `files` again, at the first of its paths
 // that is. Returns the ids of the rows that each had, by its own id.
-fn Book.bring_back(edit self, given: [Sheet]) -> Map<Int, Set<Int>> {
-  by_path = Map.of(positions(given.size), at => (copy given[at].path(), at))
+fn Book.bring_back(edit self, files: [Given]) -> Map<Int, Set<Int>> {
+  by_path = Map.of(positions(files.size), at => (copy files[at].path(), at))
   var returned = Map<Int, Set<Int>>()
   for left in replace(edit @departures, []) {
     if returned.has(left.id) { continue }
     at = @sheets.find_where(tally => tally.id == left.id) else panic("a departure has its sheet")
     is_elsewhere = @sheets[at].path() != left.path()
-    if by_path.get(left.path()) is some(found) and (is_elsewhere or given[found].has_numbers()) {
+    if by_path.get(left.path()) is some(found)
+        and (is_elsewhere or files[found].contents()?.has_numbers() == true) {
       has_stand_in = is_elsewhere and by_path.has(@sheets[at].path())
-      if is_elsewhere and not has_stand_in and written(@sheets[at]) == written(given[found]) {
+      if is_elsewhere and not has_stand_in and has_rows_of(files[found], @sheets[at]) {
         // It has only got its name back, so what happened to it meanwhile still counts.
         @sheets[at].location = left.location
         returned[left.id] = Set()
@@ -37,6 +38,10 @@ fn Book.bring_back(edit self, given: [Sheet]) -> Map<Int, Set<Int>> {
   }
 
   returned
+}
+
+fn has_rows_of(file: Given, tally: Sheet) -> Bool {
+  written(tally) == (file.contents().map(own => written(own)) else [])
 }
 
 fn written(tally: Sheet) -> List<List<Text>> {
@@ -140,15 +145,6 @@ fn Book.copies_of(self, earlier: [Sheet]) -> Set<Int> {
 
   originals = Set.of(earlier.filter(tally => lasting.has(tally.id)).map(tally => written(tally)))
   Set.of(added.filter(tally => originals.has(written(tally))).map(tally => tally.id))
-}
-
-// Whether a sheet is a file that couldn't be read, or is in such a folder. A file that isn't there
-// only has a name.
-fn is_unreadable(tally: Sheet, unreadable: [Sheet]) -> Bool {
-  unreadable.any(other => {
-    path = other.location else return "/{tally.path()}".ends_with("/{other.name}")
-    "{tally.path()}/".starts_with("{path}/")
-  })
 }
 
 // A renamed sheet's old path only matters to the links that it had there.

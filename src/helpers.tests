@@ -2,6 +2,7 @@
 import json
 import ./book { Book }
 import ./catalog { Catalog }
+import ./given { Given }
 import ./ledger { Ledger }
 import ./listing
 import ./sheet { Sheet }
@@ -25,9 +26,11 @@ pub fn sheet_of(lines: Str, name: Str = "a.csv") -> Sheet {
   sheet.parse(name, lines.replace(" / ", "\n"))
 }
 
+pub fn file_of(lines: Str, name: Str = "a.csv") -> Given { :sheet(sheet_of(lines, name)) }
+
 // Moves on to these files, each of which has a name and its lines.
 pub fn load(edit book: Book, files: [(Str, Str)]) {
-  book.revise(files.map(((name, lines)) => sheet_of(lines, name)))
+  book.revise(files.map(((name, lines)) => file_of(lines, name)))
 }
 
 // Returns a book that has read each version of a sheet's rows in turn.
@@ -37,13 +40,8 @@ pub fn book_after(header: Str, versions: [Str]) -> Book {
   book
 }
 
-// Moves on to this report and these sheets.
-pub fn save_all(edit state: Ledger, text: Str, sheets: [Sheet]) { state.update(text, copy sheets) }
-
 // Moves on to this report and its only sheet.
-pub fn save(edit state: Ledger, text: Str, lines: Str) {
-  save_all(edit state, text, [sheet_of(lines)])
-}
+pub fn save(edit state: Ledger, text: Str, lines: Str) { state.update(text, [file_of(lines)]) }
 
 // Returns a ledger that has seen each of these saves in turn.
 pub fn ledger_after(saves: [(Str, Str)]) -> Ledger {
@@ -53,10 +51,10 @@ pub fn ledger_after(saves: [(Str, Str)]) -> Ledger {
 }
 
 // Expects that a restart, and another look at what was last saved, change nothing.
-pub fn expect_steady(edit state: Ledger, text: Str, sheets: [Sheet]) {
+pub fn expect_steady(edit state: Ledger, text: Str, files: [Given]) {
   saved = json.encode(state)
   state = json.decode_saved<Ledger>(saved)
-  save_all(edit state, text, sheets)
+  state.update(text, copy files)
   expect json.encode(state) == saved
 }
 

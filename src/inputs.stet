@@ -2,6 +2,7 @@
 import csv
 import io
 import system
+import ./given { Given, Unreadable }
 import ./sheet { Sheet }
 
 // Each of `sheets` is a file, or a folder of them.
@@ -10,7 +11,7 @@ pub data Inputs { report: Path, sheets: List<Path> }
 // The sheets, a message for each one that couldn't be read, and the paths of the
 // spreadsheets that were passed over in a folder.
 pub data Tallies {
-  sheets: List<Sheet> = [],
+  sheets: List<Given> = [],
   problems: List<Text> = [],
   passed_over: List<Text> = [],
 }
@@ -94,7 +95,7 @@ fn Tallies.note_unreadable(edit self, path: Path, report_path: Str, problem: Tex
     none
   }
 
-  @sheets.push(sheet.unreadable(file_name(path), found))
+  @sheets.push(:unreadable(Unreadable { name: file_name(path), location: found }))
   @problems.push(problem)
 }
 
@@ -152,7 +153,7 @@ pub fn Inputs.read_sheets(self) -> Tallies {
   names = files.map(path => file_name(path))
   for at, path in files {
     name = if names.count(other => other == names[at]) > 1 { path.display() } else { names[at] }
-    tallies.sheets.push(read_sheet(path, name, report_path) catch e {
+    tally = read_sheet(path, name, report_path) catch e {
       problem = match e {
         io.Error(cause) => explain(cause)
         Unusable(cause) => cause.message
@@ -161,7 +162,9 @@ pub fn Inputs.read_sheets(self) -> Tallies {
 
       tallies.note_unreadable(path, report_path, problem)
       continue
-    })
+    }
+
+    tallies.sheets.push(:sheet(tally))
   }
 
   tallies

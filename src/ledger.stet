@@ -2,6 +2,7 @@
 import json { Json }
 import ./book { Book, Source }
 import ./catalog { Catalog }
+import ./given { Given }
 import ./lineage { Origin, Spot, are_only_alike, is_unedited }
 import ./linker { Linker, quotable }
 import ./mentions
@@ -9,7 +10,6 @@ import ./naming { known_names, names_in_use }
 import ./numerals { Numeral }
 import ./report { Figure, Position, Section, Sentence }
 import ./sections { Cutting, Sections, Shift }
-import ./sheet { Sheet }
 import ./slips
 import ./units { Quantity }
 import ./upgrades
@@ -41,7 +41,7 @@ pub fn Ledger.is_sound(self) -> Bool {
 }
 
 // Moves on to the report and the sheets as they are now.
-pub fn Ledger.update(edit self, report_text: Str, take sheets: List<Sheet>) {
+pub fn Ledger.update(edit self, report_text: Str, take sheets: List<Given>) {
   spec before = old self
   spec new_book = revised(before.book, old sheets, report_text, before.names)
   spec read_report = report.parse(

@@ -1,5 +1,5 @@
 import random
-import ./helpers { save, save_all, see_statuses, sheet_of, statuses }
+import ./helpers { file_of, save, see_statuses, statuses }
 import ./units
 
 // Moves on to a report and these rows, and lists the statuses.
@@ -182,9 +182,9 @@ test "a long number that shares no word with a deleted sentence doesn't take its
 test "a cell whose row is in a sheet without its column has vanished, in any words" {
   var ledger = started("Hold 3 had 5 wet bags.")
   save(edit ledger, "Hold 3 had 5 wet bags.", "Hold,Net (kg)\n1,12437\n3,500")
-  save_all(edit ledger, "Hold 3 had 5 wet bags.", [
-    sheet_of("Hold,Net (kg) / 1,12437"),
-    sheet_of("Hold,Net (kg) / 3,500", "b.csv"),
+  ledger.update("Hold 3 had 5 wet bags.", [
+    file_of("Hold,Net (kg) / 1,12437"),
+    file_of("Hold,Net (kg) / 3,500", "b.csv"),
   ])
   expect see_statuses(edit ledger, "We saw 5 wet bags in hold 3.", "Hold,Net (kg)\n1,12437")
     == "vanished"

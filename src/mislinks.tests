@@ -1,9 +1,9 @@
 // Plays a surveyor who may type another cell's number, in a sheet where many cells are equal.
 // However the figure reaches the report, it's linked to what its words name, or to nothing.
 import ./book
-import ./helpers { save, save_all, sheet_of }
+import ./given { Given }
+import ./helpers { file_of, save }
 import ./ledger { Ledger }
-import ./sheet { Sheet }
 
 // Two cargoes share a word, two containers their letters, and two their digits.
 table Hold | cargo: Str      | owner: Str | serial: Str {
@@ -44,7 +44,7 @@ fn Tally.value(self, place: Place) -> Int {
   Int(@counts[Int(hold)][Int(place.damage)]) % 3 + if @is_large { 1201 } else { 2 }
 }
 
-fn Tally.sheets(self, added: Int = 0) -> List<Sheet> {
+fn Tally.sheets(self, added: Int = 0) -> List<Given> {
   headers = Damage.all.map(damage => match @headers {
     :bare => "{damage.name}"
     :with_packages => "{damage.name} bags"
@@ -57,7 +57,7 @@ fn Tally.sheets(self, added: Int = 0) -> List<Sheet> {
   })
 
   name = if @is_named_for_column { "wet discharge.csv" } else { "a.csv" }
-  [sheet_of("Hold,Cargo,Container,Port,{headers.join(",")}\n{rows.join("\n")}", name)]
+  [file_of("Hold,Cargo,Container,Port,{headers.join(",")}\n{rows.join("\n")}", name)]
 }
 
 // The ways that a figure comes to be given a source. Its twin is a true sentence with its number.
@@ -75,15 +75,14 @@ fn Route.sources(self, tally: Tally, text: Str, number: Int, twin: Str) -> List<
   var state = Ledger.new()
   match self {
     :typed => {}
-    :typed_before_sheet => save_all(edit state, text, [])
-    :typed_before_recount => save_all(edit state, "", tally.sheets())
-    :reworded_without_link => save_all(edit state, "It was {number}.", [])
-    :relinked | :beside_twin | :after_deleted_twin => save_all(edit state, twin, tally.sheets())
+    :typed_before_sheet => state.update(text, [])
+    :typed_before_recount => state.update("", tally.sheets())
+    :reworded_without_link => state.update("It was {number}.", [])
+    :relinked | :beside_twin | :after_deleted_twin => state.update(twin, tally.sheets())
   }
 
-  if self is :after_deleted_twin { save_all(edit state, "", tally.sheets()) }
-  save_all(
-    edit state,
+  if self is :after_deleted_twin { state.update("", tally.sheets()) }
+  state.update(
     if self is :beside_twin { "{twin}\n\n{text}" } else { copy text },
     tally.sheets(if self is :typed_before_recount { 5000 } else { 0 }),
   )

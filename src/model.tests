@@ -1,9 +1,9 @@
 // Plays a surveyor who edits the sheet and the report at random, and compares every verdict with a
 // model that knows which cell each figure was read from.
 import random
-import ./helpers { expect_steady, save_all, sheet_of, verdicts }
+import ./given { Given }
+import ./helpers { expect_steady, file_of, verdicts }
 import ./ledger { Ledger }
-import ./sheet
 import ./verdict
 
 // A figure of a hold's weight in tenths of a tonne, or of its wet bags. Hold 0 is the total.
@@ -123,7 +123,7 @@ fn Job.report_text(self) -> Text {
   @quotes.map(quote => quote.sentence(@are_piers)).join("\n\n")
 }
 
-fn Job.sheets(self) -> List<sheet.Sheet> {
+fn Job.sheets(self) -> List<Given> {
   if @is_sheet_lost { return [] }
   (header, prefix) = if @are_piers { ("Place", "Pier ") } else { ("Hold", "") }
   lines = if @are_columns_swapped {
@@ -133,7 +133,7 @@ fn Job.sheets(self) -> List<sheet.Sheet> {
   }
 
   idle = @idle_piers.map(pier => "{if @are_columns_swapped { "," } else { "" }}{prefix}{pier}")
-  [sheet_of((lines + idle).join("\n"))]
+  [file_of((lines + idle).join("\n"))]
 }
 
 fn expect_agreement(job: Job, state: Ledger) {
@@ -159,7 +159,7 @@ fn expect_model(steps: [Step], are_piers: Bool) {
   var job = Job { are_piers }, state = Ledger.new()
   for step in [:quote(0, true), :quote(1, true), :quote(2, false)] + steps {
     job.apply(step)
-    save_all(edit state, job.report_text(), job.sheets())
+    state.update(job.report_text(), job.sheets())
     expect_agreement(job, state)
     expect_steady(edit state, job.report_text(), job.sheets())
   }

@@ -1,4 +1,4 @@
-import ./helpers { first_sources, save_all, see_sources, sheet_of, sources }
+import ./helpers { file_of, first_sources, see_sources, sources }
 import ./ledger { Ledger }
 
 // Only hold 2 has wet bags, and only one of its rows has torn ones.
@@ -100,11 +100,11 @@ test "no edit to a stale figure hands it to the subtotal that was forgotten" {
 }
 
 test "the word total doesn't make a group likelier than another sheet's row with its labels" {
-  summary = sheet_of("Hold,Bags / 1,8190 / 2,10010", "b.csv")
+  summary = file_of("Hold,Bags / 1,8190 / 2,10010", "b.csv")
   text = "Hold 2 gave a total of 10,010 bags."
   var state = Ledger.new()
   is_linked_first = each(false, true)
-  if is_linked_first { save_all(edit state, "Hold 2 gave 10,010 bags.", [summary]) }
-  save_all(edit state, text, [sheet_of(tally), summary])
+  if is_linked_first { state.update("Hold 2 gave 10,010 bags.", [summary]) }
+  state.update(text, [file_of(tally), summary])
   expect sources(state) == if is_linked_first { "B3" } else { "B3|Bags for Hold 2" }
 }

@@ -194,11 +194,6 @@ pub fn parse(name: Str, text: Str) -> Sheet {
   Sheet { name, mark, separator, columns, rows }
 }
 
-// Stands for a file or a folder that was given, and couldn't be read.
-pub fn unreadable(name: Str, location: Text?) -> Sheet {
-  Sheet { name, location, mark: :point, columns: [], rows: [], is_gone: true }
-}
-
 // Whether reading a sheet by another mark than its earlier version would change more cells that
 // nobody has touched than it would make readable. One typo mustn't turn every 1,200 into 1.2. If
 // either mark reads every cell, only a new export with another separator changes it.

@@ -3,9 +3,9 @@
 import random
 import ./book
 import ./catalog { Catalog }
-import ./helpers { expect_steady, full_listing, save_all, sheet_of, verdicts }
+import ./given { Given }
+import ./helpers { expect_steady, file_of, full_listing, verdicts }
 import ./ledger { Ledger }
-import ./sheet
 
 // A day, a hold and a cargo, each of which may be left out.
 type Picks = [Bool?; 3]
@@ -33,14 +33,14 @@ fn words_for(picks: Picks, offset: Int) -> List<Text> {
 }
 
 // Each row has its own ticket, so none is taken for a total.
-fn ticketed_sheet(lines: [Line]) -> sheet.Sheet {
+fn ticketed_sheet(lines: [Line]) -> Given {
   var text = "Date,Hold,Cargo,Ticket,Bags\n"
   for at, line in lines {
     labels = words_for(line.picks, if line.is_respelled { 2 } else { 0 })
     text.add("{labels.join(",")},{at + 1},{line.bags()}\n")
   }
 
-  sheet_of(text + "06/01/2027,1,Subtotal,,1\n06/01/2027,1,Rice,Total,1")
+  file_of(text + "06/01/2027,1,Subtotal,,1\n06/01/2027,1,Rice,Total,1")
 }
 
 // Each blank that a line begins with means the nearest label above it.
@@ -103,8 +103,8 @@ test "a figure gets the group that it names if that gives it, and never one that
   number = total_of(lines, each(meant, misread)) else return
   other = sentence(misread, total_of(lines, misread) else 3)
   var state = Ledger.new()
-  if each(false, true) { save_all(edit state, other, [ticketed_sheet(lines)]) }
-  save_all(edit state, "{other}\n\n{sentence(meant, number)}", [ticketed_sheet(lines)])
+  if each(false, true) { state.update(other, [ticketed_sheet(lines)]) }
+  state.update("{other}\n\n{sentence(meant, number)}", [ticketed_sheet(lines)])
   found = state.sentences[1].figures[0].links.map(link => picks_of(state, link.source))
   for group in found.filter_map(picks => picks) {
     expect is_group(lines, group) and total_of(lines, group) == number
@@ -148,7 +148,7 @@ test "a group's figure is judged by the rows that have its labels now" (steps: [
   for step in opening + steps {
     job.apply(step)
     text = job.quotes.map(((group, number)) => sentence(group, number)).join("\n\n")
-    save_all(edit state, text, [ticketed_sheet(job.lines)])
+    state.update(text, [ticketed_sheet(job.lines)])
     all = verdicts(state)
     for at, (group, number) in job.quotes {
       found = all[at]
@@ -184,7 +184,7 @@ table Foot   | labels: Str {
 }
 
 // It has no tickets, so a row may have no label of its own. None is as large as two others.
-fn bare_sheet(lines: [Line], foot: Foot?, slip: Int) -> sheet.Sheet {
+fn bare_sheet(lines: [Line], foot: Foot?, slip: Int) -> Given {
   var text = "Date,Hold,Cargo,Bags\n"
   for line in lines {
     text.add("{words_for(line.picks, 0).join(",")},{1000 + line.bags()}\n")
@@ -194,7 +194,7 @@ fn bare_sheet(lines: [Line], foot: Foot?, slip: Int) -> sheet.Sheet {
     text.add("{kind.labels},{lines.sum(line => 1000 + line.bags()) + slip}")
   }
 
-  sheet_of(text)
+  file_of(text)
 }
 
 type Edit = change(Step) | merge | type_out | quote_row(which: u8) | quote_sum(Picks) | misadd
@@ -225,8 +225,8 @@ test "a sheet with blanks is listed just as if they were typed, whatever is done
       }
     }
 
-    save_all(edit with_blanks, text, [bare_sheet(job.lines, foot, slip)])
-    save_all(edit without, text, [bare_sheet(typed_out(job.lines), foot, slip)])
+    with_blanks.update(text, [bare_sheet(job.lines, foot, slip)])
+    without.update(text, [bare_sheet(typed_out(job.lines), foot, slip)])
     expect full_listing(with_blanks) == full_listing(without)
     expect_steady(edit with_blanks, text, [bare_sheet(job.lines, foot, slip)])
   }

@@ -3,7 +3,7 @@
 import random
 import server/scenarios { CommandResult, run_command, write_file }
 import ./blanks { read_as }
-import ./helpers { expect_steady, save, see_statuses, sheet_of, verdicts }
+import ./helpers { expect_steady, file_of, save, see_statuses, verdicts }
 import ./ledger { Ledger }
 import ./main { with_files }
 
@@ -79,7 +79,7 @@ test "whatever is done to a sheet, no subtotal is added to its hold or to the wh
     sums = tally.holds.sorted_by(hold => hold.number).map(hold => hold.counts.sum())
     readings = verdicts(state).flat_map(found => found.readings)
     expect readings.map(reading => reading?.digits.to_int() else 0) == sums + [sums.sum()]
-    expect_steady(edit state, text, [sheet_of(tally.text())])
+    expect_steady(edit state, text, [file_of(tally.text())])
   }
 }
 

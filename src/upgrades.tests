@@ -1,7 +1,7 @@
 // Each file in test/old_links was saved by an older version of the program, and is named for what
 // that version lacked.
 import server/scenarios { run_command, write_file }
-import ./helpers { save_all, sheet_of, statuses }
+import ./helpers { file_of, statuses }
 import ./ledger { Ledger }
 import ./main { check_folder, with_files }
 
@@ -195,8 +195,8 @@ test "a total and a subtotal that were saved as flags are still left out" {
   expect state.book.sheets[0].rows.map(row => row.bare_total)
     == [none, none, some(:of_hold), none, some(:of_sheet)]
 
-  save_all(edit state, "Hold 1 gave 8,190 bags.\n\nIn all 13,310 bags were landed.", [
-    sheet_of("Hold,Bags / 1,4200 / 1,3980 / ,8190 / 2,5120 / ,13310", "t.csv"),
+  state.update("Hold 1 gave 8,190 bags.\n\nIn all 13,310 bags were landed.", [
+    file_of("Hold,Bags / 1,4200 / 1,3980 / ,8190 / 2,5120 / ,13310", "t.csv"),
   ])
   expect statuses(state) == "stale 8,180; stale 13,300"
 }

@@ -1,7 +1,7 @@
 // What the ledger's claims mean, and why following the figures keeps them.
 part of ledger
 
-fn revised(earlier: Book, take sheets: List<Sheet>, report_text: Str, names: Set<Text>) -> Book {
+fn revised(earlier: Book, take sheets: List<Given>, report_text: Str, names: Set<Text>) -> Book {
   var later = copy earlier
   later.revise(sheets)
   mentions.add_from_report(edit later, report_text, names)
