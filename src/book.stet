@@ -12,7 +12,7 @@ import ./units { Quantity }
 import ./upgrades
 import ./versions
 
-part departures
+part departures, moves
 
 // A row's id is unique in the book, and a column's in its sheet. Columns with the same header share
 // an id, so that a cell stays the same source when its row moves to another sheet.
@@ -147,24 +147,9 @@ pub fn Book.revise(edit self, take files: List<Given>) {
   returned = @bring_back(files)
   (later, unreadable) = given.separate(files)
   earlier = replace(edit @sheets, [])
-  pairs = pair_sheets(earlier, later, unreadable)
-  var column_ids = Map<Text, Int>(), closed = Set<Int>()
-  for tally in earlier { note_headers(edit column_ids, tally.columns) }
-  for at, tally in take later {
-    before = if pairs.earlier_of[at] is some(from) { earlier[from] } else { @blank_sheet() }
-    full = @last_full(before, tally)
-    @sheets.push(@revised(full else before, tally, edit column_ids))
-  }
-
-  for from in pairs.free_earlier() {
-    before = earlier[from]
-    emptied = Sheet { ..before, columns: [], rows: [], groups: [], is_gone: true }
-    @sheets.push(@revised(before, emptied, edit column_ids))
-    if unreadable.any(file => file.holds(before)) { closed.add(before.id) }
-  }
-
+  arrivals = @follow_sheets(earlier, later, unreadable)
   @reclaim_rows(returned)
-  @identify_arrivals(closed.union(@copies_of(earlier)))
+  @identify_arrivals(arrivals, @closed_sheets(earlier, arrivals, unreadable))
 }
 
 pub fn Book.is_sound(self) -> Bool {
@@ -202,6 +187,31 @@ fn note_headers(edit ids: Map<Text, Int>, all: [Column]) {
   }
 }
 
+// Adds the `later` sheets to the book, and then what's kept of the `earlier` ones that have gone.
+fn Book.follow_sheets(
+  edit self,
+  earlier: [Sheet],
+  take later: List<Sheet>,
+  unreadable: [Unreadable],
+) -> Arrivals {
+  pairs = pair_sheets(earlier, later, unreadable)
+  var column_ids = Map<Text, Int>(), arrivals = Arrivals()
+  for tally in earlier { note_headers(edit column_ids, tally.columns) }
+  for at, tally in take later {
+    before = if pairs.earlier_of[at] is some(from) { earlier[from] } else { @blank_sheet() }
+    full = @last_full(before, tally)
+    arrivals.push(@add_version(full else before, tally, edit column_ids))
+  }
+
+  for from in pairs.free_earlier() {
+    before = earlier[from]
+    emptied = Sheet { ..before, columns: [], rows: [], groups: [], is_gone: true }
+    arrivals.push(@add_version(before, emptied, edit column_ids))
+  }
+
+  arrivals
+}
+
 // A sheet is known by where it is. If it's been moved, it's known by its name, and if it's been
 // renamed, by most of its rows. One that's `unreadable` has been neither.
 fn pair_sheets(earlier: [Sheet], later: [Sheet], unreadable: [Unreadable]) -> Pairing {
@@ -227,14 +237,14 @@ fn lines(tally: Sheet) -> Set<Text> {
   Set.of(blanks.all_filled(tally).rows.map(row => row.cells.filter(cell => cell != "").join("\t")))
 }
 
-// Gives a sheet the ids of its earlier version, and adds the rows and columns that have gone. A row
-// that's new to it keeps the id 0 for now.
-fn Book.revised(
+// Adds a sheet with the ids of its earlier version, and with the rows and columns that have gone.
+// Returns the positions of its new rows, whose ids depend on the other sheets.
+fn Book.add_version(
   edit self,
   earlier: Sheet,
   take later: Sheet,
   edit column_ids: Map<Text, Int>,
-) -> Sheet {
+) -> List<Size> {
   column_pairs = columns.follow(earlier, later)
   var all_columns = copy later.columns
   for at, edit column in all_columns {
@@ -283,56 +293,8 @@ fn Book.revised(
   }
 
   @note_departure(earlier, tally)
-  tally
-}
-
-// A row's labels and measures by their columns' ids, if it has a label.
-fn portable_key(tally: Sheet, row: Row) -> List<(Int, Text)>? {
-  filled = positions(row.cells.size)
-    .filter(at => row.cells[at] != "" and tally.columns[at].role is :label | :measure)
-  if not filled.any(at => tally.columns[at].role is :label) { return none }
-  filled.map(at => (tally.columns[at].id, copy row.cells[at])).sorted()
-}
-
-// A row that's new to its sheet takes the id of one just like it that has left another, or a new
-// id. No row moves into or out of the `closed` sheets.
-fn Book.identify_arrivals(edit self, closed: Set<Int>) {
-  var departed = Map<List<(Int, Text)>, List<Int>>(), moved = Set<Int>()
-  for tally in @sheets {
-    if closed.has(tally.id) { continue }
-    for row in reverse tally.rows {
-      if row.is_gone and row.moved_id is none and portable_key(tally, row) is some(key) {
-        departed.get_or_insert(key, []).push(row.id)
-      }
-    }
-  }
-
-  for sheet_at in 0..@sheets.size {
-    for at in 0..@sheets[sheet_at].rows.size {
-      if @sheets[sheet_at].rows[at].id != 0 { continue }
-      key = portable_key(@sheets[sheet_at], @sheets[sheet_at].rows[at])
-      is_open = not closed.has(@sheets[sheet_at].id)
-      earlier_id = if is_open and key is some(cells) and edit departed.get(cells) is some(ids) {
-        ids.pop()
-      } else {
-        none
-      }
-
-      if earlier_id is some(id) { moved.add(id) }
-      id = earlier_id else @new_id()
-      @sheets[sheet_at].rows[at].id = id
-    }
-  }
-
-  for sheet_at in 0..@sheets.size {
-    for at in 0..@sheets[sheet_at].rows.size {
-      Row { id, is_gone, .. } = @sheets[sheet_at].rows[at]
-      if not (is_gone and moved.has(id)) { continue }
-      own_id = @new_id()
-      edit row = @sheets[sheet_at].rows[at]
-      (row.id, row.moved_id) = (own_id, some(id))
-    }
-  }
+  @sheets.push(tally)
+  row_pairs.free_later()
 }
 
 // Whether `kept` is a sheet with nothing changed, except that rows which had gone may be left out.
@@ -391,11 +353,7 @@ pub fn Book.forget_gone(edit self, wanted: [Source]) {
   })
 
   linked_ids = Set.of(linked)
-  vacated = @sheets.flat_map(tally => {
-    tally.rows.filter_map(row => if linked_ids.has(try row.moved_id) { row.id } else { none })
-  })
-
-  ids = Set.of(awaited + vacated + linked)
+  ids = Set.of(awaited + awaited_places(@sheets, linked_ids) + linked)
 
   wanted_groups = Set.of(wanted.filter_map(source => {
     if source is :group(id, group, _) { (id, group) } else { none }

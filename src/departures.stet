@@ -1,4 +1,4 @@
-// Gives a sheet or a row its links again when it's back where it was.
+// Gives a sheet its links again when it's back where it was.
 part of book
 
 // Notes a sheet that has just lost its numbers, or seems to have been renamed.
@@ -103,48 +103,6 @@ fn Book.restored(edit self, meanwhile: Sheet, left: Sheet, has_stand_in: Bool) -
   }
 
   home
-}
-
-// Gives each row that's back in a sheet the id that it took to another. If a sheet has `returned`
-// with at least half of its rows, the others were deleted and not moved, so they take theirs too.
-fn Book.reclaim_rows(edit self, returned: Map<Int, Set<Int>>) {
-  // Ids only grow, so the sheet that a row left first has the least id for it.
-  var claimants = Map<Int, Int>()
-  for tally in @sheets {
-    had = returned.get(tally.id) else Set()
-    is_back = 2 * tally.rows.count(row => not row.is_gone and had.has(row.id)) >= had.size
-    for row in tally.rows {
-      id = row.moved_id else continue
-      if row.is_gone and not (is_back and had.has(row.id)) { continue }
-      claimants[id] = min(row.id, claimants.get(id) else row.id)
-    }
-  }
-
-  if claimants.is_empty() { return }
-  for sheet_at in 0..@sheets.size {
-    for at in 0..@sheets[sheet_at].rows.size {
-      Row { id, moved_id, .. } = @sheets[sheet_at].rows[at]
-      first = claimants.get(moved_id else id) else continue
-      if moved_id is not none and id < first { continue }
-      own_id = if id == first and moved_id is some(linked) { linked } else { @new_id() }
-      edit row = @sheets[sheet_at].rows[at]
-      (row.id, row.moved_id) = (own_id, none)
-    }
-  }
-}
-
-// Returns the ids of the new sheets that are just what another was until now, if that still has
-// some of its rows. A row that's in such a copy hasn't moved there.
-fn Book.copies_of(self, earlier: [Sheet]) -> Set<Int> {
-  known = Set.of(earlier.map(tally => tally.id))
-  added = @sheets.filter(tally => not known.has(tally.id))
-  if added.is_empty() { return Set() }
-  lasting = Set.of(@sheets.filter_map(tally => {
-    if tally.rows.any(row => not row.is_gone and row.id != 0) { tally.id } else { none }
-  }))
-
-  originals = Set.of(earlier.filter(tally => lasting.has(tally.id)).map(tally => written(tally)))
-  Set.of(added.filter(tally => originals.has(written(tally))).map(tally => tally.id))
 }
 
 // A renamed sheet's old path only matters to the links that it had there.

@@ -38,7 +38,8 @@ pub data Row {
   is_gone: Bool = false,
   bare_total: BareTotal? = none,
   blanks: Blanks? = none,
-  // It has gone to another sheet, where it has this id.
+  // It only keeps the place of a row that has taken this id to another sheet, as moves.stet
+  // explains.
   moved_id: Int? = none,
 }
 
