@@ -96,66 +96,9 @@ fn spelled_labels(tally: Sheet, row: Row) -> List<Text> {
 pub fn Catalog.new(book: Book) -> Catalog {
   var catalog = Catalog { book }
   for sheet_at, tally in book.sheets {
-    title = terms.of(tally.name.cut_last('.').0)
     var present = SheetEntry {}
-    for at, column in tally.columns {
-      header = terms.of(column.header)
-      if not column.is_gone {
-        present.header_terms.add_all(header)
-        if column.role is :measure { present.number_headers.push(header) }
-      }
-
-      has_own_kind =
-        cells.header_unit(column.header) is not none or header.any(term => terms.is_package(term))
-      entry = ColumnEntry { sheet: sheet_at, at, header, terms: header.union(title), has_own_kind }
-      catalog.note_names(entry.terms)
-      catalog.columns[(tally.id, column.id)] = entry
-    }
-
-    label_columns = tally.label_columns()
-    var seen = Set<Text>(), kinds = Map<Str, Dimension?>()
-    for at, row in tally.rows {
-      (is_sum, is_total) = (tally.is_labelled_sum(row), tally.is_total_row(row))
-      subtotal = subtotals.with_hold(tally, at)
-      var row_terms = Set<Text>()
-      for column in label_columns {
-        cell = if subtotal is some(own) { own.cells[column][..] } else { row.cells[column][..] }
-        if cell == "" { continue }
-        found = if is_sum and cells.says_only_sum(cell) {
-          total_terms
-        } else {
-          labels.terms_of(tally.columns[column], cell)
-        }
-
-        row_terms.add_all(found)
-        if not row.is_gone and found.all(term => terms.is_package(term)) {
-          present.package_labels.add_all(found)
-        }
-      }
-
-      kind = label_columns
-        .filter_map(column => {
-          cell = row.cells[column]
-          kinds.get_or_insert_by(cell, () => cells.label_kind(cell))
-        })
-        .first()
-      if kind is some(found) { row_terms.add(terms.of_kind(found)) }
-      if not row.is_gone {
-        present.row_ids.push(row.id)
-        for term in row_terms {
-          if seen.add(term) {
-            if is_total { present.total_row_terms.add(term) }
-          } else {
-            present.shared_terms.add(term)
-            if not is_total { present.total_row_terms.swap_remove(term) }
-          }
-        }
-      }
-
-      catalog.note_names(row_terms)
-      catalog.rows[row.id] = RowEntry { sheet_id: tally.id, at, terms: row_terms, is_total, kind }
-    }
-
+    catalog.note_columns(sheet_at, tally, edit present)
+    catalog.note_rows(tally, edit present)
     catalog.sheets.push(present)
   }
 
@@ -165,6 +108,89 @@ pub fn Catalog.new(book: Book) -> Catalog {
   }
 
   catalog
+}
+
+fn Catalog.note_columns(edit self, sheet_at: Size, tally: Sheet, edit present: SheetEntry) {
+  title = terms.of(tally.name.cut_last('.').0)
+  for at, column in tally.columns {
+    header = terms.of(column.header)
+    if not column.is_gone {
+      present.header_terms.add_all(header)
+      if column.role is :measure { present.number_headers.push(header) }
+    }
+
+    has_own_kind =
+      cells.header_unit(column.header) is not none or header.any(term => terms.is_package(term))
+    entry = ColumnEntry { sheet: sheet_at, at, header, terms: header.union(title), has_own_kind }
+    @note_names(entry.terms)
+    @columns[(tally.id, column.id)] = entry
+  }
+}
+
+fn Catalog.note_rows(edit self, tally: Sheet, edit present: SheetEntry) {
+  label_columns = tally.label_columns()
+  var seen = Set<Text>(), kinds = Map<Str, Dimension?>()
+  for at, row in tally.rows {
+    var row_terms = Set<Text>()
+    for found in terms_by_label(tally, at, label_columns) {
+      row_terms.add_all(found)
+      if not row.is_gone and found.all(term => terms.is_package(term)) {
+        present.package_labels.add_all(found)
+      }
+    }
+
+    kind = kind_of(row, label_columns, edit kinds)
+    if kind is some(found) { row_terms.add(terms.of_kind(found)) }
+    entry = RowEntry {
+      sheet_id: tally.id,
+      at,
+      terms: row_terms,
+      is_total: tally.is_total_row(row),
+      kind,
+    }
+
+    if not row.is_gone { present.add_row(row.id, entry, edit seen) }
+    @note_names(entry.terms)
+    @rows[row.id] = entry
+  }
+}
+
+// A subtotal with no label goes by its hold, and a row that's only called "Sum" by the word
+// "total".
+fn terms_by_label(tally: Sheet, at: Size, label_columns: [Size]) -> List<Set<Text>> {
+  (row, subtotal) = (tally.rows[at], subtotals.with_hold(tally, at))
+  is_sum = tally.is_labelled_sum(row)
+  label_columns.filter_map(column => {
+    cell = if subtotal is some(own) { own.cells[column][..] } else { row.cells[column][..] }
+    if cell == "" { return none }
+    if is_sum and cells.says_only_sum(cell) { return copy total_terms }
+    labels.terms_of(tally.columns[column], cell)
+  })
+}
+
+// Returns the first kind of quantity that a row's labels give. `known` has each cell's so far.
+fn kind_of(row: Row, label_columns: [Size], edit known: Map<Str, Dimension?>) -> Dimension? {
+  from row
+
+  for column in label_columns {
+    cell = row.cells[column]
+    if known.get_or_insert_by(cell, () => cells.label_kind(cell)) is some(kind) { return kind }
+  }
+
+  none
+}
+
+// `seen` has the terms of the rows that have been added so far.
+fn SheetEntry.add_row(edit self, id: Int, row: RowEntry, edit seen: Set<Text>) {
+  @row_ids.push(id)
+  for term in row.terms {
+    if seen.add(term) {
+      if row.is_total { @total_row_terms.add(term) }
+    } else {
+      @shared_terms.add(term)
+      if not row.is_total { @total_row_terms.swap_remove(term) }
+    }
+  }
 }
 
 fn Catalog.note_mixed_totals(edit self, tally: Sheet) {
