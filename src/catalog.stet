@@ -12,7 +12,7 @@ import ./terms
 import ./units { Dimension, Quantity, Unit }
 
 // Positions in the book. A total has no row.
-data Place { sheet: Size, column: Size, row: Size? }
+pub data Place { sheet: Size, column: Size, row: Size? }
 
 // `kind` is the kind of quantity that a label says the row has.
 data RowEntry { sheet_id: Int, at: Size, terms: Set<Text>, is_total: Bool, kind: Dimension? }
@@ -27,7 +27,7 @@ data GroupEntry {
   is_grouping: Bool,
 }
 
-// What's only needed of a sheet that has groups. `text_rows` has each column's uncounted cells.
+// What's only needed of a sheet that has groups. `text_rows` has each column's rows of text.
 data Grouped { glossary: Glossary, text_rows: List<List<Size>> }
 
 // A column's terms are those of its header and of its sheet's name.
@@ -75,7 +75,7 @@ pub fn Labels.term_for(self, unit: Unit?) -> Text? {
 }
 
 pub type Catalog {
-  book: read Book,
+  pub readonly book: read Book,
   // Every name that a label has, such as "hold 2".
   pub readonly names: Set<Text> = Set(),
   pub readonly sheets: List<SheetEntry> = [],
@@ -85,12 +85,6 @@ pub type Catalog {
   grouped: Map<Int, Grouped> = Map(),
   // The totals of rows that are labelled with different kinds of quantity.
   mixed: Set<Source> = Set(),
-}
-
-fn spelled_labels(tally: Sheet, row: Row) -> List<Text> {
-  positions(tally.columns.size)
-    .filter(at => tally.columns[at].role is :label | :notes and row.cells[at] != "")
-    .map(at => labels.spell(tally.columns[at].header, row.cells[at]))
 }
 
 pub fn Catalog.new(book: Book) -> Catalog {
@@ -336,7 +330,7 @@ pub fn Catalog.restated_total(self, source: Source) -> Source? {
   if row.is_total { :total(row.sheet_id, column) } else { none }
 }
 
-fn Catalog.place(self, source: Source) -> Place? {
+pub fn Catalog.place(self, source: Source) -> Place? {
   (key, row): ((Int, Int), Size?) = match source {
     :total(sheet_id, column) | :group(sheet_id, _, column) => ((sheet_id, column), none)
     :cell(row_id, column) => {
@@ -359,42 +353,15 @@ pub fn Catalog.column_unit(self, source: Source) -> Unit? {
   @book.sheets[place.sheet].columns[place.column].unit
 }
 
-// A spreadsheet's name for a column: A to Z, and then AA.
-fn letters(at: Size) -> Text {
-  last = "{Char(u8(65 + at % 26))}"
-  if at < 26 { last } else { letters(at / 26 - 1) + last }
+pub fn Catalog.group_of(self, source: Source) -> read Group? {
+  @book.sheets[(try @place(source)).sheet].groups[(try @group(source)).at]
 }
 
-// Says where a source is and what's there, as in "tally.csv B2 (Hold 1, Net) is 500".
-pub fn Catalog.describe(self, source: Source, value: Quantity?) -> Text {
-  place = @place(source) else return "a cell whose row has moved to a sheet without its column"
+// Counts the cells of text that a total or a group leaves out. `place` is the source's.
+pub fn Catalog.count_text_cells(self, source: Source, place: Place) -> Int {
   tally = @book.sheets[place.sheet]
-  column = tally.columns[place.column]
-  header = if column.header == "" { "column {letters(place.column)}" } else { column.header }
-  if @group(source) is some(group) {
-    text_rows = @grouped[tally.id].text_rows[place.column]
-    skipped = text_rows.count(row => @is_in_group(tally.id, row, group))
-    title = "{header} for {spell_group(tally, tally.groups[group.at])}"
-    return describe_total(tally, title, header, value, skipped)
-  }
-
-  row_at = place.row
-    else return describe_total(tally, header, header, value, rows_of_text(tally, place.column).size)
-  row = subtotals.with_hold(tally, row_at) else tally.rows[row_at]
-  title = (spelled_labels(tally, row) + [header]).join(", ")
-  if row.is_gone or column.is_gone { return "{tally.name} ({title}) is gone" }
-  cell = row.cells[place.column]
-  "{tally.name} {letters(place.column)}{row.number} ({title}) is {if cell == "" { "empty" } else { cell }}"
-}
-
-fn spell_group(tally: Sheet, group: Group) -> Text {
-  spelled = group.labels.map(label => {
-    column = tally.columns.first_where(column => column.id == label.column)
-      else panic("a sheet keeps the columns that have gone")
-    labels.spell(column.header, label.text)
-  })
-
-  spelled.join(", ")
+  group = @group(source) else return rows_of_text(tally, place.column).size
+  @grouped[tally.id].text_rows[place.column].count(row => @is_in_group(tally.id, row, group))
 }
 
 // Returns the rows that a column's total leaves out because they have text in place of a number.
@@ -406,18 +373,4 @@ fn rows_of_text(tally: Sheet, at: Size) -> List<Size> {
       and tally.quantity(row, at) is none
       and not tally.is_total_row(row)
   })
-}
-
-fn describe_total(tally: Sheet, title: Str, header: Str, value: Quantity?, skipped: Int) -> Text {
-  total = value else return "{tally.name} (total of {title}) is gone"
-  var text = "{tally.name} (total of {title}) is {total.amount.format()}"
-  if total.unit is some(unit) and total.unit != cells.header_unit(header) {
-    text.add(" {unit.spellings.cut(',').0}")
-  }
-
-  if skipped > 0 {
-    text.add(", not counting {skipped.with_noun("cell", "cells")} of text")
-  }
-
-  text
 }

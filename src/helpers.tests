@@ -2,6 +2,7 @@
 import json
 import ./book { Book }
 import ./catalog { Catalog }
+import ./descriptions { describe }
 import ./given { Given }
 import ./ledger { Ledger }
 import ./listing
@@ -93,7 +94,7 @@ pub fn list_sources(book: Book, links_by_figure: [List<Link>]) -> Text {
   (catalog, values) = (Catalog.new(book), book.values())
   found = links_by_figure.map(links => {
     places = links.map(link => {
-      line = catalog.describe(link.source, values.get(link.source))
+      line = describe(catalog, link.source, values.get(link.source))
       if line.cut_text("(total of ").1 is some(rest) {
         copy rest.cut_last(')').0
       } else {

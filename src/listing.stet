@@ -3,6 +3,7 @@ import printf
 import ./amount { Amount }
 import ./book { Source }
 import ./catalog { Catalog }
+import ./descriptions
 import ./ledger { Ledger }
 import ./report { Figure, Position, Sentence }
 import ./units { Quantity }
@@ -95,7 +96,7 @@ fn source_lines(
     agrees = found.readings[at] == figure.numeral.amount
     if agrees { agreeing += 1 }
     if agrees and agreeing > agreeing_shown { continue }
-    var line = catalog.describe(link.source, values.get(link.source))
+    var line = descriptions.describe(catalog, link.source, values.get(link.source))
     if found.readings[at] is some(number) {
       if found.is_uncertain and not agrees {
         line.add(", which gives {figure.spelling.write(number)}")

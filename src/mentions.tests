@@ -1,4 +1,5 @@
 import ./catalog { Catalog }
+import ./descriptions { describe }
 import ./helpers { first_sources, save, see_sources, shifts, sources }
 import ./ledger { Ledger }
 
@@ -95,7 +96,7 @@ test "a group is listed as its first row spells it, or did before it went" {
     ("Tea,1,5 t", "gone"),
   ] {
     save(edit state, "Hold 1 gave 123 t of rice.", "Cargo,Hold,Net\n{rows}")
-    expect Catalog.new(state.book).describe(source, state.book.values().get(source))
+    expect describe(Catalog.new(state.book), source, state.book.values().get(source))
       == "a.csv (total of Net for RICE, Hold 1) is {expected}"
   }
 }

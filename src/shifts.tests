@@ -3,6 +3,7 @@
 import random
 import ./book
 import ./catalog { Catalog }
+import ./descriptions { describe }
 import ./given { Given }
 import ./helpers { expect_steady, file_of, full_listing, verdicts }
 import ./ledger { Ledger }
@@ -77,7 +78,7 @@ fn sentence(group: Picks, number: Int) -> Text {
 // Returns the labels of a source, if it's a group.
 fn picks_of(state: Ledger, source: book.Source) -> Picks? {
   if source is not :group(_, _, _) { return none }
-  line = Catalog.new(state.book).describe(source, none).lower_ascii()
+  line = describe(Catalog.new(state.book), source, none).lower_ascii()
   pick = [("6/01|01-06", "07/01|7 jan"), ("hold 1", "hold 2"), ("rice", "soya")].map(
     ((no, yes)) => {
       if yes.split('|').any(word => line.contains(word)) { return some(true) }
