@@ -1,4 +1,4 @@
-// Looks up a source's labels and its place in the sheets, even after it has vanished.
+// Looks up a source's terms and its place in the sheets, even after it has vanished.
 import ./book { Book, Source }
 import ./cells
 import ./glossary { Glossary, Phrase }
@@ -59,7 +59,7 @@ pub fn SheetEntry.can_name_row(self, term: Str) -> Bool {
 }
 
 // The terms that a source goes by, and its sheet's position in the book. A group's are its `row`.
-pub data Labels {
+pub data SourceTerms {
   sheet: Size,
   row: read Set<Text>,
   header: read Set<Text>,
@@ -70,7 +70,7 @@ pub data Labels {
 }
 
 // Returns the row's term for its kind of quantity, if a figure's unit is of that kind.
-pub fn Labels.term_for(self, unit: Unit?) -> Text? {
+pub fn SourceTerms.term_for(self, unit: Unit?) -> Text? {
   if @kind is some(kind) and unit?.dimension == kind { terms.of_kind(kind) } else { none }
 }
 
@@ -251,21 +251,21 @@ pub fn Catalog.row_terms(self, id: Int) -> read Set<Text> {
 
 const total_terms: Set<Text> = Set.of([copy terms.total])
 
-// A cell has no labels if its row has moved to a sheet that lacks its column.
-pub fn Catalog.labels_of(self, source: Source) -> Labels? {
+// A cell has no terms if its row has moved to a sheet that lacks its column.
+pub fn Catalog.terms_of(self, source: Source) -> SourceTerms? {
   match source {
-    :total(sheet_id, column) => (try @columns.get((sheet_id, column))).labels_in(total_terms)
+    :total(sheet_id, column) => (try @columns.get((sheet_id, column))).with_row(total_terms)
     :cell(row_id, column) => {
       row = try @rows.get(row_id)
       entry = try @columns.get((row.sheet_id, column))
-      Labels {
-        ..entry.labels_in(row.terms),
+      SourceTerms {
+        ..entry.with_row(row.terms),
         kind: if entry.has_own_kind { none } else { row.kind },
       }
     }
     :group(sheet_id, id, column) => {
       group = try @groups.get((sheet_id, id))
-      (try @columns.get((sheet_id, column))).labels_in(group.terms, is_group: true)
+      (try @columns.get((sheet_id, column))).with_row(group.terms, is_group: true)
     }
   }
 }
@@ -319,8 +319,8 @@ fn Catalog.is_in_group(self, sheet_id: Int, row: Size, group: GroupEntry) -> Boo
   group.labels.all(label => @grouped[sheet_id].glossary.has(row, label))
 }
 
-fn ColumnEntry.labels_in(self, row: Set<Text>, is_group: Bool = false) -> Labels {
-  Labels { sheet: @sheet, row, header: @header, column: @terms, is_group }
+fn ColumnEntry.with_row(self, row: Set<Text>, is_group: Bool = false) -> SourceTerms {
+  SourceTerms { sheet: @sheet, row, header: @header, column: @terms, is_group }
 }
 
 // Returns the total of a cell's column, if the cell is in a row such as "Total".

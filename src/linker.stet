@@ -1,6 +1,6 @@
 // Weighs the sources that a figure could have, by the labels near it.
 import ./book { Source }
-import ./catalog { Catalog, Labels }
+import ./catalog { Catalog, SourceTerms }
 import ./fitting { Index }
 import ./precedence { choose }
 import ./report { Figure, Sentence }
@@ -66,12 +66,12 @@ fn weight(term: Str, figure: Figure, sentence: Sentence) -> Int {
 }
 
 // The "hold" of "hold 2" mentions nothing by itself.
-fn is_mentioned(term: Str, labels: Labels, figure: Figure, sentence: Sentence) -> Bool {
-  weight(term, figure, sentence) > 0 and not terms.is_kind_of_name(term, labels.row)
+fn is_mentioned(term: Str, own: SourceTerms, figure: Figure, sentence: Sentence) -> Bool {
+  weight(term, figure, sentence) > 0 and not terms.is_kind_of_name(term, own.row)
 }
 
-fn weigh(labels: Labels, figure: Figure, sentence: Sentence) -> Evidence {
-  Labels { row, column, .. } = labels
+fn weigh(own: SourceTerms, figure: Figure, sentence: Sentence) -> Evidence {
+  SourceTerms { row, column, .. } = own
   var score = 0, is_row_named = false, is_column_named = false
   for term in row {
     found = weight(term, figure, sentence)
@@ -85,7 +85,7 @@ fn weigh(labels: Labels, figure: Figure, sentence: Sentence) -> Evidence {
     if found > 0 { is_column_named = true }
   }
 
-  if labels.term_for(figure.numeral.unit) is not none { is_row_named = true }
+  if own.term_for(figure.numeral.unit) is not none { is_row_named = true }
   Evidence { score, is_named: is_row_named or is_column_named }
 }
 
@@ -140,7 +140,7 @@ pub fn quotable(catalog: Catalog, values: Map<Source, Quantity>) -> List<(Source
 }
 
 fn Linker.evidence(self, source: Source, figure: Figure, sentence: Sentence) -> Evidence {
-  var evidence = @catalog.labels_of(source).map(labels => weigh(labels, figure, sentence))
+  var evidence = @catalog.terms_of(source).map(own => weigh(own, figure, sentence))
     else Evidence { score: 0, is_named: false }
 
   if source is :group(_, _, _) and not @catalog.is_unmentioned_group(source, sentence) {
@@ -165,7 +165,7 @@ fn Linker.is_whole_column(self, group: Source) -> Bool {
 fn Linker.has_like_unit(self, source: Source, figure: Figure) -> Bool {
   shown = figure.numeral.unit else return false
   @unit_of(source)?.dimension == shown.dimension
-    or @catalog.labels_of(source)?.kind == shown.dimension
+    or @catalog.terms_of(source)?.kind == shown.dimension
 }
 
 fn Linker.unit_of(self, source: Source) -> Unit? {
@@ -177,7 +177,7 @@ fn Linker.unit_of(self, source: Source) -> Unit? {
 fn Linker.may_be_chance(self, source: Source, figure: Figure, sentence: Sentence) -> Bool {
   if figure.numeral.unit is not none and @catalog.is_mixed(source) { return true }
   if not figure.numeral.is_small() or @has_like_unit(source, figure) { return false }
-  own = @catalog.labels_of(source) else return true
+  own = @catalog.terms_of(source) else return true
   if own.header.any(term => is_mentioned(term, own, figure, sentence)) { return false }
 
   // A header's word is only there as part of a name, such as "cargo hold 2".

@@ -1,6 +1,6 @@
 // Finds out whether a figure's words name another row or column in a source's place.
 import ./book { Source }
-import ./catalog { Catalog, Labels, SheetEntry }
+import ./catalog { Catalog, SourceTerms, SheetEntry }
 import ./cells
 import ./report { Figure, Sentence }
 import ./terms
@@ -18,7 +18,7 @@ pub spec fn is_ruled_out(
 ) -> Bool {
   opaque
   if catalog.is_unmentioned_group(source, sentence) { return true }
-  own = catalog.labels_of(source) else return false
+  own = catalog.terms_of(source) else return false
   tally = sheet_at(catalog, own.sheet)
   has_rival_name(tally, own, figure, sentence)
     or has_rival_column(tally, own, figure)
@@ -37,7 +37,7 @@ pub proof fn heading_keeps_out_other_holds(
   depth: Size,
 ) {
   require source is not :total(_, _), depth < sentence.subjects.size
-  claim if catalog.labels_of(source) is some(own) and is_foreign(own.row, sentence, depth) {
+  claim if catalog.terms_of(source) is some(own) and is_foreign(own.row, sentence, depth) {
     is_ruled_out(catalog, source, figure, sentence)
   }
 }
@@ -78,7 +78,12 @@ spec fn sheet_at(catalog: Catalog, at: Int) -> SheetEntry {
   catalog.sheets.get(at) else SheetEntry {}
 }
 
-spec fn has_rival_name(tally: SheetEntry, own: Labels, figure: Figure, sentence: Sentence) -> Bool {
+spec fn has_rival_name(
+  tally: SheetEntry,
+  own: SourceTerms,
+  figure: Figure,
+  sentence: Sentence,
+) -> Bool {
   mentions_row = any term in own.row {
     figure.terms.has(term)
       and tally.can_name_row(term)
@@ -92,7 +97,7 @@ spec fn has_rival_name(tally: SheetEntry, own: Labels, figure: Figure, sentence:
         or terms.differ_in_container(own.row, sentence.terms))
 }
 
-spec fn has_rival_column(tally: SheetEntry, own: Labels, figure: Figure) -> Bool {
+spec fn has_rival_column(tally: SheetEntry, own: SourceTerms, figure: Figure) -> Bool {
   figure.numeral.unit is none and any other in tally.number_headers {
     (any term in other {
       figure.terms.has(term)
@@ -107,7 +112,12 @@ spec fn has_rival_column(tally: SheetEntry, own: Labels, figure: Figure) -> Bool
   }
 }
 
-spec fn has_rival_row(catalog: Catalog, own: Labels, figure: Figure, sentence: Sentence) -> Bool {
+spec fn has_rival_row(
+  catalog: Catalog,
+  own: SourceTerms,
+  figure: Figure,
+  sentence: Sentence,
+) -> Bool {
   says_total = cells.is_total_label(sentence.text)
   clause_mentions_row = any term in figure.terms {
     own.row.has(term) and is_row_word(sheet_at(catalog, own.sheet), own, term, says_total)
@@ -127,7 +137,12 @@ fn with_term(words: Set<Text>, added: Text) -> Set<Text> {
 }
 
 // Whether one of a sentence's subjects is another row than the source's, which nothing mentions.
-spec fn has_rival_heading(catalog: Catalog, own: Labels, sentence: Sentence, depth: Int) -> Bool {
+spec fn has_rival_heading(
+  catalog: Catalog,
+  own: SourceTerms,
+  sentence: Sentence,
+  depth: Int,
+) -> Bool {
   subject = sentence.subjects.get(depth) else return false
   tally = sheet_at(catalog, own.sheet)
   says_total = cells.is_total_label(sentence.text)
@@ -167,7 +182,7 @@ fn is_in_reach(term: Str, sentence: Sentence, depth: Int) -> Bool {
     or sentence.subjects[..depth + 1].any(subject => subject.has(term))
 }
 
-spec fn is_row_word(tally: SheetEntry, own: Labels, term: Str, says_total: Bool) -> Bool {
+spec fn is_row_word(tally: SheetEntry, own: SourceTerms, term: Str, says_total: Bool) -> Bool {
   tally.can_name_row(term)
     and (says_total or term != terms.total)
     and not (own.is_group and tally.total_row_terms.has(term))
@@ -176,7 +191,7 @@ spec fn is_row_word(tally: SheetEntry, own: Labels, term: Str, says_total: Bool)
 // Whether some row has each of these words that the source's row has, and one that it lacks.
 spec fn fits_another_row(
   catalog: Catalog,
-  own: Labels,
+  own: SourceTerms,
   words: Set<Text>,
   says_total: Bool,
 ) -> Bool {
@@ -251,14 +266,14 @@ pub fn Wording.names_another(edit self, source: Source) -> Bool {
   claim result == is_ruled_out(@rivals.catalog, source, @figure, @sentence)
 
   if @rivals.catalog.is_unmentioned_group(source, @sentence) { return true }
-  own = @rivals.catalog.labels_of(source) else return false
+  own = @rivals.catalog.terms_of(source) else return false
   @has_other_name(own)
     or @names_other_column(own)
     or source is not :total(_, _) and (@names_other_row(own) or @is_under_other_row(own))
 }
 
 // As "hold 2" is for a cell of hold 1, even if the sheet has no hold 2, or hold 1 has that date.
-fn Wording.has_other_name(self, own: Labels) -> Bool {
+fn Wording.has_other_name(self, own: SourceTerms) -> Bool {
   claim result == has_rival_name(sheet_at(@rivals.catalog, own.sheet), own, @figure, @sentence)
 
   if terms.contradict(own.column, @sentence.terms) { return true }
@@ -273,7 +288,7 @@ fn Wording.has_other_name(self, own: Labels) -> Bool {
 }
 
 // A word that both headers have names neither.
-fn Wording.names_other_column(self, own: Labels) -> Bool {
+fn Wording.names_other_column(self, own: SourceTerms) -> Bool {
   claim result == has_rival_column(sheet_at(@rivals.catalog, own.sheet), own, @figure)
 
   if @figure.numeral.unit is not none { return false }
@@ -295,7 +310,7 @@ fn is_about_row(term: Str, row: Set<Text>) -> Bool {
 
 // A sentence may be about both the rice and the rice bran, so a clause that mentions the source's
 // row has the last word. A figure's unit mentions a row that's labelled with its kind.
-fn Wording.names_other_row(edit self, own: Labels) -> Bool {
+fn Wording.names_other_row(edit self, own: SourceTerms) -> Bool {
   claim result == has_rival_row(@rivals.catalog, own, @figure, @sentence)
 
   in_sentence = @row_names(own, @sentence.terms)
@@ -314,7 +329,7 @@ fn Wording.names_other_row(edit self, own: Labels) -> Bool {
 }
 
 // A nearer heading that names a tank doesn't free a figure from the hold that the tank is under.
-fn Wording.is_under_other_row(edit self, own: Labels) -> Bool {
+fn Wording.is_under_other_row(edit self, own: SourceTerms) -> Bool {
   claim result == any depth in 0..@sentence.subjects.size {
     has_rival_heading(@rivals.catalog, own, @sentence, depth)
   }
@@ -326,7 +341,7 @@ fn Wording.is_under_other_row(edit self, own: Labels) -> Bool {
   false
 }
 
-fn Wording.heading_names_other_row(edit self, own: Labels, depth: Size) -> Bool {
+fn Wording.heading_names_other_row(edit self, own: SourceTerms, depth: Size) -> Bool {
   require depth < @sentence.subjects.size
   claim result == has_rival_heading(@rivals.catalog, own, @sentence, depth)
 
@@ -362,7 +377,7 @@ fn Wording.heading_names_other_row(edit self, own: Labels, depth: Size) -> Bool 
 // Returns the words that name a row of the source's sheet, or its own row even if that has gone.
 // "All" has the term of a total, but it's too common a word to name a row such as "Total". A
 // subtotal's row is no rival to the group that it adds up.
-fn Wording.row_names(self, own: Labels, words: Set<Text>) -> List<Text> {
+fn Wording.row_names(self, own: SourceTerms, words: Set<Text>) -> List<Text> {
   claim are_row_names(result, @rivals.catalog, own, words, @says_total)
 
   tally = @rivals.catalog.sheets[own.sheet]
@@ -375,7 +390,7 @@ fn Wording.row_names(self, own: Labels, words: Set<Text>) -> List<Text> {
 
 // Whether another row has one of these terms that the source's row lacks, and all those that it
 // has. A word that both rows have mentions neither.
-fn Wording.favours_other_row(edit self, own: Labels, names: [Text]) -> Bool {
+fn Wording.favours_other_row(edit self, own: SourceTerms, names: [Text]) -> Bool {
   claim result == names_fit_another_row(@rivals.catalog, own, names)
 
   shared = names.filter(term => own.row.has(term))

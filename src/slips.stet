@@ -42,11 +42,11 @@ fn distance(first: Numeral, second: Numeral) -> F64 {
   value_of(first).plus(value_of(second).times(Amount.new(-1))).trimmed().approximate().abs()
 }
 
-fn labels_of(catalog: Catalog, earlier: Report, spots: [Spot]) -> Set<Text> {
+fn source_terms(catalog: Catalog, earlier: Report, spots: [Spot]) -> Set<Text> {
   var found = Set<Text>()
   for spot in spots {
     for link in earlier.sentences[spot.sentence].figures[spot.figure].links {
-      own = catalog.labels_of(link.source) else continue
+      own = catalog.terms_of(link.source) else continue
       found.add_all(own.row)
       found.add_all(own.header)
     }
@@ -69,7 +69,7 @@ pub fn guess(
   if flagged.is_empty() or unlinked.is_empty() { return Map() }
   (earlier, later) = (layout.earlier(), layout.later())
   wanted = Set.of(flagged.map(spot => spot.sentence))
-  heirs = replacements.find(earlier, later, wanted, labels_of(linker.catalog, earlier, flagged))
+  heirs = replacements.find(earlier, later, wanted, source_terms(linker.catalog, earlier, flagged))
   var fitting = List<(F64, Spot, Spot)>()
   for spot in flagged {
     invariant every fit in fitting { unlinked.has(fit.1) }

@@ -53,7 +53,7 @@ spec fn some_row_has(catalog: Catalog, sheet: Int, wanted: [Text]) -> Bool {
 spec fn are_row_names(
   names: [Text],
   catalog: Catalog,
-  own: Labels,
+  own: SourceTerms,
   words: Set<Text>,
   says_total: Bool,
 ) -> Bool {
@@ -67,7 +67,7 @@ spec fn are_row_names(
     }
 }
 
-spec fn names_fit_another_row(catalog: Catalog, own: Labels, names: [Text]) -> Bool {
+spec fn names_fit_another_row(catalog: Catalog, own: SourceTerms, names: [Text]) -> Bool {
   any term in names {
     not own.row.has(term)
       and some_row_has(catalog, own.sheet, names.filter(name => own.row.has(name)) + [term])
@@ -76,7 +76,7 @@ spec fn names_fit_another_row(catalog: Catalog, own: Labels, names: [Text]) -> B
 
 proof fn names_stand_for_words(
   catalog: Catalog,
-  own: Labels,
+  own: SourceTerms,
   names: [Text],
   words: Set<Text>,
   says_total: Bool,
