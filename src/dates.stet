@@ -1,6 +1,7 @@
 // Finds dates in labels and sentences, and gives them terms that match when the days do.
 import json { Json }
 import unicode
+import ./months
 import ./terms
 
 // How a column's dates such as 07/01/2027 are read.
@@ -46,14 +47,9 @@ fn Date.day_and_month(self, order: Order) -> (Int, Int) {
   if @form is :either_way and order is :month_first { (@month, @day) } else { (@day, @month) }
 }
 
-fn day_term(day: Int, month: Int) -> Text { "{day}/{month_names[month - 1][..3]}" }
+fn day_term(day: Int, month: Int) -> Text { "{day}/{months.short_name(month)}" }
 
 pub fn Date.is_only_month_first(self) -> Bool { @form is :only_month_first }
-
-const month_names: List<Text> = [
-  "january", "february", "march", "april", "may", "june", "july", "august", "september", "october",
-  "november", "december",
-]
 
 // A run of digits or of letters, in lower case, with the text between it and the one before.
 data Piece { text: Text, gap: Text, start: Size, end: Size }
@@ -83,11 +79,6 @@ fn Piece.number(self, highest: Int) -> Int? {
   } else {
     none
   }
-}
-
-fn Piece.month(self) -> Int? {
-  if @text == "sept" { return 9 }
-  1 + (try month_names.find_where(name => @text == name or @text == name[..3]))
 }
 
 // Two digits are only a year if they're attached, as in 7-Jan-27.
@@ -136,10 +127,10 @@ fn read_words(pieces: [Piece]) -> Date? {
   first = pieces[0]
   at = 1 + (try pieces[1..].find_where(piece => not is_extra(piece)))
   second = pieces[at]
-  (day, month) = if first.month() is some(named) and second.follows(".") {
+  (day, month) = if months.number(first.text) is some(named) and second.follows(".") {
     (try second.number(31), named)
   } else if second.follows() {
-    (try first.number(31), try second.month())
+    (try first.number(31), try months.number(second.text))
   } else {
     return none
   }

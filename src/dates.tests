@@ -47,6 +47,11 @@ test "names, codes, times and fractions aren't dates" {
   expect mentions("hold 2 January 7th", "07/01/2027")
 }
 
+const month_names: List<Text> = [
+  "january", "february", "march", "april", "may", "june", "july", "august", "september", "october",
+  "november", "december",
+]
+
 test "words mention a label just when they're of its day" (
   written: (u8, u8, Bool?),
   labelled: (u8, u8, Bool),

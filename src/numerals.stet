@@ -1,6 +1,7 @@
 // Tells a sentence's figures from its other numbers, such as dates and the names of holds.
 import json { Json }
 import ./amount { Amount, Mark }
+import ./months { is_month }
 import ./shorthand
 import ./style { Direction }
 import ./terms
@@ -53,11 +54,6 @@ table hedge_of(phrase: Str) -> Direction? {
   "over" or "more than" or "at least" => :down
   "nearly" or "almost" or "under" or "less than" or "fewer than" => :up
   else                                => none
-}
-
-fn is_month(word: Str) -> Bool {
-  months = "january february march april may june july august september october november december"
-  months.words().any(month => word == month or word == month[..3]) or word == "sept"
 }
 
 fn is_article(word: Str) -> Bool { word is "the" | "this" | "that" | "each" | "same" | "per" }

@@ -1,6 +1,7 @@
 // Splits plain text or Markdown into sentences. A heading or a table's row counts as one.
 import unicode
 import ./dates
+import ./months
 
 pub data Passage {
   // The bytes of the report that it covers.
@@ -31,8 +32,7 @@ const section_number = ascii_set("0123456789.")
 
 const abbreviations: List<Text> = [
   "no", "nos", "nr", "approx", "abt", "ca", "fig", "ref", "mr", "mrs", "ms", "dr", "capt", "messrs",
-  "e.g", "i.e", "m.v", "jan", "feb", "mar", "apr", "jun", "jul", "aug", "sep", "sept", "oct", "nov",
-  "dec",
+  "e.g", "i.e", "m.v",
 ]
 
 fn ends_sentence(before: Str, after: Str) -> Bool {
@@ -40,7 +40,8 @@ fn ends_sentence(before: Str, after: Str) -> Bool {
   if rest.size == after.size { return false }
   if rest.chars.first() is some(next) and unicode.is_lower(next) { return false }
   (_, word) = unicode.split_suffix_where(before, c => unicode.is_letter(c) or c == '.')
-  not abbreviations.has(word.lower_ascii())
+  lower = word.lower_ascii()
+  not abbreviations.has(lower) and not months.is_abbreviation(lower)
 }
 
 // Returns the size of a bullet or a number such as "2." or "3.1)" that begins a line. Only 1 can

@@ -1,11 +1,15 @@
 // Reduces labels and sentences to terms that can be compared.
 //
-// A term is the stem of a word, such as "damag", or a name, such as "hold 2". Only names have a
-// space in them. A container number is one name, such as "msku# 1234567". The terms that
-// dates.stet adds, such as "7/jan", are the only ones with a slash. The letter of "B5" is "b-", to
-// tell it from the B of "B/L".
+// A term is one of these:
+// - The stem of a word, such as "damag".
+// - A name, such as "hold 2", or "msku# 1234567" for a container. Only names have a space in them.
+// - The prefix of a name, such as "b-" for B5. Its hyphen tells it from the B of "B/L".
+// - A number of three or more digits, or a code such as the "1s" of "tank 1S".
+// - A date from dates.stet, such as "7/jan". Only dates have a slash in them.
+// - A row's kind of quantity from `of_kind`, such as "=mass". `of` never returns one.
 import text_search
 import unicode
+import ./months
 import ./units { Dimension }
 
 fn word_set(words: Str) -> Set<Text> { Set.of(words.words().map(word => copy word)) }
@@ -23,11 +27,10 @@ const naming = word_set("""
   """)
 
 // These say when or by whom something was counted, or where it's written, and not what it is.
-const circumstances = word_set("""
+const circumstances = months.words.union(word_set("""
   date day week year shift gang crane voyage imo page section clause paragraph figure fig table photo
-  annex appendix sheet january february march april may june july august september october november
-  december jan feb mar apr jun jul aug sep sept oct nov dec
-  """)
+  annex appendix sheet
+  """))
 
 const counted = word_set("""
   bags sacks cartons boxes cases crates drums pallets bales bundles coils rolls pieces pcs packages
@@ -172,44 +175,82 @@ fn is_prefix(word: Str, next: Run, text: Str) -> Bool {
 
 fn is_letter(word: Str) -> Bool { word.size == 1 and word[0].is_letter() }
 
+// Whether a letter begins a name though a space follows it, as in "B 5". "A 20-foot box" is no
+// name.
+fn is_spaced_prefix(word: Str, next: Run) -> Bool {
+  is_letter(word) and not filler.has(word) and next.gap.is_blank() and next.text[0].is_digit()
+}
+
+// What a run does in its text.
+type Part =
+  | container_letters
+  | container_digits
+  | prefix              // It's the B of B5.
+  | code(Text)          // It's the 2 of "hold 2".
+  | leading_code(Text)  // It's the 2 of "No. 2 hold".
+  | word
+  | joiner  // It's inside a name or a list of them, as in "holds No. 1 and 2".
+  | other   // It's filler or a unit.
+
+fn part_at(all: [Run], at: Size, text: Str) -> Part {
+  word = all[at].text
+  previous: Str = if at > 0 { all[at - 1].text } else { "" }
+  next = all.get(at + 1)
+  if next is some(digits) and is_container_number(word, digits.text) { return :container_letters }
+  if is_container_number(previous, word) { return :container_digits }
+  starts_word = at == 0 or all[at].gap != ""
+  if next is some(digits) and starts_word and is_prefix(word, digits, text) { return :prefix }
+  if code(word, previous) is some(number) {
+    is_leading = is_number_sign(previous) and next is some(noun) and is_naming(noun.text)
+    return if is_leading { :leading_code(number) } else { :code(number) }
+  }
+
+  if not filler.has(word) and units.named(word) is none { return :word }
+  if is_number_sign(word) or word is "and" | "number" { :joiner } else { :other }
+}
+
 // Returns the terms of some text, in which every number is taken to name something.
 pub fn of(text: Str) -> Set<Text> {
-  words = runs(text)
-  var found = Set.of(lettered_codes(text)), subject = ""
-  for at, run in words {
-    word = run.text
-    previous: Str = if at > 0 { words[at - 1].text } else { "" }
-    next = words.get(at + 1)
-    if next is some(digits) and is_container_number(word, digits.text) { continue }
-    if is_container_number(previous, word) {
-      found.add("{previous}# {word}")
-      subject = ""
-    } else if next is some(digits)
-        and (at == 0 or run.gap != "")
-        and is_prefix(word, digits, text) {
-      subject = "{word}-"
-      found.add(subject)
-    } else if code(word, previous) is some(number) {
-      if is_number_sign(previous) and next is some(noun) and is_naming(noun.text) {
-        subject = stem(noun.text)  // As in "No. 2 hold".
-      }
+  all = runs(text)
 
-      if subject != "" { found.add("{subject} {number}") }
-      if number.size >= 3 { found.add(number) }
-    } else if not filler.has(word) and units.named(word) is none {
-      subject = stem(word)
-      found.add(subject)
-    } else if not is_number_sign(word) and word is not "and" | "number" {
-      subject = ""
+  // `subject` is what a code would name if it came next.
+  var found = Set.of(lettered_codes(text)), subject = ""
+  for at, run in all {
+    match part_at(all, at, text) {
+      :container_letters | :joiner => {}
+      :container_digits => {
+        found.add("{all[at - 1].text}# {run.text}")
+        subject = ""
+      }
+      :prefix => {
+        subject = "{run.text}-"
+        found.add(subject)
+      }
+      :code(number) => add_name(edit found, subject, number)
+      :leading_code(number) => {
+        subject = stem(all[at + 1].text)
+        add_name(edit found, subject, number)
+      }
+      :word => {
+        subject = stem(run.text)
+        found.add(subject)
+      }
+      :other => subject = ""
     }
 
-    // "B 5" is B5 too. "A 20-foot box" is no name.
-    if is_letter(word) and subject != "" and not filler.has(word) and next is some(digits) {
-      if digits.gap.is_blank() and digits.text[0].is_digit() { subject = "{word}-" }
+    // Such a letter has a part of its own too, as "lot B 5" is also about lot B.
+    if subject != "" and all.get(at + 1) is some(next) and is_spaced_prefix(run.text, next) {
+      subject = "{run.text}-"
     }
   }
 
   found
+}
+
+// A long number is a term by itself, since it's unlikely to be there by chance.
+fn add_name(edit found: Set<Text>, subject: Str, number: Str) {
+  if subject != "" { found.add("{subject} {number}") }
+  if number.size >= 3 { found.add(number) }
 }
 
 pub fn is_name(term: Str) -> Bool { term.has(' ') }
