@@ -15,7 +15,10 @@ pub fn quantity(cell: Str, mark: Mark) -> Quantity? {
 
   (number, suffix) = unicode.split_prefix_where(text, c => not unicode.is_letter(c) and c != '%')
   unit = units.named(suffix)
-  if unit is none and suffix != "" and not terms.is_counted(suffix.lower_ascii()) { return none }
+  if unit is none and suffix != "" and not terms.is_package_word(suffix.lower_ascii()) {
+    return none
+  }
+
   bare = unicode.trim_where(number, c => c.is_space() or c is '$' | '€' | '£')
   Quantity { amount: try amount.parse(bare, mark), unit }
 }
@@ -49,7 +52,7 @@ fn is_total_word(word: Str) -> Bool { word is "total" | "totals" | "subtotal" | 
 // Whether a number after these words is the size of some packages, and not a name such as "day 2".
 fn has_packages(words: [Text]) -> Bool {
   lower = words.map(word => word.lower_ascii())
-  lower.any(word => terms.is_counted(word) and word.ends_with("s"))
+  lower.any(word => terms.is_package_word(word) and word.ends_with("s"))
     and not (lower.last() is some(last) and terms.is_naming(last))
 }
 
@@ -119,7 +122,7 @@ pub fn introduces_value(cell: Str) -> Bool {
 // Whether a cell reads like the header of a column of numbers: "Hold 1", "Wet" or "Loaded (t)".
 pub fn is_usual_header(cell: Str) -> Bool {
   words = terms.pieces(cell)
-  words.any(word => terms.is_counted(word) or is_tally_word(word))
+  words.any(word => terms.is_package_word(word) or is_tally_word(word))
     or words is [_, .., last] and units.named(last) is not none
 }
 

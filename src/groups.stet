@@ -41,13 +41,13 @@ fn key_of(tally: Sheet, label: Label) -> (Size, Text)? {
   (at, try labels.key(tally.columns[at], label.text))
 }
 
-fn is_counted(tally: Sheet, row: Row) -> Bool { not row.is_gone and not tally.is_total_row(row) }
+fn is_added(tally: Sheet, row: Row) -> Bool { not row.is_gone and not tally.is_total_row(row) }
 
-// One column's labels, by row, and the rows that have each. A row that isn't counted has none.
+// One column's labels, by row, and the rows that have each. A row that isn't added has none.
 data Listing { keys: List<Text?>, rows: Map<Text, List<Size>> }
 
-fn Listing.new(tally: Sheet, at: Size, counted: [Bool]) -> Listing {
-  proved require at < tally.columns.size and are_counted(counted, tally)
+fn Listing.new(tally: Sheet, at: Size, added: [Bool]) -> Listing {
+  proved require at < tally.columns.size and are_added(added, tally)
   claim result.lists(tally, at, tally.rows.size)
 
   var listing = Listing { keys: [], rows: Map() }, known = Map<Str, Text?>()
@@ -56,7 +56,7 @@ fn Listing.new(tally: Sheet, at: Size, counted: [Bool]) -> Listing {
     invariant every text, key in known { key == labels.key(tally.columns[at], text) }
 
     cell = row.cells[at]
-    key = if counted[row_at] {
+    key = if added[row_at] {
       known.get_or_insert_by(cell, () => labels.key(tally.columns[at], cell))
     } else {
       none
@@ -74,7 +74,7 @@ pub fn has_any(tally: Sheet) -> Bool {
   tally.label_columns().any(at => {
     var seen = Set<Text>()
     tally.rows.any(row => {
-      is_counted(tally, row)
+      is_added(tally, row)
         and labels.key(tally.columns[at], row.cells[at]) is some(key)
         and not seen.add(key)
     })
@@ -133,11 +133,11 @@ pub fn members(tally: Sheet, groups: [Group]) -> List<List<Size>> {
   claim every at, rows in result { rows == rows_in(tally, groups[at]) }
 
   if groups.is_empty() { return [] }
-  counted = tally.rows.map(row => is_counted(tally, row))
+  added = tally.rows.map(row => is_added(tally, row))
   used = Set.of(groups.flat_map(group => group.labels.map(label => label.column)))
   var listings = Map<Size, Listing>(), all = List<List<Size>>()
   for at, column in tally.columns {
-    if used.has(column.id) { listings[at] = Listing.new(tally, at, counted) }
+    if used.has(column.id) { listings[at] = Listing.new(tally, at, added) }
   }
 
   var roster = Roster { tally, listings }

@@ -104,8 +104,8 @@ fn Scanner.numeral(self, at: Size) -> (Numeral, Mark, Size)? {
   }
 
   numeral.is_count = numeral.unit is none
-    and (terms.is_counted(@word(last + 1))
-      or terms.is_counted(@word(last + 2)) and @tokens[last + 1].kind is :word)
+    and (terms.is_package_word(@word(last + 1))
+      or terms.is_package_word(@word(last + 2)) and @tokens[last + 1].kind is :word)
   before = if @word(at - 1) is "$" | "€" | "£" { at - 2 } else { @before(at) }
   numeral.hedge = @hedge(before)
   (numeral, mark, last)
@@ -155,7 +155,7 @@ fn Scanner.is_fragment(self, at: Size, last: Size, numeral: Numeral) -> Bool {
 fn Scanner.runs_on(self, at: Size) -> Bool {
   if not @is_joined(at) { return false }
   if @is_times(at + 1) { return not @is_package_size(at + 2) }
-  @word(at + 1) == "-" or @tokens[at + 1].kind is :word and not terms.is_counted(@word(at + 1))
+  @word(at + 1) == "-" or @tokens[at + 1].kind is :word and not terms.is_package_word(@word(at + 1))
 }
 
 // Whether a token is the x of "4x50".
@@ -167,7 +167,7 @@ fn Scanner.is_times(self, at: Int) -> Bool {
 // side of "20x8 ft".
 fn Scanner.is_package_size(self, at: Int) -> Bool {
   units.named(@word(at + 1)) is some(unit) and unit.dimension is not :length
-    or [at + 1, at + 2].any(i => terms.is_counted(@word(i)) and @word(i).ends_with("s"))
+    or [at + 1, at + 2].any(i => terms.is_package_word(@word(i)) and @word(i).ends_with("s"))
 }
 
 // "May" needs its capital, since "12 may be wet" is no date.

@@ -32,7 +32,7 @@ const circumstances = months.words.union(word_set("""
   annex appendix sheet
   """))
 
-const counted = word_set("""
+const package_words = word_set("""
   bags sacks cartons boxes cases crates drums pallets bales bundles coils rolls pieces pcs packages
   pkgs units containers bag sack carton box case crate drum pallet bale bundle coil roll piece package
   """)
@@ -61,7 +61,7 @@ pub fn of_kind(kind: Dimension) -> Text { "={kind.name}" }
 pub fn is_filler(word: Str) -> Bool { filler.has(word) }
 pub fn is_naming(word: Str) -> Bool { naming.has(word) }
 pub fn is_subject_word(word: Str) -> Bool { naming.has(word) and not circumstances.has(word) }
-pub fn is_counted(word: Str) -> Bool { counted.has(word) }
+pub fn is_package_word(word: Str) -> Bool { package_words.has(word) }
 pub fn is_number_sign(word: Str) -> Bool { word is "no" | "nos" | "nr" }
 
 // Reads a number below a hundred that's written in lower-case words, such as forty-two.
@@ -264,8 +264,8 @@ pub fn is_kind_of_name(term: Str, all: Set<Text>) -> Bool {
   all.any(other => is_name(other) and other.cut(' ').0 == term)
 }
 
-const packages: Set<Text> = Set.of(counted.map(word => stem(word)))
-const generic: Set<Text> = Set.of(naming.union(counted).map(word => stem(word)))
+const packages: Set<Text> = Set.of(package_words.map(word => stem(word)))
+const generic: Set<Text> = Set.of(naming.union(package_words).map(word => stem(word)))
 
 const circumstantial: Set<Text> = Set.of(circumstances.map(word => stem(word)))
 

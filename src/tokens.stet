@@ -32,7 +32,9 @@ fn continues(kind: Kind, chars: [Char], at: Size) -> Bool {
 }
 
 // Whether a word in lower case says what a number is a number of.
-pub fn is_measure(word: Str) -> Bool { terms.is_counted(word) or units.named(word) is not none }
+pub fn is_measure(word: Str) -> Bool {
+  terms.is_package_word(word) or units.named(word) is not none
+}
 
 // Whether a word ends here though a number is joined to it, as in "bags/210" and "4x50". It began
 // at `first`.

@@ -1,9 +1,9 @@
 // Ties the lists of rows by label, and the cache of their overlaps, to a look at every row.
 part of groups
 
-spec fn are_counted(counted: [Bool], tally: Sheet) -> Bool {
-  counted.size == tally.rows.size and every at, row in tally.rows {
-    counted[at] == (not row.is_gone and not tally.is_total_row(row))
+spec fn are_added(added: [Bool], tally: Sheet) -> Bool {
+  added.size == tally.rows.size and every at, row in tally.rows {
+    added[at] == (not row.is_gone and not tally.is_total_row(row))
   }
 }
 
