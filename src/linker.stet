@@ -172,10 +172,24 @@ fn Linker.unit_of(self, source: Source) -> Unit? {
   @catalog.column_unit(source) else @values.get(source)?.unit
 }
 
-// Nearly every small number is in some cell, so its words have to say what it counts. And a total
-// of bags and kilograms only gives a weight by chance.
+// Whether a source that gives a figure is too likely to do so by chance.
 fn Linker.may_be_chance(self, source: Source, figure: Figure, sentence: Sentence) -> Bool {
-  if figure.numeral.unit is not none and @catalog.is_mixed(source) { return true }
+  @is_measure_of_mixed_total(source, figure)
+    or @is_unexplained_small_number(source, figure, sentence)
+}
+
+// A total of bags and kilograms is no weight, whatever it comes to.
+fn Linker.is_measure_of_mixed_total(self, source: Source, figure: Figure) -> Bool {
+  figure.numeral.unit is not none and @catalog.is_mixed(source)
+}
+
+// Nearly every small number is in some cell, so its words have to say what it counts.
+fn Linker.is_unexplained_small_number(
+  self,
+  source: Source,
+  figure: Figure,
+  sentence: Sentence,
+) -> Bool {
   if not figure.numeral.is_small() or @has_like_unit(source, figure) { return false }
   own = @catalog.terms_of(source) else return true
   if own.header.any(term => is_mentioned(term, own, figure, sentence)) { return false }
