@@ -186,16 +186,37 @@ fn follow(
   claim if reads_same(live, later) { has_same_links(result.0, live) }
 
   earlier = live + deleted
-  traced = lineage.trace_origins(earlier, live.size, later, layout)
+  origins = lineage.trace_origins(earlier, live.size, later, layout)
+  var (linked, continued) = link_by_origins(linker, earlier, live.size, later, layout, origins)
+  flagged = slips.lost_warnings(live, continued, last_values, linker.values)
+  link_slips(linker, live, later, layout, origins, flagged, edit linked)
+
+  // A slip is only a guess, so its flagged figure is still kept in case it's pasted back.
+  (linked, left_behind(earlier, continued))
+}
+
+// Returns `later` with its links, and the earlier figures that have gone on in it. The sentences of
+// `earlier` from `live_count` on had been deleted.
+fn link_by_origins(
+  linker: Linker,
+  earlier: [Sentence],
+  live_count: Size,
+  later: [Sentence],
+  layout: Sections,
+  origins: Map<Spot, Origin>,
+) -> (List<Sentence>, Set<Spot>) {
+  claim differ_only_in_links(result.0, later)
+  claim are_settled(linker, earlier, live_count, later, origins, result.0, result.1, later.size, 0)
+
   var linked = copy later, continued = Set<Spot>()
   for sentence_at, sentence in later {
     invariant differ_only_in_links(linked, later)
     invariant are_settled(
       linker,
       earlier,
-      live.size,
+      live_count,
       later,
-      traced,
+      origins,
       linked,
       continued,
       sentence_at,
@@ -205,65 +226,82 @@ fn follow(
     for at, figure in sentence.figures {
       invariant differ_only_in_links(linked, later)
       invariant are_settled(
-        linker, earlier, live.size, later, traced, linked, continued, sentence_at, at,
+        linker, earlier, live_count, later, origins, linked, continued, sentence_at, at,
       )
 
-      place = Spot { sentence: sentence_at, figure: at }
-      var origin = traced[place]
+      origin = origins[Spot { sentence: sentence_at, figure: at }]
       shift: Shift = if origin is :continued(spot) {
         layout.shift(spot.sentence, sentence_at)
       } else {
         :stayed
       }
 
-      if origin is :continued(spot)
-          and spot.sentence >= live.size
-          and not is_pasted_back(
-            linker,
-            earlier[spot.sentence],
-            spot.figure,
-            figure,
-            sentence,
-            shift,
-          ) {
-        origin = :copied(spot)
-      }
-
-      links = links_from(linker, earlier, origin, figure, sentence, shift)
-      if origin is :continued(spot)
-          and (spot.sentence < live.size
-            or is_taken_over(earlier[spot.sentence], spot.figure, sentence, links)) {
-        continued.add(spot)
-      }
-
+      (links, replaced) = link_figure(linker, earlier, live_count, origin, figure, sentence, shift)
+      if replaced is some(spot) { continued.add(spot) }
       linked[sentence_at].figures[at].links = links
     }
   }
 
-  // A guess may be wrong, so the flagged figure is still kept in case it's pasted back.
-  flagged = slips.lost_warnings(live, continued, last_values, linker.values)
-  guesses = slips.guess(linker, layout, flagged, linked, new_and_unlinked(linked, traced))
-  for place, spot in guesses {
-    invariant differ_only_in_links(linked, later)
-    invariant are_settled(
-      linker,
-      earlier,
-      live.size,
-      later,
-      traced,
-      linked,
-      continued,
-      later.size,
-      0,
-    )
+  (linked, continued)
+}
+
+// Returns a figure's links, and the earlier figure that it replaces. One that only looks like a
+// deleted figure is linked as a copy of it.
+fn link_figure(
+  linker: Linker,
+  earlier: [Sentence],
+  live_count: Size,
+  origin: Origin,
+  figure: Figure,
+  sentence: Sentence,
+  shift: Shift,
+) -> (List<Link>, Spot?) {
+  claim is_allowed(linker, earlier, live_count, origin, figure, sentence, result.0)
+  claim if origin is :continued(spot) and spot.sentence < live_count { result.1 == spot }
+  claim if result.1 is some(spot) {
+    origin == :continued(spot) and passes_on(linker, earlier, spot, figure, sentence, result.0)
+  }
+
+  :continued(spot) =
+    origin else return (links_from(linker, earlier, origin, figure, sentence, shift), none)
+  (before, was_deleted) = (earlier[spot.sentence], spot.sentence >= live_count)
+  if was_deleted and not is_pasted_back(linker, before, spot.figure, figure, sentence, shift) {
+    return (links_from(linker, earlier, :copied(spot), figure, sentence, shift), none)
+  }
+
+  links = links_from(linker, earlier, origin, figure, sentence, shift)
+  is_replaced = not was_deleted or is_taken_over(before, spot.figure, sentence, links)
+  (links, if is_replaced { spot } else { none })
+}
+
+// Links the new figures that seem to be the `flagged` ones of `live`, mistyped among other words.
+fn link_slips(
+  linker: Linker,
+  live: [Sentence],
+  later: [Sentence],
+  layout: Sections,
+  origins: Map<Spot, Origin>,
+  flagged: [Spot],
+  edit linked: List<Sentence>,
+) {
+  claim differ_only_in_links(linked, old linked)
+  claim changes_only_new(linker, later, origins, old linked, linked)
+
+  for place, spot in slips.guess(
+    linker,
+    layout,
+    flagged,
+    linked,
+    new_and_unlinked(linked, origins),
+  ) {
+    invariant differ_only_in_links(linked, old linked)
+    invariant changes_only_new(linker, later, origins, old linked, linked)
 
     sentence = later[place.sentence]
     before = live[spot.sentence].figures[spot.figure]
-    linked[place.sentence].figures[place.figure].links =
-      linker.link_mistyped(sentence.figures[place.figure], sentence, before)
+    links = linker.link_mistyped(sentence.figures[place.figure], sentence, before)
+    linked[place.sentence].figures[place.figure].links = links
   }
-
-  (linked, left_behind(earlier, continued))
 }
 
 fn new_and_unlinked(linked: [Sentence], origins: Map<Spot, Origin>) -> Set<Spot> {

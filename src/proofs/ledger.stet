@@ -292,3 +292,21 @@ spec fn are_settled(
       }
     }
 }
+
+// Whether each figure has the links that it had, unless it goes on from none and its words allow
+// the new ones.
+spec fn changes_only_new(
+  linker: Linker,
+  later: [Sentence],
+  origins: Map<Spot, Origin>,
+  before: [Sentence],
+  after: [Sentence],
+) -> Bool {
+  every place: Spot {
+    links = links_at(after, place.sentence, place.figure)
+    links == links_at(before, place.sentence, place.figure)
+      or origins.get(place) is some(:new | :copied(_))
+        and figure_at(later, place) is some(figure)
+        and linker.allows(links, figure, later[place.sentence])
+  }
+}
