@@ -125,14 +125,7 @@ fn Catalog.note_rows(edit self, tally: Sheet, edit present: SheetEntry) {
   label_columns = tally.label_columns()
   var seen = Set<Text>(), kinds = Map<Str, Dimension?>()
   for at, row in tally.rows {
-    var row_terms = Set<Text>()
-    for found in terms_by_label(tally, at, label_columns) {
-      row_terms.add_all(found)
-      if not row.is_gone and found.all(term => terms.is_package(term)) {
-        present.package_labels.add_all(found)
-      }
-    }
-
+    var row_terms = label_terms(tally, at, label_columns, edit present)
     kind = kind_of(row, label_columns, edit kinds)
     if kind is some(found) { row_terms.add(terms.of_kind(found)) }
     entry = RowEntry {
@@ -149,17 +142,29 @@ fn Catalog.note_rows(edit self, tally: Sheet, edit present: SheetEntry) {
   }
 }
 
-// A subtotal with no label goes by its hold, and a row that's only called "Sum" by the word
-// "total".
-fn terms_by_label(tally: Sheet, at: Size, label_columns: [Size]) -> List<Set<Text>> {
+// Returns the terms of a row's labels, and notes any label that's only packages. A subtotal with no
+// label goes by its hold, and a row that's only called "Sum" by the word "total".
+fn label_terms(
+  tally: Sheet,
+  at: Size,
+  label_columns: [Size],
+  edit present: SheetEntry,
+) -> Set<Text> {
   (row, subtotal) = (tally.rows[at], subtotals.with_hold(tally, at))
-  is_sum = tally.is_labelled_sum(row)
-  label_columns.filter_map(column => {
+  var all = Set<Text>()
+  for column in label_columns {
     cell = if subtotal is some(own) { own.cells[column][..] } else { row.cells[column][..] }
-    if cell == "" { return none }
-    if is_sum and cells.says_only_sum(cell) { return copy total_terms }
-    labels.terms_of(tally.columns[column], cell)
-  })
+    if cell == "" { continue }
+    is_sum = cells.says_only_sum(cell) and tally.is_labelled_sum(row)
+    found = if is_sum { total_terms } else { labels.terms_of(tally.columns[column], cell) }
+    if not row.is_gone and found.all(term => terms.is_package(term)) {
+      present.package_labels.add_all(found)
+    }
+
+    all.add_all(found)
+  }
+
+  all
 }
 
 // Returns the first kind of quantity that a row's labels give. `known` has each cell's so far.

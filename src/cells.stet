@@ -30,7 +30,7 @@ pub fn is_placeholder(cell: Str) -> Bool {
 
 // Whether a cell marks its row as a sum of other rows. A "total loss" is a kind of damage.
 pub fn is_total_label(cell: Str) -> Bool {
-  if not cell.lower_ascii().contains("total") { return false }
+  if cell.size < "total".size or not cell.lower_ascii().contains("total") { return false }
   words = terms.pieces(cell)
   words.any(word => is_total_word(word)) and not words.any(word => word is "loss" | "losses")
 }
