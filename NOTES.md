@@ -1,5 +1,8 @@
 # Notes
 
+There are no open questions about the spec. README.md lists the limits, including the bugs that break
+some of these rules.
+
 ## Rules that must always hold
 1. My report and my tally sheets are never edited.
 2. A figure is called stale when its source, rounded the same way, now reads differently, and only
@@ -53,8 +56,8 @@
 **Sheets**
 - Word and Excel files that are named on the command line are refused. In a folder, each file that
   ends in .xlsx, .xls or .ods, in any case, is named on standard error, unless it's hidden, begins
-  with "~$" or has a CSV or TSV of the same name beside it. A symbolic link that leads out of the
-  folder can't be read.
+  with "~$" or has a CSV or TSV of the same name beside it. The watcher names each once, when it
+  first finds it. A symbolic link that leads out of the folder can't be read.
 - The header is the well-filled row with no numbers, above the data, that best names the columns of
   numbers. A word over such a column counts once, a usual one such as "Hold", "Bags" or "Net (t)"
   twice, and "tbc", "none" or a repeat not at all. A word in the first column counts once, and breaks a
@@ -64,38 +67,36 @@
   its row, but isn't a label.
 - Columns such as "Hold" name their rows. So does a first column such as "No." or "Item", unless it
   has a 1, and so only counts them.
-- A column's total leaves out cells of text, and rows marked "total" or "subtotal". If such a row
-  agrees with the sum, the figure is linked to the sum, so editing that row alone flags nothing.
-  After a row's name and a number, the word only marks it in a cell that says nothing else.
+- A row that's marked "total" or "subtotal" is a total. If it agrees with the sum, the figure is
+  linked to the sum, so editing that row alone flags nothing. After a row's name and a number, the
+  word only marks it in a cell that says nothing else.
 - A row is also a total if "Sum" is its only label. So is a last row with no label, if it follows two
   or more rows that all have or take one, and in some column equals their sum, which isn't zero. Other
   totals aren't among those rows, and a number under "No." counts as a label.
+- A row with no label typed is a subtotal if each of its numbers equals the sum of the rows just
+  above that share their first label, there are two or more of those, and not all its numbers are
+  zero. They go back as far as that label does, or to a total row. A last row that so adds up the
+  whole sheet is its total instead. A subtotal takes that first label, and no other.
 - A total with no label stays one until a label is typed in it, wherever it moves and even if its
   sheet is missing for a while. If it changes as rows with none typed are added, it's the largest.
-- A row with no label typed is a subtotal if each of its numbers equals the sum of the rows just above
-  that share their first label, there are two or more of those, and not all its numbers are zero. They
-  go back as far as that label does, or to a total row. A last row that so adds up the whole sheet is
-  its total instead.
-- Such a subtotal stays one as a total with no label does, among its own hold's rows. It takes that
-  first label, and no other.
-- A sheet's decimal mark is judged from its cells, and semicolons suggest a comma. A file that isn't
-  UTF-8 is read as Latin-1.
+  The same goes for a subtotal, among its own hold's rows.
+- A sheet's decimal mark is judged from its cells, and semicolons suggest a comma.
 - If a header has no unit, bare numbers take the one unit that other cells of their column have.
   Later edits don't change the unit of a bare number that they leave alone, or a mark that still
   reads every cell. If that leaves numbers with no unit among weights, the column has no total.
 - "Bags (50 kg)" is a column of counts.
 - A sheet that's missing, malformed or left off the command line has vanished until it's back. On
-  the first run, one that can't be read is an error instead.
+  the first run, one that can't be read is an error instead. One that's given but can't be read
+  hasn't been renamed, and its rows haven't moved. That goes for a missing file that's named on the
+  command line too.
 - A sheet that has no numbers is taken for emptied. When it has some again, it's compared with its
   last version that did.
 - A sheet is known by its path from the report, then by its file's name, then by most of its rows.
   Its links go back as soon as any file is at a path that it has had, the first such path if there
   are several. Rows that were added meanwhile stay with the other file, if that's still given.
-- A figure that's first linked to a renamed sheet goes back with the other links, if the sheet had that
-  row before, and had links then. So one that's typed between renaming tally.csv and exporting it again
-  follows the new export.
-- A sheet that's given but can't be read hasn't been renamed, and its rows haven't moved. That goes
-  for a missing file that's named on the command line too.
+- A figure that's first linked to a renamed sheet goes back with the other links, if the sheet had
+  that row before, and had links then. So one that's typed between renaming tally.csv and exporting
+  it again follows the new export.
 - A column under a new header is the old one if more than half of its rows read as they did. Blanks
   and zeros aren't counted, either among those rows or in the whole.
 - A row is known by its labels, then by its other numbers, then by its neighbours. If that's in
@@ -108,9 +109,12 @@
   hold or the like, or when a label has passed between it and another row.
 
 **Labels from above**
-- Each blank label before a row's first cell that isn't blank takes the nearest label above it in its
-  column, even past a row that has none there. Counts, weights, remarks and running numbers aren't
-  labels, and nor is a header, even one that's repeated further down.
+- Each blank label before a row's first cell that isn't blank takes the nearest label above it in
+  its column, even past a row that has none there. Counts, weights, remarks and running numbers
+  aren't labels, and nor is a header, even one that's repeated further down. Empty lines make no
+  difference.
+- The labels come from the sheet as it stands. So correcting a hold changes the blank rows under it,
+  and a blank row that's moved under another hold is that hold's.
 - A total row takes labels only if it's a subtotal. That's one that begins with another label or with
   "subtotal", or one of several that begin with the same "total" and don't follow another total row.
 - The word that marks a total row is passed over for the label above it. It's only taken by the next
@@ -146,11 +150,11 @@
     the cell wins.
   - a total or subtotal row's cell, even if the group only gave the figure before a correction.
   - the column's total, if the sentence or a heading mentions any of its labels. Otherwise they tie.
-- Rewording doesn't move a link from a cell to its row's group, or from a subtotal to a group in its
-  column. `relink` does.
-- A group is whichever rows have its labels now. A linked one lasts while any row has them, even if
-  they no longer repeat. It has vanished when none has, one of its columns is gone or its numbers
-  can't be added, until it's back. It follows a renamed column or sheet as a column's total does.
+- A link doesn't move from a cell to its row's group, or from a subtotal to a group in its column,
+  even by rewording. Only `relink` moves it.
+- A linked group lasts while any row has its labels, even if they no longer repeat. It has vanished
+  when none has, one of its columns is gone or its numbers can't be added, until it's back. It
+  follows a renamed column or sheet as a column's total does.
 - Its labels are listed in column order, as its first row spells them, or did when it last had one.
 
 **Links**
@@ -171,14 +175,13 @@
   all labelled with one kind, if any is.
 - A sentence that names hold 2 isn't linked to hold 1's row, even if there's no hold 2, unless its
   clause mentions that row by more than a date. The same goes for container numbers.
-- A sentence that names one row may be linked to a column's total.
 - A heading that names a hold, tank, container or the like rules out other rows, as that name would
   in the sentence. A date, day, shift, gang, crane, voyage or part of the report, such as "Photo 3",
   isn't such a name. It doesn't rule out a column's total, or a row that's mentioned by the sentence,
   the one before it in its paragraph or a nearer heading. While the heading's hold has no row, a word
   that several rows share mentions none.
 - An outer heading still counts when a nearer one names something else, as "Tank 3" does under "Hold
-  1". No heading rules out a column or a sheet.
+  1".
 - A whole number below 100, as it's written, is linked only where one of these is so. "12.0" and "2
   million" aren't such numbers.
   - The words near it mention the source's column, by its header and not its sheet's name.
@@ -190,8 +193,7 @@
   no "about", is written in words, or is made later than the figure was typed.
 - A new figure that mentions its source may be linked by any value that the source has had since the
   report's figures were last saved. It's then stale at once.
-- Rewording moves a link only to a source that gives the figure and that the new words label better.
-  A number of one or two significant digits whose sentence now names another row is a new figure,
+- A number of one or two significant digits whose sentence now names another row is a new figure,
   and so is one whose heading's hold is changed.
 - A sentence that's moved under another hold's heading keeps its links, even if it's cut in one save
   and pasted in the next. It's a copy if it's still in its own section too, even reworded. If a hold's
@@ -213,11 +215,11 @@
 - A sentence that's pasted back has the links that it had. If it comes back in other words, it loses
   those that the new words rule out and the old ones didn't. If the new words lead to other sources,
   the old sentence can still be pasted back.
+- Deleting a sentence ends its warning.
 - A copy of a sentence gets those of its links that the rules for new links allow. If it's word for
   word, it needn't say what a small number counts.
 
 **Watching**
 - A save is read once its files have been quiet for 150 ms, or 2 s if one is still open. What inotify
   can't see, such as a network share, is polled every 2 s.
-- The watcher names each Excel file once, when it first finds it.
 - A damaged REPORT.links is reported, and never replaced.
