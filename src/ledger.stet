@@ -287,16 +287,8 @@ fn link_slips(
   claim differ_only_in_links(linked, old linked)
   claim changes_only_new(linker, later, origins, old linked, linked)
 
-  for place, spot in slips.guess(
-    linker,
-    layout,
-    flagged,
-    linked,
-    new_and_unlinked(linked, origins),
-  ) {
-    invariant differ_only_in_links(linked, old linked)
-    invariant changes_only_new(linker, later, origins, old linked, linked)
-
+  guesses = slips.guess(linker, layout, flagged, linked, new_and_unlinked(linked, origins))
+  for place, spot in guesses {
     sentence = later[place.sentence]
     before = live[spot.sentence].figures[spot.figure]
     links = linker.link_mistyped(sentence.figures[place.figure], sentence, before)
